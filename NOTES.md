@@ -1,0 +1,34 @@
+# Notes
+
+## Open questions
+The brief leaves these open. Each has the answer that the app gives today.
+- **Can quiet nights close a fault that came back, with no new repair?** No. A recurrence shows that the repair failed, so the fault waits for another.
+- **Can an engineer backdate a repair?** No, since they could then pick quiet nights that are already in the log. A repair that's recorded late loses the nights in between.
+- **When is a night?** From 18:00 to 07:00 in mainland Chile, all year round. It's named for the date of its evening.
+- **Can one person be both an engineer and an operator?** Not at once. But the admin can change a role, so a former engineer can log a night that tests their own repair. Every log shows who wrote it.
+- **Does a night that nobody logged hold up a proof?** No. It counts neither for a repair nor against it, and the app asks the operators to fill it in.
+
+## Rules that must always hold
+1. A night counts as proof only if it began after the fault's latest repair, had every one of the fault's conditions, and is over.
+2. Three such nights close the fault, and nothing else does.
+3. Any recurrence since the latest repair reopens the fault, whatever that night's conditions were, and however long it had been closed.
+4. Only operators write the night log. Engineers can't, and nor can the admin.
+5. Nobody logs a night before it has begun. A log is never removed, and a correction keeps what it replaced.
+6. Only engineers record repairs, in their own name and at the present time. A repair is never changed or removed.
+7. Only operators report a fault or change its conditions, so an engineer can't make a repair easier to prove. No fault is ever removed.
+8. Tonight's expected conditions prove nothing. Only the log does.
+9. Someone who isn't signed in sees nothing, and only the admin sees email addresses.
+
+| | Viewer | Operator | Engineer | Admin |
+|-|-|-|-|-|
+| Read the faults, the log and tonight's plan | yes | yes | yes | yes |
+| Report, amend or withdraw a fault | | yes | | |
+| Log a night, or set what's expected tonight | | yes | | |
+| Record a repair | | | yes | |
+| Comment on a fault | | yes | yes | yes |
+| Add a condition | | yes | | yes |
+| Rename or retire a condition, invite people and give roles | | | | yes |
+
+## Other rules
+- Nobody joins by themselves. The admin invites each person.
+- Every time that the app shows is Chile's, wherever the reader is.
