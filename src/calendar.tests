@@ -1,0 +1,30 @@
+pub fn date(text: Str) -> Date { Date.parse(text) else panic("that's a date") }
+pub fn moment(text: Str) -> Moment { time.parse(text) else panic("that's a moment") }
+
+test "a night runs from 18:00 to 07:00 in Chile, in summer and in winter" {
+  expect begins(date("2027-03-01")) == moment("2027-03-01T21:00:00Z")
+  expect ends(date("2027-03-01")) == moment("2027-03-02T10:00:00Z")
+  expect begins(date("2027-07-01")) == moment("2027-07-01T22:00:00Z")
+  expect ends(date("2027-07-01")) == moment("2027-07-02T11:00:00Z")
+}
+
+test "a night is an hour longer or shorter when the clocks change" {
+  expect ends(date("2027-04-03")) - begins(date("2027-04-03")) == 14h
+  expect ends(date("2027-09-04")) - begins(date("2027-09-04")) == 12h
+}
+
+test "the small hours belong to the evening before" {
+  small_hours = moment("2028-01-01T03:00:00-03:00")
+  expect tonight(small_hours) == date("2027-12-31")
+  expect latest_night(small_hours) == date("2027-12-31")
+}
+
+test "all year, the latest night changes just at dusk, and tonight just at dawn" {
+  for night in date("2027-01-01").through(date("2027-12-31")) {
+    expect latest_night(begins(night) - 1ms) == days_after(night, -1)
+    expect latest_night(begins(night)) == night
+    expect next_night(begins(night) - 1ms) == night
+    expect tonight(ends(night) - 1ms) == night
+    expect tonight(ends(night)) == days_after(night, 1)
+  }
+}
