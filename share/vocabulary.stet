@@ -16,3 +16,21 @@ pub table ConditionKind | label: Str    | can_be_arranged: Bool {
   instrument            | "Instruments" | true
   operation             | "Operations"  | true
 }
+
+// Where a fault stands. This is never saved, but worked out from its repairs and the night log.
+pub table Stage | label: Str | tone: Literal {
+  reopened | "Reopened"       | "danger"
+  open     | "Needs repair"   | "warning"
+  waiting  | "Awaiting proof" | "primary"
+  closed   | "Closed"         | "success"
+}
+
+// What one night says about a fault's latest repair.
+pub type Verdict =
+  | before_repair  // The night doesn't follow it, or there isn't one.
+  | came_back
+  | no_test  // One of the fault's conditions was missing.
+  | under_way  // It will be proof if the log still says the same at dawn.
+  | proof
+
+pub const nights_to_close = 3

@@ -1,4 +1,5 @@
 // The rows that the server saves. A form shows the message that follows each `where`.
+import time { Date }
 import ../share/vocabulary { ConditionKind }
 
 pub type UserName = Text
@@ -7,5 +8,17 @@ pub type UserName = Text
 pub type ConditionName = Text
   where not it.is_blank() and it.char_count() <= 40, "Enter a name of up to 40 characters."
 
+pub type Notes = Text where it.char_count() <= 4_000, "Keep this to 4,000 characters."
+
+// Who wrote something, and when.
+pub data Stamp { user_id: Text, at: Moment }
+
 // Something that can bring a fault on, such as high wind or one of the instruments.
 pub data Condition { name: ConditionName, kind: ConditionKind }
+
+// What an operator says of a night: its conditions' ids, and the numbers of the faults that recurred.
+pub data Entry { conditions: List<Int> = [], came_back: List<Int> = [], notes: Notes = "" }
+
+// A night keeps its own hours, so that a later change to the calendar can't rewrite a proof.
+pub data Night { date: Date, begins: Moment, ends: Moment, entry: Entry, signed: Stamp }
+  where begins < ends

@@ -1,0 +1,86 @@
+// The rule that the desk exists for: which nights prove a repair, and where that leaves a fault.
+import time { Date }
+import ../share/vocabulary { nights_to_close, Stage, Verdict }
+import ./records { Night }
+
+// All that the rule needs to know about a fault. `repairs` has their times, in any order.
+pub data Case { number: Int, conditions: List<Int>, repairs: List<Moment> }
+
+// The nights that have proved the latest repair, and those on which the fault has come back since.
+pub data Standing { stage: Stage, proofs: List<Date>, recurrences: List<Date> }
+
+// ## The rule as NOTES.md words it
+// The claims use these and the code doesn't, so that one slip can't change both.
+
+spec fn is_proof(case: Case, night: Night, now: Moment) -> Bool {
+  case.repairs.size > 0
+    and (every repaired in case.repairs { repaired < night.begins })
+    and (every condition in case.conditions { night.entry.conditions.has(condition) })
+    and not night.entry.came_back.has(case.number)
+    and night.ends <= now
+}
+
+spec fn is_recurrence(case: Case, night: Night) -> Bool {
+  case.repairs.size > 0
+    and (every repaired in case.repairs { repaired < night.ends })
+    and night.entry.came_back.has(case.number)
+}
+
+// ## The code
+
+// The fault's conditions that aren't among these.
+pub fn Case.missing_from(self, conditions: [Int]) -> List<Int> {
+  @conditions.filter(condition => not conditions.has(condition))
+}
+
+pub fn Case.verdict(self, night: Night, now: Moment) -> Verdict {
+  claim (result is :proof) == is_proof(self, night, now)
+  claim (result is :came_back) == is_recurrence(self, night)
+
+  repaired = @repairs.max() else return :before_repair
+
+  // The log doesn't say at what hour a fault came back. So a night in which a repair was made can
+  // count against that repair, though never for it.
+  if repaired < night.ends and night.entry.came_back.has(@number) { return :came_back }
+  if night.begins <= repaired { return :before_repair }
+  if not @conditions.all(condition => night.entry.conditions.has(condition)) { return :no_test }
+  if now < night.ends { :under_way } else { :proof }
+}
+
+pub fn Case.standing(self, log: [Night], now: Moment) -> Standing {
+  spec proof_count = log.count(night => is_proof(self, night, now))
+  spec has_recurred = any night in log { is_recurrence(self, night) }
+  claim result.proofs.size == proof_count
+  claim (result.stage is :closed) == (proof_count >= 3 and not has_recurred)
+  claim (result.stage is :reopened) == has_recurred
+  claim (result.stage is :open) == @repairs.is_empty()
+
+  // The harm: a fault is never called closed, or left waiting, when it has been seen and nobody has
+  // worked on it since.
+  claim if result.stage is :closed | :waiting {
+    every night in log {
+      if night.entry.came_back.has(@number) {
+        any repaired in @repairs { repaired >= night.ends }
+      }
+    }
+  }
+
+  var proofs = List<Date>(), recurrences = List<Date>()
+  for night in log {
+    match @verdict(night, now) {
+      :proof => proofs.push(night.date)
+      :came_back => recurrences.push(night.date)
+      else => {}
+    }
+  }
+
+  stage = stage_after(@repairs.size, recurrences.size, proofs.size >= nights_to_close)
+  Standing { stage, proofs, recurrences }
+}
+
+table stage_after(repairs: Int, recurrences: Int, has_enough_proof: Bool) -> Stage {
+  0 | _ | _     => :open
+  _ | 0 | true  => :closed
+  _ | 0 | false => :waiting
+  _ | _ | _     => :reopened
+}
