@@ -8,7 +8,7 @@ pub table Role | label: Str {
 }
 
 // The things that only some roles may do. src/access.stet says which.
-pub type Action = add_condition | manage
+pub type Action = report | add_condition | manage
 
 // The crew can arrange an instrument or a way of observing, but has to wait for weather.
 pub table ConditionKind | label: Str    | can_be_arranged: Bool {
@@ -18,18 +18,18 @@ pub table ConditionKind | label: Str    | can_be_arranged: Bool {
 }
 
 // Where a fault stands. This is never saved, but worked out from its repairs and the night log.
-pub table Stage | label: Str | tone: Literal {
-  reopened | "Reopened"       | "danger"
-  open     | "Needs repair"   | "warning"
-  waiting  | "Awaiting proof" | "primary"
-  closed   | "Closed"         | "success"
+pub table Stage | label: Str       | tone: Literal {
+  reopened      | "Reopened"       | "danger"
+  open          | "Needs repair"   | "warning"
+  waiting       | "Awaiting proof" | "primary"
+  closed        | "Closed"         | "success"
 }
 
 // What one night says about a fault's latest repair.
 pub type Verdict =
   | before_repair  // The night doesn't follow it, or there isn't one.
   | came_back
-  | no_test  // One of the fault's conditions was missing.
+  | no_test    // One of the fault's conditions was missing.
   | under_way  // It will be proof if the log still says the same at dawn.
   | proof
 

@@ -5,12 +5,14 @@ import ../share/vocabulary { Action, Role }
 import ./roles
 
 table may(role: Role, action: Action) -> Bool {
+  :operator           | :report        => true
   :operator or :admin | :add_condition => true
   :admin              | :manage        => true
   _                   | _              => false
 }
 
 table refusal(action: Action) -> Str {
+  :report        => "Only night operators can report a fault or change a report."
   :add_condition => "Only night operators and the admin can add a condition."
   :manage        => "Only the admin can do that."
 }

@@ -2,6 +2,8 @@ import server/access_test { Customer }
 import server/scenarios { anonymous }
 import server/two_worlds
 import ./account { joined, signed_in }
+import ./conditions
+import ./crew
 import ./main { play }
 import ./people { invited }
 
@@ -33,10 +35,11 @@ test "only the admin can tell what someone's email address is" with scenarios {
 // What a role may use comes after `except`, so that a route that's added later is refused too.
 const all_but_reading = """
   /_calls/* except /_calls/account/* /_calls/reset/* /_calls/session /_calls/sign_out
-  /_calls/conditions/list
+  /_calls/conditions/list /_calls/faults/*
   """
 
-const for_operators = "/_calls/conditions/add /_calls/conditions/add_usual"
+const for_operators = "/_calls/reports/* /_calls/conditions/add /_calls/conditions/add_usual"
+const for_admins = "/_calls/people/* /_calls/conditions/*"
 
 fn set_up_crew(name: Str) -> Customer {
   (viewer, admin) = (joined(name), signed_in("admin"))
@@ -44,6 +47,8 @@ fn set_up_crew(name: Str) -> Customer {
   (engineer, _) = invited("day-{name}", :engineer)
   (leaver, leaver_id) = invited("left-{name}", :operator)
   admin.send(Server.people.set_disabled(leaver_id, true))
+  operator.send(Server.conditions.add_usual())
+  _ = crew.report(operator, "Dome sticks", [crew.cold])
   Customer {
     people: [copy operator, copy engineer, copy viewer],
     staff: [copy admin],
@@ -52,6 +57,7 @@ fn set_up_crew(name: Str) -> Customer {
       (viewer, all_but_reading),
       (operator, "{all_but_reading} {for_operators}"),
       (engineer, all_but_reading),
+      (admin, "{all_but_reading} {for_admins}"),
       (
         leaver,
         "/_calls/* except /_calls/account/sign_in /_calls/reset/* /_calls/session /_calls/sign_out",

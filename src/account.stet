@@ -13,6 +13,13 @@ pub type UserName = records.UserName
 
 pub fn name_of(db: State, user_id: Str) -> Text { db.names.get(user_id) else "" }
 
+// A Stamp as it's shown.
+pub data Byline { name: Text, at: Moment }
+
+pub fn byline(db: State, signed: records.Stamp) -> Byline {
+  Byline { name: name_of(db, signed.user_id), at: signed.at }
+}
+
 pub data Me { name: Text, role: Role, may: List<Action> }
 
 export query me(user: User, db: State) -> Me {

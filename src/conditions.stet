@@ -29,6 +29,20 @@ pub fn catalog(db: State) -> List<Condition> {
     .sorted_by(condition => Int(condition.kind))
 }
 
+// The conditions that have these ids, in the catalog's order.
+pub fn among(all: [Condition], ids: [Int]) -> List<Condition> {
+  all.filter(condition => ids.has(condition.id))
+}
+
+// Returns the ids in order and without repeats, so that two sets of ticks can be compared.
+pub fn checked(db: State, ids: [Int]) -> List<Int> {
+  if not ids.all(id => db.conditions.has(id)) {
+    fail calls.invalid("One of those conditions isn't on the list.")
+  }
+
+  db.conditions.all().keys().filter(id => ids.has(id))
+}
+
 export query list(_user: User, db: State) -> List<Condition> { catalog(db) }
 
 export mutation add(edit db: State, edit tx: Tx, name: ConditionName, kind: ConditionKind) {

@@ -8,6 +8,13 @@ pub type UserName = Text
 pub type ConditionName = Text
   where not it.is_blank() and it.char_count() <= 40, "Enter a name of up to 40 characters."
 
+pub type Title = Text
+  where not it.is_blank() and it.char_count() <= 120,
+    "Say what went wrong, in up to 120 characters."
+
+// With no conditions, even a night with the dome shut would pass for a test.
+pub type Triggers = List<Int> where not it.is_empty(), "Tick at least one condition."
+
 pub type Notes = Text where it.char_count() <= 4_000, "Keep this to 4,000 characters."
 
 // Who wrote something, and when.
@@ -16,7 +23,13 @@ pub data Stamp { user_id: Text, at: Moment }
 // Something that can bring a fault on, such as high wind or one of the instruments.
 pub data Condition { name: ConditionName, kind: ConditionKind }
 
-// What an operator says of a night: its conditions' ids, and the numbers of the faults that recurred.
+// What an operator says of a fault. It takes all of the conditions together to test a repair.
+pub data Report { title: Title, details: Notes = "", conditions: Triggers }
+
+pub data Fault { report: Report, first_seen: Date, signed: Stamp }
+
+// What an operator says of a night: its conditions' ids, and the numbers of the faults that
+// recurred.
 pub data Entry { conditions: List<Int> = [], came_back: List<Int> = [], notes: Notes = "" }
 
 // A night keeps its own hours, so that a later change to the calendar can't rewrite a proof.

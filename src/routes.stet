@@ -4,7 +4,9 @@ import server/http
 import ./account
 import ./account_mail
 import ./conditions
+import ./faults
 import ./people
+import ./reports
 import ./reset
 import ./state { database }
 
@@ -19,7 +21,9 @@ pub fn config() -> http.Config {
 pub fn add(edit router: backend.Router) {
   account.add_routes(edit router)
   conditions.add_routes(edit router)
+  faults.add_routes(edit router)
   people.add_routes(edit router)
+  reports.add_routes(edit router)
   reset.add_routes(edit router)
   backend.add_sign_out(edit router, database)
   router.background(() => account_mail.send_codes(database))

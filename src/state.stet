@@ -3,13 +3,14 @@
 import server/members
 import server/saved_state
 import server/store
-import ./records { Condition, UserName }
+import ./records { Condition, Fault, Stamp, UserName }
 import ./roles { rank }
 
 pub type State {
   // By user id. These are shown to others, and email addresses aren't.
   pub names: store.Table<Text, UserName> = store.Table(),
   pub conditions: store.Table<Int, Condition> = store.Table(),  // numbered from 1
+  pub faults: store.Table<Int, Fault> = store.Table(),          // numbered from 1
 }
 
 pub State is store.Tables
@@ -33,7 +34,8 @@ pub State is saved_state.Stored {
   // This runs after every change, and nothing is saved if a rule is broken. `stet prove` also shows
   // that no mutation breaks one that says `keeps_rule`.
   fn rules(before: State, after: State, edit tx: saved_state.Tx) {
-    State { names, conditions } = after
+    State { names, conditions, faults } = after
+    is_operator = tx.role == rank(:operator)
 
     only_own_name = names.all_changes(before.names, (member_id, _, _) => member_id == tx.user_id)
     tx.guard_rule(
@@ -42,8 +44,7 @@ pub State is saved_state.Stored {
     )
 
     conditions_stay = conditions.all_changes(before.conditions, (_, was, is_now) => {
-      is_now is not none
-        and (tx.role == rank(:admin) or (was is none and tx.role == rank(:operator)))
+      is_now is not none and (tx.role == rank(:admin) or (was is none and is_operator))
     })
 
     kept_conditions = tx.keeps_rule(
@@ -51,5 +52,23 @@ pub State is saved_state.Stored {
       conditions_stay,
     )
     proved require kept_conditions
+
+    operators_report = faults.all_changes(before.faults, (_, was, is_now) => {
+      is_operator and is_now is some(fault) and fault.signed == (was?.signed else stamp(tx))
+    })
+
+    kept_reports = tx.keeps_rule(
+      "only operators report a fault or change one, and none is removed",
+      operators_report,
+    )
+    proved require kept_reports
   }
+}
+
+// Signs a row for whoever is making this change.
+pub fn stamp(tx: saved_state.Tx) -> Stamp {
+  // The rules and the mutations both call this, so only this claim would notice a mistake in it.
+  claim result.user_id == tx.user_id and result.at == tx.now
+
+  Stamp { user_id: tx.user_id, at: tx.now }
 }

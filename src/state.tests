@@ -1,12 +1,29 @@
 // These tests break each rule in `State.rules` on purpose. The mutations never do, so nothing else
 // would notice if a rule were weakened or removed.
+import time { Date }
 import ../share/vocabulary { Role }
+import ./records { Report }
 
 const cold = Condition { name: "Deep cold", kind: :weather }
+
+const march_1 = Date { year: 2027, month: 3, day: 1 }
+
+// Each test's edit is made by Ann, on the evening of March 2.
+const by_ann = Stamp { user_id: "ann", at: march_1.start_of_day() + 47h }
+const by_bo = Stamp { user_id: "bo", at: by_ann.at }
+
+fn fault(take signed: Stamp, condition: Int = 1) -> Fault {
+  Fault {
+    report: Report { title: "Dome sticks", conditions: [condition] },
+    first_seen: march_1,
+    signed,
+  }
+}
 
 fn sample_state() -> State {
   var sample = State {}
   sample.conditions.insert(1, cold)
+  sample.faults.insert(1, fault(by_bo))
   sample
 }
 
@@ -14,7 +31,7 @@ fn sample_state() -> State {
 fn roles_allowed(make_edit: fn(edit State)) -> List<Role> {
   Role.all.filter(role => {
     before = sample_state()
-    var after = copy before, tx = saved_state.fake_tx("ann", Moment.epoch(), rank(role))
+    var after = copy before, tx = saved_state.fake_tx("ann", by_ann.at, rank(role))
     make_edit(edit after)
     saved_state.run_rules(before, after, edit tx)
     tx.broken_rule is none
@@ -31,4 +48,12 @@ test "operators add conditions, only the admin changes one, and none is removed"
   expect roles_allowed(db => db.conditions.put(2, wind)) == [:operator, :admin]
   expect roles_allowed(db => db.conditions.put(1, wind)) == [:admin]
   expect roles_allowed(db => db.conditions.remove(1)).is_empty()
+}
+
+test "only operators report a fault or change one, and none is removed" {
+  expect roles_allowed(db => db.faults.put(2, fault(by_ann))) == [:operator]
+  expect roles_allowed(db => db.faults.put(1, fault(by_bo, condition: 2))) == [:operator]
+  expect roles_allowed(db => db.faults.put(2, fault(by_bo))).is_empty()
+  expect roles_allowed(db => db.faults.put(1, fault(by_ann))).is_empty()
+  expect roles_allowed(db => db.faults.remove(1)).is_empty()
 }

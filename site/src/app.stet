@@ -5,7 +5,9 @@ import site
 import ./layout { Layout }
 import ./account_screen
 import ./conditions_screen
+import ./fault_screen
 import ./people_screen
+import ./report_screens
 import ./reset_screens
 import ./sign_in { SignInForm }
 

@@ -1,0 +1,15 @@
+.tags { display: flex; flex-wrap: wrap; gap: 0.3rem; margin: 0; padding: 0; list-style: none }
+
+.tag {
+  display: inline-flex;
+  align-items: center;
+  gap: 0.3rem;
+  margin: 0;
+  padding: 0.1rem 0.55rem;
+  border: 1px solid var(--border);
+  border-radius: 1rem;
+  font-size: 0.8125rem;
+  font-weight: 400;
+}
+
+.tag :global(svg) { width: 0.85rem; height: 0.85rem; color: var(--muted-foreground) }

@@ -1,0 +1,36 @@
+// The small pieces that describe a fault or a night, wherever it's shown.
+import icons { Icon }
+import locale
+import time
+import ../../share/vocabulary { ConditionKind, Stage }
+import ../../src/account { Byline }
+import ../../src/conditions { Condition }
+
+pub view KindIcon(kind: ConditionKind) {
+  match kind {
+    :weather => <Icon name={icons.cloud_moon}/>
+    :instrument => <Icon name={icons.aperture}/>
+    :operation => <Icon name={icons.telescope}/>
+  }
+}
+
+pub view ConditionTags(conditions: [Condition]) {
+  <ul class="tags">
+    for condition in conditions {
+      <li class="tag"><KindIcon kind={condition.kind}/>{condition.name}</li>
+    }
+  </ul>
+}
+
+pub view StageBadge(stage: Stage) { <span class="badge {stage.tone}">{stage.label}</span> }
+
+pub view Signature(by: Byline) {
+  <small class="muted">"{by.name} · {chile_time(by.at)}"</small>
+}
+
+// The rules go by the observatory's clock, so that's the one to show, wherever the reader is.
+fn chile_time(at: Moment) -> Text {
+  offset = locale.utc_offset(at, "America/Santiago") else return "{at}"
+  clock = time.time_of_day(at + offset)
+  "{locale.date(time.date(at + offset))}, {clock.hour.zero_pad(2)}:{clock.minute.zero_pad(2)}"
+}

@@ -1,0 +1,57 @@
+// Where an operator reports a fault.
+import editing { Draft }
+import router
+import ../../src/conditions { Condition }
+import ../../src/records { Report }
+import ../../src/reports
+import ./condition_picker { ConditionPicker }
+import ./layout { Field, Shell }
+
+view NewReport() at "/report" in Shell {
+  live night = await Server.reports.usual_night()
+  live catalog = await Server.conditions.list()
+  var draft = Draft<Report>.blank()
+
+  <title>"Report a fault"</title>
+  <main class="flow narrow">
+    <hgroup>
+      <h1>"Report a fault"</h1>
+      <p>"If a known fault has come back, tick it in the night's log instead."</p>
+    </hgroup>
+    <form
+      edits={edit @draft}
+      key={1}
+      on.submit={
+        number = await Server.reports.add(form)
+        form.reset()
+        router.push("/faults/{number}")
+      }
+    >
+      <ReportFields report={edit @draft} catalog={@catalog}/>
+      <Field
+        label="Night it was first seen"
+        name="first_seen"
+        type="date"
+        value="{@night}"
+        required
+      />
+      <footer><button class="primary">"Report fault"</button></footer>
+    </form>
+  </main>
+}
+
+view ReportFields(edit report: Draft<Report>, catalog: [Condition]) {
+  <Field label="What went wrong" value={edit @report.title} required autocomplete="off"/>
+  <label>"Details" <textarea rows="3" value={edit @report.details}></textarea></label>
+  <fieldset>
+    <legend>"Conditions that bring it on"</legend>
+    <p class="muted">
+      "Only nights that have all of these will test a repair. If it can happen on any working night, tick one that's always true then, such as “Dome open”."
+    </p>
+    <ConditionPicker offered={catalog}>
+      view checkbox(condition) {
+        <input type="checkbox" checked={edit @report.conditions} value={condition.id}/>
+      }
+    </ConditionPicker>
+  </fieldset>
+}

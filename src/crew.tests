@@ -1,0 +1,29 @@
+// What the scenes share. Each begins at 06:00 in Chile on March 1, 2027, as the night of February
+// 28 is ending.
+import time { Date }
+import server/scenarios { TestClient }
+import ./conditions
+import ./people { invited }
+import ./records { Report, Title, Triggers }
+import ./reports
+
+// The ids of some of the usual conditions.
+pub const cold = 1
+pub const wind = 2
+pub const spectrograph = 5
+
+// Returns Olga, an operator, and Ed, an engineer, at a desk that has the usual conditions.
+pub fn on_duty() -> (TestClient, TestClient) {
+  ((olga, _), (ed, _)) = (invited("olga", :operator), invited("ed", :engineer))
+  olga.send(Server.conditions.add_usual())
+  (olga, ed)
+}
+
+// Day 0 is February 28.
+pub fn march(day: Int) -> Date {
+  Date { year: 2027, month: 2, day: 28 }.plus_days(day) else panic("that's this year")
+}
+
+pub fn report(operator: TestClient, title: Title, triggers: Triggers) -> Int {
+  operator.send(Server.reports.add(Report { title, conditions: triggers }, march(0)))
+}

@@ -1,0 +1,44 @@
+// Brings the saved rows to the rule in proving.stet, and sums up each fault for the screens.
+import calls
+import time { Date }
+import ../share/vocabulary { Stage }
+import ./conditions { Condition }
+import ./proving { Case }
+import ./records { Fault, Night }
+import ./state { State }
+
+pub data Summary {
+  key number: Int,
+  title: Text,
+  conditions: List<Condition>,
+  first_seen: Date,
+  stage: Stage,
+  proofs: Int,  // how many nights have proved the latest repair
+}
+
+// What every fault is judged against. A query reads it once, however many faults it shows.
+pub data Desk { catalog: List<Condition>, log: List<Night>, now: Moment }
+
+pub fn Desk.new(db: State, now: Moment) -> Desk {
+  Desk { catalog: conditions.catalog(db), log: [], now }
+}
+
+pub fn fault(db: State, number: Int) -> Fault {
+  db.faults.get(number) else fail calls.not_found("There's no fault with that number.")
+}
+
+pub fn case_of(_db: State, number: Int, saved: Fault) -> Case {
+  Case { number, conditions: saved.report.conditions, repairs: [] }
+}
+
+pub fn Desk.summary(self, db: State, number: Int, saved: Fault) -> Summary {
+  standing = case_of(db, number, saved).standing(@log, @now)
+  Summary {
+    number,
+    title: saved.report.title,
+    conditions: conditions.among(@catalog, saved.report.conditions),
+    first_seen: saved.first_seen,
+    stage: standing.stage,
+    proofs: standing.proofs.size,
+  }
+}

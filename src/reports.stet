@@ -1,0 +1,35 @@
+// An operator's report of a fault.
+import calls
+import time { Date }
+import server/backend { Now, Tx, User }
+import ./access
+import ./calendar
+import ./conditions
+import ./records { Fault, Report, Triggers }
+import ./state { stamp, State }
+
+// The night that a new report is most likely about. Refusing it keeps other roles off the form.
+export query usual_night(user: User, now: Now) -> Date {
+  access.permit(user.role, :report)
+  calendar.latest_night(now)
+}
+
+// Returns the new fault's number.
+export mutation add(edit db: State, edit tx: Tx, report: Report, first_seen: Date) -> Int {
+  access.permit(tx.role, :report)
+  if first_seen > calendar.latest_night(tx.now) {
+    fail calls.invalid(
+      "That night hasn't begun. Give the date of its evening.",
+      field: "first_seen",
+    )
+  }
+
+  number = db.faults.size() + 1
+  db.faults.insert(number, Fault { report: checked(db, report), first_seen, signed: stamp(tx) })
+  number
+}
+
+fn checked(db: State, report: Report) -> Report {
+  triggers = Triggers.of(conditions.checked(db, report.conditions)) else panic("one was ticked")
+  Report { ..report, conditions: triggers }
+}
