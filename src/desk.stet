@@ -42,3 +42,7 @@ pub fn Desk.summary(self, db: State, number: Int, saved: Fault) -> Summary {
     proofs: standing.proofs.size,
   }
 }
+
+pub fn Desk.summaries(self, db: State) -> List<Summary> {
+  db.faults.all().map(row => @summary(db, row.key(), row.value()))
+}

@@ -7,6 +7,8 @@ import ./state { State }
 
 pub data FaultFile { summary: Summary, report: Report, reported: Byline }
 
+export query all(_user: User, db: State, now: Now) -> List<Summary> { Desk(db, now).summaries(db) }
+
 export query one(_user: User, db: State, now: Now, number: Int) -> FaultFile {
   saved = desk.fault(db, number)
   FaultFile {

@@ -5,6 +5,7 @@ import site
 import ./layout { Layout }
 import ./account_screen
 import ./conditions_screen
+import ./fault_list_screen
 import ./fault_screen
 import ./people_screen
 import ./report_screens

@@ -2,7 +2,7 @@
 import icons { Icon }
 import locale
 import time
-import ../../share/vocabulary { ConditionKind, Stage }
+import ../../share/vocabulary { ConditionKind, nights_to_close, Stage }
 import ../../src/account { Byline }
 import ../../src/conditions { Condition }
 
@@ -23,6 +23,17 @@ pub view ConditionTags(conditions: [Condition]) {
 }
 
 pub view StageBadge(stage: Stage) { <span class="badge {stage.tone}">{stage.label}</span> }
+
+// A moon for each of the nights that it takes to close a fault, lit once that night has come.
+pub view ProofMoons(proofs: Int) {
+  lit = min(proofs, nights_to_close)
+
+  <span class="moons" role="img" aria-label="{lit} of {nights_to_close} nights of proof">
+    for night in 0..nights_to_close {
+      <span class="moon" class.lit={night < lit}><Icon name={icons.moon}/></span>
+    }
+  </span>
+}
 
 pub view Signature(by: Byline) {
   <small class="muted">"{by.name} · {chile_time(by.at)}"</small>

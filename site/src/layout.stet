@@ -32,6 +32,9 @@ pub view Shell(children: view()) in Layout {
     <header>
       <a class="brand" href="/"><Icon name={icons.telescope}/>"Fault desk"</a>
       <nav>
+        <a href="/faults" aria-current={if is_in("faults") { "page" }}>
+          <Icon name={icons.wrench}/>"Faults"
+        </a>
         <a href="/" aria-current={if is_in("") { "page" }}>
           <Icon name={icons.thermometer_snowflake}/>"Conditions"
         </a>
