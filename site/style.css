@@ -16,3 +16,6 @@ fieldset[name=code] { display: contents }
 .account { height: auto; padding-block: 0.25rem; text-align: start; line-height: 1.2 }
 .account small { display: block; color: var(--muted-foreground); font-weight: 400 }
 .code { white-space: nowrap; font-weight: 400 }
+
+/* Text that someone has typed keeps its line breaks. */
+.written { white-space: pre-wrap; overflow-wrap: anywhere }

@@ -6,6 +6,7 @@ import ./roles
 
 table may(role: Role, action: Action) -> Bool {
   :operator           | :report        => true
+  :engineer           | :repair        => true
   :operator or :admin | :add_condition => true
   :admin              | :manage        => true
   _                   | _              => false
@@ -13,6 +14,7 @@ table may(role: Role, action: Action) -> Bool {
 
 table refusal(action: Action) -> Str {
   :report        => "Only night operators can report a fault or change a report."
+  :repair        => "Only day engineers can record a repair."
   :add_condition => "Only night operators and the admin can add a condition."
   :manage        => "Only the admin can do that."
 }

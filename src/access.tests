@@ -39,6 +39,7 @@ const all_but_reading = """
   """
 
 const for_operators = "/_calls/reports/* /_calls/conditions/add /_calls/conditions/add_usual"
+const for_engineers = "/_calls/repairs/add"
 const for_admins = "/_calls/people/* /_calls/conditions/*"
 
 fn set_up_crew(name: Str) -> Customer {
@@ -48,7 +49,7 @@ fn set_up_crew(name: Str) -> Customer {
   (leaver, leaver_id) = invited("left-{name}", :operator)
   admin.send(Server.people.set_disabled(leaver_id, true))
   operator.send(Server.conditions.add_usual())
-  _ = crew.report(operator, "Dome sticks", [crew.cold])
+  crew.repair(engineer, crew.report(operator, "Dome sticks", [crew.cold]))
   Customer {
     people: [copy operator, copy engineer, copy viewer],
     staff: [copy admin],
@@ -56,7 +57,7 @@ fn set_up_crew(name: Str) -> Customer {
     refused: [
       (viewer, all_but_reading),
       (operator, "{all_but_reading} {for_operators}"),
-      (engineer, all_but_reading),
+      (engineer, "{all_but_reading} {for_engineers}"),
       (admin, "{all_but_reading} {for_admins}"),
       (
         leaver,

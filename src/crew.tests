@@ -1,10 +1,14 @@
 // What the scenes share. Each begins at 06:00 in Chile on March 1, 2027, as the night of February
 // 28 is ending.
+import calls { Seen }
 import time { Date }
 import server/scenarios { TestClient }
 import ./conditions
+import ./desk { Summary }
+import ./faults
 import ./people { invited }
 import ./records { Report, Title, Triggers }
+import ./repairs
 import ./reports
 
 // The ids of some of the usual conditions.
@@ -26,4 +30,12 @@ pub fn march(day: Int) -> Date {
 
 pub fn report(operator: TestClient, title: Title, triggers: Triggers) -> Int {
   operator.send(Server.reports.add(Report { title, conditions: triggers }, march(0)))
+}
+
+pub fn summary(reader: TestClient, number: Int) -> Summary {
+  reader.send(Server.faults.one(number)).summary
+}
+
+pub fn repair(engineer: TestClient, number: Int) {
+  engineer.send(Server.repairs.add(Seen.of(summary(engineer, number)), "Replaced the bearing."))
 }

@@ -12,6 +12,7 @@ pub data Summary {
   title: Text,
   conditions: List<Condition>,
   first_seen: Date,
+  repaired: Moment?,  // when the latest repair was recorded
   stage: Stage,
   proofs: Int,  // how many nights have proved the latest repair
 }
@@ -27,17 +28,20 @@ pub fn fault(db: State, number: Int) -> Fault {
   db.faults.get(number) else fail calls.not_found("There's no fault with that number.")
 }
 
-pub fn case_of(_db: State, number: Int, saved: Fault) -> Case {
-  Case { number, conditions: saved.report.conditions, repairs: [] }
+pub fn case_of(db: State, number: Int, saved: Fault) -> Case {
+  repairs = db.repairs.all().under(number).map(row => row.value().signed.at)
+  Case { number, conditions: saved.report.conditions, repairs }
 }
 
 pub fn Desk.summary(self, db: State, number: Int, saved: Fault) -> Summary {
-  standing = case_of(db, number, saved).standing(@log, @now)
+  case = case_of(db, number, saved)
+  standing = case.standing(@log, @now)
   Summary {
     number,
     title: saved.report.title,
     conditions: conditions.among(@catalog, saved.report.conditions),
     first_seen: saved.first_seen,
+    repaired: case.repairs.max(),
     stage: standing.stage,
     proofs: standing.proofs.size,
   }

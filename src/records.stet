@@ -15,6 +15,10 @@ pub type Title = Text
 // With no conditions, even a night with the dome shut would pass for a test.
 pub type Triggers = List<Int> where not it.is_empty(), "Tick at least one condition."
 
+pub type Explanation = Text
+  where not it.is_blank() and it.char_count() <= 4_000,
+    "Write something, in up to 4,000 characters."
+
 pub type Notes = Text where it.char_count() <= 4_000, "Keep this to 4,000 characters."
 
 // Who wrote something, and when.
@@ -27,6 +31,8 @@ pub data Condition { name: ConditionName, kind: ConditionKind }
 pub data Report { title: Title, details: Notes = "", conditions: Triggers }
 
 pub data Fault { report: Report, first_seen: Date, signed: Stamp }
+
+pub data Repair { work: Explanation, signed: Stamp }
 
 // What an operator says of a night: its conditions' ids, and the numbers of the faults that
 // recurred.

@@ -6,6 +6,7 @@ import ./account_mail
 import ./conditions
 import ./faults
 import ./people
+import ./repairs
 import ./reports
 import ./reset
 import ./state { database }
@@ -23,6 +24,7 @@ pub fn add(edit router: backend.Router) {
   conditions.add_routes(edit router)
   faults.add_routes(edit router)
   people.add_routes(edit router)
+  repairs.add_routes(edit router)
   reports.add_routes(edit router)
   reset.add_routes(edit router)
   backend.add_sign_out(edit router, database)

@@ -3,7 +3,7 @@
 import server/members
 import server/saved_state
 import server/store
-import ./records { Condition, Fault, Stamp, UserName }
+import ./records { Condition, Fault, Repair, Stamp, UserName }
 import ./roles { rank }
 
 pub type State {
@@ -11,6 +11,9 @@ pub type State {
   pub names: store.Table<Text, UserName> = store.Table(),
   pub conditions: store.Table<Int, Condition> = store.Table(),  // numbered from 1
   pub faults: store.Table<Int, Fault> = store.Table(),          // numbered from 1
+
+  // By the fault's number and then an id, so each fault's are together and in order.
+  pub repairs: store.Table<(Int, Text), Repair> = store.Table(),
 }
 
 pub State is store.Tables
@@ -34,7 +37,7 @@ pub State is saved_state.Stored {
   // This runs after every change, and nothing is saved if a rule is broken. `stet prove` also shows
   // that no mutation breaks one that says `keeps_rule`.
   fn rules(before: State, after: State, edit tx: saved_state.Tx) {
-    State { names, conditions, faults } = after
+    State { names, conditions, faults, repairs } = after
     is_operator = tx.role == rank(:operator)
 
     only_own_name = names.all_changes(before.names, (member_id, _, _) => member_id == tx.user_id)
@@ -62,6 +65,16 @@ pub State is saved_state.Stored {
       operators_report,
     )
     proved require kept_reports
+
+    engineers_repair = repairs.all_changes(before.repairs, (_, was, is_now) => {
+      tx.role == rank(:engineer) and was is none and is_now?.signed == stamp(tx)
+    })
+
+    kept_repairs = tx.keeps_rule(
+      "only engineers record a repair, and it's never backdated, changed or removed",
+      engineers_repair,
+    )
+    proved require kept_repairs
   }
 }
 

@@ -24,6 +24,7 @@ fn sample_state() -> State {
   var sample = State {}
   sample.conditions.insert(1, cold)
   sample.faults.insert(1, fault(by_bo))
+  sample.repairs.insert((1, "a"), Repair { work: "Greased it.", signed: by_bo })
   sample
 }
 
@@ -56,4 +57,14 @@ test "only operators report a fault or change one, and none is removed" {
   expect roles_allowed(db => db.faults.put(2, fault(by_bo))).is_empty()
   expect roles_allowed(db => db.faults.put(1, fault(by_ann))).is_empty()
   expect roles_allowed(db => db.faults.remove(1)).is_empty()
+}
+
+test "only engineers record a repair, and it's never backdated, changed or removed" {
+  repair = Repair { work: "Replaced it.", signed: by_ann }
+  expect roles_allowed(db => db.repairs.put((1, "b"), repair)) == [:engineer]
+  expect roles_allowed(db => db.repairs.put((1, "a"), repair)).is_empty()
+  expect roles_allowed(db => db.repairs.remove((1, "a"))).is_empty()
+
+  forged = Repair { ..repair, signed: each(by_bo, Stamp { ..by_ann, at: by_ann.at - 24h }) }
+  expect roles_allowed(db => db.repairs.put((1, "b"), forged)).is_empty()
 }

@@ -1,10 +1,17 @@
 // All that's known about one fault.
+import calls
 import locale
-import ../../src/faults
-import ./labels { ConditionTags, Signature, StageBadge }
+import ../../share/vocabulary { nights_to_close }
+import ../../src/account
+import ../../src/desk { Summary }
+import ../../src/faults { FaultFile }
+import ../../src/repairs
+import ./fault_history { History }
+import ./labels { ConditionTags, names, ProofMoons, StageBadge }
 import ./layout { Shell }
 
 view FaultScreen(number: Int) at "/faults/{number}" in Shell {
+  live me = await Server.account.me()
   live file = await Server.faults.one(number)
   live fault = @file.summary
 
@@ -22,7 +29,74 @@ view FaultScreen(number: Int) at "/faults/{number}" in Shell {
         </div>
       </div>
     </header>
-    <p>{@file.report.details}</p>
-    <Signature by={@file.reported}/>
+    <div class="columns">
+      <section class="wide">
+        <h2>"History"</h2>
+        <History events={@file.history}/>
+      </section>
+      <aside class="stack">
+        <Status file={@file}/>
+        if @me.may.has(:repair) and @fault.stage is not :closed { <RepairForm fault={@fault}/> }
+      </aside>
+    </div>
   </main>
+}
+
+// Says in words where the fault stands, and what has to happen next.
+view Status(file: FaultFile) {
+  fault = file.summary
+
+  <div class="card standing" role="status">
+    if fault.stage is :waiting | :closed { <ProofMoons proofs={fault.proofs}/> }
+    match fault.stage {
+      :open => {
+        <h2>"Waiting for a repair"</h2>
+        <p>"No night counts until a day engineer has recorded one."</p>
+      }
+      :reopened => {
+        <h2>"The repair didn't hold"</h2>
+        <p>"No night counts until a day engineer has recorded another."</p>
+      }
+      :waiting => {
+        <h2>"{(nights_to_close - fault.proofs).with_noun("more night", "more nights")} to go"</h2>
+        if file.counts_from is some(first) {
+          <p>"Nights with {names(fault.conditions)} count from {locale.date(first)}."</p>
+        }
+      }
+      :closed => {
+        <h2>"The repair is proved"</h2>
+        <p>"It has held on {fault.proofs} nights that tested it. Any recurrence will reopen it."</p>
+      }
+    }
+  </div>
+}
+
+// A repair starts the count again, so it's refused if the fault has changed since it was shown.
+view RepairForm(fault: Summary) {
+  live decision = calls.deciding_on(fault)
+
+  <form
+    class="card"
+    on.submit={
+      await Server.repairs.add(@decision.seen, form)
+      form.reset()
+    }
+  >
+    <h2>
+      if fault.repaired is none { "Record a repair" } else { "Record another repair" }
+    </h2>
+    <label>
+      "What you did"
+      <textarea name="work" rows="3" required></textarea>
+    </label>
+    if fault.stage is :waiting and fault.proofs > 0 {
+      <p class="alert warning">
+        "This starts the count again, and sets aside {fault.proofs.with_noun("night", "nights")} of proof."
+      </p>
+    }
+    <p class="muted">
+      "Record it before 18:00 for that night to count. It can't be changed later."
+    </p>
+    <footer><button class.primary={fault.stage is not :waiting}>"Record repair"</button></footer>
+  </form>
 }

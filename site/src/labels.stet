@@ -39,6 +39,8 @@ pub view Signature(by: Byline) {
   <small class="muted">"{by.name} · {chile_time(by.at)}"</small>
 }
 
+pub fn names(conditions: [Condition]) -> Text { locale.list(conditions.map(it => it.name)) }
+
 // The rules go by the observatory's clock, so that's the one to show, wherever the reader is.
 fn chile_time(at: Moment) -> Text {
   offset = locale.utc_offset(at, "America/Santiago") else return "{at}"

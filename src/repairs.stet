@@ -1,0 +1,21 @@
+// An engineer's record of a repair.
+import calls { Seen }
+import server/backend { Tx }
+import ./access
+import ./desk { Desk, Summary }
+import ./records { Explanation, Repair }
+import ./state { stamp, State }
+
+// `seen` is the fault as the engineer was shown it, so that they can't unknowingly set aside a
+// colleague's repair or a night of proof.
+export mutation add(edit db: State, edit tx: Tx, seen: Seen<Summary>, work: Explanation) {
+  access.permit(tx.role, :repair)
+  number = seen.value.number
+  fault = Desk(db, tx.now).summary(db, number, desk.fault(db, number))
+  if fault.stage is :closed {
+    fail calls.invalid("This fault is closed, so it needs no repair.")
+  }
+
+  seen.check_unchanged(fault)
+  db.repairs.insert((number, tx.new_id()), Repair { work, signed: stamp(tx) })
+}

@@ -1,0 +1,53 @@
+import test_tabs { css }
+import server/scenarios { wait }
+import ./crew { cold, march, on_duty, repair, report, summary, wind }
+import ./faults
+import ./main { play }
+
+test "an engineer records a repair, and the fault then awaits proof" with scenarios, test_tabs {
+  play(() => {
+    (olga, ed) = on_duty()
+    tab = ed.open_tab("/faults/{report(olga, "Dome sticks", [cold, wind])}")
+    expect tab.is_visible("Waiting for a repair")
+    tab.type("What you did", "Changed the grease.")
+    tab.click("Record repair")
+    expect tab.is_visible("Awaiting proof") and tab.is_visible("3 more nights to go")
+    expect tab.is_visible("Nights with Deep cold and High wind count from Mar 1, 2027.")
+    expect tab.texts(css(".history strong")) == ["Reported", "Repaired"]
+    expect tab.is_visible("Changed the grease.") and tab.is_visible("ed · Mar 1, 2027, 06:00")
+  })
+}
+
+test "a repair that's recorded after dusk waits for the next night" with scenarios {
+  play(() => {
+    (olga, ed) = on_duty()
+    number = report(olga, "Dome sticks", [cold])
+    wait(11h + 58m)
+    repair(ed, number)
+    expect ed.send(Server.faults.one(number)).counts_from == march(1)
+    wait(3m)
+    repair(ed, number)
+    expect ed.send(Server.faults.one(number)).counts_from == march(2)
+  })
+}
+
+test "a repair is refused if another was recorded since the engineer looked" with scenarios {
+  play(() => {
+    (olga, ed) = on_duty()
+    number = report(olga, "Dome sticks", [cold])
+    repair(ed, number)
+    seen = Seen.of(summary(ed, number))
+    wait(1m)
+    repair(ed, number)
+    expect ed.send(Server.repairs.add(seen, "Oiled it.")) fails e and e.code == "changed_elsewhere"
+  })
+}
+
+test "an operator can't record a repair" with scenarios, test_tabs {
+  play(() => {
+    (olga, _) = on_duty()
+    number = report(olga, "Dome sticks", [cold])
+    expect not olga.open_tab("/faults/{number}").is_visible("Record repair")
+    expect repair(olga, number) fails e and e.message == "Only day engineers can record a repair."
+  })
+}
