@@ -7,14 +7,21 @@ import ./roles
 table may(role: Role, action: Action) -> Bool {
   :operator           | :report        => true
   :engineer           | :repair        => true
+  :operator           | :log_night     => true
   :operator or :admin | :add_condition => true
   :admin              | :manage        => true
   _                   | _              => false
 }
 
+// Nobody can both make a repair and write the evidence for it.
+claim every role: Role {
+  if may(role, :repair) { not may(role, :log_night) and not may(role, :report) }
+}
+
 table refusal(action: Action) -> Str {
   :report        => "Only night operators can report a fault or change a report."
   :repair        => "Only day engineers can record a repair."
+  :log_night     => "Only night operators can write the night log."
   :add_condition => "Only night operators and the admin can add a condition."
   :manage        => "Only the admin can do that."
 }

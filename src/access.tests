@@ -38,7 +38,9 @@ const all_but_reading = """
   /_calls/conditions/list /_calls/faults/*
   """
 
-const for_operators = "/_calls/reports/* /_calls/conditions/add /_calls/conditions/add_usual"
+const for_operators =
+  "/_calls/night_log/* /_calls/reports/* /_calls/conditions/add /_calls/conditions/add_usual"
+
 const for_engineers = "/_calls/repairs/add"
 const for_admins = "/_calls/people/* /_calls/conditions/*"
 
@@ -50,6 +52,7 @@ fn set_up_crew(name: Str) -> Customer {
   admin.send(Server.people.set_disabled(leaver_id, true))
   operator.send(Server.conditions.add_usual())
   crew.repair(engineer, crew.report(operator, "Dome sticks", [crew.cold]))
+  crew.log(operator, 0, [crew.cold])
   Customer {
     people: [copy operator, copy engineer, copy viewer],
     staff: [copy admin],

@@ -1,13 +1,15 @@
 // What the scenes share. Each begins at 06:00 in Chile on March 1, 2027, as the night of February
 // 28 is ending.
-import calls { Seen }
+import calls { Edit, Seen }
 import time { Date }
-import server/scenarios { TestClient }
+import server/scenarios { TestClient, wait }
+import ./calendar
 import ./conditions
 import ./desk { Summary }
 import ./faults
+import ./night_log
 import ./people { invited }
-import ./records { Report, Title, Triggers }
+import ./records { Entry, Report, Title, Triggers }
 import ./repairs
 import ./reports
 
@@ -28,6 +30,11 @@ pub fn march(day: Int) -> Date {
   Date { year: 2027, month: 2, day: 28 }.plus_days(day) else panic("that's this year")
 }
 
+// Lets time pass until this hour of a day in March, in Chile.
+pub fn wait_until(day: Int, hour: Int) {
+  wait(calendar.begins(march(day)) + 1h * (hour - 18) - Clock.now())
+}
+
 pub fn report(operator: TestClient, title: Title, triggers: Triggers) -> Int {
   operator.send(Server.reports.add(Report { title, conditions: triggers }, march(0)))
 }
@@ -38,4 +45,12 @@ pub fn summary(reader: TestClient, number: Int) -> Summary {
 
 pub fn repair(engineer: TestClient, number: Int) {
   engineer.send(Server.repairs.add(Seen.of(summary(engineer, number)), "Replaced the bearing."))
+}
+
+// Logs a night in March, or corrects its log.
+pub fn log(operator: TestClient, day: Int, ticked: List<Int>, came_back: List<Int> = []) {
+  was = operator.send(Server.night_log.entry(march(day)))
+  _ = operator.send(
+    Server.night_log.save(march(day), Edit.of(was, Entry { conditions: ticked, came_back }))
+  )
 }

@@ -21,7 +21,7 @@ pub data Summary {
 pub data Desk { catalog: List<Condition>, log: List<Night>, now: Moment }
 
 pub fn Desk.new(db: State, now: Moment) -> Desk {
-  Desk { catalog: conditions.catalog(db), log: [], now }
+  Desk { catalog: conditions.catalog(db), log: db.nights.all().values(), now }
 }
 
 pub fn fault(db: State, number: Int) -> Fault {

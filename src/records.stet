@@ -39,5 +39,11 @@ pub data Repair { work: Explanation, signed: Stamp }
 pub data Entry { conditions: List<Int> = [], came_back: List<Int> = [], notes: Notes = "" }
 
 // A night keeps its own hours, so that a later change to the calendar can't rewrite a proof.
-pub data Night { date: Date, begins: Moment, ends: Moment, entry: Entry, signed: Stamp }
-  where begins < ends
+pub data Night {
+  date: Date,
+  begins: Moment,
+  ends: Moment,
+  entry: Entry,
+  signed: Stamp,
+  version: Int = 1,
+} where begins < ends

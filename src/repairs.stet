@@ -2,6 +2,7 @@
 import calls { Seen }
 import server/backend { Tx }
 import ./access
+import ./calendar
 import ./desk { Desk, Summary }
 import ./records { Explanation, Repair }
 import ./state { stamp, State }
@@ -14,6 +15,13 @@ export mutation add(edit db: State, edit tx: Tx, seen: Seen<Summary>, work: Expl
   fault = Desk(db, tx.now).summary(db, number, desk.fault(db, number))
   if fault.stage is :closed {
     fail calls.invalid("This fault is closed, so it needs no repair.")
+  }
+
+  // Tonight's recurrence would count against this repair at once. Waiting costs no night of proof.
+  if db.nights.get(calendar.tonight(tx.now)) is some(night) and night.entry.came_back.has(number) {
+    fail calls.invalid(
+      "This fault came back tonight. Record the repair after 07:00, when the night is over."
+    )
   }
 
   seen.check_unchanged(fault)

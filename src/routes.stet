@@ -5,6 +5,7 @@ import ./account
 import ./account_mail
 import ./conditions
 import ./faults
+import ./night_log
 import ./people
 import ./repairs
 import ./reports
@@ -23,6 +24,7 @@ pub fn add(edit router: backend.Router) {
   account.add_routes(edit router)
   conditions.add_routes(edit router)
   faults.add_routes(edit router)
+  night_log.add_routes(edit router)
   people.add_routes(edit router)
   repairs.add_routes(edit router)
   reports.add_routes(edit router)

@@ -1,9 +1,10 @@
 // What the server saves, and the rules that every change has to follow. Rows are held in memory,
 // and each change is synced to a log on disk before the reply is sent.
+import time { Date }
 import server/members
 import server/saved_state
 import server/store
-import ./records { Condition, Fault, Repair, Stamp, UserName }
+import ./records { Condition, Fault, Night, Repair, Stamp, UserName }
 import ./roles { rank }
 
 pub type State {
@@ -14,6 +15,10 @@ pub type State {
 
   // By the fault's number and then an id, so each fault's are together and in order.
   pub repairs: store.Table<(Int, Text), Repair> = store.Table(),
+
+  // The night log, and by date and version whatever its corrections have replaced.
+  pub nights: store.Table<Date, Night> = store.Table(),
+  pub replaced: store.Table<(Date, Int), Night> = store.Table(),
 }
 
 pub State is store.Tables
@@ -37,7 +42,7 @@ pub State is saved_state.Stored {
   // This runs after every change, and nothing is saved if a rule is broken. `stet prove` also shows
   // that no mutation breaks one that says `keeps_rule`.
   fn rules(before: State, after: State, edit tx: saved_state.Tx) {
-    State { names, conditions, faults, repairs } = after
+    State { names, conditions, faults, repairs, nights, replaced } = after
     is_operator = tx.role == rank(:operator)
 
     only_own_name = names.all_changes(before.names, (member_id, _, _) => member_id == tx.user_id)
@@ -75,6 +80,33 @@ pub State is saved_state.Stored {
       engineers_repair,
     )
     proved require kept_repairs
+
+    operators_log = nights.all_changes(before.nights, (_, _, _) => is_operator)
+      and replaced.all_changes(before.replaced, (_, _, _) => is_operator)
+    kept_log = tx.keeps_rule("only operators write the night log", operators_log)
+    proved require kept_log
+
+    has_begun = nights.all_changes(before.nights, (date, _, is_now) => {
+      is_now is some(night)
+        and night.date == date
+        and night.begins <= tx.now
+        and night.signed == stamp(tx)
+    })
+
+    kept_nights = tx.keeps_rule(
+      "a night is logged once it has begun, is signed, and is never removed",
+      has_begun,
+    )
+    proved require kept_nights
+
+    versions_stay = replaced.all_old_rows(before.replaced, _ => false)
+      and nights.all_changes(before.nights, (date, was, _) => {
+        night = was else return true
+        replaced.get((date, night.version)) == night
+      })
+
+    kept_versions = tx.keeps_rule("a correction keeps what it replaced", versions_stay)
+    proved require kept_versions
   }
 }
 

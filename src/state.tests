@@ -2,7 +2,8 @@
 // would notice if a rule were weakened or removed.
 import time { Date }
 import ../share/vocabulary { Role }
-import ./records { Report }
+import ./calendar
+import ./records { Entry, Report }
 
 const cold = Condition { name: "Deep cold", kind: :weather }
 
@@ -20,11 +21,18 @@ fn fault(take signed: Stamp, condition: Int = 1) -> Fault {
   }
 }
 
+fn log_of(day: Int, take signed: Stamp) -> Night {
+  date = march_1.with_day(day)
+  Night { date, begins: calendar.begins(date), ends: calendar.ends(date), entry: Entry {}, signed }
+}
+
 fn sample_state() -> State {
   var sample = State {}
   sample.conditions.insert(1, cold)
   sample.faults.insert(1, fault(by_bo))
   sample.repairs.insert((1, "a"), Repair { work: "Greased it.", signed: by_bo })
+  sample.nights.insert(march_1, Night { ..log_of(1, by_bo), version: 2 })
+  sample.replaced.insert((march_1, 1), log_of(1, by_bo))
   sample
 }
 
@@ -67,4 +75,33 @@ test "only engineers record a repair, and it's never backdated, changed or remov
 
   forged = Repair { ..repair, signed: each(by_bo, Stamp { ..by_ann, at: by_ann.at - 24h }) }
   expect roles_allowed(db => db.repairs.put((1, "b"), forged)).is_empty()
+}
+
+test "only operators write the night log" {
+  expect roles_allowed(db => db.nights.put(march_1.with_day(2), log_of(2, by_ann))) == [:operator]
+  expect roles_allowed(db => db.replaced.put((march_1, 2), log_of(1, by_bo))) == [:operator]
+}
+
+test "a night is logged once it has begun, is signed, and is never removed" {
+  expect roles_allowed(db => db.nights.put(march_1.with_day(3), log_of(3, by_ann))).is_empty()
+  expect roles_allowed(db => db.nights.put(march_1.with_day(3), log_of(2, by_ann))).is_empty()
+  expect roles_allowed(db => db.nights.put(march_1.with_day(2), log_of(2, by_bo))).is_empty()
+  expect roles_allowed(db => {
+    keep_version_2(edit db)
+    db.nights.remove(march_1)
+  }).is_empty()
+}
+
+fn keep_version_2(edit db: State) {
+  db.replaced.put((march_1, 2), db.nights.get(march_1) else panic("it's in the sample"))
+}
+
+test "a correction keeps what it replaced" {
+  corrected = Night { ..log_of(1, by_ann), version: 3 }
+  expect roles_allowed(db => db.nights.put(march_1, corrected)).is_empty()
+  expect roles_allowed(db => db.replaced.remove((march_1, 1))).is_empty()
+  expect roles_allowed(db => {
+    keep_version_2(edit db)
+    db.nights.put(march_1, corrected)
+  }) == [:operator]
 }
