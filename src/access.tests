@@ -35,7 +35,7 @@ test "only the admin can tell what someone's email address is" with scenarios {
 // What a role may use comes after `except`, so that a route that's added later is refused too.
 const all_but_reading = """
   /_calls/* except /_calls/account/* /_calls/reset/* /_calls/session /_calls/sign_out
-  /_calls/conditions/list /_calls/faults/*
+  /_calls/conditions/list /_calls/faults/* /_calls/nights/*
   """
 
 const for_operators =

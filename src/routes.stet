@@ -6,6 +6,7 @@ import ./account_mail
 import ./conditions
 import ./faults
 import ./night_log
+import ./nights
 import ./people
 import ./repairs
 import ./reports
@@ -25,6 +26,7 @@ pub fn add(edit router: backend.Router) {
   conditions.add_routes(edit router)
   faults.add_routes(edit router)
   night_log.add_routes(edit router)
+  nights.add_routes(edit router)
   people.add_routes(edit router)
   repairs.add_routes(edit router)
   reports.add_routes(edit router)

@@ -16,6 +16,7 @@ pub view KindIcon(kind: ConditionKind) {
 
 pub view ConditionTags(conditions: [Condition]) {
   <ul class="tags">
+    if conditions.is_empty() { <li class="muted">"None of the conditions"</li> }
     for condition in conditions {
       <li class="tag"><KindIcon kind={condition.kind}/>{condition.name}</li>
     }
@@ -40,6 +41,11 @@ pub view Signature(by: Byline) {
 }
 
 pub fn names(conditions: [Condition]) -> Text { locale.list(conditions.map(it => it.name)) }
+
+// Such as "Mon, Mar 1".
+pub fn short_date(date: time.Date) -> Text {
+  "{locale.date(date, :short_weekday)}, {locale.date(date, :month_and_day)}"
+}
 
 // The rules go by the observatory's clock, so that's the one to show, wherever the reader is.
 fn chile_time(at: Moment) -> Text {

@@ -32,16 +32,11 @@ pub view Shell(children: view()) in Layout {
     <header>
       <a class="brand" href="/"><Icon name={icons.telescope}/>"Fault desk"</a>
       <nav>
-        <a href="/faults" aria-current={if is_in("faults") { "page" }}>
-          <Icon name={icons.wrench}/>"Faults"
-        </a>
-        <a href="/" aria-current={if is_in("") { "page" }}>
-          <Icon name={icons.thermometer_snowflake}/>"Conditions"
-        </a>
+        <NavLink section="faults"><Icon name={icons.wrench}/>"Faults"</NavLink>
+        <NavLink section="nights"><Icon name={icons.notebook_pen}/>"Night log"</NavLink>
+        <NavLink section=""><Icon name={icons.thermometer_snowflake}/>"Conditions"</NavLink>
         if @me.may.has(:manage) {
-          <a href="/people" aria-current={if is_in("people") { "page" }}>
-            <Icon name={icons.users}/>"People"
-          </a>
+          <NavLink section="people"><Icon name={icons.users}/>"People"</NavLink>
         }
       </nav>
       <div class="row"><AccountMenu me={@me}/></div>
@@ -53,7 +48,13 @@ pub view Shell(children: view()) in Layout {
   <tooltips.Tooltips/>
 }
 
-fn is_in(section: Str) -> Bool { (router.segments().first() else "") == section }
+view NavLink(section: Str, children: view()) {
+  is_current = (router.segments().first() else "") == section
+
+  <a href="/{section}" aria-current={if is_current { "page" }}>
+    children()
+  </a>
+}
 
 view AccountMenu(me: Me) {
   <menus.Menu aria-label="Your account" class="ghost account">

@@ -1,0 +1,79 @@
+// One night's log, what it proved, and what it said before any corrections.
+import locale
+import time { Date }
+import ../../share/vocabulary { nights_to_close }
+import ../../src/nights { FaultName, Logged, NightSheet }
+import ./labels { ConditionTags, ProofMoons, Signature }
+import ./layout { Shell }
+
+view NightScreen(date: Date) at "/nights/{date}" in Shell {
+  live sheet = await Server.nights.one(date)
+  live earlier = await Server.nights.earlier_versions(date)
+
+  <title>"Night of {locale.date(date)}"</title>
+  <main class="flow">
+    <header>
+      <hgroup>
+        <h1>"Night of {locale.date(date, :full)}"</h1>
+        if not @sheet.is_over { <p>"Under way until 07:00"</p> }
+      </hgroup>
+    </header>
+    if @sheet.logged is some(logged) {
+      <div class="columns">
+        <section class="wide" aria-label="The log">
+          <h2>"The log"</h2><LogEntry logged={logged}/>
+        </section>
+        <section aria-label="Proof">
+          <h2>"Counts as proof for"</h2><Credits sheet={@sheet}/>
+        </section>
+      </div>
+    } else {
+      <p class="empty">
+        "Nobody has logged this night, so it counts neither for a repair nor against one."
+      </p>
+    }
+    if not @earlier.is_empty() {
+      <details>
+        <summary>{@earlier.size.with_noun("earlier version", "earlier versions")}</summary>
+        <div class="stack">
+          for i, version in @earlier key i { <div class="card"><LogEntry logged={version}/></div> }
+        </div>
+      </details>
+    }
+  </main>
+}
+
+view LogEntry(logged: Logged) {
+  <div class="stack">
+    <ConditionTags conditions={logged.conditions}/>
+    if logged.came_back.is_empty() { <p class="status success">"No known fault came back"</p> }
+    for fault in logged.came_back {
+      <p class="alert danger"><span>"Came back: " <FaultLink fault={fault}/></span></p>
+    }
+    if not logged.notes.is_blank() { <p class="written">{logged.notes}</p> }
+    <Signature by={logged.by}/>
+  </div>
+}
+
+view Credits(sheet: NightSheet) {
+  if not sheet.is_over {
+    <p class="muted">"Nothing yet. A night counts once it's over."</p>
+  } else if sheet.credits.is_empty() {
+    <p class="muted">"No fault's latest repair needed this night."</p>
+  }
+  <ul class="list">
+    for credit in sheet.credits key credit.fault.number {
+      <li>
+        <div>
+          <FaultLink fault={credit.fault}/>
+          <small>"Night {credit.place} of {nights_to_close}"</small>
+        </div>
+        <ProofMoons proofs={credit.place}/>
+      </li>
+    }
+  </ul>
+}
+
+view FaultLink(fault: FaultName) {
+  <a href="/faults/{fault.number}">"F-{fault.number} {fault.title}"</a>
+}

@@ -1,0 +1,55 @@
+import test_tabs { css }
+import server/scenarios { TestClient }
+import ./crew { cold, log, on_duty, repair, report, wait_until, wind }
+import ./main { play }
+
+// The dome is proved by March 1, 3 and 4. The guider has one quiet night, and comes back on
+// March 5. Nobody logs March 2 or 6. Returns the engineer.
+fn first_week() -> TestClient {
+  (olga, ed) = on_duty()
+  (dome, guider) = (report(olga, "Dome sticks", [cold]), report(olga, "Guider drifts", [wind]))
+  for number in [dome, guider] { repair(ed, number) }
+  wait_until(7, 12)
+  log(olga, 1, [cold, wind])
+  for day in [4, 3] { log(olga, day, [cold]) }
+  for _ in 0..2 { log(olga, 5, [wind]) }
+  log(olga, 5, [cold], came_back: [guider])
+  ed
+}
+
+test "the month shows each night's conditions, proofs and recurrences, and the gaps"
+    with scenarios, test_tabs {
+  play(() => {
+    tab = first_week().open_tab("/nights")
+    expect tab.texts(css(".row-link"))
+      == ["Sat, Mar 6", "Fri, Mar 5", "Thu, Mar 4", "Wed, Mar 3", "Tue, Mar 2", "Mon, Mar 1"]
+    expect tab.texts(css("td:nth-child(2)"))
+      == ["Not logged", "Deep cold", "Deep cold", "Deep cold", "Not logged", "Deep cold High wind"]
+    expect tab.texts(css("td:nth-child(3)")) == ["", "", "F-1", "F-1", "", "F-1"]
+    expect tab.texts(css("td:nth-child(4)")) == ["", "F-2", "", "", "", ""]
+    expect not tab.is_visible("Later")
+
+    tab.click("Earlier")
+    expect tab.is_visible("February 2027") and tab.texts(css(".row-link"))[0] == "Sun, Feb 28"
+    tab.click("Later")
+    expect tab.is_visible("March 2027")
+  })
+}
+
+test "a night shows what it proved, and what its log said before" with scenarios, test_tabs {
+  play(() => {
+    tab = first_week().open_tab("/nights/2027-03-03")
+    expect tab.texts(css("[aria-label=Proof] a")) == ["F-1 Dome sticks"]
+    expect tab.is_visible("Night 2 of 3") and tab.is_visible("No known fault came back")
+
+    tab.visit("/nights/2027-03-05")
+    expect tab.is_visible("Came back: F-2 Guider drifts")
+    tab.click("1 earlier version")
+    expect tab.texts(css("details .tag")) == ["High wind"]
+
+    tab.visit("/nights/2027-03-02")
+    expect tab.has_text(css("main"), "Nobody has logged this night")
+    tab.visit("/nights/2027-03-07")
+    expect tab.is_visible("That night hasn't begun.")
+  })
+}
