@@ -5,6 +5,7 @@ import ./account { joined, signed_in }
 import ./conditions
 import ./crew
 import ./main { play }
+import ./nights
 import ./people { invited }
 
 // The whole crew shares one desk, so this is about roles. It finds each export by itself, and fails
@@ -53,6 +54,7 @@ fn set_up_crew(name: Str) -> Customer {
   operator.send(Server.conditions.add_usual())
   crew.repair(engineer, crew.report(operator, "Dome sticks", [crew.cold]))
   crew.log(operator, 0, [crew.cold])
+  _ = operator.send(Server.nights.in_month(crew.march(0).year_month()))
   Customer {
     people: [copy operator, copy engineer, copy viewer],
     staff: [copy admin],

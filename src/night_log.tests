@@ -1,3 +1,4 @@
+import test_tabs { css, role }
 import server/scenarios
 import ./crew { cold, log, march, on_duty, repair, report, summary, wait_until, wind }
 import ./main { play }
@@ -81,5 +82,66 @@ test "a log is refused if it couldn't be true" with scenarios {
     expect log(olga, 0, [], came_back: [99]) fails e and e.message.contains("no fault with that")
     expect log(olga, -1, [], came_back: [dome]) fails e
       and e.message.contains("F-1 wasn't seen until")
+  })
+}
+
+// ## Through the page
+
+test "an operator logs a night, and later adds a fault that came back" with scenarios, test_tabs {
+  play(() => {
+    (olga, ed) = on_duty()
+    (dome, _) = (report(olga, "Dome sticks", [cold]), report(olga, "Guider drifts", [wind]))
+    repair(ed, dome)
+    wait_until(2, 8)
+    tab = olga.open_tab("/nights/2027-03-01")
+    tab.click("Log this night")
+    tab.click("Deep cold")
+    tab.type("Notes", "Minus six at dawn.")
+    tab.click("Save the log")
+    expect tab.is_visible("Night 1 of 3") and tab.is_visible("Minus six at dawn.")
+
+    tab.click("Edit the log")
+    expect tab.is_checked("Deep cold")
+    tab.click("F-1 Dome sticks came back")
+    tab.type("Any other known fault", "guider")
+    tab.click(role(:option, "F-2 Guider drifts"))
+    tab.click("Save the log")
+    expect tab.texts(css("[aria-label='The log'] a")) == ["F-1 Dome sticks", "F-2 Guider drifts"]
+    expect not tab.is_visible("Night 1 of 3") and summary(ed, dome).stage is :reopened
+
+    tab.click("Edit the log")
+    tab.click("F-1 Dome sticks came back")
+    tab.click("Save the log")
+    expect tab.texts(css("[aria-label='The log'] a")) == ["F-2 Guider drifts"]
+  })
+}
+
+test "an operator can't unknowingly save over a colleague's recurrence" with scenarios, test_tabs {
+  play(() => {
+    ((olga, ed), (pia, _)) = (on_duty(), invited("pia", :operator))
+    dome = report(olga, "Dome sticks", [cold])
+    repair(ed, dome)
+    wait_until(2, 8)
+    tab = olga.open_tab("/nights/2027-03-01/log")
+    tab.click("Deep cold")
+    log(pia, 1, [], came_back: [dome])
+    tab.click("Save the log")
+    expect tab.address() == "/nights/2027-03-01/log" and tab.is_checked("F-1 Dome sticks came back")
+    tab.click("Save the log")
+    expect olga.send(Server.night_log.entry(march(1)))
+      == Entry { conditions: [cold], came_back: [dome] }
+
+    stale = Edit.of(Entry {}, Entry { conditions: [cold] })
+    expect pia.send(Server.night_log.save(march(1), stale)) fails e
+      and e.code == "changed_elsewhere"
+  })
+}
+
+test "an engineer isn't offered the log's form" with scenarios, test_tabs {
+  play(() => {
+    tab = on_duty().1.open_tab("/nights/2027-02-28")
+    expect not tab.is_visible("Log this night")
+    tab.visit("/nights/2027-02-28/log")
+    expect tab.is_visible("Only night operators can write the night log.")
   })
 }

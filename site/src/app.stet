@@ -7,6 +7,7 @@ import ./account_screen
 import ./conditions_screen
 import ./fault_list_screen
 import ./fault_screen
+import ./log_screen
 import ./month_screen
 import ./night_screen
 import ./people_screen

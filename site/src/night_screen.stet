@@ -2,11 +2,13 @@
 import locale
 import time { Date }
 import ../../share/vocabulary { nights_to_close }
+import ../../src/account
 import ../../src/nights { FaultName, Logged, NightSheet }
 import ./labels { ConditionTags, ProofMoons, Signature }
 import ./layout { Shell }
 
 view NightScreen(date: Date) at "/nights/{date}" in Shell {
+  live me = await Server.account.me()
   live sheet = await Server.nights.one(date)
   live earlier = await Server.nights.earlier_versions(date)
 
@@ -17,6 +19,11 @@ view NightScreen(date: Date) at "/nights/{date}" in Shell {
         <h1>"Night of {locale.date(date, :full)}"</h1>
         if not @sheet.is_over { <p>"Under way until 07:00"</p> }
       </hgroup>
+      if @me.may.has(:log_night) {
+        <a class="button primary" href="/nights/{date}/log">
+          if @sheet.logged is none { "Log this night" } else { "Edit the log" }
+        </a>
+      }
     </header>
     if @sheet.logged is some(logged) {
       <div class="columns">

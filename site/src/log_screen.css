@@ -1,0 +1,18 @@
+.fault {
+  display: grid;
+  grid-template-columns: auto 1fr;
+  gap: 0.3rem 0.6rem;
+  padding: 0.6rem 0.75rem;
+  border: 1px solid var(--border);
+  border-radius: var(--radius);
+  cursor: pointer;
+}
+
+.fault :global(.tags) { grid-column: 2 }
+
+.fault:has(:checked) {
+  border-color: var(--destructive);
+  background: color-mix(in oklab, var(--destructive) 10%, transparent);
+}
+
+.others { display: grid; gap: 0.35rem }
