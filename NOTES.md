@@ -37,3 +37,5 @@ The brief leaves these open. Each has the answer that the app gives today.
 - A closed fault takes no more repairs. Any other repair starts the count again.
 - A fault has at least one condition, and can't be logged as coming back before the night it was first seen.
 - No two conditions have the same name, ignoring case and spaces.
+- Expected conditions belong to one night, and start blank at 07:00.
+- The crew is reminded of any of the last seven nights that has no log, from the night on which the first fault was seen.

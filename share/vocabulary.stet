@@ -8,7 +8,7 @@ pub table Role | label: Str {
 }
 
 // The things that only some roles may do. src/access.stet says which.
-pub type Action = report | repair | log_night | add_condition | manage
+pub type Action = report | repair | log_night | forecast | add_condition | manage
 
 // The crew can arrange an instrument or a way of observing, but has to wait for weather.
 pub table ConditionKind | label: Str    | can_be_arranged: Bool {
@@ -32,5 +32,13 @@ pub type Verdict =
   | no_test    // One of the fault's conditions was missing.
   | under_way  // It will be proof if the log still says the same at dawn.
   | proof
+
+// What tonight's expected conditions could do for a repair that awaits proof.
+pub type Prospect =
+  | closes  // This would be its last night of proof.
+  | tests
+  | within_reach  // The crew could arrange all that's missing.
+  | needs_weather
+  | too_soon  // It was repaired after tonight began.
 
 pub const nights_to_close = 3

@@ -8,6 +8,7 @@ table may(role: Role, action: Action) -> Bool {
   :operator           | :report        => true
   :engineer           | :repair        => true
   :operator           | :log_night     => true
+  :operator           | :forecast      => true
   :operator or :admin | :add_condition => true
   :admin              | :manage        => true
   _                   | _              => false
@@ -22,6 +23,7 @@ table refusal(action: Action) -> Str {
   :report        => "Only night operators can report a fault or change a report."
   :repair        => "Only day engineers can record a repair."
   :log_night     => "Only night operators can write the night log."
+  :forecast      => "Only night operators can say what's expected tonight."
   :add_condition => "Only night operators and the admin can add a condition."
   :manage        => "Only the admin can do that."
 }

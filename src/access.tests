@@ -36,11 +36,13 @@ test "only the admin can tell what someone's email address is" with scenarios {
 // What a role may use comes after `except`, so that a route that's added later is refused too.
 const all_but_reading = """
   /_calls/* except /_calls/account/* /_calls/reset/* /_calls/session /_calls/sign_out
-  /_calls/conditions/list /_calls/faults/* /_calls/nights/*
+  /_calls/conditions/list /_calls/faults/* /_calls/nights/* /_calls/tonight/plan
   """
 
-const for_operators =
-  "/_calls/night_log/* /_calls/reports/* /_calls/conditions/add /_calls/conditions/add_usual"
+const for_operators = """
+  /_calls/night_log/* /_calls/reports/* /_calls/tonight/set_expected /_calls/conditions/add
+  /_calls/conditions/add_usual
+  """
 
 const for_engineers = "/_calls/repairs/add"
 const for_admins = "/_calls/people/* /_calls/conditions/*"
@@ -55,6 +57,7 @@ fn set_up_crew(name: Str) -> Customer {
   crew.repair(engineer, crew.report(operator, "Dome sticks", [crew.cold]))
   crew.log(operator, 0, [crew.cold])
   _ = operator.send(Server.nights.in_month(crew.march(0).year_month()))
+  crew.forecast(operator, 0, [crew.cold])
   Customer {
     people: [copy operator, copy engineer, copy viewer],
     staff: [copy admin],

@@ -12,6 +12,7 @@ import ./people { invited }
 import ./records { Entry, Report, Title, Triggers }
 import ./repairs
 import ./reports
+import ./tonight
 
 // The ids of some of the usual conditions.
 pub const cold = 1
@@ -53,4 +54,10 @@ pub fn log(operator: TestClient, day: Int, ticked: List<Int>, came_back: List<In
   _ = operator.send(
     Server.night_log.save(march(day), Edit.of(was, Entry { conditions: ticked, came_back }))
   )
+}
+
+pub fn forecast(operator: TestClient, day: Int, expected: [Int]) {
+  for id in expected {
+    operator.send(Server.tonight.set_expected(id, march(day), true))
+  }
 }

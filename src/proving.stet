@@ -33,6 +33,19 @@ pub fn Case.missing_from(self, conditions: [Int]) -> List<Int> {
   @conditions.filter(condition => not conditions.has(condition))
 }
 
+// Whether a night that begins then would test the latest repair, if it had these conditions.
+pub fn Case.is_testable(self, begins: Moment, expected: [Int]) -> Bool {
+  @repairs.max() is some(repaired)
+    and repaired < begins
+    and @conditions.all(condition => expected.has(condition))
+}
+
+// The evening's plan and the morning's count agree, if the night goes as expected.
+pub proof fn plan_matches_count(case: Case, night: Night) {
+  require not night.entry.came_back.has(case.number)
+  claim case.is_testable(night.begins, night.entry.conditions) == is_proof(case, night, night.ends)
+}
+
 pub fn Case.verdict(self, night: Night, now: Moment) -> Verdict {
   claim (result is :proof) == is_proof(self, night, now)
   claim (result is :came_back) == is_recurrence(self, night)

@@ -47,3 +47,6 @@ pub data Night {
   signed: Stamp,
   version: Int = 1,
 } where begins < ends
+
+// The conditions that the crew expects on a night. Nothing but the plan for that night reads this.
+pub data Forecast { conditions: List<Int>, signed: Stamp }

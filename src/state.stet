@@ -4,7 +4,7 @@ import time { Date }
 import server/members
 import server/saved_state
 import server/store
-import ./records { Condition, Fault, Night, Repair, Stamp, UserName }
+import ./records { Condition, Fault, Forecast, Night, Repair, Stamp, UserName }
 import ./roles { rank }
 
 pub type State {
@@ -19,6 +19,8 @@ pub type State {
   // The night log, and by date and version whatever its corrections have replaced.
   pub nights: store.Table<Date, Night> = store.Table(),
   pub replaced: store.Table<(Date, Int), Night> = store.Table(),
+
+  pub forecasts: store.Table<Date, Forecast> = store.Table(),
 }
 
 pub State is store.Tables
@@ -42,7 +44,7 @@ pub State is saved_state.Stored {
   // This runs after every change, and nothing is saved if a rule is broken. `stet prove` also shows
   // that no mutation breaks one that says `keeps_rule`.
   fn rules(before: State, after: State, edit tx: saved_state.Tx) {
-    State { names, conditions, faults, repairs, nights, replaced } = after
+    State { names, conditions, faults, repairs, nights, replaced, forecasts } = after
     is_operator = tx.role == rank(:operator)
 
     only_own_name = names.all_changes(before.names, (member_id, _, _) => member_id == tx.user_id)
@@ -107,6 +109,10 @@ pub State is saved_state.Stored {
 
     kept_versions = tx.keeps_rule("a correction keeps what it replaced", versions_stay)
     proved require kept_versions
+
+    operators_forecast = forecasts.all_changes(before.forecasts, (_, _, _) => is_operator)
+    kept_forecasts = tx.keeps_rule("only operators say what's expected", operators_forecast)
+    proved require kept_forecasts
   }
 }
 

@@ -105,3 +105,8 @@ test "a correction keeps what it replaced" {
     db.nights.put(march_1, corrected)
   }) == [:operator]
 }
+
+test "only operators say what's expected" {
+  forecast = Forecast { conditions: [1], signed: by_ann }
+  expect roles_allowed(db => db.forecasts.put(march_1, forecast)) == [:operator]
+}
