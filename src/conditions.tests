@@ -6,7 +6,7 @@ import ./people { invited }
 
 test "a new desk starts from the usual conditions, and adds its own" with scenarios, test_tabs {
   play(() => {
-    tab = invited("olga", :operator).0.open_tab("/")
+    tab = invited("olga", :operator).0.open_tab("/conditions")
     tab.click("Start with the usual ones")
     tab.type("Name", "Polarimeter")
     tab.type("Kind", "Instruments")
@@ -32,7 +32,7 @@ test "the usual conditions aren't added twice" with scenarios {
 test "engineers and viewers can't add a condition" with scenarios, test_tabs {
   play(() => {
     (person, _) = invited("ed", each(:engineer, :viewer))
-    tab = person.open_tab("/")
+    tab = person.open_tab("/conditions")
     expect tab.is_visible("There are no conditions yet.") and tab.count(css("main button")) == 0
     expect person.send(Server.conditions.add("Dust", :weather)) fails e and e.kind is :forbidden
     expect person.send(Server.conditions.add_usual()) fails e and e.kind is :forbidden

@@ -1,3 +1,4 @@
+import test_tabs { css }
 import server/scenarios { TestClient }
 import ./crew { cold, log, march, on_duty, repair, report, spectrograph, summary, wait_until, wind }
 import ./main { play }
@@ -54,5 +55,47 @@ test "the crew is reminded of a week's missing logs, but not of tonight's" with 
     expect olga.send(Server.tonight.plan()).unlogged == [march(0), march(3)]
     wait_until(8, 20)
     expect olga.send(Server.tonight.plan()).unlogged == [3, 4, 5, 6, 7].map(march)
+  })
+}
+
+// ## Through the page
+
+test "an operator ticks what's expected, and the whole crew sees what it could prove"
+    with scenarios, test_tabs {
+  play(() => {
+    (olga, ed) = before_dusk()
+    (tab, workshop) = (olga.open_tab("/"), ed.open_tab("/"))
+    expect tab.texts(css("h1")) == ["What will tonight bring?"]
+    expect tab.texts(css(".reminder a")) == ["Sun, Feb 28", "Wed, Mar 3"]
+
+    tab.click("Deep cold")
+    expect tab.texts(css("h1")) == ["Tonight could test 2 repairs and close 1 fault"]
+    expect tab.texts(css("#testable a")) == ["Dome sticks", "Oil is slow"]
+    expect tab.texts(css("#testable .advice"))
+      == ["A quiet night closes it", "Would be night 1 of 3"]
+    expect tab.count(css("#testable .moon.lit")) == 2
+    expect tab.texts(css("#within-reach .advice")) == ["Add Spectrograph"]
+    expect tab.texts(css("#later .advice")) == ["Needs High wind and Spectrograph"]
+    expect tab.texts(css("#to-repair a")) == ["Cable snags", "Fan rattles"]
+
+    tab.click("Spectrograph")
+    expect scenarios.becomes_true(
+      15s,
+      () => workshop.is_visible("Tonight could test 3 repairs and close 1 fault"),
+    )
+    expect workshop.is_checked("Spectrograph") and workshop.is_disabled("Spectrograph")
+
+    tab.click("Deep cold")
+    expect tab.texts(css("h1")) == ["Tonight won't test any repair as planned"]
+  })
+}
+
+test "a screen that's left open moves on to the next night at dawn" with scenarios, test_tabs {
+  play(() => {
+    tab = on_duty().0.open_tab("/")
+    expect tab.is_visible("Night of Sunday, February 28, 2027") and tab.is_visible("Log tonight")
+    expect tab.is_visible("No repair is awaiting proof") and tab.count(css(".reminder")) == 0
+    scenarios.wait(62m)
+    expect tab.is_visible("Night of Monday, March 1, 2027") and not tab.is_visible("Log tonight")
   })
 }

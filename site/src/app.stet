@@ -14,6 +14,7 @@ import ./people_screen
 import ./report_screens
 import ./reset_screens
 import ./sign_in { SignInForm }
+import ./tonight_screen
 
 // The page's settings, which an ordinary app leaves as they are.
 const config = site.Config {}

@@ -4,7 +4,7 @@ import ../../src/account
 import ../../src/conditions
 import ./layout { Field, Shell }
 
-view ConditionsScreen() at "/" in Shell {
+view ConditionsScreen() at "/conditions" in Shell {
   live me = await Server.account.me()
   live catalog = await Server.conditions.list()
   live may_add = @me.may.has(:add_condition)

@@ -28,13 +28,24 @@ pub view Shell(children: view()) in Layout {
   // Shows what the rest of the crew has done meanwhile.
   task live { await Server.follow_changes() }
 
+  // Dusk and dawn change what's shown too, though nobody saves anything.
+  task follow_clock {
+    loop {
+      await sleep(1m)
+      Server.refresh()
+    }
+  }
+
   <div class="shell">
     <header>
       <a class="brand" href="/"><Icon name={icons.telescope}/>"Fault desk"</a>
       <nav>
+        <NavLink section=""><Icon name={icons.moon_star}/>"Tonight"</NavLink>
         <NavLink section="faults"><Icon name={icons.wrench}/>"Faults"</NavLink>
         <NavLink section="nights"><Icon name={icons.notebook_pen}/>"Night log"</NavLink>
-        <NavLink section=""><Icon name={icons.thermometer_snowflake}/>"Conditions"</NavLink>
+        <NavLink section="conditions">
+          <Icon name={icons.thermometer_snowflake}/>"Conditions"
+        </NavLink>
         if @me.may.has(:manage) {
           <NavLink section="people"><Icon name={icons.users}/>"People"</NavLink>
         }

@@ -1,0 +1,93 @@
+// The first screen, where the evening crew sees what tonight could prove.
+import icons { Icon }
+import locale
+import ../../src/account
+import ../../src/conditions { Condition }
+import ../../src/tonight { Plan }
+import ./condition_picker { ConditionPicker }
+import ./labels { short_date, Signature }
+import ./layout { Shell }
+import ./outlooks { Outlooks, ToRepair }
+
+view TonightScreen() at "/" in Shell {
+  live me = await Server.account.me()
+  live plan = await Server.tonight.plan()
+  live catalog = await Server.conditions.list()
+
+  <title>"Tonight"</title>
+  <main class="flow">
+    <header class="sky dark">
+      <hgroup>
+        <p>"Night of {locale.date(@plan.date, :full)}"</p>
+        <h1>{headline(@plan)}</h1>
+      </hgroup>
+      if @me.may.has(:report) {
+        <a class="button" href="/report"><Icon name={icons.flag}/>"Report a fault"</a>
+      }
+      if @me.may.has(:log_night) and @plan.has_begun {
+        <a class="button primary" href="/nights/{@plan.date}/log">
+          <Icon name={icons.notebook_pen}/>"Log tonight"
+        </a>
+      }
+    </header>
+    if not @plan.unlogged.is_empty() {
+      <p class="alert warning reminder">
+        <span>"A night can't count until it's logged. Still missing:"</span>
+        for date in @plan.unlogged key "{date}" { <a href="/nights/{date}">{short_date(date)}</a> }
+      </p>
+    }
+    <div class="board">
+      <Expected plan={@plan} catalog={@catalog} may_change={@me.may.has(:forecast)}/>
+      <div class="groups">
+        <Outlooks waiting={@plan.waiting}/>
+        <ToRepair faults={@plan.to_repair}/>
+      </div>
+    </div>
+  </main>
+}
+
+fn headline(plan: Plan) -> Text {
+  if plan.waiting.is_empty() { return "No repair is awaiting proof" }
+  if plan.expected.is_empty() { return "What will tonight bring?" }
+
+  tested = plan.waiting.count(it => it.prospect is :closes | :tests)
+  closed = plan.waiting.count(it => it.prospect is :closes)
+  if tested == 0 { return "Tonight won't test any repair as planned" }
+
+  tests = "Tonight could test {tested.with_noun("repair", "repairs")}"
+  if closed == 0 { tests } else { "{tests} and close {closed.with_noun("fault", "faults")}" }
+}
+
+view Expected(plan: Plan, catalog: [Condition], may_change: Bool) {
+  <div class="card stack">
+    <h2>"Expected tonight"</h2>
+    if catalog.is_empty() {
+      <p><a href="/conditions">"Set up the list of conditions first."</a></p>
+    }
+    <ConditionPicker offered={catalog}>
+      view checkbox(condition) {
+        <ExpectedBox plan={plan} id={condition.id} disabled={not may_change}/>
+      }
+    </ConditionPicker>
+    if plan.expected_by is some(by) {
+      <Signature by={by}/>
+    } else {
+      <small class="muted">
+        "The night operators tick these from the forecast and the schedule."
+      </small>
+    }
+  </div>
+}
+
+// The tick shows at once, and goes back if it can't be saved.
+view ExpectedBox(plan: Plan, id: Int, disabled: Bool) {
+  live is_expected =
+    Server.tonight.set_expected.pending_for(id)?.is_expected else plan.expected.has(id)
+
+  <input
+    type="checkbox"
+    checked={@is_expected}
+    disabled={disabled}
+    on.change={Server.tonight.set_expected(id, plan.date, checked)}
+  />
+}
