@@ -1,45 +1,65 @@
 // What the screens read about faults.
 import time { Date }
 import server/backend { Now, User }
-import ./account { byline, Byline }
+import ../share/vocabulary { nights_to_close, Verdict }
 import ./calendar
 import ./desk { Desk, Summary }
-import ./records { Fault, Report }
+import ./history { Event }
+import ./proving { Case }
+import ./records { Report }
 import ./state { State }
 
-pub type Happening = reported | repaired
-
-pub data Event { what: Happening, text: Text, by: Byline }
+// A night that has been logged since the latest repair, and the fault's conditions that it lacked.
+pub data Trial { key date: Date, verdict: Verdict, missing: List<Int> }
 
 pub data FaultFile {
   summary: Summary,
   report: Report,
   counts_from: Date?,  // the first night that follows the latest repair
+  trial_count: Int,
+  trials: List<Trial>,  // just those that are worth showing
   history: List<Event>,
 }
+
+const recent_trials = 12
 
 export query all(_user: User, db: State, now: Now) -> List<Summary> { Desk(db, now).summaries(db) }
 
 export query one(_user: User, db: State, now: Now, number: Int) -> FaultFile {
-  saved = desk.fault(db, number)
-  summary = Desk(db, now).summary(db, number, saved)
+  (saved, today) = (desk.fault(db, number), Desk(db, now))
+  case = desk.case_of(db, number, saved)
+  summary = today.summary(db, number, saved)
+  trials = trials_of(today, case)
   FaultFile {
     summary,
     report: saved.report,
     counts_from: summary.repaired.map(at => calendar.next_night(at)),
-    history: history(db, number, saved),
+    trial_count: trials.size,
+    trials: worth_showing(trials),
+    history: history.of(db, today, case, saved),
   }
 }
 
-// Oldest first.
-fn history(db: State, number: Int, saved: Fault) -> List<Event> {
-  var events: List<Event> = [
-    Event { what: :reported, text: saved.report.details, by: byline(db, saved.signed) },
-  ]
+fn trials_of(today: Desk, case: Case) -> List<Trial> {
+  today.log
+    .map(night => Trial {
+      date: night.date,
+      verdict: case.verdict(night, today.now),
+      missing: case.missing_from(night.entry.conditions),
+    })
+    .filter(trial => trial.verdict is not :before_repair)
+}
 
-  for repair in db.repairs.all().under(number).values() {
-    events.push(Event { what: :repaired, text: repair.work, by: byline(db, repair.signed) })
+// A repair can wait all summer for a cold night. So this keeps the latest nights, and from before
+// them only those that decided something.
+fn worth_showing(trials: [Trial]) -> List<Trial> {
+  var kept = List<Trial>(), proofs = 0
+  for i, trial in trials {
+    if trial.verdict is :proof { proofs += 1 }
+    is_decisive =
+      trial.verdict is :came_back or (trial.verdict is :proof and proofs <= nights_to_close)
+    if is_decisive or i >= trials.size - recent_trials { kept.push(trial) }
   }
 
-  events
+  kept
 }

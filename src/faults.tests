@@ -1,6 +1,6 @@
 import test_tabs { css }
 import server/scenarios
-import ./crew { cold, on_duty, report, spectrograph, wind }
+import ./crew { cold, log, march, on_duty, repair, report, spectrograph, wait_until, wind }
 import ./main { play }
 
 test "faults are found by their title, their number or a condition" with scenarios, test_tabs {
@@ -18,4 +18,60 @@ test "faults are found by their title, their number or a condition" with scenari
     scenarios.wait(1s)
     expect tab.texts(css(".row-link")) == ["Slit jams"]
   })
+}
+
+test "each tab counts and lists the faults at its stages" with scenarios, test_tabs {
+  play(() => {
+    (olga, ed) = on_duty()
+    _ = report(olga, "Fan rattles", [cold])
+    repair(ed, report(olga, "Dome sticks", [cold]))
+    repair(ed, report(olga, "Guider drifts", [wind]))
+    repair(ed, report(olga, "Cable snags", [cold]))
+    wait_until(4, 12)
+    for day in [1, 2] { log(olga, day, [cold]) }
+    log(olga, 3, [cold, wind], came_back: [4])
+
+    tab = ed.open_tab("/faults")
+    expect tab.texts(css("[role=tab]"))
+      == ["Current 3", "To repair 2", "Awaiting proof 1", "Closed 1", "All 4"]
+    expect tab.texts(css(".row-link")) == ["Cable snags", "Fan rattles", "Guider drifts"]
+    expect tab.texts(css("td .badge")) == ["Reopened", "Needs repair", "Awaiting proof"]
+    expect tab.count(css(".moon.lit")) == 1
+    tab.click("Closed 1")
+    expect tab.texts(css(".row-link")) == ["Dome sticks"] and tab.count(css(".moon.lit")) == 3
+  })
+}
+
+test "the chart says why each night since the repair did or didn't count"
+    with scenarios, test_tabs {
+  play(() => {
+    (olga, ed) = on_duty()
+    repair(ed, report(olga, "Dome sticks", [cold, wind]))
+    wait_until(4, 22)
+    for day in [0, 1, 4] { log(olga, day, [cold, wind]) }
+    log(olga, 2, [cold, spectrograph])
+
+    tab = ed.open_tab("/faults/1")
+    expect tab.count(css(".night")) == 3 and tab.count(css(".night .met")) == 5
+    expect tab.name_of(css(".night.proof")) == "Mon, Mar 1: proof"
+    expect tab.name_of(css(".night.no_test")) == "Tue, Mar 2: lacked High wind"
+    expect tab.name_of(css(".night.under_way"))
+      == "Thu, Mar 4: counts at 07:00 if the fault stays away"
+    expect tab.is_visible("2 more nights to go") and tab.count(css(".moon.lit")) == 1
+  })
+}
+
+test "a long wait is cut down to its deciding nights and its latest twelve" {
+  trials = List.filled_by(30, day => {
+    verdict: Verdict = match day {
+      2 | 4 | 6 | 8 => :proof
+      10 => :came_back
+      else => :no_test
+    }
+
+    Trial { date: march(day), verdict, missing: [] }
+  })
+
+  expect worth_showing(trials).map(it => it.date)
+    == [2, 4, 6, 10].map(march) + march(18).through(march(29))
 }

@@ -6,6 +6,7 @@ import ../../src/account
 import ../../src/desk { Summary }
 import ../../src/faults { FaultFile }
 import ../../src/repairs
+import ./evidence { Evidence }
 import ./fault_history { History }
 import ./labels { ConditionTags, names, ProofMoons, StageBadge }
 import ./layout { Shell }
@@ -29,15 +30,22 @@ view FaultScreen(number: Int) at "/faults/{number}" in Shell {
         </div>
       </div>
     </header>
-    <div class="columns">
-      <section class="wide">
-        <h2>"History"</h2>
-        <History events={@file.history}/>
-      </section>
+    <div class="file">
       <aside class="stack">
         <Status file={@file}/>
         if @me.may.has(:repair) and @fault.stage is not :closed { <RepairForm fault={@fault}/> }
       </aside>
+      <div class="story">
+        if @fault.repaired is not none {
+          <section class="stack">
+            <h2>"Nights since the latest repair"</h2><Evidence file={@file}/>
+          </section>
+        }
+        <section class="stack">
+          <h2>"History"</h2>
+          <History events={@file.history}/>
+        </section>
+      </div>
     </div>
   </main>
 }
