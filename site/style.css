@@ -19,3 +19,6 @@ fieldset[name=code] { display: contents }
 
 /* Text that someone has typed keeps its line breaks. */
 .written { white-space: pre-wrap; overflow-wrap: anywhere }
+
+form p { margin-block: 0 }
+legend { font-size: 1.0625rem; font-weight: 600 }

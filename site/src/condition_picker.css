@@ -23,7 +23,7 @@
 .choice :global(input) { margin: 0 }
 .choice:hover { border-color: var(--primary) }
 
-.choice:has(:checked) {
+.choice:global(:has(:checked)) {
   border-color: var(--primary);
   background: color-mix(in oklab, var(--primary) 14%, transparent);
 }

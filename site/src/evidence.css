@@ -5,7 +5,7 @@
 .date small { color: var(--muted-foreground) }
 
 .rows { position: sticky; left: 0; padding-right: 0.75rem; background: var(--background) }
-.night { flex: 0 0 2.2rem; border-radius: var(--radius); color: inherit; text-decoration: none }
+.night { flex: 0 0 2.5rem; border-radius: var(--radius); color: inherit; text-decoration: none }
 .night span { justify-items: center }
 .night:hover { background: var(--muted) }
 .night.proof { background: color-mix(in oklab, var(--moonlight) 16%, transparent) }
@@ -13,7 +13,7 @@
 .proof :global(svg) { color: var(--moonlight); fill: currentColor }
 .came_back :global(svg) { color: var(--destructive) }
 
-.dot { width: 0.75rem; height: 0.75rem; border: 1.5px solid var(--border); border-radius: 50% }
+.dot { width: 0.75rem; height: 0.75rem; border: 1px solid var(--input); border-radius: 50% }
 .dot.met { border-color: var(--primary); background: var(--primary) }
 
 .legend { display: flex; flex-wrap: wrap; gap: 0.25rem 1.25rem; font-size: 0.8125rem }

@@ -21,3 +21,5 @@
   border-radius: 50%;
   background: color-mix(in oklab, currentColor 14%, transparent);
 }
+
+.history :global(small) { display: inline-block }

@@ -1,6 +1,7 @@
 // Every fault, by its stage.
 import fields
 import icons { Icon }
+import locale
 import extra/data_table { column, DataTable }
 import widgets/tabs
 import ../../share/vocabulary { Stage }
@@ -81,7 +82,7 @@ view FaultTable(shown: [Summary], empty: Str) {
     shown.map(fault => Row(fault)),
     row => row.label,
     @columns,
-    default_sort: "fault.stage,-fault.first_seen",
+    default_sort: "fault.stage",
   )
 
   <DataTable table={@table} label="Faults" empty={empty}>
@@ -97,7 +98,7 @@ view FaultTable(shown: [Summary], empty: Str) {
         "fault.proofs" => if fault.stage is :waiting | :closed {
           <ProofMoons proofs={fault.proofs}/>
         }
-        else => "{@table.cell_text(row, field)}"
+        else => "{locale.date(fault.first_seen)}"
       }
     }
   </DataTable>

@@ -10,7 +10,7 @@
 
 .fault :global(.tags) { grid-column: 2 }
 
-.fault:has(:checked) {
+.fault:global(:has(:checked)) {
   border-color: var(--destructive);
   background: color-mix(in oklab, var(--destructive) 10%, transparent);
 }

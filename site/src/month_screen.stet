@@ -41,11 +41,11 @@ Row is fields.Fields
 
 view NightTable(sheets: [NightSheet]) {
   live columns = [
-    column("date", "Night"),
+    column("date", "Night", width: 130),
     column("conditions", "Conditions", cell_class: "wrap", has_data: false),
-    column("proved", "Proof for", cell_class: "wrap", has_data: false),
-    column("came_back", "Came back", cell_class: "wrap", has_data: false),
-    column("by", "Logged by", has_data: false),
+    column("proved", "Proof for", width: 170, cell_class: "wrap", has_data: false),
+    column("came_back", "Came back", width: 130, cell_class: "wrap", has_data: false),
+    column("by", "Logged by", width: 150, has_data: false),
   ]
   live rows = sheets.map(sheet => Row { date: sheet.date, sheet })
   live table =

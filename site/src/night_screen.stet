@@ -27,7 +27,7 @@ view NightScreen(date: Date) at "/nights/{date}" in Shell {
     </header>
     if @sheet.logged is some(logged) {
       <div class="columns">
-        <section class="wide" aria-label="The log">
+        <section aria-label="The log">
           <h2>"The log"</h2><LogEntry logged={logged}/>
         </section>
         <section aria-label="Proof">

@@ -29,3 +29,4 @@ li:hover { border-color: var(--primary) }
 
 .outcome { --moon-size: 1.35rem; display: grid; justify-items: end; gap: 0.25rem; max-width: 40%; text-align: end }
 .advice.success { font-weight: 600 }
+.advice { text-wrap: balance }

@@ -7,7 +7,7 @@
 }
 
 .sky p { color: #c3c8f5 }
-.reminder { display: flex; flex-wrap: wrap; gap: 0.25rem 1rem }
+.reminder { display: flex; flex-wrap: wrap; gap: 0.25rem 1rem; max-width: none; margin-block: 1rem 1.5rem }
 .board { display: grid; gap: 2rem; align-items: start }
 .groups { display: grid; gap: 2rem; min-width: 0 }
 
