@@ -58,6 +58,12 @@ test "the chart says why each night since the repair did or didn't count"
     expect tab.name_of(css(".night.under_way"))
       == "Thu, Mar 4: counts at 07:00 if the fault stays away"
     expect tab.is_visible("2 more nights to go") and tab.count(css(".moon.lit")) == 1
+
+    log(olga, 4, [], came_back: [1])
+    tab.reload()
+    expect tab.name_of(css(".night.came_back")) == "Thu, Mar 4: the fault came back"
+    expect tab.is_visible("Mon, Mar 1: quiet, but the repair didn't hold")
+    expect tab.count(css(".night.proof")) == 0 and tab.count(css(".moon")) == 0
   })
 }
 
