@@ -8,7 +8,7 @@ pub table Role | label: Str {
 }
 
 // The things that only some roles may do. src/access.stet says which.
-pub type Action = report | repair | log_night | forecast | add_condition | manage
+pub type Action = report | repair | log_night | forecast | comment | add_condition | manage
 
 // The crew can arrange an instrument or a way of observing, but has to wait for weather.
 pub table ConditionKind | label: Str    | can_be_arranged: Bool {

@@ -9,6 +9,8 @@ table may(role: Role, action: Action) -> Bool {
   :engineer           | :repair        => true
   :operator           | :log_night     => true
   :operator           | :forecast      => true
+  :viewer             | _              => false
+  _                   | :comment       => true
   :operator or :admin | :add_condition => true
   :admin              | :manage        => true
   _                   | _              => false
@@ -24,6 +26,7 @@ table refusal(action: Action) -> Str {
   :repair        => "Only day engineers can record a repair."
   :log_night     => "Only night operators can write the night log."
   :forecast      => "Only night operators can say what's expected tonight."
+  :comment       => "Viewers can read the desk, but can't write on it."
   :add_condition => "Only night operators and the admin can add a condition."
   :manage        => "Only the admin can do that."
 }

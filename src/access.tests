@@ -41,11 +41,11 @@ const all_but_reading = """
 
 const for_operators = """
   /_calls/night_log/* /_calls/reports/* /_calls/tonight/set_expected /_calls/conditions/add
-  /_calls/conditions/add_usual
+  /_calls/conditions/add_usual /_calls/comments/add
   """
 
-const for_engineers = "/_calls/repairs/add"
-const for_admins = "/_calls/people/* /_calls/conditions/*"
+const for_engineers = "/_calls/repairs/add /_calls/comments/add"
+const for_admins = "/_calls/people/* /_calls/conditions/* /_calls/comments/add"
 
 fn set_up_crew(name: Str) -> Customer {
   (viewer, admin) = (joined(name), signed_in("admin"))

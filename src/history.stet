@@ -1,13 +1,20 @@
-// A fault's story, gathered from its report, its repairs and the night log.
+// A fault's story, gathered from its report, its repairs, its remarks and the night log.
 import time { Date }
 import ../share/vocabulary { nights_to_close }
 import ./account { byline, Byline }
+import ./conditions { Condition }
 import ./desk { Desk }
 import ./proving { Case }
-import ./records { Fault, Night }
+import ./records { Fault, Night, Report }
 import ./state { State }
 
-pub type Happening = reported | repaired | came_back(night: Date) | closed(night: Date)
+pub type Happening =
+  | reported
+  | amended
+  | commented
+  | repaired
+  | came_back(night: Date)
+  | closed(night: Date)
 
 pub data Event { what: Happening, text: Text = "", by: Byline }
 
@@ -31,6 +38,23 @@ pub fn of(db: State, today: Desk, case: Case, fault: Fault) -> List<Event> {
     timed.push((by.at, Event { what: :repaired, text: repair.work, by }))
   }
 
+  for remark in db.remarks.all().under(case.number).values() {
+    by = byline(db, remark.signed)
+    timed.push(
+      (
+        by.at,
+        match remark.kind {
+          :comment(text) => Event { what: :commented, text, by }
+          :amended(was, became) => Event {
+            what: :amended,
+            text: changes(today.catalog, was, became),
+            by,
+          }
+        },
+      )
+    )
+  }
+
   reported = Event { what: :reported, text: fault.report.details, by: byline(db, fault.signed) }
   [reported] + timed.sorted_by(it => it.0).map(it => it.1)
 }
@@ -49,4 +73,24 @@ fn closing_nights(today: Desk, case: Case) -> List<Night> {
   }
 
   closing
+}
+
+fn changes(catalog: [Condition], was: Report, became: Report) -> Text {
+  var lines = List<Text>()
+  for condition in catalog {
+    match (was.conditions.has(condition.id), became.conditions.has(condition.id)) {
+      (false, true) => lines.push("Added {condition.name}.")
+      (true, false) => lines.push("Removed {condition.name}.")
+      else => {}
+    }
+  }
+
+  if was.title != became.title { lines.push("The title was “{was.title}”.") }
+  if was.details != became.details {
+    lines.push(
+      if was.details.is_blank() { "Added details." } else { "The details were “{was.details}”." }
+    )
+  }
+
+  lines.join("\n")
 }

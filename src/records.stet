@@ -32,6 +32,11 @@ pub data Report { title: Title, details: Notes = "", conditions: Triggers }
 
 pub data Fault { report: Report, first_seen: Date, signed: Stamp }
 
+pub type RemarkKind = comment(Explanation) | amended(was: Report, became: Report)
+
+// A line in a fault's history that's neither a repair nor a night.
+pub data Remark { kind: RemarkKind, signed: Stamp }
+
 pub data Repair { work: Explanation, signed: Stamp }
 
 // What an operator says of a night: its conditions' ids, and the numbers of the faults that

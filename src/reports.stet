@@ -1,11 +1,12 @@
 // An operator's report of a fault.
-import calls
+import calls { Edit }
 import time { Date }
 import server/backend { Now, Tx, User }
 import ./access
 import ./calendar
 import ./conditions
-import ./records { Fault, Report, Triggers }
+import ./desk
+import ./records { Fault, Remark, Report, Triggers }
 import ./state { stamp, State }
 
 // The night that a new report is most likely about. Refusing it keeps other roles off the form.
@@ -27,6 +28,20 @@ export mutation add(edit db: State, edit tx: Tx, report: Report, first_seen: Dat
   number = db.faults.size() + 1
   db.faults.insert(number, Fault { report: checked(db, report), first_seen, signed: stamp(tx) })
   number
+}
+
+// The nights since the latest repair are judged afresh by the new conditions.
+export mutation amend(edit db: State, edit tx: Tx, number: Int, change: Edit<Report>) -> Report {
+  access.permit(tx.role, :report)
+  saved = desk.fault(db, number)
+  report = checked(db, change.over(saved.report))
+  if report != saved.report {
+    remark = Remark { kind: :amended(saved.report, report), signed: stamp(tx) }
+    db.remarks.insert((number, tx.new_id()), remark)
+    db.faults.put(number, Fault { ..saved, report })
+  }
+
+  report
 }
 
 fn checked(db: State, report: Report) -> Report {

@@ -1,6 +1,6 @@
 import test_tabs { css }
 import server/scenarios
-import ./crew { cold, march, on_duty, wind }
+import ./crew { cold, on_duty, wind }
 import ./faults
 import ./main { play }
 
@@ -44,5 +44,37 @@ test "an engineer can't report a fault" with scenarios, test_tabs {
     expect crew.report(ed, "Dome sticks", [cold]) fails e and e.kind is :forbidden
     expect ed.open_tab("/report").has_text(css("h1"), "Only night operators can report a fault")
     expect ed.open_tab("/faults/1").is_visible("There's no fault with that number.")
+  })
+}
+
+test "amending a fault's conditions counts its nights again, and shows in its history"
+    with scenarios, test_tabs {
+  play(() => {
+    (olga, ed) = on_duty()
+    crew.repair(ed, crew.report(olga, "Dome sticks", [cold, crew.spectrograph]))
+    crew.wait_until(4, 12)
+    for day in [1, 2] { crew.log(olga, day, [cold, crew.spectrograph]) }
+    crew.log(olga, 3, [cold, wind, crew.spectrograph])
+
+    tab = olga.open_tab("/faults/1")
+    expect tab.is_visible("The repair is proved")
+    tab.click("Amend")
+    tab.type("What went wrong", "Shutter sticks")
+    for condition in ["High wind", "Spectrograph"] { tab.click(condition) }
+    tab.click("Save")
+    expect tab.is_visible("2 more nights to go")
+    expect tab.texts(css(".history p")).last()
+      == "Added High wind. Removed Spectrograph. The title was “Dome sticks”."
+  })
+}
+
+test "a report can't be amended by an engineer, or from a screen that's behind" with scenarios {
+  play(() => {
+    (olga, ed) = on_duty()
+    was = olga.send(Server.faults.one(crew.report(olga, "Dome sticks", [cold, wind]))).report
+    easing = Server.reports.amend(1, Edit.of(was, Report { ..was, conditions: [wind] }))
+    expect ed.send(easing) fails e and e.kind is :forbidden
+    _ = olga.send(Server.reports.amend(1, Edit.of(was, Report { ..was, conditions: [cold] })))
+    expect olga.send(easing) fails e and e.code == "changed_elsewhere"
   })
 }

@@ -3,6 +3,7 @@ import server/backend
 import server/http
 import ./account
 import ./account_mail
+import ./comments
 import ./conditions
 import ./faults
 import ./night_log
@@ -24,6 +25,7 @@ pub fn config() -> http.Config {
 // A file's add_routes serves its queries and mutations.
 pub fn add(edit router: backend.Router) {
   account.add_routes(edit router)
+  comments.add_routes(edit router)
   conditions.add_routes(edit router)
   faults.add_routes(edit router)
   night_log.add_routes(edit router)

@@ -4,7 +4,7 @@ import time { Date }
 import server/members
 import server/saved_state
 import server/store
-import ./records { Condition, Fault, Forecast, Night, Repair, Stamp, UserName }
+import ./records { Condition, Fault, Forecast, Night, Remark, Repair, Stamp, UserName }
 import ./roles { rank }
 
 pub type State {
@@ -15,6 +15,7 @@ pub type State {
 
   // By the fault's number and then an id, so each fault's are together and in order.
   pub repairs: store.Table<(Int, Text), Repair> = store.Table(),
+  pub remarks: store.Table<(Int, Text), Remark> = store.Table(),
 
   // The night log, and by date and version whatever its corrections have replaced.
   pub nights: store.Table<Date, Night> = store.Table(),
@@ -44,7 +45,7 @@ pub State is saved_state.Stored {
   // This runs after every change, and nothing is saved if a rule is broken. `stet prove` also shows
   // that no mutation breaks one that says `keeps_rule`.
   fn rules(before: State, after: State, edit tx: saved_state.Tx) {
-    State { names, conditions, faults, repairs, nights, replaced, forecasts } = after
+    State { names, conditions, faults, repairs, remarks, nights, replaced, forecasts } = after
     is_operator = tx.role == rank(:operator)
 
     only_own_name = names.all_changes(before.names, (member_id, _, _) => member_id == tx.user_id)
@@ -82,6 +83,18 @@ pub State is saved_state.Stored {
       engineers_repair,
     )
     proved require kept_repairs
+
+    history_grows = remarks.all_changes(
+      before.remarks,
+      (_, was, is_now) => was is none and is_now?.signed == stamp(tx),
+    )
+      and faults.all_changes(before.faults, (number, was, _) => {
+        was is none or remarks.count_under(number) > before.remarks.count_under(number)
+      })
+
+    kept_history =
+      tx.keeps_rule("a change to a report leaves a signed remark, and remarks stay", history_grows)
+    proved require kept_history
 
     operators_log = nights.all_changes(before.nights, (_, _, _) => is_operator)
       and replaced.all_changes(before.replaced, (_, _, _) => is_operator)

@@ -33,6 +33,7 @@ fn sample_state() -> State {
   sample.repairs.insert((1, "a"), Repair { work: "Greased it.", signed: by_bo })
   sample.nights.insert(march_1, Night { ..log_of(1, by_bo), version: 2 })
   sample.replaced.insert((march_1, 1), log_of(1, by_bo))
+  sample.remarks.insert((1, "a"), Remark { kind: :comment("Seen it."), signed: by_bo })
   sample
 }
 
@@ -59,12 +60,27 @@ test "operators add conditions, only the admin changes one, and none is removed"
   expect roles_allowed(db => db.conditions.remove(1)).is_empty()
 }
 
+const anns_remark = Remark { kind: :comment("It's the wind."), signed: by_ann }
+
+fn amend(edit db: State, take amended: Fault?) {
+  if amended is some(row) { db.faults.put(1, row) } else { db.faults.remove(1) }
+  db.remarks.put((1, "b"), anns_remark)
+}
+
+test "a change to a report leaves a signed remark, and remarks stay" {
+  expect roles_allowed(db => db.faults.put(1, fault(by_bo, condition: 2))).is_empty()
+  expect roles_allowed(db => db.remarks.put((1, "a"), anns_remark)).is_empty()
+  expect roles_allowed(db => db.remarks.remove((1, "a"))).is_empty()
+  forged = Remark { ..anns_remark, signed: by_bo }
+  expect roles_allowed(db => db.remarks.put((1, "b"), forged)).is_empty()
+}
+
 test "only operators report a fault or change one, and none is removed" {
   expect roles_allowed(db => db.faults.put(2, fault(by_ann))) == [:operator]
-  expect roles_allowed(db => db.faults.put(1, fault(by_bo, condition: 2))) == [:operator]
+  expect roles_allowed(db => amend(edit db, fault(by_bo, condition: 2))) == [:operator]
   expect roles_allowed(db => db.faults.put(2, fault(by_bo))).is_empty()
-  expect roles_allowed(db => db.faults.put(1, fault(by_ann))).is_empty()
-  expect roles_allowed(db => db.faults.remove(1)).is_empty()
+  expect roles_allowed(db => amend(edit db, fault(by_ann))).is_empty()
+  expect roles_allowed(db => amend(edit db, none)).is_empty()
 }
 
 test "only engineers record a repair, and it's never backdated, changed or removed" {

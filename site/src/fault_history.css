@@ -23,3 +23,6 @@
 }
 
 .history :global(small) { display: inline-block }
+.comment { gap: 0.5rem; padding-left: 2.75rem }
+.comment textarea { width: 100% }
+.comment button { justify-self: start }

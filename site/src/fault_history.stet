@@ -2,6 +2,7 @@
 import icons { Icon }
 import locale
 import time { Date }
+import ../../src/comments
 import ../../src/history { Event }
 import ./labels { Signature }
 
@@ -13,6 +14,12 @@ pub view History(events: [Event]) {
           :reported => <Heading tone="warning" title="Reported"><Icon name={icons.flag}/></Heading>
           :repaired => <Heading tone="primary" title="Repaired">
             <Icon name={icons.wrench}/>
+          </Heading>
+          :amended => <Heading tone="muted" title="Report amended">
+            <Icon name={icons.pencil}/>
+          </Heading>
+          :commented => <Heading tone="muted" title="Comment">
+            <Icon name={icons.message_square}/>
           </Heading>
           :came_back(night) => <Heading tone="danger" title="Came back" night={night}>
             <Icon name={icons.rotate_ccw}/>
@@ -36,4 +43,25 @@ view Heading(tone: Literal, title: Str, night: Date? = none, children: view()) {
       " on the night of " <a href="/nights/{date}">{locale.date(date)}</a>
     }
   </strong>
+}
+
+pub view CommentForm(number: Int) {
+  <form
+    class="comment"
+    on.submit={
+      await Server.comments.add(number, form)
+      form.reset()
+    }
+  >
+    <div>
+      <textarea
+        name="text"
+        rows="2"
+        aria-label="Your comment"
+        placeholder="Leave a word for the other shift"
+        required
+      ></textarea>
+    </div>
+    <button>"Add comment"</button>
+  </form>
 }

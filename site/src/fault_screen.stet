@@ -7,7 +7,7 @@ import ../../src/desk { Summary }
 import ../../src/faults { FaultFile }
 import ../../src/repairs
 import ./evidence { Evidence }
-import ./fault_history { History }
+import ./fault_history { CommentForm, History }
 import ./labels { ConditionTags, names, ProofMoons, StageBadge }
 import ./layout { Shell }
 
@@ -29,6 +29,9 @@ view FaultScreen(number: Int) at "/faults/{number}" in Shell {
           <ConditionTags conditions={@fault.conditions}/>
         </div>
       </div>
+      if @me.may.has(:report) {
+        <a class="button ghost" href="/faults/{number}/amend">"Amend"</a>
+      }
     </header>
     <div class="file">
       <aside class="stack">
@@ -44,6 +47,7 @@ view FaultScreen(number: Int) at "/faults/{number}" in Shell {
         <section class="stack">
           <h2>"History"</h2>
           <History events={@file.history}/>
+          if @me.may.has(:comment) { <CommentForm number={number}/> }
         </section>
       </div>
     </div>

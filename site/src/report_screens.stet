@@ -1,7 +1,8 @@
-// Where an operator reports a fault.
+// Where an operator reports a fault, or amends a report.
 import editing { Draft }
 import router
 import ../../src/conditions { Condition }
+import ../../src/faults
 import ../../src/records { Report }
 import ../../src/reports
 import ./condition_picker { ConditionPicker }
@@ -36,6 +37,39 @@ view NewReport() at "/report" in Shell {
         required
       />
       <footer><button class="primary">"Report fault"</button></footer>
+    </form>
+  </main>
+}
+
+view AmendReport(number: Int) at "/faults/{number}/amend" in Shell {
+  live file = await Server.faults.one(number)
+  live catalog = await Server.conditions.list()
+  var draft = Draft.of(@file.report)
+
+  <title>"Amend F-{number}"</title>
+  <main class="flow narrow">
+    <hgroup>
+      <h1>"Amend F-{number}"</h1>
+      <p>"Its history will show what you changed."</p>
+    </hgroup>
+    <form
+      edits={edit @draft}
+      key={number}
+      on.submit={
+        await Server.reports.amend(number, form)
+        router.push("/faults/{number}")
+      }
+    >
+      <ReportFields report={edit @draft} catalog={@catalog}/>
+      if @file.summary.stage is :waiting | :closed {
+        <p class="alert warning">
+          "If you change the conditions, the nights since the repair are counted again. That can close the fault, or put it back to awaiting proof."
+        </p>
+      }
+      <footer>
+        <button class="primary">"Save"</button>
+        <button type="button" on.click={router.push("/faults/{number}")}>"Cancel"</button>
+      </footer>
     </form>
   </main>
 }
