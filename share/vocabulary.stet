@@ -23,6 +23,7 @@ pub table Stage | label: Str       | tone: Literal {
   open          | "Needs repair"   | "warning"
   waiting       | "Awaiting proof" | "primary"
   closed        | "Closed"         | "success"
+  withdrawn     | "Withdrawn"      | "muted"
 }
 
 // What one night says about a fault's latest repair.

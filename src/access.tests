@@ -58,6 +58,7 @@ fn set_up_crew(name: Str) -> Customer {
   crew.log(operator, 0, [crew.cold])
   _ = operator.send(Server.nights.in_month(crew.march(0).year_month()))
   crew.forecast(operator, 0, [crew.cold])
+  _ = crew.report(operator, "Fan rattles", [crew.wind])
   Customer {
     people: [copy operator, copy engineer, copy viewer],
     staff: [copy admin],

@@ -33,6 +33,11 @@ pub fn case_of(db: State, number: Int, saved: Fault) -> Case {
   Case { number, conditions: saved.report.conditions, repairs }
 }
 
+// A fault that has been repaired or seen again is real, so it can't be or stay withdrawn.
+pub fn Desk.is_only_a_report(self, case: Case) -> Bool {
+  case.repairs.is_empty() and not @log.any(night => night.entry.came_back.has(case.number))
+}
+
 pub fn Desk.summary(self, db: State, number: Int, saved: Fault) -> Summary {
   case = case_of(db, number, saved)
   standing = case.standing(@log, @now)
@@ -42,7 +47,11 @@ pub fn Desk.summary(self, db: State, number: Int, saved: Fault) -> Summary {
     conditions: conditions.among(@catalog, saved.report.conditions),
     first_seen: saved.first_seen,
     repaired: case.repairs.max(),
-    stage: standing.stage,
+    stage: if db.withdrawals.has(number) and @is_only_a_report(case) {
+      :withdrawn
+    } else {
+      standing.stage
+    },
     proofs: standing.proofs.size,
   }
 }

@@ -19,6 +19,7 @@ pub data FaultFile {
   trial_count: Int,
   trials: List<Trial>,  // just those that are worth showing
   history: List<Event>,
+  can_be_withdrawn: Bool,
 }
 
 const recent_trials = 12
@@ -37,6 +38,7 @@ export query one(_user: User, db: State, now: Now, number: Int) -> FaultFile {
     trial_count: trials.size,
     trials: worth_showing(trials),
     history: history.of(db, today, case, saved),
+    can_be_withdrawn: summary.stage is :open and today.is_only_a_report(case),
   }
 }
 

@@ -12,6 +12,7 @@ pub type Happening =
   | reported
   | amended
   | commented
+  | withdrawn
   | repaired
   | came_back(night: Date)
   | closed(night: Date)
@@ -20,43 +21,55 @@ pub data Event { what: Happening, text: Text = "", by: Byline }
 
 // Oldest first. A night may be logged days later, so its events go by when it ended.
 pub fn of(db: State, today: Desk, case: Case, fault: Fault) -> List<Event> {
-  var timed = List<(Moment, Event)>()
-  for night in closing_nights(today, case) {
-    timed.push((night.ends, Event { what: :closed(night.date), by: byline(db, night.signed) }))
-  }
+  reported = Event { what: :reported, text: fault.report.details, by: byline(db, fault.signed) }
+  timed =
+    night_events(db, today, case) + written_events(db, today, case.number).map(it => (it.by.at, it))
+  [reported] + timed.sorted_by(it => it.0).map(it => it.1)
+}
+
+fn night_events(db: State, today: Desk, case: Case) -> List<(Moment, Event)> {
+  var timed = closing_nights(today, case).map(night => {
+    (night.ends, Event { what: :closed(night.date), by: byline(db, night.signed) })
+  })
 
   for night in today.log {
     if not night.entry.came_back.has(case.number) { continue }
-    by = byline(db, night.signed)
-    timed.push(
-      (min(night.ends, by.at), Event { what: :came_back(night.date), text: night.entry.notes, by })
-    )
+    event = Event {
+      what: :came_back(night.date),
+      text: night.entry.notes,
+      by: byline(db, night.signed),
+    }
+
+    timed.push((min(night.ends, night.signed.at), event))
   }
 
-  for repair in db.repairs.all().under(case.number).values() {
-    by = byline(db, repair.signed)
-    timed.push((by.at, Event { what: :repaired, text: repair.work, by }))
+  timed
+}
+
+fn written_events(db: State, today: Desk, number: Int) -> List<Event> {
+  var events = List<Event>()
+  for repair in db.repairs.all().under(number).values() {
+    events.push(Event { what: :repaired, text: repair.work, by: byline(db, repair.signed) })
   }
 
-  for remark in db.remarks.all().under(case.number).values() {
+  for remark in db.remarks.all().under(number).values() {
     by = byline(db, remark.signed)
-    timed.push(
-      (
-        by.at,
-        match remark.kind {
-          :comment(text) => Event { what: :commented, text, by }
-          :amended(was, became) => Event {
-            what: :amended,
-            text: changes(today.catalog, was, became),
-            by,
-          }
-        },
-      )
-    )
+    events.push(match remark.kind {
+      :comment(text) => Event { what: :commented, text, by }
+      :amended(was, became) => Event {
+        what: :amended,
+        text: changes(today.catalog, was, became),
+        by,
+      }
+    })
   }
 
-  reported = Event { what: :reported, text: fault.report.details, by: byline(db, fault.signed) }
-  [reported] + timed.sorted_by(it => it.0).map(it => it.1)
+  if db.withdrawals.get(number) is some(withdrawal) {
+    by = byline(db, withdrawal.signed)
+    events.push(Event { what: :withdrawn, text: withdrawal.reason, by })
+  }
+
+  events
 }
 
 // Judges each repair by the nights until the next, since a fault may have been closed several

@@ -37,6 +37,9 @@ pub type RemarkKind = comment(Explanation) | amended(was: Report, became: Report
 // A line in a fault's history that's neither a repair nor a night.
 pub data Remark { kind: RemarkKind, signed: Stamp }
 
+// Says that a report was a mistake or a duplicate.
+pub data Withdrawal { reason: Explanation, signed: Stamp }
+
 pub data Repair { work: Explanation, signed: Stamp }
 
 // What an operator says of a night: its conditions' ids, and the numbers of the faults that

@@ -13,8 +13,8 @@ export mutation add(edit db: State, edit tx: Tx, seen: Seen<Summary>, work: Expl
   access.permit(tx.role, :repair)
   number = seen.value.number
   fault = Desk(db, tx.now).summary(db, number, desk.fault(db, number))
-  if fault.stage is :closed {
-    fail calls.invalid("This fault is closed, so it needs no repair.")
+  if fault.stage is :closed | :withdrawn {
+    fail calls.invalid("This fault is {fault.stage.name}, so it needs no repair.")
   }
 
   // Tonight's recurrence would count against this repair at once. Waiting costs no night of proof.

@@ -1,12 +1,12 @@
 // An operator's report of a fault.
-import calls { Edit }
+import calls { Edit, Seen }
 import time { Date }
 import server/backend { Now, Tx, User }
 import ./access
 import ./calendar
 import ./conditions
-import ./desk
-import ./records { Fault, Remark, Report, Triggers }
+import ./desk { Desk, Summary }
+import ./records { Explanation, Fault, Remark, Report, Triggers, Withdrawal }
 import ./state { stamp, State }
 
 // The night that a new report is most likely about. Refusing it keeps other roles off the form.
@@ -42,6 +42,24 @@ export mutation amend(edit db: State, edit tx: Tx, number: Int, change: Edit<Rep
   }
 
   report
+}
+
+export mutation withdraw(edit db: State, edit tx: Tx, seen: Seen<Summary>, reason: Explanation) {
+  access.permit(tx.role, :report)
+  number = seen.value.number
+  (saved, today) = (desk.fault(db, number), Desk(db, tx.now))
+  if not today.is_only_a_report(desk.case_of(db, number, saved)) {
+    fail calls.invalid(
+      "This fault has been repaired or has come back, so only three nights of proof can close it."
+    )
+  }
+
+  if db.withdrawals.has(number) {
+    fail calls.invalid("This report has already been withdrawn.")
+  }
+
+  seen.check_unchanged(today.summary(db, number, saved))
+  db.withdrawals.insert(number, Withdrawal { reason, signed: stamp(tx) })
 }
 
 fn checked(db: State, report: Report) -> Report {

@@ -3,6 +3,7 @@ import server/scenarios
 import ./crew { cold, on_duty, wind }
 import ./faults
 import ./main { play }
+import ./tonight
 
 test "an operator reports a fault, and is told of each mistake" with scenarios, test_tabs {
   play(() => {
@@ -77,4 +78,37 @@ test "a report can't be amended by an engineer, or from a screen that's behind" 
     _ = olga.send(Server.reports.amend(1, Edit.of(was, Report { ..was, conditions: [cold] })))
     expect olga.send(easing) fails e and e.code == "changed_elsewhere"
   })
+}
+
+test "a duplicate is withdrawn, and returns if it's seen again" with scenarios, test_tabs {
+  play(() => {
+    (olga, ed) = on_duty()
+    tab = olga.open_tab("/faults/{crew.report(olga, "Dome sticks", [cold])}")
+    expect withdraw_as(ed, 1) fails e and e.kind is :forbidden
+    tab.click("Withdraw")
+    tab.type("Reason", "It was the interlock.")
+    tab.click("Withdraw report")
+    expect tab.is_visible("The report was withdrawn") and tab.is_visible("It was the interlock.")
+    expect olga.send(Server.tonight.plan()).to_repair.is_empty()
+    expect crew.repair(ed, 1) fails e and e.message.contains("This fault is withdrawn")
+    expect withdraw_as(olga, 1) fails e and e.message.contains("already been withdrawn")
+
+    crew.log(olga, 0, [], came_back: [1])
+    expect crew.summary(ed, 1).stage is :open
+  })
+}
+
+test "a fault that has been repaired or has come back can't be withdrawn"
+    with scenarios, test_tabs {
+  play(() => {
+    (olga, ed) = on_duty()
+    dome = crew.report(olga, "Dome sticks", [cold])
+    if each(true, false) { crew.repair(ed, dome) } else { crew.log(olga, 0, [], came_back: [dome]) }
+    expect not olga.open_tab("/faults/1").is_visible("Withdraw")
+    expect withdraw_as(olga, dome) fails e and e.message.contains("only three nights of proof")
+  })
+}
+
+fn withdraw_as(person: scenarios.TestClient, number: Int) {
+  person.send(Server.reports.withdraw(Seen.of(crew.summary(person, number)), "A mistake."))
 }

@@ -4,14 +4,15 @@ import time { Date }
 import server/members
 import server/saved_state
 import server/store
-import ./records { Condition, Fault, Forecast, Night, Remark, Repair, Stamp, UserName }
+import ./records { Condition, Fault, Forecast, Night, Remark, Repair, Stamp, UserName, Withdrawal }
 import ./roles { rank }
 
 pub type State {
   // By user id. These are shown to others, and email addresses aren't.
   pub names: store.Table<Text, UserName> = store.Table(),
-  pub conditions: store.Table<Int, Condition> = store.Table(),  // numbered from 1
-  pub faults: store.Table<Int, Fault> = store.Table(),          // numbered from 1
+  pub conditions: store.Table<Int, Condition> = store.Table(),    // numbered from 1
+  pub faults: store.Table<Int, Fault> = store.Table(),            // numbered from 1
+  pub withdrawals: store.Table<Int, Withdrawal> = store.Table(),  // by the fault's number
 
   // By the fault's number and then an id, so each fault's are together and in order.
   pub repairs: store.Table<(Int, Text), Repair> = store.Table(),
@@ -45,7 +46,18 @@ pub State is saved_state.Stored {
   // This runs after every change, and nothing is saved if a rule is broken. `stet prove` also shows
   // that no mutation breaks one that says `keeps_rule`.
   fn rules(before: State, after: State, edit tx: saved_state.Tx) {
-    State { names, conditions, faults, repairs, remarks, nights, replaced, forecasts } = after
+    State {
+      names,
+      conditions,
+      faults,
+      withdrawals,
+      repairs,
+      remarks,
+      nights,
+      replaced,
+      forecasts,
+    } = after
+
     is_operator = tx.role == rank(:operator)
 
     only_own_name = names.all_changes(before.names, (member_id, _, _) => member_id == tx.user_id)
@@ -73,6 +85,14 @@ pub State is saved_state.Stored {
       operators_report,
     )
     proved require kept_reports
+
+    unrepaired = withdrawals.all_changes(
+      before.withdrawals,
+      (number, _, _) => is_operator and repairs.count_under(number) == 0,
+    )
+    kept_withdrawals =
+      tx.keeps_rule("only operators withdraw a report, and never after a repair", unrepaired)
+    proved require kept_withdrawals
 
     engineers_repair = repairs.all_changes(before.repairs, (_, was, is_now) => {
       tx.role == rank(:engineer) and was is none and is_now?.signed == stamp(tx)

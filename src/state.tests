@@ -126,3 +126,9 @@ test "only operators say what's expected" {
   forecast = Forecast { conditions: [1], signed: by_ann }
   expect roles_allowed(db => db.forecasts.put(march_1, forecast)) == [:operator]
 }
+
+test "only operators withdraw a report, and never after a repair" {
+  withdrawal = Withdrawal { reason: "It's a duplicate.", signed: by_ann }
+  expect roles_allowed(db => db.withdrawals.put(2, withdrawal)) == [:operator]
+  expect roles_allowed(db => db.withdrawals.put(1, withdrawal)).is_empty()
+}

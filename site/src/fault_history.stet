@@ -21,6 +21,9 @@ pub view History(events: [Event]) {
           :commented => <Heading tone="muted" title="Comment">
             <Icon name={icons.message_square}/>
           </Heading>
+          :withdrawn => <Heading tone="muted" title="Withdrawn">
+            <Icon name={icons.archive}/>
+          </Heading>
           :came_back(night) => <Heading tone="danger" title="Came back" night={night}>
             <Icon name={icons.rotate_ccw}/>
           </Heading>

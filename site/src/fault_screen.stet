@@ -1,12 +1,10 @@
 // All that's known about one fault.
-import calls
 import locale
 import ../../share/vocabulary { nights_to_close }
 import ../../src/account
-import ../../src/desk { Summary }
 import ../../src/faults { FaultFile }
-import ../../src/repairs
 import ./evidence { Evidence }
+import ./fault_forms { RepairForm, WithdrawButton }
 import ./fault_history { CommentForm, History }
 import ./labels { ConditionTags, names, ProofMoons, StageBadge }
 import ./layout { Shell }
@@ -30,6 +28,7 @@ view FaultScreen(number: Int) at "/faults/{number}" in Shell {
         </div>
       </div>
       if @me.may.has(:report) {
+        if @file.can_be_withdrawn { <WithdrawButton fault={@fault}/> }
         <a class="button ghost" href="/faults/{number}/amend">"Amend"</a>
       }
     </header>
@@ -75,40 +74,14 @@ view Status(file: FaultFile) {
           <p>"Nights with {names(fault.conditions)} count from {locale.date(first)}."</p>
         }
       }
+      :withdrawn => {
+        <h2>"The report was withdrawn"</h2>
+        <p>"If a night's log says that it came back, it will need a repair after all."</p>
+      }
       :closed => {
         <h2>"The repair is proved"</h2>
         <p>"It has held on {fault.proofs} nights that tested it. Any recurrence will reopen it."</p>
       }
     }
   </div>
-}
-
-// A repair starts the count again, so it's refused if the fault has changed since it was shown.
-view RepairForm(fault: Summary) {
-  live decision = calls.deciding_on(fault)
-
-  <form
-    class="card"
-    on.submit={
-      await Server.repairs.add(@decision.seen, form)
-      form.reset()
-    }
-  >
-    <h2>
-      if fault.repaired is none { "Record a repair" } else { "Record another repair" }
-    </h2>
-    <label>
-      "What you did"
-      <textarea name="work" rows="3" required></textarea>
-    </label>
-    if fault.stage is :waiting and fault.proofs > 0 {
-      <p class="alert warning">
-        "This starts the count again, and sets aside {fault.proofs.with_noun("night", "nights")} of proof."
-      </p>
-    }
-    <p class="muted">
-      "Record it before 18:00 for that night to count. It can't be changed later."
-    </p>
-    <footer><button class.primary={fault.stage is not :waiting}>"Record repair"</button></footer>
-  </form>
 }
