@@ -20,6 +20,7 @@ pub data FaultFile {
   trials: List<Trial>,  // just those that are worth showing
   history: List<Event>,
   can_be_withdrawn: Bool,
+  latest_night: Date,  // where a recurrence would most likely be logged
 }
 
 const recent_trials = 12
@@ -39,6 +40,7 @@ export query one(_user: User, db: State, now: Now, number: Int) -> FaultFile {
     trials: worth_showing(trials),
     history: history.of(db, today, case, saved),
     can_be_withdrawn: summary.stage is :open and today.is_only_a_report(case),
+    latest_night: calendar.latest_night(now),
   }
 }
 

@@ -145,3 +145,23 @@ test "an engineer isn't offered the log's form" with scenarios, test_tabs {
     expect tab.is_visible("Only night operators can write the night log.")
   })
 }
+
+test "a closed fault is reopened from its own screen, and the rest of the log stays"
+    with scenarios, test_tabs {
+  play(() => {
+    (olga, ed) = on_duty()
+    repair(ed, report(olga, "Dome sticks", [cold]))
+    guider = report(olga, "Guider drifts", [wind])
+    wait_until(5, 2)
+    for day in 1..=4 { log(olga, day, [cold], came_back: [guider]) }
+
+    tab = olga.open_tab("/faults/1")
+    expect tab.is_visible("The repair is proved")
+    tab.click("It came back")
+    tab.click("Save the log")
+    expect olga.send(Server.night_log.entry(march(4)))
+      == Entry { conditions: [cold], came_back: [1, guider] }
+    tab.click("F-1 Dome sticks")
+    expect tab.is_visible("The repair didn't hold")
+  })
+}

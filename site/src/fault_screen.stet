@@ -1,4 +1,5 @@
 // All that's known about one fault.
+import icons { Icon }
 import locale
 import ../../share/vocabulary { nights_to_close }
 import ../../src/account
@@ -30,6 +31,9 @@ view FaultScreen(number: Int) at "/faults/{number}" in Shell {
       if @me.may.has(:report) {
         if @file.can_be_withdrawn { <WithdrawButton fault={@fault}/> }
         <a class="button ghost" href="/faults/{number}/amend">"Amend"</a>
+        <a class="button" href="/nights/{@file.latest_night}/log?came_back={number}">
+          <Icon name={icons.rotate_ccw}/>"It came back"
+        </a>
       }
     </header>
     <div class="file">

@@ -13,12 +13,19 @@ import ./condition_picker { ConditionPicker }
 import ./labels { ConditionTags }
 import ./layout { Shell }
 
-view LogScreen(date: Date) at "/nights/{date}/log" in Shell {
+// A fault's own screen links here with its number as `came_back`, which starts out ticked.
+view LogScreen(date: Date, came_back: Int? = none) at "/nights/{date}/log" in Shell {
   live entry = await Server.night_log.entry(date)
   live catalog = await Server.conditions.list()
   live all_faults = await Server.faults.all()
   live known = @all_faults.filter(fault => fault.first_seen <= date)
-  var draft = Draft.of(@entry)
+  live first_ticks = if came_back is some(number) and not @entry.came_back.has(number) {
+    @entry.came_back + [number]
+  } else {
+    @entry.came_back
+  }
+
+  var draft = Draft.of(@entry).preset((edit new) => new.came_back.set(@first_ticks))
 
   <title>"Log the night of {locale.date(date)}"</title>
   <main class="flow narrow">
@@ -45,7 +52,7 @@ view LogScreen(date: Date) at "/nights/{date}/log" in Shell {
           }
         </ConditionPicker>
       </fieldset>
-      <Recurrences came_back={edit @draft.came_back} known={@known} saved={@entry.came_back}/>
+      <Recurrences came_back={edit @draft.came_back} known={@known} first_ticks={@first_ticks}/>
       <label>"Notes" <textarea rows="3" value={edit @draft.notes}></textarea></label>
       <footer>
         <button class="primary">"Save the log"</button>
@@ -57,10 +64,10 @@ view LogScreen(date: Date) at "/nights/{date}/log" in Shell {
 
 // The repairs that await proof each get a box, so that none is passed over. There may be hundreds
 // of other faults, so those are found by typing.
-view Recurrences(edit came_back: Draft<List<Int>>, known: [Summary], saved: [Int]) {
+view Recurrences(edit came_back: Draft<List<Int>>, known: [Summary], first_ticks: [Int]) {
   var typed = ""
   live ticked = @came_back.value() else []
-  live boxed = known.filter(fault => fault.stage is :waiting or saved.has(fault.number))
+  live boxed = known.filter(fault => fault.stage is :waiting or first_ticks.has(fault.number))
   live others = known.filter(fault => not @boxed.any(it => it.number == fault.number))
 
   fn choose_others(chosen: [Option]) {
