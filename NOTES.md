@@ -34,6 +34,7 @@ The brief leaves these open. Each has the answer that the app gives today.
 - Every time that the app shows is Chile's, wherever the reader is.
 - A night can be logged from 18:00 on, and a recurrence in it reopens the fault at once. Its log can be corrected at any later time, and every fault's stage follows the correction.
 - The log doesn't give a recurrence's hour, so one in the same night as a repair counts against that repair. If it's already logged, the repair can't be recorded until 07:00.
+- A fault that comes back by day is logged under the coming night, once that has begun.
 - A closed fault takes no more repairs. Any other repair starts the count again.
 - A fault has at least one condition, and can't be logged as coming back before the night it was first seen.
 - No two conditions have the same name, ignoring case and spaces.

@@ -2,17 +2,22 @@
 import calls
 import time { Date }
 import ../share/vocabulary { Stage }
+import ./calendar
 import ./conditions { Condition }
 import ./proving { Case }
 import ./records { Fault, Night }
 import ./state { State }
+
+// The first night that can count for a repair, and the first that can count against it. They differ
+// if it was recorded during a night.
+pub data LatestRepair { at: Moment, counts_from: Date, fails_from: Date }
 
 pub data Summary {
   key number: Int,
   title: Text,
   conditions: List<Condition>,
   first_seen: Date,
-  repaired: Moment?,  // when the latest repair was recorded
+  repaired: LatestRepair?,
   stage: Stage,
   proofs: Int,  // how many nights have proved the latest repair
 }
@@ -46,7 +51,11 @@ pub fn Desk.summary(self, db: State, number: Int, saved: Fault) -> Summary {
     title: saved.report.title,
     conditions: conditions.among(@catalog, saved.report.conditions),
     first_seen: saved.first_seen,
-    repaired: case.repairs.max(),
+    repaired: case.repairs.max().map(at => LatestRepair {
+      at,
+      counts_from: calendar.next_night(at),
+      fails_from: calendar.tonight(at),
+    }),
     stage: if db.withdrawals.has(number) and @is_only_a_report(case) {
       :withdrawn
     } else {

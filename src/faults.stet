@@ -15,7 +15,6 @@ pub data Trial { key date: Date, verdict: Verdict, missing: List<Int> }
 pub data FaultFile {
   summary: Summary,
   report: Report,
-  counts_from: Date?,  // the first night that follows the latest repair
   trial_count: Int,
   trials: List<Trial>,  // just those that are worth showing
   history: List<Event>,
@@ -35,7 +34,6 @@ export query one(_user: User, db: State, now: Now, number: Int) -> FaultFile {
   FaultFile {
     summary,
     report: saved.report,
-    counts_from: summary.repaired.map(at => calendar.next_night(at)),
     trial_count: trials.size,
     trials: worth_showing(trials),
     history: history.of(db, today, case, saved),

@@ -165,3 +165,20 @@ test "a closed fault is reopened from its own screen, and the rest of the log st
     expect tab.is_visible("The repair didn't hold")
   })
 }
+
+test "the form says when a recurrence is from before the latest repair" with scenarios, test_tabs {
+  play(() => {
+    (olga, ed) = on_duty()
+    dome = report(olga, "Dome sticks", [cold])
+    hour = each(6, 11)
+    wait_until(2, hour)
+    repair(ed, dome)
+    wait_until(2, 15)
+
+    tab = olga.open_tab("/faults/1")
+    tab.click("It came back")
+    expect tab.has_text(css("form"), "this won't reopen it") == (hour == 11)
+    tab.click("Save the log")
+    expect (summary(ed, dome).stage is :waiting) == (hour == 11)
+  })
+}

@@ -1,7 +1,6 @@
 import test_tabs { css }
 import server/scenarios { wait }
 import ./crew { cold, march, on_duty, repair, report, summary, wind }
-import ./faults
 import ./main { play }
 
 test "an engineer records a repair, and the fault then awaits proof" with scenarios, test_tabs {
@@ -24,10 +23,10 @@ test "a repair that's recorded after dusk waits for the next night" with scenari
     number = report(olga, "Dome sticks", [cold])
     wait(11h + 58m)
     repair(ed, number)
-    expect ed.send(Server.faults.one(number)).counts_from == march(1)
+    expect summary(ed, number).repaired?.counts_from == march(1)
     wait(3m)
     repair(ed, number)
-    expect ed.send(Server.faults.one(number)).counts_from == march(2)
+    expect summary(ed, number).repaired?.counts_from == march(2)
   })
 }
 

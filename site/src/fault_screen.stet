@@ -74,7 +74,7 @@ view Status(file: FaultFile) {
       }
       :waiting => {
         <h2>"{(nights_to_close - fault.proofs).with_noun("more night", "more nights")} to go"</h2>
-        if file.counts_from is some(first) {
+        if fault.repaired?.counts_from is some(first) {
           <p>"Nights with {names(fault.conditions)} count from {locale.date(first)}."</p>
         }
       }

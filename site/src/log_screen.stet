@@ -52,7 +52,12 @@ view LogScreen(date: Date, came_back: Int? = none) at "/nights/{date}/log" in Sh
           }
         </ConditionPicker>
       </fieldset>
-      <Recurrences came_back={edit @draft.came_back} known={@known} first_ticks={@first_ticks}/>
+      <Recurrences
+        came_back={edit @draft.came_back}
+        date={date}
+        known={@known}
+        first_ticks={@first_ticks}
+      />
       <label>"Notes" <textarea rows="3" value={edit @draft.notes}></textarea></label>
       <footer>
         <button class="primary">"Save the log"</button>
@@ -64,7 +69,12 @@ view LogScreen(date: Date, came_back: Int? = none) at "/nights/{date}/log" in Sh
 
 // The repairs that await proof each get a box, so that none is passed over. There may be hundreds
 // of other faults, so those are found by typing.
-view Recurrences(edit came_back: Draft<List<Int>>, known: [Summary], first_ticks: [Int]) {
+view Recurrences(
+  edit came_back: Draft<List<Int>>,
+  date: Date,
+  known: [Summary],
+  first_ticks: [Int],
+) {
   var typed = ""
   live ticked = @came_back.value() else []
   live boxed = known.filter(fault => fault.stage is :waiting or first_ticks.has(fault.number))
@@ -100,6 +110,13 @@ view Recurrences(edit came_back: Draft<List<Int>>, known: [Summary], first_ticks
         on.change={choose_others(value)}
       />
     </div>
+    for fault in known if @ticked.has(fault.number) {
+      if fault.repaired is some(repair) and date < repair.fails_from {
+        <p class="alert warning">
+          "F-{fault.number} was repaired after this night, so this won't reopen it. If it has come back since, log that for {locale.date(repair.fails_from)} or later."
+        </p>
+      }
+    }
   </fieldset>
 }
 
