@@ -42,3 +42,4 @@ The brief leaves these open. Each has the answer that the app gives today.
 - The crew is reminded of any of the last seven nights that has no log, from the night on which the first fault was seen.
 - Changing a fault's conditions counts the nights since its repair afresh, which may close it or undo its closing. Its history shows each change, and comments there can't be edited.
 - A report can be withdrawn only if the fault has no repair and no recurrence. If it's later logged as coming back, it needs a repair again.
+- A condition is never removed. A retired one leaves the forms, except where it's already ticked or a repair is waiting for it.

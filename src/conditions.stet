@@ -1,5 +1,5 @@
 // The list of conditions that faults and nights are ticked against.
-import calls
+import calls { Edit }
 import unicode
 import server/backend { Tx, User }
 import ../share/vocabulary { ConditionKind }
@@ -7,7 +7,7 @@ import ./access
 import ./records { ConditionName }
 import ./state { State }
 
-pub data Condition { key id: Int, name: Text, kind: ConditionKind }
+pub data Condition { key id: Int, name: ConditionName, kind: ConditionKind, is_retired: Bool }
 
 const usual_conditions: List<records.Condition> = [
   records.Condition { name: "Deep cold", kind: :weather },
@@ -22,11 +22,13 @@ const usual_conditions: List<records.Condition> = [
   records.Condition { name: "Laser guide star", kind: :operation },
 ]
 
+fn shown(id: Int, saved: records.Condition) -> Condition {
+  Condition { id, name: saved.name, kind: saved.kind, is_retired: saved.is_retired }
+}
+
 // Every condition, by kind and then from the oldest.
 pub fn catalog(db: State) -> List<Condition> {
-  db.conditions.all()
-    .map(row => Condition { id: row.key(), name: row.value().name, kind: row.value().kind })
-    .sorted_by(condition => Int(condition.kind))
+  db.conditions.all().map(row => shown(row.key(), row.value())).sorted_by(it => Int(it.kind))
 }
 
 // The conditions that have these ids, in the catalog's order.
@@ -47,11 +49,16 @@ export query list(_user: User, db: State) -> List<Condition> { catalog(db) }
 
 export mutation add(edit db: State, edit tx: Tx, name: ConditionName, kind: ConditionKind) {
   access.permit(tx.role, :add_condition)
-  if named(db, name) is some(twin) {
-    fail calls.invalid("“{twin.name}” is already on the list.", field: "name")
-  }
+  put(edit db, db.conditions.size() + 1, records.Condition { name, kind })
+}
 
-  db.conditions.insert(db.conditions.size() + 1, records.Condition { name, kind })
+export mutation update(edit db: State, edit tx: Tx, id: Int, change: Edit<Condition>) -> Condition {
+  access.permit(tx.role, :manage)
+  saved = db.conditions.get(id) else fail calls.not_found("That condition isn't on the list.")
+  Condition { name, kind, is_retired, .. } = change.over(shown(id, saved))
+  updated = records.Condition { name, kind, is_retired }
+  put(edit db, id, updated)
+  shown(id, updated)
 }
 
 // Gives a new desk a list to begin from.
@@ -62,6 +69,14 @@ export mutation add_usual(edit db: State, edit tx: Tx) {
       db.conditions.insert(db.conditions.size() + 1, condition)
     }
   }
+}
+
+fn put(edit db: State, id: Int, take condition: records.Condition) {
+  if named(db, condition.name) is some(twin) and twin.id != id {
+    fail calls.invalid("“{twin.name}” is already on the list.", field: "name")
+  }
+
+  db.conditions.put(id, condition)
 }
 
 // Two spellings of one condition would split its nights between them, so names are compared

@@ -1,6 +1,7 @@
 import test_tabs { css }
 import server/scenarios
 import ./account { signed_in }
+import ./crew
 import ./main { play }
 import ./people { invited }
 
@@ -36,5 +37,46 @@ test "engineers and viewers can't add a condition" with scenarios, test_tabs {
     expect tab.is_visible("There are no conditions yet.") and tab.count(css("main button")) == 0
     expect person.send(Server.conditions.add("Dust", :weather)) fails e and e.kind is :forbidden
     expect person.send(Server.conditions.add_usual()) fails e and e.kind is :forbidden
+  })
+}
+
+test "only the admin renames a condition, and not to another's name" with scenarios, test_tabs {
+  play(() => {
+    (olga, ed) = crew.on_duty()
+    dome = crew.report(olga, "Dome sticks", [crew.cold])
+    was = copy olga.send(Server.conditions.list())[0]
+    renaming = Edit.of(was, Condition { ..was, name: "Mild" })
+    for person in [copy olga, ed] {
+      expect person.send(Server.conditions.update(crew.cold, renaming)) fails e
+        and e.kind is :forbidden
+    }
+
+    tab = signed_in("admin").open_tab("/conditions")
+    tab.click("Edit Deep cold")
+    tab.type("Its name", "high wind")
+    tab.click("Save")
+    expect tab.has_text(css("dialog"), "“High wind” is already on the list.")
+    tab.type("Its name", "Below −5 °C")
+    tab.click("Save")
+    expect crew.summary(olga, dome).conditions[0].name == "Below −5 °C"
+  })
+}
+
+test "a retired condition leaves the forms, unless a repair is waiting for it"
+    with scenarios, test_tabs {
+  play(() => {
+    (olga, ed) = crew.on_duty()
+    crew.repair(ed, crew.report(olga, "Slit jams", [crew.spectrograph]))
+    office = signed_in("admin").open_tab("/conditions")
+    for name in ["Spectrograph", "Infrared camera"] {
+      office.click("Edit {name}")
+      office.click("Retire it from the forms")
+      office.click("Save")
+    }
+
+    tab = olga.open_tab("/report")
+    expect tab.texts(css("[aria-label=Instruments] label")) == ["Wide-field imager"]
+    tab.visit(each("/", "/nights/2027-02-28/log"))
+    expect tab.texts(css("[aria-label=Instruments] label")) == ["Spectrograph", "Wide-field imager"]
   })
 }

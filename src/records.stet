@@ -24,8 +24,9 @@ pub type Notes = Text where it.char_count() <= 4_000, "Keep this to 4,000 charac
 // Who wrote something, and when.
 pub data Stamp { user_id: Text, at: Moment }
 
-// Something that can bring a fault on, such as high wind or one of the instruments.
-pub data Condition { name: ConditionName, kind: ConditionKind }
+// Something that can bring a fault on, such as high wind or one of the instruments. Retiring one
+// only takes it off the forms.
+pub data Condition { name: ConditionName, kind: ConditionKind, is_retired: Bool = false }
 
 // What an operator says of a fault. It takes all of the conditions together to test a repair.
 pub data Report { title: Title, details: Notes = "", conditions: Triggers }

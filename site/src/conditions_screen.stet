@@ -1,7 +1,9 @@
 // The list of conditions that faults and nights are ticked against.
+import editing { Draft }
+import widgets/dialog
 import ../../share/vocabulary { ConditionKind }
 import ../../src/account
-import ../../src/conditions
+import ../../src/conditions { Condition }
 import ./layout { Field, Shell }
 
 view ConditionsScreen() at "/conditions" in Shell {
@@ -33,7 +35,7 @@ view ConditionsScreen() at "/conditions" in Shell {
             <h2>{kind.label}</h2>
             <ul class="list">
               for condition in @catalog if condition.kind == kind {
-                <li><div class="name">{condition.name}</div></li>
+                <ConditionRow condition={condition} may_edit={@me.may.has(:manage)}/>
               }
             </ul>
           </section>
@@ -42,6 +44,57 @@ view ConditionsScreen() at "/conditions" in Shell {
     }
     if @may_add { <NewConditionForm/> }
   </main>
+}
+
+view ConditionRow(condition: Condition, may_edit: Bool) {
+  var is_editing = false
+
+  <li>
+    <div class="name" class.muted={condition.is_retired}>{condition.name}</div>
+    if condition.is_retired { <span class="badge">"Retired"</span> }
+    if may_edit {
+      <button class="ghost small" aria-label="Edit {condition.name}" on.click={@is_editing = true}>
+        "Edit"
+      </button>
+    }
+    if @is_editing {
+      <ConditionEditor condition={condition} on.close={@is_editing = false}/>
+    }
+  </li>
+}
+
+view ConditionEditor(condition: Condition, on.close) {
+  var draft = Draft.of(condition)
+
+  <dialog.Dialog aria-label="Edit a condition" on.close={on.close()}>
+    <form
+      edits={edit @draft}
+      key={condition.id}
+      on.submit={
+        await Server.conditions.update(condition.id, form)
+        on.close()
+      }
+    >
+      <h2>"Edit a condition"</h2>
+      <p class="muted">
+        "Old logs will show the new name too. If the meaning has changed, add another condition instead."
+      </p>
+      <Field label="Its name" value={edit @draft.name} required/>
+      <label>
+        "Its kind"
+        <select value={edit @draft.kind}>
+          for kind in ConditionKind.all { <option value={kind.name}>{kind.label}</option> }
+        </select>
+      </label>
+      <label>
+        <input type="checkbox" checked={edit @draft.is_retired}/>"Retire it from the forms"
+      </label>
+      <footer>
+        <button type="button" on.click={on.close()}>"Cancel"</button>
+        <button class="primary">"Save"</button>
+      </footer>
+    </form>
+  </dialog.Dialog>
 }
 
 view NewConditionForm() {

@@ -9,7 +9,7 @@ import ../../src/conditions
 import ../../src/desk { Summary }
 import ../../src/faults
 import ../../src/night_log
-import ./condition_picker { ConditionPicker }
+import ./condition_picker { awaited, ConditionPicker }
 import ./labels { ConditionTags }
 import ./layout { Shell }
 
@@ -46,7 +46,7 @@ view LogScreen(date: Date, came_back: Int? = none) at "/nights/{date}/log" in Sh
         <p class="muted">
           "Tick only what really happened, since these decide which repairs were tested."
         </p>
-        <ConditionPicker offered={@catalog}>
+        <ConditionPicker catalog={@catalog} in_use={@entry.conditions + awaited(@known)}>
           view checkbox(condition) {
             <input type="checkbox" checked={edit @draft.conditions} value={condition.id}/>
           }

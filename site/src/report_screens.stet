@@ -60,7 +60,7 @@ view AmendReport(number: Int) at "/faults/{number}/amend" in Shell {
         router.push("/faults/{number}")
       }
     >
-      <ReportFields report={edit @draft} catalog={@catalog}/>
+      <ReportFields report={edit @draft} catalog={@catalog} saved_ticks={@file.report.conditions}/>
       if @file.summary.stage is :waiting | :closed {
         <p class="alert warning">
           "If you change the conditions, the nights since the repair are counted again. That can close the fault, or put it back to awaiting proof."
@@ -74,7 +74,7 @@ view AmendReport(number: Int) at "/faults/{number}/amend" in Shell {
   </main>
 }
 
-view ReportFields(edit report: Draft<Report>, catalog: [Condition]) {
+view ReportFields(edit report: Draft<Report>, catalog: [Condition], saved_ticks: [Int] = []) {
   <Field label="What went wrong" value={edit @report.title} required autocomplete="off"/>
   <label>"Details" <textarea rows="3" value={edit @report.details}></textarea></label>
   <fieldset>
@@ -82,10 +82,11 @@ view ReportFields(edit report: Draft<Report>, catalog: [Condition]) {
     <p class="muted">
       "Only nights that have all of these will test a repair. If it can happen on any working night, tick one that's always true then, such as “Dome open”."
     </p>
-    <ConditionPicker offered={catalog}>
+    <ConditionPicker catalog={catalog} in_use={saved_ticks}>
       view checkbox(condition) {
         <input type="checkbox" checked={edit @report.conditions} value={condition.id}/>
       }
     </ConditionPicker>
+    <small><a href="/conditions">"Add a condition that isn't here"</a></small>
   </fieldset>
 }

@@ -4,7 +4,7 @@ import locale
 import ../../src/account
 import ../../src/conditions { Condition }
 import ../../src/tonight { Plan }
-import ./condition_picker { ConditionPicker }
+import ./condition_picker { awaited, ConditionPicker }
 import ./labels { short_date, Signature }
 import ./layout { Shell }
 import ./outlooks { Outlooks, ToRepair }
@@ -64,7 +64,10 @@ view Expected(plan: Plan, catalog: [Condition], may_change: Bool) {
     if catalog.is_empty() {
       <p><a href="/conditions">"Set up the list of conditions first."</a></p>
     }
-    <ConditionPicker offered={catalog}>
+    <ConditionPicker
+      catalog={catalog}
+      in_use={plan.expected + awaited(plan.waiting.map(it => it.fault))}
+    >
       view checkbox(condition) {
         <ExpectedBox plan={plan} id={condition.id} disabled={not may_change}/>
       }
