@@ -31,9 +31,11 @@ test "an admin invites someone as an operator, changes their role, and disables 
 
     ann = signed_in("ann")
     expect ann.send(Server.account.me()).role is :operator
-    office.click("Make ann@example.com engineer")
+    office.click("Change ann@example.com")
+    office.click("Make engineer")
     expect ann.send(Server.account.me()).role is :engineer
-    office.click("Disable ann@example.com")
+    office.click("Change ann@example.com")
+    office.click("Disable")
     expect ann.send(Server.people.list()) fails e and e.kind is :signed_out
   })
 }
