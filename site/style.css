@@ -22,3 +22,17 @@ fieldset[name=code] { display: contents }
 
 form p { margin-block: 0 }
 legend { font-size: 1.0625rem; font-weight: 600 }
+
+.sky {
+  border-radius: calc(var(--radius) * 2);
+  background:
+    url(./sky.svg) 75% bottom / 1200px auto no-repeat,
+    linear-gradient(172deg, #070b22 10%, #1d2463 70%, #533a78);
+  color: #f2f3ff;
+}
+
+.sky p { color: #c3c8f5 }
+
+.welcome { display: flex; flex-wrap: wrap; gap: 1.5rem; max-width: 56rem; margin: 12vh auto 0; padding: 1rem }
+.welcome .sky { flex: 1 1 18rem; padding: 2rem 2rem 9rem }
+.welcome .sky h1 { margin-top: 0 }

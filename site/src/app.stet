@@ -24,7 +24,15 @@ const config = site.Config {}
 view ErrorPage(error: CallError) at else in Layout {
   // If a session has just ended, the layout is already offering a sign-in.
   if error.kind is :signed_out and not Server.session_ended {
-    <main class="flow narrow"><SignInForm/></main>
+    <main class="welcome">
+      <div class="sky dark">
+        <h1>"Fixed until the next cold night"</h1>
+        <p>
+          "The telescope's fault desk. A repair is proved only by three nights with the conditions that used to bring the fault on."
+        </p>
+      </div>
+      <SignInForm/>
+    </main>
   } else {
     <main class="flow narrow">
       <h1>{error.message}</h1>
