@@ -13,16 +13,30 @@ import ./state { stamp, State }
 export query entry(user: User, db: State, now: Now, date: Date) -> Entry {
   access.permit(user.role, :log_night)
   check_begun(calendar.begins(date), now)
-  db.nights.get(date)?.entry else Entry {}
+  saved_entry(db, date)
 }
 
 export mutation save(edit db: State, edit tx: Tx, date: Date, change: Edit<Entry>) -> Entry {
   access.permit(tx.role, :log_night)
+  typed = change.over(saved_entry(db, date))
+  write(edit db, tx, date, typed)
+}
+
+// This only adds to the log, so it can't undo what a colleague has saved meanwhile.
+export mutation add_recurrence(edit db: State, edit tx: Tx, date: Date, number: Int) {
+  access.permit(tx.role, :log_night)
+  var longer = saved_entry(db, date)
+  longer.came_back.push(number)
+  _ = write(edit db, tx, date, longer)
+}
+
+fn saved_entry(db: State, date: Date) -> Entry { db.nights.get(date)?.entry else Entry {} }
+
+// Returns the entry as it was saved.
+fn write(edit db: State, tx: Tx, date: Date, typed: Entry) -> Entry {
   begins = calendar.begins(date)
   check_begun(begins, tx.now)
-
-  saved = db.nights.get(date)
-  new_entry = checked(db, date, change.over(saved?.entry else Entry {}))
+  (saved, new_entry) = (db.nights.get(date), checked(db, date, typed))
   if saved is some(earlier) {
     if earlier.entry == new_entry { return new_entry }
     db.replaced.insert((date, earlier.version), earlier)

@@ -1,3 +1,4 @@
+import tasks
 import test_tabs { css, role }
 import server/scenarios
 import ./crew { cold, log, march, on_duty, repair, report, summary, wait_until, wind }
@@ -64,6 +65,8 @@ test "nobody but an operator can log a night or correct one" with scenarios {
     ((olga, _), (other, _)) = (on_duty(), invited("zed", each(:engineer, :admin, :viewer)))
     if each(false, true) { log(olga, 0, []) }
     saving = Server.night_log.save(march(0), Edit.of(Entry {}, Entry { conditions: [cold] }))
+    recurring = Server.night_log.add_recurrence(march(0), report(olga, "Dome sticks", [cold]))
+    expect other.send(recurring) fails e and e.kind is :forbidden
     expect other.send(saving) fails e
       and e.message == "Only night operators can write the night log."
   })
@@ -82,6 +85,21 @@ test "a log is refused if it couldn't be true" with scenarios {
     expect log(olga, 0, [], came_back: [99]) fails e and e.message.contains("no fault with that")
     expect log(olga, -1, [], came_back: [dome]) fails e
       and e.message.contains("F-1 wasn't seen until")
+  })
+}
+
+test "two recurrences that are added at the same moment are both kept" with scenarios {
+  play(() => {
+    operators = [on_duty().0, invited("pia", :operator).0]
+    for title in ["Dome sticks", "Oil is slow"] { _ = report(operators[0], title, [cold]) }
+    _ = simulate(only: [], () => {
+      tasks.map_index(
+        2,
+        i => operators[i].post_call(Server.night_log.add_recurrence(march(0), i + 1)),
+      )
+    })
+
+    expect operators[0].send(Server.night_log.entry(march(0))).came_back == [1, 2]
   })
 }
 
@@ -158,6 +176,7 @@ test "a closed fault is reopened from its own screen, and the rest of the log st
     tab = olga.open_tab("/faults/1")
     expect tab.is_visible("The repair is proved")
     tab.click("It came back")
+    tab.click("Log it")
     tab.click("Save the log")
     expect olga.send(Server.night_log.entry(march(4)))
       == Entry { conditions: [cold], came_back: [1, guider] }
@@ -166,7 +185,8 @@ test "a closed fault is reopened from its own screen, and the rest of the log st
   })
 }
 
-test "the form says when a recurrence is from before the latest repair" with scenarios, test_tabs {
+test "an operator is told when a recurrence is from before the latest repair"
+    with scenarios, test_tabs {
   play(() => {
     (olga, ed) = on_duty()
     dome = report(olga, "Dome sticks", [cold])
@@ -175,10 +195,34 @@ test "the form says when a recurrence is from before the latest repair" with sce
     repair(ed, dome)
     wait_until(2, 15)
 
-    tab = olga.open_tab("/faults/1")
-    tab.click("It came back")
+    tab = olga.open_tab("/nights/2027-03-01/log")
+    tab.click("F-1 Dome sticks came back")
     expect tab.has_text(css("form"), "this won't reopen it") == (hour == 11)
-    tab.click("Save the log")
+    tab.click("Cancel")
+    tab.visit("/faults/1")
+    tab.click("It came back")
+    expect tab.has_text(css("dialog"), "this won't reopen it") == (hour == 11)
+    tab.click("Log it")
     expect (summary(ed, dome).stage is :waiting) == (hour == 11)
+  })
+}
+
+test "two operators each log a recurrence, and the second is shown the first's"
+    with scenarios, test_tabs {
+  play(() => {
+    ((olga, ed), (pia, _)) = (on_duty(), invited("pia", :operator))
+    for title in ["Dome sticks", "Oil is slow"] { repair(ed, report(olga, title, [cold])) }
+    wait_until(2, 3)
+    tab = olga.open_tab("/nights/2027-03-01/log")
+    tab.click("F-1 Dome sticks came back")
+    tab.type("Notes", "It stuck twice.")
+    log(pia, 1, [], came_back: [2])
+    tab.click("Save the log")
+    expect tab.has_text(css("form"), "The saved log says that F-2 came back.")
+
+    tab.click("Keep mine")
+    tab.click("F-2 Oil is slow came back")
+    tab.click("Save the log")
+    expect olga.send(Server.night_log.entry(march(1))).came_back == [1, 2]
   })
 }

@@ -1,9 +1,16 @@
 // The forms that change where a fault stands.
 import calls
+import icons { Icon }
+import locale
+import router
+import time { Date }
 import widgets/dialog
+import widgets/toasts
 import ../../src/desk { Summary }
+import ../../src/night_log
 import ../../src/repairs
 import ../../src/reports
+import ./labels { too_early_to_reopen }
 import ./layout { Field }
 
 // A repair starts the count again, so it's refused if the fault has changed since it was shown.
@@ -34,6 +41,23 @@ pub view RepairForm(fault: Summary) {
     </p>
     <footer><button class.primary={fault.stage is not :waiting}>"Record repair"</button></footer>
   </form>
+}
+
+// This goes on to the night's form, since its conditions may not have been logged yet.
+pub view CameBackButton(fault: Summary, night: Date) {
+  action log_recurrence() {
+    skip if running
+
+    date = night
+    question = "Did it come back on the night of {locale.date(date)}?"
+    detail = too_early_to_reopen(fault, date) else "For an earlier night, use the night log."
+    if not await dialog.confirm(question, detail: detail, accept: "Log it") { return }
+    await Server.night_log.add_recurrence(date, fault.number)
+    toasts.show("The recurrence is logged. Check the rest of the night.", kind: :success)
+    router.push("/nights/{date}/log")
+  }
+
+  <button on.click={log_recurrence()}><Icon name={icons.rotate_ccw}/>"It came back"</button>
 }
 
 pub view WithdrawButton(fault: Summary) {

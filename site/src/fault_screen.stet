@@ -1,11 +1,10 @@
 // All that's known about one fault.
-import icons { Icon }
 import locale
 import ../../share/vocabulary { nights_to_close }
 import ../../src/account
 import ../../src/faults { FaultFile }
 import ./evidence { Evidence }
-import ./fault_forms { RepairForm, WithdrawButton }
+import ./fault_forms { CameBackButton, RepairForm, WithdrawButton }
 import ./fault_history { CommentForm, History }
 import ./labels { ConditionTags, names, ProofMoons, StageBadge }
 import ./layout { Shell }
@@ -31,9 +30,7 @@ view FaultScreen(number: Int) at "/faults/{number}" in Shell {
       if @me.may.has(:report) {
         if @file.can_be_withdrawn { <WithdrawButton fault={@fault}/> }
         <a class="button ghost" href="/faults/{number}/amend">"Amend"</a>
-        <a class="button" href="/nights/{@file.latest_night}/log?came_back={number}">
-          <Icon name={icons.rotate_ccw}/>"It came back"
-        </a>
+        <CameBackButton fault={@fault} night={@file.latest_night}/>
       }
     </header>
     <div class="file">

@@ -5,6 +5,7 @@ import time
 import ../../share/vocabulary { ConditionKind, nights_to_close, Stage }
 import ../../src/account { Byline }
 import ../../src/conditions { Condition }
+import ../../src/desk { Summary }
 
 pub view KindIcon(kind: ConditionKind) {
   match kind {
@@ -41,6 +42,13 @@ pub view Signature(by: Byline) {
 }
 
 pub fn names(conditions: [Condition]) -> Text { locale.list(conditions.map(it => it.name)) }
+
+// Returns a warning if a recurrence on this night would be from before the latest repair.
+pub fn too_early_to_reopen(fault: Summary, night: time.Date) -> Text? {
+  first = try fault.repaired?.fails_from
+  if night >= first { return none }
+  "F-{fault.number} was repaired after that night, so this won't reopen it. If it has come back since, log that for {locale.date(first)} or later."
+}
 
 // Such as "Mon, Mar 1".
 pub fn short_date(date: time.Date) -> Text {

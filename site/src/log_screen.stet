@@ -10,22 +10,15 @@ import ../../src/desk { Summary }
 import ../../src/faults
 import ../../src/night_log
 import ./condition_picker { awaited, ConditionPicker }
-import ./labels { ConditionTags }
+import ./labels { ConditionTags, too_early_to_reopen }
 import ./layout { Shell }
 
-// A fault's own screen links here with its number as `came_back`, which starts out ticked.
-view LogScreen(date: Date, came_back: Int? = none) at "/nights/{date}/log" in Shell {
+view LogScreen(date: Date) at "/nights/{date}/log" in Shell {
   live entry = await Server.night_log.entry(date)
   live catalog = await Server.conditions.list()
   live all_faults = await Server.faults.all()
   live known = @all_faults.filter(fault => fault.first_seen <= date)
-  live first_ticks = if came_back is some(number) and not @entry.came_back.has(number) {
-    @entry.came_back + [number]
-  } else {
-    @entry.came_back
-  }
-
-  var draft = Draft.of(@entry).preset((edit new) => new.came_back.set(@first_ticks))
+  var draft = Draft.of(@entry)
 
   <title>"Log the night of {locale.date(date)}"</title>
   <main class="flow narrow">
@@ -52,12 +45,14 @@ view LogScreen(date: Date, came_back: Int? = none) at "/nights/{date}/log" in Sh
           }
         </ConditionPicker>
       </fieldset>
-      <Recurrences
-        came_back={edit @draft.came_back}
-        date={date}
-        known={@known}
-        first_ticks={@first_ticks}
-      />
+      <Recurrences came_back={edit @draft.came_back} known={@known} saved={@entry.came_back}/>
+      for fault in @known {
+        is_ticked = (@draft.came_back.value() else []).has(fault.number)
+        if caution(fault, date, is_ticked, was_saved: @entry.came_back.has(fault.number))
+            is some(text) {
+          <p class="alert warning">{text}</p>
+        }
+      }
       <label>"Notes" <textarea rows="3" value={edit @draft.notes}></textarea></label>
       <footer>
         <button class="primary">"Save the log"</button>
@@ -67,17 +62,22 @@ view LogScreen(date: Date, came_back: Int? = none) at "/nights/{date}/log" in Sh
   </main>
 }
 
+// Points out a tick that may not do what the operator expects. A colleague may have saved a
+// recurrence since this form was opened, so leaving one out isn't always deliberate.
+fn caution(fault: Summary, date: Date, is_ticked: Bool, was_saved: Bool) -> Text? {
+  if was_saved and not is_ticked {
+    return "The saved log says that F-{fault.number} came back. Tick it, unless that was a mistake."
+  }
+
+  if is_ticked and not was_saved { too_early_to_reopen(fault, date) } else { none }
+}
+
 // The repairs that await proof each get a box, so that none is passed over. There may be hundreds
 // of other faults, so those are found by typing.
-view Recurrences(
-  edit came_back: Draft<List<Int>>,
-  date: Date,
-  known: [Summary],
-  first_ticks: [Int],
-) {
+view Recurrences(edit came_back: Draft<List<Int>>, known: [Summary], saved: [Int]) {
   var typed = ""
   live ticked = @came_back.value() else []
-  live boxed = known.filter(fault => fault.stage is :waiting or first_ticks.has(fault.number))
+  live boxed = known.filter(fault => fault.stage is :waiting or saved.has(fault.number))
   live others = known.filter(fault => not @boxed.any(it => it.number == fault.number))
 
   fn choose_others(chosen: [Option]) {
@@ -110,13 +110,6 @@ view Recurrences(
         on.change={choose_others(value)}
       />
     </div>
-    for fault in known if @ticked.has(fault.number) {
-      if fault.repaired is some(repair) and date < repair.fails_from {
-        <p class="alert warning">
-          "F-{fault.number} was repaired after this night, so this won't reopen it. If it has come back since, log that for {locale.date(repair.fails_from)} or later."
-        </p>
-      }
-    }
   </fieldset>
 }
 
