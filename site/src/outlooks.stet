@@ -5,11 +5,6 @@ import ../../src/tonight { Outlook }
 import ./labels { ConditionTags, names, ProofMoons, StageBadge }
 
 pub view Outlooks(waiting: [Outlook]) {
-  if waiting.is_empty() {
-    <p class="empty">
-      "Once an engineer records a repair, it waits here for three nights with the conditions that brought the fault on."
-    </p>
-  }
   <Group
     id="testable"
     title="Tonight can test these"

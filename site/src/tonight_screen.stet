@@ -39,6 +39,7 @@ view TonightScreen() at "/" in Shell {
     <div class="board">
       <Expected plan={@plan} catalog={@catalog} may_change={@me.may.has(:forecast)}/>
       <div class="groups">
+        if @plan.waiting.is_empty() { <HowItWorks/> }
         <Outlooks waiting={@plan.waiting}/>
         <ToRepair faults={@plan.to_repair}/>
       </div>
@@ -56,6 +57,26 @@ fn headline(plan: Plan) -> Text {
 
   tests = "Tonight could test {tested.with_noun("repair", "repairs")}"
   if closed == 0 { tests } else { "{tests} and close {closed.with_noun("fault", "faults")}" }
+}
+
+view HowItWorks() {
+  <section>
+    <h2>"How a fault gets closed"</h2>
+    <ol class="steps">
+      <li>
+        <Icon name={icons.flag}/><strong>"Report"</strong>
+        "A night operator reports it, and ticks the conditions that bring it on."
+      </li>
+      <li>
+        <Icon name={icons.wrench}/><strong>"Repair"</strong>
+        "A day engineer records a repair, which then waits here."
+      </li>
+      <li>
+        <Icon name={icons.moon}/><strong>"Prove"</strong>
+        "Three logged nights with all of those conditions close it. Any recurrence reopens it."
+      </li>
+    </ol>
+  </section>
 }
 
 view Expected(plan: Plan, catalog: [Condition], may_change: Bool) {
