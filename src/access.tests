@@ -4,9 +4,11 @@ import server/two_worlds
 import ./account { joined, signed_in }
 import ./conditions
 import ./crew
+import ./faults
 import ./main { play }
 import ./nights
 import ./people { invited }
+import ./tonight
 
 // The whole crew shares one desk, so this is about roles. It finds each export by itself, and fails
 // if a role can use one that isn't listed for it below.
@@ -30,6 +32,28 @@ test "only the admin can tell what someone's email address is" with scenarios {
       () => admin.post_call(Server.people.invite("Ann", "ann@example.com", :viewer)),
       () => admin.post_call(Server.people.invite("Ann", "amy@example.com", :viewer)),
     )
+
+    // The test can't make up arguments for these calls, so the scene has them.
+    bo.send(Server.conditions.add_usual())
+    crew.log(bo, 0, [], came_back: [crew.report(bo, "Dome sticks", [crew.cold])])
+    crew.forecast(bo, 0, [crew.cold])
+  })
+}
+
+test "someone who isn't signed in can read nothing" with scenarios {
+  play(() => {
+    stranger = anonymous()
+    for reply in [
+      stranger.post_call(Server.tonight.plan()),
+      stranger.post_call(Server.faults.all()),
+      stranger.post_call(Server.faults.one(1)),
+      stranger.post_call(Server.nights.in_month(none)),
+      stranger.post_call(Server.nights.one(crew.march(0))),
+      stranger.post_call(Server.nights.earlier_versions(crew.march(0))),
+      stranger.post_call(Server.conditions.list()),
+    ] {
+      expect reply.status() == 401
+    }
   })
 }
 

@@ -1,8 +1,10 @@
 import tasks
 import test_tabs { css, role }
 import server/scenarios
+import ./account { signed_in }
 import ./crew { cold, log, march, on_duty, repair, report, summary, wait_until, wind }
 import ./main { play }
+import ./nights
 import ./people { invited }
 
 test "three testing nights close a fault, and a recurrence reopens it" with scenarios {
@@ -103,7 +105,37 @@ test "two recurrences that are added at the same moment are both kept" with scen
   })
 }
 
+test "a correction is saved once, even if the server crashes or its disk fails" with scenarios {
+  set_time_limit(2m)
+  play(() => {
+    (olga, _) = on_duty()
+    log(olga, 0, [cold])
+    same_call = olga.with_header("idempotency-key", "correction")
+    (was, corrected) = (Entry { conditions: [cold] }, Entry { conditions: [wind] })
+    correcting = Server.night_log.save(march(0), Edit.of(was, corrected))
+    _ = simulate(() => same_call.post_call(correcting))
+    _ = same_call.send(correcting)
+    expect olga.send(Server.night_log.entry(march(0))) == corrected
+    expect olga.send(Server.nights.earlier_versions(march(0))).size == 1
+  })
+}
+
 // ## Through the page
+
+test "an operator who is made an engineer can't save a log that they had open"
+    with scenarios, test_tabs {
+  play(() => {
+    ((olga, _), (pia, pia_id)) = (on_duty(), invited("pia", :operator))
+    (admin, tab) = (signed_in("admin"), pia.open_tab("/nights/2027-02-28/log"))
+    tab.click("Deep cold")
+    tab.set_network(:late_request(5s))
+    tab.click("Save the log")
+    admin.send(Server.people.set_role(pia_id, :engineer))
+    scenarios.wait(20s)
+    expect tab.has_text(css("body"), "Only night operators can write the night log.")
+    expect olga.send(Server.nights.one(march(0))).logged is none
+  })
+}
 
 test "an operator logs a night, and later adds a fault that came back" with scenarios, test_tabs {
   play(() => {

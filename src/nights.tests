@@ -53,3 +53,14 @@ test "a night shows what it proved, and what its log said before" with scenarios
     expect tab.is_visible("That night hasn't begun.")
   })
 }
+
+test "the ends of the calendar can be asked for" with scenarios, test_tabs {
+  play(() => {
+    tab = on_duty().0.open_tab("/nights?month=9999-12")
+    expect tab.is_visible("February 2027")
+    tab.visit("/nights?month=0000-01")
+    expect tab.is_visible("Later") and not tab.is_visible("Earlier")
+    tab.visit("/nights/9999-12-31/log")
+    expect tab.has_text(css("h1"), "That night hasn't begun.")
+  })
+}

@@ -1,7 +1,10 @@
+import tasks
 import test_tabs { css }
-import server/scenarios { wait }
+import server/scenarios { kill, start, wait }
 import ./crew { cold, march, on_duty, repair, report, summary, wind }
+import ./faults
 import ./main { play }
+import ./people { invited }
 
 test "an engineer records a repair, and the fault then awaits proof" with scenarios, test_tabs {
   play(() => {
@@ -48,5 +51,37 @@ test "an operator can't record a repair" with scenarios, test_tabs {
     number = report(olga, "Dome sticks", [cold])
     expect not olga.open_tab("/faults/{number}").is_visible("Record repair")
     expect repair(olga, number) fails e and e.message == "Only day engineers can record a repair."
+  })
+}
+
+test "of two engineers who record a repair at once, the second is told" with scenarios {
+  play(() => {
+    (olga, ed) = on_duty()
+    engineers = [ed, invited("fran", :engineer).0]
+    seen = Seen.of(summary(olga, report(olga, "Dome sticks", [cold])))
+    replies = simulate(only: [], () => {
+      tasks.map_index(2, i => engineers[i].post_call(Server.repairs.add(seen, "Oiled it.")))
+    })
+
+    expect replies.count(reply => reply.status() == 200) == 1
+    expect replies.count(reply => reply.contains("changed_elsewhere")) == 1
+    expect olga.send(Server.faults.one(1)).history.count(it => it.what is :repaired) == 1
+  })
+}
+
+test "a repair is recorded once whatever the network does, and outlasts a restart"
+    with scenarios, test_tabs {
+  play(() => {
+    (olga, ed) = on_duty()
+    tab = ed.open_tab("/faults/{report(olga, "Dome sticks", [cold])}")
+    tab.type("What you did", "Oiled it.")
+    tab.set_network(each(:lost_request(1), :lost_reply(1), :repeat(5s)))
+    tab.click("Record repair")
+    wait(45s)
+    expect tab.value("What you did") == ""
+    kill()
+    start([])
+    tab.reload()
+    expect tab.texts(css(".history strong")) == ["Reported", "Repaired"]
   })
 }
