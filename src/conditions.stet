@@ -49,7 +49,9 @@ export query list(_user: User, db: State) -> List<Condition> { catalog(db) }
 
 export mutation add(edit db: State, edit tx: Tx, name: ConditionName, kind: ConditionKind) {
   access.permit(tx.role, :add_condition)
-  put(edit db, db.conditions.size() + 1, records.Condition { name, kind })
+  id = db.conditions.size() + 1
+  check_name(db, id, name)
+  db.conditions.insert(id, records.Condition { name, kind })
 }
 
 export mutation update(edit db: State, edit tx: Tx, id: Int, change: Edit<Condition>) -> Condition {
@@ -57,7 +59,8 @@ export mutation update(edit db: State, edit tx: Tx, id: Int, change: Edit<Condit
   saved = db.conditions.get(id) else fail calls.not_found("That condition isn't on the list.")
   Condition { name, kind, is_retired, .. } = change.over(shown(id, saved))
   updated = records.Condition { name, kind, is_retired }
-  put(edit db, id, updated)
+  check_name(db, id, name)
+  db.conditions.put(id, updated)
   shown(id, updated)
 }
 
@@ -71,12 +74,10 @@ export mutation add_usual(edit db: State, edit tx: Tx) {
   }
 }
 
-fn put(edit db: State, id: Int, take condition: records.Condition) {
-  if named(db, condition.name) is some(twin) and twin.id != id {
+fn check_name(db: State, id: Int, name: Str) {
+  if named(db, name) is some(twin) and twin.id != id {
     fail calls.invalid("“{twin.name}” is already on the list.", field: "name")
   }
-
-  db.conditions.put(id, condition)
 }
 
 // Two spellings of one condition would split its nights between them, so names are compared

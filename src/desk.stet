@@ -39,8 +39,8 @@ pub fn case_of(db: State, number: Int, saved: Fault) -> Case {
 }
 
 // A fault that has been repaired or seen again is real, so it can't be or stay withdrawn.
-pub fn Desk.is_only_a_report(self, case: Case) -> Bool {
-  case.repairs.is_empty() and not @log.any(night => night.entry.came_back.has(case.number))
+pub fn Desk.is_only_a_report(self, db: State, number: Int) -> Bool {
+  db.repairs.count_under(number) == 0 and not @log.any(night => night.entry.came_back.has(number))
 }
 
 pub fn Desk.summary(self, db: State, number: Int, saved: Fault) -> Summary {
@@ -56,7 +56,7 @@ pub fn Desk.summary(self, db: State, number: Int, saved: Fault) -> Summary {
       counts_from: calendar.next_night(at),
       fails_from: calendar.tonight(at),
     }),
-    stage: if db.withdrawals.has(number) and @is_only_a_report(case) {
+    stage: if db.withdrawals.has(number) and @is_only_a_report(db, number) {
       :withdrawn
     } else {
       standing.stage

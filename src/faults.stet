@@ -37,7 +37,7 @@ export query one(_user: User, db: State, now: Now, number: Int) -> FaultFile {
     trial_count: trials.size,
     trials: worth_showing(trials),
     history: history.of(db, today, case, saved),
-    can_be_withdrawn: summary.stage is :open and today.is_only_a_report(case),
+    can_be_withdrawn: summary.stage is :open and today.is_only_a_report(db, number),
     latest_night: calendar.latest_night(now),
   }
 }

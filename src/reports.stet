@@ -48,7 +48,7 @@ export mutation withdraw(edit db: State, edit tx: Tx, seen: Seen<Summary>, reaso
   access.permit(tx.role, :report)
   number = seen.value.number
   (saved, today) = (desk.fault(db, number), Desk(db, tx.now))
-  if not today.is_only_a_report(desk.case_of(db, number, saved)) {
+  if not today.is_only_a_report(db, number) {
     fail calls.invalid(
       "This fault has been repaired or has come back, so only three nights of proof can close it."
     )
