@@ -8,6 +8,7 @@ import ./faults
 import ./main { play }
 import ./nights
 import ./people { invited }
+import ./reports { withdraw_as }
 import ./tonight
 
 // The whole crew shares one desk, so this is about roles. It finds each export by itself, and fails
@@ -37,6 +38,7 @@ test "only the admin can tell what someone's email address is" with scenarios {
     bo.send(Server.conditions.add_usual())
     crew.log(bo, 0, [], came_back: [crew.report(bo, "Dome sticks", [crew.cold])])
     crew.forecast(bo, 0, [crew.cold])
+    withdraw_as(bo, crew.report(bo, "Fan rattles", [crew.wind]))
   })
 }
 

@@ -109,6 +109,6 @@ test "a fault that has been repaired or has come back can't be withdrawn"
   })
 }
 
-fn withdraw_as(person: scenarios.TestClient, number: Int) {
+pub fn withdraw_as(person: scenarios.TestClient, number: Int) {
   person.send(Server.reports.withdraw(Seen.of(crew.summary(person, number)), "A mistake."))
 }

@@ -4,6 +4,7 @@ import time { Date }
 import server/members
 import server/saved_state
 import server/store
+import ./change_rules
 import ./records { Condition, Fault, Forecast, Night, Remark, Repair, Stamp, UserName, Withdrawal }
 import ./roles { rank }
 
@@ -46,105 +47,63 @@ pub State is saved_state.Stored {
   // This runs after every change, and nothing is saved if a rule is broken. `stet prove` also shows
   // that no mutation breaks one that says `keeps_rule`.
   fn rules(before: State, after: State, edit tx: saved_state.Tx) {
-    State {
-      names,
-      conditions,
-      faults,
-      withdrawals,
-      repairs,
-      remarks,
-      nights,
-      replaced,
-      forecasts,
-    } = after
-
-    is_operator = tx.role == rank(:operator)
-
-    only_own_name = names.all_changes(before.names, (member_id, _, _) => member_id == tx.user_id)
     tx.guard_rule(
       "only the admin can set someone else's name",
-      only_own_name or tx.role == rank(:admin),
+      change_rules.names_are_own(before, after, tx),
     )
-
-    conditions_stay = conditions.all_changes(before.conditions, (_, was, is_now) => {
-      is_now is not none and (tx.role == rank(:admin) or (was is none and is_operator))
-    })
 
     kept_conditions = tx.keeps_rule(
       "operators add conditions, only the admin changes one, and none is removed",
-      conditions_stay,
+      change_rules.conditions_stay(before, after, tx),
     )
     proved require kept_conditions
 
-    operators_report = faults.all_changes(before.faults, (_, was, is_now) => {
-      is_operator and is_now is some(fault) and fault.signed == (was?.signed else stamp(tx))
-    })
-
     kept_reports = tx.keeps_rule(
       "only operators report a fault or change one, and none is removed",
-      operators_report,
+      change_rules.operators_report(before, after, tx),
     )
     proved require kept_reports
 
-    unrepaired = withdrawals.all_changes(
-      before.withdrawals,
-      (number, _, _) => is_operator and repairs.count_under(number) == 0,
+    kept_withdrawals = tx.keeps_rule(
+      "only operators withdraw a report, and never after a repair",
+      change_rules.withdrawn_unrepaired(before, after, tx),
     )
-    kept_withdrawals =
-      tx.keeps_rule("only operators withdraw a report, and never after a repair", unrepaired)
     proved require kept_withdrawals
-
-    engineers_repair = repairs.all_changes(before.repairs, (_, was, is_now) => {
-      tx.role == rank(:engineer) and was is none and is_now?.signed == stamp(tx)
-    })
 
     kept_repairs = tx.keeps_rule(
       "only engineers record a repair, and it's never backdated, changed or removed",
-      engineers_repair,
+      change_rules.engineers_repair(before, after, tx),
     )
     proved require kept_repairs
 
-    history_grows = remarks.all_changes(
-      before.remarks,
-      (_, was, is_now) => was is none and is_now?.signed == stamp(tx),
+    kept_history = tx.keeps_rule(
+      "a change to a report leaves a signed remark, and remarks stay",
+      change_rules.history_grows(before, after, tx),
     )
-      and faults.all_changes(before.faults, (number, was, _) => {
-        was is none or remarks.count_under(number) > before.remarks.count_under(number)
-      })
-
-    kept_history =
-      tx.keeps_rule("a change to a report leaves a signed remark, and remarks stay", history_grows)
     proved require kept_history
 
-    operators_log = nights.all_changes(before.nights, (_, _, _) => is_operator)
-      and replaced.all_changes(before.replaced, (_, _, _) => is_operator)
-    kept_log = tx.keeps_rule("only operators write the night log", operators_log)
+    kept_log = tx.keeps_rule(
+      "only operators write the night log",
+      change_rules.operators_log(before, after, tx),
+    )
     proved require kept_log
-
-    has_begun = nights.all_changes(before.nights, (date, _, is_now) => {
-      is_now is some(night)
-        and night.date == date
-        and night.begins <= tx.now
-        and night.signed == stamp(tx)
-    })
 
     kept_nights = tx.keeps_rule(
       "a night is logged once it has begun, is signed, and is never removed",
-      has_begun,
+      change_rules.nights_have_begun(before, after, tx),
     )
     proved require kept_nights
 
-    versions_stay = replaced.all_old_rows(before.replaced, _ => false)
-      and nights.all_changes(before.nights, (date, was, _) => {
-        night = was else return true
-        replaced.get((date, night.version)) == night
-      })
-
-    kept_versions = tx.keeps_rule("a correction keeps what it replaced", versions_stay)
+    kept_versions = tx.keeps_rule(
+      "a correction keeps what it replaced",
+      change_rules.versions_stay(before, after),
+    )
     proved require kept_versions
 
-    operators_forecast = forecasts.all_changes(before.forecasts, (_, _, _) => is_operator)
-    kept_forecasts = tx.keeps_rule("only operators say what's expected", operators_forecast)
+    kept_forecasts = tx.keeps_rule(
+      "only operators say what's expected",
+      change_rules.operators_forecast(before, after, tx),
+    )
     proved require kept_forecasts
   }
 }

@@ -99,6 +99,8 @@ test "only operators write the night log" {
 }
 
 test "a night is logged once it has begun, is signed, and is never removed" {
+  with_wrong_hours = Night { ..log_of(2, by_ann), date: march_1.with_day(3) }
+  expect roles_allowed(db => db.nights.put(march_1.with_day(3), with_wrong_hours)).is_empty()
   expect roles_allowed(db => db.nights.put(march_1.with_day(3), log_of(3, by_ann))).is_empty()
   expect roles_allowed(db => db.nights.put(march_1.with_day(3), log_of(2, by_ann))).is_empty()
   expect roles_allowed(db => db.nights.put(march_1.with_day(2), log_of(2, by_bo))).is_empty()
