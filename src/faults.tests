@@ -58,6 +58,7 @@ test "the chart says why each night since the repair did or didn't count"
     expect tab.name_of(css(".night.under_way"))
       == "Thu, Mar 4: counts at 07:00 if the fault stays away"
     expect tab.is_visible("2 more nights to go") and tab.count(css(".moon.lit")) == 1
+    expect tab.is_visible("This starts the count again, and sets aside 1 night of proof.")
 
     log(olga, 4, [], came_back: [1])
     tab.reload()

@@ -41,6 +41,7 @@ test "a night shows what it proved, and what its log said before" with scenarios
     tab = first_week().open_tab("/nights/2027-03-03")
     expect tab.texts(css("[aria-label=Proof] a")) == ["F-1 Dome sticks"]
     expect tab.is_visible("Night 2 of 3") and tab.is_visible("No known fault came back")
+    expect tab.count(css(".moon.lit")) == 2 and not tab.is_visible("Under way until 07:00")
 
     tab.visit("/nights/2027-03-05")
     expect tab.is_visible("Came back: F-2 Guider drifts")
@@ -51,6 +52,15 @@ test "a night shows what it proved, and what its log said before" with scenarios
     expect tab.has_text(css("main"), "Nobody has logged this night")
     tab.visit("/nights/2027-03-07")
     expect tab.is_visible("That night hasn't begun.")
+  })
+}
+
+test "a night that's under way says that it doesn't count yet" with scenarios, test_tabs {
+  play(() => {
+    (olga, _) = on_duty()
+    log(olga, 0, [cold])
+    tab = olga.open_tab("/nights/2027-02-28")
+    expect tab.is_visible("Nothing yet. A night counts once it's over.")
   })
 }
 
