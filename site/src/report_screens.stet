@@ -87,6 +87,6 @@ view ReportFields(edit report: Draft<Report>, catalog: [Condition], saved_ticks:
         <input type="checkbox" checked={edit @report.conditions} value={condition.id}/>
       }
     </ConditionPicker>
-    <small><a href="/conditions">"Add a condition that isn't here"</a></small>
+    <small><a href="/conditions" target="_blank">"Add a condition that isn't here"</a></small>
   </fieldset>
 }
