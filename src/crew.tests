@@ -31,9 +31,10 @@ pub fn march(day: Int) -> Date {
   Date { year: 2027, month: 2, day: 28 }.plus_days(day) else panic("that's this year")
 }
 
-// Lets time pass until this hour of a day in March, in Chile.
+// Lets time pass until this hour of a day in March, in Chile. The desk has no timed jobs, so the
+// clock can get there in a couple of jumps.
 pub fn wait_until(day: Int, hour: Int) {
-  wait(calendar.begins(march(day)) + 1h * (hour - 18) - Clock.now())
+  wait(calendar.begins(march(day)) + 1h * (hour - 18) - Clock.now(), jumps: 2)
 }
 
 pub fn report(operator: TestClient, title: Title, triggers: Triggers) -> Int {
