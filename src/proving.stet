@@ -63,6 +63,9 @@ pub fn Case.verdict(self, night: Night, now: Moment) -> Verdict {
 pub fn Case.standing(self, log: [Night], now: Moment) -> Standing {
   spec proof_count = log.count(night => is_proof(self, night, now))
   spec has_recurred = any night in log { is_recurrence(self, night) }
+  claim result.proofs == log.filter(night => is_proof(self, night, now)).map(night => night.date)
+  claim result.recurrences
+    == log.filter(night => is_recurrence(self, night)).map(night => night.date)
   claim result.proofs.size == proof_count
   claim (result.stage is :closed) == (proof_count >= 3 and not has_recurred)
   claim (result.stage is :reopened) == has_recurred
@@ -77,6 +80,9 @@ pub fn Case.standing(self, log: [Night], now: Moment) -> Standing {
       }
     }
   }
+
+  // Nor does one night ever count twice.
+  claim if log.all_distinct(night => night.date) { result.proofs.all_distinct(date => date) }
 
   var proofs = List<Date>(), recurrences = List<Date>()
   for night in log {
