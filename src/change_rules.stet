@@ -2,6 +2,7 @@
 // its `is_now` is none if the change removes it.
 import server/saved_state { Tx }
 import ./calendar
+import ./records { RemarkKind }
 import ./roles { rank }
 import ./state { stamp, State }
 
@@ -22,6 +23,15 @@ pub fn operators_report(before: State, after: State, tx: Tx) -> Bool {
   })
 }
 
+// Moving it later would put a recurrence that's already logged before the fault was first seen.
+pub fn first_sighting_stays(before: State, after: State, tx: Tx) -> Bool {
+  after.faults.all_changes(before.faults, (_, was, is_now) => {
+    fault = is_now else return true
+    if was is some(earlier) { return fault.first_seen == earlier.first_seen }
+    fault.first_seen <= calendar.latest_night(tx.now)
+  })
+}
+
 pub fn withdrawn_unrepaired(before: State, after: State, tx: Tx) -> Bool {
   after.withdrawals.all_changes(before.withdrawals, (number, _, _) => {
     tx.role == rank(:operator) and after.repairs.count_under(number) == 0
@@ -34,16 +44,28 @@ pub fn engineers_repair(before: State, after: State, tx: Tx) -> Bool {
   })
 }
 
-pub fn history_grows(before: State, after: State, tx: Tx) -> Bool {
-  remarks_stay = after.remarks.all_changes(before.remarks, (_, was, is_now) => {
-    was is none and is_now?.signed == stamp(tx)
+pub fn remarks_stay(before: State, after: State, tx: Tx) -> Bool {
+  after.remarks.all_changes(before.remarks, (_, was, is_now) => {
+    tx.role != rank(:viewer) and was is none and is_now?.signed == stamp(tx)
   })
+}
 
-  changes_are_remarked = after.faults.all_changes(before.faults, (number, was, _) => {
-    was is none or after.remarks.count_under(number) > before.remarks.count_under(number)
+pub fn amendments_are_told(before: State, after: State) -> Bool {
+  after.faults.all_changes(before.faults, (number, was, is_now) => {
+    (some(earlier), some(fault)) = (was, is_now) else return true
+    is_left_out = after.remarks.all_changes(before.remarks, (key, _, remark) => {
+      key.0 != number or remark?.kind != RemarkKind.amended(earlier.report, fault.report)
+    })
+
+    earlier.report == fault.report or not is_left_out
   })
+}
 
-  remarks_stay and changes_are_remarked
+pub fn amendments_are_true(before: State, after: State) -> Bool {
+  after.remarks.all_changes(before.remarks, ((number, _), _, remark) => {
+    some(:amended(was, became)) = remark?.kind else return true
+    before.faults.get(number)?.report == was and after.faults.get(number)?.report == became
+  })
 }
 
 pub fn operators_log(before: State, after: State, tx: Tx) -> Bool {

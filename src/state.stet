@@ -64,6 +64,12 @@ pub State is saved_state.Stored {
     )
     proved require kept_reports
 
+    kept_sightings = tx.keeps_rule(
+      "a fault was first seen on a night that has begun, and that never changes",
+      change_rules.first_sighting_stays(before, after, tx),
+    )
+    proved require kept_sightings
+
     kept_withdrawals = tx.keeps_rule(
       "only operators withdraw a report, and never after a repair",
       change_rules.withdrawn_unrepaired(before, after, tx),
@@ -76,11 +82,23 @@ pub State is saved_state.Stored {
     )
     proved require kept_repairs
 
+    kept_remarks = tx.keeps_rule(
+      "a remark is signed, isn't a viewer's, and is never changed or removed",
+      change_rules.remarks_stay(before, after, tx),
+    )
+    proved require kept_remarks
+
     kept_history = tx.keeps_rule(
-      "a change to a report leaves a signed remark, and remarks stay",
-      change_rules.history_grows(before, after, tx),
+      "a change to a report leaves a remark that says what it was and what it became",
+      change_rules.amendments_are_told(before, after),
     )
     proved require kept_history
+
+    kept_amendments = tx.keeps_rule(
+      "no remark tells of an amendment that wasn't made",
+      change_rules.amendments_are_true(before, after),
+    )
+    proved require kept_amendments
 
     kept_log = tx.keeps_rule(
       "only operators write the night log",

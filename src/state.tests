@@ -62,17 +62,53 @@ test "operators add conditions, only the admin changes one, and none is removed"
 
 const anns_remark = Remark { kind: :comment("It's the wind."), signed: by_ann }
 
-fn amend(edit db: State, take amended: Fault?) {
-  if amended is some(row) { db.faults.put(1, row) } else { db.faults.remove(1) }
-  db.remarks.put((1, "b"), anns_remark)
+fn amendment(was: Int, became: Int) -> Remark {
+  reports = [was, became].map(condition => fault(by_bo, condition: condition).report)
+  Remark { kind: :amended(reports[0], reports[1]), signed: by_ann }
 }
 
-test "a change to a report leaves a signed remark, and remarks stay" {
-  expect roles_allowed(db => db.faults.put(1, fault(by_bo, condition: 2))).is_empty()
+// Changes or removes fault 1, and says so in its history.
+fn amend(edit db: State, take amended: Fault?) {
+  db.remarks.put(
+    (1, "b"),
+    amended.map(row => amendment(1, row.report.conditions[0])) else anns_remark,
+  )
+  if amended is some(row) { db.faults.put(1, row) } else { db.faults.remove(1) }
+}
+
+test "a remark is signed, isn't a viewer's, and is never changed or removed" {
+  expect roles_allowed(db => db.remarks.put((1, "b"), anns_remark))
+    == [:operator, :engineer, :admin]
   expect roles_allowed(db => db.remarks.put((1, "a"), anns_remark)).is_empty()
   expect roles_allowed(db => db.remarks.remove((1, "a"))).is_empty()
   forged = Remark { ..anns_remark, signed: by_bo }
   expect roles_allowed(db => db.remarks.put((1, "b"), forged)).is_empty()
+}
+
+test "a change to a report leaves a remark that says what it was and what it became" {
+  expect roles_allowed(db => db.faults.put(1, fault(by_bo, condition: 2))).is_empty()
+
+  evasive = each(anns_remark, amendment(1, 1), amendment(2, 2), amendment(2, 1))
+  expect roles_allowed(db => {
+    db.faults.put(1, fault(by_bo, condition: 2))
+    db.remarks.put((1, "b"), evasive)
+  }).is_empty()
+}
+
+test "no remark tells of an amendment that wasn't made" {
+  made_up = each(amendment(1, 2), amendment(2, 1))
+  expect roles_allowed(db => db.remarks.put((1, "b"), made_up)).is_empty()
+}
+
+test "a fault was first seen on a night that has begun, and that never changes" {
+  (tonight, tomorrow) = (march_1.with_day(2), march_1.with_day(3))
+  expect roles_allowed(db => db.faults.put(2, Fault { ..fault(by_ann), first_seen: tonight }))
+    == [:operator]
+  expect roles_allowed(db => db.faults.put(2, Fault { ..fault(by_ann), first_seen: tomorrow }))
+    .is_empty()
+
+  moved = Fault { ..fault(by_bo, condition: each(1, 2)), first_seen: tonight }
+  expect roles_allowed(db => amend(edit db, moved)).is_empty()
 }
 
 test "only operators report a fault or change one, and none is removed" {
