@@ -69,7 +69,7 @@ fn shown(db: State, catalog: [Condition], night: Night) -> Logged {
 }
 
 fn name_of(db: State, number: Int) -> FaultName {
-  fault = db.faults.get(number) else panic("a fault is never removed")
+  fault = db.faults.get(number) else panic("`State.invariants` says that it exists")
   FaultName { number, title: fault.report.title }
 }
 

@@ -6,6 +6,7 @@ import server/saved_state
 import server/store
 import ./change_rules
 import ./records { Condition, Fault, Forecast, Night, Remark, Repair, Stamp, UserName, Withdrawal }
+import ./references
 import ./roles { rank }
 
 pub type State {
@@ -123,6 +124,43 @@ pub State is saved_state.Stored {
       change_rules.operators_forecast(before, after, tx),
     )
     proved require kept_forecasts
+  }
+
+  // These are proved too, and a new release also tests them on the rows that it starts with.
+  fn invariants(before: State, after: State, edit checks: saved_state.Checks) {
+    kept_nights = checks.keeps_rule(
+      "a night names only listed conditions, and faults that had been seen by then",
+      references.nights_could_be_true(before, after),
+    )
+    proved require kept_nights
+
+    kept_versions = checks.keeps_rule(
+      "a night's earlier versions name only listed conditions, and faults that had been seen",
+      references.versions_could_be_true(before, after),
+    )
+    proved require kept_versions
+
+    kept_named = checks.keeps_rule(
+      "the faults and conditions that a night may name stay",
+      references.named_rows_stay(before, after),
+    )
+    proved require kept_named
+
+    kept_ticks = checks.keeps_rule(
+      "a report or a forecast names only listed conditions",
+      references.ticks_are_listed(before, after),
+    )
+    proved require kept_ticks
+
+    kept_owners = checks.keeps_rule(
+      "a repair, a remark or a withdrawal is of a fault that exists",
+      references.rows_have_a_fault(before, after),
+    )
+    proved require kept_owners
+
+    proved require if references.is_log_sound(before) and checks.have_passed() {
+      references.is_log_sound(after)
+    }
   }
 }
 

@@ -1,5 +1,5 @@
-// These tests break each rule in `State.rules` on purpose. The mutations never do, so nothing else
-// would notice if a rule were weakened or removed.
+// These tests break each rule in `State.rules` and `State.invariants` on purpose. The mutations
+// never do, so nothing else would notice if a rule were weakened or removed.
 import time { Date }
 import ../share/vocabulary { Role }
 import ./calendar
@@ -21,15 +21,18 @@ fn fault(take signed: Stamp, condition: Int = 1) -> Fault {
   }
 }
 
-fn log_of(day: Int, take signed: Stamp) -> Night {
-  date = march_1.with_day(day)
-  Night { date, begins: calendar.begins(date), ends: calendar.ends(date), entry: Entry {}, signed }
+// Day 0 is February 28.
+fn log_of(day: Int, take signed: Stamp, take entry: Entry = Entry {}) -> Night {
+  date = calendar.days_after(march_1, day - 1)
+  Night { date, begins: calendar.begins(date), ends: calendar.ends(date), entry, signed }
 }
 
+// Fault 1 has been repaired, and fault 2 is only a report.
 fn sample_state() -> State {
   var sample = State {}
   sample.conditions.insert(1, cold)
-  sample.faults.insert(1, fault(by_bo))
+  sample.conditions.insert(2, Condition { name: "Dust", kind: :weather })
+  for number in [1, 2] { sample.faults.insert(number, fault(by_bo)) }
   sample.repairs.insert((1, "a"), Repair { work: "Greased it.", signed: by_bo })
   sample.nights.insert(march_1, Night { ..log_of(1, by_bo), version: 2 })
   sample.replaced.insert((march_1, 1), log_of(1, by_bo))
@@ -55,7 +58,7 @@ test "only the admin can set someone else's name" {
 
 test "operators add conditions, only the admin changes one, and none is removed" {
   wind = Condition { name: "High wind", kind: :weather }
-  expect roles_allowed(db => db.conditions.put(2, wind)) == [:operator, :admin]
+  expect roles_allowed(db => db.conditions.put(3, wind)) == [:operator, :admin]
   expect roles_allowed(db => db.conditions.put(1, wind)) == [:admin]
   expect roles_allowed(db => db.conditions.remove(1)).is_empty()
 }
@@ -102,9 +105,9 @@ test "no remark tells of an amendment that wasn't made" {
 
 test "a fault was first seen on a night that has begun, and that never changes" {
   (tonight, tomorrow) = (march_1.with_day(2), march_1.with_day(3))
-  expect roles_allowed(db => db.faults.put(2, Fault { ..fault(by_ann), first_seen: tonight }))
+  expect roles_allowed(db => db.faults.put(3, Fault { ..fault(by_ann), first_seen: tonight }))
     == [:operator]
-  expect roles_allowed(db => db.faults.put(2, Fault { ..fault(by_ann), first_seen: tomorrow }))
+  expect roles_allowed(db => db.faults.put(3, Fault { ..fault(by_ann), first_seen: tomorrow }))
     .is_empty()
 
   moved = Fault { ..fault(by_bo, condition: each(1, 2)), first_seen: tonight }
@@ -112,9 +115,9 @@ test "a fault was first seen on a night that has begun, and that never changes" 
 }
 
 test "only operators report a fault or change one, and none is removed" {
-  expect roles_allowed(db => db.faults.put(2, fault(by_ann))) == [:operator]
+  expect roles_allowed(db => db.faults.put(3, fault(by_ann))) == [:operator]
   expect roles_allowed(db => amend(edit db, fault(by_bo, condition: 2))) == [:operator]
-  expect roles_allowed(db => db.faults.put(2, fault(by_bo))).is_empty()
+  expect roles_allowed(db => db.faults.put(3, fault(by_bo))).is_empty()
   expect roles_allowed(db => amend(edit db, fault(by_ann))).is_empty()
   expect roles_allowed(db => amend(edit db, none)).is_empty()
 }
@@ -169,4 +172,48 @@ test "only operators withdraw a report, and never after a repair" {
   withdrawal = Withdrawal { reason: "It's a duplicate.", signed: by_ann }
   expect roles_allowed(db => db.withdrawals.put(2, withdrawal)) == [:operator]
   expect roles_allowed(db => db.withdrawals.put(1, withdrawal)).is_empty()
+}
+
+// ## Invariants
+
+fn log(edit db: State, day: Int, entry: Entry) {
+  night = log_of(day, by_ann, entry: entry)
+  db.nights.put(night.date, night)
+}
+
+test "a night names only listed conditions, and faults that had been seen by then" {
+  expect roles_allowed(db => log(edit db, 2, Entry { conditions: [1, 2], came_back: [1, 2] }))
+    == [:operator]
+  expect roles_allowed(db => log(edit db, 2, Entry { conditions: [1, 3] })).is_empty()
+  expect roles_allowed(db => log(edit db, 2, Entry { came_back: [1, 3] })).is_empty()
+
+  expect roles_allowed(db => log(edit db, 0, Entry { conditions: [1] })) == [:operator]
+  expect roles_allowed(db => log(edit db, 0, Entry { came_back: [1] })).is_empty()
+}
+
+test "a night's earlier versions name only listed conditions, and faults that had been seen" {
+  on_its_first_night = log_of(1, by_bo, entry: Entry { came_back: [1] })
+  expect roles_allowed(db => db.replaced.put((march_1, 2), on_its_first_night)) == [:operator]
+
+  impossible = each(
+    log_of(1, by_bo, entry: Entry { came_back: [3] }),
+    log_of(1, by_bo, entry: Entry { conditions: [3] }),
+    log_of(2, by_bo),
+  )
+  expect roles_allowed(db => db.replaced.put((march_1, 2), impossible)).is_empty()
+}
+
+test "a report or a forecast names only listed conditions" {
+  expect roles_allowed(db => db.faults.put(3, fault(by_ann, condition: 3))).is_empty()
+  expect roles_allowed(db => amend(edit db, fault(by_bo, condition: 3))).is_empty()
+  forecast = Forecast { conditions: [1, 3], signed: by_ann }
+  expect roles_allowed(db => db.forecasts.put(march_1, forecast)).is_empty()
+}
+
+test "a repair, a remark or a withdrawal is of a fault that exists" {
+  repair = Repair { work: "Replaced it.", signed: by_ann }
+  withdrawal = Withdrawal { reason: "It's a duplicate.", signed: by_ann }
+  expect roles_allowed(db => db.repairs.put((3, "a"), repair)).is_empty()
+  expect roles_allowed(db => db.remarks.put((3, "a"), anns_remark)).is_empty()
+  expect roles_allowed(db => db.withdrawals.put(3, withdrawal)).is_empty()
 }
