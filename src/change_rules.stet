@@ -32,9 +32,16 @@ pub fn first_sighting_stays(before: State, after: State, tx: Tx) -> Bool {
   })
 }
 
-pub fn withdrawn_unrepaired(before: State, after: State, tx: Tx) -> Bool {
+pub fn operators_withdraw(before: State, after: State, tx: Tx) -> Bool {
+  after.withdrawals.all_changes(before.withdrawals, (_, was, is_now) => {
+    tx.role == rank(:operator) and was is none and is_now?.signed == stamp(tx)
+  })
+}
+
+pub fn only_reports_are_withdrawn(before: State, after: State) -> Bool {
   after.withdrawals.all_changes(before.withdrawals, (number, _, _) => {
-    tx.role == rank(:operator) and after.repairs.count_under(number) == 0
+    after.repairs.count_under(number) == 0
+      and after.nights.all().values().all(night => not night.entry.came_back.has(number))
   })
 }
 
@@ -83,9 +90,9 @@ pub fn nights_have_begun(before: State, after: State, tx: Tx) -> Bool {
 }
 
 pub fn versions_stay(before: State, after: State) -> Bool {
-  is_kept = after.nights.all_changes(before.nights, (date, was, _) => {
+  is_kept = after.nights.all_changes(before.nights, (date, was, is_now) => {
     night = was else return true
-    after.replaced.get((date, night.version)) == night
+    after.replaced.get((date, night.version)) == night and is_now?.version == night.version + 1
   })
 
   is_kept and after.replaced.all_old_rows(before.replaced, _ => false)

@@ -72,10 +72,16 @@ pub State is saved_state.Stored {
     proved require kept_sightings
 
     kept_withdrawals = tx.keeps_rule(
-      "only operators withdraw a report, and never after a repair",
-      change_rules.withdrawn_unrepaired(before, after, tx),
+      "only operators withdraw a report, and a withdrawal is signed and stays",
+      change_rules.operators_withdraw(before, after, tx),
     )
     proved require kept_withdrawals
+
+    kept_real_faults = tx.keeps_rule(
+      "a fault isn't withdrawn after a repair or a recurrence",
+      change_rules.only_reports_are_withdrawn(before, after),
+    )
+    proved require kept_real_faults
 
     kept_repairs = tx.keeps_rule(
       "only engineers record a repair, and it's never backdated, changed or removed",

@@ -27,12 +27,13 @@ fn log_of(day: Int, take signed: Stamp, take entry: Entry = Entry {}) -> Night {
   Night { date, begins: calendar.begins(date), ends: calendar.ends(date), entry, signed }
 }
 
-// Fault 1 has been repaired, and fault 2 is only a report.
+// Fault 1 has been repaired, fault 2 is only a report, and fault 9 has been withdrawn.
 fn sample_state() -> State {
   var sample = State {}
   sample.conditions.insert(1, cold)
   sample.conditions.insert(2, Condition { name: "Dust", kind: :weather })
-  for number in [1, 2] { sample.faults.insert(number, fault(by_bo)) }
+  for number in [1, 2, 9] { sample.faults.insert(number, fault(by_bo)) }
+  sample.withdrawals.insert(9, Withdrawal { reason: "A mistake.", signed: by_bo })
   sample.repairs.insert((1, "a"), Repair { work: "Greased it.", signed: by_bo })
   sample.nights.insert(march_1, Night { ..log_of(1, by_bo), version: 2 })
   sample.replaced.insert((march_1, 1), log_of(1, by_bo))
@@ -161,6 +162,12 @@ test "a correction keeps what it replaced" {
     keep_version_2(edit db)
     db.nights.put(march_1, corrected)
   }) == [:operator]
+
+  // With the same version, the next correction would have nowhere to keep this one.
+  expect roles_allowed(db => {
+    keep_version_2(edit db)
+    db.nights.put(march_1, Night { ..corrected, version: 2 })
+  }).is_empty()
 }
 
 test "only operators say what's expected" {
@@ -168,10 +175,22 @@ test "only operators say what's expected" {
   expect roles_allowed(db => db.forecasts.put(march_1, forecast)) == [:operator]
 }
 
-test "only operators withdraw a report, and never after a repair" {
-  withdrawal = Withdrawal { reason: "It's a duplicate.", signed: by_ann }
+const withdrawal = Withdrawal { reason: "It's a duplicate.", signed: by_ann }
+
+test "only operators withdraw a report, and a withdrawal is signed and stays" {
   expect roles_allowed(db => db.withdrawals.put(2, withdrawal)) == [:operator]
+  expect roles_allowed(db => db.withdrawals.put(2, Withdrawal { ..withdrawal, signed: by_bo }))
+    .is_empty()
+  expect roles_allowed(db => db.withdrawals.put(9, withdrawal)).is_empty()
+  expect roles_allowed(db => db.withdrawals.remove(9)).is_empty()
+}
+
+test "a fault isn't withdrawn after a repair or a recurrence" {
   expect roles_allowed(db => db.withdrawals.put(1, withdrawal)).is_empty()
+  expect roles_allowed(db => {
+    log(edit db, 2, Entry { came_back: [2] })
+    db.withdrawals.put(2, withdrawal)
+  }).is_empty()
 }
 
 // ## Invariants
@@ -212,7 +231,6 @@ test "a report or a forecast names only listed conditions" {
 
 test "a repair, a remark or a withdrawal is of a fault that exists" {
   repair = Repair { work: "Replaced it.", signed: by_ann }
-  withdrawal = Withdrawal { reason: "It's a duplicate.", signed: by_ann }
   expect roles_allowed(db => db.repairs.put((3, "a"), repair)).is_empty()
   expect roles_allowed(db => db.remarks.put((3, "a"), anns_remark)).is_empty()
   expect roles_allowed(db => db.withdrawals.put(3, withdrawal)).is_empty()
