@@ -26,9 +26,29 @@ fn shown(id: Int, saved: records.Condition) -> Condition {
   Condition { id, name: saved.name, kind: saved.kind, is_retired: saved.is_retired }
 }
 
+spec fn Condition.is_saved(self, db: State) -> Bool {
+  db.conditions.row(@id) is some(saved) and @name == saved.name and @kind == saved.kind
+}
+
+pub spec fn is_catalog(db: State, list: [Condition]) -> Bool {
+  (every condition in list { condition.is_saved(db) }) and every id: Int {
+    db.conditions.row(id) is none or any condition in list { condition.id == id }
+  }
+}
+
+// The list has each saved condition that has one of these ids, and nothing else.
+pub spec fn are_just(db: State, list: [Condition], ids: [Int]) -> Bool {
+  (every condition in list { condition.is_saved(db) and ids.has(condition.id) })
+    and every id in ids {
+      db.conditions.row(id) is none or any condition in list { condition.id == id }
+    }
+}
+
 // Every condition, by kind and then from the oldest.
 pub fn catalog(db: State) -> List<Condition> {
-  db.conditions.all().map(row => shown(row.key(), row.value())).sorted_by(it => Int(it.kind))
+  claim is_catalog(db, result)
+
+  db.conditions.all().to_list().map(((id, saved)) => shown(id, saved)).sorted_by(it => Int(it.kind))
 }
 
 // The conditions that have these ids, in the catalog's order.

@@ -6,6 +6,7 @@ import ./calendar
 import ./conditions { Condition }
 import ./proving { Case }
 import ./records { Fault, Night }
+import ./rulebook
 import ./state { State }
 
 // The first night that can count for a repair, and the first that can count against it. They differ
@@ -22,10 +23,25 @@ pub data Summary {
   proofs: Int,  // how many nights have proved the latest repair
 }
 
+// The summary is of a saved fault, and shows the stage, count and conditions that the rows call
+// for.
+pub spec fn Summary.is_true(self, db: State, now: Moment) -> Bool {
+  db.faults.row(@number) is some(saved)
+    and @stage == rulebook.stage(db, @number, saved, now)
+    and @proofs == rulebook.proof_count(db, @number, saved, now)
+    and conditions.are_just(db, @conditions, saved.report.conditions)
+}
+
 // What every fault is judged against. A query reads it once, however many faults it shows.
 pub data Desk { catalog: List<Condition>, log: List<Night>, now: Moment }
 
+spec fn Desk.is_read_from(self, db: State) -> Bool {
+  @log == rulebook.log(db) and conditions.is_catalog(db, @catalog)
+}
+
 pub fn Desk.new(db: State, now: Moment) -> Desk {
+  claim result.is_read_from(db) and result.now == now
+
   Desk { catalog: conditions.catalog(db), log: db.nights.all().values(), now }
 }
 
@@ -34,18 +50,50 @@ pub fn fault(db: State, number: Int) -> Fault {
 }
 
 pub fn case_of(db: State, number: Int, saved: Fault) -> Case {
-  repairs = db.repairs.all().under(number).map(row => row.value().signed.at)
+  claim result.number == number and result.conditions == saved.report.conditions
+  claim result.repairs.is_empty() == not rulebook.is_repaired(db, number)
+  claim every moment: Moment {
+    rulebook.is_repaired_before(db, number, moment)
+      == (result.repairs.size > 0 and every at in result.repairs { at < moment })
+  }
+
+  repairs = db.repairs.all().under(number).to_list().map(row => row.1.signed.at)
+  prove every key: (Int, Text) {
+    if key.0 == number and db.repairs.row(key) is some(repair) { repairs.has(repair.signed.at) }
+  }
+
+  prove every at in repairs {
+    any key: (Int, Text) { key.0 == number and db.repairs.row(key)?.signed.at == at }
+  }
+
   Case { number, conditions: saved.report.conditions, repairs }
 }
 
 // A fault that has been repaired or seen again is real, so it can't be or stay withdrawn.
 pub fn Desk.is_only_a_report(self, db: State, number: Int) -> Bool {
+  proved require @is_read_from(db)
+  claim result == not (rulebook.is_repaired(db, number) or rulebook.has_ever_come_back(db, number))
+
   db.repairs.count_under(number) == 0 and not @log.any(night => night.entry.came_back.has(number))
 }
 
 pub fn Desk.summary(self, db: State, number: Int, saved: Fault) -> Summary {
+  proved require @is_read_from(db) and db.faults.row(number) == saved
+  claim result.number == number and result.is_true(db, @now)
+
   case = case_of(db, number, saved)
   standing = case.standing(@log, @now)
+  prove every night in @log {
+    proving.is_proof(case, night, @now) == rulebook.is_proof(db, number, saved, night, @now)
+  }
+
+  proof count_same(
+    @log,
+    night => proving.is_proof(case, night, @now),
+    night => rulebook.is_proof(db, number, saved, night, @now),
+  )
+  prove standing.proofs.size == rulebook.proof_count(db, number, saved, @now)
+  prove (standing.stage is :reopened) == rulebook.has_repair_failed(db, number)
   Summary {
     number,
     title: saved.report.title,
@@ -66,5 +114,60 @@ pub fn Desk.summary(self, db: State, number: Int, saved: Fault) -> Summary {
 }
 
 pub fn Desk.summaries(self, db: State) -> List<Summary> {
-  db.faults.all().map(row => @summary(db, row.key(), row.value()))
+  proved require @is_read_from(db)
+  claim result.map(it => it.number) == db.faults.entries().map(row => row.0)
+  claim every summary in result { summary.is_true(db, @now) }
+
+  db.faults.all().to_list().map(((number, saved)) => @summary(db, number, saved))
+}
+
+// ## The harm that a summary must never do
+
+// Nobody stops looking for a fault that has been seen since anyone last worked on it.
+pub proof fn recurrence_is_never_hidden(summary: Summary, db: State, now: Moment, date: Date) {
+  require summary.is_true(db, now), summary.stage is :closed | :waiting | :withdrawn
+  claim if db.nights.row(date) is some(night) and night.entry.came_back.has(summary.number) {
+    any key: (Int, Text) {
+      key.0 == summary.number
+        and db.repairs.row(key) is some(repair)
+        and repair.signed.at >= night.ends
+    }
+  }
+}
+
+pub proof fn withdrawal_hides_nothing(summary: Summary, db: State, now: Moment) {
+  require summary.is_true(db, now), summary.stage is :withdrawn
+  claim every id: Text { db.repairs.row((summary.number, id)) is none }
+  claim every date: Date {
+    if db.nights.row(date) is some(night) { not night.entry.came_back.has(summary.number) }
+  }
+}
+
+// However often a night is saved or corrected, it can't stand in for another.
+pub proof fn closing_takes_three_dates(summary: Summary, db: State, saved: Fault, now: Moment) {
+  require summary.is_true(db, now), summary.stage is :closed, db.faults.row(summary.number) == saved
+  claim any dates: (Date, Date, Date) { are_three_proofs(db, summary.number, saved, now, dates) }
+
+  rows = db.nights.entries().filter(row => rulebook.is_proof(db, summary.number, saved, row.1, now))
+  prove rows.size >= 3
+  prove db.nights.entries().all_distinct(row => row.0)
+  prove rows.all_distinct(row => row.0)
+  prove every row in rows {
+    db.nights.row(row.0) is some(night) and rulebook.is_proof(db, summary.number, saved, night, now)
+  }
+
+  prove are_three_proofs(db, summary.number, saved, now, (rows[0].0, rows[1].0, rows[2].0))
+}
+
+spec fn are_three_proofs(
+  db: State,
+  number: Int,
+  saved: Fault,
+  now: Moment,
+  dates: (Date, Date, Date),
+) -> Bool {
+  (first, second, third) = dates
+  first != second and second != third and first != third and every date in [first, second, third] {
+    db.nights.row(date) is some(night) and rulebook.is_proof(db, number, saved, night, now)
+  }
 }

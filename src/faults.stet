@@ -24,9 +24,19 @@ pub data FaultFile {
 
 const recent_trials = 12
 
-export query all(_user: User, db: State, now: Now) -> List<Summary> { Desk(db, now).summaries(db) }
+export query all(_user: User, db: State, now: Now) -> List<Summary> {
+  claim succeeds and result.map(it => it.number) == db.faults.entries().map(row => row.0)
+  claim succeeds and every summary in result { summary.is_true(db, now) }
+
+  Desk(db, now).summaries(db)
+}
 
 export query one(_user: User, db: State, now: Now, number: Int) -> FaultFile {
+  claim succeeds == (db.faults.row(number) is not none)
+  claim if succeeds {
+    result.summary.number == number and result.summary.is_true(db, now)
+  }
+
   (saved, today) = (desk.fault(db, number), Desk(db, now))
   case = desk.case_of(db, number, saved)
   summary = today.summary(db, number, saved)

@@ -12,7 +12,7 @@ pub data Standing { stage: Stage, proofs: List<Date>, recurrences: List<Date> }
 // ## The rule as NOTES.md words it
 // The claims use these and the code doesn't, so that one slip can't change both.
 
-spec fn is_proof(case: Case, night: Night, now: Moment) -> Bool {
+pub spec fn is_proof(case: Case, night: Night, now: Moment) -> Bool {
   case.repairs.size > 0
     and (every repaired in case.repairs { repaired < night.begins })
     and (every condition in case.conditions { night.entry.conditions.has(condition) })

@@ -1,0 +1,50 @@
+// The rules in NOTES.md, worded over the saved rows, for the claims about what people are shown.
+// None of this runs, and it calls none of the desk's code, so that one slip can't change both. It
+// never reads a forecast, so no stage can depend on one.
+import ../share/vocabulary { Stage }
+import ./records { Fault, Night }
+import ./state { State }
+
+pub spec fn log(db: State) -> List<Night> { db.nights.entries().map(row => row.1) }
+
+pub spec fn is_repaired(db: State, number: Int) -> Bool {
+  any key: (Int, Text) { key.0 == number and db.repairs.row(key) is not none }
+}
+
+// The fault has been repaired, and its latest repair was before this moment.
+pub spec fn is_repaired_before(db: State, number: Int, moment: Moment) -> Bool {
+  is_repaired(db, number) and every key: (Int, Text) {
+    if key.0 == number and db.repairs.row(key) is some(repair) { repair.signed.at < moment }
+  }
+}
+
+pub spec fn is_proof(db: State, number: Int, fault: Fault, night: Night, now: Moment) -> Bool {
+  is_repaired_before(db, number, night.begins)
+    and (every id in fault.report.conditions { night.entry.conditions.has(id) })
+    and not night.entry.came_back.has(number)
+    and night.ends <= now
+}
+
+pub spec fn proof_count(db: State, number: Int, fault: Fault, now: Moment) -> Int {
+  log(db).count(night => is_proof(db, number, fault, night, now))
+}
+
+pub spec fn has_ever_come_back(db: State, number: Int) -> Bool {
+  any night in log(db) { night.entry.came_back.has(number) }
+}
+
+pub spec fn has_repair_failed(db: State, number: Int) -> Bool {
+  any night in log(db) {
+    night.entry.came_back.has(number) and is_repaired_before(db, number, night.ends)
+  }
+}
+
+pub spec fn stage(db: State, number: Int, fault: Fault, now: Moment) -> Stage {
+  if not is_repaired(db, number) {
+    is_withdrawn = db.withdrawals.row(number) is not none and not has_ever_come_back(db, number)
+    return if is_withdrawn { :withdrawn } else { :open }
+  }
+
+  if has_repair_failed(db, number) { return :reopened }
+  if proof_count(db, number, fault, now) >= 3 { :closed } else { :waiting }
+}
