@@ -87,11 +87,6 @@ pub fn Desk.summary(self, db: State, number: Int, saved: Fault) -> Summary {
     proving.is_proof(case, night, @now) == rulebook.is_proof(db, number, saved, night, @now)
   }
 
-  proof count_same(
-    @log,
-    night => proving.is_proof(case, night, @now),
-    night => rulebook.is_proof(db, number, saved, night, @now),
-  )
   prove standing.proofs.size == rulebook.proof_count(db, number, saved, @now)
   prove (standing.stage is :reopened) == rulebook.has_repair_failed(db, number)
   Summary {
@@ -149,13 +144,7 @@ pub proof fn closing_takes_three_dates(summary: Summary, db: State, saved: Fault
   claim any dates: (Date, Date, Date) { are_three_proofs(db, summary.number, saved, now, dates) }
 
   rows = db.nights.entries().filter(row => rulebook.is_proof(db, summary.number, saved, row.1, now))
-  prove rows.size >= 3
-  prove db.nights.entries().all_distinct(row => row.0)
   prove rows.all_distinct(row => row.0)
-  prove every row in rows {
-    db.nights.row(row.0) is some(night) and rulebook.is_proof(db, summary.number, saved, night, now)
-  }
-
   prove are_three_proofs(db, summary.number, saved, now, (rows[0].0, rows[1].0, rows[2].0))
 }
 

@@ -1,5 +1,7 @@
 // The evening's plan: which of the waiting repairs tonight's expected conditions could help to
 // prove.
+part tonight_promise
+
 import calls
 import time { Date }
 import server/backend { Now, Tx, User }
@@ -9,11 +11,29 @@ import ./account { Byline }
 import ./calendar
 import ./conditions { Condition }
 import ./desk { Desk, Summary }
-import ./records { Forecast }
+import ./records { Fault, Forecast, Night }
+import ./rulebook
 import ./state { stamp, State }
 
 // `missing` has the fault's conditions that aren't expected.
 pub data Outlook { fault: Summary, prospect: Prospect, missing: List<Condition> }
+
+// What each prospect means, for a night that begins then and has the expected conditions.
+spec fn Outlook.is_true(self, db: State, begins: Moment, expected: [Int]) -> Bool {
+  saved = db.faults.row(@fault.number) else return false
+  lacking = saved.report.conditions.filter(id => not expected.has(id))
+  prospect: Prospect = if not rulebook.is_repaired_before(db, @fault.number, begins) {
+    :too_soon
+  } else if lacking.size == 0 {
+    if @fault.proofs == 2 { :closes } else { :tests }
+  } else if any id in lacking { db.conditions.row(id)?.kind == :weather } {
+    :needs_weather
+  } else {
+    :within_reach
+  }
+
+  @prospect == prospect and conditions.are_just(db, @missing, lacking)
+}
 
 pub data Plan {
   date: Date,
@@ -28,19 +48,45 @@ pub data Plan {
 const nights_to_remind = 7
 
 export query plan(_user: User, db: State, now: Now) -> Plan {
+  claim succeeds and result.date == calendar.tonight(now)
+  claim succeeds and result.expected == (db.forecasts.row(result.date)?.conditions else [])
+  claim succeeds and every it in result.waiting {
+    it.fault.is_true(db, now)
+      and it.fault.stage is :waiting
+      and it.is_true(db, calendar.begins(result.date), result.expected)
+  }
+
+  claim succeeds and every fault in result.to_repair {
+    fault.is_true(db, now) and fault.stage is :reopened | :open
+  }
+
+  // No fault that still needs something is left off.
+  claim succeeds and every (number, saved) in db.faults.entries() {
+    match rulebook.stage(db, number, saved, now) {
+      :waiting => any it in result.waiting { it.fault.number == number }
+      :reopened | :open => any fault in result.to_repair { fault.number == number }
+      :closed | :withdrawn => true
+    }
+  }
+
   date = calendar.tonight(now)
   forecast = db.forecasts.get(date)
   expected = forecast?.conditions else []
   faults = Desk(db, now).summaries(db)
+  waiting = faults.filter(fault => fault.stage is :waiting).sorted_by(fault => -fault.proofs)
+  prove every fault in faults { fault.stage is not :waiting or waiting.has(fault) }
+  outlooks = waiting.map(fault => outlook(db, fault, date, expected))
+  prove every i in 0..waiting.size { outlooks[i].fault.number == waiting[i].number }
+  prove every fault in faults {
+    fault.stage is not :waiting or any it in outlooks { it.fault.number == fault.number }
+  }
+
   Plan {
     date,
     has_begun: calendar.begins(date) <= now,
     expected,
     expected_by: forecast.map(it => account.byline(db, it.signed)),
-    waiting: faults
-      .filter(fault => fault.stage is :waiting)
-      .sorted_by(fault => -fault.proofs)
-      .map(fault => outlook(db, fault, date, expected)),
+    waiting: outlooks,
     to_repair: faults.filter(fault => fault.stage is :reopened)
       + faults.filter(fault => fault.stage is :open),
     unlogged: unlogged_nights(db, faults, date),
@@ -66,6 +112,10 @@ export mutation set_expected(
 }
 
 fn outlook(db: State, fault: Summary, date: Date, expected: [Int]) -> Outlook {
+  proved require db.faults.row(fault.number) is some(saved)
+    and conditions.are_just(db, fault.conditions, saved.report.conditions)
+  claim succeeds and result.fault == fault and result.is_true(db, calendar.begins(date), expected)
+
   case = desk.case_of(db, fault.number, desk.fault(db, fault.number))
   missing = conditions.among(fault.conditions, case.missing_from(expected))
   begins = calendar.begins(date)

@@ -1,0 +1,55 @@
+// The proof that the plan keeps its word.
+part of tonight
+
+// Proves "A quiet night closes it": if tonight is logged with at least the expected conditions, and
+// without this fault, then the fault is closed at dawn. Nothing calls this.
+pub fn quiet_night_closes_it(
+  edit db: State,
+  promise: Outlook,
+  expected: [Int],
+  now: Moment,
+  night: Night,
+) -> Bool {
+  proved require promise.fault.is_true(db, now) and promise.fault.stage is :waiting
+  proved require promise.is_true(db, night.begins, expected) and promise.prospect is :closes
+  proved require every id in expected { night.entry.conditions.has(id) }
+  proved require not night.entry.came_back.has(promise.fault.number)
+
+  // Tonight isn't over, though it may have a log already.
+  proved require now < night.ends
+    and (db.nights.row(night.date)?.ends else night.ends) == night.ends
+  claim succeeds and result
+
+  number = promise.fault.number
+  saved = desk.fault(db, number)
+  spec before = db
+  db.nights.put(night.date, night)
+
+  // The two nights that were proof still are, and at dawn there's one more.
+  prove every it: Night {
+    rulebook.is_proof(db, number, saved, it, now)
+      == rulebook.is_proof(before, number, saved, it, now)
+  }
+
+  prove rulebook.log(db).count(it => rulebook.is_proof(before, number, saved, it, now)) == 2
+  proof dawn_adds_a_proof(db, number, saved, rulebook.log(db), now, night)
+  prove not rulebook.has_repair_failed(db, number)
+  Desk(db, night.ends).summary(db, number, saved).stage is :closed
+}
+
+proof fn dawn_adds_a_proof(
+  db: State,
+  number: Int,
+  saved: Fault,
+  log: [Night],
+  now: Moment,
+  night: Night,
+) {
+  require now < night.ends, rulebook.is_proof(db, number, saved, night, night.ends)
+  claim log.count(it => rulebook.is_proof(db, number, saved, it, night.ends))
+    >= log.count(it => rulebook.is_proof(db, number, saved, it, now)) + Int(log.has(night))
+
+  if log.size > 0 {
+    dawn_adds_a_proof(db, number, saved, log[..log.size - 1], now, night)
+  }
+}
