@@ -5,6 +5,7 @@ import server/backend { Tx, User }
 import ../share/vocabulary { ConditionKind }
 import ./access
 import ./records { ConditionName }
+import ./rulebook
 import ./state { State }
 
 pub data Condition { key id: Int, name: ConditionName, kind: ConditionKind, is_retired: Bool }
@@ -58,6 +59,9 @@ pub fn among(all: [Condition], ids: [Int]) -> List<Condition> {
 
 // Returns the ids in order and without repeats, so that two sets of ticks can be compared.
 pub fn checked(db: State, ids: [Int]) -> List<Int> {
+  claim succeeds == rulebook.are_listed(db, ids)
+  claim if succeeds { rulebook.are_same_ticks(result, ids) }
+
   if not ids.all(id => db.conditions.has(id)) {
     fail calls.invalid("One of those conditions isn't on the list.")
   }

@@ -7,6 +7,8 @@ import ./calendar
 import ./conditions
 import ./desk
 import ./records { Entry, Night }
+import ./roles { rank }
+import ./rulebook { are_listed, are_same_ticks, had_been_seen }
 import ./state { stamp, State }
 
 // What the form begins from, which is blank for a night that hasn't been logged.
@@ -17,6 +19,11 @@ export query entry(user: User, db: State, now: Now, date: Date) -> Entry {
 }
 
 export mutation save(edit db: State, edit tx: Tx, date: Date, change: Edit<Entry>) -> Entry {
+  claim if change.over(saved_entry(old db, date)) returns typed {
+    succeeds == (tx.role == rank(:operator) and can_be_logged(old db, date, typed, tx.now))
+      and if succeeds { is_logged(db, date, typed) }
+  }
+
   access.permit(tx.role, :log_night)
   typed = change.over(saved_entry(db, date))
   write(edit db, tx, date, typed)
@@ -24,6 +31,14 @@ export mutation save(edit db: State, edit tx: Tx, date: Date, change: Edit<Entry
 
 // This only adds to the log, so it can't undo what a colleague has saved meanwhile.
 export mutation add_recurrence(edit db: State, edit tx: Tx, date: Date, number: Int) {
+  spec was = (old db).nights.row(date)?.entry else Entry {}
+  claim if succeeds {
+    db.nights.row(date) is some(night)
+      and are_same_ticks(night.entry.came_back, was.came_back + [number])
+      and are_same_ticks(night.entry.conditions, was.conditions)
+      and night.entry.notes == was.notes
+  }
+
   access.permit(tx.role, :log_night)
   var longer = saved_entry(db, date)
   longer.came_back.push(number)
@@ -32,8 +47,25 @@ export mutation add_recurrence(edit db: State, edit tx: Tx, date: Date, number: 
 
 fn saved_entry(db: State, date: Date) -> Entry { db.nights.get(date)?.entry else Entry {} }
 
+spec fn can_be_logged(db: State, date: Date, typed: Entry, now: Moment) -> Bool {
+  calendar.begins(date) <= now
+    and are_listed(db, typed.conditions)
+    and had_been_seen(db, typed.came_back, date)
+}
+
+// No tick is lost, and none is made up.
+spec fn is_logged(db: State, date: Date, typed: Entry) -> Bool {
+  db.nights.row(date) is some(night)
+    and are_same_ticks(night.entry.conditions, typed.conditions)
+    and are_same_ticks(night.entry.came_back, typed.came_back)
+    and night.entry.notes == typed.notes
+}
+
 // Returns the entry as it was saved.
 fn write(edit db: State, tx: Tx, date: Date, typed: Entry) -> Entry {
+  claim succeeds == can_be_logged(old db, date, typed, tx.now)
+  claim if succeeds { is_logged(db, date, typed) }
+
   begins = calendar.begins(date)
   check_begun(begins, tx.now)
   (saved, new_entry) = (db.nights.get(date), checked(db, date, typed))
@@ -56,6 +88,13 @@ fn check_begun(begins: Moment, now: Moment) {
 
 // Returns the entry with its ticks in order and without repeats.
 fn checked(db: State, date: Date, typed: Entry) -> Entry {
+  claim succeeds == (are_listed(db, typed.conditions) and had_been_seen(db, typed.came_back, date))
+  claim if succeeds {
+    are_same_ticks(result.conditions, typed.conditions)
+      and are_same_ticks(result.came_back, typed.came_back)
+      and result.notes == typed.notes
+  }
+
   var came_back = List<Int>()
   for number in Set.of(typed.came_back) {
     fault = desk.fault(db, number)

@@ -7,6 +7,8 @@ import ./calendar
 import ./conditions
 import ./desk { Desk, Summary }
 import ./records { Explanation, Fault, Remark, Report, Triggers, Withdrawal }
+import ./roles { rank }
+import ./rulebook { are_listed, are_same_ticks }
 import ./state { stamp, State }
 
 // The night that a new report is most likely about. Refusing it keeps other roles off the form.
@@ -17,6 +19,14 @@ export query usual_night(user: User, now: Now) -> Date {
 
 // Returns the new fault's number.
 export mutation add(edit db: State, edit tx: Tx, report: Report, first_seen: Date) -> Int {
+  claim succeeds
+    == (tx.role == rank(:operator)
+      and first_seen <= calendar.latest_night(tx.now)
+      and are_listed(old db, report.conditions))
+  claim if succeeds {
+    is_saved(db, result, report) and db.faults.row(result)?.first_seen == first_seen
+  }
+
   access.permit(tx.role, :report)
   if first_seen > calendar.latest_night(tx.now) {
     fail calls.invalid(
@@ -32,6 +42,11 @@ export mutation add(edit db: State, edit tx: Tx, report: Report, first_seen: Dat
 
 // The nights since the latest repair are judged afresh by the new conditions.
 export mutation amend(edit db: State, edit tx: Tx, number: Int, change: Edit<Report>) -> Report {
+  claim if (old db).faults.row(number) is some(was) and change.over(was.report) returns typed {
+    succeeds == (tx.role == rank(:operator) and are_listed(old db, typed.conditions))
+      and if succeeds { is_saved(db, number, typed) }
+  }
+
   access.permit(tx.role, :report)
   saved = desk.fault(db, number)
   report = checked(db, change.over(saved.report))
@@ -60,6 +75,14 @@ export mutation withdraw(edit db: State, edit tx: Tx, seen: Seen<Summary>, reaso
 
   seen.check_unchanged(today.summary(db, number, saved))
   db.withdrawals.insert(number, Withdrawal { reason, signed: stamp(tx) })
+}
+
+// A condition that was dropped on the way would make the fault's repair easier to prove.
+spec fn is_saved(db: State, number: Int, typed: Report) -> Bool {
+  db.faults.row(number) is some(fault)
+    and fault.report.title == typed.title
+    and fault.report.details == typed.details
+    and are_same_ticks(fault.report.conditions, typed.conditions)
 }
 
 fn checked(db: State, report: Report) -> Report {

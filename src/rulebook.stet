@@ -1,6 +1,7 @@
 // The rules in NOTES.md, worded over the saved rows, for the claims about what people are shown.
 // None of this runs, and it calls none of the desk's code, so that one slip can't change both. It
 // never reads a forecast, so no stage can depend on one.
+import time { Date }
 import ../share/vocabulary { Stage }
 import ./records { Fault, Night }
 import ./state { State }
@@ -47,4 +48,21 @@ pub spec fn stage(db: State, number: Int, fault: Fault, now: Moment) -> Stage {
 
   if has_repair_failed(db, number) { return :reopened }
   if proof_count(db, number, fault, now) >= 3 { :closed } else { :waiting }
+}
+
+// ## What may be saved
+
+pub spec fn are_listed(db: State, ids: [Int]) -> Bool {
+  every id in ids { db.conditions.row(id) is not none }
+}
+
+pub spec fn had_been_seen(db: State, numbers: [Int], date: Date) -> Bool {
+  every number in numbers {
+    db.faults.row(number) is some(fault) and fault.first_seen <= date
+  }
+}
+
+// Their order and any repeats don't matter.
+pub spec fn are_same_ticks(saved: [Int], typed: [Int]) -> Bool {
+  (every id in saved { typed.has(id) }) and every id in typed { saved.has(id) }
 }

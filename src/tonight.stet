@@ -101,6 +101,9 @@ export mutation set_expected(
   date: Date,
   is_expected: Bool,
 ) {
+  // What's expected never finds its way into the log.
+  claim identical(db, State { ..old db, forecasts: db.forecasts })
+
   access.permit(tx.role, :forecast)
   if date != calendar.tonight(tx.now) {
     fail calls.invalid("That plan is for another night. Tick what's expected tonight instead.")
