@@ -1,0 +1,257 @@
+// Plays untidy weeks against the server and the model in diary.tests: late logs, corrections,
+// amendments, withdrawals and repairs at any hour, across each of Chile's changes of clocks.
+import calls { Edit }
+import server/scenarios { TestClient, wait }
+import ./account { signed_in }
+import ./crew { cold, march, spectrograph, wind }
+import ./diary { Card, Diary, Page }
+import ./faults
+import ./main { play }
+import ./night_log
+import ./nights
+import ./records { Report, Triggers }
+import ./reports { withdraw_as }
+import ./tonight
+
+// The clocks change in the nights of April 3 and September 4. These count days as `march` does.
+table Season | change_day: Int {
+  autumn     | 34
+  spring     | 188
+}
+
+// The times at which things happen, counted from the midnight before the day shift.
+const stops = [7h + 5m, 12h, 17h + 50m, 18h + 5m, 27h, 30h + 50m]
+
+// This works out Chile's time by hand, so that it can disagree with calendar.stet.
+fn moment_of(stop: Int) -> Moment {
+  on_the_clock = march(stop / stops.size).start_of_day() + stops[stop % stops.size]
+  winter_begins = march(Season.autumn.change_day + 1).start_of_day()
+  winter_ends = march(Season.spring.change_day + 1).start_of_day()
+  on_the_clock + if winter_begins <= on_the_clock < winter_ends { 4h } else { 3h }
+}
+
+type Number = Int where 1 <= it <= 3
+type Few = Int where 1 <= it <= 3
+type NightsAgo = Int where -1 <= it <= 4
+type Sky = everything | only_cold | only_wind | stormy | cold_spectra
+
+table ticks(sky: Sky) -> Triggers {
+  :everything   => [cold, wind, spectrograph]
+  :only_cold    => [cold]
+  :only_wind    => [wind]
+  :stormy       => [cold, wind]
+  :cold_spectra => [cold, spectrograph]
+}
+
+type Step =
+  | pass(stops: Few)
+  | hard_nights(Few)  // Each has every condition, is quiet, and is logged the next morning.
+  | repair(Number)
+  | repair_all
+  | log(NightsAgo, Sky, came_back: Number?)
+  | add_recurrence(NightsAgo, Number)
+  | amend(Number, Sky)
+  | withdraw(Number)
+  | forecast(Sky)
+
+type Scene { olga: TestClient, ed: TestClient, diary: Diary, stop: Int, first_day: Int }
+
+// Reports three faults, on the morning of a day.
+fn Scene.new(first_day: Int) -> Scene {
+  wait(moment_of(first_day * stops.size) - Clock.now(), jumps: 2)
+  (olga, ed) = crew.on_duty()
+  var diary = Diary { shift: 2 * first_day }
+  for sky in [Sky.only_cold, :stormy, :cold_spectra] {
+    report = Report { title: "It sticks", conditions: ticks(sky) }
+    number = olga.send(Server.reports.add(report, march(first_day - 1)))
+    diary.cards.push(Card { number, needs: ticks(sky), first_seen: first_day - 1 })
+  }
+
+  Scene { olga, ed, diary, stop: first_day * stops.size, first_day }
+}
+
+fn Scene.run(edit self, steps: [Step]) {
+  for step in steps {
+    @take_step(step)
+    for card in @diary.cards { @compare_fault(card) }
+    @compare_plan()
+  }
+
+  for day in @diary.versions.keys() { @compare_night(day) }
+}
+
+fn Scene.take_step(edit self, step: Step) {
+  match step {
+    :pass(count) => @pass(count)
+    :hard_nights(count) => for _ in 0..count {
+      @pass(stops.size - @stop % stops.size)
+      @log(@diary.latest_night(), Page { weather: ticks(:everything) })
+    }
+    :repair(number) => @repair(number)
+    :repair_all => for number in 1..=3 { @repair(number) }
+    :log(ago, sky, came_back) => {
+      numbers = [1, 2, 3].filter(number => number == came_back)
+      @log(@diary.latest_night() - ago, Page { weather: ticks(sky), came_back: numbers })
+    }
+    :add_recurrence(ago, number) => @add_recurrence(@diary.latest_night() - ago, number)
+    :amend(number, sky) => {
+      was = @olga.send(Server.faults.one(number)).report
+      _ = @olga.send(Server.reports.amend(number, Edit.of(was, Report {
+        ..was,
+        conditions: ticks(sky),
+      })))
+
+      @diary.cards[number - 1].needs = ticks(sky)
+    }
+    :withdraw(number) => @withdraw(number)
+    :forecast(sky) => {
+      for id in ticks(:everything) {
+        @olga.send(Server.tonight.set_expected(id, march(@diary.today()), ticks(sky).has(id)))
+      }
+
+      @diary.forecasts[@diary.today()] = ticks(sky)
+    }
+  }
+}
+
+fn Scene.pass(edit self, count: Int) {
+  week = 7 * stops.size
+  is_new_week = @stop % week + count >= week
+  @stop += count
+  @diary.shift = @stop / 3
+  wait(moment_of(@stop) - Clock.now(), jumps: 2)
+
+  // A long scene outlasts a sign-in.
+  if is_new_week { (@olga, @ed) = (signed_in("olga"), signed_in("ed")) }
+}
+
+fn Scene.could_be_true(self, day: Int, page: Page) -> Bool {
+  day <= @diary.latest_night()
+    and page.came_back.all(number => @diary.cards[number - 1].first_seen <= day)
+}
+
+fn Scene.log(edit self, day: Int, page: Page) {
+  if @could_be_true(day, page) {
+    crew.log(@olga, day, page.weather, came_back: page.came_back)
+    @diary.write(day, page)
+  } else {
+    expect crew.log(@olga, day, page.weather, came_back: page.came_back) fails e
+      and e.kind is :invalid
+  }
+}
+
+fn Scene.add_recurrence(edit self, day: Int, number: Int) {
+  (was, adding) = (@diary.page(day), Server.night_log.add_recurrence(march(day), number))
+  page = Page { ..was, came_back: [1, 2, 3].filter(it => it == number or was.came_back.has(it)) }
+  if @could_be_true(day, page) {
+    @olga.send(adding)
+    @diary.write(day, page)
+  } else {
+    expect @olga.send(adding) fails e and e.kind is :invalid
+  }
+}
+
+fn Scene.repair(edit self, number: Int) {
+  is_finished = @diary.tally(@diary.cards[number - 1]).stage is :closed | :withdrawn
+  if is_finished or @diary.page(@diary.today()).came_back.has(number) {
+    expect crew.repair(@ed, number) fails e and e.kind is :invalid
+  } else {
+    crew.repair(@ed, number)
+    @diary.cards[number - 1].repair_shifts.push(@diary.shift)
+  }
+}
+
+fn Scene.withdraw(edit self, number: Int) {
+  if @can_be_withdrawn(@diary.cards[number - 1]) {
+    withdraw_as(@olga, number)
+    @diary.cards[number - 1].is_withdrawn = true
+  } else {
+    expect withdraw_as(@olga, number) fails e and e.kind is :invalid
+  }
+}
+
+fn Scene.can_be_withdrawn(self, card: Card) -> Bool {
+  not card.is_withdrawn and @diary.tally(card).story.is_empty()
+}
+
+fn Scene.compare_fault(self, card: Card) {
+  (file, tally) = (@ed.send(Server.faults.one(card.number)), @diary.tally(card))
+  expect file.summary.stage == tally.stage and file.summary.proofs == tally.proof_days.size
+  expect file.can_be_withdrawn == @can_be_withdrawn(card)
+  expect file.history.map(it => it.what).filter(it => it is :repaired | :came_back(_) | :closed(_))
+    == tally.story
+
+  charted = file.trials.filter(it => it.verdict is :proof).map(it => it.date)
+  expect charted.all(date => tally.proof_days.map(march).has(date))
+  expect first_three(tally.proof_days).all(day => charted.has(march(day)))
+
+  repaired = card.repair_shifts.last()
+  expect file.summary.repaired?.counts_from == repaired.map(shift => march((shift + 1) / 2))
+  expect file.summary.repaired?.fails_from == repaired.map(shift => march(shift / 2))
+}
+
+fn first_three(days: [Int]) -> [Int] { days[..min(3, days.size)] }
+
+fn Scene.compare_plan(self) {
+  (plan, today) = (@ed.send(Server.tonight.plan()), @diary.today())
+  expect plan.date == march(today) and plan.has_begun == (@diary.shift % 2 == 1)
+
+  waiting = @diary.cards
+    .filter(card => @diary.tally(card).stage is :waiting)
+    .sorted_by(card => -@diary.tally(card).proof_days.size)
+  expect plan.waiting.map(it => (it.fault.number, it.prospect))
+    == waiting.map(card => (card.number, @diary.prospect(card)))
+
+  last_week = List.filled_by(7, i => today - 7 + i)
+  expect plan.unlogged
+    == last_week.filter(day => day >= @first_day - 1 and not @diary.versions.has(day)).map(march)
+}
+
+fn Scene.compare_night(self, day: Int) {
+  var credits = List<(Int, Int)>()
+  for card in @diary.cards {
+    tally = @diary.tally(card)
+    if tally.stage is not :reopened and first_three(tally.proof_days).find(day) is some(i) {
+      credits.push((card.number, i + 1))
+    }
+  }
+
+  sheet = @ed.send(Server.nights.one(march(day)))
+  expect sheet.credits.map(it => (it.fault.number, it.place)) == credits
+  expect sheet.is_over == (day < @diary.today())
+
+  latest = sheet.logged else panic("that night was logged")
+  versions = @ed.send(Server.nights.earlier_versions(march(day))).reversed() + [latest]
+  expect @diary.versions.get(day) == versions.map(logged => Page {
+    weather: logged.conditions.map(it => it.id),
+    came_back: logged.came_back.map(it => it.number),
+  })
+}
+
+type DaysEarly = Int where 0 <= it <= 4
+
+test "the desk agrees with a diary, whatever is done and whenever" (
+  season: Season,
+  early: DaysEarly,
+  steps: [Step; 30],
+) with scenarios {
+  set_time_limit(5m)
+  play(() => {
+    var scene = Scene(season.change_day - early)
+    scene.run(steps)
+  })
+}
+
+// Generated steps can't be relied on to stop at each of these moments.
+test "a repair at any hour around a change of clocks is closed at the right dawn" with scenarios {
+  set_time_limit(5m)
+  play(() => {
+    var scene = Scene(each(Season.autumn, Season.spring).change_day)
+    scene.pass(each(2, 3, 5, 6, 8, 9))
+    scene.run([:repair(1)])
+    while crew.summary(scene.ed, 1).stage is not :closed {
+      scene.take_step(:pass(1))
+      scene.run([:log(0, :only_cold, none)])
+    }
+  })
+}
