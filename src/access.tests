@@ -1,7 +1,8 @@
 import server/access_test { Customer }
-import server/scenarios { anonymous }
+import server/scenarios { Reply, TestClient, anonymous, checkpoint }
 import server/two_worlds
-import ./account { joined, signed_in }
+import ./account { joined, mailed_code, signed_in }
+import ./comments
 import ./conditions
 import ./crew
 import ./faults
@@ -9,6 +10,7 @@ import ./main { play }
 import ./nights
 import ./people { invited }
 import ./reports { withdraw_as }
+import ./reset
 import ./tonight
 
 // The whole crew shares one desk, so this is about roles. It finds each export by itself, and fails
@@ -27,19 +29,61 @@ test "only the admin can tell what someone's email address is" with scenarios {
   set_time_limit(5m)
   two_worlds.run(play, worlds => {
     (admin, (bo, _)) = (signed_in("admin"), invited("bo", :operator))
+    outsiders = [copy bo, invited("ed", :engineer).0, joined("vera"), anonymous()]
     _ = worlds.secretly_either(
       owner: admin,
-      outsiders: [bo, anonymous()],
+      outsiders: outsiders,
       () => admin.post_call(Server.people.invite("Ann", "ann@example.com", :viewer)),
       () => admin.post_call(Server.people.invite("Ann", "amy@example.com", :viewer)),
     )
 
-    // The test can't make up arguments for these calls, so the scene has them.
-    bo.send(Server.conditions.add_usual())
-    crew.log(bo, 0, [], came_back: [crew.report(bo, "Dome sticks", [crew.cold])])
-    crew.forecast(bo, 0, [crew.cold])
-    withdraw_as(bo, crew.report(bo, "Fan rattles", [crew.wind]))
+    make_awkward_calls(bo)
   })
+}
+
+// The outsider knows every word in the scene, even Ann's password, so signing in with that tells
+// them her address. The test above covers signing in.
+test "the rows that someone signs don't give their email address away" with scenarios {
+  set_time_limit(5m)
+  two_worlds.run(
+    play,
+    worlds => {
+      (admin, (bo, _)) = (signed_in("admin"), invited("bo", :operator))
+      _ = worlds.secretly_either(
+        owner: admin,
+        outsiders: [bo],
+        () => work_a_night_as(admin, "ann"),
+        () => work_a_night_as(admin, "amy"),
+      )
+
+      make_awkward_calls(bo)
+    },
+    except: ["POST /_calls/account/sign_in"],
+  )
+}
+
+// The tests can't make up arguments for these calls, so their scenes have them.
+fn make_awkward_calls(operator: TestClient) {
+  operator.send(Server.conditions.add_usual())
+  crew.log(operator, 0, [], came_back: [crew.report(operator, "Dome sticks", [crew.cold])])
+  crew.forecast(operator, 0, [crew.cold])
+  withdraw_as(operator, crew.report(operator, "Fan rattles", [crew.wind]))
+}
+
+// Invites Ann at this address. She then signs each kind of row that an operator can.
+fn work_a_night_as(admin: TestClient, mailbox: Str) -> Reply {
+  since = checkpoint()
+  reply = admin.post_call(Server.people.invite("Ann", "{mailbox}@example.com", :operator))
+  anonymous().send(Server.reset.set_password(mailed_code(mailbox, since), "a-password"))
+  ann = signed_in(mailbox)
+  ann.send(Server.conditions.add_usual())
+  number = crew.report(ann, "Slit jams", [crew.cold])
+  ann.send(Server.comments.add(number, "It may be the interlock."))
+  withdraw_as(ann, number)
+  for weather in [crew.cold, crew.wind] { crew.log(ann, -1, [weather]) }
+  crew.log(ann, 0, [crew.wind])
+  crew.forecast(ann, 0, [crew.wind])
+  reply
 }
 
 test "someone who isn't signed in can read nothing" with scenarios {
