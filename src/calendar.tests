@@ -28,3 +28,12 @@ test "all year, the latest night changes just at dusk, and tonight just at dawn"
     expect tonight(ends(night)) == days_after(night, 1)
   }
 }
+
+type Soon = Int where 0 <= it <= 100 * 366 * 24  // hours from the start of 2027
+
+// The proof that a quiet night closes a fault takes it for granted that tonight isn't over.
+test "at any hour this century, tonight is the first night that isn't over" (hours: Soon) {
+  now = moment("2027-01-01T00:00:00Z") + 1h * hours - each(0ms, 1ms)
+  expect ends(days_after(tonight(now), -1)) <= now < ends(tonight(now))
+  expect begins(latest_night(now)) <= now < begins(next_night(now))
+}

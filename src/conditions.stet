@@ -110,4 +110,4 @@ fn named(db: State, name: Str) -> Condition? {
   catalog(db).first_where(other => name_key(other.name) == name_key(name))
 }
 
-fn name_key(name: Str) -> Text { unicode.name_key(name).replace(" ", "") }
+fn name_key(name: Str) -> Text { unicode.words(unicode.name_key(name)).join("") }

@@ -1,7 +1,12 @@
 import test_tabs { css }
 import server/scenarios { TestClient }
 import ./crew { cold, log, on_duty, repair, report, wait_until, wind }
+import ./faults
 import ./main { play }
+import ./night_log
+import ./records { Report }
+import ./reports
+import ./tonight
 
 // The dome is proved by March 1, 3 and 4. The guider has one quiet night, and comes back on
 // March 5. Nobody logs March 2 or 6. Returns the engineer.
@@ -72,5 +77,18 @@ test "the ends of the calendar can be asked for" with scenarios, test_tabs {
     expect tab.is_visible("Later") and not tab.is_visible("Earlier")
     tab.visit("/nights/9999-12-31/log")
     expect tab.has_text(css("h1"), "That night hasn't begun.")
+  })
+}
+
+test "the first night of the calendar can be logged, and read back after a restart" with scenarios {
+  play(() => {
+    ((olga, _), first) = (on_duty(), Date { year: 0, month: 1, day: 1 })
+    dome = olga.send(Server.reports.add(Report { title: "Dome sticks", conditions: [cold] }, first))
+    olga.send(Server.night_log.add_recurrence(first, dome))
+    scenarios.kill()
+    scenarios.start([])
+    expect olga.send(Server.nights.one(first)).logged?.came_back.size == 1
+    expect olga.send(Server.faults.one(dome)).history.size == 2
+    expect olga.send(Server.tonight.plan()).unlogged.size == 7
   })
 }

@@ -5,6 +5,7 @@ import ./crew { cold, march, on_duty, repair, report, summary, wind }
 import ./faults
 import ./main { play }
 import ./people { invited }
+import ./reports
 
 test "an engineer records a repair, and the fault then awaits proof" with scenarios, test_tabs {
   play(() => {
@@ -66,6 +67,22 @@ test "of two engineers who record a repair at once, the second is told" with sce
     expect replies.count(reply => reply.status() == 200) == 1
     expect replies.count(reply => reply.contains("changed_elsewhere")) == 1
     expect olga.send(Server.faults.one(1)).history.count(it => it.what is :repaired) == 1
+  })
+}
+
+test "of a repair and a withdrawal at the same moment, only one is saved" with scenarios {
+  play(() => {
+    (olga, ed) = on_duty()
+    seen = Seen.of(summary(olga, report(olga, "Dome sticks", [cold])))
+    replies = simulate(only: [], () => tasks.map_index(2, i => {
+      if i == 0 { return ed.post_call(Server.repairs.add(seen, "Oiled it.")) }
+      olga.post_call(Server.reports.withdraw(seen, "A mistake."))
+    }))
+
+    expect replies.map(reply => reply.status()).sorted() == [200, 400]
+    file = olga.send(Server.faults.one(1))
+    expect file.summary.stage == if replies[0].status() == 200 { :waiting } else { :withdrawn }
+    expect file.history.size == 2
   })
 }
 

@@ -90,6 +90,7 @@ test "a duplicate is withdrawn, and returns if it's seen again" with scenarios, 
     tab.click("Withdraw report")
     expect tab.is_visible("The report was withdrawn") and tab.is_visible("It was the interlock.")
     expect olga.send(Server.tonight.plan()).to_repair.is_empty()
+    expect not ed.open_tab("/faults/1").is_visible("Record repair")
     expect crew.repair(ed, 1) fails e and e.message.contains("This fault is withdrawn")
     expect withdraw_as(olga, 1) fails e and e.message.contains("already been withdrawn")
 

@@ -36,7 +36,9 @@ view FaultScreen(number: Int) at "/faults/{number}" in Shell {
     <div class="file">
       <aside class="stack">
         <Status file={@file}/>
-        if @me.may.has(:repair) and @fault.stage is not :closed { <RepairForm fault={@fault}/> }
+        if @me.may.has(:repair) and @fault.stage is :open | :waiting | :reopened {
+          <RepairForm fault={@fault}/>
+        }
       </aside>
       <div class="story">
         if @fault.repaired is not none {
