@@ -7,6 +7,7 @@ import server/backend { After, Staff, Tx }
 import server/members
 import server/password_reset
 import ../share/vocabulary { Role }
+import ./access
 import ./account { UserName }
 import ./account_mail
 import ./roles
@@ -58,6 +59,7 @@ data Invitation { name: UserName, email: Text, role: Role }
 
 Invitation is backend.Change {
   fn save(self, staff: Staff, edit db: State, edit tx: Tx) {
+    access.permit(tx.role, :manage)
     member = password_reset.invite(edit tx, @email, members.as_staff(staff), database)
     members.set_role(edit tx, member.id, roles.rank(@role), members.as_staff(staff), database)
     db.names.put(member.id, @name)
@@ -66,6 +68,7 @@ Invitation is backend.Change {
 
 // Removes someone who hasn't accepted, which ends their link and frees their address.
 export mutation withdraw(staff: Staff, edit db: State, edit tx: Tx, id: Text) {
+  access.permit(tx.role, :manage)
   members.withdraw_invitation(edit tx, id, members.as_staff(staff), database)
   db.names.remove(id)
 }

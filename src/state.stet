@@ -46,12 +46,13 @@ pub State is saved_state.Stored {
   staff_role = rank(:admin)  // The lowest rank for an export that takes `Staff`.
 
   // This runs after every change, and nothing is saved if a rule is broken. `stet prove` also shows
-  // that no mutation breaks one that says `keeps_rule`.
+  // that no mutation breaks one.
   fn rules(before: State, after: State, edit tx: saved_state.Tx) {
-    tx.guard_rule(
+    kept_names = tx.keeps_rule(
       "only the admin can set someone else's name",
       change_rules.names_are_own(before, after, tx),
     )
+    proved require kept_names
 
     kept_conditions = tx.keeps_rule(
       "operators add conditions, only the admin changes one, and none is removed",
