@@ -12,6 +12,7 @@ import ./calendar
 import ./conditions { Condition }
 import ./desk { Desk, Summary }
 import ./records { Fault, Forecast, Night }
+import ./roles { rank }
 import ./rulebook
 import ./state { stamp, State }
 
@@ -101,6 +102,17 @@ export mutation set_expected(
   date: Date,
   is_expected: Bool,
 ) {
+  spec was = (old db).forecasts.row(date)?.conditions else []
+  claim if rulebook.are_listed(old db, was + [condition]) {
+    succeeds == (tx.role == rank(:operator) and date == calendar.tonight(tx.now))
+  }
+
+  claim if succeeds {
+    db.forecasts.row(date) is some(forecast) and every id: Int {
+      forecast.conditions.has(id) == if id == condition { is_expected } else { was.has(id) }
+    }
+  }
+
   // What's expected never finds its way into the log.
   claim identical(db, State { ..old db, forecasts: db.forecasts })
 
