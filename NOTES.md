@@ -18,6 +18,9 @@ The brief leaves these open. Each has the answer that the app gives today.
 7. Only operators report a fault or change its conditions, so an engineer can't make a repair easier to prove. No fault is ever removed.
 8. Tonight's expected conditions prove nothing. Only the log does.
 9. Someone who isn't signed in sees nothing, and only the admin sees email addresses.
+10. A fault that has a repair, or a recurrence in the log, is never shown as withdrawn.
+11. Every change to a report is in its history, with what it was and what it became. The night on which it was first seen never changes.
+12. Nothing that's saved names a fault or a condition that doesn't exist, and no fault comes back before the night it was first seen.
 
 | | Viewer | Operator | Engineer | Admin |
 |-|-|-|-|-|
@@ -35,11 +38,11 @@ The brief leaves these open. Each has the answer that the app gives today.
 - A night can be logged from 18:00 on, and a recurrence in it reopens the fault at once. Its log can be corrected at any later time, and every fault's stage follows the correction.
 - The log doesn't give a recurrence's hour, so one in the same night as a repair counts against that repair. If it's already logged, the repair can't be recorded until 07:00.
 - A fault that comes back by day is logged under the coming night, once that has begun.
-- A closed fault takes no more repairs. Any other repair starts the count again.
-- A fault has at least one condition, and can't be logged as coming back before the night it was first seen.
-- No two conditions have the same name, ignoring case and spaces.
+- A closed or withdrawn fault takes no repairs. Any other repair starts the count again.
+- A fault has at least one condition.
+- No two conditions have the same name, ignoring case and any kind of space.
 - Expected conditions belong to one night, and start blank at 07:00.
 - The crew is reminded of any of the last seven nights that has no log, from the night on which the first fault was seen.
 - Changing a fault's conditions counts the nights since its repair afresh, which may close it or undo its closing. Its history shows each change, and comments there can't be edited.
-- A report can be withdrawn only if the fault has no repair and no recurrence. If it's later logged as coming back, it needs a repair again.
+- A report can be withdrawn only if the fault has no repair and no recurrence. If it's later logged as coming back, it needs a repair again, unless that log is corrected before anyone repairs it.
 - A condition is never removed. A retired one leaves the forms, except where it's already ticked or a repair is waiting for it.
