@@ -1,7 +1,8 @@
 // What has to be true of every screen.
 import test_tabs { css }
 import server/scenarios
-import ./crew { on_duty }
+import ./account { signed_in }
+import ./crew { cold, log, on_duty, repair, report, wait_until }
 import ./main { play }
 
 test "the Tonight link leads back to the evening's plan" with scenarios, test_tabs {
@@ -9,5 +10,46 @@ test "the Tonight link leads back to the evening's plan" with scenarios, test_ta
     tab = on_duty().0.open_tab("/faults")
     tab.click("Tonight")
     expect tab.address() == "/" and tab.texts(css("[aria-current=page]")) == ["Tonight"]
+  })
+}
+
+// One address for each screen, and for each kind of night.
+const screens: List<Text> = [
+  "/",
+  "/account",
+  "/conditions",
+  "/faults",
+  "/faults/1",
+  "/faults/1/amend",
+  "/nights",
+  "/nights/2027-02-28",
+  "/nights/2027-03-01",
+  "/nights/2027-03-01/log",
+  "/people",
+  "/report",
+  "/forgot-password",
+  "/reset",
+]
+
+// Gives each screen something to show, and returns the operator.
+fn busy_desk() -> scenarios.TestClient {
+  (olga, ed) = on_duty()
+  for title in ["Dome sticks", "Oil is slow"] { repair(ed, report(olga, title, [cold])) }
+  wait_until(2, 20)
+  log(olga, 1, [cold], came_back: [2])
+  olga
+}
+
+// A link whose data doesn't fit its address is drawn without one, and looks like any other.
+test "every link on every screen has an address" with scenarios, test_tabs {
+  set_time_limit(2m)
+  play(() => {
+    for person in [busy_desk(), signed_in("admin")] {
+      tab = person.open_tab("/")
+      for address in screens {
+        tab.visit(address)
+        expect tab.count(css("a[href]")) > 0 and tab.texts(css("a:not([href])")) == []
+      }
+    }
   })
 }
