@@ -258,3 +258,20 @@ test "two operators each log a recurrence, and the second is shown the first's"
     expect olga.send(Server.night_log.entry(march(1))).came_back == [1, 2]
   })
 }
+
+test "a fault that's typed but not picked isn't saved as a quiet night" with scenarios, test_tabs {
+  play(() => {
+    (olga, _) = on_duty()
+    _ = report(olga, "Dome sticks", [cold])
+    tab = olga.open_tab("/nights/2027-02-28/log")
+    tab.type("Any other known fault", "F-1")
+    tab.click("Save the log")
+    expect olga.send(Server.nights.one(march(0))).logged is none
+    expect tab.has_text(css("form"), "Pick the fault from the list, or clear this search.")
+
+    tab.type("Any other known fault", "dome")
+    tab.click(role(:option, "F-1 Dome sticks"))
+    tab.click("Save the log")
+    expect tab.is_visible("Came back: F-1 Dome sticks")
+  })
+}
