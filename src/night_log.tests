@@ -267,7 +267,10 @@ test "a fault that's typed but not picked isn't saved as a quiet night" with sce
     tab.type("Any other known fault", "F-1")
     tab.click("Save the log")
     expect olga.send(Server.nights.one(march(0))).logged is none
-    expect tab.has_text(css("form"), "Pick the fault from the list, or clear this search.")
+    expect tab.has_text(
+      css("form"),
+      "Under “Any other known fault”, pick a fault or clear the search.",
+    )
 
     tab.type("Any other known fault", "dome")
     tab.click(role(:option, "F-1 Dome sticks"))

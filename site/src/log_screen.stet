@@ -1,4 +1,5 @@
 // Where an operator logs a night, or corrects its log.
+import calls
 import editing { Draft }
 import locale
 import router
@@ -19,6 +20,7 @@ view LogScreen(date: Date) at "/nights/{date}/log" in Shell {
   live all_faults = await Server.faults.all()
   live known = @all_faults.filter(fault => fault.first_seen <= date)
   var draft = Draft.of(@entry)
+  var search = ""
 
   <title>"Log the night of {locale.date(date)}"</title>
   <main class="flow narrow">
@@ -30,6 +32,11 @@ view LogScreen(date: Date) at "/nights/{date}/log" in Shell {
       edits={edit @draft}
       key="{date}"
       on.submit={
+        // Otherwise the fault that these words name would be logged as quiet.
+        if not @search.is_blank() {
+          fail calls.invalid("Under “Any other known fault”, pick a fault or clear the search.")
+        }
+
         await Server.night_log.save(date, form)
         router.push("/nights/{date}")
       }
@@ -45,7 +52,7 @@ view LogScreen(date: Date) at "/nights/{date}/log" in Shell {
           }
         </ConditionPicker>
       </fieldset>
-      <Recurrences came_back={edit @draft.came_back} known={@known} saved={@entry.came_back}/>
+      <Recurrences came_back={edit @draft.came_back} search={edit @search} known={@known} saved={@entry.came_back}/>
       for fault in @known {
         is_ticked = (@draft.came_back.value() else []).has(fault.number)
         if caution(fault, date, is_ticked, was_saved: @entry.came_back.has(fault.number))
@@ -74,8 +81,7 @@ fn caution(fault: Summary, date: Date, is_ticked: Bool, was_saved: Bool) -> Text
 
 // The repairs that await proof each get a box, so that none is passed over. There may be hundreds
 // of other faults, so those are found by typing.
-view Recurrences(edit came_back: Draft<List<Int>>, known: [Summary], saved: [Int]) {
-  var typed = ""
+view Recurrences(edit came_back: Draft<List<Int>>, edit search: Text, known: [Summary], saved: [Int]) {
   live ticked = @came_back.value() else []
   live boxed = known.filter(fault => fault.stage is :waiting or saved.has(fault.number))
   live others = known.filter(fault => not @boxed.any(it => it.number == fault.number))
@@ -105,8 +111,8 @@ view Recurrences(edit came_back: Draft<List<Int>>, known: [Summary], saved: [Int
         id="other-faults"
         placeholder="Search by title or number"
         chosen={@others.filter(fault => @ticked.has(fault.number)).map(option_for)}
-        options={@others.map(option_for).filter(it => text_search.contains(it.label, @typed))}
-        on.search={@typed = value}
+        options={@others.map(option_for).filter(it => text_search.contains(it.label, @search))}
+        on.search={@search = value}
         on.change={choose_others(value)}
       />
     </div>
