@@ -304,3 +304,15 @@ test "no log is saved with words left in the search, however it's sent" with sce
     expect olga.send(Server.nights.one(march(0))).logged?.came_back.map(it => it.number) == picked
   })
 }
+
+test "a half-written log is still there after a look at the plan" with scenarios, test_tabs {
+  play(() => {
+    (olga, ed) = on_duty()
+    repair(ed, report(olga, "Dome sticks", [cold]))
+    tab = olga.open_tab("/nights/2027-02-28/log")
+    for label in ["Deep cold", "F-1 Dome sticks came back"] { tab.click(label) }
+    for label in ["Tonight", "Log tonight", "Save the log"] { tab.click(label) }
+    expect olga.send(Server.night_log.entry(march(0)))
+      == Entry { conditions: [cold], came_back: [1] }
+  })
+}
