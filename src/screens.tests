@@ -53,3 +53,40 @@ test "every link on every screen has an address" with scenarios, test_tabs {
     }
   })
 }
+
+table TickedForm | address: Str             | button: Str {
+  night_log      | "/nights/2027-03-01/log" | "Save the log"
+  new_report     | "/report"                | "Report fault"
+  amendment      | "/faults/1/amend"        | "Save"
+}
+
+type Detour = link | reload | closed_tab
+
+test "a form's ticks outlast any detour, and are then saved" with scenarios, test_tabs {
+  play(() => {
+    (olga, form) = (busy_desk(), each(TickedForm.night_log, :new_report, :amendment))
+    var tab = olga.open_tab(form.address)
+    if form is :new_report {
+      tab.type("What went wrong", "Slit jams")
+      tab.type("Night it was first seen", "2027-02-20")
+    }
+
+    tab.click("High wind")
+    match each(Detour.link, :reload, :closed_tab) {
+      :link => {
+        tab.click("Tonight")
+        tab.visit(form.address)
+      }
+      :reload => tab.reload()
+      :closed_tab => {
+        tab.close()
+        tab = olga.open_tab(form.address)
+      }
+    }
+
+    expect tab.is_checked("High wind")
+    if form is :new_report { expect tab.value("Night it was first seen") == "2027-02-20" }
+    tab.click(form.button)
+    expect tab.address() != form.address and tab.texts(css(".tag")).has("High wind")
+  })
+}
