@@ -11,7 +11,7 @@ import ./night_log
 import ./people { invited }
 import ./records { Entry, Report, Title, Triggers }
 import ./repairs
-import ./reports
+import ./reports { NewFault }
 import ./tonight
 
 // The ids of some of the usual conditions.
@@ -38,7 +38,7 @@ pub fn wait_until(day: Int, hour: Int) {
 }
 
 pub fn report(operator: TestClient, title: Title, triggers: Triggers) -> Int {
-  operator.send(Server.reports.add(Report { title, conditions: triggers }, march(0)))
+  operator.send(Server.reports.add(NewFault { report: Report { title, conditions: triggers }, first_seen: march(0) }))
 }
 
 pub fn summary(reader: TestClient, number: Int) -> Summary {

@@ -316,3 +316,18 @@ test "a half-written log is still there after a look at the plan" with scenarios
       == Entry { conditions: [cold], came_back: [1] }
   })
 }
+
+test "a half-written log doesn't undo a recurrence that was logged meanwhile"
+    with scenarios, test_tabs {
+  play(() => {
+    (olga, ed) = on_duty()
+    for title in ["Dome sticks", "Oil is slow"] { repair(ed, report(olga, title, [cold])) }
+    tab = olga.open_tab("/nights/2027-02-28/log")
+    tab.click(each("Deep cold", "F-1 Dome sticks came back"))
+    for label in ["Tonight", "Oil is slow", "It came back", "Log it", "Save the log"] {
+      tab.click(label)
+    }
+
+    expect olga.send(Server.night_log.entry(march(0))).came_back.has(2)
+  })
+}

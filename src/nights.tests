@@ -5,7 +5,7 @@ import ./faults
 import ./main { play }
 import ./night_log
 import ./records { Report }
-import ./reports
+import ./reports { NewFault }
 import ./tonight
 
 // The dome is proved by March 1, 3 and 4. The guider has one quiet night, and comes back on
@@ -83,7 +83,8 @@ test "the ends of the calendar can be asked for" with scenarios, test_tabs {
 test "the first night of the calendar can be logged, and read back after a restart" with scenarios {
   play(() => {
     ((olga, _), first) = (on_duty(), Date { year: 0, month: 1, day: 1 })
-    dome = olga.send(Server.reports.add(Report { title: "Dome sticks", conditions: [cold] }, first))
+    typed = Report { title: "Dome sticks", conditions: [cold] }
+    dome = olga.send(Server.reports.add(NewFault { report: typed, first_seen: first }))
     olga.send(Server.night_log.add_recurrence(first, dome))
     scenarios.kill()
     scenarios.start([])

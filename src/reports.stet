@@ -17,17 +17,20 @@ export query usual_night(user: User, now: Now) -> Date {
   calendar.latest_night(now)
 }
 
+pub data NewFault { report: Report, first_seen: Date }
+
 // Returns the new fault's number.
-export mutation add(edit db: State, edit tx: Tx, report: Report, first_seen: Date) -> Int {
+export mutation add(edit db: State, edit tx: Tx, typed: NewFault) -> Int {
   claim succeeds
     == (tx.role == rank(:operator)
-      and first_seen <= calendar.latest_night(tx.now)
-      and are_listed(old db, report.conditions))
+      and typed.first_seen <= calendar.latest_night(tx.now)
+      and are_listed(old db, typed.report.conditions))
   claim if succeeds {
-    is_saved(db, result, report) and db.faults.row(result)?.first_seen == first_seen
+    is_saved(db, result, typed.report) and db.faults.row(result)?.first_seen == typed.first_seen
   }
 
   access.permit(tx.role, :report)
+  NewFault { report, first_seen } = typed
   if first_seen > calendar.latest_night(tx.now) {
     fail calls.invalid(
       "That night hasn't begun. Give the date of its evening.",

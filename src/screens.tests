@@ -90,3 +90,13 @@ test "a form's ticks outlast any detour, and are then saved" with scenarios, tes
     expect tab.address() != form.address and tab.texts(css(".tag")).has("High wind")
   })
 }
+
+test "Cancel drops a form's ticks" with scenarios, test_tabs {
+  play(() => {
+    form = each(TickedForm.night_log, :amendment)
+    tab = busy_desk().open_tab(form.address)
+    for label in ["High wind", "Cancel"] { tab.click(label) }
+    tab.visit(form.address)
+    expect not tab.is_checked("High wind")
+  })
+}

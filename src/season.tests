@@ -10,7 +10,7 @@ import ./main { play }
 import ./night_log
 import ./nights
 import ./records { Report, Triggers }
-import ./reports { withdraw_as }
+import ./reports { NewFault, withdraw_as }
 import ./tonight
 
 // The clocks change in the nights of April 3 and September 4. These count days as `march` does.
@@ -63,7 +63,7 @@ fn Scene.new(first_day: Int) -> Scene {
   var diary = Diary { shift: 2 * first_day }
   for sky in [Sky.only_cold, :stormy, :cold_spectra] {
     report = Report { title: "It sticks", conditions: ticks(sky) }
-    number = olga.send(Server.reports.add(report, march(first_day - 1)))
+    number = olga.send(Server.reports.add(NewFault { report, first_seen: march(first_day - 1) }))
     diary.cards.push(Card { number, needs: ticks(sky), first_seen: first_day - 1 })
   }
 

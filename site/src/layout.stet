@@ -1,5 +1,6 @@
 // What the screens share.
 import avatar { Avatar }
+import drafts
 import icons { Icon }
 import router
 import widgets/dialog
@@ -53,6 +54,7 @@ pub view Shell(children: view()) in Layout {
       <div class="row"><AccountMenu me={@me}/></div>
     </header>
     children()
+    <drafts.UnsavedDrafts/>
   </div>
   <dialog.ConfirmDialog/>
   <toasts.ToastList/>

@@ -1,5 +1,6 @@
 // Where an operator logs a night, or corrects its log.
 import calls
+import drafts
 import editing { Draft }
 import locale
 import router
@@ -61,9 +62,10 @@ view LogScreen(date: Date) at "/nights/{date}/log" in Shell {
         }
       }
       <label>"Notes" <textarea rows="3" value={edit @draft.notes}></textarea></label>
+      <drafts.Autosave name="night log"/>
       <footer>
         <button class="primary">"Save the log"</button>
-        <button type="button" on.click={router.push("/nights/{date}")}>"Cancel"</button>
+        <button type="button" on.click={form.reset(); router.push("/nights/{date}")}>"Cancel"</button>
       </footer>
     </form>
   </main>

@@ -1,17 +1,18 @@
 // Where an operator reports a fault, or amends a report.
+import drafts
 import editing { Draft }
 import router
 import ../../src/conditions { Condition }
 import ../../src/faults
 import ../../src/records { Report }
-import ../../src/reports
+import ../../src/reports { NewFault }
 import ./condition_picker { ConditionPicker }
 import ./layout { Field, Shell }
 
 view NewReport() at "/report" in Shell {
   live night = await Server.reports.usual_night()
   live catalog = await Server.conditions.list()
-  var draft = Draft<Report>.blank()
+  var draft = Draft<NewFault>.blank().preset((edit new) => new.first_seen.set(@night))
 
   <title>"Report a fault"</title>
   <main class="flow narrow">
@@ -28,14 +29,14 @@ view NewReport() at "/report" in Shell {
         router.push("/faults/{number}")
       }
     >
-      <ReportFields report={edit @draft} catalog={@catalog}/>
+      <ReportFields report={edit @draft.report} catalog={@catalog}/>
       <Field
         label="Night it was first seen"
-        name="first_seen"
         type="date"
-        value="{@night}"
+        value={edit @draft.first_seen}
         required
       />
+      <drafts.Autosave name="report"/>
       <footer><button class="primary">"Report fault"</button></footer>
     </form>
   </main>
@@ -66,9 +67,10 @@ view AmendReport(number: Int) at "/faults/{number}/amend" in Shell {
           "If you change the conditions, the nights since the repair are counted again. That can close the fault, or put it back to awaiting proof."
         </p>
       }
+      <drafts.Autosave name="amendment"/>
       <footer>
         <button class="primary">"Save"</button>
-        <button type="button" on.click={router.push("/faults/{number}")}>"Cancel"</button>
+        <button type="button" on.click={form.reset(); router.push("/faults/{number}")}>"Cancel"</button>
       </footer>
     </form>
   </main>
