@@ -91,3 +91,22 @@ test "a retired condition leaves the forms, unless a repair is waiting for it"
     expect tab.texts(css("[aria-label=Instruments] label")) == ["Spectrograph", "Wide-field imager"]
   })
 }
+
+pub fn retire(id: Int) {
+  admin = signed_in("admin")
+  was = copy among(admin.send(Server.conditions.list()), [id])[0]
+  _ = admin.send(Server.conditions.update(id, Edit.of(was, Condition { ..was, is_retired: true })))
+}
+
+test "a condition that's retired while it's ticked can still be unticked"
+    with scenarios, test_tabs {
+  play(() => {
+    tab = crew.on_duty().0.open_tab("/report")
+    tab.type("What went wrong", "Slit jams")
+    tab.click("Spectrograph")
+    retire(crew.spectrograph)
+    scenarios.wait(2m)
+    for label in ["Spectrograph", "Infrared camera", "Report fault"] { tab.click(label) }
+    expect tab.texts(css("header .tag")) == ["Infrared camera"]
+  })
+}
