@@ -2,7 +2,8 @@
 import test_tabs { css }
 import server/scenarios
 import ./account { signed_in }
-import ./crew { cold, log, on_duty, repair, report, wait_until }
+import ./conditions { retire }
+import ./crew { cold, log, on_duty, repair, report, wait_until, wind }
 import ./main { play }
 
 test "the Tonight link leads back to the evening's plan" with scenarios, test_tabs {
@@ -98,5 +99,15 @@ test "Cancel drops a form's ticks" with scenarios, test_tabs {
     for label in ["High wind", "Cancel"] { tab.click(label) }
     tab.visit(form.address)
     expect not tab.is_checked("High wind")
+  })
+}
+
+test "no form hides a tick when its condition is retired" with scenarios, test_tabs {
+  play(() => {
+    tab = busy_desk().open_tab(each(TickedForm.night_log, :new_report, :amendment).address)
+    tab.click("High wind")
+    retire(wind)
+    if each(true, false) { scenarios.wait(2m) } else { tab.reload() }
+    expect tab.is_checked("High wind")
   })
 }
