@@ -22,6 +22,7 @@ view LogScreen(date: Date) at "/nights/{date}/log" in Shell {
   live known = @all_faults.filter(fault => fault.first_seen <= date)
   var draft = Draft.of(@entry)
   var search = ""
+  live in_use = @entry.conditions + (@draft.conditions.value() else []) + awaited(@known)
 
   <title>"Log the night of {locale.date(date)}"</title>
   <main class="flow narrow">
@@ -47,7 +48,7 @@ view LogScreen(date: Date) at "/nights/{date}/log" in Shell {
         <p class="muted">
           "Tick only what really happened, since these decide which repairs were tested."
         </p>
-        <ConditionPicker catalog={@catalog} in_use={@entry.conditions + awaited(@known)}>
+        <ConditionPicker catalog={@catalog} in_use={@in_use}>
           view checkbox(condition) {
             <input type="checkbox" checked={edit @draft.conditions} value={condition.id}/>
           }

@@ -77,6 +77,8 @@ view AmendReport(number: Int) at "/faults/{number}/amend" in Shell {
 }
 
 view ReportFields(edit report: Draft<Report>, catalog: [Condition], saved_ticks: [Int] = []) {
+  live ticked = @report.conditions.filter_map(tick => tick.value())
+
   <Field label="What went wrong" value={edit @report.title} required autocomplete="off"/>
   <label>"Details" <textarea rows="3" value={edit @report.details}></textarea></label>
   <fieldset>
@@ -84,7 +86,7 @@ view ReportFields(edit report: Draft<Report>, catalog: [Condition], saved_ticks:
     <p class="muted">
       "Only nights that have all of these will test a repair. If it can happen on any working night, tick one that's always true then, such as “Dome open”."
     </p>
-    <ConditionPicker catalog={catalog} in_use={saved_ticks}>
+    <ConditionPicker catalog={catalog} in_use={saved_ticks + @ticked}>
       view checkbox(condition) {
         <input type="checkbox" checked={edit @report.conditions} value={condition.id}/>
       }
