@@ -24,7 +24,13 @@ test "a new desk starts from the usual conditions, and adds its own" with scenar
 test "a name is taken, whatever its case and whichever kind of space it has" with scenarios {
   play(() => {
     (olga, _) = crew.on_duty()
-    names: List<ConditionName> = ["DEEPCOLD", "Deep\tcold", "Deep\u{a0}cold", "Deep\u{3000}cold"]
+    names: List<ConditionName> = [
+      "DEEPCOLD",
+      "Deep\tcold",
+      "Deep\u{a0}cold",
+      "Deep\u{3000}cold",
+      "Deep \u{200b}cold",
+    ]
     for name in names {
       expect olga.send(Server.conditions.add(name, :weather)) fails e
         and e.message.contains("already on the list")
