@@ -116,3 +116,13 @@ test "a condition that's retired while it's ticked can still be unticked"
     expect tab.texts(css("header .tag")) == ["Infrared camera"]
   })
 }
+
+test "no character that's blank or invisible makes a name a new one" {
+  for code in 0..=0x10ffff {
+    char = Char.of(code) else continue
+    if not "{char}".is_blank() and not unicode.is_default_ignorable(char) { continue }
+    expect (code, name_key("{char}Deep co{char}ld{char}")) == (code, name_key("Deep cold"))
+  }
+
+  expect name_key("Below −5 °C") != name_key("Below 5 °C")
+}
