@@ -40,7 +40,7 @@ The brief leaves these open. Each has the answer that the app gives today.
 - A fault that comes back by day is logged under the coming night, once that has begun.
 - A closed or withdrawn fault takes no repairs. Any other repair starts the count again.
 - A fault has at least one condition.
-- No two conditions have the same name, ignoring case and any kind of space.
+- No two conditions have the same name, ignoring case, any kind of space and invisible characters.
 - Expected conditions belong to one night, and start blank at 07:00.
 - The crew is reminded of any of the last seven nights that has no log, from the night on which the first fault was seen.
 - Changing a fault's conditions counts the nights since its repair afresh, which may close it or undo its closing. Its history shows each change, and comments there can't be edited.

@@ -110,4 +110,7 @@ fn named(db: State, name: Str) -> Condition? {
   catalog(db).first_where(other => name_key(other.name) == name_key(name))
 }
 
-fn name_key(name: Str) -> Text { unicode.words(unicode.name_key(name)).join("") }
+fn name_key(name: Str) -> Text {
+  visible = unicode.split_where(name, unicode.is_default_ignorable).join("")
+  unicode.words(unicode.name_key(visible)).join("")
+}
