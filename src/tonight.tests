@@ -99,3 +99,27 @@ test "a screen that's left open moves on to the next night at dawn" with scenari
     expect tab.is_visible("Night of Monday, March 1, 2027") and not tab.is_visible("Log tonight")
   })
 }
+
+test "a night that has only had “It came back” is still asked for" with scenarios, test_tabs {
+  play(() => {
+    (olga, ed) = on_duty()
+    for title in ["Dome sticks", "Oil is slow"] { repair(ed, report(olga, title, [cold])) }
+    wait_until(2, 8)
+    log(olga, 0, [])
+    tab = olga.open_tab("/faults/1")
+    for label in ["It came back", "Log it", "Cancel", "Tonight"] { tab.click(label) }
+    expect tab.texts(css(".reminder a")) == ["Mon, Mar 1"]
+    tab.click("Oil is slow")
+    expect tab.name_of(css(".night")) == "Mon, Mar 1: its conditions aren't logged yet"
+    for address in ["/nights", "/nights/2027-03-01"] {
+      tab.visit(address)
+      expect tab.is_visible("Conditions not logged")
+        and not tab.is_visible("None of the conditions")
+    }
+
+    // Saving the form as it stands does say that the night had none of them.
+    for label in ["Edit the log", "Save the log"] { tab.click(label) }
+    expect tab.is_visible("None of the conditions") and tab.is_visible("Came back: F-1 Dome sticks")
+    expect olga.send(Server.tonight.plan()).unlogged.is_empty()
+  })
+}
