@@ -4,7 +4,8 @@ import ../share/vocabulary { Prospect, Stage }
 import ./crew { march, spectrograph }
 import ./history { Happening }
 
-pub data Page { weather: List<Int> = [], came_back: List<Int> = [] }
+// A page is partial until someone has said what the weather was.
+pub data Page { weather: List<Int> = [], came_back: List<Int> = [], is_partial: Bool = false }
 
 pub data Card {
   number: Int,
@@ -25,7 +26,7 @@ pub data Tally { stage: Stage = :open, proof_days: List<Int> = [], story: List<H
 
 pub fn Diary.today(self) -> Int { @shift / 2 }
 pub fn Diary.latest_night(self) -> Int { (@shift - 1) / 2 }
-pub fn Diary.page(self, day: Int) -> Page { @versions.get(day)?.last() else Page {} }
+pub fn Diary.page(self, day: Int) -> Page { @versions.get(day)?.last() else Page { is_partial: true } }
 
 pub fn Diary.write(edit self, day: Int, page: Page) {
   edit versions = @versions.get_or_insert(day, [])

@@ -204,7 +204,7 @@ fn Scene.compare_plan(self) {
 
   last_week = List.filled_by(7, i => today - 7 + i)
   expect plan.unlogged
-    == last_week.filter(day => day >= @first_day - 1 and not @diary.versions.has(day)).map(march)
+    == last_week.filter(day => day >= @first_day - 1 and @diary.page(day).is_partial).map(march)
 }
 
 fn Scene.compare_night(self, day: Int) {
