@@ -10,7 +10,7 @@ import ./records { Report }
 import ./state { State }
 
 // A night that has been logged since the latest repair, and the fault's conditions that it lacked.
-pub data Trial { key date: Date, verdict: Verdict, missing: List<Int> }
+pub data Trial { key date: Date, verdict: Verdict, missing: List<Int>, is_partial: Bool = false }
 
 pub data FaultFile {
   summary: Summary,
@@ -58,6 +58,7 @@ fn trials_of(today: Desk, case: Case) -> List<Trial> {
       date: night.date,
       verdict: case.verdict(night, today.now),
       missing: case.missing_from(night.entry.conditions),
+      is_partial: night.is_partial,
     })
     .filter(trial => trial.verdict is not :before_repair)
 }

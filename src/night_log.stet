@@ -21,12 +21,12 @@ export query entry(user: User, db: State, now: Now, date: Date) -> Entry {
 export mutation save(edit db: State, edit tx: Tx, date: Date, change: Edit<Entry>) -> Entry {
   claim if change.over(saved_entry(old db, date)) returns typed {
     succeeds == (tx.role == rank(:operator) and can_be_logged(old db, date, typed, tx.now))
-      and if succeeds { is_logged(db, date, typed) }
+      and if succeeds { is_logged(db, date, typed, is_partial: false) }
   }
 
   access.permit(tx.role, :log_night)
   typed = change.over(saved_entry(db, date))
-  write(edit db, tx, date, typed)
+  write(edit db, tx, date, typed, is_partial: false)
 }
 
 // This only adds to the log, so it can't undo what a colleague has saved meanwhile.
@@ -37,12 +37,13 @@ export mutation add_recurrence(edit db: State, edit tx: Tx, date: Date, number: 
       and are_same_ticks(night.entry.came_back, was.came_back + [number])
       and are_same_ticks(night.entry.conditions, was.conditions)
       and night.entry.notes == was.notes
+      and night.is_partial == ((old db).nights.row(date)?.is_partial != false)
   }
 
   access.permit(tx.role, :log_night)
   var longer = saved_entry(db, date)
   longer.came_back.push(number)
-  _ = write(edit db, tx, date, longer)
+  _ = write(edit db, tx, date, longer, is_partial: db.nights.get(date)?.is_partial else true)
 }
 
 fn saved_entry(db: State, date: Date) -> Entry { db.nights.get(date)?.entry else Entry {} }
@@ -54,29 +55,30 @@ spec fn can_be_logged(db: State, date: Date, typed: Entry, now: Moment) -> Bool 
 }
 
 // No tick is lost, and none is made up.
-spec fn is_logged(db: State, date: Date, typed: Entry) -> Bool {
+spec fn is_logged(db: State, date: Date, typed: Entry, is_partial: Bool) -> Bool {
   db.nights.row(date) is some(night)
     and are_same_ticks(night.entry.conditions, typed.conditions)
     and are_same_ticks(night.entry.came_back, typed.came_back)
     and night.entry.notes == typed.notes
+    and night.is_partial == is_partial
 }
 
 // Returns the entry as it was saved.
-fn write(edit db: State, tx: Tx, date: Date, typed: Entry) -> Entry {
+fn write(edit db: State, tx: Tx, date: Date, typed: Entry, is_partial: Bool) -> Entry {
   claim succeeds == can_be_logged(old db, date, typed, tx.now)
-  claim if succeeds { is_logged(db, date, typed) }
+  claim if succeeds { is_logged(db, date, typed, is_partial) }
 
   begins = calendar.begins(date)
   check_begun(begins, tx.now)
   (saved, new_entry) = (db.nights.get(date), checked(db, date, typed))
   if saved is some(earlier) {
-    if earlier.entry == new_entry { return new_entry }
+    if earlier.entry == new_entry and earlier.is_partial == is_partial { return new_entry }
     db.replaced.insert((date, earlier.version), earlier)
   }
 
   version = (saved?.version else 0) + 1
-  ends = calendar.ends(date)
-  db.nights.put(date, Night { date, begins, ends, entry: new_entry, signed: stamp(tx), version })
+  (ends, signed) = (calendar.ends(date), stamp(tx))
+  db.nights.put(date, Night { date, begins, ends, entry: new_entry, signed, version, is_partial })
   new_entry
 }
 

@@ -13,8 +13,13 @@ import ./state { State }
 
 pub data FaultName { key number: Int, title: Text }
 
-// One version of a night's log.
-pub data Logged { conditions: List<Condition>, came_back: List<FaultName>, notes: Text, by: Byline }
+// One version of a night's log. `conditions` is none if nobody had given them yet.
+pub data Logged {
+  conditions: List<Condition>?,
+  came_back: List<FaultName>,
+  notes: Text,
+  by: Byline,
+}
 
 // A night was the first, second or third to prove this fault's latest repair.
 pub data Credit { fault: FaultName, place: Int }
@@ -61,7 +66,11 @@ fn sheet(db: State, today: Desk, credits: Map<Date, List<Credit>>, date: Date) -
 
 fn shown(db: State, catalog: [Condition], night: Night) -> Logged {
   Logged {
-    conditions: conditions.among(catalog, night.entry.conditions),
+    conditions: if night.is_partial {
+      none
+    } else {
+      conditions.among(catalog, night.entry.conditions)
+    },
     came_back: night.entry.came_back.map(number => name_of(db, number)),
     notes: night.entry.notes,
     by: account.byline(db, night.signed),

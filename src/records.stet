@@ -55,6 +55,7 @@ pub data Night {
   entry: Entry,
   signed: Stamp,
   version: Int = 1,
+  is_partial: Bool = false,  // It has only had recurrences added, so its conditions aren't known.
 } where begins < ends
 
 // The conditions that the crew expects on a night. Nothing but the plan for that night reads this.

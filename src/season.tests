@@ -223,7 +223,8 @@ fn Scene.compare_night(self, day: Int) {
   latest = sheet.logged else panic("that night was logged")
   versions = @ed.send(Server.nights.earlier_versions(march(day))).reversed() + [latest]
   expect @diary.versions.get(day) == versions.map(logged => Page {
-    weather: logged.conditions.map(it => it.id),
+    weather: (logged.conditions else []).map(it => it.id),
+    is_partial: logged.conditions is none,
     came_back: logged.came_back.map(it => it.number),
   })
 }

@@ -152,5 +152,5 @@ fn unlogged_nights(db: State, faults: [Summary], date: Date) -> List<Date> {
   first_fault = faults.map(fault => fault.first_seen).min() else return []
   calendar.days_after(date, -nights_to_remind)
     .through(calendar.days_after(date, -1))
-    .filter(night => night >= first_fault and not db.nights.has(night))
+    .filter(night => night >= first_fault and (db.nights.get(night)?.is_partial else true))
 }

@@ -65,6 +65,7 @@ fn explanation(trial: Trial, needed: [Condition]) -> Text {
     :proof => "proof"
     :came_back => "the fault came back"
     :under_way => "counts at 07:00 if the fault stays away"
+    :no_test if trial.is_partial => "its conditions aren't logged yet"
     :no_test => "lacked {names(needed.filter(condition => trial.missing.has(condition.id)))}"
     :before_repair => "before the repair"
   }

@@ -6,6 +6,7 @@ import ../../share/vocabulary { ConditionKind, nights_to_close, Stage }
 import ../../src/account { Byline }
 import ../../src/conditions { Condition }
 import ../../src/desk { Summary }
+import ../../src/nights { Logged }
 
 pub view KindIcon(kind: ConditionKind) {
   match kind {
@@ -22,6 +23,14 @@ pub view ConditionTags(conditions: [Condition]) {
       <li class="tag"><KindIcon kind={condition.kind}/>{condition.name}</li>
     }
   </ul>
+}
+
+pub view LoggedConditions(logged: Logged) {
+  if logged.conditions is some(conditions) {
+    <ConditionTags conditions={conditions}/>
+  } else {
+    <span class="status warning">"Conditions not logged"</span>
+  }
 }
 
 pub view StageBadge(stage: Stage) { <span class="badge {stage.tone}">{stage.label}</span> }

@@ -5,7 +5,7 @@ import locale
 import time { Date, YearMonth }
 import extra/data_table { column }
 import ../../src/nights { FaultName, NightSheet }
-import ./labels { ConditionTags, short_date }
+import ./labels { LoggedConditions, short_date }
 import ./layout { Shell }
 
 view MonthScreen(month: YearMonth? = none) at "/nights" in Shell {
@@ -60,7 +60,7 @@ view NightCell(sheet: NightSheet, field: Str) {
   match (field, sheet.logged) {
     ("date", _) => <a class="row-link" href="/nights/{sheet.date}">{short_date(sheet.date)}</a>
     ("conditions", none) => <span class="status warning">"Not logged"</span>
-    ("conditions", some(logged)) => <ConditionTags conditions={logged.conditions}/>
+    ("conditions", some(logged)) => <LoggedConditions logged={logged}/>
     ("proved", _) => <FaultBadges faults={sheet.credits.map(it => it.fault)} tone="success"/>
     ("came_back", some(logged)) => <FaultBadges faults={logged.came_back} tone="danger"/>
     ("by", some(logged)) => <span class="muted">{logged.by.name}</span>

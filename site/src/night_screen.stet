@@ -4,7 +4,7 @@ import time { Date }
 import ../../share/vocabulary { nights_to_close }
 import ../../src/account
 import ../../src/nights { FaultName, Logged, NightSheet }
-import ./labels { ConditionTags, ProofMoons, Signature }
+import ./labels { LoggedConditions, ProofMoons, Signature }
 import ./layout { Shell }
 
 view NightScreen(date: Date) at "/nights/{date}" in Shell {
@@ -52,7 +52,7 @@ view NightScreen(date: Date) at "/nights/{date}" in Shell {
 
 view LogEntry(logged: Logged) {
   <div class="stack">
-    <ConditionTags conditions={logged.conditions}/>
+    <LoggedConditions logged={logged}/>
     if logged.came_back.is_empty() { <p class="status success">"No known fault came back"</p> }
     for fault in logged.came_back {
       <p class="alert danger"><span>"Came back: " <FaultLink fault={fault}/></span></p>
