@@ -1,7 +1,11 @@
+import calls { Edit }
 import test_tabs { css }
 import server/scenarios
-import ./crew { cold, log, on_duty, repair, report, wait_until }
+import ./crew { cold, log, march, on_duty, repair, report, wait_until }
+import ./faults
 import ./main { play }
+import ./people { invited }
+import ./reports { NewFault }
 
 test "a fault's history is in the order that it happened, however late it was logged"
     with scenarios, test_tabs {
@@ -31,5 +35,21 @@ test "a fault's history is in the order that it happened, however late it was lo
       "Closed on the night of Mar 11, 2027",
     ]
     expect tab.has_text(css(".standing"), "It has held on 4 nights that tested it.")
+  })
+}
+
+test "one operator's amendment isn't shown over another's name" with scenarios, test_tabs {
+  play(() => {
+    ((olga, _), (pia, _)) = (on_duty(), invited("pia", :operator))
+    was = Report { title: "Dome sticks", details: "It's the motor.", conditions: [cold] }
+    dome = olga.send(Server.reports.add(NewFault { report: was, first_seen: march(0) }))
+    _ = pia.send(Server.reports.amend(dome, Edit.of(was, Report { ..was, details: "It's ice." })))
+
+    tab = olga.open_tab("/faults/1")
+    expect tab.texts(css(".history small"))
+      == ["olga · Mar 1, 2027, 06:00", "pia · Mar 1, 2027, 06:00"]
+    expect tab.texts(css(".history p"))
+      == ["It's the motor.", "Changed the details from “It's the motor.” to “It's ice.”."]
+    expect tab.texts(css("[aria-label=Details] p")) == ["It's ice."]
   })
 }
