@@ -53,3 +53,35 @@ test "one operator's amendment isn't shown over another's name" with scenarios, 
     expect tab.texts(css("[aria-label=Details] p")) == ["It's ice."]
   })
 }
+
+fn wordings() -> List<Report> {
+  titles: List<records.Title> = ["Dome sticks", "Shutter jams"]
+  accounts: List<records.Notes> = ["", "It's the motor.", "It's ice."]
+  titles.flat_map(title => accounts.map(details => Report { title, details, conditions: [cold] }))
+}
+
+test "an amendment adds one entry, with the old words and the new, and rewrites none"
+    with scenarios {
+  play(() => {
+    (olga, _) = on_duty()
+    for first in wordings() {
+      number = olga.send(Server.reports.add(NewFault { report: first, first_seen: march(0) }))
+      for other in wordings() {
+        check_amendment(olga, number, first, other)
+        check_amendment(olga, number, other, first)
+      }
+    }
+  })
+}
+
+fn check_amendment(operator: scenarios.TestClient, number: Int, was: Report, became: Report) {
+  before = operator.send(Server.faults.one(number)).history
+  _ = operator.send(Server.reports.amend(number, Edit.of(was, became)))
+  after = operator.send(Server.faults.one(number)).history
+  expect after.size == before.size + Int(was != became) and after[..before.size] == before
+
+  told = after[after.size - 1].text
+  expect was.title == became.title or (told.contains(was.title) and told.contains(became.title))
+  expect was.details == became.details
+    or (told.contains(was.details) and told.contains(became.details))
+}
