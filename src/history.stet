@@ -21,10 +21,19 @@ pub data Event { what: Happening, text: Text = "", by: Byline }
 
 // Oldest first. A night may be logged days later, so its events go by when it ended.
 pub fn of(db: State, today: Desk, case: Case, fault: Fault) -> List<Event> {
-  reported = Event { what: :reported, text: fault.report.details, by: byline(db, fault.signed) }
+  original = replaced_reports(db, case.number).first() else fault.report
+  reported = Event { what: :reported, text: original.details, by: byline(db, fault.signed) }
   timed =
     night_events(db, today, case) + written_events(db, today, case.number).map(it => (it.by.at, it))
   [reported] + timed.sorted_by(it => it.0).map(it => it.1)
+}
+
+// What each amendment replaced, oldest first.
+fn replaced_reports(db: State, number: Int) -> List<Report> {
+  db.remarks.all().under(number).values().filter_map(remark => {
+    :amended(was, _) = remark.kind else return none
+    some(copy was)
+  })
 }
 
 fn night_events(db: State, today: Desk, case: Case) -> List<(Moment, Event)> {
@@ -98,11 +107,16 @@ fn changes(catalog: [Condition], was: Report, became: Report) -> Text {
     }
   }
 
-  if was.title != became.title { lines.push("The title was “{was.title}”.") }
+  if was.title != became.title {
+    lines.push("Changed the title from “{was.title}” to “{became.title}”.")
+  }
+
   if was.details != became.details {
-    lines.push(
-      if was.details.is_blank() { "Added details." } else { "The details were “{was.details}”." }
-    )
+    lines.push(match (was.details.is_blank(), became.details.is_blank()) {
+      (true, false) => "Added the details “{became.details}”."
+      (false, true) => "Removed the details “{was.details}”."
+      else => "Changed the details from “{was.details}” to “{became.details}”."
+    })
   }
 
   lines.join("\n")

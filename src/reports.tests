@@ -65,7 +65,7 @@ test "amending a fault's conditions counts its nights again, and shows in its hi
     tab.click("Save")
     expect tab.is_visible("2 more nights to go")
     expect tab.texts(css(".history p")).last()
-      == "Added High wind. Removed Spectrograph. The title was “Dome sticks”."
+      == "Added High wind. Removed Spectrograph. Changed the title from “Dome sticks” to “Shutter sticks”."
   })
 }
 

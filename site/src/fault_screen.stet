@@ -41,6 +41,7 @@ view FaultScreen(number: Int) at "/faults/{number}" in Shell {
         }
       </aside>
       <div class="story">
+        <AmendedDetails file={@file}/>
         if @fault.repaired is not none {
           <section class="stack">
             <h2>"Nights since the latest repair"</h2><Evidence file={@file}/>
@@ -54,6 +55,15 @@ view FaultScreen(number: Int) at "/faults/{number}" in Shell {
       </div>
     </div>
   </main>
+}
+
+// The history begins with the details as they were reported, so only later ones need showing.
+view AmendedDetails(file: FaultFile) {
+  details = file.report.details
+  if details.is_blank() or details == file.history.first()?.text { return }
+  <section class="stack" aria-label="Details">
+    <h2>"Details"</h2><p class="written">{details}</p>
+  </section>
 }
 
 // Says in words where the fault stands, and what has to happen next.
