@@ -85,3 +85,20 @@ fn check_amendment(operator: scenarios.TestClient, number: Int, was: Report, bec
   expect was.details == became.details
     or (told.contains(was.details) and told.contains(became.details))
 }
+
+test "an amendment neither makes up nor erases an earlier repair's closing" with scenarios {
+  play(() => {
+    ((olga, ed), had_closed) = (on_duty(), each(false, true))
+    dome = report(olga, "Dome sticks", if had_closed { [cold] } else { [cold, crew.wind] })
+    repair(ed, dome)
+    wait_until(5, 12)
+    for day in 1..=3 { log(olga, day, [cold]) }
+    log(olga, 4, [cold], came_back: [dome])
+    repair(ed, dome)
+
+    was = olga.send(Server.faults.one(dome)).report
+    became = Report { ..was, conditions: if had_closed { [cold, crew.wind] } else { [cold] } }
+    _ = olga.send(Server.reports.amend(dome, Edit.of(was, became)))
+    expect olga.send(Server.faults.one(dome)).history.any(it => it.what is :closed(_)) == had_closed
+  })
+}
