@@ -12,6 +12,7 @@ pub data Card {
   needs: List<Int>,
   first_seen: Int,
   repair_shifts: List<Int> = [],
+  past_needs: List<List<Int>> = [],  // what each repair needed when the next took its place
   is_withdrawn: Bool = false,
 }
 
@@ -35,11 +36,12 @@ pub fn Diary.write(edit self, day: Int, page: Page) {
 
 // Lives through each shift again, as the log now tells it.
 pub fn Diary.tally(self, card: Card) -> Tally {
-  var tally = Tally {}
+  var tally = Tally {}, repairs = 0
   for shift in 2 * card.first_seen..=@shift {
     for _ in card.repair_shifts.filter(it => it == shift) {
       (tally.stage, tally.proof_days) = (:waiting, [])
       tally.story.push(:repaired)
+      repairs += 1
     }
 
     if shift % 2 == 0 { continue }
@@ -50,7 +52,7 @@ pub fn Diary.tally(self, card: Card) -> Tally {
       tally.story.push(:came_back(march(day)))
     } else if tally.stage is not :open
         and is_whole_night
-        and card.needs.all(id => page.weather.has(id)) {
+        and (card.past_needs.get(repairs - 1) else card.needs).all(id => page.weather.has(id)) {
       tally.proof_days.push(day)
       if tally.stage is :waiting and tally.proof_days.size == 3 {
         tally.stage = :closed

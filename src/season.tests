@@ -157,7 +157,9 @@ fn Scene.repair(edit self, number: Int) {
     expect crew.repair(@ed, number) fails e and e.kind is :invalid
   } else {
     crew.repair(@ed, number)
-    @diary.cards[number - 1].repair_shifts.push(@diary.shift)
+    edit card = @diary.cards[number - 1]
+    if not card.repair_shifts.is_empty() { card.past_needs.push(card.needs) }
+    card.repair_shifts.push(@diary.shift)
   }
 }
 
@@ -254,5 +256,17 @@ test "a repair at any hour around a change of clocks is closed at the right dawn
       scene.take_step(:pass(1))
       scene.run([:log(0, :only_cold, none)])
     }
+  })
+}
+
+// Nor do they often close a fault, repair it again and then amend it.
+test "each repair is judged by its own conditions, whenever they're amended" with scenarios {
+  set_time_limit(5m)
+  play(() => {
+    var steps: List<Step> = [:repair_all, :hard_nights(3), :log(0, :only_cold, none), :pass(3)]
+    steps += [:add_recurrence(0, 1), :add_recurrence(0, 2), :pass(3), :repair_all, :hard_nights(3)]
+    steps.insert(each(0, 3, 7, 8, 9), each(Step.amend(1, :stormy), Step.amend(2, :only_cold)))
+    var scene = Scene(2)
+    scene.run(steps)
   })
 }
