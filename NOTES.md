@@ -43,6 +43,6 @@ The brief leaves these open. Each has the answer that the app gives today.
 - No two conditions have the same name, ignoring case, any kind of space and invisible characters.
 - Expected conditions belong to one night, and start blank at 07:00.
 - The crew is reminded of any of the last seven nights that has no log, from the night on which the first fault was seen. "It came back" records only the recurrence, so its night is asked for until someone saves the night's form.
-- Changing a fault's conditions counts the nights since its repair afresh, which may close it or undo its closing. Its history shows each change, and comments there can't be edited.
+- Changing a fault's conditions counts the nights since its latest repair afresh, which may close it or undo its closing. Earlier repairs keep the conditions that they had. Its history shows each change, and comments there can't be edited.
 - A report can be withdrawn only if the fault has no repair and no recurrence. If it's later logged as coming back, it needs a repair again, unless that log is corrected before anyone repairs it.
 - A condition is never removed. A retired one leaves the forms, except where it's already ticked or a repair is waiting for it.

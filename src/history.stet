@@ -21,23 +21,25 @@ pub data Event { what: Happening, text: Text = "", by: Byline }
 
 // Oldest first. A night may be logged days later, so its events go by when it ended.
 pub fn of(db: State, today: Desk, case: Case, fault: Fault) -> List<Event> {
-  original = replaced_reports(db, case.number).first() else fault.report
+  original = amendments(db, case.number).first()?.was else fault.report
   reported = Event { what: :reported, text: original.details, by: byline(db, fault.signed) }
   timed =
     night_events(db, today, case) + written_events(db, today, case.number).map(it => (it.by.at, it))
   [reported] + timed.sorted_by(it => it.0).map(it => it.1)
 }
 
-// What each amendment replaced, oldest first.
-fn replaced_reports(db: State, number: Int) -> List<Report> {
-  db.remarks.all().under(number).values().filter_map(remark => {
+// The report that an amendment replaced. Its id sorts after that of any earlier remark or repair.
+data Amendment { id: Text, was: Report }
+
+fn amendments(db: State, number: Int) -> List<Amendment> {
+  db.remarks.all().under(number).to_list().filter_map(((key, remark)) => {
     :amended(was, _) = remark.kind else return none
-    some(copy was)
+    some(Amendment { id: key.1, was })
   })
 }
 
 fn night_events(db: State, today: Desk, case: Case) -> List<(Moment, Event)> {
-  var timed = closing_nights(today, case).map(night => {
+  var timed = closing_nights(db, today, case).map(night => {
     (night.ends, Event { what: :closed(night.date), by: byline(db, night.signed) })
   })
 
@@ -81,13 +83,27 @@ fn written_events(db: State, today: Desk, number: Int) -> List<Event> {
   events
 }
 
-// Judges each repair by the nights until the next, since a fault may have been closed several
-// times.
-fn closing_nights(today: Desk, case: Case) -> List<Night> {
-  var closing = List<Night>(), so_far = Case { ..case, repairs: [] }
-  for i, repaired in case.repairs {
-    so_far.repairs.push(repaired)
-    standing = so_far.standing(today.log, case.repairs.get(i + 1) else today.now)
+// A fault may have been closed several times. So this judges each repair as things stood when the
+// next was recorded, by the conditions that the fault had then.
+fn closing_nights(db: State, today: Desk, case: Case) -> List<Night> {
+  (repairs, amended) = (db.repairs.all().under(case.number).to_list(), amendments(db, case.number))
+  var closing = List<Night>()
+  for i, (_, repair) in repairs {
+    var as_it_stood = Case {
+      number: case.number,
+      conditions: case.conditions,
+      repairs: [repair.signed.at],
+    }
+
+    var until = today.now
+    if repairs.get(i + 1) is some(((_, next_id), next)) {
+      until = next.signed.at
+      if amended.first_where(it => it.id > next_id) is some(later) {
+        as_it_stood.conditions = later.was.conditions
+      }
+    }
+
+    standing = as_it_stood.standing(today.log, until)
     third = standing.proofs.get(nights_to_close - 1) else continue
     if standing.recurrences.all(date => date > third) {
       closing.append(today.log.filter(night => night.date == third))
