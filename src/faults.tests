@@ -82,3 +82,18 @@ test "a long wait is cut down to its deciding nights and its latest twelve" {
   expect worth_showing(trials).map(it => it.date)
     == [2, 4, 6, 10].map(march) + march(18).through(march(29))
 }
+
+test "a failed repair isn't sorted as the best proved" with scenarios, test_tabs {
+  play(() => {
+    (olga, ed) = on_duty()
+    repair(ed, report(olga, "Dome sticks", [cold]))
+    repair(ed, report(olga, "Guider drifts", [wind]))
+    wait_until(4, 12)
+    log(olga, 1, [wind], came_back: [1])
+    for day in [2, 3] { log(olga, day, [cold]) }
+
+    tab = ed.open_tab("/faults")
+    for _ in 0..2 { tab.click(css("th button", text: "Proof")) }
+    expect tab.texts(css(".row-link")) == ["Guider drifts", "Dome sticks"]
+  })
+}
