@@ -97,3 +97,24 @@ test "a failed repair isn't sorted as the best proved" with scenarios, test_tabs
     expect tab.texts(css(".row-link")) == ["Guider drifts", "Dome sticks"]
   })
 }
+
+test "the Proof column is sorted by the moons that it shows, at every stage"
+    with scenarios, test_tabs {
+  play(() => {
+    // Condition n comes on n nights. Its three faults are unrepaired, repaired and reopened.
+    (olga, ed) = on_duty()
+    for id in 1..=4 {
+      _ = report(olga, "Fan rattles", [id])
+      for _ in 0..2 { repair(ed, report(olga, "Dome sticks", [id])) }
+    }
+
+    wait_until(6, 12)
+    for day in 1..=4 { log(olga, day, [1, 2, 3, 4].filter(id => id >= day)) }
+    log(olga, 5, [], came_back: [3, 6, 9, 12])
+
+    tab = ed.open_tab("/faults?show=every")
+    tab.click(css("th button", text: "Proof"))
+    expect List.filled_by(12, i => tab.count(css("tbody tr:nth-child({i + 1}) .moon.lit")))
+      == [0, 0, 0, 0, 0, 0, 0, 0, 1, 2, 3, 3]
+  })
+}
