@@ -28,13 +28,15 @@ table holds(shelf: Shelf, stage: Stage) -> Bool {
 }
 
 // The table searches and sorts by fields, so the fault's label and its conditions are here as text.
-data Row { fault: Summary, label: Text, conditions: Text }
+// A failed repair's quiet nights are left out of `proofs`.
+data Row { fault: Summary, label: Text, conditions: Text, proofs: Int }
 
 Row is fields.Fields
 
 fn Row.new(fault: Summary) -> Row {
   conditions = fault.conditions.map(condition => condition.name).join(", ")
-  Row { fault, label: "F-{fault.number}", conditions }
+  proofs = if fault.stage is :reopened { 0 } else { fault.proofs }
+  Row { fault, label: "F-{fault.number}", conditions, proofs }
 }
 
 view FaultList(edit show: Shelf = :current) at "/faults" in Shell {
@@ -75,7 +77,7 @@ view FaultTable(shown: [Summary], empty: Str) {
     column("fault.title", "Fault", cell_class: "wrap", also_shows: ["label"]),
     column("conditions", "Conditions", cell_class: "wrap"),
     column("fault.stage", "Stage", searchable: false),
-    column("fault.proofs", "Proof", searchable: false),
+    column("proofs", "Proof", searchable: false),
     column("fault.first_seen", "First seen"),
   ]
   live table = data_table.table(
@@ -95,8 +97,8 @@ view FaultTable(shown: [Summary], empty: Str) {
         }
         "conditions" => <ConditionTags conditions={fault.conditions}/>
         "fault.stage" => <StageBadge stage={fault.stage}/>
-        "fault.proofs" => if fault.stage is :waiting | :closed {
-          <ProofMoons proofs={fault.proofs}/>
+        "proofs" => if fault.stage is :waiting | :closed {
+          <ProofMoons proofs={row.proofs}/>
         }
         else => "{locale.date(fault.first_seen)}"
       }
