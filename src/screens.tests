@@ -5,6 +5,7 @@ import ./account { signed_in }
 import ./conditions { retire }
 import ./crew { cold, log, on_duty, repair, report, wait_until, wind }
 import ./main { play }
+import ./records { Title }
 
 test "the Tonight link leads back to the evening's plan" with scenarios, test_tabs {
   play(() => {
@@ -33,9 +34,9 @@ const screens: List<Text> = [
 ]
 
 // Gives each screen something to show, and returns the operator.
-fn busy_desk() -> scenarios.TestClient {
+fn busy_desk(title: Title = "Dome sticks") -> scenarios.TestClient {
   (olga, ed) = on_duty()
-  for title in ["Dome sticks", "Oil is slow"] { repair(ed, report(olga, title, [cold])) }
+  for _ in 0..2 { repair(ed, report(olga, title, [cold])) }
   wait_until(2, 20)
   log(olga, 1, [cold], came_back: [2])
   olga
@@ -109,5 +110,15 @@ test "no form hides a tick when its condition is retired" with scenarios, test_t
     retire(wind)
     if each(true, false) { scenarios.wait(2m) } else { tab.reload() }
     expect tab.is_checked("High wind")
+  })
+}
+
+test "a fault that's named for an alarm fits in a night's log on a phone"
+    with scenarios, test_tabs {
+  play(() => {
+    olga = busy_desk(title: "TCS_DOME_SHUTTER_ENCODER_FOLLOWING_ERROR_EXCEEDED")
+    tab = olga.open_tab("/nights/2027-03-01/log")
+    tab.resize(390, 800)
+    expect not tab.overflows_horizontally(css("body"))
   })
 }
