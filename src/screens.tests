@@ -122,3 +122,18 @@ test "a fault that's named for an alarm fits in a night's log on a phone"
     expect not tab.overflows_horizontally(css("body"))
   })
 }
+
+test "every screen fits a phone, with the longest word that a title can be"
+    with scenarios, test_tabs {
+  set_time_limit(2m)
+  play(() => {
+    tab = busy_desk(title: Title.of("W".repeat(120)) else panic("that fits")).open_tab("/")
+    tab.resize(390, 800)
+    too_wide = screens.filter(address => {
+      tab.visit(address)
+      tab.overflows_horizontally(css("body"))
+    })
+
+    expect too_wide == []
+  })
+}
