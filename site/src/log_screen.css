@@ -1,6 +1,7 @@
 .fault {
   display: grid;
   grid-template-columns: auto 1fr;
+  overflow-wrap: anywhere;
   gap: 0.3rem 0.6rem;
   padding: 0.6rem 0.75rem;
   border: 1px solid var(--border);

@@ -1,0 +1,1 @@
+a { overflow-wrap: anywhere }
