@@ -38,7 +38,10 @@ pub fn wait_until(day: Int, hour: Int) {
 }
 
 pub fn report(operator: TestClient, title: Title, triggers: Triggers) -> Int {
-  operator.send(Server.reports.add(NewFault { report: Report { title, conditions: triggers }, first_seen: march(0) }))
+  operator.send(Server.reports.add(NewFault {
+    report: Report { title, conditions: triggers },
+    first_seen: march(0),
+  }))
 }
 
 pub fn summary(reader: TestClient, number: Int) -> Summary {

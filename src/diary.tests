@@ -27,7 +27,10 @@ pub data Tally { stage: Stage = :open, proof_days: List<Int> = [], story: List<H
 
 pub fn Diary.today(self) -> Int { @shift / 2 }
 pub fn Diary.latest_night(self) -> Int { (@shift - 1) / 2 }
-pub fn Diary.page(self, day: Int) -> Page { @versions.get(day)?.last() else Page { is_partial: true } }
+
+pub fn Diary.page(self, day: Int) -> Page {
+  @versions.get(day)?.last() else Page { is_partial: true }
+}
 
 pub fn Diary.write(edit self, day: Int, page: Page) {
   edit versions = @versions.get_or_insert(day, [])

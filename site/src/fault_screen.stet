@@ -60,6 +60,7 @@ view FaultScreen(number: Int) at "/faults/{number}" in Shell {
 // The history begins with the details as they were reported, so only later ones need showing.
 view AmendedDetails(file: FaultFile) {
   details = file.report.details
+
   if details.is_blank() or details == file.history.first()?.text { return }
   <section class="stack" aria-label="Details">
     <h2>"Details"</h2><p class="written">{details}</p>

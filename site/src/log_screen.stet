@@ -54,7 +54,12 @@ view LogScreen(date: Date) at "/nights/{date}/log" in Shell {
           }
         </ConditionPicker>
       </fieldset>
-      <Recurrences came_back={edit @draft.came_back} search={edit @search} known={@known} saved={@entry.came_back}/>
+      <Recurrences
+        came_back={edit @draft.came_back}
+        search={edit @search}
+        known={@known}
+        saved={@entry.came_back}
+      />
       for fault in @known {
         is_ticked = (@draft.came_back.value() else []).has(fault.number)
         if caution(fault, date, is_ticked, was_saved: @entry.came_back.has(fault.number))
@@ -66,7 +71,15 @@ view LogScreen(date: Date) at "/nights/{date}/log" in Shell {
       <drafts.Autosave name="night log"/>
       <footer>
         <button class="primary">"Save the log"</button>
-        <button type="button" on.click={form.reset(); router.push("/nights/{date}")}>"Cancel"</button>
+        <button
+          type="button"
+          on.click={
+            form.reset()
+            router.push("/nights/{date}")
+          }
+        >
+          "Cancel"
+        </button>
       </footer>
     </form>
   </main>
@@ -84,7 +97,12 @@ fn caution(fault: Summary, date: Date, is_ticked: Bool, was_saved: Bool) -> Text
 
 // The repairs that await proof each get a box, so that none is passed over. There may be hundreds
 // of other faults, so those are found by typing.
-view Recurrences(edit came_back: Draft<List<Int>>, edit search: Text, known: [Summary], saved: [Int]) {
+view Recurrences(
+  edit came_back: Draft<List<Int>>,
+  edit search: Text,
+  known: [Summary],
+  saved: [Int],
+) {
   live ticked = @came_back.value() else []
   live boxed = known.filter(fault => fault.stage is :waiting or saved.has(fault.number))
   live others = known.filter(fault => not @boxed.any(it => it.number == fault.number))

@@ -30,12 +30,7 @@ view NewReport() at "/report" in Shell {
       }
     >
       <ReportFields report={edit @draft.report} catalog={@catalog}/>
-      <Field
-        label="Night it was first seen"
-        type="date"
-        value={edit @draft.first_seen}
-        required
-      />
+      <Field label="Night it was first seen" type="date" value={edit @draft.first_seen} required/>
       <drafts.Autosave name="report"/>
       <footer><button class="primary">"Report fault"</button></footer>
     </form>
@@ -70,7 +65,15 @@ view AmendReport(number: Int) at "/faults/{number}/amend" in Shell {
       <drafts.Autosave name="amendment"/>
       <footer>
         <button class="primary">"Save"</button>
-        <button type="button" on.click={form.reset(); router.push("/faults/{number}")}>"Cancel"</button>
+        <button
+          type="button"
+          on.click={
+            form.reset()
+            router.push("/faults/{number}")
+          }
+        >
+          "Cancel"
+        </button>
       </footer>
     </form>
   </main>
