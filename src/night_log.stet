@@ -24,6 +24,11 @@ export mutation save(edit db: State, edit tx: Tx, date: Date, change: Edit<Entry
       and if succeeds { is_logged(db, date, typed, is_partial: false) }
   }
 
+  // A screen that's behind saves nothing.
+  claim if succeeds {
+    change.over(saved_entry(old db, date)) returns _ and changes_only(old db, db, date)
+  }
+
   access.permit(tx.role, :log_night)
   typed = change.over(saved_entry(db, date))
   write(edit db, tx, date, typed, is_partial: false)
@@ -39,6 +44,12 @@ export mutation add_recurrence(edit db: State, edit tx: Tx, date: Date, number: 
       and night.entry.notes == was.notes
       and night.is_partial == ((old db).nights.row(date)?.is_partial != false)
   }
+
+  claim if succeeds { changes_only(old db, db, date) }
+  claim succeeds
+    == (tx.role == rank(:operator)
+      and can_be_logged(old db, date, was, tx.now)
+      and had_been_seen(old db, [number], date))
 
   access.permit(tx.role, :log_night)
   var longer = saved_entry(db, date)
@@ -63,10 +74,20 @@ spec fn is_logged(db: State, date: Date, typed: Entry, is_partial: Bool) -> Bool
     and night.is_partial == is_partial
 }
 
+// Writing any other night could make up a proof, or drop a recurrence.
+spec fn changes_only(before: State, after: State, date: Date) -> Bool {
+  identical(after, State { ..before, nights: after.nights, replaced: after.replaced })
+    and every other: Date {
+      other == date or after.nights.row(other) == before.nights.row(other)
+    }
+}
+
 // Returns the entry as it was saved.
 fn write(edit db: State, tx: Tx, date: Date, typed: Entry, is_partial: Bool) -> Entry {
   claim succeeds == can_be_logged(old db, date, typed, tx.now)
-  claim if succeeds { is_logged(db, date, typed, is_partial) }
+  claim if succeeds {
+    is_logged(db, date, typed, is_partial) and changes_only(old db, db, date)
+  }
 
   begins = calendar.begins(date)
   check_begun(begins, tx.now)

@@ -21,6 +21,12 @@ export mutation add(edit db: State, edit tx: Tx, seen: Seen<Summary>, work: Expl
       and rulebook.stage(old db, seen.value.number, saved, tx.now) is :open | :waiting | :reopened
   }
 
+  // No other fault's count starts again.
+  claim identical(db, State { ..old db, repairs: db.repairs })
+  claim every key: (Int, Text) {
+    key.0 == seen.value.number or db.repairs.row(key) == (old db).repairs.row(key)
+  }
+
   // An engineer is refused only for one of the reasons in NOTES.md, or for a screen that's behind.
   claim if tx.role == rank(:engineer)
       and (old db).faults.row(seen.value.number) is some(saved)

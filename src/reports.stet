@@ -29,6 +29,10 @@ export mutation add(edit db: State, edit tx: Tx, typed: NewFault) -> Int {
     is_saved(db, result, typed.report) and db.faults.row(result)?.first_seen == typed.first_seen
   }
 
+  claim if succeeds {
+    (old db).faults.row(result) is none and changes_only(old db, db, result)
+  }
+
   access.permit(tx.role, :report)
   NewFault { report, first_seen } = typed
   if first_seen > calendar.latest_night(tx.now) {
@@ -50,6 +54,13 @@ export mutation amend(edit db: State, edit tx: Tx, number: Int, change: Edit<Rep
       and if succeeds { is_saved(db, number, typed) }
   }
 
+  // A screen that's behind saves nothing.
+  claim if succeeds {
+    (old db).faults.row(number) is some(was)
+      and change.over(was.report) returns _
+      and changes_only(old db, db, number)
+  }
+
   access.permit(tx.role, :report)
   saved = desk.fault(db, number)
   report = checked(db, change.over(saved.report))
@@ -63,6 +74,13 @@ export mutation amend(edit db: State, edit tx: Tx, number: Int, change: Edit<Rep
 }
 
 export mutation withdraw(edit db: State, edit tx: Tx, seen: Seen<Summary>, reason: Explanation) {
+  claim identical(db, State { ..old db, withdrawals: db.withdrawals })
+  claim if succeeds {
+    db.withdrawals.row(seen.value.number)?.reason == reason and every other: Int {
+      other == seen.value.number or db.withdrawals.row(other) == (old db).withdrawals.row(other)
+    }
+  }
+
   access.permit(tx.role, :report)
   number = seen.value.number
   (saved, today) = (desk.fault(db, number), Desk(db, tx.now))
@@ -86,6 +104,14 @@ spec fn is_saved(db: State, number: Int, typed: Report) -> Bool {
     and fault.report.title == typed.title
     and fault.report.details == typed.details
     and are_same_ticks(fault.report.conditions, typed.conditions)
+}
+
+// A change to any other fault's conditions could close that one.
+spec fn changes_only(before: State, after: State, number: Int) -> Bool {
+  identical(after, State { ..before, faults: after.faults, remarks: after.remarks })
+    and every other: Int {
+      other == number or after.faults.row(other) == before.faults.row(other)
+    }
 }
 
 fn checked(db: State, report: Report) -> Report {
