@@ -95,7 +95,14 @@ pub fn versions_stay(before: State, after: State) -> Bool {
     after.replaced.get((date, night.version)) == night and is_now?.version == night.version + 1
   })
 
-  is_kept and after.replaced.all_old_rows(before.replaced, _ => false)
+  is_genuine = after.replaced.all_changes(before.replaced, ((date, version), was, is_now) => {
+    was is none
+      and is_now?.version == version
+      and is_now == before.nights.get(date)
+      and is_now != after.nights.get(date)
+  })
+
+  is_kept and is_genuine
 }
 
 pub fn operators_forecast(before: State, after: State, tx: Tx) -> Bool {

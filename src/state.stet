@@ -121,7 +121,7 @@ pub State is saved_state.Stored {
     proved require kept_nights
 
     kept_versions = tx.keeps_rule(
-      "a correction keeps what it replaced",
+      "a correction keeps what it replaced, and no earlier version is made up",
       change_rules.versions_stay(before, after),
     )
     proved require kept_versions

@@ -135,7 +135,10 @@ test "only engineers record a repair, and it's never backdated, changed or remov
 
 test "only operators write the night log" {
   expect roles_allowed(db => db.nights.put(march_1.with_day(2), log_of(2, by_ann))) == [:operator]
-  expect roles_allowed(db => db.replaced.put((march_1, 2), log_of(1, by_bo))) == [:operator]
+  expect roles_allowed(db => {
+    keep_version_2(edit db)
+    db.nights.put(march_1, Night { ..log_of(1, by_ann), version: 3 })
+  }) == [:operator]
 }
 
 test "a night is logged once it has begun, is signed, and is never removed" {
@@ -168,6 +171,12 @@ test "a correction keeps what it replaced" {
     keep_version_2(edit db)
     db.nights.put(march_1, Night { ..corrected, version: 2 })
   }).is_empty()
+}
+
+test "no earlier version of a night is made up" {
+  forged = Night { ..log_of(1, by_bo, entry: Entry { came_back: [1] }), version: each(1, 2, 3) }
+  expect roles_allowed(db => db.replaced.put((march_1, forged.version), forged)).is_empty()
+  expect roles_allowed(db => keep_version_2(edit db)).is_empty()
 }
 
 test "only operators say what's expected" {
@@ -210,16 +219,23 @@ test "a night names only listed conditions, and faults that had been seen by the
   expect roles_allowed(db => log(edit db, 0, Entry { came_back: [1] })).is_empty()
 }
 
+// `State.rules` refuses all of these, but only the invariant tests the rows that a release finds.
+fn could_be_version_2(night: Night) -> Bool {
+  var after = sample_state()
+  after.replaced.put((march_1, 2), night)
+  references.versions_could_be_true(sample_state(), after)
+}
+
 test "a night's earlier versions name only listed conditions, and faults that had been seen" {
   on_its_first_night = log_of(1, by_bo, entry: Entry { came_back: [1] })
-  expect roles_allowed(db => db.replaced.put((march_1, 2), on_its_first_night)) == [:operator]
+  expect could_be_version_2(on_its_first_night)
 
   impossible = each(
     log_of(1, by_bo, entry: Entry { came_back: [3] }),
     log_of(1, by_bo, entry: Entry { conditions: [3] }),
     log_of(2, by_bo),
   )
-  expect roles_allowed(db => db.replaced.put((march_1, 2), impossible)).is_empty()
+  expect not could_be_version_2(impossible)
 }
 
 test "a report or a forecast names only listed conditions" {
