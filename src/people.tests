@@ -1,3 +1,4 @@
+import tasks
 import test_tabs { open_tab }
 import server/scenarios { TestClient, anonymous, checkpoint }
 import ./account { mailed_code, signed_in }
@@ -57,5 +58,18 @@ test "an admin can disable another, even the first, but not themselves" with sce
     ann.send(Server.people.set_disabled(id_of(ann, "admin"), true))
     expect first.send(Server.people.list()) fails e and e.kind is :signed_out
     expect ann.send(Server.people.set_disabled(ann_id, true)) fails e and e.kind is :forbidden
+  })
+}
+
+test "of two admins who remove each other at once, one is left" with scenarios {
+  play(() => {
+    ((ann, ann_id), (bo, bo_id)) = (invited("ann", :admin), invited("bo", :admin))
+    expect ann.send(Server.people.set_role(ann_id, :operator)) fails e and e.kind is :forbidden
+    replies = simulate(only: [], () => tasks.map_index(2, i => {
+      if i == 0 { return ann.post_call(Server.people.set_role(bo_id, :viewer)) }
+      bo.post_call(Server.people.set_disabled(ann_id, true))
+    }))
+
+    expect replies.count(reply => reply.status() == 200) == 1
   })
 }
