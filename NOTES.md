@@ -1,12 +1,18 @@
 # Notes
 
 ## Open questions
-The brief leaves these open. Each has the answer that the app gives today.
-- **Can quiet nights close a fault that came back, with no new repair?** No. A recurrence shows that the repair failed, so the fault waits for another.
+The brief leaves these open. Each has the answer that the app gives today, and the alternative. The first five can leave a fault closed on weak evidence, so they need the owner's answer before a release.
+- **Can someone prove their own repair?** Yes, if the admin makes them an operator afterwards. They can then write or correct any night, even one from when they were an engineer. Their logs could instead count for every repair but their own.
+- **Can one operator close a fault by taking a condition off it?** Yes, at once, on nights that lacked that condition. The amendment is in its history. The count could instead start again.
+- **Can a recurrence be struck out?** Yes, by any operator at any time. The night's earlier versions keep it, but the fault's history shows nothing. It could instead need a reason, and stay in the history.
+- **Does a log that's written at dusk count at dawn?** Yes, though nobody has spoken for the rest of the night, and nobody is reminded to. It could instead need confirming after 07:00.
+- **Does a night that nobody logged hold up a proof?** No, though the fault may have come back in it. The app asks for its log for a week. Closing could instead wait for every night since the repair.
+- **Can quiet nights close a fault that came back, with no new repair?** No. A recurrence shows that the repair failed, so the fault waits for another. The brief could also mean that three more nights close it.
 - **Can an engineer backdate a repair?** No, since they could then pick quiet nights that are already in the log. A repair that's recorded late loses the nights in between.
+- **Can more work on a closed fault be recorded?** Only as a comment, so the fault stays closed though that work is untested. It could instead start the count again.
 - **When is a night?** From 18:00 to 07:00 in mainland Chile, all year round. It's named for the date of its evening.
-- **Can one person be both an engineer and an operator?** Not at once. But the admin can change a role, so a former engineer can log a night that tests their own repair. Every log shows who wrote it.
-- **Does a night that nobody logged hold up a proof?** No. It counts neither for a repair nor against it, and the app asks the operators to fill it in.
+- **What of a fault that comes back by day?** It's logged under the coming night, from 18:00, and so counts against a repair that was made that afternoon. A recurrence could instead have an hour.
+- **Should renaming a condition leave a record?** It leaves none, and signed logs show the new name. So the admin can change how a log reads.
 
 ## Rules that must always hold
 1. A night counts as proof only if it began after the fault's latest repair, had every one of the fault's conditions, and is over.
@@ -37,8 +43,9 @@ The brief leaves these open. Each has the answer that the app gives today.
 - Every time that the app shows is Chile's, wherever the reader is.
 - A night can be logged from 18:00 on, and a recurrence in it reopens the fault at once. Its log can be corrected at any later time, and every fault's stage follows the correction.
 - The log doesn't give a recurrence's hour, so one in the same night as a repair counts against that repair. If it's already logged, the repair can't be recorded until 07:00.
-- A fault that comes back by day is logged under the coming night, once that has begun.
 - A closed or withdrawn fault takes no repairs. Any other repair starts the count again.
+- A half-written log, report or amendment stays on the device, even through a sign-out, until it's saved, canceled or discarded.
+- A log isn't saved while there are words in its search for a fault.
 - A fault has at least one condition.
 - No two conditions have the same name, ignoring case, any kind of space and invisible characters.
 - Expected conditions belong to one night, and start blank at 07:00.

@@ -1,0 +1,85 @@
+// Each scene shows a harm that today's rules permit, and that NOTES.md puts to the owner. Change a
+// scene when they answer its question.
+import calls { Edit }
+import server/scenarios { TestClient }
+import ./account { signed_in }
+import ./conditions { Condition }
+import ./crew { cold, log, march, on_duty, repair, report, summary, wait_until, wind }
+import ./faults
+import ./history { Happening }
+import ./main { play }
+import ./nights
+import ./people { invited }
+import ./records { Report }
+import ./reports
+import ./tonight
+
+fn story(reader: TestClient) -> List<Happening> {
+  reader.send(Server.faults.one(1)).history.map(it => it.what)
+}
+
+test "a former engineer can strike out a recurrence, and prove their own repair" with scenarios {
+  play(() => {
+    ((olga, _), (fran, fran_id)) = (on_duty(), invited("fran", :engineer))
+    repair(fran, report(olga, "Dome sticks", [cold]))
+    wait_until(4, 12)
+    log(olga, 1, [cold], came_back: [1])
+    signed_in("admin").send(Server.people.set_role(fran_id, :operator))
+    for day in 1..=3 { log(fran, day, [cold]) }
+    expect story(olga) == [:reported, :repaired, :closed(march(3))]
+  })
+}
+
+test "one operator's amendment can close a cold fault with no cold night" with scenarios {
+  play(() => {
+    (olga, ed) = on_duty()
+    repair(ed, report(olga, "Dome sticks", [cold, wind]))
+    wait_until(4, 12)
+    for day in 1..=3 { log(olga, day, [wind]) }
+    was = olga.send(Server.faults.one(1)).report
+    _ = olga.send(Server.reports.amend(1, Edit.of(was, Report { ..was, conditions: [wind] })))
+    expect summary(ed, 1).stage is :closed
+  })
+}
+
+test "logs that were written at dusk close a fault, across nights that nobody logged"
+    with scenarios {
+  play(() => {
+    (olga, ed) = on_duty()
+    repair(ed, report(olga, "Dome sticks", [cold]))
+    for day in [1, 3, 9] {
+      wait_until(day, 18)
+      log(olga, day, [cold])
+    }
+
+    wait_until(10, 7)
+    expect summary(ed, 1).stage is :closed
+    expect not olga.send(Server.tonight.plan()).unlogged.has(march(2))
+  })
+}
+
+test "a recurrence by day can't be logged, and later counts against the repair that followed it"
+    with scenarios {
+  play(() => {
+    (olga, ed) = on_duty()
+    repair(ed, report(olga, "Dome sticks", [cold]))
+    wait_until(2, 10)
+    expect log(olga, 2, [], came_back: [1]) fails e and e.message.contains("hasn't begun")
+    repair(ed, 1)
+    wait_until(2, 18)
+    log(olga, 2, [], came_back: [1])
+    expect summary(ed, 1).stage is :reopened
+  })
+}
+
+test "renaming a condition changes what a signed log says, and leaves no trace" with scenarios {
+  play(() => {
+    ((olga, _), admin) = (on_duty(), signed_in("admin"))
+    log(olga, 0, [cold])
+    was = copy admin.send(Server.conditions.list())[0]
+    _ = admin.send(Server.conditions.update(cold, Edit.of(was, Condition { ..was, name: "Mild" })))
+    expect olga.send(Server.nights.one(march(0))).logged?.conditions?.map(it => Text(it.name))
+      == ["Mild"]
+    expect olga.send(Server.nights.earlier_versions(march(0))).is_empty()
+  })
+}
