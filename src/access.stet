@@ -1,5 +1,5 @@
 // Who may do what. Everyone who is signed in reads the same desk, so this is all about changes.
-// Each mutation asks `permit` first, and `State.rules` stops one that doesn't.
+// Each of the desk's mutations asks `permit` first, and `State.rules` stops one that doesn't.
 import calls
 import ../share/vocabulary { Action, Role }
 import ./roles
@@ -16,7 +16,7 @@ table may(role: Role, action: Action) -> Bool {
   _                   | _              => false
 }
 
-// Nobody can both make a repair and write the evidence for it.
+// No role can both make a repair and write the evidence for it. Someone whose role is changed can.
 claim every role: Role {
   if may(role, :repair) { not may(role, :log_night) and not may(role, :report) }
 }
