@@ -1,21 +1,10 @@
 # Notes
 
 ## Open questions
-The brief leaves these open. Each has the answer that the app gives today, and the alternative. The first five can leave a fault closed on weak evidence, so they need the owner's answer before a release.
-- **Can someone prove their own repair?** Yes, if the admin makes them an operator afterwards. They can then write or correct any night, even one from when they were an engineer. Their logs could instead count for every repair but their own.
-- **Can one operator close a fault by taking a condition off it?** Yes, at once, on nights that lacked that condition. The amendment is in its history. The count could instead start again.
-- **Can a recurrence be struck out?** Yes, by any operator at any time. The night's earlier versions keep it, but the fault's history shows nothing. It could instead need a reason, and stay in the history.
-- **Does a log that's written at dusk count at dawn?** Yes, though nobody has spoken for the rest of the night, and nobody is reminded to. It could instead need confirming after 07:00.
-- **Does a night that nobody logged hold up a proof?** No, though the fault may have come back in it. The app asks for its log for a week. Closing could instead wait for every night since the repair.
-- **Can quiet nights close a fault that came back, with no new repair?** No. A recurrence shows that the repair failed, so the fault waits for another. The brief could also mean that three more nights close it.
-- **Can an engineer backdate a repair?** No, since they could then pick quiet nights that are already in the log. A repair that's recorded late loses the nights in between.
-- **Can more work on a closed fault be recorded?** Only as a comment, so the fault stays closed though that work is untested. It could instead start the count again.
-- **When is a night?** From 18:00 to 07:00 in mainland Chile, all year round. It's named for the date of its evening.
-- **What of a fault that comes back by day?** It's logged under the coming night, from 18:00, and so counts against a repair that was made that afternoon. A recurrence could instead have an hour.
-- **Should renaming a condition leave a record?** It leaves none, and signed logs show the new name. So the admin can change how a log reads.
+None.
 
 ## Rules that must always hold
-1. A night counts as proof only if it began after the fault's latest repair, had every one of the fault's conditions, and is over.
+1. A night counts as proof only if it began after the fault's latest repair, had every one of the fault's present conditions, and is over.
 2. Three such nights close the fault, and nothing else does.
 3. Any recurrence since the latest repair reopens the fault, whatever that night's conditions were, and however long it had been closed.
 4. Only operators write the night log. Engineers can't, and nor can the admin.
@@ -27,6 +16,10 @@ The brief leaves these open. Each has the answer that the app gives today, and t
 10. A fault that has a repair, or a recurrence in the log, is never shown as withdrawn.
 11. Every change to a report is in its history, with what it was and what it became. The night on which it was first seen never changes.
 12. Nothing that's saved names a fault or a condition that doesn't exist, and no fault comes back before the night it was first seen.
+13. A night proves a repair only if someone other than its repairer signed it off, from 05:00 on. Logs from before there were sign-offs are let off the hour, as README.md says.
+14. A night is never proof if it lacked a condition that the fault had when that night began.
+15. A recurrence that was ever logged never disappears from its fault's history.
+16. Whoever recorded a fault's latest repair can't strike out a recurrence of it or take a condition off it, whatever their role is now.
 
 | | Viewer | Operator | Engineer | Admin |
 |-|-|-|-|-|
@@ -41,15 +34,31 @@ The brief leaves these open. Each has the answer that the app gives today, and t
 ## Other rules
 - Nobody joins by themselves. The admin invites each person.
 - Every time that the app shows is Chile's, wherever the reader is.
-- A night can be logged from 18:00 on, and a recurrence in it reopens the fault at once. Its log can be corrected at any later time, and every fault's stage follows the correction.
+- A night runs from 18:00 to 07:00 in mainland Chile, all year round. It's named for the date of its evening.
+- A night can be logged from 18:00 on, and a recurrence in it reopens the fault at once, signed off or not. Its log can be corrected at any later time, and every fault's stage follows the correction.
+- A night is signed off by whoever last saved its form, changed or not, if that was at or after 05:00 on its morning. Until then, the form says that it will need saving again. "It came back" neither signs a night off nor changes who did.
+- A save that changes who signed a night off is a new version of its log, even if it changes nothing else. The night log shows who signed off each version, or that nobody did.
+- A night that a fault's repairer signed off still counts for other people's repairs, and counts for theirs once another operator saves its form. A repairer who saves a night that was proof of their repair takes that proof away.
+- A correction that strikes out any recurrence needs a reason, of up to 4,000 characters and not blank. One reason covers the save, and a correction that strikes out nothing keeps none.
+- A fault's history shows a struck-out recurrence where it stood, with who struck it, when and why, even if it's logged again.
+- A save that's refused, for want of a reason or because another operator must do it, saves nothing at all.
+- A night that nobody logged counts neither way, so a fault can close across it, and a shutdown holds up no proof.
+- When a night since the latest repair had a fault's present conditions and doesn't count, the fault's screen says why, however long ago it was.
+- A fault that came back waits for another repair. Quiet nights alone don't close it.
+- A fault that comes back by day is logged under the coming night, from 18:00, and so counts against a repair that was made that afternoon.
+- A repair that's recorded late loses the nights in between.
 - The log doesn't give a recurrence's hour, so one in the same night as a repair counts against that repair. If it's already logged, the repair can't be recorded until 07:00.
-- A closed or withdrawn fault takes no repairs. Any other repair starts the count again.
+- A closed or withdrawn fault takes no repairs, so more work on a closed one is a comment, and leaves it closed. Any other repair starts the count again.
 - A half-written log, report or amendment stays on the device, even through a sign-out, until it's saved, canceled or discarded.
 - A log isn't saved while there are words in its search for a fault.
 - A fault has at least one condition.
 - No two conditions have the same name, ignoring case, any kind of space and invisible characters.
 - Expected conditions belong to one night, and start blank at 07:00.
-- The crew is reminded of any of the last seven nights that has no log, from the night on which the first fault was seen. "It came back" records only the recurrence, so its night is asked for until someone saves the night's form.
-- Changing a fault's conditions counts the nights since its latest repair afresh, which may close it or undo its closing. Earlier repairs keep the conditions that they had. Its history shows each change, and comments there can't be edited.
+- The crew is reminded of any of the last seven nights that's over and isn't signed off, from the night on which the first fault was seen.
+- Adding a condition to a fault counts the nights since its latest repair afresh, which may undo its closing. Taking one off works only for nights that begin afterwards, so at 18:00 exactly it's too late for that night, and for that night's plan. The amendment's form explains this.
+- An earlier repair is judged by its own repairer, and by the conditions that the fault had when the next was recorded as well as when each night began.
+- A fault's history shows each amendment, and comments there can't be edited.
 - A report can be withdrawn only if the fault has no repair and no recurrence. If it's later logged as coming back, it needs a repair again, unless that log is corrected before anyone repairs it.
 - A condition is never removed. A retired one leaves the forms, except where it's already ticked or a repair is waiting for it.
+- Renaming a condition leaves no record, and signed logs show the new name.
+- There's no limit on how much an invited person writes.
