@@ -5,10 +5,14 @@ import zone
 
 const chile = tzdata.load("America/Santiago") else panic("tzdata has Santiago")
 const dusk = TimeOfDay { hour: 18, minute: 0, second: 0, ms: 0 }
+const near_dawn = TimeOfDay { hour: 5, minute: 0, second: 0, ms: 0 }
 const dawn = TimeOfDay { hour: 7, minute: 0, second: 0, ms: 0 }
 
 pub fn begins(night: Date) -> Moment { moment_at(night, dusk) }
 pub fn ends(night: Date) -> Moment { moment_at(days_after(night, 1), dawn) }
+
+// A log that's saved before this is only a forecast of the rest of the night.
+pub fn sign_off_opens(night: Date) -> Moment { moment_at(days_after(night, 1), near_dawn) }
 
 // The night that's under way, or by day the one that's coming.
 pub fn tonight(now: Moment) -> Date { date_of_last(dawn, now) }
@@ -29,7 +33,7 @@ fn date_of_last(time_of_day: TimeOfDay, now: Moment) -> Date {
   if local.time < time_of_day { days_after(local.date, -1) } else { local.date }
 }
 
-// Chile changes its clocks at midnight, so neither dusk nor dawn is ever skipped or repeated.
+// Chile changes its clocks at midnight, so none of these times is ever skipped or repeated.
 fn moment_at(date: Date, time_of_day: TimeOfDay) -> Moment {
   match chile.to_moment(zone.LocalTime { date, time: time_of_day }) {
     :unique(moment) | :ambiguous(moment, _) | :skipped(_, moment) => moment

@@ -13,6 +13,13 @@ test "a night is an hour longer or shorter when the clocks change" {
   expect ends(date("2027-09-04")) - begins(date("2027-09-04")) == 12h
 }
 
+test "all year, a night can be signed off from two hours before it ends" {
+  expect sign_off_opens(date("2027-03-01")) == moment("2027-03-02T05:00:00-03:00")
+  for night in date("2027-01-01").through(date("2027-12-31")) {
+    expect sign_off_opens(night) == ends(night) - 2h
+  }
+}
+
 test "the small hours belong to the evening before" {
   small_hours = moment("2028-01-01T03:00:00-03:00")
   expect tonight(small_hours) == date("2027-12-31")

@@ -33,8 +33,8 @@ pub fn march(day: Int) -> Date {
 
 // Lets time pass until this hour of a day in March, in Chile. The desk has no timed jobs, so the
 // clock can get there in a couple of jumps.
-pub fn wait_until(day: Int, hour: Int) {
-  wait(calendar.begins(march(day)) + 1h * (hour - 18) - Clock.now(), jumps: 2)
+pub fn wait_until(day: Int, hour: Int, minute: Int = 0) {
+  wait(calendar.begins(march(day)) + 1h * (hour - 18) + 1m * minute - Clock.now(), jumps: 2)
 }
 
 pub fn report(operator: TestClient, title: Title, triggers: Triggers) -> Int {

@@ -5,7 +5,12 @@ import ./crew { march, spectrograph }
 import ./history { Happening }
 
 // A page is partial until someone has said what the weather was.
-pub data Page { weather: List<Int> = [], came_back: List<Int> = [], is_partial: Bool = false }
+pub data Page {
+  weather: List<Int> = [],
+  came_back: List<Int> = [],
+  is_partial: Bool = false,
+  signer: Text? = none,
+}
 
 pub data Card {
   number: Int,

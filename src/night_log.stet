@@ -6,7 +6,7 @@ import ./access
 import ./calendar
 import ./conditions
 import ./desk
-import ./records { Entry, Night }
+import ./records { Entry, Night, Stamp }
 import ./roles { rank }
 import ./rulebook { are_listed, are_same_ticks, had_been_seen }
 import ./state { stamp, State }
@@ -18,10 +18,23 @@ export query entry(user: User, db: State, now: Now, date: Date) -> Entry {
   saved_entry(db, date)
 }
 
+// Whether saving the form now would leave the night still to be signed off.
+export query is_too_early(user: User, now: Now, date: Date) -> Bool {
+  access.permit(user.role, :log_night)
+  check_begun(calendar.begins(date), now)
+  now < calendar.sign_off_opens(date)
+}
+
 export mutation save(edit db: State, edit tx: Tx, date: Date, change: Edit<Entry>) -> Entry {
   claim if change.over(saved_entry(old db, date)) returns typed {
     succeeds == (tx.role == rank(:operator) and can_be_logged(old db, date, typed, tx.now))
       and if succeeds { is_logged(db, date, typed, is_partial: false) }
+  }
+
+  // From 05:00 on, any save signs the night off, and before that none does.
+  claim if succeeds {
+    signer(db, date)
+      == if tx.now >= calendar.sign_off_opens(date) { some(tx.user_id) } else { none }
   }
 
   // A screen that's behind saves nothing.
@@ -31,7 +44,9 @@ export mutation save(edit db: State, edit tx: Tx, date: Date, change: Edit<Entry
 
   access.permit(tx.role, :log_night)
   typed = change.over(saved_entry(db, date))
-  write(edit db, tx, date, typed, is_partial: false)
+  check_begun(calendar.begins(date), tx.now)
+  signed_off = if tx.now < calendar.sign_off_opens(date) { none } else { some(stamp(tx)) }
+  write(edit db, tx, date, typed, signed_off, is_partial: false)
 }
 
 // This only adds to the log, so it can't undo what a colleague has saved meanwhile.
@@ -43,6 +58,7 @@ export mutation add_recurrence(edit db: State, edit tx: Tx, date: Date, number: 
       and are_same_ticks(night.entry.conditions, was.conditions)
       and night.entry.notes == was.notes
       and night.is_partial == ((old db).nights.row(date)?.is_partial != false)
+      and signer(db, date) == signer(old db, date)
   }
 
   claim if succeeds { changes_only(old db, db, date) }
@@ -52,12 +68,16 @@ export mutation add_recurrence(edit db: State, edit tx: Tx, date: Date, number: 
       and had_been_seen(old db, [number], date))
 
   access.permit(tx.role, :log_night)
+  check_begun(calendar.begins(date), tx.now)
+  saved = db.nights.get(date)
   var longer = saved_entry(db, date)
   longer.came_back.push(number)
-  _ = write(edit db, tx, date, longer, is_partial: db.nights.get(date)?.is_partial else true)
+  _ = write(edit db, tx, date, longer, saved?.signed_off, is_partial: saved?.is_partial else true)
 }
 
 fn saved_entry(db: State, date: Date) -> Entry { db.nights.get(date)?.entry else Entry {} }
+
+spec fn signer(db: State, date: Date) -> Text? { db.nights.row(date)?.signed_off?.user_id }
 
 spec fn can_be_logged(db: State, date: Date, typed: Entry, now: Moment) -> Bool {
   calendar.begins(date) <= now
@@ -83,23 +103,40 @@ spec fn changes_only(before: State, after: State, date: Date) -> Bool {
 }
 
 // Returns the entry as it was saved.
-fn write(edit db: State, tx: Tx, date: Date, typed: Entry, is_partial: Bool) -> Entry {
+fn write(
+  edit db: State,
+  tx: Tx,
+  date: Date,
+  typed: Entry,
+  signed_off: Stamp?,
+  is_partial: Bool,
+) -> Entry {
+  proved require calendar.begins(date) <= tx.now
   claim succeeds == can_be_logged(old db, date, typed, tx.now)
   claim if succeeds {
-    is_logged(db, date, typed, is_partial) and changes_only(old db, db, date)
+    is_logged(db, date, typed, is_partial)
+      and signer(db, date) == signed_off?.user_id
+      and changes_only(old db, db, date)
   }
 
-  begins = calendar.begins(date)
-  check_begun(begins, tx.now)
   (saved, new_entry) = (db.nights.get(date), checked(db, date, typed))
   if saved is some(earlier) {
-    if earlier.entry == new_entry and earlier.is_partial == is_partial { return new_entry }
+    is_same_log = earlier.entry == new_entry and earlier.is_partial == is_partial
+    if is_same_log and earlier.signed_off?.user_id == signed_off?.user_id { return new_entry }
     db.replaced.insert((date, earlier.version), earlier)
   }
 
-  version = (saved?.version else 0) + 1
-  (ends, signed) = (calendar.ends(date), stamp(tx))
-  db.nights.put(date, Night { date, begins, ends, entry: new_entry, signed, version, is_partial })
+  db.nights.put(date, Night {
+    date,
+    begins: calendar.begins(date),
+    ends: calendar.ends(date),
+    entry: new_entry,
+    signed: stamp(tx),
+    version: (saved?.version else 0) + 1,
+    is_partial,
+    signed_off,
+  })
+
   new_entry
 }
 

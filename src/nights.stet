@@ -19,6 +19,7 @@ pub data Logged {
   came_back: List<FaultName>,
   notes: Text,
   by: Byline,
+  signed_off: Byline?,
 }
 
 // A night was the first, second or third to prove this fault's latest repair.
@@ -74,6 +75,7 @@ fn shown(db: State, catalog: [Condition], night: Night) -> Logged {
     came_back: night.entry.came_back.map(number => name_of(db, number)),
     notes: night.entry.notes,
     by: account.byline(db, night.signed),
+    signed_off: night.signed_off.map(it => account.byline(db, it)),
   }
 }
 

@@ -1,5 +1,6 @@
 // The rows that the server saves. A form shows the message that follows each `where`.
 import time { Date }
+import server/store
 import ../share/vocabulary { ConditionKind }
 
 pub type UserName = Text
@@ -55,8 +56,42 @@ pub data Night {
   entry: Entry,
   signed: Stamp,
   version: Int = 1,
-  is_partial: Bool = false,  // It has only had recurrences added, so its conditions aren't known.
+  is_partial: Bool = false,   // It has only had recurrences added, so its conditions aren't known.
+  signed_off: Stamp? = none,  // the last save of its form, unless that was before 05:00
 } where begins < ends
+
+pub Night is store.Row {
+  version = 2
+
+  // An old log that gives its conditions is signed off by its writer, whatever the hour.
+  fn upgrade(take old: NightV1) -> Night {
+    claim result.signed_off == if old.is_partial { none } else { some(old.signed) }
+
+    Night {
+      date: old.date,
+      begins: old.begins,
+      ends: old.ends,
+      entry: old.entry,
+      signed: old.signed,
+      version: old.version,
+      is_partial: old.is_partial,
+      signed_off: if old.is_partial { none } else { some(old.signed) },
+    }
+  }
+}
+
+// A night as it was saved before there were sign-offs.
+data NightV1 {
+  date: Date,
+  begins: Moment,
+  ends: Moment,
+  entry: Entry,
+  signed: Stamp,
+  version: Int = 1,
+  is_partial: Bool = false,
+} where begins < ends
+
+pub NightV1 is store.Row
 
 // The conditions that the crew expects on a night. Nothing but the plan for that night reads this.
 pub data Forecast { conditions: List<Int>, signed: Stamp }

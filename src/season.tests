@@ -133,7 +133,8 @@ fn Scene.could_be_true(self, day: Int, page: Page) -> Bool {
 fn Scene.log(edit self, day: Int, page: Page) {
   if @could_be_true(day, page) {
     crew.log(@olga, day, page.weather, came_back: page.came_back)
-    @diary.write(day, page)
+    is_past_five = @stop >= day * stops.size + 5  // Only a night's last stop is that late.
+    @diary.write(day, Page { ..page, signer: if is_past_five { "olga" } else { none } })
   } else {
     expect crew.log(@olga, day, page.weather, came_back: page.came_back) fails e
       and e.kind is :invalid
@@ -206,7 +207,7 @@ fn Scene.compare_plan(self) {
 
   last_week = List.filled_by(7, i => today - 7 + i)
   expect plan.unlogged
-    == last_week.filter(day => day >= @first_day - 1 and @diary.page(day).is_partial).map(march)
+    == last_week.filter(day => day >= @first_day - 1 and @diary.page(day).signer is none).map(march)
 }
 
 fn Scene.compare_night(self, day: Int) {
@@ -227,6 +228,7 @@ fn Scene.compare_night(self, day: Int) {
   expect @diary.versions.get(day) == versions.map(logged => Page {
     weather: (logged.conditions else []).map(it => it.id),
     is_partial: logged.conditions is none,
+    signer: logged.signed_off?.name,
     came_back: logged.came_back.map(it => it.number),
   })
 }

@@ -120,6 +120,12 @@ pub State is saved_state.Stored {
     )
     proved require kept_nights
 
+    kept_sign_offs = tx.keeps_rule(
+      "a night is signed off in the signer's own name, and not before 05:00",
+      change_rules.sign_offs_are_true(before, after, tx),
+    )
+    proved require kept_sign_offs
+
     kept_versions = tx.keeps_rule(
       "a correction keeps what it replaced, and no earlier version is made up",
       change_rules.versions_stay(before, after),

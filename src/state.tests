@@ -153,6 +153,33 @@ test "a night is logged once it has begun, is signed, and is never removed" {
   }).is_empty()
 }
 
+test "a night is signed off in the signer's own name, and not before 05:00" {
+  forged = each(by_bo, Stamp { ..by_ann, at: by_ann.at - 1h })
+  for (day, signer, roles) in [(0, by_ann, 1), (0, forged, 0), (2, by_ann, 0)] {
+    night = Night { ..log_of(day, by_ann), signed_off: signer }
+    expect roles_allowed(db => db.nights.put(night.date, night)).size == roles
+  }
+}
+
+// Whether Ann can change a log to this, and leave Bo's sign-off on it.
+fn can_keep_sign_off(entry: Entry) -> Bool {
+  was = Night { ..log_of(1, by_bo, entry: Entry { came_back: [1] }), signed_off: by_bo }
+  var before = State {}, after = State {}
+  before.nights.put(march_1, was)
+  after.nights.put(march_1, Night { ..was, entry, signed: by_ann })
+  change_rules.sign_offs_are_true(
+    before,
+    after,
+    saved_state.fake_tx("ann", by_ann.at, rank(:operator)),
+  )
+}
+
+test "nobody's sign-off is left on a log that has been made to prove more" {
+  expect can_keep_sign_off(Entry { came_back: [1, 2] })
+  expect not can_keep_sign_off(Entry { conditions: [1], came_back: [1] })
+  expect not can_keep_sign_off(Entry {})
+}
+
 fn keep_version_2(edit db: State) {
   db.replaced.put((march_1, 2), db.nights.get(march_1) else panic("it's in the sample"))
 }

@@ -43,7 +43,7 @@ pub data Plan {
   expected_by: Byline?,
   waiting: List<Outlook>,    // with the nearest to closing first
   to_repair: List<Summary>,  // with the reopened ones first
-  unlogged: List<Date>,
+  unlogged: List<Date>,      // the week's nights that are over and aren't signed off
 }
 
 const nights_to_remind = 7
@@ -152,5 +152,5 @@ fn unlogged_nights(db: State, faults: [Summary], date: Date) -> List<Date> {
   first_fault = faults.map(fault => fault.first_seen).min() else return []
   calendar.days_after(date, -nights_to_remind)
     .through(calendar.days_after(date, -1))
-    .filter(night => night >= first_fault and (db.nights.get(night)?.is_partial else true))
+    .filter(night => night >= first_fault and db.nights.get(night)?.signed_off is none)
 }

@@ -46,9 +46,11 @@ pub view ProofMoons(proofs: Int) {
   </span>
 }
 
-pub view Signature(by: Byline) {
-  <small class="muted">"{by.name} · {chile_time(by.at)}"</small>
+pub view Signature(by: Byline, did: Str = "") {
+  <small class="muted">"{did}{by.name} · {chile_time(by.at)}"</small>
 }
+
+pub view NotSignedOff() { <span class="status warning">"Not signed off"</span> }
 
 pub fn names(conditions: [Condition]) -> Text { locale.list(conditions.map(it => it.name)) }
 

@@ -17,6 +17,7 @@ import ./layout { Shell }
 
 view LogScreen(date: Date) at "/nights/{date}/log" in Shell {
   live entry = await Server.night_log.entry(date)
+  live is_too_early = await Server.night_log.is_too_early(date)
   live catalog = await Server.conditions.list()
   live all_faults = await Server.faults.all()
   live known = @all_faults.filter(fault => fault.first_seen <= date)
@@ -68,6 +69,15 @@ view LogScreen(date: Date) at "/nights/{date}/log" in Shell {
         }
       }
       <label>"Notes" <textarea rows="3" value={edit @draft.notes}></textarea></label>
+      if @is_too_early {
+        <p class="alert warning">
+          "This night will need saving again, from 05:00 on, to sign it off. Until then it's no proof of a repair, though a recurrence counts at once."
+        </p>
+      } else {
+        <p class="muted">
+          "Saving signs this night off in your name, even if nothing has changed."
+        </p>
+      }
       <drafts.Autosave name="night log"/>
       <footer>
         <button class="primary">"Save the log"</button>

@@ -5,7 +5,7 @@ import locale
 import time { Date, YearMonth }
 import extra/data_table { column }
 import ../../src/nights { FaultName, NightSheet }
-import ./labels { LoggedConditions, short_date }
+import ./labels { LoggedConditions, NotSignedOff, short_date }
 import ./layout { Shell }
 
 view MonthScreen(month: YearMonth? = none) at "/nights" in Shell {
@@ -46,6 +46,7 @@ view NightTable(sheets: [NightSheet]) {
     column("proved", "Proof for", width: 170, cell_class: "wrap", has_data: false),
     column("came_back", "Came back", width: 130, cell_class: "wrap", has_data: false),
     column("by", "Logged by", width: 150, has_data: false),
+    column("signed_off", "Signed off by", width: 160, has_data: false),
   ]
   live rows = sheets.map(sheet => Row { date: sheet.date, sheet })
   live table =
@@ -64,6 +65,11 @@ view NightCell(sheet: NightSheet, field: Str) {
     ("proved", _) => <FaultBadges faults={sheet.credits.map(it => it.fault)} tone="success"/>
     ("came_back", some(logged)) => <FaultBadges faults={logged.came_back} tone="danger"/>
     ("by", some(logged)) => <span class="muted">{logged.by.name}</span>
+    ("signed_off", some(logged)) => if logged.signed_off is some(by) {
+      <span class="muted">{by.name}</span>
+    } else {
+      <NotSignedOff/>
+    }
     else => {}
   }
 }

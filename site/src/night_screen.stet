@@ -4,7 +4,7 @@ import time { Date }
 import ../../share/vocabulary { nights_to_close }
 import ../../src/account
 import ../../src/nights { FaultName, Logged, NightSheet }
-import ./labels { LoggedConditions, ProofMoons, Signature }
+import ./labels { LoggedConditions, NotSignedOff, ProofMoons, Signature }
 import ./layout { Shell }
 
 view NightScreen(date: Date) at "/nights/{date}" in Shell {
@@ -58,7 +58,12 @@ view LogEntry(logged: Logged) {
       <p class="alert danger"><span>"Came back: " <FaultLink fault={fault}/></span></p>
     }
     if not logged.notes.is_blank() { <p class="written">{logged.notes}</p> }
-    <Signature by={logged.by}/>
+    if logged.by != logged.signed_off { <Signature by={logged.by}/> }
+    if logged.signed_off is some(by) {
+      <Signature by={by} did="Signed off by "/>
+    } else {
+      <NotSignedOff/>
+    }
   </div>
 }
 

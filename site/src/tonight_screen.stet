@@ -32,7 +32,7 @@ view TonightScreen() at "/" in Shell {
     </header>
     if not @plan.unlogged.is_empty() {
       <p class="alert warning reminder">
-        <span>"A night can't count until it's logged. Still missing:"</span>
+        <span>"A night can't count until it's logged and signed off. Still missing:"</span>
         for date in @plan.unlogged key "{date}" { <a href="/nights/{date}">{short_date(date)}</a> }
       </p>
     }
