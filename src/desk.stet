@@ -49,8 +49,18 @@ pub fn fault(db: State, number: Int) -> Fault {
   db.faults.get(number) else fail calls.not_found("There's no fault with that number.")
 }
 
+// The user who recorded the fault's latest repair.
+pub fn repairer(db: State, number: Int) -> Text? {
+  claim every user_id: Text {
+    (result == user_id) == rulebook.is_repairer(db, number, user_id)
+  }
+
+  db.repairs.all().under(number).to_list().last()?.1.signed.user_id
+}
+
 pub fn case_of(db: State, number: Int, saved: Fault) -> Case {
   claim result.number == number and result.conditions == saved.report.conditions
+  claim result.repairer == repairer(db, number)
   claim result.repairs.is_empty() == not rulebook.is_repaired(db, number)
   claim every moment: Moment {
     rulebook.is_repaired_before(db, number, moment)
@@ -66,7 +76,7 @@ pub fn case_of(db: State, number: Int, saved: Fault) -> Case {
     any key: (Int, Text) { key.0 == number and db.repairs.row(key)?.signed.at == at }
   }
 
-  Case { number, conditions: saved.report.conditions, repairs }
+  Case { number, conditions: saved.report.conditions, repairs, repairer: repairer(db, number) }
 }
 
 // A fault that has been repaired or seen again is real, so it can't be or stay withdrawn.

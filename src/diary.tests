@@ -17,6 +17,7 @@ pub data Card {
   needs: List<Int>,
   first_seen: Int,
   repair_shifts: List<Int> = [],
+  repairers: List<Text> = [],
   past_needs: List<List<Int>> = [],  // what each repair needed when the next took its place
   is_withdrawn: Bool = false,
 }
@@ -60,6 +61,8 @@ pub fn Diary.tally(self, card: Card) -> Tally {
       tally.story.push(:came_back(march(day)))
     } else if tally.stage is not :open
         and is_whole_night
+        and page.signer is not none
+        and page.signer != card.repairers[repairs - 1]
         and (card.past_needs.get(repairs - 1) else card.needs).all(id => page.weather.has(id)) {
       tally.proof_days.push(day)
       if tally.stage is :waiting and tally.proof_days.size == 3 {
@@ -92,6 +95,6 @@ pub fn Diary.prospect(self, card: Card) -> Prospect {
 
 fn Diary.after_quiet_night(self, card: Card, weather: List<Int>) -> Tally {
   var tomorrow = Diary { ..self, shift: 2 * (@today() + 1) }
-  tomorrow.write(@today(), Page { weather })
+  tomorrow.write(@today(), Page { weather, signer: "olga" })
   tomorrow.tally(card)
 }

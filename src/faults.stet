@@ -64,14 +64,15 @@ fn trials_of(today: Desk, case: Case) -> List<Trial> {
 }
 
 // A repair can wait all summer for a cold night. So this keeps the latest nights, and from before
-// them only those that decided something.
+// them only those that decided something, or that had its conditions and still don't count.
 fn worth_showing(trials: [Trial]) -> List<Trial> {
   var kept = List<Trial>(), proofs = 0
   for i, trial in trials {
     if trial.verdict is :proof { proofs += 1 }
     is_decisive =
       trial.verdict is :came_back or (trial.verdict is :proof and proofs <= nights_to_close)
-    if is_decisive or i >= trials.size - recent_trials { kept.push(trial) }
+    needs_explaining = trial.verdict is :not_signed_off | :signed_by_repairer
+    if is_decisive or needs_explaining or i >= trials.size - recent_trials { kept.push(trial) }
   }
 
   kept

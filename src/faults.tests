@@ -47,7 +47,7 @@ test "the chart says why each night since the repair did or didn't count"
   play(() => {
     (olga, ed) = on_duty()
     repair(ed, report(olga, "Dome sticks", [cold, wind]))
-    wait_until(4, 22)
+    wait_until(5, 6)
     for day in [0, 1, 4] { log(olga, day, [cold, wind]) }
     log(olga, 2, [cold, spectrograph])
 
@@ -68,11 +68,13 @@ test "the chart says why each night since the repair did or didn't count"
   })
 }
 
-test "a long wait is cut down to its deciding nights and its latest twelve" {
+test "a long wait is cut down to its deciding nights, its puzzling ones and its latest twelve" {
   trials = List.filled_by(30, day => {
     verdict: Verdict = match day {
       2 | 4 | 6 | 8 => :proof
       10 => :came_back
+      11 => :not_signed_off
+      12 => :signed_by_repairer
       else => :no_test
     }
 
@@ -80,7 +82,7 @@ test "a long wait is cut down to its deciding nights and its latest twelve" {
   })
 
   expect worth_showing(trials).map(it => it.date)
-    == [2, 4, 6, 10].map(march) + march(18).through(march(29))
+    == [2, 4, 6, 10, 11, 12].map(march) + march(18).through(march(29))
 }
 
 test "a failed repair isn't sorted as the best proved" with scenarios, test_tabs {

@@ -40,7 +40,8 @@ fn amendments(db: State, number: Int) -> List<Amendment> {
 
 fn night_events(db: State, today: Desk, case: Case) -> List<(Moment, Event)> {
   var timed = closing_nights(db, today, case).map(night => {
-    (night.ends, Event { what: :closed(night.date), by: byline(db, night.signed) })
+    sign_off = night.signed_off else panic("it's proof")
+    (night.ends, Event { what: :closed(night.date), by: byline(db, sign_off) })
   })
 
   for night in today.log {
@@ -93,6 +94,7 @@ fn closing_nights(db: State, today: Desk, case: Case) -> List<Night> {
       number: case.number,
       conditions: case.conditions,
       repairs: [repair.signed.at],
+      repairer: repair.signed.user_id,
     }
 
     var until = today.now

@@ -1,5 +1,5 @@
-// Each scene shows a harm that today's rules permit, and that NOTES.md puts to the owner. Change a
-// scene when they answer its question.
+// Each scene shows the owner's answer to a question that the brief left open. NOTES.md has them
+// all.
 import calls { Edit }
 import server/scenarios { TestClient }
 import ./account { signed_in }
@@ -18,7 +18,7 @@ fn story(reader: TestClient) -> List<Happening> {
   reader.send(Server.faults.one(1)).history.map(it => it.what)
 }
 
-test "a former engineer can strike out a recurrence, and prove their own repair" with scenarios {
+test "a former engineer can't prove their own repair" with scenarios {
   play(() => {
     ((olga, _), (fran, fran_id)) = (on_duty(), invited("fran", :engineer))
     repair(fran, report(olga, "Dome sticks", [cold]))
@@ -26,7 +26,7 @@ test "a former engineer can strike out a recurrence, and prove their own repair"
     log(olga, 1, [cold], came_back: [1])
     signed_in("admin").send(Server.people.set_role(fran_id, :operator))
     for day in 1..=3 { log(fran, day, [cold]) }
-    expect story(olga) == [:reported, :repaired, :closed(march(3))]
+    expect story(olga) == [:reported, :repaired] and summary(olga, 1).proofs == 0
   })
 }
 
@@ -42,7 +42,7 @@ test "one operator's amendment can close a cold fault with no cold night" with s
   })
 }
 
-test "logs that were written at dusk close a fault, across nights that nobody logged"
+test "logs that were written at dusk close nothing, and nights that nobody logged hold up nothing"
     with scenarios {
   play(() => {
     (olga, ed) = on_duty()
@@ -53,6 +53,8 @@ test "logs that were written at dusk close a fault, across nights that nobody lo
     }
 
     wait_until(10, 7)
+    expect summary(ed, 1).proofs == 0
+    for day in [1, 3, 9] { log(olga, day, [cold]) }
     expect summary(ed, 1).stage is :closed
     expect not olga.send(Server.tonight.plan()).unlogged.has(march(2))
   })

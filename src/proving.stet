@@ -3,8 +3,9 @@ import time { Date }
 import ../share/vocabulary { nights_to_close, Stage, Verdict }
 import ./records { Night }
 
-// All that the rule needs to know about a fault. `repairs` has their times, in any order.
-pub data Case { number: Int, conditions: List<Int>, repairs: List<Moment> }
+// All that the rule needs to know about a fault. `repairs` has their times, in any order, and
+// `repairer` is the user who recorded the latest.
+pub data Case { number: Int, conditions: List<Int>, repairs: List<Moment>, repairer: Text? }
 
 // The nights that have proved the latest repair, and those on which the fault has come back since.
 pub data Standing { stage: Stage, proofs: List<Date>, recurrences: List<Date> }
@@ -18,6 +19,11 @@ pub spec fn is_proof(case: Case, night: Night, now: Moment) -> Bool {
     and (every condition in case.conditions { night.entry.conditions.has(condition) })
     and not night.entry.came_back.has(case.number)
     and night.ends <= now
+    and is_vouched_for(case, night)
+}
+
+spec fn is_vouched_for(case: Case, night: Night) -> Bool {
+  night.signed_off is some(sign_off) and case.repairer != sign_off.user_id
 }
 
 spec fn is_recurrence(case: Case, night: Night) -> Bool {
@@ -40,9 +46,10 @@ pub fn Case.is_testable(self, begins: Moment, expected: [Int]) -> Bool {
     and @conditions.all(condition => expected.has(condition))
 }
 
-// The evening's plan and the morning's count agree, if the night goes as expected.
+// The evening's plan and the morning's count agree, if the night goes as expected and is signed
+// off.
 pub proof fn plan_matches_count(case: Case, night: Night) {
-  require not night.entry.came_back.has(case.number)
+  require not night.entry.came_back.has(case.number), is_vouched_for(case, night)
   claim case.is_testable(night.begins, night.entry.conditions) == is_proof(case, night, night.ends)
 }
 
@@ -57,6 +64,8 @@ pub fn Case.verdict(self, night: Night, now: Moment) -> Verdict {
   if repaired < night.ends and night.entry.came_back.has(@number) { return :came_back }
   if night.begins <= repaired { return :before_repair }
   if not @conditions.all(condition => night.entry.conditions.has(condition)) { return :no_test }
+  sign_off = night.signed_off else return :not_signed_off
+  if @repairer == sign_off.user_id { return :signed_by_repairer }
   if now < night.ends { :under_way } else { :proof }
 }
 

@@ -15,6 +15,7 @@ fn night_of(day: Int, conditions: List<Int>, came_back: List<Int> = []) -> Night
     ends: calendar.ends(march(day)),
     entry: Entry { conditions, came_back },
     signed: Stamp { user_id: "olga", at: noon(day + 1) },
+    signed_off: Stamp { user_id: "olga", at: noon(day + 1) },
   }
 }
 
@@ -22,7 +23,7 @@ fn hard_nights(days: [Int]) -> List<Night> { days.map(day => night_of(day, [cold
 
 // Fault 7 comes on in cold and wind together.
 fn repaired_at(repairs: List<Moment>) -> Case {
-  Case { number: 7, conditions: [cold, wind], repairs }
+  Case { number: 7, conditions: [cold, wind], repairs, repairer: "ed" }
 }
 
 test "a night needs all of the fault's conditions, and may have more" {
@@ -70,4 +71,13 @@ test "the night in which a repair is made can count against it, but not for it" 
   expect case.verdict(quiet, noon(30)) is :before_repair
   expect case.verdict(bad, noon(30)) is :came_back
   expect repaired_at([bad.ends]).verdict(bad, noon(30)) is :before_repair
+}
+
+test "a night that nobody else signed off can count against a repair, but not for it" {
+  (case, by_ed) = (repaired_at([noon(5)]), Stamp { user_id: "ed", at: noon(6) })
+  (quiet, bad) = (night_of(5, [cold, wind]), night_of(5, [cold, wind], came_back: [7]))
+  expect case.verdict(Night { ..quiet, signed_off: none }, noon(30)) is :not_signed_off
+  expect case.verdict(Night { ..quiet, signed_off: by_ed }, noon(30)) is :signed_by_repairer
+  expect case.verdict(Night { ..bad, signed_off: each(none, some(by_ed)) }, bad.begins)
+    is :came_back
 }

@@ -19,11 +19,24 @@ pub spec fn is_repaired_before(db: State, number: Int, moment: Moment) -> Bool {
   }
 }
 
+// This user recorded the fault's latest repair. Later repairs have later ids.
+pub spec fn is_repairer(db: State, number: Int, user_id: Str) -> Bool {
+  any key: (Int, Text) {
+    key.0 == number
+      and db.repairs.row(key)?.signed.user_id == user_id
+      and every other: (Int, Text) {
+        if other.0 == number and db.repairs.row(other) is not none { other <= key }
+      }
+  }
+}
+
 pub spec fn is_proof(db: State, number: Int, fault: Fault, night: Night, now: Moment) -> Bool {
   is_repaired_before(db, number, night.begins)
     and (every id in fault.report.conditions { night.entry.conditions.has(id) })
     and not night.entry.came_back.has(number)
     and night.ends <= now
+    and night.signed_off is some(sign_off)
+    and not is_repairer(db, number, sign_off.user_id)
 }
 
 pub spec fn proof_count(db: State, number: Int, fault: Fault, now: Moment) -> Int {

@@ -3,12 +3,14 @@
 import calls { Edit }
 import server/scenarios { TestClient, wait }
 import ./account { signed_in }
+import ./conditions
 import ./crew { cold, march, spectrograph, wind }
 import ./diary { Card, Diary, Page }
 import ./faults
 import ./main { play }
 import ./night_log
 import ./nights
+import ./people { invited }
 import ./records { Report, Triggers }
 import ./reports { NewFault, withdraw_as }
 import ./tonight
@@ -53,13 +55,40 @@ type Step =
   | amend(Number, Sky)
   | withdraw(Number)
   | forecast(Sky)
+  | rotate     // Ed and Eva swap roles.
+  | hand_over  // The log passes from Olga to whichever of them is an operator, or back.
 
-type Scene { olga: TestClient, ed: TestClient, diary: Diary, stop: Int, first_day: Int }
+type Scene {
+  clients: Map<Text, TestClient>,
+  ids: Map<Text, Text>,
+  diary: Diary,
+  stop: Int,
+  first_day: Int,
+  engineer_name: Text = "ed",
+  relief_name: Text = "eva",
+  is_relieved: Bool = false,
+}
+
+fn Scene.operator_name(self) -> Text {
+  if @is_relieved { @relief_name } else { "olga" }
+}
+
+fn Scene.client(self, name: Str) -> TestClient { @clients.get(name) else panic("they're crew") }
+fn Scene.operator(self) -> TestClient { @client(@operator_name()) }
+fn Scene.engineer(self) -> TestClient { @client(@engineer_name) }
 
 // Reports three faults, on the morning of a day.
 fn Scene.new(first_day: Int) -> Scene {
   wait(moment_of(first_day * stops.size) - Clock.now(), jumps: 2)
-  (olga, ed) = crew.on_duty()
+  var clients = Map<Text, TestClient>(), ids = Map<Text, Text>()
+  for name in ["olga", "ed", "eva"] {
+    (client, id) = invited(name, if name == "ed" { :engineer } else { :operator })
+    clients[name] = client
+    ids[name] = id
+  }
+
+  olga = copy (clients.get("olga") else panic("she's crew"))
+  olga.send(Server.conditions.add_usual())
   var diary = Diary { shift: 2 * first_day }
   for sky in [Sky.only_cold, :stormy, :cold_spectra] {
     report = Report { title: "It sticks", conditions: ticks(sky) }
@@ -67,7 +96,7 @@ fn Scene.new(first_day: Int) -> Scene {
     diary.cards.push(Card { number, needs: ticks(sky), first_seen: first_day - 1 })
   }
 
-  Scene { olga, ed, diary, stop: first_day * stops.size, first_day }
+  Scene { clients, ids, diary, stop: first_day * stops.size, first_day }
 }
 
 fn Scene.run(edit self, steps: [Step]) {
@@ -95,22 +124,30 @@ fn Scene.take_step(edit self, step: Step) {
     }
     :add_recurrence(ago, number) => @add_recurrence(@diary.latest_night() - ago, number)
     :amend(number, sky) => {
-      was = @olga.send(Server.faults.one(number)).report
-      _ = @olga.send(Server.reports.amend(number, Edit.of(was, Report {
-        ..was,
-        conditions: ticks(sky),
-      })))
+      was = @operator().send(Server.faults.one(number)).report
+      _ = @operator()
+        .send(Server.reports.amend(number, Edit.of(was, Report { ..was, conditions: ticks(sky) })))
 
       @diary.cards[number - 1].needs = ticks(sky)
     }
     :withdraw(number) => @withdraw(number)
     :forecast(sky) => {
       for id in ticks(:everything) {
-        @olga.send(Server.tonight.set_expected(id, march(@diary.today()), ticks(sky).has(id)))
+        @operator().send(Server.tonight.set_expected(id, march(@diary.today()), ticks(sky).has(id)))
       }
 
       @diary.forecasts[@diary.today()] = ticks(sky)
     }
+    :rotate => {
+      (@engineer_name, @relief_name) = (copy @relief_name, copy @engineer_name)
+      admin = signed_in("admin")
+      for name, id in @ids {
+        admin.send(
+          Server.people.set_role(id, if name == @engineer_name { :engineer } else { :operator })
+        )
+      }
+    }
+    :hand_over => @is_relieved = not @is_relieved
   }
 }
 
@@ -122,7 +159,9 @@ fn Scene.pass(edit self, count: Int) {
   wait(moment_of(@stop) - Clock.now(), jumps: 2)
 
   // A long scene outlasts a sign-in.
-  if is_new_week { (@olga, @ed) = (signed_in("olga"), signed_in("ed")) }
+  if is_new_week {
+    for name, _ in @ids { @clients[name] = signed_in(name) }
+  }
 }
 
 fn Scene.could_be_true(self, day: Int, page: Page) -> Bool {
@@ -132,11 +171,11 @@ fn Scene.could_be_true(self, day: Int, page: Page) -> Bool {
 
 fn Scene.log(edit self, day: Int, page: Page) {
   if @could_be_true(day, page) {
-    crew.log(@olga, day, page.weather, came_back: page.came_back)
+    crew.log(@operator(), day, page.weather, came_back: page.came_back)
     is_past_five = @stop >= day * stops.size + 5  // Only a night's last stop is that late.
-    @diary.write(day, Page { ..page, signer: if is_past_five { "olga" } else { none } })
+    @diary.write(day, Page { ..page, signer: if is_past_five { @operator_name() } else { none } })
   } else {
-    expect crew.log(@olga, day, page.weather, came_back: page.came_back) fails e
+    expect crew.log(@operator(), day, page.weather, came_back: page.came_back) fails e
       and e.kind is :invalid
   }
 }
@@ -145,31 +184,32 @@ fn Scene.add_recurrence(edit self, day: Int, number: Int) {
   (was, adding) = (@diary.page(day), Server.night_log.add_recurrence(march(day), number))
   page = Page { ..was, came_back: [1, 2, 3].filter(it => it == number or was.came_back.has(it)) }
   if @could_be_true(day, page) {
-    @olga.send(adding)
+    @operator().send(adding)
     @diary.write(day, page)
   } else {
-    expect @olga.send(adding) fails e and e.kind is :invalid
+    expect @operator().send(adding) fails e and e.kind is :invalid
   }
 }
 
 fn Scene.repair(edit self, number: Int) {
   is_finished = @diary.tally(@diary.cards[number - 1]).stage is :closed | :withdrawn
   if is_finished or @diary.page(@diary.today()).came_back.has(number) {
-    expect crew.repair(@ed, number) fails e and e.kind is :invalid
+    expect crew.repair(@engineer(), number) fails e and e.kind is :invalid
   } else {
-    crew.repair(@ed, number)
+    crew.repair(@engineer(), number)
     edit card = @diary.cards[number - 1]
     if not card.repair_shifts.is_empty() { card.past_needs.push(card.needs) }
     card.repair_shifts.push(@diary.shift)
+    card.repairers.push(@engineer_name)
   }
 }
 
 fn Scene.withdraw(edit self, number: Int) {
   if @can_be_withdrawn(@diary.cards[number - 1]) {
-    withdraw_as(@olga, number)
+    withdraw_as(@operator(), number)
     @diary.cards[number - 1].is_withdrawn = true
   } else {
-    expect withdraw_as(@olga, number) fails e and e.kind is :invalid
+    expect withdraw_as(@operator(), number) fails e and e.kind is :invalid
   }
 }
 
@@ -178,7 +218,7 @@ fn Scene.can_be_withdrawn(self, card: Card) -> Bool {
 }
 
 fn Scene.compare_fault(self, card: Card) {
-  (file, tally) = (@ed.send(Server.faults.one(card.number)), @diary.tally(card))
+  (file, tally) = (@engineer().send(Server.faults.one(card.number)), @diary.tally(card))
   expect file.summary.stage == tally.stage and file.summary.proofs == tally.proof_days.size
   expect file.can_be_withdrawn == @can_be_withdrawn(card)
   expect file.history.map(it => it.what).filter(it => it is :repaired | :came_back(_) | :closed(_))
@@ -196,7 +236,7 @@ fn Scene.compare_fault(self, card: Card) {
 fn first_three(days: [Int]) -> [Int] { days[..min(3, days.size)] }
 
 fn Scene.compare_plan(self) {
-  (plan, today) = (@ed.send(Server.tonight.plan()), @diary.today())
+  (plan, today) = (@engineer().send(Server.tonight.plan()), @diary.today())
   expect plan.date == march(today) and plan.has_begun == (@diary.shift % 2 == 1)
 
   waiting = @diary.cards
@@ -219,12 +259,12 @@ fn Scene.compare_night(self, day: Int) {
     }
   }
 
-  sheet = @ed.send(Server.nights.one(march(day)))
+  sheet = @engineer().send(Server.nights.one(march(day)))
   expect sheet.credits.map(it => (it.fault.number, it.place)) == credits
   expect sheet.is_over == (day < @diary.today())
 
   latest = sheet.logged else panic("that night was logged")
-  versions = @ed.send(Server.nights.earlier_versions(march(day))).reversed() + [latest]
+  versions = @engineer().send(Server.nights.earlier_versions(march(day))).reversed() + [latest]
   expect @diary.versions.get(day) == versions.map(logged => Page {
     weather: (logged.conditions else []).map(it => it.id),
     is_partial: logged.conditions is none,
@@ -254,7 +294,7 @@ test "a repair at any hour around a change of clocks is closed at the right dawn
     var scene = Scene(each(Season.autumn, Season.spring).change_day)
     scene.pass(each(2, 3, 5, 6, 8, 9))
     scene.run([:repair(1)])
-    while crew.summary(scene.ed, 1).stage is not :closed {
+    while crew.summary(scene.engineer(), 1).stage is not :closed {
       scene.take_step(:pass(1))
       scene.run([:log(0, :only_cold, none)])
     }
@@ -270,5 +310,18 @@ test "each repair is judged by its own conditions, whenever they're amended" wit
     steps.insert(each(0, 3, 7, 8, 9), each(Step.amend(1, :stormy), Step.amend(2, :only_cold)))
     var scene = Scene(2)
     scene.run(steps)
+  })
+}
+
+// Nor do they often have an engineer log the nights that follow their own repair.
+test "only the latest repairer is held back, whenever the crew changes" with scenarios {
+  set_time_limit(5m)
+  play(() => {
+    var steps: List<Step> = [:repair_all, :hard_nights(3), :log(0, :everything, 1), :repair(1)]
+    steps += [:hard_nights(3), :log(1, :everything, none), :amend(2, :only_cold)]
+    steps.insert(each(1, 2, 4), :hand_over)
+    steps.insert(each(1, 4, 6), :rotate)
+    var scene = Scene(2)
+    scene.run(steps + [:log(3, :everything, none), :hand_over, :log(3, :everything, none)])
   })
 }

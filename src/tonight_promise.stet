@@ -1,8 +1,9 @@
 // The proof that the plan keeps its word.
 part of tonight
 
-// Proves "A quiet night closes it": if tonight is logged with at least the expected conditions, and
-// without this fault, then the fault is closed at dawn. Nothing calls this.
+// Proves "A quiet night closes it": if tonight is logged with at least the expected conditions and
+// without this fault, and anyone but its repairer signs that off, then the fault is closed at dawn.
+// Nothing calls this.
 pub fn quiet_night_closes_it(
   edit db: State,
   promise: Outlook,
@@ -14,6 +15,8 @@ pub fn quiet_night_closes_it(
   proved require promise.is_true(db, night.begins, expected) and promise.prospect is :closes
   proved require every id in expected { night.entry.conditions.has(id) }
   proved require not night.entry.came_back.has(promise.fault.number)
+  proved require night.signed_off is some(sign_off)
+    and not rulebook.is_repairer(db, promise.fault.number, sign_off.user_id)
 
   // Tonight isn't over, though it may have a log already.
   proved require now < night.ends

@@ -18,3 +18,6 @@
 
 .legend { display: flex; flex-wrap: wrap; gap: 0.25rem 1.25rem; font-size: 0.8125rem }
 .legend span { display: inline-flex; align-items: center; gap: 0.35rem }
+
+.uncounted { display: grid; gap: 0.5rem; margin: 0; padding: 0; list-style: none; font-size: 0.875rem }
+.uncounted li { display: flex; flex-wrap: wrap; gap: 0.15rem 0.75rem; margin: 0 }

@@ -2,7 +2,6 @@
 import icons { Icon }
 import locale
 import ../../share/vocabulary { Verdict }
-import ../../src/conditions { Condition }
 import ../../src/desk { Summary }
 import ../../src/faults { FaultFile, Trial }
 import ./labels { names, short_date }
@@ -27,20 +26,44 @@ pub view Evidence(file: FaultFile) {
         <span>"The latest and the deciding nights, of {file.trial_count} logged"</span>
       }
     </p>
+    <Uncounted file={file}/>
   }
 }
 
-// Once a repair has failed, its quiet nights no longer count for anything.
-view NightColumn(trial: Trial, fault: Summary) {
-  is_void = (trial.verdict is :proof | :under_way) and fault.stage is :reopened
-  verdict: Verdict = if is_void { :no_test } else { trial.verdict }
-  reason = if is_void {
-    "quiet, but the repair didn't hold"
-  } else {
-    explanation(trial, fault.conditions)
-  }
+// A night that had all of the fault's conditions looks like proof, so this says why it isn't.
+view Uncounted(file: FaultFile) {
+  fault = file.summary
+  uncounted = file.trials
+    .filter(
+      trial => trial.missing.is_empty() and shown_verdict(trial, fault) is not :proof | :came_back
+    )
+    .map(trial => (trial.date, explanation(trial, fault)))
 
-  label = "{short_date(trial.date)}: {reason}"
+  if uncounted.is_empty() { return }
+  <ul class="uncounted" aria-label="Nights that had its conditions and don't count">
+    for reason in Set.of(uncounted.map(it => it.1)) key reason {
+      <li>
+        for (date, _) in uncounted.filter(it => it.1 == reason) key "{date}" {
+          <a href="/nights/{date}">{short_date(date)}</a>
+        }
+        <span>{reason}</span>
+      </li>
+    }
+  </ul>
+}
+
+// Once a repair has failed, its quiet nights no longer count for anything.
+fn is_void(trial: Trial, fault: Summary) -> Bool {
+  (trial.verdict is :proof | :under_way) and fault.stage is :reopened
+}
+
+fn shown_verdict(trial: Trial, fault: Summary) -> Verdict {
+  if is_void(trial, fault) { :no_test } else { trial.verdict }
+}
+
+view NightColumn(trial: Trial, fault: Summary) {
+  verdict = shown_verdict(trial, fault)
+  label = "{short_date(trial.date)}: {explanation(trial, fault)}"
 
   <a class="night {verdict.name}" href="/nights/{trial.date}" aria-label={label} data-tip={label}>
     <span class="date">
@@ -54,19 +77,24 @@ view NightColumn(trial: Trial, fault: Summary) {
         :proof => <Icon name={icons.moon}/>
         :came_back => <Icon name={icons.rotate_ccw}/>
         :under_way => <Icon name={icons.hourglass}/>
+        :not_signed_off | :signed_by_repairer => <Icon name={icons.pen_off}/>
         :no_test | :before_repair => "–"
       }
     </span>
   </a>
 }
 
-fn explanation(trial: Trial, needed: [Condition]) -> Text {
+fn explanation(trial: Trial, fault: Summary) -> Text {
+  if is_void(trial, fault) { return "quiet, but the repair didn't hold" }
   match trial.verdict {
     :proof => "proof"
     :came_back => "the fault came back"
     :under_way => "counts at 07:00 if the fault stays away"
     :no_test if trial.is_partial => "its conditions aren't logged yet"
-    :no_test => "lacked {names(needed.filter(condition => trial.missing.has(condition.id)))}"
+    :no_test =>
+      "lacked {names(fault.conditions.filter(condition => trial.missing.has(condition.id)))}"
+    :not_signed_off => "not signed off, which takes a save from 05:00 on"
+    :signed_by_repairer => "signed off by its repairer, and not by another operator"
     :before_repair => "before the repair"
   }
 }

@@ -70,8 +70,10 @@ view LogEntry(logged: Logged) {
 view Credits(sheet: NightSheet) {
   if not sheet.is_over {
     <p class="muted">"Nothing yet. A night counts once it's over."</p>
+  } else if sheet.logged?.signed_off is none {
+    <p class="muted">"Nothing yet. A night counts once it's signed off."</p>
   } else if sheet.credits.is_empty() {
-    <p class="muted">"No fault's latest repair needed this night."</p>
+    <p class="muted">"No fault's latest repair is credited with this night."</p>
   }
   <ul class="list">
     for credit in sheet.credits key credit.fault.number {

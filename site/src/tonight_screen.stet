@@ -73,7 +73,7 @@ view HowItWorks() {
       </li>
       <li>
         <Icon name={icons.moon}/><strong>"Prove"</strong>
-        "Three logged nights with all of those conditions close it. Any recurrence reopens it."
+        "Three signed-off nights with all of those conditions close it. Any recurrence reopens it."
       </li>
     </ol>
   </section>

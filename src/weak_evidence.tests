@@ -1,0 +1,120 @@
+// The owner's own cases of evidence that mustn't close a fault.
+import test_tabs { css }
+import time { Date }
+import server/scenarios { TestClient }
+import ../share/vocabulary { Stage }
+import ./account { signed_in }
+import ./conditions
+import ./crew { cold, log, march, repair, report, summary, wait_until, wind }
+import ./main { play }
+import ./night_log
+import ./nights
+import ./people { invited }
+import ./tonight
+
+type Shift { olga: TestClient, omar: TestClient, ed: TestClient, ed_id: Text }
+
+// F-1 and F-2 need Deep cold, and F-3 needs High wind too. At noon on March 1, Ed repairs F-1 and
+// F-3, and Eva repairs F-2.
+fn Shift.new() -> Shift {
+  ((olga, _), (omar, _)) = (invited("olga", :operator), invited("omar", :operator))
+  ((ed, ed_id), (eva, _)) = (invited("ed", :engineer), invited("eva", :engineer))
+  olga.send(Server.conditions.add_usual())
+  for title in ["Dome sticks", "Oil is slow"] { _ = report(olga, title, [cold]) }
+  _ = report(olga, "Guider drifts", [cold, wind])
+  log(olga, 0, [])
+  wait_until(1, 12)
+  for number in [1, 3] { repair(ed, number) }
+  repair(eva, 2)
+  Shift { olga, omar, ed, ed_id }
+}
+
+fn Shift.make_ed_an_operator(self) {
+  signed_in("admin").send(Server.people.set_role(@ed_id, :operator))
+}
+
+fn Shift.standing(self, number: Int) -> (Stage, Int) {
+  fault = summary(@olga, number)
+  (fault.stage, fault.proofs)
+}
+
+fn Shift.reminder(self) -> List<Date> { @olga.send(Server.tonight.plan()).unlogged }
+
+// What a fault's screen says of the nights that had its conditions and don't count.
+fn Shift.uncounted(self, number: Int) -> List<Text> {
+  tab = @olga.open_tab("/faults/{number}")
+  lines = tab.texts(css(".uncounted li"))
+  tab.close()
+  lines
+}
+
+fn Shift.credited(self, day: Int) -> List<Int> {
+  @olga.send(Server.nights.one(march(day))).credits.map(it => it.fault.number)
+}
+
+test "case 1: logs that were written at dusk count once they're saved again"
+    with scenarios, test_tabs {
+  play(() => {
+    shift = Shift()
+    for day in 1..=3 {
+      wait_until(day, 18)
+      log(shift.olga, day, [cold])
+    }
+
+    wait_until(4, 7)
+    expect shift.standing(1) == (:waiting, 0) and shift.reminder() == [1, 2, 3].map(march)
+    expect shift.uncounted(1)
+      == ["Mon, Mar 1 Tue, Mar 2 Wed, Mar 3 not signed off, which takes a save from 05:00 on"]
+    tab = shift.olga.open_tab("/nights/2027-03-01")
+    expect tab.is_visible("Nothing yet. A night counts once it's signed off.")
+
+    for night in ["Mon, Mar 1", "Tue, Mar 2", "Wed, Mar 3"] {
+      for label in ["Tonight", night, "Edit the log", "Save the log"] { tab.click(label) }
+    }
+
+    expect shift.standing(1) == (:closed, 3) and shift.reminder().is_empty()
+    expect shift.uncounted(1).is_empty()
+  })
+}
+
+test "case 2: a save signs a night off from 05:00, and “It came back” never does" with scenarios {
+  play(() => {
+    (shift, is_in_time) = (Shift(), each(false, true))
+    wait_until(2, 5, minute: if is_in_time { 0 } else { -1 })
+    log(shift.olga, 1, [cold])
+    wait_until(2, 6)
+    shift.omar.send(Server.night_log.add_recurrence(march(1), 2))
+    expect shift.standing(2).0 is :reopened
+    wait_until(2, 6, minute: 59)
+    expect shift.standing(1) == (:waiting, 0) and shift.reminder().is_empty()
+
+    wait_until(2, 7)
+    signer = shift.olga.send(Server.nights.one(march(1))).logged?.signed_off?.name
+    if is_in_time {
+      expect shift.standing(1) == (:waiting, 1) and signer == "olga" and shift.reminder().is_empty()
+    } else {
+      expect shift.standing(1) == (:waiting, 0)
+        and signer is none
+        and shift.reminder() == [march(1)]
+    }
+  })
+}
+
+test "case 3: a repairer's sign-off proves every repair but their own" with scenarios, test_tabs {
+  play(() => {
+    shift = Shift()
+    wait_until(4, 12)
+    shift.make_ed_an_operator()
+    for day in 1..=3 { log(shift.ed, day, [cold]) }
+    expect shift.standing(2) == (:closed, 3) and shift.standing(1) == (:waiting, 0)
+    expect shift.uncounted(1) == [
+      "Mon, Mar 1 Tue, Mar 2 Wed, Mar 3 signed off by its repairer, and not by another operator",
+    ]
+    expect shift.credited(2) == [2]
+
+    shift.olga.send(Server.night_log.add_recurrence(march(1), 2))
+    expect shift.standing(1) == (:waiting, 0)
+    log(shift.olga, 2, [cold])
+    expect shift.standing(1) == (:waiting, 1) and shift.credited(2) == [1]
+  })
+}
