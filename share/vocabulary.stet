@@ -30,7 +30,8 @@ pub table Stage | label: Str       | tone: Literal {
 pub type Verdict =
   | before_repair  // The night doesn't follow it, or there isn't one.
   | came_back
-  | no_test  // One of the fault's conditions was missing.
+  | no_test      // One of the fault's conditions was missing.
+  | lacked_then  // It lacked one that the fault had when it began, and has since lost.
   | not_signed_off
   | signed_by_repairer
   | under_way  // It will be proof if the log still says the same at dawn.

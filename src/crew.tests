@@ -44,6 +44,15 @@ pub fn report(operator: TestClient, title: Title, triggers: Triggers) -> Int {
   }))
 }
 
+// Gives a fault these conditions in place of its own.
+pub fn amend(operator: TestClient, number: Int, triggers: Triggers) {
+  was = operator.send(Server.faults.one(number)).report
+  _ = operator.send(Server.reports.amend(number, Edit.of(was, Report {
+    ..was,
+    conditions: triggers,
+  })))
+}
+
 pub fn summary(reader: TestClient, number: Int) -> Summary {
   reader.send(Server.faults.one(number)).summary
 }

@@ -4,7 +4,7 @@ import time { Date }
 import ../share/vocabulary { Stage }
 import ./calendar
 import ./conditions { Condition }
-import ./proving { Case }
+import ./proving { Amendment, Case }
 import ./records { Fault, Night }
 import ./rulebook
 import ./state { State }
@@ -58,9 +58,20 @@ pub fn repairer(db: State, number: Int) -> Text? {
   db.repairs.all().under(number).to_list().last()?.1.signed.user_id
 }
 
+fn amendments(db: State, number: Int) -> List<Amendment> {
+  db.remarks.all().under(number).to_list().filter_map(((_, remark)) => {
+    :amended(was, _) = remark.kind else return none
+    some(Amendment { at: remark.signed.at, had: was.conditions })
+  })
+}
+
 pub fn case_of(db: State, number: Int, saved: Fault) -> Case {
   claim result.number == number and result.conditions == saved.report.conditions
   claim result.repairer == repairer(db, number)
+  claim every moment: Moment {
+    proving.had_at(result, moment) == rulebook.conditions_at(db, number, saved, moment)
+  }
+
   claim result.repairs.is_empty() == not rulebook.is_repaired(db, number)
   claim every moment: Moment {
     rulebook.is_repaired_before(db, number, moment)
@@ -76,7 +87,13 @@ pub fn case_of(db: State, number: Int, saved: Fault) -> Case {
     any key: (Int, Text) { key.0 == number and db.repairs.row(key)?.signed.at == at }
   }
 
-  Case { number, conditions: saved.report.conditions, repairs, repairer: repairer(db, number) }
+  Case {
+    number,
+    conditions: saved.report.conditions,
+    amendments: amendments(db, number),
+    repairs,
+    repairer: repairer(db, number),
+  }
 }
 
 // A fault that has been repaired or seen again is real, so it can't be or stay withdrawn.

@@ -19,6 +19,7 @@ pub data Card {
   repair_shifts: List<Int> = [],
   repairers: List<Text> = [],
   past_needs: List<List<Int>> = [],  // what each repair needed when the next took its place
+  needs_at_dusk: Map<Int, List<Int>> = Map(),  // by day, as noted when each night began
   is_withdrawn: Bool = false,
 }
 
@@ -30,6 +31,8 @@ pub data Diary {
 }
 
 pub data Tally { stage: Stage = :open, proof_days: List<Int> = [], story: List<Happening> = [] }
+
+fn Card.at_dusk(self, day: Int) -> List<Int> { @needs_at_dusk.get(day) else @needs }
 
 pub fn Diary.today(self) -> Int { @shift / 2 }
 pub fn Diary.latest_night(self) -> Int { (@shift - 1) / 2 }
@@ -61,6 +64,7 @@ pub fn Diary.tally(self, card: Card) -> Tally {
       tally.story.push(:came_back(march(day)))
     } else if tally.stage is not :open
         and is_whole_night
+        and card.at_dusk(day).all(id => page.weather.has(id))
         and page.signer is not none
         and page.signer != card.repairers[repairs - 1]
         and (card.past_needs.get(repairs - 1) else card.needs).all(id => page.weather.has(id)) {
@@ -86,7 +90,7 @@ pub fn Diary.prospect(self, card: Card) -> Prospect {
     return :within_reach
   }
 
-  if @after_quiet_night(card, card.needs).proof_days.has(@today()) {
+  if @after_quiet_night(card, card.needs + card.at_dusk(@today())).proof_days.has(@today()) {
     :needs_weather
   } else {
     :too_soon

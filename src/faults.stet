@@ -3,6 +3,7 @@ import time { Date }
 import server/backend { Now, User }
 import ../share/vocabulary { nights_to_close, Verdict }
 import ./calendar
+import ./conditions { Condition }
 import ./desk { Desk, Summary }
 import ./history { Event }
 import ./proving { Case }
@@ -10,7 +11,13 @@ import ./records { Report }
 import ./state { State }
 
 // A night that has been logged since the latest repair, and the fault's conditions that it lacked.
-pub data Trial { key date: Date, verdict: Verdict, missing: List<Int>, is_partial: Bool = false }
+pub data Trial {
+  key date: Date,
+  verdict: Verdict,
+  missing: List<Int>,
+  missing_then: List<Condition> = [],  // for `lacked_then`, those that it had when the night began
+  is_partial: Bool = false,
+}
 
 pub data FaultFile {
   summary: Summary,
@@ -53,14 +60,23 @@ export query one(_user: User, db: State, now: Now, number: Int) -> FaultFile {
 }
 
 fn trials_of(today: Desk, case: Case) -> List<Trial> {
-  today.log
-    .map(night => Trial {
+  today.log.filter_map(night => {
+    verdict = case.verdict(night, today.now)
+    if verdict is :before_repair { return none }
+    var trial = Trial {
       date: night.date,
-      verdict: case.verdict(night, today.now),
+      verdict,
       missing: case.missing_from(night.entry.conditions),
       is_partial: night.is_partial,
-    })
-    .filter(trial => trial.verdict is not :before_repair)
+    }
+
+    if verdict is :lacked_then {
+      lacked = case.conditions_at(night.begins).filter(id => not night.entry.conditions.has(id))
+      trial.missing_then = conditions.among(today.catalog, lacked)
+    }
+
+    some(trial)
+  })
 }
 
 // A repair can wait all summer for a cold night. So this keeps the latest nights, and from before
@@ -71,7 +87,7 @@ fn worth_showing(trials: [Trial]) -> List<Trial> {
     if trial.verdict is :proof { proofs += 1 }
     is_decisive =
       trial.verdict is :came_back or (trial.verdict is :proof and proofs <= nights_to_close)
-    needs_explaining = trial.verdict is :not_signed_off | :signed_by_repairer
+    needs_explaining = trial.verdict is :lacked_then | :not_signed_off | :signed_by_repairer
     if is_decisive or needs_explaining or i >= trials.size - recent_trials { kept.push(trial) }
   }
 

@@ -75,6 +75,7 @@ test "a long wait is cut down to its deciding nights, its puzzling ones and its 
       10 => :came_back
       11 => :not_signed_off
       12 => :signed_by_repairer
+      13 => :lacked_then
       else => :no_test
     }
 
@@ -82,7 +83,7 @@ test "a long wait is cut down to its deciding nights, its puzzling ones and its 
   })
 
   expect worth_showing(trials).map(it => it.date)
-    == [2, 4, 6, 10, 11, 12].map(march) + march(18).through(march(29))
+    == [2, 4, 6, 10, 11, 12, 13].map(march) + march(18).through(march(29))
 }
 
 test "a failed repair isn't sorted as the best proved" with scenarios, test_tabs {

@@ -88,14 +88,11 @@ fn written_events(db: State, today: Desk, number: Int) -> List<Event> {
 // next was recorded, by the conditions that the fault had then.
 fn closing_nights(db: State, today: Desk, case: Case) -> List<Night> {
   (repairs, amended) = (db.repairs.all().under(case.number).to_list(), amendments(db, case.number))
-  var closing = List<Night>()
+  var closing = List<Night>(), as_it_stood = copy case
   for i, (_, repair) in repairs {
-    var as_it_stood = Case {
-      number: case.number,
-      conditions: case.conditions,
-      repairs: [repair.signed.at],
-      repairer: repair.signed.user_id,
-    }
+    as_it_stood.conditions = case.conditions
+    as_it_stood.repairs = [repair.signed.at]
+    as_it_stood.repairer = repair.signed.user_id
 
     var until = today.now
     if repairs.get(i + 1) is some(((_, next_id), next)) {
@@ -105,7 +102,9 @@ fn closing_nights(db: State, today: Desk, case: Case) -> List<Night> {
       }
     }
 
-    standing = as_it_stood.standing(today.log, until)
+    // Later nights can't have closed it, and judging each for every repair would be slow.
+    nights_over = today.log.partition_point(night => night.ends <= until)
+    standing = as_it_stood.standing(today.log[..nights_over], until)
     third = standing.proofs.get(nights_to_close - 1) else continue
     if standing.recurrences.all(date => date > third) {
       closing.append(today.log.filter(night => night.date == third))

@@ -10,8 +10,6 @@ import ./history { Happening }
 import ./main { play }
 import ./nights
 import ./people { invited }
-import ./records { Report }
-import ./reports
 import ./tonight
 
 fn story(reader: TestClient) -> List<Happening> {
@@ -30,15 +28,14 @@ test "a former engineer can't prove their own repair" with scenarios {
   })
 }
 
-test "one operator's amendment can close a cold fault with no cold night" with scenarios {
+test "one operator's amendment can't close a cold fault with no cold night" with scenarios {
   play(() => {
     (olga, ed) = on_duty()
     repair(ed, report(olga, "Dome sticks", [cold, wind]))
     wait_until(4, 12)
     for day in 1..=3 { log(olga, day, [wind]) }
-    was = olga.send(Server.faults.one(1)).report
-    _ = olga.send(Server.reports.amend(1, Edit.of(was, Report { ..was, conditions: [wind] })))
-    expect summary(ed, 1).stage is :closed
+    crew.amend(olga, 1, [wind])
+    expect summary(ed, 1).stage is :waiting and summary(ed, 1).proofs == 0
   })
 }
 

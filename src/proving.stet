@@ -3,9 +3,18 @@ import time { Date }
 import ../share/vocabulary { nights_to_close, Stage, Verdict }
 import ./records { Night }
 
+// When a fault's report was amended, and the conditions that it had until then.
+pub data Amendment { at: Moment, had: List<Int> }
+
 // All that the rule needs to know about a fault. `repairs` has their times, in any order, and
 // `repairer` is the user who recorded the latest.
-pub data Case { number: Int, conditions: List<Int>, repairs: List<Moment>, repairer: Text? }
+pub data Case {
+  number: Int,
+  conditions: List<Int>,
+  amendments: List<Amendment>,  // oldest first
+  repairs: List<Moment>,
+  repairer: Text?,
+}
 
 // The nights that have proved the latest repair, and those on which the fault has come back since.
 pub data Standing { stage: Stage, proofs: List<Date>, recurrences: List<Date> }
@@ -17,9 +26,14 @@ pub spec fn is_proof(case: Case, night: Night, now: Moment) -> Bool {
   case.repairs.size > 0
     and (every repaired in case.repairs { repaired < night.begins })
     and (every condition in case.conditions { night.entry.conditions.has(condition) })
+    and (every condition in had_at(case, night.begins) { night.entry.conditions.has(condition) })
     and not night.entry.came_back.has(case.number)
     and night.ends <= now
     and is_vouched_for(case, night)
+}
+
+pub spec fn had_at(case: Case, moment: Moment) -> [Int] {
+  case.amendments.first_where(it => it.at >= moment)?.had else case.conditions
 }
 
 spec fn is_vouched_for(case: Case, night: Night) -> Bool {
@@ -39,11 +53,23 @@ pub fn Case.missing_from(self, conditions: [Int]) -> List<Int> {
   @conditions.filter(condition => not conditions.has(condition))
 }
 
+// The fault's conditions when a night began. An amendment at that very moment came too late.
+pub fn Case.conditions_at(self, begins: Moment) -> [Int] {
+  for amendment in @amendments {
+    if amendment.at >= begins { return amendment.had }
+  }
+
+  @conditions
+}
+
+// All that a night needs if it begins then. A condition may be listed twice.
+pub fn Case.needs(self, begins: Moment) -> List<Int> { @conditions + @conditions_at(begins) }
+
 // Whether a night that begins then would test the latest repair, if it had these conditions.
 pub fn Case.is_testable(self, begins: Moment, expected: [Int]) -> Bool {
   @repairs.max() is some(repaired)
     and repaired < begins
-    and @conditions.all(condition => expected.has(condition))
+    and @needs(begins).all(condition => expected.has(condition))
 }
 
 // The evening's plan and the morning's count agree, if the night goes as expected and is signed
@@ -64,6 +90,10 @@ pub fn Case.verdict(self, night: Night, now: Moment) -> Verdict {
   if repaired < night.ends and night.entry.came_back.has(@number) { return :came_back }
   if night.begins <= repaired { return :before_repair }
   if not @conditions.all(condition => night.entry.conditions.has(condition)) { return :no_test }
+  if not @conditions_at(night.begins).all(condition => night.entry.conditions.has(condition)) {
+    return :lacked_then
+  }
+
   sign_off = night.signed_off else return :not_signed_off
   if @repairer == sign_off.user_id { return :signed_by_repairer }
   if now < night.ends { :under_way } else { :proof }

@@ -23,7 +23,7 @@ fn hard_nights(days: [Int]) -> List<Night> { days.map(day => night_of(day, [cold
 
 // Fault 7 comes on in cold and wind together.
 fn repaired_at(repairs: List<Moment>) -> Case {
-  Case { number: 7, conditions: [cold, wind], repairs, repairer: "ed" }
+  Case { number: 7, conditions: [cold, wind], amendments: [], repairs, repairer: "ed" }
 }
 
 test "a night needs all of the fault's conditions, and may have more" {
@@ -80,4 +80,20 @@ test "a night that nobody else signed off can count against a repair, but not fo
   expect case.verdict(Night { ..quiet, signed_off: by_ed }, noon(30)) is :signed_by_repairer
   expect case.verdict(Night { ..bad, signed_off: each(none, some(by_ed)) }, bad.begins)
     is :came_back
+}
+
+test "a night needs just what the fault had as it began, and what it has now" {
+  (night, case) = (night_of(6, [cold, wind]), repaired_at([noon(5)]))
+  for (added, removed, verdict) in [
+    (noon(5), night.begins - 1ms, Verdict.proof),
+    (noon(5), night.begins, Verdict.lacked_then),
+    (night.begins - 1ms, noon(9), Verdict.lacked_then),
+    (night.begins, noon(9), Verdict.proof),
+  ] {
+    amendments: List<Amendment> = [
+      Amendment { at: added, had: [cold, wind] },
+      Amendment { at: removed, had: [cold, wind, humid] },
+    ]
+    expect Case { ..case, amendments }.verdict(night, noon(30)) == verdict
+  }
 }

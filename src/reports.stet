@@ -47,7 +47,8 @@ export mutation add(edit db: State, edit tx: Tx, typed: NewFault) -> Int {
   number
 }
 
-// The nights since the latest repair are judged afresh by the new conditions.
+// A condition that's added is asked of every night since the latest repair. One that's taken off is
+// still asked of the nights that have begun, which is why the remark says what the report was.
 export mutation amend(edit db: State, edit tx: Tx, number: Int, change: Edit<Report>) -> Report {
   claim if (old db).faults.row(number) is some(was) and change.over(was.report) returns typed {
     succeeds == (tx.role == rank(:operator) and are_listed(old db, typed.conditions))

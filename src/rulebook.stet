@@ -30,9 +30,21 @@ pub spec fn is_repairer(db: State, number: Int, user_id: Str) -> Bool {
   }
 }
 
+// The fault's conditions just before this moment, which the first amendment since then replaced.
+pub spec fn conditions_at(db: State, number: Int, fault: Fault, moment: Moment) -> [Int] {
+  first = db.remarks.entries().first_where(((key, remark)) => {
+    key.0 == number and remark.kind is :amended(_, _) and remark.signed.at >= moment
+  })
+
+  if first?.1.kind is some(:amended(was, _)) { was.conditions } else { fault.report.conditions }
+}
+
 pub spec fn is_proof(db: State, number: Int, fault: Fault, night: Night, now: Moment) -> Bool {
   is_repaired_before(db, number, night.begins)
     and (every id in fault.report.conditions { night.entry.conditions.has(id) })
+    and (every id in conditions_at(db, number, fault, night.begins) {
+      night.entry.conditions.has(id)
+    })
     and not night.entry.came_back.has(number)
     and night.ends <= now
     and night.signed_off is some(sign_off)

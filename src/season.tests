@@ -124,10 +124,7 @@ fn Scene.take_step(edit self, step: Step) {
     }
     :add_recurrence(ago, number) => @add_recurrence(@diary.latest_night() - ago, number)
     :amend(number, sky) => {
-      was = @operator().send(Server.faults.one(number)).report
-      _ = @operator()
-        .send(Server.reports.amend(number, Edit.of(was, Report { ..was, conditions: ticks(sky) })))
-
+      crew.amend(@operator(), number, ticks(sky))
       @diary.cards[number - 1].needs = ticks(sky)
     }
     :withdraw(number) => @withdraw(number)
@@ -155,7 +152,12 @@ fn Scene.pass(edit self, count: Int) {
   week = 7 * stops.size
   is_new_week = @stop % week + count >= week
   @stop += count
+  next_night = @diary.latest_night() + 1
   @diary.shift = @stop / 3
+  for day in next_night..=@diary.latest_night() {
+    for edit card in @diary.cards { card.needs_at_dusk[day] = card.needs }
+  }
+
   wait(moment_of(@stop) - Clock.now(), jumps: 2)
 
   // A long scene outlasts a sign-in.
@@ -323,5 +325,20 @@ test "only the latest repairer is held back, whenever the crew changes" with sce
     steps.insert(each(1, 4, 6), :rotate)
     var scene = Scene(2)
     scene.run(steps + [:log(3, :everything, none), :hand_over, :log(3, :everything, none)])
+  })
+}
+
+test "a condition that's taken off at any hour is needed by just the nights that had begun"
+    with scenarios {
+  set_time_limit(5m)
+  play(() => {
+    var scene = Scene(2)
+    scene.run([:repair_all, :forecast(:only_cold)])
+    scene.pass(each(2, 3, 5, 6, 9))
+    scene.run([:amend(2, :only_cold), :amend(3, :only_cold), :forecast(:only_cold)])
+    for _ in 0..4 {
+      scene.pass(stops.size)
+      scene.run([:log(1, :only_cold, none)])
+    }
   })
 }

@@ -16,13 +16,14 @@ import ./roles { rank }
 import ./rulebook
 import ./state { stamp, State }
 
-// `missing` has the fault's conditions that aren't expected.
+// `missing` has the conditions that tonight needs and that aren't expected.
 pub data Outlook { fault: Summary, prospect: Prospect, missing: List<Condition> }
 
 // What each prospect means, for a night that begins then and has the expected conditions.
 spec fn Outlook.is_true(self, db: State, begins: Moment, expected: [Int]) -> Bool {
   saved = db.faults.row(@fault.number) else return false
-  lacking = saved.report.conditions.filter(id => not expected.has(id))
+  needed = saved.report.conditions + rulebook.conditions_at(db, @fault.number, saved, begins)
+  lacking = needed.filter(id => not expected.has(id))
   prospect: Prospect = if not rulebook.is_repaired_before(db, @fault.number, begins) {
     :too_soon
   } else if lacking.size == 0 {
@@ -73,10 +74,11 @@ export query plan(_user: User, db: State, now: Now) -> Plan {
   date = calendar.tonight(now)
   forecast = db.forecasts.get(date)
   expected = forecast?.conditions else []
-  faults = Desk(db, now).summaries(db)
+  today = Desk(db, now)
+  faults = today.summaries(db)
   waiting = faults.filter(fault => fault.stage is :waiting).sorted_by(fault => -fault.proofs)
   prove every fault in faults { fault.stage is not :waiting or waiting.has(fault) }
-  outlooks = waiting.map(fault => outlook(db, fault, date, expected))
+  outlooks = waiting.map(fault => outlook(db, today.catalog, fault, date, expected))
   prove every i in 0..waiting.size { outlooks[i].fault.number == waiting[i].number }
   prove every fault in faults {
     fault.stage is not :waiting or any it in outlooks { it.fault.number == fault.number }
@@ -126,17 +128,23 @@ export mutation set_expected(
   db.forecasts.put(date, Forecast { conditions: conditions.checked(db, ticked), signed: stamp(tx) })
 }
 
-fn outlook(db: State, fault: Summary, date: Date, expected: [Int]) -> Outlook {
-  proved require db.faults.row(fault.number) is some(saved)
-    and conditions.are_just(db, fault.conditions, saved.report.conditions)
+fn outlook(
+  db: State,
+  catalog: [Condition],
+  fault: Summary,
+  date: Date,
+  expected: [Int],
+) -> Outlook {
+  proved require db.faults.row(fault.number) is not none and conditions.is_catalog(db, catalog)
   claim succeeds and result.fault == fault and result.is_true(db, calendar.begins(date), expected)
 
   case = desk.case_of(db, fault.number, desk.fault(db, fault.number))
-  missing = conditions.among(fault.conditions, case.missing_from(expected))
   begins = calendar.begins(date)
+  needed = case.needs(begins)
+  missing = conditions.among(catalog, needed.filter(id => not expected.has(id)))
   prospect: Prospect = if case.is_testable(begins, expected) {
     if fault.proofs == nights_to_close - 1 { :closes } else { :tests }
-  } else if not case.is_testable(begins, case.conditions) {
+  } else if not case.is_testable(begins, needed) {
     :too_soon
   } else if missing.all(condition => condition.kind.can_be_arranged) {
     :within_reach

@@ -5,7 +5,8 @@ import server/scenarios { TestClient }
 import ../share/vocabulary { Stage }
 import ./account { signed_in }
 import ./conditions
-import ./crew { cold, log, march, repair, report, summary, wait_until, wind }
+import ./crew { amend, cold, log, march, repair, report, summary, wait_until, wind }
+import ./faults
 import ./main { play }
 import ./night_log
 import ./nights
@@ -116,5 +117,71 @@ test "case 3: a repairer's sign-off proves every repair but their own" with scen
     expect shift.standing(1) == (:waiting, 0)
     log(shift.olga, 2, [cold])
     expect shift.standing(1) == (:waiting, 1) and shift.credited(2) == [1]
+  })
+}
+
+// Olga saves a night's form at 06:00 on its morning.
+fn Shift.work(self, day: Int, ticked: List<Int>, came_back: List<Int> = []) {
+  wait_until(day + 1, 6)
+  log(@olga, day, ticked, came_back: came_back)
+}
+
+fn one_cold_night_of_three() -> Shift {
+  shift = Shift()
+  shift.work(1, [cold, wind])
+  for day in [2, 3] { shift.work(day, [wind]) }
+  shift
+}
+
+test "case 5: a condition that's taken off is still needed by the nights before"
+    with scenarios, test_tabs {
+  play(() => {
+    shift = one_cold_night_of_three()
+    wait_until(4, 12)
+    tab = shift.olga.open_tab("/faults/3/amend")
+    expect tab.has_text(css("form"), "Taking a condition off works only forwards.")
+    for label in ["Deep cold", "Save"] { tab.click(label) }
+    tab.close()
+    expect shift.standing(3) == (:waiting, 1) and shift.credited(2).is_empty()
+    expect shift.uncounted(3) == ["Tue, Mar 2 Wed, Mar 3 lacked Deep cold, which it needed then"]
+
+    for day in [4, 5] { shift.work(day, [wind]) }
+    expect shift.standing(3) == (:waiting, 2)
+    wait_until(6, 7)
+    expect shift.standing(3) == (:closed, 3)
+    expect shift.olga.send(Server.faults.one(3)).history.last()?.what == :closed(march(5))
+  })
+}
+
+test "case 6: at 18:00 it's too late to take a condition off for that night"
+    with scenarios, test_tabs {
+  play(() => {
+    shift = one_cold_night_of_three()
+    wait_until(4, 18)
+    crew.forecast(shift.olga, 4, [wind])
+    amend(shift.olga, 3, [wind])
+    tab = shift.olga.open_tab("/")
+    expect tab.texts(css("#later a")).last() == "Guider drifts"
+    expect tab.texts(css("#later .advice")).last() == "Needs Deep cold"
+    tab.close()
+
+    for day in [4, 5] { shift.work(day, [wind]) }
+    wait_until(6, 7)
+    expect shift.standing(3) == (:waiting, 2)
+    expect shift.credited(4).is_empty() and shift.credited(5) == [3]
+  })
+}
+
+test "case 7: a condition that's added by mistake can be taken off again" with scenarios {
+  play(() => {
+    shift = Shift()
+    for day in 1..=3 { shift.work(day, [cold]) }
+    wait_until(4, 10)
+    expect shift.standing(1) == (:closed, 3)
+    amend(shift.olga, 1, [cold, wind])
+    expect shift.standing(1) == (:waiting, 0)
+    wait_until(4, 11)
+    amend(shift.olga, 1, [cold])
+    expect shift.standing(1) == (:closed, 3)
   })
 }

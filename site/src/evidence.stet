@@ -78,7 +78,7 @@ view NightColumn(trial: Trial, fault: Summary) {
         :came_back => <Icon name={icons.rotate_ccw}/>
         :under_way => <Icon name={icons.hourglass}/>
         :not_signed_off | :signed_by_repairer => <Icon name={icons.pen_off}/>
-        :no_test | :before_repair => "–"
+        :no_test | :lacked_then | :before_repair => "–"
       }
     </span>
   </a>
@@ -93,6 +93,7 @@ fn explanation(trial: Trial, fault: Summary) -> Text {
     :no_test if trial.is_partial => "its conditions aren't logged yet"
     :no_test =>
       "lacked {names(fault.conditions.filter(condition => trial.missing.has(condition.id)))}"
+    :lacked_then => "lacked {names(trial.missing_then)}, which it needed then"
     :not_signed_off => "not signed off, which takes a save from 05:00 on"
     :signed_by_repairer => "signed off by its repairer, and not by another operator"
     :before_repair => "before the repair"

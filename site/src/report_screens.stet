@@ -57,9 +57,12 @@ view AmendReport(number: Int) at "/faults/{number}/amend" in Shell {
       }
     >
       <ReportFields report={edit @draft} catalog={@catalog} saved_ticks={@file.report.conditions}/>
+      <p class="muted">
+        "Taking a condition off works only forwards. Any night that has begun still needs it, as tonight does from 18:00."
+      </p>
       if @file.summary.stage is :waiting | :closed {
         <p class="alert warning">
-          "If you change the conditions, the nights since the repair are counted again. That can close the fault, or put it back to awaiting proof."
+          "If you add a condition, the nights since the repair are counted again. That can put a closed fault back to awaiting proof."
         </p>
       }
       <drafts.Autosave name="amendment"/>
