@@ -98,6 +98,29 @@ test "a retired condition leaves the forms, unless a repair is waiting for it"
   })
 }
 
+test "a retired condition that was taken off a fault is offered for the nights that need it"
+    with scenarios, test_tabs {
+  play(() => {
+    (olga, ed) = crew.on_duty()
+    crew.repair(ed, crew.report(olga, "Slit jams", [crew.cold, crew.spectrograph]))
+    crew.wait_until(1, 19)
+    crew.amend(olga, 1, [crew.cold])
+    retire(crew.spectrograph)
+    tab = olga.open_tab("/")
+    expect tab.texts(css(".choice")).has("Spectrograph")
+
+    crew.wait_until(2, 19)
+    for address in ["/", "/nights/2027-02-28/log", "/nights/2027-03-02/log"] {
+      tab.visit(address)
+      expect not tab.texts(css(".choice")).has("Spectrograph")
+    }
+
+    tab.visit("/nights/2027-03-01/log")
+    for label in ["Deep cold", "Spectrograph", "Save the log"] { tab.click(label) }
+    expect crew.summary(ed, 1).proofs == 1
+  })
+}
+
 pub fn retire(id: Int) {
   admin = signed_in("admin")
   was = copy among(admin.send(Server.conditions.list()), [id])[0]

@@ -5,7 +5,7 @@ import server/backend { Now, Tx, User }
 import ./access
 import ./calendar
 import ./conditions
-import ./desk
+import ./desk { Desk }
 import ./records { Entry, Night, Stamp }
 import ./roles { rank }
 import ./rulebook { are_listed, are_same_ticks, had_been_seen }
@@ -23,6 +23,19 @@ export query is_too_early(user: User, now: Now, date: Date) -> Bool {
   access.permit(user.role, :log_night)
   check_begun(calendar.begins(date), now)
   now < calendar.sign_off_opens(date)
+}
+
+// The conditions that waiting repairs still need of this night, though their faults have lost them.
+// The form has to offer those even if they've been retired.
+export query still_needed(user: User, db: State, now: Now, date: Date) -> List<Int> {
+  access.permit(user.role, :log_night)
+  (today, begins) = (Desk(db, now), calendar.begins(date))
+  db.faults.all().to_list().flat_map(((number, saved)) => {
+    case = desk.case_of(db, number, saved)
+    lost = case.conditions_at(begins).filter(id => not case.conditions.has(id))
+    if lost.is_empty() or not case.is_testable(begins, case.needs(begins)) { return [] }
+    if case.standing(today.log, now).stage is :waiting { lost } else { [] }
+  })
 }
 
 export mutation save(edit db: State, edit tx: Tx, date: Date, change: Edit<Entry>) -> Entry {

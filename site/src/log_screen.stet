@@ -18,12 +18,14 @@ import ./layout { Shell }
 view LogScreen(date: Date) at "/nights/{date}/log" in Shell {
   live entry = await Server.night_log.entry(date)
   live is_too_early = await Server.night_log.is_too_early(date)
+  live still_needed = await Server.night_log.still_needed(date)
   live catalog = await Server.conditions.list()
   live all_faults = await Server.faults.all()
   live known = @all_faults.filter(fault => fault.first_seen <= date)
   var draft = Draft.of(@entry)
   var search = ""
-  live in_use = @entry.conditions + (@draft.conditions.value() else []) + awaited(@known)
+  live in_use =
+    @entry.conditions + (@draft.conditions.value() else []) + awaited(@known) + @still_needed
 
   <title>"Log the night of {locale.date(date)}"</title>
   <main class="flow narrow">

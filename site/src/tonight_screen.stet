@@ -80,6 +80,8 @@ view HowItWorks() {
 }
 
 view Expected(plan: Plan, catalog: [Condition], may_change: Bool) {
+  missing = plan.waiting.flat_map(outlook => outlook.missing.map(it => it.id))
+
   <div class="card stack">
     <h2>"Expected tonight"</h2>
     if catalog.is_empty() {
@@ -87,7 +89,7 @@ view Expected(plan: Plan, catalog: [Condition], may_change: Bool) {
     }
     <ConditionPicker
       catalog={catalog}
-      in_use={plan.expected + awaited(plan.waiting.map(it => it.fault))}
+      in_use={plan.expected + awaited(plan.waiting.map(it => it.fault)) + missing}
     >
       view checkbox(condition) {
         <ExpectedBox plan={plan} id={condition.id} disabled={not may_change}/>
