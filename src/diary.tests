@@ -20,6 +20,7 @@ pub data Card {
   repairers: List<Text> = [],
   past_needs: List<List<Int>> = [],  // what each repair needed when the next took its place
   needs_at_dusk: Map<Int, List<Int>> = Map(),  // by day, as noted when each night began
+  struck_days: List<Int> = [],  // one for each time that a recurrence was struck out
   is_withdrawn: Bool = false,
 }
 
@@ -41,7 +42,12 @@ pub fn Diary.page(self, day: Int) -> Page {
   @versions.get(day)?.last() else Page { is_partial: true }
 }
 
+pub fn Diary.struck_by(self, day: Int, page: Page) -> List<Int> {
+  @page(day).came_back.filter(number => not page.came_back.has(number))
+}
+
 pub fn Diary.write(edit self, day: Int, page: Page) {
+  for number in @struck_by(day, page) { @cards[number - 1].struck_days.push(day) }
   edit versions = @versions.get_or_insert(day, [])
   if versions.last() != page { versions.push(page) }
 }

@@ -15,9 +15,13 @@ pub type Happening =
   | withdrawn
   | repaired
   | came_back(night: Date)
+  | struck_out(night: Date)  // a recurrence that a correction removed
   | closed(night: Date)
 
-pub data Event { what: Happening, text: Text = "", by: Byline }
+// The correction that struck out a recurrence.
+pub data Strike { by: Byline }
+
+pub data Event { what: Happening, text: Text = "", by: Byline, strike: Strike? = none }
 
 // Oldest first. A night may be logged days later, so its events go by when it ended.
 pub fn of(db: State, today: Desk, case: Case, fault: Fault) -> List<Event> {
@@ -45,17 +49,34 @@ fn night_events(db: State, today: Desk, case: Case) -> List<(Moment, Event)> {
   })
 
   for night in today.log {
-    if not night.entry.came_back.has(case.number) { continue }
-    event = Event {
-      what: :came_back(night.date),
-      text: night.entry.notes,
-      by: byline(db, night.signed),
+    versions = db.replaced.all().under(night.date).values() + [night]
+    for event in recurrences(db, case.number, night.date, versions) {
+      timed.push((min(night.ends, event.by.at), event))
     }
-
-    timed.push((min(night.ends, night.signed.at), event))
   }
 
   timed
+}
+
+// Each time that a night's log has said that the fault came back. The versions are oldest first.
+fn recurrences(db: State, number: Int, date: Date, versions: [Night]) -> List<Event> {
+  var events = List<Event>(), standing: Night? = none
+  for version in versions {
+    if version.entry.came_back.has(number) {
+      // Signing off a colleague's log doesn't put one's name on their words.
+      if standing?.entry != version.entry { standing = version }
+    } else if standing.take() is some(struck) {
+      strike = Strike { by: byline(db, version.signed) }
+      events.push(Event { ..as_logged(db, :struck_out(date), struck), strike })
+    }
+  }
+
+  if standing is some(night) { events.push(as_logged(db, :came_back(date), night)) }
+  events
+}
+
+fn as_logged(db: State, what: Happening, night: Night) -> Event {
+  Event { what, text: night.entry.notes, by: byline(db, night.signed) }
 }
 
 fn written_events(db: State, today: Desk, number: Int) -> List<Event> {

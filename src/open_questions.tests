@@ -24,7 +24,8 @@ test "a former engineer can't prove their own repair" with scenarios {
     log(olga, 1, [cold], came_back: [1])
     signed_in("admin").send(Server.people.set_role(fran_id, :operator))
     for day in 1..=3 { log(fran, day, [cold]) }
-    expect story(olga) == [:reported, :repaired] and summary(olga, 1).proofs == 0
+    expect story(olga) == [:reported, :repaired, :struck_out(march(1))]
+      and summary(olga, 1).proofs == 0
   })
 }
 

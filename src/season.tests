@@ -7,6 +7,7 @@ import ./conditions
 import ./crew { cold, march, spectrograph, wind }
 import ./diary { Card, Diary, Page }
 import ./faults
+import ./history { Happening }
 import ./main { play }
 import ./night_log
 import ./nights
@@ -225,6 +226,8 @@ fn Scene.compare_fault(self, card: Card) {
   expect file.can_be_withdrawn == @can_be_withdrawn(card)
   expect file.history.map(it => it.what).filter(it => it is :repaired | :came_back(_) | :closed(_))
     == tally.story
+  expect file.history.map(it => it.what).filter(it => it is :struck_out(_))
+    == card.struck_days.sorted().map(day => Happening.struck_out(march(day)))
 
   charted = file.trials.filter(it => it.verdict is :proof).map(it => it.date)
   expect charted.all(date => tally.proof_days.map(march).has(date))

@@ -22,6 +22,8 @@
   background: color-mix(in oklab, currentColor 14%, transparent);
 }
 
+.strike { margin-top: 0.5rem; padding-left: 0.75rem; border-left: 2px solid var(--border) }
+
 .history :global(small) { display: inline-block }
 .comment { gap: 0.5rem; padding-left: 2.75rem }
 .comment textarea { width: 100% }

@@ -27,12 +27,18 @@ pub view History(events: [Event]) {
           :came_back(night) => <Heading tone="danger" title="Came back" night={night}>
             <Icon name={icons.rotate_ccw}/>
           </Heading>
+          :struck_out(night) => <Heading tone="muted" title="Struck out: came back" night={night}>
+            <Icon name={icons.eraser}/>
+          </Heading>
           :closed(night) => <Heading tone="success" title="Closed" night={night}>
             <Icon name={icons.check}/>
           </Heading>
         }
         <Signature by={item.by}/>
         if not item.text.is_blank() { <p class="written">{item.text}</p> }
+        if item.strike is some(strike) {
+          <div class="strike"><Signature by={strike.by} did="Struck out by "/></div>
+        }
       </li>
     }
   </ol>
