@@ -102,6 +102,14 @@ pub fn sign_offs_are_true(before: State, after: State, tx: Tx) -> Bool {
   })
 }
 
+pub fn strikes_have_reasons(before: State, after: State) -> Bool {
+  after.nights.all_changes(before.nights, (_, was, is_now) => {
+    (some(earlier), some(night)) = (was, is_now) else return true
+    night.reason is not none
+      or earlier.entry.came_back.all(number => night.entry.came_back.has(number))
+  })
+}
+
 pub fn versions_stay(before: State, after: State) -> Bool {
   is_kept = after.nights.all_changes(before.nights, (date, was, is_now) => {
     night = was else return true

@@ -7,9 +7,9 @@ import ./calendar
 import ./conditions
 import ./desk { Summary }
 import ./faults
-import ./night_log
+import ./night_log { LogForm }
 import ./people { invited }
-import ./records { Entry, Report, Title, Triggers }
+import ./records { Notes, Report, Title, Triggers }
 import ./repairs
 import ./reports { NewFault }
 import ./tonight
@@ -62,10 +62,19 @@ pub fn repair(engineer: TestClient, number: Int) {
 }
 
 // Logs a night in March, or corrects its log.
-pub fn log(operator: TestClient, day: Int, ticked: List<Int>, came_back: List<Int> = []) {
+pub fn log(
+  operator: TestClient,
+  day: Int,
+  ticked: List<Int>,
+  came_back: List<Int> = [],
+  reason: Notes = "",
+) {
   was = operator.send(Server.night_log.entry(march(day)))
   _ = operator.send(
-    Server.night_log.save(march(day), Edit.of(was, Entry { conditions: ticked, came_back }))
+    Server.night_log.save(
+      march(day),
+      Edit.of(was, LogForm { conditions: ticked, came_back, reason }),
+    )
   )
 }
 

@@ -5,7 +5,7 @@ import ./account { byline, Byline }
 import ./conditions { Condition }
 import ./desk { Desk }
 import ./proving { Case }
-import ./records { Fault, Night, Report }
+import ./records { Explanation, Fault, Night, Report }
 import ./state { State }
 
 pub type Happening =
@@ -18,8 +18,8 @@ pub type Happening =
   | struck_out(night: Date)  // a recurrence that a correction removed
   | closed(night: Date)
 
-// The correction that struck out a recurrence.
-pub data Strike { by: Byline }
+// The correction that struck out a recurrence. One from before reasons were asked for has none.
+pub data Strike { by: Byline, reason: Explanation? }
 
 pub data Event { what: Happening, text: Text = "", by: Byline, strike: Strike? = none }
 
@@ -66,7 +66,7 @@ fn recurrences(db: State, number: Int, date: Date, versions: [Night]) -> List<Ev
       // Signing off a colleague's log doesn't put one's name on their words.
       if standing?.entry != version.entry { standing = version }
     } else if standing.take() is some(struck) {
-      strike = Strike { by: byline(db, version.signed) }
+      strike = Strike { by: byline(db, version.signed), reason: version.reason }
       events.push(Event { ..as_logged(db, :struck_out(date), struck), strike })
     }
   }

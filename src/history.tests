@@ -1,6 +1,7 @@
 import calls { Edit }
 import test_tabs { css }
 import server/scenarios
+import ./calendar
 import ./crew { cold, log, march, on_duty, repair, report, wait_until }
 import ./faults
 import ./main { play }
@@ -112,11 +113,11 @@ test "each recurrence that's struck out stays where it stood, as it was logged"
     log(olga, 1, [cold], came_back: [dome])
     repair(ed, dome)
     wait_until(2, 9)
-    log(pia, 1, [cold])
+    log(pia, 1, [cold], reason: "It was the interlock.")
     wait_until(2, 10)
     log(pia, 1, [cold], came_back: [dome])
     wait_until(2, 11)
-    for ticked in [[cold], [crew.wind]] { log(olga, 1, ticked) }
+    for ticked in [[cold], [crew.wind]] { log(olga, 1, ticked, reason: "Pia was right.") }
 
     tab = ed.open_tab("/faults/1")
     struck = "Struck out: came back on the night of Mar 1, 2027"
@@ -127,6 +128,7 @@ test "each recurrence that's struck out stays where it stood, as it was logged"
       "pia · Mar 2, 2027, 10:00",
       "Struck out by olga · Mar 2, 2027, 11:00",
     ]
+    expect tab.texts(css(".strike p")) == ["It was the interlock.", "Pia was right."]
   })
 }
 
@@ -141,4 +143,13 @@ test "a recurrence stays in its writer's name when a colleague signs the night o
     log(pia, 1, [cold], came_back: [dome])
     expect ed.send(Server.faults.one(dome)).history == before
   })
+}
+
+test "a strike-out from before reasons were asked for is shown with none" {
+  (begins, ends) = (calendar.begins(march(1)), calendar.ends(march(1)))
+  signed = records.Stamp { user_id: "olga", at: ends }
+  quiet = Night { date: march(1), begins, ends, entry: records.Entry {}, signed, version: 2 }
+  bad = Night { ..quiet, entry: records.Entry { came_back: [1] }, version: 1 }
+  expect recurrences(State {}, 1, march(1), [bad, quiet]).map(it => (it.what, it.strike))
+    == [(:struck_out(march(1)), Strike { by: Byline { name: "", at: ends }, reason: none })]
 }

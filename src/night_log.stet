@@ -6,16 +6,39 @@ import ./access
 import ./calendar
 import ./conditions
 import ./desk { Desk }
-import ./records { Entry, Night, Stamp }
+import ./records { Entry, Explanation, Night, Notes, Stamp }
 import ./roles { rank }
 import ./rulebook { are_listed, are_same_ticks, had_been_seen }
 import ./state { stamp, State }
 
+// A night's entry, and the reason for any recurrences that it strikes out. That's asked afresh of
+// each correction, and is here so that it stays on the device with the rest of a half-written log.
+pub data LogForm {
+  conditions: List<Int> = [],
+  came_back: List<Int> = [],
+  notes: Notes = "",
+  reason: Notes = "",
+}
+
+fn form_for(saved: Entry) -> LogForm {
+  claim result.entry() == saved
+
+  LogForm { conditions: saved.conditions, came_back: saved.came_back, notes: saved.notes }
+}
+
+fn LogForm.entry(self) -> Entry {
+  claim result.conditions == @conditions
+    and result.came_back == @came_back
+    and result.notes == @notes
+
+  Entry { conditions: @conditions, came_back: @came_back, notes: @notes }
+}
+
 // What the form begins from, which is blank for a night that hasn't been logged.
-export query entry(user: User, db: State, now: Now, date: Date) -> Entry {
+export query entry(user: User, db: State, now: Now, date: Date) -> LogForm {
   access.permit(user.role, :log_night)
   check_begun(calendar.begins(date), now)
-  saved_entry(db, date)
+  form_for(saved_entry(db, date))
 }
 
 // Whether saving the form now would leave the night still to be signed off.
@@ -38,10 +61,21 @@ export query still_needed(user: User, db: State, now: Now, date: Date) -> List<I
   })
 }
 
-export mutation save(edit db: State, edit tx: Tx, date: Date, change: Edit<Entry>) -> Entry {
-  claim if change.over(saved_entry(old db, date)) returns typed {
-    succeeds == (tx.role == rank(:operator) and can_be_logged(old db, date, typed, tx.now))
-      and if succeeds { is_logged(db, date, typed, is_partial: false) }
+export mutation save(edit db: State, edit tx: Tx, date: Date, change: Edit<LogForm>) -> LogForm {
+  spec was = saved_entry(old db, date)
+  claim if change.over(form_for(was)) returns typed {
+    succeeds
+        == (tx.role == rank(:operator)
+          and can_be_logged(old db, date, typed.entry(), tx.now)
+          and may_strike(was, typed))
+      and if succeeds { is_logged(db, date, typed.entry(), is_partial: false) }
+  }
+
+  // The reason that was typed is the one on record.
+  claim if succeeds and change.over(form_for(was)) returns typed {
+    every number in was.came_back {
+      typed.came_back.has(number) or db.nights.row(date)?.reason == typed.reason
+    }
   }
 
   // From 05:00 on, any save signs the night off, and before that none does.
@@ -52,14 +86,28 @@ export mutation save(edit db: State, edit tx: Tx, date: Date, change: Edit<Entry
 
   // A screen that's behind saves nothing.
   claim if succeeds {
-    change.over(saved_entry(old db, date)) returns _ and changes_only(old db, db, date)
+    change.over(form_for(was)) returns _ and changes_only(old db, db, date)
   }
 
   access.permit(tx.role, :log_night)
-  typed = change.over(saved_entry(db, date))
+  saved = saved_entry(db, date)
+  typed = change.over(form_for(saved))
   check_begun(calendar.begins(date), tx.now)
+  reason = reason_to_strike(saved, typed)
   signed_off = if tx.now < calendar.sign_off_opens(date) { none } else { some(stamp(tx)) }
-  write(edit db, tx, date, typed, signed_off, is_partial: false)
+  form_for(write(edit db, tx, date, typed.entry(), signed_off, reason, is_partial: false))
+}
+
+// Returns none if the form strikes out no recurrence.
+fn reason_to_strike(saved: Entry, typed: LogForm) -> Explanation? {
+  struck = saved.came_back.filter(number => not typed.came_back.has(number))
+  if struck.is_empty() { return none }
+  Explanation.of(typed.reason)
+    else fail calls.invalid("Give a reason for striking out a recurrence.", field: "reason")
+}
+
+spec fn may_strike(was: Entry, typed: LogForm) -> Bool {
+  every number in was.came_back { typed.came_back.has(number) or not typed.reason.is_blank() }
 }
 
 // This only adds to the log, so it can't undo what a colleague has saved meanwhile.
@@ -85,7 +133,15 @@ export mutation add_recurrence(edit db: State, edit tx: Tx, date: Date, number: 
   saved = db.nights.get(date)
   var longer = saved_entry(db, date)
   longer.came_back.push(number)
-  _ = write(edit db, tx, date, longer, saved?.signed_off, is_partial: saved?.is_partial else true)
+  _ = write(
+    edit db,
+    tx,
+    date,
+    longer,
+    saved?.signed_off,
+    reason: none,
+    is_partial: saved?.is_partial else true,
+  )
 }
 
 fn saved_entry(db: State, date: Date) -> Entry { db.nights.get(date)?.entry else Entry {} }
@@ -122,6 +178,7 @@ fn write(
   date: Date,
   typed: Entry,
   signed_off: Stamp?,
+  reason: Explanation?,
   is_partial: Bool,
 ) -> Entry {
   proved require calendar.begins(date) <= tx.now
@@ -148,6 +205,7 @@ fn write(
     version: (saved?.version else 0) + 1,
     is_partial,
     signed_off,
+    reason,
   })
 
   new_entry

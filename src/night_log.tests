@@ -3,6 +3,7 @@ import test_tabs { css, role }
 import server/scenarios
 import ./account { signed_in }
 import ./crew { cold, log, march, on_duty, repair, report, summary, wait_until, wind }
+import ./faults
 import ./main { play }
 import ./nights
 import ./people { invited }
@@ -44,7 +45,7 @@ test "a night counts once however often it's saved, and follows its corrections"
 
     log(olga, 1, [cold], came_back: [dome])
     expect summary(ed, dome).stage is :reopened
-    log(olga, 1, [wind])
+    log(olga, 1, [wind], reason: "It was the interlock.")
     expect summary(ed, dome).proofs == 0 and summary(ed, dome).stage is :waiting
   })
 }
@@ -66,7 +67,7 @@ test "nobody but an operator can log a night or correct one" with scenarios {
   play(() => {
     ((olga, _), (other, _)) = (on_duty(), invited("zed", each(:engineer, :admin, :viewer)))
     if each(false, true) { log(olga, 0, []) }
-    saving = Server.night_log.save(march(0), Edit.of(Entry {}, Entry { conditions: [cold] }))
+    saving = Server.night_log.save(march(0), Edit.of(LogForm {}, LogForm { conditions: [cold] }))
     recurring = Server.night_log.add_recurrence(march(0), report(olga, "Dome sticks", [cold]))
     expect other.send(recurring) fails e and e.kind is :forbidden
     expect other.send(saving) fails e
@@ -79,7 +80,7 @@ test "a log is refused if it couldn't be true" with scenarios {
     (olga, _) = on_duty()
     dome = report(olga, "Dome sticks", [cold])
     for date in [march(1), Date { year: 9999, month: 12, day: 31 }] {
-      expect olga.send(Server.night_log.save(date, Edit.of(Entry {}, Entry {}))) fails e
+      expect olga.send(Server.night_log.save(date, Edit.of(LogForm {}, LogForm {}))) fails e
         and e.message.contains("That night hasn't begun.")
     }
 
@@ -111,7 +112,7 @@ test "a correction is saved once, even if the server crashes or its disk fails" 
     (olga, _) = on_duty()
     log(olga, 0, [cold])
     same_call = olga.with_header("idempotency-key", "correction")
-    (was, corrected) = (Entry { conditions: [cold] }, Entry { conditions: [wind] })
+    (was, corrected) = (LogForm { conditions: [cold] }, LogForm { conditions: [wind] })
     correcting = Server.night_log.save(march(0), Edit.of(was, corrected))
     _ = simulate(() => same_call.post_call(correcting))
     _ = same_call.send(correcting)
@@ -154,7 +155,7 @@ test "of a sign-off and a recurrence at the same moment, neither is lost unnotic
       }
 
       olga.post_call(
-        Server.night_log.save(march(0), Edit.of(Entry {}, Entry { conditions: [cold] }))
+        Server.night_log.save(march(0), Edit.of(LogForm {}, LogForm { conditions: [cold] }))
       )
     }))
 
@@ -167,7 +168,58 @@ test "of a sign-off and a recurrence at the same moment, neither is lost unnotic
   })
 }
 
+fn reasons(reader: scenarios.TestClient, number: Int) -> List<Text?> {
+  history = reader.send(Server.faults.one(number)).history
+  history.filter_map(it => it.strike).map(it => it.reason.map(reason => Text(reason)))
+}
+
+test "one reason covers a save's strike-outs, and no later one's" with scenarios {
+  play(() => {
+    (olga, _) = on_duty()
+    for _ in 0..3 { _ = report(olga, "Dome sticks", [cold]) }
+    log(olga, 0, [cold], came_back: [1, 2])
+    expect log(
+      olga,
+      0,
+      [wind],
+      came_back: [2, 3],
+      reason: each("", " \n", "\u{a0}\u{200b}"),
+    ) fails e and e.message == "Give a reason for striking out a recurrence."
+    expect olga.send(Server.night_log.entry(march(0)))
+      == LogForm { conditions: [cold], came_back: [1, 2] }
+
+    longest = Notes.of("ñ".repeat(4_000)) else panic("that fits")
+    log(olga, 0, [cold], came_back: [3], reason: longest)
+    expect log(olga, 0, [cold]) fails e and e.kind is :invalid
+    log(olga, 0, [cold], reason: "Nor that one.")
+    expect reasons(olga, 1) == [Text(longest)] and reasons(olga, 2) == [Text(longest)]
+    expect reasons(olga, 3) == ["Nor that one."]
+  })
+}
+
 // ## Through the page
+
+test "a reason stays on the device with its log, and is refused if it's too long"
+    with scenarios, test_tabs {
+  set_time_limit(2m)
+  play(() => {
+    (olga, _) = on_duty()
+    log(olga, 0, [cold], came_back: [report(olga, "Dome sticks", [cold])])
+    tab = olga.open_tab("/nights/2027-02-28/log")
+    expect not tab.is_visible("Reason for striking out")
+    tab.click("F-1 Dome sticks came back")
+    tab.type("Reason for striking out", "x".repeat(4_001))
+    tab.click("Save the log")
+    expect tab.has_text(css("form"), "Keep this to 4,000 characters.")
+
+    tab.type("Reason for striking out", "It was the interlock.")
+    tab.reload()
+    tab.click("Save the log")
+    expect reasons(olga, 1) == ["It was the interlock."]
+    tab.click("Edit the log")
+    expect not tab.is_visible("Reason for striking out")
+  })
+}
 
 test "an early log says that it needs saving again, and the night log shows who did"
     with scenarios, test_tabs {
@@ -236,6 +288,7 @@ test "an operator logs a night, and later adds a fault that came back" with scen
 
     tab.click("Edit the log")
     tab.click("F-1 Dome sticks came back")
+    tab.type("Reason for striking out", "It was the interlock.")
     tab.click("Save the log")
     expect tab.texts(css("[aria-label='The log'] a")) == ["F-2 Guider drifts"]
   })
@@ -254,9 +307,9 @@ test "an operator can't unknowingly save over a colleague's recurrence" with sce
     expect tab.address() == "/nights/2027-03-01/log" and tab.is_checked("F-1 Dome sticks came back")
     tab.click("Save the log")
     expect olga.send(Server.night_log.entry(march(1)))
-      == Entry { conditions: [cold], came_back: [dome] }
+      == LogForm { conditions: [cold], came_back: [dome] }
 
-    stale = Edit.of(Entry {}, Entry { conditions: [cold] })
+    stale = Edit.of(LogForm {}, LogForm { conditions: [cold] })
     expect pia.send(Server.night_log.save(march(1), stale)) fails e
       and e.code == "changed_elsewhere"
   })
@@ -286,7 +339,7 @@ test "a closed fault is reopened from its own screen, and the rest of the log st
     tab.click("Log it")
     tab.click("Save the log")
     expect olga.send(Server.night_log.entry(march(4)))
-      == Entry { conditions: [cold], came_back: [1, guider] }
+      == LogForm { conditions: [cold], came_back: [1, guider] }
     tab.click("F-1 Dome sticks")
     expect tab.is_visible("The repair didn't hold")
   })
@@ -388,7 +441,7 @@ test "a half-written log is still there after a look at the plan" with scenarios
     for label in ["Deep cold", "F-1 Dome sticks came back"] { tab.click(label) }
     for label in ["Tonight", "Log tonight", "Save the log"] { tab.click(label) }
     expect olga.send(Server.night_log.entry(march(0)))
-      == Entry { conditions: [cold], came_back: [1] }
+      == LogForm { conditions: [cold], came_back: [1] }
   })
 }
 

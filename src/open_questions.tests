@@ -23,6 +23,7 @@ test "a former engineer can't prove their own repair" with scenarios {
     wait_until(4, 12)
     log(olga, 1, [cold], came_back: [1])
     signed_in("admin").send(Server.people.set_role(fran_id, :operator))
+    log(olga, 1, [cold], reason: "It was the interlock.")
     for day in 1..=3 { log(fran, day, [cold]) }
     expect story(olga) == [:reported, :repaired, :struck_out(march(1))]
       and summary(olga, 1).proofs == 0

@@ -56,8 +56,9 @@ pub data Night {
   entry: Entry,
   signed: Stamp,
   version: Int = 1,
-  is_partial: Bool = false,   // It has only had recurrences added, so its conditions aren't known.
+  is_partial: Bool = false,  // It has only had recurrences added, so its conditions aren't known.
   signed_off: Stamp? = none,  // the last save of its form, unless that was before 05:00
+  reason: Explanation? = none,  // why this version struck out recurrences, if it did
 } where begins < ends
 
 pub Night is store.Row {

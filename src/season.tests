@@ -12,7 +12,7 @@ import ./main { play }
 import ./night_log
 import ./nights
 import ./people { invited }
-import ./records { Report, Triggers }
+import ./records { Notes, Report, Triggers }
 import ./reports { NewFault, withdraw_as }
 import ./tonight
 
@@ -174,12 +174,24 @@ fn Scene.could_be_true(self, day: Int, page: Page) -> Bool {
 
 fn Scene.log(edit self, day: Int, page: Page) {
   if @could_be_true(day, page) {
-    crew.log(@operator(), day, page.weather, came_back: page.came_back)
+    is_striking = not @diary.struck_by(day, page).is_empty()
+    if is_striking {
+      expect crew.log(@operator(), day, page.weather, came_back: page.came_back) fails e
+        and e.kind is :invalid
+    }
+
+    reason: Notes = if is_striking { "A mistake." } else { "" }
+    crew.log(@operator(), day, page.weather, came_back: page.came_back, reason: reason)
     is_past_five = @stop >= day * stops.size + 5  // Only a night's last stop is that late.
     @diary.write(day, Page { ..page, signer: if is_past_five { @operator_name() } else { none } })
   } else {
-    expect crew.log(@operator(), day, page.weather, came_back: page.came_back) fails e
-      and e.kind is :invalid
+    expect crew.log(
+      @operator(),
+      day,
+      page.weather,
+      came_back: page.came_back,
+      reason: "A mistake.",
+    ) fails e and e.kind is :invalid
   }
 }
 

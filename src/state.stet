@@ -126,6 +126,12 @@ pub State is saved_state.Stored {
     )
     proved require kept_sign_offs
 
+    kept_reasons = tx.keeps_rule(
+      "a recurrence is struck out only with a reason",
+      change_rules.strikes_have_reasons(before, after),
+    )
+    proved require kept_reasons
+
     kept_versions = tx.keeps_rule(
       "a correction keeps what it replaced, and no earlier version is made up",
       change_rules.versions_stay(before, after),

@@ -3,7 +3,7 @@
 import time { Date }
 import ../share/vocabulary { Role }
 import ./calendar
-import ./records { Entry, Report }
+import ./records { Entry, Explanation, Report }
 
 const cold = Condition { name: "Deep cold", kind: :weather }
 
@@ -178,6 +178,21 @@ test "nobody's sign-off is left on a log that has been made to prove more" {
   expect can_keep_sign_off(Entry { came_back: [1, 2] })
   expect not can_keep_sign_off(Entry { conditions: [1], came_back: [1] })
   expect not can_keep_sign_off(Entry {})
+}
+
+// The sample's log has fault 1 coming back, and then Ann strikes that out.
+fn strike_out(reason: Explanation?) -> (State, State) {
+  var before = sample_state()
+  before.nights.put(march_1, log_of(1, by_bo, entry: Entry { came_back: [1] }))
+  var after = copy before
+  after.nights.put(march_1, Night { ..log_of(1, by_ann), reason })
+  (before, after)
+}
+
+test "a recurrence is struck out only with a reason" {
+  reason: Explanation? = each(none, some("A mistake."))
+  (before, after) = strike_out(reason)
+  expect change_rules.strikes_have_reasons(before, after) == (reason is not none)
 }
 
 fn keep_version_2(edit db: State) {

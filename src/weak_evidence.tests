@@ -185,3 +185,39 @@ test "case 7: a condition that's added by mistake can be taken off again" with s
     expect shift.standing(1) == (:closed, 3)
   })
 }
+
+test "case 8: a recurrence is struck out with a reason, and stays on record"
+    with scenarios, test_tabs {
+  play(() => {
+    shift = Shift()
+    for day in 1..=3 {
+      shift.work(day, [cold], came_back: if day == 2 { [1] } else { [] })
+    }
+
+    wait_until(4, 12)
+    tab = shift.omar.open_tab("/nights/2027-03-02/log")
+    tab.click("F-1 Dome sticks came back")
+    for reason in ["", "   "] {
+      tab.type("Reason for striking out", reason)
+      tab.click("Save the log")
+      expect tab.has_text(css("form"), "Give a reason for striking out a recurrence.")
+      expect shift.standing(1).0 is :reopened
+    }
+
+    tab.type("Reason for striking out", "Ticked the wrong fault")
+    tab.click("Save the log")
+    expect shift.standing(1) == (:closed, 3)
+    tab.visit("/faults/1")
+    struck = "Struck out: came back on the night of Mar 2, 2027"
+    strike = "Struck out by omar · Mar 4, 2027, 12:00 Ticked the wrong fault"
+    expect tab.texts(css(".history strong"))[2..] == [struck, "Closed on the night of Mar 3, 2027"]
+    expect tab.texts(css(".strike")) == [strike]
+
+    shift.olga.send(Server.night_log.add_recurrence(march(2), 1))
+    expect shift.standing(1).0 is :reopened
+    tab.reload()
+    expect tab.texts(css(".history strong"))[2..]
+      == [struck, "Came back on the night of Mar 2, 2027"]
+    expect tab.texts(css(".strike")) == [strike]
+  })
+}

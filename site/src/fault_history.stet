@@ -37,7 +37,10 @@ pub view History(events: [Event]) {
         <Signature by={item.by}/>
         if not item.text.is_blank() { <p class="written">{item.text}</p> }
         if item.strike is some(strike) {
-          <div class="strike"><Signature by={strike.by} did="Struck out by "/></div>
+          <div class="strike">
+            <Signature by={strike.by} did="Struck out by "/>
+            if strike.reason is some(reason) { <p class="written">{reason}</p> }
+          </div>
         }
       </li>
     }

@@ -26,6 +26,8 @@ view LogScreen(date: Date) at "/nights/{date}/log" in Shell {
   var search = ""
   live in_use =
     @entry.conditions + (@draft.conditions.value() else []) + awaited(@known) + @still_needed
+  live is_striking =
+    @entry.came_back.any(number => not (@draft.came_back.value() else []).has(number))
 
   <title>"Log the night of {locale.date(date)}"</title>
   <main class="flow narrow">
@@ -69,6 +71,16 @@ view LogScreen(date: Date) at "/nights/{date}/log" in Shell {
             is some(text) {
           <p class="alert warning">{text}</p>
         }
+      }
+      // It stays while it has words in it, since too many would stop the form.
+      if @is_striking or not @draft.reason.text().is_empty() {
+        <label>
+          "Reason for striking out"
+          <textarea rows="2" value={edit @draft.reason}></textarea>
+        </label>
+        <p class="muted">
+          "A recurrence that's struck out stays in its fault's history, with this reason."
+        </p>
       }
       <label>"Notes" <textarea rows="3" value={edit @draft.notes}></textarea></label>
       if @is_too_early {
