@@ -2,7 +2,10 @@
 // Each of the desk's mutations asks `permit` first, and `State.rules` stops one that doesn't.
 import calls
 import ../share/vocabulary { Action, Role }
+import ./desk
 import ./roles
+import ./rulebook
+import ./state { State }
 
 table may(role: Role, action: Action) -> Bool {
   :operator           | :report        => true
@@ -16,7 +19,8 @@ table may(role: Role, action: Action) -> Bool {
   _                   | _              => false
 }
 
-// No role can both make a repair and write the evidence for it. Someone whose role is changed can.
+// No role can both make a repair and write the evidence for it. Someone whose role is changed
+// could, so `check_not_repairer` and the rule in proving.stet hold them back.
 claim every role: Role {
   if may(role, :repair) { not may(role, :log_night) and not may(role, :report) }
 }
@@ -38,4 +42,13 @@ pub fn allowed(rank: Int) -> List<Action> {
 
 pub fn permit(rank: Int, action: Action) {
   if not may(roles.with_rank(rank), action) { fail calls.forbidden(refusal(action)) }
+}
+
+// Whoever recorded a fault's latest repair may not make it easier to prove, whatever their role.
+pub fn check_not_repairer(db: State, user_id: Str, number: Int, deed: Str) {
+  claim fails == rulebook.is_repairer(db, number, user_id)
+
+  if desk.repairer(db, number) == user_id {
+    fail calls.invalid("You recorded F-{number}'s latest repair, so another operator must {deed}.")
+  }
 }

@@ -2,6 +2,7 @@
 // its `is_now` is none if the change removes it.
 import server/saved_state { Tx }
 import ./calendar
+import ./desk
 import ./records { RemarkKind }
 import ./roles { rank }
 import ./state { stamp, State }
@@ -108,6 +109,23 @@ pub fn strikes_have_reasons(before: State, after: State) -> Bool {
     night.reason is not none
       or earlier.entry.came_back.all(number => night.entry.came_back.has(number))
   })
+}
+
+pub fn repairers_ease_nothing(before: State, after: State, tx: Tx) -> Bool {
+  recurrences_stay = after.nights.all_changes(before.nights, (_, was, is_now) => {
+    (some(earlier), some(night)) = (was, is_now) else return true
+    earlier.entry.came_back.all(
+      number => night.entry.came_back.has(number) or desk.repairer(before, number) != tx.user_id
+    )
+  })
+
+  triggers_stay = after.faults.all_changes(before.faults, (number, was, is_now) => {
+    (some(earlier), some(fault)) = (was, is_now) else return true
+    earlier.report.conditions.all(id => fault.report.conditions.has(id))
+      or desk.repairer(before, number) != tx.user_id
+  })
+
+  recurrences_stay and triggers_stay
 }
 
 pub fn versions_stay(before: State, after: State) -> Bool {

@@ -67,7 +67,7 @@ export mutation save(edit db: State, edit tx: Tx, date: Date, change: Edit<LogFo
     succeeds
         == (tx.role == rank(:operator)
           and can_be_logged(old db, date, typed.entry(), tx.now)
-          and may_strike(was, typed))
+          and may_strike(old db, tx.user_id, was, typed))
       and if succeeds { is_logged(db, date, typed.entry(), is_partial: false) }
   }
 
@@ -93,21 +93,28 @@ export mutation save(edit db: State, edit tx: Tx, date: Date, change: Edit<LogFo
   saved = saved_entry(db, date)
   typed = change.over(form_for(saved))
   check_begun(calendar.begins(date), tx.now)
-  reason = reason_to_strike(saved, typed)
+  reason = reason_to_strike(db, tx.user_id, saved, typed)
   signed_off = if tx.now < calendar.sign_off_opens(date) { none } else { some(stamp(tx)) }
   form_for(write(edit db, tx, date, typed.entry(), signed_off, reason, is_partial: false))
 }
 
 // Returns none if the form strikes out no recurrence.
-fn reason_to_strike(saved: Entry, typed: LogForm) -> Explanation? {
+fn reason_to_strike(db: State, user_id: Str, saved: Entry, typed: LogForm) -> Explanation? {
   struck = saved.came_back.filter(number => not typed.came_back.has(number))
   if struck.is_empty() { return none }
+  for number in struck {
+    access.check_not_repairer(db, user_id, number, "strike out its recurrence")
+  }
+
   Explanation.of(typed.reason)
     else fail calls.invalid("Give a reason for striking out a recurrence.", field: "reason")
 }
 
-spec fn may_strike(was: Entry, typed: LogForm) -> Bool {
-  every number in was.came_back { typed.came_back.has(number) or not typed.reason.is_blank() }
+spec fn may_strike(db: State, user_id: Str, was: Entry, typed: LogForm) -> Bool {
+  every number in was.came_back {
+    typed.came_back.has(number)
+      or not (typed.reason.is_blank() or rulebook.is_repairer(db, number, user_id))
+  }
 }
 
 // This only adds to the log, so it can't undo what a colleague has saved meanwhile.

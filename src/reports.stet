@@ -51,7 +51,11 @@ export mutation add(edit db: State, edit tx: Tx, typed: NewFault) -> Int {
 // still asked of the nights that have begun, which is why the remark says what the report was.
 export mutation amend(edit db: State, edit tx: Tx, number: Int, change: Edit<Report>) -> Report {
   claim if (old db).faults.row(number) is some(was) and change.over(was.report) returns typed {
-    succeeds == (tx.role == rank(:operator) and are_listed(old db, typed.conditions))
+    succeeds
+        == (tx.role == rank(:operator)
+          and are_listed(old db, typed.conditions)
+          and (not rulebook.is_repairer(old db, number, tx.user_id)
+            or every id in was.report.conditions { typed.conditions.has(id) }))
       and if succeeds { is_saved(db, number, typed) }
   }
 
@@ -65,6 +69,10 @@ export mutation amend(edit db: State, edit tx: Tx, number: Int, change: Edit<Rep
   access.permit(tx.role, :report)
   saved = desk.fault(db, number)
   report = checked(db, change.over(saved.report))
+  if saved.report.conditions.any(id => not report.conditions.has(id)) {
+    access.check_not_repairer(db, tx.user_id, number, "take a condition off it")
+  }
+
   if report != saved.report {
     remark = Remark { kind: :amended(saved.report, report), signed: stamp(tx) }
     db.remarks.insert((number, tx.new_id()), remark)

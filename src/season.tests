@@ -124,10 +124,7 @@ fn Scene.take_step(edit self, step: Step) {
       @log(@diary.latest_night() - ago, Page { weather: ticks(sky), came_back: numbers })
     }
     :add_recurrence(ago, number) => @add_recurrence(@diary.latest_night() - ago, number)
-    :amend(number, sky) => {
-      crew.amend(@operator(), number, ticks(sky))
-      @diary.cards[number - 1].needs = ticks(sky)
-    }
+    :amend(number, sky) => @amend(number, ticks(sky))
     :withdraw(number) => @withdraw(number)
     :forecast(sky) => {
       for id in ticks(:everything) {
@@ -172,9 +169,23 @@ fn Scene.could_be_true(self, day: Int, page: Page) -> Bool {
     and page.came_back.all(number => @diary.cards[number - 1].first_seen <= day)
 }
 
+fn Scene.is_own_repair(self, number: Int) -> Bool {
+  @diary.cards[number - 1].repairers.last() == @operator_name()
+}
+
+fn Scene.amend(edit self, number: Int, needs: Triggers) {
+  if @is_own_repair(number) and @diary.cards[number - 1].needs.any(id => not needs.has(id)) {
+    expect crew.amend(@operator(), number, needs) fails e and e.kind is :invalid
+  } else {
+    crew.amend(@operator(), number, needs)
+    @diary.cards[number - 1].needs = needs
+  }
+}
+
 fn Scene.log(edit self, day: Int, page: Page) {
-  if @could_be_true(day, page) {
-    is_striking = not @diary.struck_by(day, page).is_empty()
+  struck = @diary.struck_by(day, page)
+  if @could_be_true(day, page) and not struck.any(number => @is_own_repair(number)) {
+    is_striking = not struck.is_empty()
     if is_striking {
       expect crew.log(@operator(), day, page.weather, came_back: page.came_back) fails e
         and e.kind is :invalid

@@ -132,6 +132,12 @@ pub State is saved_state.Stored {
     )
     proved require kept_reasons
 
+    kept_evidence = tx.keeps_rule(
+      "a fault's repairer neither strikes out its recurrence nor takes a condition off it",
+      change_rules.repairers_ease_nothing(before, after, tx),
+    )
+    proved require kept_evidence
+
     kept_versions = tx.keeps_rule(
       "a correction keeps what it replaced, and no earlier version is made up",
       change_rules.versions_stay(before, after),

@@ -195,6 +195,15 @@ test "a recurrence is struck out only with a reason" {
   expect change_rules.strikes_have_reasons(before, after) == (reason is not none)
 }
 
+test "a fault's repairer neither strikes out its recurrence nor takes a condition off it" {
+  (before, struck) = strike_out("A mistake.")
+  var eased = copy before
+  amend(edit eased, fault(by_bo, condition: 2))
+  (after, user_id) = (each(struck, eased), each("ann", "bo"))
+  tx = saved_state.fake_tx(user_id, by_ann.at, rank(:operator))
+  expect change_rules.repairers_ease_nothing(before, after, tx) == (user_id == "ann")
+}
+
 fn keep_version_2(edit db: State) {
   db.replaced.put((march_1, 2), db.nights.get(march_1) else panic("it's in the sample"))
 }

@@ -120,6 +120,40 @@ test "case 3: a repairer's sign-off proves every repair but their own" with scen
   })
 }
 
+test "case 4: a repairer can neither strike out a recurrence nor take a condition off"
+    with scenarios, test_tabs {
+  play(() => {
+    shift = Shift()
+    shift.work(1, [cold], came_back: [1])
+    wait_until(2, 12)
+    shift.make_ed_an_operator()
+    tab = shift.ed.open_tab("/nights/2027-03-01/log")
+    tab.click("F-1 Dome sticks came back")
+    tab.type("Reason for striking out", "It was the interlock.")
+    tab.type("Notes", "A quiet night.")
+    tab.click("Save the log")
+    expect tab.has_text(
+      css("form"),
+      "You recorded F-1's latest repair, so another operator must strike out its recurrence.",
+    )
+    expect shift.olga.send(Server.night_log.entry(march(1))).notes == ""
+    expect shift.standing(1).0 is :reopened
+
+    tab.visit("/faults/3/amend")
+    tab.type("What went wrong", "Guider wanders")
+    for label in ["Deep cold", "Save"] { tab.click(label) }
+    expect tab.has_text(
+      css("form"),
+      "You recorded F-3's latest repair, so another operator must take a condition off it.",
+    )
+    expect summary(shift.olga, 3).title == "Guider drifts"
+
+    for label in ["Deep cold", "Save"] { tab.click(label) }
+    expect summary(shift.olga, 3).title == "Guider wanders"
+      and summary(shift.olga, 3).conditions.size == 2
+  })
+}
+
 // Olga saves a night's form at 06:00 on its morning.
 fn Shift.work(self, day: Int, ticked: List<Int>, came_back: List<Int> = []) {
   wait_until(day + 1, 6)
