@@ -8,6 +8,7 @@ import ./desk { Desk, Summary }
 import ./history { Event }
 import ./proving { Case }
 import ./records { Report }
+import ./rulebook
 import ./state { State }
 
 // A night that has been logged since the latest repair, and the fault's conditions that it lacked.
@@ -42,6 +43,11 @@ export query one(_user: User, db: State, now: Now, number: Int) -> FaultFile {
   claim succeeds == (db.faults.row(number) is not none)
   claim if succeeds {
     result.summary.number == number and result.summary.is_true(db, now)
+  }
+
+  // No recurrence that was ever logged is missing from its history.
+  claim if succeeds {
+    every night in rulebook.log(db) { history.keeps_recurrence(result.history, db, number, night) }
   }
 
   (saved, today) = (desk.fault(db, number), Desk(db, now))

@@ -23,12 +23,31 @@ pub data Strike { by: Byline, reason: Explanation? }
 
 pub data Event { what: Happening, text: Text = "", by: Byline, strike: Strike? = none }
 
+// If the night's log has the fault coming back, so do the events. If only an earlier version has,
+// they show it as struck out.
+pub spec fn keeps_recurrence(events: [Event], db: State, number: Int, night: Night) -> Bool {
+  if night.entry.came_back.has(number) { return tells(events, :came_back(night.date)) }
+  every version: Int {
+    if db.replaced.row((night.date, version)) is some(earlier)
+        and earlier.entry.came_back.has(number) {
+      tells(events, :struck_out(night.date))
+    }
+  }
+}
+
+spec fn tells(events: [Event], what: Happening) -> Bool {
+  any event in events { event.what == what }
+}
+
 // Oldest first. A night may be logged days later, so its events go by when it ended.
 pub fn of(db: State, today: Desk, case: Case, fault: Fault) -> List<Event> {
+  claim every night in today.log { keeps_recurrence(result, db, case.number, night) }
+
   original = amendments(db, case.number).first()?.was else fault.report
   reported = Event { what: :reported, text: original.details, by: byline(db, fault.signed) }
-  timed =
-    night_events(db, today, case) + written_events(db, today, case.number).map(it => (it.by.at, it))
+  timed = closings(db, today, case)
+    + today.log.flat_map(night => recurrences_in(db, case.number, night))
+    + written_events(db, today, case.number).map(it => (it.by.at, it))
   [reported] + timed.sorted_by(it => it.0).map(it => it.1)
 }
 
@@ -42,26 +61,34 @@ fn amendments(db: State, number: Int) -> List<Amendment> {
   })
 }
 
-fn night_events(db: State, today: Desk, case: Case) -> List<(Moment, Event)> {
-  var timed = closing_nights(db, today, case).map(night => {
+fn closings(db: State, today: Desk, case: Case) -> List<(Moment, Event)> {
+  closing_nights(db, today, case).map(night => {
     sign_off = night.signed_off else panic("it's proof")
     (night.ends, Event { what: :closed(night.date), by: byline(db, sign_off) })
   })
+}
 
-  for night in today.log {
-    versions = db.replaced.all().under(night.date).values() + [night]
-    for event in recurrences(db, case.number, night.date, versions) {
-      timed.push((min(night.ends, event.by.at), event))
-    }
-  }
+fn recurrences_in(db: State, number: Int, night: Night) -> List<(Moment, Event)> {
+  claim keeps_recurrence(result.map(it => it.1), db, number, night)
 
-  timed
+  versions = db.replaced.all().under(night.date).values() + [night]
+  recurrences(db, number, night.date, versions).map(event => (min(night.ends, event.by.at), event))
 }
 
 // Each time that a night's log has said that the fault came back. The versions are oldest first.
 fn recurrences(db: State, number: Int, date: Date, versions: [Night]) -> List<Event> {
+  spec stands = versions.last()?.entry.came_back.has(number) == true
+  claim tells(result, :came_back(date)) == stands
+  claim stands
+    or tells(result, :struck_out(date)) == any it in versions { it.entry.came_back.has(number) }
+
   var events = List<Event>(), standing: Night? = none
-  for version in versions {
+  for i, version in versions {
+    invariant (standing is not none) == (i > 0 and versions[i - 1].entry.came_back.has(number))
+    invariant every event in events { event.what == :struck_out(date) }
+    invariant (standing is not none or events.size > 0)
+      == any it in versions[..i] { it.entry.came_back.has(number) }
+
     if version.entry.came_back.has(number) {
       // Signing off a colleague's log doesn't put one's name on their words.
       if standing?.entry != version.entry { standing = version }

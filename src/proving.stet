@@ -55,6 +55,8 @@ pub fn Case.missing_from(self, conditions: [Int]) -> List<Int> {
 
 // The fault's conditions when a night began. An amendment at that very moment came too late.
 pub fn Case.conditions_at(self, begins: Moment) -> [Int] {
+  claim result == had_at(self, begins)
+
   for amendment in @amendments {
     if amendment.at >= begins { return amendment.had }
   }

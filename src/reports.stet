@@ -59,6 +59,18 @@ export mutation amend(edit db: State, edit tx: Tx, number: Int, change: Edit<Rep
       and if succeeds { is_saved(db, number, typed) }
   }
 
+  // A night that began while the report stood as it was still needs what the report had.
+  claim if succeeds
+      and (old db).faults.row(number) is some(was)
+      and db.faults.row(number) is some(saved) {
+    every begins: Moment {
+      if begins <= tx.now
+          and rulebook.replaced_since((old db).remarks.entries(), number, begins) is none {
+        rulebook.conditions_at(db, number, saved, begins) == was.report.conditions
+      }
+    }
+  }
+
   // A screen that's behind saves nothing.
   claim if succeeds {
     (old db).faults.row(number) is some(was)

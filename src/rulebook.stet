@@ -3,7 +3,7 @@
 // never reads a forecast, so no stage can depend on one.
 import time { Date }
 import ../share/vocabulary { Stage }
-import ./records { Fault, Night }
+import ./records { Fault, Night, Remark }
 import ./state { State }
 
 pub spec fn log(db: State) -> List<Night> { db.nights.entries().map(row => row.1) }
@@ -30,13 +30,23 @@ pub spec fn is_repairer(db: State, number: Int, user_id: Str) -> Bool {
   }
 }
 
-// The fault's conditions just before this moment, which the first amendment since then replaced.
-pub spec fn conditions_at(db: State, number: Int, fault: Fault, moment: Moment) -> [Int] {
-  first = db.remarks.entries().first_where(((key, remark)) => {
-    key.0 == number and remark.kind is :amended(_, _) and remark.signed.at >= moment
-  })
+pub type RemarkRow = ((Int, Text), Remark)
 
-  if first?.1.kind is some(:amended(was, _)) { was.conditions } else { fault.report.conditions }
+pub spec fn is_amendment_since(row: RemarkRow, number: Int, moment: Moment) -> Bool {
+  (key, remark) = row
+  key.0 == number and remark.kind is :amended(_, _) and remark.signed.at >= moment
+}
+
+// The conditions that were replaced by the fault's first amendment at or after this moment.
+pub spec fn replaced_since(remarks: [RemarkRow], number: Int, moment: Moment) -> List<Int>? {
+  first = remarks.first_where(row => is_amendment_since(row, number, moment))
+  some(:amended(was, _)) = first?.1.kind else return none
+  was.conditions
+}
+
+// The fault's conditions just before this moment.
+pub spec fn conditions_at(db: State, number: Int, fault: Fault, moment: Moment) -> List<Int> {
+  replaced_since(db.remarks.entries(), number, moment) else fault.report.conditions
 }
 
 pub spec fn is_proof(db: State, number: Int, fault: Fault, night: Night, now: Moment) -> Bool {

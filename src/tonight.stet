@@ -28,7 +28,9 @@ spec fn Outlook.is_true(self, db: State, begins: Moment, expected: [Int]) -> Boo
     :too_soon
   } else if lacking.size == 0 {
     if @fault.proofs == 2 { :closes } else { :tests }
-  } else if any id in lacking { db.conditions.row(id)?.kind == :weather } {
+  } else if any (id, condition) in db.conditions.entries() {
+    condition.kind == :weather and lacking.has(id)
+  } {
     :needs_weather
   } else {
     :within_reach
@@ -78,6 +80,7 @@ export query plan(_user: User, db: State, now: Now) -> Plan {
   faults = today.summaries(db)
   waiting = faults.filter(fault => fault.stage is :waiting).sorted_by(fault => -fault.proofs)
   prove every fault in faults { fault.stage is not :waiting or waiting.has(fault) }
+  prove every fault in waiting { db.faults.row(fault.number) is not none }
   outlooks = waiting.map(fault => outlook(db, today.catalog, fault, date, expected))
   prove every i in 0..waiting.size { outlooks[i].fault.number == waiting[i].number }
   prove every fault in faults {
@@ -136,11 +139,14 @@ fn outlook(
   expected: [Int],
 ) -> Outlook {
   proved require db.faults.row(fault.number) is not none and conditions.is_catalog(db, catalog)
-  claim succeeds and result.fault == fault and result.is_true(db, calendar.begins(date), expected)
+  claim result.fault == fault and result.is_true(db, calendar.begins(date), expected)
 
-  case = desk.case_of(db, fault.number, desk.fault(db, fault.number))
+  saved = db.faults.get(fault.number) else panic("the summary is of a saved fault")
+  case = desk.case_of(db, fault.number, saved)
   begins = calendar.begins(date)
   needed = case.needs(begins)
+  prove needed == saved.report.conditions + rulebook.conditions_at(db, fault.number, saved, begins)
+  prove case.is_testable(begins, needed) == rulebook.is_repaired_before(db, fault.number, begins)
   missing = conditions.among(catalog, needed.filter(id => not expected.has(id)))
   prospect: Prospect = if case.is_testable(begins, expected) {
     if fault.proofs == nights_to_close - 1 { :closes } else { :tests }
