@@ -106,10 +106,12 @@ test "a retired condition that was taken off a fault is offered for the nights t
     crew.wait_until(1, 19)
     crew.amend(olga, 1, [crew.cold])
     retire(crew.spectrograph)
-    tab = olga.open_tab("/")
-    expect tab.texts(css(".choice")).has("Spectrograph")
+    that_night = olga.open_tab("/")
+    expect that_night.texts(css(".choice")).has("Spectrograph")
+    that_night.close()
 
     crew.wait_until(2, 19)
+    tab = olga.open_tab("/")
     for address in ["/", "/nights/2027-02-28/log", "/nights/2027-03-02/log"] {
       tab.visit(address)
       expect not tab.texts(css(".choice")).has("Spectrograph")

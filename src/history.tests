@@ -123,9 +123,9 @@ test "each recurrence that's struck out stays where it stood, as it was logged"
     struck = "Struck out: came back on the night of Mar 1, 2027"
     expect tab.texts(css(".history strong")) == ["Reported", struck, struck, "Repaired"]
     expect tab.texts(css(".history small"))[1..5] == [
-      "olga · Mar 2, 2027, 08:00",
+      "Logged by olga · Mar 2, 2027, 08:00",
       "Struck out by pia · Mar 2, 2027, 09:00",
-      "pia · Mar 2, 2027, 10:00",
+      "Logged by pia · Mar 2, 2027, 10:00",
       "Struck out by olga · Mar 2, 2027, 11:00",
     ]
     expect tab.texts(css(".strike p")) == ["It was the interlock.", "Pia was right."]

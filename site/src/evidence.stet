@@ -22,6 +22,9 @@ pub view Evidence(file: FaultFile) {
       <span><i class="dot met"></i>"Had the condition"</span>
       <span class="proof"><Icon name={icons.moon}/>"Proof"</span>
       <span class="came_back"><Icon name={icons.rotate_ccw}/>"Came back"</span>
+      if file.trials.any(trial => trial.verdict is :not_signed_off | :signed_by_repairer) {
+        <span><Icon name={icons.pen_off}/>"Needs a sign-off"</span>
+      }
       if file.trials.size < file.trial_count {
         <span>"The latest and the deciding nights, of {file.trial_count} logged"</span>
       }

@@ -34,7 +34,7 @@ pub view History(events: [Event]) {
             <Icon name={icons.check}/>
           </Heading>
         }
-        <Signature by={item.by}/>
+        <Signature by={item.by} did={if item.strike is none { "" } else { "Logged by " }}/>
         if not item.text.is_blank() { <p class="written">{item.text}</p> }
         if item.strike is some(strike) {
           <div class="strike">

@@ -58,7 +58,7 @@ view AmendReport(number: Int) at "/faults/{number}/amend" in Shell {
     >
       <ReportFields report={edit @draft} catalog={@catalog} saved_ticks={@file.report.conditions}/>
       <p class="muted">
-        "Taking a condition off works only forwards. Any night that has begun still needs it, as tonight does from 18:00."
+        "Taking a condition off works only forwards. A night that began while the fault had it still needs it, so from 18:00 it's too late for that night."
       </p>
       if @file.summary.stage is :waiting | :closed {
         <p class="alert warning">
