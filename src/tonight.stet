@@ -80,9 +80,11 @@ export query plan(_user: User, db: State, now: Now) -> Plan {
   faults = today.summaries(db)
   waiting = faults.filter(fault => fault.stage is :waiting).sorted_by(fault => -fault.proofs)
   prove every fault in faults { fault.stage is not :waiting or waiting.has(fault) }
-  prove every fault in waiting { db.faults.row(fault.number) is not none }
+  prove every fault in waiting { fault.is_true(db, now) and fault.stage is :waiting }
   outlooks = waiting.map(fault => outlook(db, today.catalog, fault, date, expected))
-  prove every i in 0..waiting.size { outlooks[i].fault.number == waiting[i].number }
+  prove every i in 0..waiting.size { outlooks[i].fault == waiting[i] }
+  prove every it in outlooks { waiting.has(it.fault) }
+  prove every it in outlooks { it.fault.is_true(db, now) and it.fault.stage is :waiting }
   prove every fault in faults {
     fault.stage is not :waiting or any it in outlooks { it.fault.number == fault.number }
   }
