@@ -14,6 +14,30 @@ pub fn ends(night: Date) -> Moment { moment_at(days_after(night, 1), dawn) }
 // A log that's saved before this is only a forecast of the rest of the night.
 pub fn sign_off_opens(night: Date) -> Moment { moment_at(days_after(night, 1), near_dawn) }
 
+// This is 780, unless the clocks change.
+pub fn minutes_in(night: Date) -> Size { minutes_between(begins(night), ends(night)) }
+
+// Whole minutes, and none if `to` is the earlier.
+pub fn minutes_between(from: Moment, to: Moment) -> Size { max(0, (to - from) / 1m) }
+
+pub fn is_by_night(time_of_day: TimeOfDay) -> Bool { time_of_day >= dusk or time_of_day <= dawn }
+
+// How many real minutes into a night its clocks first show this time. That's none if they skip it,
+// or if it's a time of day.
+pub fn minute_at(night: Date, time_of_day: TimeOfDay) -> Size? {
+  if not is_by_night(time_of_day) { return none }
+  date = if time_of_day >= dusk { night } else { days_after(night, 1) }
+  match chile.to_moment(zone.LocalTime { date, time: time_of_day }) {
+    :unique(moment) | :ambiguous(moment, _) => minutes_between(begins(night), moment)
+    :skipped(_, _) => none
+  }
+}
+
+// What the clocks show this many real minutes into a night.
+pub fn clock_at(night: Date, minute: Int) -> TimeOfDay {
+  TimeOfDay { ..chile.to_local(begins(night) + 1m * minute).time, second: 0, ms: 0 }
+}
+
 // The night that's under way, or by day the one that's coming.
 pub fn tonight(now: Moment) -> Date { date_of_last(dawn, now) }
 

@@ -1,5 +1,6 @@
 pub fn date(text: Str) -> Date { Date.parse(text) else panic("that's a date") }
 pub fn moment(text: Str) -> Moment { time.parse(text) else panic("that's a moment") }
+pub fn clock(text: Str) -> TimeOfDay { TimeOfDay.parse(text) else panic("that's a time") }
 
 test "a night runs from 18:00 to 07:00 in Chile, in summer and in winter" {
   expect begins(date("2027-03-01")) == moment("2027-03-01T21:00:00Z")
@@ -17,6 +18,26 @@ test "all year, a night can be signed off from two hours before it ends" {
   expect sign_off_opens(date("2027-03-01")) == moment("2027-03-02T05:00:00-03:00")
   for night in date("2027-01-01").through(date("2027-12-31")) {
     expect sign_off_opens(night) == ends(night) - 2h
+  }
+}
+
+test "a time that happens twice means the first, and a skipped one has no minute" {
+  times = ["17:59", "18:00", "23:30", "00:00", "00:59", "01:00", "07:00", "07:01"].map(clock)
+  expect times.map(it => minute_at(date("2027-03-01"), it))
+    == [none, 0, 330, 360, 419, 420, 780, none]
+  expect times.map(it => minute_at(date("2027-04-03"), it))
+    == [none, 0, 330, 420, 479, 480, 840, none]
+  expect times.map(it => minute_at(date("2027-09-04"), it))
+    == [none, 0, 330, none, none, 360, 720, none]
+}
+
+// Otherwise saving a form unchanged would move its hours.
+test "each time in a night is shown as it was typed" {
+  night = date(each("2027-03-01", "2027-04-03", "2027-09-04"))
+  for minute_of_day in 0..24 * 60 {
+    typed = TimeOfDay.from_ms_since_midnight(minute_of_day * 60_000)
+    minute = minute_at(night, typed) else continue
+    expect minute <= minutes_in(night) and clock_at(night, minute) == typed
   }
 }
 
