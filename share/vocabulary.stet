@@ -46,3 +46,5 @@ pub type Prospect =
   | too_soon  // It was repaired after tonight began.
 
 pub const nights_to_close = 3
+
+pub fn in_minutes(count: Int) -> Text { count.with_noun("minute", "minutes") }

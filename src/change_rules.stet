@@ -121,8 +121,9 @@ pub fn repairers_ease_nothing(before: State, after: State, tx: Tx) -> Bool {
 
   triggers_stay = after.faults.all_changes(before.faults, (number, was, is_now) => {
     (some(earlier), some(fault)) = (was, is_now) else return true
-    earlier.report.conditions.all(id => fault.report.conditions.has(id))
-      or desk.repairer(before, number) != tx.user_id
+    is_as_hard = earlier.report.minutes <= fault.report.minutes
+      and earlier.report.conditions.all(id => fault.report.conditions.has(id))
+    is_as_hard or desk.repairer(before, number) != tx.user_id
   })
 
   recurrences_stay and triggers_stay

@@ -9,7 +9,7 @@ import ./desk { Summary }
 import ./faults
 import ./night_log { LogForm }
 import ./people { invited }
-import ./records { Notes, Report, Title, Triggers }
+import ./records { Notes, Report, TestLength, Title, Triggers }
 import ./repairs
 import ./reports { NewFault }
 import ./tonight
@@ -37,9 +37,9 @@ pub fn wait_until(day: Int, hour: Int, minute: Int = 0) {
   wait(calendar.begins(march(day)) + 1h * (hour - 18) + 1m * minute - Clock.now(), jumps: 2)
 }
 
-pub fn report(operator: TestClient, title: Title, triggers: Triggers) -> Int {
+pub fn report(operator: TestClient, title: Title, triggers: Triggers, minutes: TestLength = 60) -> Int {
   operator.send(Server.reports.add(NewFault {
-    report: Report { title, conditions: triggers },
+    report: Report { title, conditions: triggers, minutes },
     first_seen: march(0),
   }))
 }
@@ -51,6 +51,11 @@ pub fn amend(operator: TestClient, number: Int, triggers: Triggers) {
     ..was,
     conditions: triggers,
   })))
+}
+
+pub fn set_length(operator: TestClient, number: Int, minutes: TestLength) {
+  was = operator.send(Server.faults.one(number)).report
+  _ = operator.send(Server.reports.amend(number, Edit.of(was, Report { ..was, minutes })))
 }
 
 pub fn summary(reader: TestClient, number: Int) -> Summary {

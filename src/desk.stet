@@ -17,19 +17,21 @@ pub data Summary {
   key number: Int,
   title: Text,
   conditions: List<Condition>,
+  minutes: Int,  // its test length
   first_seen: Date,
   repaired: LatestRepair?,
   stage: Stage,
   proofs: Int,  // how many nights have proved the latest repair
 }
 
-// The summary is of a saved fault, and shows the stage, count and conditions that the rows call
-// for.
+// The summary is of a saved fault, and shows the stage, count, conditions and length that the
+// rows call for.
 pub spec fn Summary.is_true(self, db: State, now: Moment) -> Bool {
   db.faults.row(@number) is some(saved)
     and @stage == rulebook.stage(db, @number, saved, now)
     and @proofs == rulebook.proof_count(db, @number, saved, now)
     and conditions.are_just(db, @conditions, saved.report.conditions)
+    and @minutes == saved.report.minutes
 }
 
 // What every fault is judged against. A query reads it once, however many faults it shows.
@@ -146,6 +148,7 @@ pub fn Desk.summary(self, db: State, number: Int, saved: Fault) -> Summary {
     number,
     title: saved.report.title,
     conditions: conditions.among(@catalog, saved.report.conditions),
+    minutes: saved.report.minutes,
     first_seen: saved.first_seen,
     repaired: case.repairs.max().map(at => LatestRepair {
       at,

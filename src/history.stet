@@ -1,6 +1,6 @@
 // A fault's story, gathered from its report, its repairs, its remarks and the night log.
 import time { Date }
-import ../share/vocabulary { nights_to_close }
+import ../share/vocabulary { in_minutes, nights_to_close }
 import ./account { byline, Byline }
 import ./conditions { Condition }
 import ./desk { Desk }
@@ -170,6 +170,10 @@ fn changes(catalog: [Condition], was: Report, became: Report) -> Text {
       (true, false) => lines.push("Removed {condition.name}.")
       else => {}
     }
+  }
+
+  if was.minutes != became.minutes {
+    lines.push("Changed the test length from {was.minutes} to {in_minutes(became.minutes)}.")
   }
 
   if was.title != became.title {

@@ -16,6 +16,8 @@ pub type Title = Text
 // With no conditions, even a night with the dome shut would pass for a test.
 pub type Triggers = List<Int> where not it.is_empty(), "Tick at least one condition."
 
+pub type TestLength = Int where 1 <= it <= 720, "Enter whole minutes, from 1 to 720."
+
 pub type Explanation = Text
   where not it.is_blank() and it.char_count() <= 4_000,
     "Write something, in up to 4,000 characters."
@@ -29,8 +31,9 @@ pub data Stamp { user_id: Text, at: Moment }
 // only takes it off the forms.
 pub data Condition { name: ConditionName, kind: ConditionKind, is_retired: Bool = false }
 
-// What an operator says of a fault. It takes all of the conditions together to test a repair.
-pub data Report { title: Title, details: Notes = "", conditions: Triggers }
+// What an operator says of a fault. It takes all of the conditions together, for this many minutes
+// without a break, to test a repair. A report from before there were lengths has the default.
+pub data Report { title: Title, details: Notes = "", conditions: Triggers, minutes: TestLength = 60 }
 
 pub data Fault { report: Report, first_seen: Date, signed: Stamp }
 

@@ -47,15 +47,16 @@ export mutation add(edit db: State, edit tx: Tx, typed: NewFault) -> Int {
   number
 }
 
-// A condition that's added is asked of every night since the latest repair. One that's taken off is
-// still asked of the nights that have begun, which is why the remark says what the report was.
+// A condition or a minute that's added is asked of every night since the latest repair. One that's
+// taken off is still asked of the nights that have begun, so the remark says what the report was.
 export mutation amend(edit db: State, edit tx: Tx, number: Int, change: Edit<Report>) -> Report {
   claim if (old db).faults.row(number) is some(was) and change.over(was.report) returns typed {
     succeeds
         == (tx.role == rank(:operator)
           and are_listed(old db, typed.conditions)
           and (not rulebook.is_repairer(old db, number, tx.user_id)
-            or every id in was.report.conditions { typed.conditions.has(id) }))
+            or (typed.minutes >= was.report.minutes
+              and every id in was.report.conditions { typed.conditions.has(id) })))
       and if succeeds { is_saved(db, number, typed) }
   }
 
@@ -83,6 +84,10 @@ export mutation amend(edit db: State, edit tx: Tx, number: Int, change: Edit<Rep
   report = checked(db, change.over(saved.report))
   if saved.report.conditions.any(id => not report.conditions.has(id)) {
     access.check_not_repairer(db, tx.user_id, number, "take a condition off it")
+  }
+
+  if report.minutes < saved.report.minutes {
+    access.check_not_repairer(db, tx.user_id, number, "shorten its test")
   }
 
   if report != saved.report {
@@ -124,6 +129,7 @@ spec fn is_saved(db: State, number: Int, typed: Report) -> Bool {
   db.faults.row(number) is some(fault)
     and fault.report.title == typed.title
     and fault.report.details == typed.details
+    and fault.report.minutes == typed.minutes
     and are_same_ticks(fault.report.conditions, typed.conditions)
 }
 

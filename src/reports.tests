@@ -29,6 +29,32 @@ test "an operator reports a fault, and is told of each mistake" with scenarios, 
   })
 }
 
+test "a test length starts at 60, is from 1 to 720, and is amended on the record"
+    with scenarios, test_tabs {
+  play(() => {
+    tab = on_duty().0.open_tab("/report")
+    expect tab.value("Test length, in minutes") == "60"
+    tab.type("What went wrong", "Dome sticks")
+    tab.click("High wind")
+    for length in ["0", "721", "1.5", ""] {
+      tab.type("Test length, in minutes", length)
+      tab.click("Report fault")
+      expect tab.address() == "/report" and tab.count(css(".field-error")) == 1
+    }
+
+    (length, words) = each(("1", "1 minute"), ("720", "720 minutes"))
+    tab.type("Test length, in minutes", length)
+    tab.click("Report fault")
+    expect tab.is_visible("Test length: {words}")
+
+    tab.click("Amend")
+    tab.type("Test length, in minutes", "90")
+    tab.click("Save")
+    expect tab.is_visible("Test length: 90 minutes")
+    expect tab.texts(css(".history p")) == ["Changed the test length from {length} to 90 minutes."]
+  })
+}
+
 test "a report's conditions have to be on the list, and count once each" with scenarios {
   play(() => {
     (olga, _) = on_duty()

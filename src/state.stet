@@ -133,7 +133,7 @@ pub State is saved_state.Stored {
     proved require kept_reasons
 
     kept_evidence = tx.keeps_rule(
-      "a fault's repairer neither strikes out its recurrence nor takes a condition off it",
+      "a fault's repairer can't strike out its recurrence, take a condition off it or shorten its test",
       change_rules.repairers_ease_nothing(before, after, tx),
     )
     proved require kept_evidence

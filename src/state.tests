@@ -204,6 +204,16 @@ test "a fault's repairer neither strikes out its recurrence nor takes a conditio
   expect change_rules.repairers_ease_nothing(before, after, tx) == (user_id == "ann")
 }
 
+test "a fault's repairer may lengthen its test, but not shorten it" {
+  (before, minutes, user_id) = (sample_state(), each(59, 61), each("ann", "bo"))
+  var after = copy before, amended = fault(by_bo)
+  amended.report.minutes = minutes
+  after.faults.put(1, amended)
+  tx = saved_state.fake_tx(user_id, by_ann.at, rank(:operator))
+  expect change_rules.repairers_ease_nothing(before, after, tx)
+    == (user_id == "ann" or minutes == 61)
+}
+
 fn keep_version_2(edit db: State) {
   db.replaced.put((march_1, 2), db.nights.get(march_1) else panic("it's in the sample"))
 }

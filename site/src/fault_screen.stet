@@ -1,6 +1,6 @@
 // All that's known about one fault.
 import locale
-import ../../share/vocabulary { nights_to_close }
+import ../../share/vocabulary { in_minutes, nights_to_close }
 import ../../src/account
 import ../../src/faults { FaultFile }
 import ./evidence { Evidence }
@@ -25,6 +25,7 @@ view FaultScreen(number: Int) at "/faults/{number}" in Shell {
         <div class="row">
           <StageBadge stage={@fault.stage}/>
           <ConditionTags conditions={@fault.conditions}/>
+          <small class="muted">"Test length: {in_minutes(@fault.minutes)}"</small>
         </div>
       </div>
       if @me.may.has(:report) {

@@ -58,11 +58,11 @@ view AmendReport(number: Int) at "/faults/{number}/amend" in Shell {
     >
       <ReportFields report={edit @draft} catalog={@catalog} saved_ticks={@file.report.conditions}/>
       <p class="muted">
-        "Taking a condition off works only forwards. A night that began while the fault had it still needs it, so from 18:00 it's too late for that night."
+        "Taking a condition off works only forwards. So does shortening the test. A night still needs what the fault had when it began, so from 18:00 it's too late for that night."
       </p>
       if @file.summary.stage is :waiting | :closed {
         <p class="alert warning">
-          "If you add a condition, the nights since the repair are counted again. That can put a closed fault back to awaiting proof."
+          "If you add a condition or lengthen the test, the nights since the repair are counted again. That can put a closed fault back to awaiting proof."
         </p>
       }
       <drafts.Autosave name="amendment"/>
@@ -99,4 +99,8 @@ view ReportFields(edit report: Draft<Report>, catalog: [Condition], saved_ticks:
     </ConditionPicker>
     <small><a href="/conditions" target="_blank">"Add a condition that isn't here"</a></small>
   </fieldset>
+  <Field label="Test length, in minutes" inputmode="numeric" value={edit @report.minutes} required/>
+  <p class="muted">
+    "A night tests a repair only if these conditions hold together for this long, without a break."
+  </p>
 }
