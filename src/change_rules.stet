@@ -90,7 +90,8 @@ pub fn nights_have_begun(before: State, after: State, tx: Tx) -> Bool {
   })
 }
 
-// A sign-off outlasts a later version only if that adds no condition and drops no recurrence.
+// A sign-off outlasts a later version only if that adds no condition, changes no hours and drops no
+// recurrence.
 pub fn sign_offs_are_true(before: State, after: State, tx: Tx) -> Bool {
   after.nights.all_changes(before.nights, (date, was, is_now) => {
     night = is_now else return true
@@ -98,6 +99,7 @@ pub fn sign_offs_are_true(before: State, after: State, tx: Tx) -> Bool {
     if sign_off == stamp(tx) and calendar.sign_off_opens(date) <= tx.now { return true }
     earlier = was else return false
     earlier.signed_off == sign_off
+      and night.entry.hours == earlier.entry.hours
       and night.entry.conditions.all(id => earlier.entry.conditions.has(id))
       and earlier.entry.came_back.all(number => night.entry.came_back.has(number))
   })

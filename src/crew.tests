@@ -3,7 +3,8 @@
 import calls { Edit, Seen }
 import time { Date }
 import server/scenarios { TestClient, wait }
-import ./calendar
+import ./calendar { clock }
+import ./clock_spans { ClockTime, TypedSpan }
 import ./conditions
 import ./desk { Summary }
 import ./faults
@@ -18,6 +19,8 @@ import ./tonight
 pub const cold = 1
 pub const wind = 2
 pub const spectrograph = 5
+pub const camera = 6
+pub const dome_open = 8
 
 // Returns Olga, an operator, and Ed, an engineer, at a desk that has the usual conditions.
 pub fn on_duty() -> (TestClient, TestClient) {
@@ -66,6 +69,15 @@ pub fn repair(engineer: TestClient, number: Int) {
   engineer.send(Server.repairs.add(Seen.of(summary(engineer, number)), "Replaced the bearing."))
 }
 
+// Each is a condition and one of its spans, as in `(wind, "22:15–01:30")`.
+pub fn typed_spans(spans: [(Int, Str)]) -> List<TypedSpan> {
+  List.filled_by(spans.size, i => {
+    (condition, text) = spans[i]
+    times = text.split_text("–").map(it => ClockTime.of(clock(it)) else panic("it has no seconds"))
+    TypedSpan { id: i, condition, from: times[0], to: times[1] }
+  })
+}
+
 // Logs a night in March, or corrects its log.
 pub fn log(
   operator: TestClient,
@@ -73,12 +85,13 @@ pub fn log(
   ticked: List<Int>,
   came_back: List<Int> = [],
   reason: Notes = "",
+  spans: [(Int, Str)] = [],
 ) {
   was = operator.send(Server.night_log.entry(march(day)))
   _ = operator.send(
     Server.night_log.save(
       march(day),
-      Edit.of(was, LogForm { conditions: ticked, came_back, reason }),
+      Edit.of(was, LogForm { conditions: ticked, spans: typed_spans(spans), came_back, reason }),
     )
   )
 }

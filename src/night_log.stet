@@ -4,6 +4,7 @@ import time { Date }
 import server/backend { Now, Tx, User }
 import ./access
 import ./calendar
+import ./clock_spans { TypedSpan }
 import ./conditions
 import ./desk { Desk }
 import ./records { Entry, Explanation, Night, Notes, Stamp }
@@ -15,18 +16,24 @@ import ./state { stamp, State }
 // each correction, and is here so that it stays on the device with the rest of a half-written log.
 pub data LogForm {
   conditions: List<Int> = [],
+  spans: List<TypedSpan> = [],
   came_back: List<Int> = [],
   notes: Notes = "",
   reason: Notes = "",
 }
 
-fn form_for(saved: Entry) -> LogForm {
-  claim result.entry() == saved
+fn form_for(date: Date, saved: Entry) -> LogForm {
+  claim result.without_hours() == Entry { ..saved, hours: Map() }
 
-  LogForm { conditions: saved.conditions, came_back: saved.came_back, notes: saved.notes }
+  LogForm {
+    conditions: saved.conditions,
+    spans: clock_spans.for_form(date, saved.hours),
+    came_back: saved.came_back,
+    notes: saved.notes,
+  }
 }
 
-fn LogForm.entry(self) -> Entry {
+fn LogForm.without_hours(self) -> Entry {
   claim result.conditions == @conditions
     and result.came_back == @came_back
     and result.notes == @notes
@@ -38,7 +45,7 @@ fn LogForm.entry(self) -> Entry {
 export query entry(user: User, db: State, now: Now, date: Date) -> LogForm {
   access.permit(user.role, :log_night)
   check_begun(calendar.begins(date), now)
-  form_for(saved_entry(db, date))
+  form_for(date, saved_entry(db, date))
 }
 
 // Whether saving the form now would leave the night still to be signed off.
@@ -63,16 +70,23 @@ export query still_needed(user: User, db: State, now: Now, date: Date) -> List<I
 
 export mutation save(edit db: State, edit tx: Tx, date: Date, change: Edit<LogForm>) -> LogForm {
   spec was = saved_entry(old db, date)
-  claim if change.over(form_for(was)) returns typed {
+  claim if change.over(form_for(date, was)) returns typed {
     succeeds
         == (tx.role == rank(:operator)
-          and can_be_logged(old db, date, typed.entry(), tx.now)
+          and can_be_logged(old db, date, typed.without_hours(), tx.now)
+          and clock_spans.are_fair(date, typed.conditions, typed.spans)
           and may_strike(old db, tx.user_id, was, typed))
-      and if succeeds { is_logged(db, date, typed.entry(), is_partial: false) }
+      and if succeeds { is_logged(db, date, typed.without_hours(), is_partial: false) }
+  }
+
+  claim if succeeds and change.over(form_for(date, was)) returns typed {
+    every id in typed.conditions {
+      clock_spans.is_as_typed(saved_entry(db, date).hours, date, id, typed.spans)
+    }
   }
 
   // The reason that was typed is the one on record.
-  claim if succeeds and change.over(form_for(was)) returns typed {
+  claim if succeeds and change.over(form_for(date, was)) returns typed {
     every number in was.came_back {
       typed.came_back.has(number) or db.nights.row(date)?.reason == typed.reason
     }
@@ -86,16 +100,18 @@ export mutation save(edit db: State, edit tx: Tx, date: Date, change: Edit<LogFo
 
   // A screen that's behind saves nothing.
   claim if succeeds {
-    change.over(form_for(was)) returns _ and changes_only(old db, db, date)
+    change.over(form_for(date, was)) returns _ and changes_only(old db, db, date)
   }
 
   access.permit(tx.role, :log_night)
   saved = saved_entry(db, date)
-  typed = change.over(form_for(saved))
+  typed = change.over(form_for(date, saved))
   check_begun(calendar.begins(date), tx.now)
   reason = reason_to_strike(db, tx.user_id, saved, typed)
   signed_off = if tx.now < calendar.sign_off_opens(date) { none } else { some(stamp(tx)) }
-  form_for(write(edit db, tx, date, typed.entry(), signed_off, reason, is_partial: false))
+  hours = clock_spans.checked(date, conditions.checked(db, typed.conditions), typed.spans)
+  corrected = Entry { ..typed.without_hours(), hours }
+  form_for(date, write(edit db, tx, date, corrected, signed_off, reason, is_partial: false))
 }
 
 // Returns none if the form strikes out no recurrence.
@@ -124,6 +140,7 @@ export mutation add_recurrence(edit db: State, edit tx: Tx, date: Date, number: 
     db.nights.row(date) is some(night)
       and are_same_ticks(night.entry.came_back, was.came_back + [number])
       and are_same_ticks(night.entry.conditions, was.conditions)
+      and night.entry.hours == was.hours
       and night.entry.notes == was.notes
       and night.is_partial == ((old db).nights.row(date)?.is_partial != false)
       and signer(db, date) == signer(old db, date)
@@ -192,6 +209,7 @@ fn write(
   claim succeeds == can_be_logged(old db, date, typed, tx.now)
   claim if succeeds {
     is_logged(db, date, typed, is_partial)
+      and saved_entry(db, date).hours == typed.hours
       and signer(db, date) == signed_off?.user_id
       and changes_only(old db, db, date)
   }
@@ -230,6 +248,7 @@ fn checked(db: State, date: Date, typed: Entry) -> Entry {
   claim if succeeds {
     are_same_ticks(result.conditions, typed.conditions)
       and are_same_ticks(result.came_back, typed.came_back)
+      and result.hours == typed.hours
       and result.notes == typed.notes
   }
 
@@ -246,5 +265,5 @@ fn checked(db: State, date: Date, typed: Entry) -> Entry {
   }
 
   came_back.sort()
-  Entry { conditions: conditions.checked(db, typed.conditions), came_back, notes: typed.notes }
+  Entry { ..typed, conditions: conditions.checked(db, typed.conditions), came_back }
 }

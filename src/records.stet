@@ -2,6 +2,7 @@
 import time { Date }
 import server/store
 import ../share/vocabulary { ConditionKind }
+import ./hours { Hours }
 
 pub type UserName = Text
   where not it.is_blank() and it.char_count() <= 100, "Enter a name of up to 100 characters."
@@ -47,9 +48,14 @@ pub data Withdrawal { reason: Explanation, signed: Stamp }
 
 pub data Repair { work: Explanation, signed: Stamp }
 
-// What an operator says of a night: its conditions' ids, and the numbers of the faults that
-// recurred.
-pub data Entry { conditions: List<Int> = [], came_back: List<Int> = [], notes: Notes = "" }
+// What an operator says of a night: its conditions' ids and hours, and the numbers of the faults
+// that recurred.
+pub data Entry {
+  conditions: List<Int> = [],
+  came_back: List<Int> = [],
+  notes: Notes = "",
+  hours: Hours = Map(),
+} where hours.all((id, _) => conditions.has(id))
 
 // A night keeps its own hours, so that a later change to the calendar can't rewrite a proof.
 pub data Night {

@@ -3,6 +3,7 @@
 import time { Date }
 import ../share/vocabulary { Role }
 import ./calendar
+import ./hours
 import ./records { Entry, Explanation, Report }
 
 const cold = Condition { name: "Deep cold", kind: :weather }
@@ -162,8 +163,8 @@ test "a night is signed off in the signer's own name, and not before 05:00" {
 }
 
 // Whether Ann can change a log to this, and leave Bo's sign-off on it.
-fn can_keep_sign_off(entry: Entry) -> Bool {
-  was = Night { ..log_of(1, by_bo, entry: Entry { came_back: [1] }), signed_off: by_bo }
+fn can_keep_sign_off(entry: Entry, logged: Entry = Entry { came_back: [1] }) -> Bool {
+  was = Night { ..log_of(1, by_bo, entry: logged), signed_off: by_bo }
   var before = State {}, after = State {}
   before.nights.put(march_1, was)
   after.nights.put(march_1, Night { ..was, entry, signed: by_ann })
@@ -178,6 +179,13 @@ test "nobody's sign-off is left on a log that has been made to prove more" {
   expect can_keep_sign_off(Entry { came_back: [1, 2] })
   expect not can_keep_sign_off(Entry { conditions: [1], came_back: [1] })
   expect not can_keep_sign_off(Entry {})
+}
+
+test "nobody's sign-off is left on a log whose hours have changed" {
+  var brief = Entry { conditions: [1] }
+  brief.hours[1] = hours.joined([hours.Span { from: 0, to: 5 }])
+  expect can_keep_sign_off(brief, logged: brief)
+  expect not can_keep_sign_off(Entry { conditions: [1] }, logged: brief)
 }
 
 // The sample's log has fault 1 coming back, and then Ann strikes that out.

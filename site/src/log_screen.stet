@@ -14,6 +14,7 @@ import ../../src/night_log
 import ./condition_picker { awaited, ConditionPicker }
 import ./labels { ConditionTags, too_early_to_reopen }
 import ./layout { Shell }
+import ./span_fields { HoursHint, SpanFields }
 
 view LogScreen(date: Date) at "/nights/{date}/log" in Shell {
   live entry = await Server.night_log.entry(date)
@@ -24,10 +25,17 @@ view LogScreen(date: Date) at "/nights/{date}/log" in Shell {
   live known = @all_faults.filter(fault => fault.first_seen <= date)
   var draft = Draft.of(@entry)
   var search = ""
+  live ticked = @draft.conditions.value() else []
   live in_use =
-    @entry.conditions + (@draft.conditions.value() else []) + awaited(@known) + @still_needed
+    @entry.conditions + @ticked + awaited(@known) + @still_needed
   live is_striking =
     @entry.came_back.any(number => not (@draft.came_back.value() else []).has(number))
+
+  // An unticked condition keeps its spans in case that was a slip, but a half-typed one would stop
+  // the form from out of sight.
+  fn drop_unfinished_spans(id: Int) {
+    @draft.spans.retain(row => row.condition.value() != id or row.value() is not none)
+  }
 
   <title>"Log the night of {locale.date(date)}"</title>
   <main class="flow narrow">
@@ -55,9 +63,13 @@ view LogScreen(date: Date) at "/nights/{date}/log" in Shell {
         </p>
         <ConditionPicker catalog={@catalog} in_use={@in_use}>
           view checkbox(condition) {
-            <input type="checkbox" checked={edit @draft.conditions} value={condition.id}/>
+            <input type="checkbox" checked={edit @draft.conditions} value={condition.id} on.change={drop_unfinished_spans(condition.id)}/>
           }
         </ConditionPicker>
+        <HoursHint/>
+        for condition in @catalog if @ticked.has(condition.id) {
+          <SpanFields spans={edit @draft.spans} condition={condition}/>
+        }
       </fieldset>
       <Recurrences
         came_back={edit @draft.came_back}

@@ -1,0 +1,55 @@
+// The fields that give one condition its hours.
+import editing { Draft }
+import icons { Icon }
+import ../../src/clock_spans { TypedSpan }
+import ../../src/conditions { Condition }
+
+pub view HoursHint() {
+  <p class="muted">
+    "A ticked condition lasts all night, unless you give it one or more spans, such as 22:15–01:30. Times are Chile's, from 18:00 to 07:00."
+  </p>
+}
+
+// `spans` may have other conditions' rows too.
+pub view SpanFields(edit spans: Draft<List<TypedSpan>>, condition: Condition) {
+  fn add_span() {
+    edit row = @spans.add()
+    row.id.set(Random.below(1 << 50))
+    row.condition.set(condition.id)
+  }
+
+  <div class="hours" role="group" aria-label="Hours of {condition.name}">
+    <strong>{condition.name}</strong>
+    <div class="spans">
+      if not @spans.any(row => row.condition.value() == condition.id) {
+        <span class="muted">"All night"</span>
+      }
+      for i, row in @spans if row.condition.value() == condition.id {
+        place = 1 + @spans[..i].count(other => other.condition.value() == condition.id)
+        name = "{condition.name}, span {place}"
+
+        <div class="span">
+          <input type="time" aria-label="{name}, from" value={edit @spans[i].from} required/>
+          <span>"–"</span>
+          <input type="time" aria-label="{name}, to" value={edit @spans[i].to} required/>
+          <button
+            type="button"
+            class="ghost icon"
+            aria-label="Remove {name}"
+            on.click={_ = @spans.remove(i)}
+          >
+            <Icon name={icons.x}/>
+          </button>
+        </div>
+      }
+    </div>
+    <button
+      type="button"
+      class="ghost small"
+      aria-label="Add a span to {condition.name}"
+      on.click={add_span()}
+    >
+      <Icon name={icons.plus}/>"Add a span"
+    </button>
+  </div>
+}
