@@ -91,14 +91,18 @@ pub fn nights_have_begun(before: State, after: State, tx: Tx) -> Bool {
 }
 
 // A sign-off outlasts a later version only if that adds no condition, changes no hours and drops no
-// recurrence.
+// recurrence. Only a sign-off from before there were hours may count in full.
 pub fn sign_offs_are_true(before: State, after: State, tx: Tx) -> Bool {
   after.nights.all_changes(before.nights, (date, was, is_now) => {
     night = is_now else return true
     sign_off = night.signed_off else return true
-    if sign_off == stamp(tx) and calendar.sign_off_opens(date) <= tx.now { return true }
+    if sign_off == stamp(tx) and calendar.sign_off_opens(date) <= tx.now and night.is_timed {
+      return true
+    }
+
     earlier = was else return false
     earlier.signed_off == sign_off
+      and night.is_timed == earlier.is_timed
       and night.entry.hours == earlier.entry.hours
       and night.entry.conditions.all(id => earlier.entry.conditions.has(id))
       and earlier.entry.came_back.all(number => night.entry.came_back.has(number))

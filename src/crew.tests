@@ -40,7 +40,12 @@ pub fn wait_until(day: Int, hour: Int, minute: Int = 0) {
   wait(calendar.begins(march(day)) + 1h * (hour - 18) + 1m * minute - Clock.now(), jumps: 2)
 }
 
-pub fn report(operator: TestClient, title: Title, triggers: Triggers, minutes: TestLength = 60) -> Int {
+pub fn report(
+  operator: TestClient,
+  title: Title,
+  triggers: Triggers,
+  minutes: TestLength = 60,
+) -> Int {
   operator.send(Server.reports.add(NewFault {
     report: Report { title, conditions: triggers, minutes },
     first_seen: march(0),

@@ -46,10 +46,10 @@ pub fn Diary.struck_by(self, day: Int, page: Page) -> List<Int> {
   @page(day).came_back.filter(number => not page.came_back.has(number))
 }
 
-pub fn Diary.write(edit self, day: Int, page: Page) {
+pub fn Diary.write(edit self, day: Int, page: Page, is_sign_off: Bool = false) {
   for number in @struck_by(day, page) { @cards[number - 1].struck_days.push(day) }
   edit versions = @versions.get_or_insert(day, [])
-  if versions.last() != page { versions.push(page) }
+  if is_sign_off or versions.last() != page { versions.push(page) }
 }
 
 // Lives through each shift again, as the log now tells it.

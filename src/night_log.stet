@@ -55,6 +55,13 @@ export query is_too_early(user: User, now: Now, date: Date) -> Bool {
   now < calendar.sign_off_opens(date)
 }
 
+// Whether saving the form now would leave some of the night uncounted.
+export query is_under_way(user: User, now: Now, date: Date) -> Bool {
+  access.permit(user.role, :log_night)
+  check_begun(calendar.begins(date), now)
+  now < calendar.ends(date)
+}
+
 // The conditions that waiting repairs still need of this night, though their faults have lost them.
 // The form has to offer those even if they've been retired.
 export query still_needed(user: User, db: State, now: Now, date: Date) -> List<Int> {
@@ -76,7 +83,9 @@ export mutation save(edit db: State, edit tx: Tx, date: Date, change: Edit<LogFo
           and can_be_logged(old db, date, typed.without_hours(), tx.now)
           and clock_spans.are_fair(date, typed.conditions, typed.spans)
           and may_strike(old db, tx.user_id, was, typed))
-      and if succeeds { is_logged(db, date, typed.without_hours(), is_partial: false) }
+      and if succeeds {
+        is_logged(db, date, typed.without_hours(), is_partial: false)
+      }
   }
 
   claim if succeeds and change.over(form_for(date, was)) returns typed {
@@ -92,10 +101,11 @@ export mutation save(edit db: State, edit tx: Tx, date: Date, change: Edit<LogFo
     }
   }
 
-  // From 05:00 on, any save signs the night off, and before that none does.
+  // From 05:00 on, any save signs the night off as of that moment, and before that none does.
   claim if succeeds {
-    signer(db, date)
-      == if tx.now >= calendar.sign_off_opens(date) { some(tx.user_id) } else { none }
+    db.nights.row(date)?.is_timed == true
+      and sign_off(db, date)
+        == if tx.now >= calendar.sign_off_opens(date) { some(stamp(tx)) } else { none }
   }
 
   // A screen that's behind saves nothing.
@@ -111,7 +121,10 @@ export mutation save(edit db: State, edit tx: Tx, date: Date, change: Edit<LogFo
   signed_off = if tx.now < calendar.sign_off_opens(date) { none } else { some(stamp(tx)) }
   hours = clock_spans.checked(date, conditions.checked(db, typed.conditions), typed.spans)
   corrected = Entry { ..typed.without_hours(), hours }
-  form_for(date, write(edit db, tx, date, corrected, signed_off, reason, is_partial: false))
+  form_for(
+    date,
+    write(edit db, tx, date, corrected, signed_off, reason, is_partial: false, is_timed: true),
+  )
 }
 
 // Returns none if the form strikes out no recurrence.
@@ -143,7 +156,8 @@ export mutation add_recurrence(edit db: State, edit tx: Tx, date: Date, number: 
       and night.entry.hours == was.hours
       and night.entry.notes == was.notes
       and night.is_partial == ((old db).nights.row(date)?.is_partial != false)
-      and signer(db, date) == signer(old db, date)
+      and night.is_timed == ((old db).nights.row(date)?.is_timed != false)
+      and sign_off(db, date) == sign_off(old db, date)
   }
 
   claim if succeeds { changes_only(old db, db, date) }
@@ -165,12 +179,13 @@ export mutation add_recurrence(edit db: State, edit tx: Tx, date: Date, number: 
     saved?.signed_off,
     reason: none,
     is_partial: saved?.is_partial else true,
+    is_timed: saved?.is_timed else true,
   )
 }
 
 fn saved_entry(db: State, date: Date) -> Entry { db.nights.get(date)?.entry else Entry {} }
 
-spec fn signer(db: State, date: Date) -> Text? { db.nights.row(date)?.signed_off?.user_id }
+spec fn sign_off(db: State, date: Date) -> Stamp? { db.nights.row(date)?.signed_off }
 
 spec fn can_be_logged(db: State, date: Date, typed: Entry, now: Moment) -> Bool {
   calendar.begins(date) <= now
@@ -204,20 +219,23 @@ fn write(
   signed_off: Stamp?,
   reason: Explanation?,
   is_partial: Bool,
+  is_timed: Bool,
 ) -> Entry {
   proved require calendar.begins(date) <= tx.now
   claim succeeds == can_be_logged(old db, date, typed, tx.now)
   claim if succeeds {
     is_logged(db, date, typed, is_partial)
       and saved_entry(db, date).hours == typed.hours
-      and signer(db, date) == signed_off?.user_id
+      and sign_off(db, date) == signed_off
+      and db.nights.row(date)?.is_timed == is_timed
       and changes_only(old db, db, date)
   }
 
   (saved, new_entry) = (db.nights.get(date), checked(db, date, typed))
   if saved is some(earlier) {
     is_same_log = earlier.entry == new_entry and earlier.is_partial == is_partial
-    if is_same_log and earlier.signed_off?.user_id == signed_off?.user_id { return new_entry }
+    is_same_sign_off = earlier.signed_off == signed_off and earlier.is_timed == is_timed
+    if is_same_log and is_same_sign_off { return new_entry }
     db.replaced.insert((date, earlier.version), earlier)
   }
 
@@ -231,6 +249,7 @@ fn write(
     is_partial,
     signed_off,
     reason,
+    is_timed,
   })
 
   new_entry

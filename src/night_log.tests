@@ -138,10 +138,26 @@ test "a night is signed off by whoever last saved its form, from 05:00 on" with 
     wait_until(2, 5)
     for operator in [olga, olga, pia] { log(operator, 1, [cold]) }
     olga.send(Server.night_log.add_recurrence(march(1), dome))
-    expect signers(olga, 1) == [none, "olga", "pia", "pia"]
+    expect signers(olga, 1) == [none, "olga", "olga", "pia", "pia"]
 
     olga.send(Server.night_log.add_recurrence(march(0), dome))
     expect signers(olga, 0) == [none]
+  })
+}
+
+test "saving again moves the sign-off, and “It came back” doesn't" with scenarios {
+  play(() => {
+    (olga, _) = on_duty()
+    dome = report(olga, "Dome sticks", [cold])
+    for minute in [10, 20] {
+      wait_until(1, 6, minute: minute)
+      log(olga, 0, [cold])
+    }
+
+    wait_until(1, 6, minute: 30)
+    olga.send(Server.night_log.add_recurrence(march(0), dome))
+    at = olga.send(Server.nights.one(march(0))).logged?.signed_off?.at else panic("it's signed off")
+    expect at.round_down(1m) == calendar.ends(march(0)) - 40m
   })
 }
 
@@ -246,6 +262,18 @@ test "an early log says that it needs saving again, and the night log shows who 
     expect tab.texts(css("td:nth-child(6)")) == ["pia"]
     tab.click("Tonight")
     expect tab.count(css(".reminder")) == 0
+  })
+}
+
+test "until 07:00, the form says that only the minutes before the sign-off count"
+    with scenarios, test_tabs {
+  play(() => {
+    (olga, _) = on_duty()
+    wait_until(1, 6, minute: 58)
+    tab = olga.open_tab("/nights/2027-02-28/log")
+    expect tab.has_text(css("form"), "Only whole minutes before the sign-off count")
+    scenarios.wait(4m)
+    expect not tab.has_text(css("form"), "Only whole minutes")
   })
 }
 

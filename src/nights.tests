@@ -50,8 +50,8 @@ test "a night shows what it proved, and what its log said before" with scenarios
 
     tab.visit("/nights/2027-03-05")
     expect tab.is_visible("Came back: F-2 Guider drifts")
-    tab.click("1 earlier version")
-    expect tab.texts(css("details .tag")) == ["High wind"]
+    tab.click("2 earlier versions")  // The unchanged save moved the sign-off.
+    expect tab.texts(css("details .tag")) == ["High wind", "High wind"]
 
     tab.visit("/nights/2027-03-02")
     expect tab.has_text(css("main"), "Nobody has logged this night")

@@ -2,7 +2,8 @@
 import time { Date }
 import server/store
 import ../share/vocabulary { ConditionKind }
-import ./hours { Hours }
+import ./calendar
+import ./hours { Hours, Span }
 
 pub type UserName = Text
   where not it.is_blank() and it.char_count() <= 100, "Enter a name of up to 100 characters."
@@ -34,7 +35,12 @@ pub data Condition { name: ConditionName, kind: ConditionKind, is_retired: Bool 
 
 // What an operator says of a fault. It takes all of the conditions together, for this many minutes
 // without a break, to test a repair. A report from before there were lengths has the default.
-pub data Report { title: Title, details: Notes = "", conditions: Triggers, minutes: TestLength = 60 }
+pub data Report {
+  title: Title,
+  details: Notes = "",
+  conditions: Triggers,
+  minutes: TestLength = 60,
+}
 
 pub data Fault { report: Report, first_seen: Date, signed: Stamp }
 
@@ -68,7 +74,16 @@ pub data Night {
   is_partial: Bool = false,  // It has only had recurrences added, so its conditions aren't known.
   signed_off: Stamp? = none,  // the last save of its form, unless that was before 05:00
   reason: Explanation? = none,  // why this version struck out recurrences, if it did
+  // Its form has been saved since logs had hours. If not, it counts in full.
+  is_timed: Bool = false,
 } where begins < ends
+
+// The part of the night that can be proof: the whole minutes before its sign-off. If it has none
+// yet, this is all that a later one could cover.
+pub fn Night.counted(self) -> Span {
+  until = if @is_timed and @signed_off is some(sign_off) { min(sign_off.at, @ends) } else { @ends }
+  Span { from: 0, to: calendar.minutes_between(@begins, until) }
+}
 
 pub Night is store.Row {
   version = 2

@@ -194,7 +194,8 @@ fn Scene.log(edit self, day: Int, page: Page) {
     reason: Notes = if is_striking { "A mistake." } else { "" }
     crew.log(@operator(), day, page.weather, came_back: page.came_back, reason: reason)
     is_past_five = @stop >= day * stops.size + 5  // Only a night's last stop is that late.
-    @diary.write(day, Page { ..page, signer: if is_past_five { @operator_name() } else { none } })
+    signer: Text? = if is_past_five { @operator_name() } else { none }
+    @diary.write(day, Page { ..page, signer }, is_sign_off: is_past_five)
   } else {
     expect crew.log(
       @operator(),

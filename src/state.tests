@@ -25,7 +25,14 @@ fn fault(take signed: Stamp, condition: Int = 1) -> Fault {
 // Day 0 is February 28.
 fn log_of(day: Int, take signed: Stamp, take entry: Entry = Entry {}) -> Night {
   date = calendar.days_after(march_1, day - 1)
-  Night { date, begins: calendar.begins(date), ends: calendar.ends(date), entry, signed }
+  Night {
+    date,
+    begins: calendar.begins(date),
+    ends: calendar.ends(date),
+    entry,
+    signed,
+    is_timed: true,
+  }
 }
 
 // Fault 1 has been repaired, fault 2 is only a report, and fault 9 has been withdrawn.
@@ -160,6 +167,11 @@ test "a night is signed off in the signer's own name, and not before 05:00" {
     night = Night { ..log_of(day, by_ann), signed_off: signer }
     expect roles_allowed(db => db.nights.put(night.date, night)).size == roles
   }
+}
+
+test "no new sign-off passes for an old one, which would count in full" {
+  night = Night { ..log_of(0, by_ann), signed_off: by_ann, is_timed: false }
+  expect roles_allowed(db => db.nights.put(night.date, night)).is_empty()
 }
 
 // Whether Ann can change a log to this, and leave Bo's sign-off on it.

@@ -19,6 +19,7 @@ import ./span_fields { HoursHint, SpanFields }
 view LogScreen(date: Date) at "/nights/{date}/log" in Shell {
   live entry = await Server.night_log.entry(date)
   live is_too_early = await Server.night_log.is_too_early(date)
+  live is_under_way = await Server.night_log.is_under_way(date)
   live still_needed = await Server.night_log.still_needed(date)
   live catalog = await Server.conditions.list()
   live all_faults = await Server.faults.all()
@@ -26,8 +27,7 @@ view LogScreen(date: Date) at "/nights/{date}/log" in Shell {
   var draft = Draft.of(@entry)
   var search = ""
   live ticked = @draft.conditions.value() else []
-  live in_use =
-    @entry.conditions + @ticked + awaited(@known) + @still_needed
+  live in_use = @entry.conditions + @ticked + awaited(@known) + @still_needed
   live is_striking =
     @entry.came_back.any(number => not (@draft.came_back.value() else []).has(number))
 
@@ -63,7 +63,12 @@ view LogScreen(date: Date) at "/nights/{date}/log" in Shell {
         </p>
         <ConditionPicker catalog={@catalog} in_use={@in_use}>
           view checkbox(condition) {
-            <input type="checkbox" checked={edit @draft.conditions} value={condition.id} on.change={drop_unfinished_spans(condition.id)}/>
+            <input
+              type="checkbox"
+              checked={edit @draft.conditions}
+              value={condition.id}
+              on.change={drop_unfinished_spans(condition.id)}
+            />
           }
         </ConditionPicker>
         <HoursHint/>
@@ -102,6 +107,11 @@ view LogScreen(date: Date) at "/nights/{date}/log" in Shell {
       } else {
         <p class="muted">
           "Saving signs this night off in your name, even if nothing has changed."
+        </p>
+      }
+      if @is_under_way {
+        <p class="alert warning">
+          "Only whole minutes before the sign-off count as proof. To count later ones, save again once they've passed, even if nothing has changed."
         </p>
       }
       <drafts.Autosave name="night log"/>
