@@ -19,6 +19,11 @@ pub fn shown(night: Date, span: Span) -> ShownSpan {
   }
 }
 
+// This is empty if the condition lasted all night.
+pub fn shown_for(night: Date, saved: Hours, id: Int) -> List<ShownSpan> {
+  saved.get(id)?.map(span => shown(night, span)) else []
+}
+
 pub fn for_form(night: Date, saved: Hours) -> List<TypedSpan> {
   var rows = List<TypedSpan>()
   for condition, spans in saved {

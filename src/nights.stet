@@ -1,21 +1,34 @@
 // Reading the night log, with what each night did for the repairs.
 import calls
-import time { Date, YearMonth }
+import time { Date, TimeOfDay, YearMonth }
 import server/backend { Now, User }
 import ../share/vocabulary { nights_to_close }
 import ./account { Byline }
 import ./calendar
+import ./clock_spans { ShownSpan }
 import ./conditions { Condition }
 import ./desk { Desk }
+import ./hours { Span }
 import ./proving { Standing }
 import ./records { Night }
 import ./state { State }
 
 pub data FaultName { key number: Int, title: Text }
 
+// A condition with no spans lasted all night.
+pub data Lane { condition: Condition, spans: List<ShownSpan> }
+
+pub data Timeline {
+  minutes: Int,
+  marks: List<(Int, TimeOfDay)>,  // how far into the night the clocks show these times
+  lanes: List<Lane>,
+  uncounted: ShownSpan?,  // what was left of the night when it was signed off
+}
+
 // One version of a night's log. `conditions` is none if nobody had given them yet.
 pub data Logged {
   conditions: List<Condition>?,
+  timeline: Timeline,
   came_back: List<FaultName>,
   notes: Text,
   by: Byline,
@@ -72,10 +85,28 @@ fn shown(db: State, catalog: [Condition], night: Night) -> Logged {
     } else {
       conditions.among(catalog, night.entry.conditions)
     },
+    timeline: timeline_of(catalog, night),
     came_back: night.entry.came_back.map(number => name_of(db, number)),
     notes: night.entry.notes,
     by: account.byline(db, night.signed),
     signed_off: night.signed_off.map(it => account.byline(db, it)),
+  }
+}
+
+const marked_times: List<TimeOfDay> =
+  [18, 21, 0, 3, 7].map(hour => TimeOfDay.of(hour, 0, 0) else panic("that's an hour"))
+
+fn timeline_of(catalog: [Condition], night: Night) -> Timeline {
+  minutes = calendar.minutes_between(night.begins, night.ends)
+  rest = Span { from: night.counted().to, to: minutes }
+  Timeline {
+    minutes,
+    marks: marked_times.filter_map(it => some((try calendar.minute_at(night.date, it), it))),
+    lanes: conditions.among(catalog, night.entry.conditions).map(condition => Lane {
+      condition,
+      spans: clock_spans.shown_for(night.date, night.entry.hours, condition.id),
+    }),
+    uncounted: if rest.minutes() > 0 { clock_spans.shown(night.date, rest) } else { none },
   }
 }
 

@@ -60,6 +60,29 @@ test "a night shows what it proved, and what its log said before" with scenarios
   })
 }
 
+test "a night's conditions are drawn on one timeline, and an earlier version keeps its hours"
+    with scenarios, test_tabs {
+  play(() => {
+    (olga, _) = on_duty()
+    wait_until(2, 5, minute: 42)
+    log(olga, 1, [cold, wind], spans: [(wind, "00:30–03:45"), (wind, "18:00–19:18")])
+    wait_until(2, 7)
+    log(olga, 1, [wind], spans: [(wind, "21:15–07:00")])
+
+    tab = olga.open_tab("/nights/2027-03-01")
+    expect tab.texts(css("section .lane")) == ["High wind 21:15–07:00"]
+    expect tab.texts(css("section .axis small")) == ["18:00", "21:00", "00:00", "03:00", "07:00"]
+    expect tab.attribute(css("section .bar"), "style") == "left: 25%; width: 75%;"
+    expect tab.count(css("section .late")) == 0
+
+    tab.click("1 earlier version")
+    expect tab.texts(css("details .lane"))
+      == ["Deep cold All night", "High wind 18:00–19:18, 00:30–03:45"]
+    expect tab.attribute(css("details .bar:nth-child(2)"), "style") == "left: 50%; width: 25%;"
+    expect tab.is_visible("The minutes from 05:42 came after the sign-off, and don't count.")
+  })
+}
+
 test "a night that's under way says that it doesn't count yet" with scenarios, test_tabs {
   play(() => {
     (olga, _) = on_duty()

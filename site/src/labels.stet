@@ -4,6 +4,7 @@ import locale
 import time
 import ../../share/vocabulary { ConditionKind, nights_to_close, Stage }
 import ../../src/account { Byline }
+import ../../src/clock_spans { ShownSpan }
 import ../../src/conditions { Condition }
 import ../../src/desk { Summary }
 import ../../src/nights { Logged }
@@ -69,6 +70,15 @@ pub fn short_date(date: time.Date) -> Text {
 // The rules go by the observatory's clock, so that's the one to show, wherever the reader is.
 fn chile_time(at: Moment) -> Text {
   offset = locale.utc_offset(at, "America/Santiago") else return "{at}"
-  clock = time.time_of_day(at + offset)
-  "{locale.date(time.date(at + offset))}, {clock.hour.zero_pad(2)}:{clock.minute.zero_pad(2)}"
+  "{locale.date(time.date(at + offset))}, {clock_time(time.time_of_day(at + offset))}"
+}
+
+pub fn clock_time(clock: time.TimeOfDay) -> Text {
+  "{clock.hour.zero_pad(2)}:{clock.minute.zero_pad(2)}"
+}
+
+pub fn span_text(span: ShownSpan) -> Text { "{clock_time(span.from)}–{clock_time(span.to)}" }
+
+pub fn hours_text(spans: [ShownSpan]) -> Text {
+  if spans.is_empty() { "All night" } else { spans.map(span_text).join(", ") }
 }

@@ -6,6 +6,7 @@ import ../../src/account
 import ../../src/nights { FaultName, Logged, NightSheet }
 import ./labels { LoggedConditions, NotSignedOff, ProofMoons, Signature }
 import ./layout { Shell }
+import ./timeline { NightTimeline }
 
 view NightScreen(date: Date) at "/nights/{date}" in Shell {
   live me = await Server.account.me()
@@ -52,7 +53,11 @@ view NightScreen(date: Date) at "/nights/{date}" in Shell {
 
 view LogEntry(logged: Logged) {
   <div class="stack">
-    <LoggedConditions logged={logged}/>
+    if logged.timeline.lanes.is_empty() {
+      <LoggedConditions logged={logged}/>
+    } else {
+      <NightTimeline timeline={logged.timeline}/>
+    }
     if logged.came_back.is_empty() { <p class="status success">"No known fault came back"</p> }
     for fault in logged.came_back {
       <p class="alert danger"><span>"Came back: " <FaultLink fault={fault}/></span></p>
