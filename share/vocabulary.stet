@@ -32,6 +32,7 @@ pub type Verdict =
   | came_back
   | no_test      // One of the fault's conditions was missing.
   | lacked_then  // It lacked one that the fault had when it began, and has since lost.
+  | too_short    // They weren't together for long enough before the sign-off.
   | not_signed_off
   | signed_by_repairer
   | under_way  // It will be proof if the log still says the same at dawn.

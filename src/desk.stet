@@ -90,14 +90,16 @@ fn amendments(db: State, number: Int) -> List<Amendment> {
 
 fn as_amendment(remark: Remark) -> Amendment? {
   :amended(was, _) = remark.kind else return none
-  Amendment { at: remark.signed.at, had: was.conditions }
+  Amendment { at: remark.signed.at, had: was }
 }
 
 pub fn case_of(db: State, number: Int, saved: Fault) -> Case {
   claim result.number == number and result.conditions == saved.report.conditions
+  claim result.minutes == saved.report.minutes
   claim result.repairer == repairer(db, number)
   claim every moment: Moment {
-    proving.had_at(result, moment) == rulebook.conditions_at(db, number, saved, moment)
+    proving.had_at(result, moment) == rulebook.report_at(db, number, saved, moment).conditions
+      and proving.length_at(result, moment) == rulebook.report_at(db, number, saved, moment).minutes
   }
 
   claim result.repairs.is_empty() == not rulebook.is_repaired(db, number)
@@ -118,6 +120,7 @@ pub fn case_of(db: State, number: Int, saved: Fault) -> Case {
   Case {
     number,
     conditions: saved.report.conditions,
+    minutes: saved.report.minutes,
     amendments: amendments(db, number),
     repairs,
     repairer: repairer(db, number),

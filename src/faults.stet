@@ -1,15 +1,22 @@
 // What the screens read about faults.
-import time { Date }
+import time { Date, TimeOfDay }
 import server/backend { Now, User }
 import ../share/vocabulary { nights_to_close, Verdict }
 import ./calendar
 import ./conditions { Condition }
 import ./desk { Desk, Summary }
 import ./history { Event }
+import ./hours { Span }
 import ./proving { Case }
-import ./records { Report }
+import ./records { Night, Report }
 import ./rulebook
 import ./state { State }
+
+// Says that saving a night's form again would make it count.
+pub data SecondChance {
+  from: TimeOfDay?,     // none if there's no need to wait, other than until 05:00
+  needs_another: Bool,  // The repairer signed it off.
+}
 
 // A night that has been logged since the latest repair, and the fault's conditions that it lacked.
 pub data Trial {
@@ -18,6 +25,10 @@ pub data Trial {
   missing: List<Int>,
   missing_then: List<Condition> = [],  // for `lacked_then`, those that it had when the night began
   is_partial: Bool = false,
+  minutes: Int = 0,  // its longest stretch that counts
+  needed: Int = 0,
+  lost: List<Condition> = [],  // for `too_short`, those that the fault had then and has since lost
+  second_chance: SecondChance? = none,
 }
 
 pub data FaultFile {
@@ -74,15 +85,43 @@ fn trials_of(today: Desk, case: Case) -> List<Trial> {
       verdict,
       missing: case.missing_from(night.entry.conditions),
       is_partial: night.is_partial,
+      needed: case.minutes_needed(night.begins),
     }
 
-    if verdict is :lacked_then {
-      lacked = case.conditions_at(night.begins).filter(id => not night.entry.conditions.has(id))
-      trial.missing_then = conditions.among(today.catalog, lacked)
+    had = case.conditions_at(night.begins)
+    lacked = had.filter(id => not night.entry.conditions.has(id))
+    if trial.missing.is_empty() and lacked.is_empty() {
+      trial.minutes = case.minutes_together(night, night.counted())
+    }
+
+    if verdict is :lacked_then { trial.missing_then = conditions.among(today.catalog, lacked) }
+    if verdict is :too_short {
+      trial.lost = conditions.among(today.catalog, had.filter(id => not case.conditions.has(id)))
+    }
+
+    if verdict is :too_short | :not_signed_off {
+      trial.second_chance = second_chance(case, night, today.now)
     }
 
     some(trial)
   })
+}
+
+// Tries a sign-off at each minute that's left of the night, and at its end.
+fn second_chance(case: Case, night: Night, now: Moment) -> SecondChance? {
+  last = calendar.minutes_between(night.begins, night.ends)
+  soonest = max(now, calendar.sign_off_opens(night.date))
+  first = min(calendar.minutes_between(night.begins, soonest), last)
+  for to in first..=last {
+    if case.minutes_together(night, Span { from: 0, to }) >= case.minutes_needed(night.begins) {
+      return SecondChance {
+        from: if to > first { calendar.clock_at(night.date, to) } else { none },
+        needs_another: night.signed_off is some(sign_off) and case.repairer == sign_off.user_id,
+      }
+    }
+  }
+
+  none
 }
 
 // A repair can wait all summer for a cold night. So this keeps the latest nights, and from before
@@ -93,7 +132,8 @@ fn worth_showing(trials: [Trial]) -> List<Trial> {
     if trial.verdict is :proof { proofs += 1 }
     is_decisive =
       trial.verdict is :came_back or (trial.verdict is :proof and proofs <= nights_to_close)
-    needs_explaining = trial.verdict is :lacked_then | :not_signed_off | :signed_by_repairer
+    needs_explaining =
+      trial.verdict is :lacked_then | :too_short | :not_signed_off | :signed_by_repairer
     if is_decisive or needs_explaining or i >= trials.size - recent_trials { kept.push(trial) }
   }
 

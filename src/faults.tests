@@ -1,7 +1,9 @@
 import test_tabs { css }
 import server/scenarios
+import ./account
 import ./crew { cold, log, march, on_duty, repair, report, spectrograph, wait_until, wind }
 import ./main { play }
+import ./people
 
 test "faults are found by their title, their number or a condition" with scenarios, test_tabs {
   play(() => {
@@ -53,19 +55,71 @@ test "the chart says why each night since the repair did or didn't count"
 
     tab = ed.open_tab("/faults/1")
     expect tab.count(css(".night")) == 3 and tab.count(css(".night .met")) == 5
-    expect tab.name_of(css(".night.proof")) == "Mon, Mar 1: proof"
+    expect tab.name_of(css(".night.proof")) == "Mon, Mar 1: proof (780 minutes together)"
     expect tab.name_of(css(".night.no_test")) == "Tue, Mar 2: lacked High wind"
     expect tab.name_of(css(".night.under_way"))
-      == "Thu, Mar 4: counts at 07:00 if the fault stays away"
+      == "Thu, Mar 4: counts at 07:00 if the fault stays away (720 minutes together)"
     expect tab.is_visible("2 more nights to go") and tab.count(css(".moon.lit")) == 1
     expect tab.is_visible("This starts the count again, and sets aside 1 night of proof.")
 
     log(olga, 4, [], came_back: [1])
     tab.reload()
     expect tab.name_of(css(".night.came_back")) == "Thu, Mar 4: the fault came back"
-    expect tab.is_visible("Mon, Mar 1: quiet, but the repair didn't hold")
+    expect tab.is_visible("Mon, Mar 1: quiet, but the repair didn't hold (780 minutes together)")
     expect tab.count(css(".night.proof")) == 0 and tab.count(css(".moon")) == 0
   })
+}
+
+test "the screen says from when another save would make a night count, and only if it would"
+    with scenarios, test_tabs {
+  play(() => {
+    (olga, ed) = on_duty()
+    lengths: List<records.TestLength> = [30, 81]
+    for minutes in lengths {
+      repair(ed, report(olga, "Dome sticks", [cold], minutes: minutes))
+    }
+
+    spans = [(cold, "04:50–05:35"), (cold, "05:40–07:00")]
+    wait_until(2, 4)
+    log(olga, 1, [cold], spans: spans)
+    expect uncounted(ed, 1)
+      == ["Mon, Mar 1 not signed off. Saving again from 05:20 on would make the night count"]
+    expect uncounted(ed, 2) == ["Mon, Mar 1 80 of 81 minutes together"]
+
+    wait_until(2, 5, minute: 19)
+    log(olga, 1, [cold], spans: spans)
+    short = "Mon, Mar 1 29 of 30 minutes together"
+    expect uncounted(ed, 1) == ["{short}. Saving again from 05:20 on would make the night count"]
+    expect uncounted(ed, 2) == ["Mon, Mar 1 29 of 81 minutes together"]
+    wait_until(2, 5, minute: 20)
+    expect uncounted(ed, 1) == ["{short}. Saving again would make the night count"]
+
+    wait_until(2, 20)
+    log(olga, 2, [], came_back: [1])
+    expect uncounted(ed, 1) == [short]
+  })
+}
+
+test "a repairer isn't told that saving again themselves would do" with scenarios, test_tabs {
+  play(() => {
+    ((olga, _), (fran, fran_id)) = (on_duty(), people.invited("fran", :engineer))
+    repair(fran, report(olga, "Dome sticks", [cold]))
+    account.signed_in("admin").send(Server.people.set_role(fran_id, :operator))
+    wait_until(2, 5)
+    log(fran, 1, [cold], spans: [(cold, "04:30–06:00")])
+    wait_until(2, 7)
+    expect uncounted(fran, 1) == [
+      "Mon, Mar 1 30 of 60 minutes together. Saving again would make the night count, if someone other than its repairer does it",
+    ]
+  })
+}
+
+// What a fault's screen says of the nights that had its conditions and don't count.
+pub fn uncounted(reader: scenarios.TestClient, number: Int) -> List<Text> {
+  tab = reader.open_tab("/faults/{number}")
+  lines = tab.texts(css(".uncounted li"))
+  tab.close()
+  lines
 }
 
 test "a long wait is cut down to its deciding nights, its puzzling ones and its latest twelve" {
@@ -76,6 +130,7 @@ test "a long wait is cut down to its deciding nights, its puzzling ones and its 
       11 => :not_signed_off
       12 => :signed_by_repairer
       13 => :lacked_then
+      14 => :too_short
       else => :no_test
     }
 
@@ -83,7 +138,7 @@ test "a long wait is cut down to its deciding nights, its puzzling ones and its 
   })
 
   expect worth_showing(trials).map(it => it.date)
-    == [2, 4, 6, 10, 11, 12, 13].map(march) + march(18).through(march(29))
+    == [2, 4, 6, 10, 11, 12, 13, 14].map(march) + march(18).through(march(29))
 }
 
 test "a failed repair isn't sorted as the best proved" with scenarios, test_tabs {

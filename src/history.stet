@@ -133,12 +133,12 @@ fn written_events(db: State, today: Desk, number: Int) -> List<Event> {
 }
 
 // A fault may have been closed several times. So this judges each repair as things stood when the
-// next was recorded, by the conditions that the fault had then.
+// next was recorded, by the conditions and length that the fault had then.
 fn closing_nights(db: State, today: Desk, case: Case) -> List<Night> {
   (repairs, amended) = (db.repairs.all().under(case.number).to_list(), amendments(db, case.number))
   var closing = List<Night>(), as_it_stood = copy case
   for i, (_, repair) in repairs {
-    as_it_stood.conditions = case.conditions
+    (as_it_stood.conditions, as_it_stood.minutes) = (case.conditions, case.minutes)
     as_it_stood.repairs = [repair.signed.at]
     as_it_stood.repairer = repair.signed.user_id
 
@@ -146,7 +146,7 @@ fn closing_nights(db: State, today: Desk, case: Case) -> List<Night> {
     if repairs.get(i + 1) is some(((_, next_id), next)) {
       until = next.signed.at
       if amended.first_where(it => it.id > next_id) is some(later) {
-        as_it_stood.conditions = later.was.conditions
+        (as_it_stood.conditions, as_it_stood.minutes) = (later.was.conditions, later.was.minutes)
       }
     }
 

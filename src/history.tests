@@ -104,6 +104,20 @@ test "an amendment neither makes up nor erases an earlier repair's closing" with
   })
 }
 
+test "a new length neither makes up nor erases an earlier repair's closing" with scenarios {
+  play(() => {
+    ((olga, ed), had_closed) = (on_duty(), each(false, true))
+    dome = report(olga, "Dome sticks", [cold], minutes: if had_closed { 60 } else { 61 })
+    repair(ed, dome)
+    wait_until(5, 12)
+    for day in 1..=3 { log(olga, day, [cold], spans: [(cold, "22:00–23:00")]) }
+    log(olga, 4, [cold], came_back: [dome], spans: [(cold, "22:00–22:01")])
+    repair(ed, dome)
+    crew.set_length(olga, dome, if had_closed { 61 } else { 60 })
+    expect olga.send(Server.faults.one(dome)).history.any(it => it.what is :closed(_)) == had_closed
+  })
+}
+
 test "each recurrence that's struck out stays where it stood, as it was logged"
     with scenarios, test_tabs {
   play(() => {

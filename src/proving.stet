@@ -1,16 +1,19 @@
 // The rule that the desk exists for: which nights prove a repair, and where that leaves a fault.
 import time { Date }
 import ../share/vocabulary { nights_to_close, Stage, Verdict }
-import ./records { Night }
+import ./hours { lasted, Span }
+import ./records { Night, Report, TestLength }
+import ./rulebook { minutes_that_count }
 
-// When a fault's report was amended, and the conditions that it had until then.
-pub data Amendment { at: Moment, had: List<Int> }
+// When a fault's report was amended, and what it was until then.
+pub data Amendment { at: Moment, had: Report }
 
 // All that the rule needs to know about a fault. `repairs` has their times, in any order, and
 // `repairer` is the user who recorded the latest.
 pub data Case {
   number: Int,
   conditions: List<Int>,
+  minutes: TestLength,
   amendments: List<Amendment>,  // oldest first
   repairs: List<Moment>,
   repairer: Text?,
@@ -27,13 +30,24 @@ pub spec fn is_proof(case: Case, night: Night, now: Moment) -> Bool {
     and (every repaired in case.repairs { repaired < night.begins })
     and (every condition in case.conditions { night.entry.conditions.has(condition) })
     and (every condition in had_at(case, night.begins) { night.entry.conditions.has(condition) })
+    and lasted(
+      night.entry.hours,
+      case.conditions + had_at(case, night.begins),
+      max(Int(case.minutes), length_at(case, night.begins)),
+      0,
+      minutes_that_count(night),
+    )
     and not night.entry.came_back.has(case.number)
     and night.ends <= now
     and is_vouched_for(case, night)
 }
 
 pub spec fn had_at(case: Case, moment: Moment) -> [Int] {
-  case.amendments.first_where(it => it.at >= moment)?.had else case.conditions
+  case.amendments.first_where(it => it.at >= moment)?.had.conditions else case.conditions
+}
+
+pub spec fn length_at(case: Case, moment: Moment) -> Int {
+  case.amendments.first_where(it => it.at >= moment)?.had.minutes else case.minutes
 }
 
 spec fn is_vouched_for(case: Case, night: Night) -> Bool {
@@ -58,7 +72,7 @@ pub fn Case.conditions_at(self, begins: Moment) -> [Int] {
   claim result == had_at(self, begins)
 
   for amendment in @amendments {
-    if amendment.at >= begins { return amendment.had }
+    if amendment.at >= begins { return amendment.had.conditions }
   }
 
   @conditions
@@ -66,6 +80,23 @@ pub fn Case.conditions_at(self, begins: Moment) -> [Int] {
 
 // All that a night needs if it begins then. A condition may be listed twice.
 pub fn Case.needs(self, begins: Moment) -> List<Int> { @conditions + @conditions_at(begins) }
+
+// For how long a night needs all of that together, if it begins then.
+pub fn Case.minutes_needed(self, begins: Moment) -> TestLength {
+  claim result == max(Int(@minutes), length_at(self, begins))
+
+  for amendment in @amendments {
+    if amendment.at >= begins { return max(@minutes, amendment.had.minutes) }
+  }
+
+  @minutes
+}
+
+// The longest stretch of all that the night needs, in this part of it, given that each is ticked.
+pub fn Case.minutes_together(self, night: Night, within: Span) -> Int {
+  if night.entry.hours.is_empty() { return within.minutes() }
+  hours.longest(night.entry.hours, @needs(night.begins), within).minutes()
+}
 
 // Whether a night that begins then would test the latest repair, if it had these conditions.
 pub fn Case.is_testable(self, begins: Moment, expected: [Int]) -> Bool {
@@ -78,7 +109,9 @@ pub fn Case.is_testable(self, begins: Moment, expected: [Int]) -> Bool {
 // off.
 pub proof fn plan_matches_count(case: Case, night: Night) {
   require not night.entry.came_back.has(case.number), is_vouched_for(case, night)
-  claim case.is_testable(night.begins, night.entry.conditions) == is_proof(case, night, night.ends)
+  claim is_proof(case, night, night.ends)
+    == (case.is_testable(night.begins, night.entry.conditions)
+      and case.minutes_together(night, night.counted()) >= case.minutes_needed(night.begins))
 }
 
 pub fn Case.verdict(self, night: Night, now: Moment) -> Verdict {
@@ -96,6 +129,7 @@ pub fn Case.verdict(self, night: Night, now: Moment) -> Verdict {
     return :lacked_then
   }
 
+  if @minutes_together(night, night.counted()) < @minutes_needed(night.begins) { return :too_short }
   sign_off = night.signed_off else return :not_signed_off
   if @repairer == sign_off.user_id { return :signed_by_repairer }
   if now < night.ends { :under_way } else { :proof }

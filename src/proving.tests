@@ -23,7 +23,7 @@ fn hard_nights(days: [Int]) -> List<Night> { days.map(day => night_of(day, [cold
 
 // Fault 7 comes on in cold and wind together.
 fn repaired_at(repairs: List<Moment>) -> Case {
-  Case { number: 7, conditions: [cold, wind], amendments: [], repairs, repairer: "ed" }
+  Case { number: 7, conditions: [cold, wind], minutes: 60, amendments: [], repairs, repairer: "ed" }
 }
 
 test "a night needs all of the fault's conditions, and may have more" {
@@ -91,9 +91,26 @@ test "a night needs just what the fault had as it began, and what it has now" {
     (night.begins, noon(9), Verdict.proof),
   ] {
     amendments: List<Amendment> = [
-      Amendment { at: added, had: [cold, wind] },
-      Amendment { at: removed, had: [cold, wind, humid] },
+      Amendment { at: added, had: Report { title: "Sticks", conditions: [cold, wind] } },
+      Amendment { at: removed, had: Report { title: "Sticks", conditions: [cold, wind, humid] } },
     ]
     expect Case { ..case, amendments }.verdict(night, noon(30)) == verdict
+  }
+}
+
+test "a night needs the greater of the fault's length now and as it began" {
+  var night = night_of(6, [cold, wind])
+  night.entry.hours[wind] = hours.joined([Span { from: 100, to: 190 }])
+  lengths: List<(TestLength, TestLength, Moment, Verdict)> = [
+    (91, 90, night.begins - 1ms, :proof),
+    (91, 90, night.begins, :too_short),
+    (90, 91, noon(9), :too_short),
+    (90, 1, noon(9), :proof),
+  ]
+
+  for (was, minutes, at, verdict) in lengths {
+    had = Report { title: "Sticks", conditions: [cold, wind], minutes: was }
+    case = Case { ..repaired_at([noon(5)]), minutes, amendments: [Amendment { at, had }] }
+    expect case.verdict(night, noon(30)) == verdict
   }
 }

@@ -4,6 +4,7 @@ import server/store
 import ../share/vocabulary { ConditionKind }
 import ./calendar
 import ./hours { Hours, Span }
+import ./rulebook
 
 pub type UserName = Text
   where not it.is_blank() and it.char_count() <= 100, "Enter a name of up to 100 characters."
@@ -81,6 +82,8 @@ pub data Night {
 // The part of the night that can be proof: the whole minutes before its sign-off. If it has none
 // yet, this is all that a later one could cover.
 pub fn Night.counted(self) -> Span {
+  claim result.from == 0 and result.to == rulebook.minutes_that_count(self)
+
   until = if @is_timed and @signed_off is some(sign_off) { min(sign_off.at, @ends) } else { @ends }
   Span { from: 0, to: calendar.minutes_between(@begins, until) }
 }

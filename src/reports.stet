@@ -67,7 +67,7 @@ export mutation amend(edit db: State, edit tx: Tx, number: Int, change: Edit<Rep
     every begins: Moment {
       if begins <= tx.now
           and rulebook.replaced_since((old db).remarks.entries(), number, begins) is none {
-        rulebook.conditions_at(db, number, saved, begins) == was.report.conditions
+        rulebook.report_at(db, number, saved, begins) == was.report
       }
     }
   }

@@ -3,7 +3,8 @@
 // never reads a forecast, so no stage can depend on one.
 import time { Date }
 import ../share/vocabulary { Stage }
-import ./records { Fault, Night, Remark }
+import ./hours { lasted }
+import ./records { Fault, Night, Remark, Report }
 import ./state { State }
 
 pub spec fn log(db: State) -> List<Night> { db.nights.entries().map(row => row.1) }
@@ -37,24 +38,43 @@ pub spec fn is_amendment_since(row: RemarkRow, number: Int, moment: Moment) -> B
   key.0 == number and remark.kind is :amended(_, _) and remark.signed.at >= moment
 }
 
-// The conditions that were replaced by the fault's first amendment at or after this moment.
-pub spec fn replaced_since(remarks: [RemarkRow], number: Int, moment: Moment) -> List<Int>? {
+// The report that was replaced by the fault's first amendment at or after this moment.
+pub spec fn replaced_since(remarks: [RemarkRow], number: Int, moment: Moment) -> Report? {
   first = remarks.first_where(row => is_amendment_since(row, number, moment))
   some(:amended(was, _)) = first?.1.kind else return none
-  was.conditions
+  was
 }
 
-// The fault's conditions just before this moment.
-pub spec fn conditions_at(db: State, number: Int, fault: Fault, moment: Moment) -> List<Int> {
-  replaced_since(db.remarks.entries(), number, moment) else fault.report.conditions
+// The fault's report just before this moment.
+pub spec fn report_at(db: State, number: Int, fault: Fault, moment: Moment) -> Report {
+  replaced_since(db.remarks.entries(), number, moment) else fault.report
+}
+
+// The conditions that a night needs if it begins then, and for how many minutes.
+pub spec fn needs(db: State, number: Int, fault: Fault, begins: Moment) -> List<Int> {
+  fault.report.conditions + report_at(db, number, fault, begins).conditions
+}
+
+pub spec fn minutes_needed(db: State, number: Int, fault: Fault, begins: Moment) -> Int {
+  max(Int(fault.report.minutes), Int(report_at(db, number, fault, begins).minutes))
+}
+
+// How many of the night's whole minutes came before its sign-off. An old log counts in full.
+pub spec fn minutes_that_count(night: Night) -> Int {
+  signed = if night.is_timed { night.signed_off?.at else night.ends } else { night.ends }
+  max(0, min(signed.micros(), night.ends.micros()) - night.begins.micros()) / 60_000_000
 }
 
 pub spec fn is_proof(db: State, number: Int, fault: Fault, night: Night, now: Moment) -> Bool {
   is_repaired_before(db, number, night.begins)
-    and (every id in fault.report.conditions { night.entry.conditions.has(id) })
-    and (every id in conditions_at(db, number, fault, night.begins) {
-      night.entry.conditions.has(id)
-    })
+    and (every id in needs(db, number, fault, night.begins) { night.entry.conditions.has(id) })
+    and lasted(
+      night.entry.hours,
+      needs(db, number, fault, night.begins),
+      minutes_needed(db, number, fault, night.begins),
+      0,
+      minutes_that_count(night),
+    )
     and not night.entry.came_back.has(number)
     and night.ends <= now
     and night.signed_off is some(sign_off)

@@ -22,7 +22,7 @@ pub data Outlook { fault: Summary, prospect: Prospect, missing: List<Condition> 
 // What each prospect means, for a night that begins then and has the expected conditions.
 spec fn Outlook.is_true(self, db: State, begins: Moment, expected: [Int]) -> Bool {
   saved = db.faults.row(@fault.number) else return false
-  needed = saved.report.conditions + rulebook.conditions_at(db, @fault.number, saved, begins)
+  needed = rulebook.needs(db, @fault.number, saved, begins)
   lacking = needed.filter(id => not expected.has(id))
   prospect: Prospect = if not rulebook.is_repaired_before(db, @fault.number, begins) {
     :too_soon
@@ -147,7 +147,7 @@ fn outlook(
   case = desk.case_of(db, fault.number, saved)
   begins = calendar.begins(date)
   needed = case.needs(begins)
-  prove needed == saved.report.conditions + rulebook.conditions_at(db, fault.number, saved, begins)
+  prove needed == rulebook.needs(db, fault.number, saved, begins)
   prove case.is_testable(begins, needed) == rulebook.is_repaired_before(db, fault.number, begins)
   missing = conditions.among(catalog, needed.filter(id => not expected.has(id)))
   prospect: Prospect = if case.is_testable(begins, expected) {

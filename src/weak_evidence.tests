@@ -41,13 +41,7 @@ fn Shift.standing(self, number: Int) -> (Stage, Int) {
 
 fn Shift.reminder(self) -> List<Date> { @olga.send(Server.tonight.plan()).unlogged }
 
-// What a fault's screen says of the nights that had its conditions and don't count.
-fn Shift.uncounted(self, number: Int) -> List<Text> {
-  tab = @olga.open_tab("/faults/{number}")
-  lines = tab.texts(css(".uncounted li"))
-  tab.close()
-  lines
-}
+fn Shift.uncounted(self, number: Int) -> List<Text> { faults.uncounted(@olga, number) }
 
 fn Shift.credited(self, day: Int) -> List<Int> {
   @olga.send(Server.nights.one(march(day))).credits.map(it => it.fault.number)

@@ -2,6 +2,7 @@
 .chart span { display: grid; align-content: center; height: 1.9rem; white-space: nowrap }
 .chart .date { height: 2.75rem; line-height: 1.15 }
 .chart .verdict { height: 2.5rem; border-top: 1px solid var(--border); color: var(--muted-foreground) }
+.chart .minutes { font-variant-numeric: tabular-nums }
 .date small { color: var(--muted-foreground) }
 
 .rows { position: sticky; left: 0; padding-right: 0.75rem; background: var(--background) }

@@ -1,10 +1,10 @@
 // A chart of the nights since a fault's latest repair, with a row for each of its conditions.
 import icons { Icon }
 import locale
-import ../../share/vocabulary { Verdict }
+import ../../share/vocabulary { in_minutes, Verdict }
 import ../../src/desk { Summary }
 import ../../src/faults { FaultFile, Trial }
-import ./labels { names, short_date }
+import ./labels { clock_time, names, short_date }
 
 pub view Evidence(file: FaultFile) {
   if file.trials.is_empty() {
@@ -14,6 +14,7 @@ pub view Evidence(file: FaultFile) {
       <div class="rows" aria-hidden="true">
         <span class="date"></span>
         for condition in file.summary.conditions { <span>{condition.name}</span> }
+        <span class="minutes">"Minutes together"</span>
         <span class="verdict">"Counted?"</span>
       </div>
       for trial in file.trials { <NightColumn trial={trial} fault={file.summary}/> }
@@ -66,7 +67,8 @@ fn shown_verdict(trial: Trial, fault: Summary) -> Verdict {
 
 view NightColumn(trial: Trial, fault: Summary) {
   verdict = shown_verdict(trial, fault)
-  label = "{short_date(trial.date)}: {explanation(trial, fault)}"
+  stretch = if trial.minutes > 0 and verdict is not :too_short { " ({in_minutes(trial.minutes)} together)" } else { "" }
+  label = "{short_date(trial.date)}: {explanation(trial, fault)}{stretch}"
 
   <a class="night {verdict.name}" href="/nights/{trial.date}" aria-label={label} data-tip={label}>
     <span class="date">
@@ -75,13 +77,16 @@ view NightColumn(trial: Trial, fault: Summary) {
     for condition in fault.conditions {
       <span><i class="dot" class.met={not trial.missing.has(condition.id)}></i></span>
     }
+    <span class="minutes" class.warning={verdict is :too_short}>
+      if trial.is_partial { "–" } else { "{trial.minutes}" }
+    </span>
     <span class="verdict">
       match verdict {
         :proof => <Icon name={icons.moon}/>
         :came_back => <Icon name={icons.rotate_ccw}/>
         :under_way => <Icon name={icons.hourglass}/>
         :not_signed_off | :signed_by_repairer => <Icon name={icons.pen_off}/>
-        :no_test | :lacked_then | :before_repair => "–"
+        :no_test | :lacked_then | :too_short | :before_repair => "–"
       }
     </span>
   </a>
@@ -97,8 +102,26 @@ fn explanation(trial: Trial, fault: Summary) -> Text {
     :no_test =>
       "lacked {names(fault.conditions.filter(condition => trial.missing.has(condition.id)))}"
     :lacked_then => "lacked {names(trial.missing_then)}, which it needed then"
+    :too_short =>
+      "{trial.minutes} of {in_minutes(trial.needed)} together{needed_then(trial, fault)}{remedy(trial, fault)}"
+    :not_signed_off if trial.second_chance?.from is not none =>
+      "not signed off{remedy(trial, fault)}"
     :not_signed_off => "not signed off, which takes a save from 05:00 on"
     :signed_by_repairer => "signed off by its repairer, and not by another operator"
     :before_repair => "before the repair"
   }
+}
+
+fn needed_then(trial: Trial, fault: Summary) -> Text {
+  var extras = trial.lost.map(it => Text(it.name))
+  if trial.needed > fault.minutes { extras.push(in_minutes(trial.needed)) }
+  if extras.is_empty() { "" } else { ". It needed {locale.list(extras)} then" }
+}
+
+fn remedy(trial: Trial, fault: Summary) -> Text {
+  chance = trial.second_chance else return ""
+  if fault.stage is :reopened { return "" }
+  when = chance.from.map(time => " from {clock_time(time)} on") else ""
+  who = if chance.needs_another { ", if someone other than its repairer does it" } else { "" }
+  ". Saving again{when} would make the night count{who}"
 }

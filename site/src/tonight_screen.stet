@@ -73,7 +73,7 @@ view HowItWorks() {
       </li>
       <li>
         <Icon name={icons.moon}/><strong>"Prove"</strong>
-        "Three signed-off nights with all of those conditions close it. Any recurrence reopens it."
+        "Three signed-off nights with those conditions together for long enough close it. Any recurrence reopens it."
       </li>
     </ol>
   </section>
