@@ -67,6 +67,7 @@ fn make_awkward_calls(operator: TestClient) {
   operator.send(Server.conditions.add_usual())
   crew.log(operator, 0, [], came_back: [crew.report(operator, "Dome sticks", [crew.cold])])
   crew.forecast(operator, 0, [crew.cold])
+  crew.expect_hours(operator, 0, crew.cold, ["22:00–02:00"])
   withdraw_as(operator, crew.report(operator, "Fan rattles", [crew.wind]))
 }
 
@@ -110,8 +111,8 @@ const all_but_reading = """
   """
 
 const for_operators = """
-  /_calls/night_log/* /_calls/reports/* /_calls/tonight/set_expected /_calls/conditions/add
-  /_calls/conditions/add_usual /_calls/comments/add
+  /_calls/night_log/* /_calls/reports/* /_calls/tonight/set_expected /_calls/tonight/set_hours
+  /_calls/conditions/add /_calls/conditions/add_usual /_calls/comments/add
   """
 
 const for_engineers = "/_calls/repairs/add /_calls/comments/add"
@@ -128,6 +129,7 @@ fn set_up_crew(name: Str) -> Customer {
   crew.log(operator, 0, [crew.cold])
   _ = operator.send(Server.nights.in_month(crew.march(0).year_month()))
   crew.forecast(operator, 0, [crew.cold])
+  crew.expect_hours(operator, 0, crew.cold, ["22:00–02:00"])
   _ = crew.report(operator, "Fan rattles", [crew.wind])
   Customer {
     people: [copy operator, copy engineer, copy viewer],

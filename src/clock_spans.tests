@@ -14,8 +14,11 @@ pub fn add_span(tab: BrowserTab, name: Str, place: Int, from: Str, to: Str) {
 
 // The spans that a night's form begins from.
 pub fn saved_spans(operator: TestClient, day: Int) -> List<(Int, Text)> {
-  operator.send(Server.night_log.entry(march(day))).spans
-    .map(row => (row.condition, "{"{row.from}"[..5]}–{"{row.to}"[..5]}"))
+  as_text(operator.send(Server.night_log.entry(march(day))).spans)
+}
+
+pub fn as_text(rows: [TypedSpan]) -> List<(Int, Text)> {
+  rows.map(row => (row.condition, "{row.from}"[..5] + "–" + "{row.to}"[..5]))
 }
 
 test "an operator gives a condition spans, is told of each mistake, and takes them off again"

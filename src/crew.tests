@@ -13,7 +13,7 @@ import ./people { invited }
 import ./records { Notes, Report, TestLength, Title, Triggers }
 import ./repairs
 import ./reports { NewFault }
-import ./tonight
+import ./tonight { HoursForm }
 
 // The ids of some of the usual conditions.
 pub const cold = 1
@@ -105,4 +105,11 @@ pub fn forecast(operator: TestClient, day: Int, expected: [Int]) {
   for id in expected {
     operator.send(Server.tonight.set_expected(id, march(day), true))
   }
+}
+
+// Gives an expected condition these spans in place of its own.
+pub fn expect_hours(operator: TestClient, day: Int, id: Int, spans: [Str]) {
+  was = operator.send(Server.tonight.plan()).spans.filter(row => row.condition == id)
+  typed = HoursForm { spans: typed_spans(spans.map(span => (id, span))) }
+  _ = operator.send(Server.tonight.set_hours(id, march(day), Edit.of(HoursForm { spans: was }, typed)))
 }

@@ -122,4 +122,5 @@ data NightV1 {
 pub NightV1 is store.Row
 
 // The conditions that the crew expects on a night. Nothing but the plan for that night reads this.
-pub data Forecast { conditions: List<Int>, signed: Stamp }
+pub data Forecast { conditions: List<Int>, signed: Stamp, hours: Hours = Map() }
+  where hours.all((id, _) => conditions.has(id))

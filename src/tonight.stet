@@ -2,15 +2,17 @@
 // prove.
 part tonight_promise
 
-import calls
+import calls { Edit }
 import time { Date }
 import server/backend { Now, Tx, User }
 import ../share/vocabulary { nights_to_close, Prospect }
 import ./access
 import ./account { Byline }
 import ./calendar
+import ./clock_spans { TypedSpan }
 import ./conditions { Condition }
 import ./desk { Desk, Summary }
+import ./hours { Hours }
 import ./records { Fault, Forecast, Night }
 import ./roles { rank }
 import ./rulebook
@@ -43,6 +45,7 @@ pub data Plan {
   date: Date,
   has_begun: Bool,
   expected: List<Int>,
+  spans: List<TypedSpan>,
   expected_by: Byline?,
   waiting: List<Outlook>,    // with the nearest to closing first
   to_repair: List<Summary>,  // with the reopened ones first
@@ -93,6 +96,7 @@ export query plan(_user: User, db: State, now: Now) -> Plan {
     date,
     has_begun: calendar.begins(date) <= now,
     expected,
+    spans: clock_spans.for_form(date, expected_hours(db, date)),
     expected_by: forecast.map(it => account.byline(db, it.signed)),
     waiting: outlooks,
     to_repair: faults.filter(fault => fault.stage is :reopened)
@@ -120,17 +124,92 @@ export mutation set_expected(
     }
   }
 
+  // A condition loses its hours only when it's unticked.
+  claim if succeeds {
+    every id: Int {
+      expected_hours(db, date).get(id)
+        == if id == condition and not is_expected {
+          none
+        } else {
+          expected_hours(old db, date).get(id)
+        }
+    }
+  }
+
   // What's expected never finds its way into the log.
   claim identical(db, State { ..old db, forecasts: db.forecasts })
 
   access.permit(tx.role, :forecast)
-  if date != calendar.tonight(tx.now) {
-    fail calls.invalid("That plan is for another night. Tick what's expected tonight instead.")
+  check_tonight(date, tx.now)
+  var ticked = (db.forecasts.get(date)?.conditions else []).filter(id => id != condition)
+  var kept = expected_hours(db, date)
+  if is_expected { ticked.push(condition) } else { _ = kept.swap_remove(condition) }
+  db.forecasts.put(date, Forecast {
+    conditions: conditions.checked(db, ticked),
+    signed: stamp(tx),
+    hours: kept,
+  })
+}
+
+pub data HoursForm { spans: List<TypedSpan> = [] }
+
+// This too takes one condition at a time.
+export mutation set_hours(
+  edit db: State,
+  edit tx: Tx,
+  condition: Int,
+  date: Date,
+  change: Edit<HoursForm>,
+) -> HoursForm {
+  spec was = (old db).forecasts.row(date)?.conditions else []
+  claim if change.over(hours_form(old db, date, condition)) returns typed {
+    succeeds
+        == (tx.role == rank(:operator)
+          and date == calendar.tonight(tx.now)
+          and was.has(condition)
+          and clock_spans.are_fair(date, [condition], typed.spans))
+      and if succeeds {
+        clock_spans.is_as_typed(expected_hours(db, date), date, condition, typed.spans)
+      }
   }
 
-  var ticked = (db.forecasts.get(date)?.conditions else []).filter(id => id != condition)
-  if is_expected { ticked.push(condition) }
-  db.forecasts.put(date, Forecast { conditions: conditions.checked(db, ticked), signed: stamp(tx) })
+  claim if succeeds {
+    change.over(hours_form(old db, date, condition)) returns _
+      and db.forecasts.row(date)?.conditions == was
+      and every id: Int {
+        id == condition or expected_hours(db, date).get(id) == expected_hours(old db, date).get(id)
+      }
+  }
+
+  claim identical(db, State { ..old db, forecasts: db.forecasts })
+
+  access.permit(tx.role, :forecast)
+  check_tonight(date, tx.now)
+  ticked = db.forecasts.get(date)?.conditions else []
+  if not ticked.has(condition) { fail calls.invalid("Tick that condition as expected first.") }
+  typed = change.over(hours_form(db, date, condition))
+  var changed = expected_hours(db, date)
+  if clock_spans.checked(date, [condition], typed.spans).get(condition) is some(spans) {
+    changed[condition] = spans
+  } else {
+    _ = changed.swap_remove(condition)
+  }
+
+  db.forecasts.put(date, Forecast { conditions: ticked, signed: stamp(tx), hours: changed })
+  hours_form(db, date, condition)
+}
+
+fn check_tonight(date: Date, now: Moment) {
+  if date != calendar.tonight(now) {
+    fail calls.invalid("That plan is for another night. Tick what's expected tonight instead.")
+  }
+}
+
+fn expected_hours(db: State, date: Date) -> Hours { db.forecasts.get(date)?.hours else Map() }
+
+fn hours_form(db: State, date: Date, condition: Int) -> HoursForm {
+  rows = clock_spans.for_form(date, expected_hours(db, date))
+  HoursForm { spans: rows.filter(row => row.condition == condition) }
 }
 
 fn outlook(

@@ -1,10 +1,9 @@
 // The small pieces that describe a fault or a night, wherever it's shown.
 import icons { Icon }
 import locale
-import time
+import time { TimeOfDay }
 import ../../share/vocabulary { ConditionKind, nights_to_close, Stage }
 import ../../src/account { Byline }
-import ../../src/clock_spans { ShownSpan }
 import ../../src/conditions { Condition }
 import ../../src/desk { Summary }
 import ../../src/nights { Logged }
@@ -73,12 +72,12 @@ fn chile_time(at: Moment) -> Text {
   "{locale.date(time.date(at + offset))}, {clock_time(time.time_of_day(at + offset))}"
 }
 
-pub fn clock_time(clock: time.TimeOfDay) -> Text {
+pub fn clock_time(clock: TimeOfDay) -> Text {
   "{clock.hour.zero_pad(2)}:{clock.minute.zero_pad(2)}"
 }
 
-pub fn span_text(span: ShownSpan) -> Text { "{clock_time(span.from)}–{clock_time(span.to)}" }
+pub fn span_text(from: TimeOfDay, to: TimeOfDay) -> Text { "{clock_time(from)}–{clock_time(to)}" }
 
-pub fn hours_text(spans: [ShownSpan]) -> Text {
-  if spans.is_empty() { "All night" } else { spans.map(span_text).join(", ") }
+pub fn hours_text(spans: [(TimeOfDay, TimeOfDay)]) -> Text {
+  if spans.is_empty() { "All night" } else { spans.map(((from, to)) => span_text(from, to)).join(", ") }
 }

@@ -13,7 +13,7 @@ pub view NightTimeline(timeline: Timeline) {
     for lane in timeline.lanes key lane.condition.id {
       <div class="lane">
         <ConditionTags conditions={[lane.condition]}/>
-        <small class="muted">{hours_text(lane.spans)}</small>
+        <small class="muted">{hours_text(lane.spans.map(it => (it.from, it.to)))}</small>
         <div class="track" aria-hidden="true">
           if lane.spans.is_empty() { <i class="bar" style.left="0" style.width="100%"></i> }
           for it in lane.spans key it.span.from {

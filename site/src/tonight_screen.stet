@@ -5,6 +5,7 @@ import ../../src/account
 import ../../src/conditions { Condition }
 import ../../src/tonight { Plan }
 import ./condition_picker { awaited, ConditionPicker }
+import ./expected_hours { ExpectedHours }
 import ./labels { short_date, Signature }
 import ./layout { Shell }
 import ./outlooks { Outlooks, ToRepair }
@@ -95,6 +96,13 @@ view Expected(plan: Plan, catalog: [Condition], may_change: Bool) {
         <ExpectedBox plan={plan} id={condition.id} disabled={not may_change}/>
       }
     </ConditionPicker>
+    if not plan.expected.is_empty() {
+      <ul class="list" aria-label="Hours">
+        for condition in catalog if plan.expected.has(condition.id) {
+          <ExpectedHours plan={plan} condition={condition} may_change={may_change}/>
+        }
+      </ul>
+    }
     if plan.expected_by is some(by) {
       <Signature by={by}/>
     } else {
