@@ -15,6 +15,7 @@ import ./nights
 import ./people { invited }
 import ./records
 import ./reports
+import ./tonight { outcomes }
 
 type Crew { olga: TestClient, omar: TestClient, ed: TestClient, ed_id: Text }
 
@@ -206,6 +207,29 @@ test "case 5: a night needs its old conditions and the new ones all together"
 
     team.work(2, [cold, camera, spectrograph], spans)
     expect team.standing(3) == (:waiting, 1) and team.chart(3) == ["60", "120"]
+  })
+}
+
+test "case 6: the plan says when, and expected hours prove nothing" with scenarios, test_tabs {
+  play(() => {
+    team = Crew()
+    wait_until(1, 16)
+    crew.forecast(team.olga, 1, [cold, wind, camera, dome_open])
+    crew.expect_hours(team.olga, 1, cold, ["22:00–00:00", "02:00–04:00"])
+    crew.expect_hours(team.olga, 1, wind, ["03:00–03:45"])
+    crew.expect_hours(team.olga, 1, camera, ["18:00–23:00"])
+    expect outcomes(team.ed, "later") == [
+      "Its weather gives 45 of 60 minutes together",
+      "Its weather gives 120 of 180 minutes together",
+    ]
+    expect outcomes(team.ed, "within-reach")
+      == ["Extend Infrared camera in 22:00–00:00, for at least 90 minutes together"]
+
+    crew.expect_hours(team.olga, 1, camera, ["18:00–23:30"])
+    expect outcomes(team.ed, "testable") == ["Would be night 1 of 3 Tested in 22:00–23:30"]
+
+    wait_until(2, 7)
+    for number in 1..=3 { expect team.standing(number) == (:waiting, 0) }
   })
 }
 

@@ -9,36 +9,66 @@ import ../share/vocabulary { nights_to_close, Prospect }
 import ./access
 import ./account { Byline }
 import ./calendar
-import ./clock_spans { TypedSpan }
+import ./clock_spans { ShownSpan, TypedSpan }
 import ./conditions { Condition }
 import ./desk { Desk, Summary }
-import ./hours { Hours }
+import ./hours { Hours, is_longest, lasted, Span }
 import ./records { Fault, Forecast, Night }
 import ./roles { rank }
 import ./rulebook
 import ./state { stamp, State }
 
-// `missing` has the conditions that tonight needs and that aren't expected.
-pub data Outlook { fault: Summary, prospect: Prospect, missing: List<Condition> }
+pub data Outlook {
+  fault: Summary,
+  prospect: Prospect,
+  needed: Int,               // how many minutes together tonight needs
+  missing: List<Condition>,  // those that tonight needs and that aren't expected
 
-// What each prospect means, for a night that begins then and has the expected conditions.
-spec fn Outlook.is_true(self, db: State, begins: Moment, expected: [Int]) -> Bool {
+  // The longest of all its conditions if tonight tests it, and otherwise of its weather. This is
+  // none if some of that is missing, or if the repair came too late.
+  stretch: ShownSpan? = none,
+  to_extend: List<Condition> = [],  // for `within_reach`, those that are expected too briefly
+}
+
+// What each prospect means, for a night that has the expected conditions and hours.
+spec fn Outlook.is_true(self, db: State, date: Date, expected: [Int], when: Hours) -> Bool {
   saved = db.faults.row(@fault.number) else return false
-  needed = rulebook.needs(db, @fault.number, saved, begins)
-  lacking = needed.filter(id => not expected.has(id))
-  prospect: Prospect = if not rulebook.is_repaired_before(db, @fault.number, begins) {
-    :too_soon
-  } else if lacking.size == 0 {
-    if @fault.proofs == 2 { :closes } else { :tests }
-  } else if any (id, condition) in db.conditions.entries() {
-    condition.kind == :weather and lacking.has(id)
-  } {
-    :needs_weather
+  (begins, end) = (calendar.begins(date), calendar.minutes_in(date))
+  needs = rulebook.needs(db, @fault.number, saved, begins)
+  weather = needs.filter(id => db.conditions.row(id)?.kind == :weather)
+  has_weather = every id in weather { expected.has(id) }
+  is_right = if not rulebook.is_repaired_before(db, @fault.number, begins) {
+    @prospect is :too_soon and @stretch is none
+  } else if (every id in needs { expected.has(id) }) and lasted(when, needs, @needed, 0, end) {
+    @prospect == (if @fault.proofs == 2 { :closes } else { :tests })
+      and @shows_longest(when, needs, end)
+  } else if has_weather and lasted(when, weather, @needed, 0, end) {
+    @prospect is :within_reach
+      and @shows_longest(when, weather, end)
+      and @asks_enough(db, needs, expected, when)
   } else {
-    :within_reach
+    @prospect is :needs_weather
+      and if has_weather { @shows_longest(when, weather, end) } else { @stretch is none }
   }
 
-  @prospect == prospect and conditions.are_just(db, @missing, lacking)
+  is_right
+    and @needed == rulebook.minutes_needed(db, @fault.number, saved, begins)
+    and conditions.are_just(db, @missing, needs.filter(id => not expected.has(id)))
+}
+
+spec fn Outlook.shows_longest(self, when: Hours, ids: [Int], end: Int) -> Bool {
+  @stretch is some(shown) and is_longest(shown.span, when, ids, 0, end)
+}
+
+// If the crew gives what's named the whole stretch, the rest leaves room for the test. They're
+// never asked for weather, or to extend something that the fault doesn't need or that lasts all
+// night.
+spec fn Outlook.asks_enough(self, db: State, needs: [Int], expected: [Int], when: Hours) -> Bool {
+  shown = @stretch else return false
+  rest = needs.filter(id => expected.has(id) and not @to_extend.any(it => it.id == id))
+  lasted(when, rest, @needed, shown.span.from, shown.span.to) and every it in @to_extend {
+    needs.has(it.id) and when.has(it.id) and db.conditions.row(it.id)?.kind != :weather
+  }
 }
 
 pub data Plan {
@@ -60,7 +90,12 @@ export query plan(_user: User, db: State, now: Now) -> Plan {
   claim succeeds and every it in result.waiting {
     it.fault.is_true(db, now)
       and it.fault.stage is :waiting
-      and it.is_true(db, calendar.begins(result.date), result.expected)
+      and it.is_true(
+        db,
+        result.date,
+        result.expected,
+        db.forecasts.row(result.date)?.hours else Map(),
+      )
   }
 
   claim succeeds and every fault in result.to_repair {
@@ -79,12 +114,13 @@ export query plan(_user: User, db: State, now: Now) -> Plan {
   date = calendar.tonight(now)
   forecast = db.forecasts.get(date)
   expected = forecast?.conditions else []
+  when = expected_hours(db, date)
   today = Desk(db, now)
   faults = today.summaries(db)
   waiting = faults.filter(fault => fault.stage is :waiting).sorted_by(fault => -fault.proofs)
   prove every fault in faults { fault.stage is not :waiting or waiting.has(fault) }
   prove every fault in waiting { fault.is_true(db, now) and fault.stage is :waiting }
-  outlooks = waiting.map(fault => outlook(db, today.catalog, fault, date, expected))
+  outlooks = waiting.map(fault => outlook(db, today.catalog, fault, date, expected, when))
   prove every i in 0..waiting.size { outlooks[i].fault == waiting[i] }
   prove every it in outlooks { waiting.has(it.fault) }
   prove every it in outlooks { it.fault.is_true(db, now) and it.fault.stage is :waiting }
@@ -96,7 +132,7 @@ export query plan(_user: User, db: State, now: Now) -> Plan {
     date,
     has_begun: calendar.begins(date) <= now,
     expected,
-    spans: clock_spans.for_form(date, expected_hours(db, date)),
+    spans: clock_spans.for_form(date, when),
     expected_by: forecast.map(it => account.byline(db, it.signed)),
     waiting: outlooks,
     to_repair: faults.filter(fault => fault.stage is :reopened)
@@ -218,28 +254,55 @@ fn outlook(
   fault: Summary,
   date: Date,
   expected: [Int],
+  when: Hours,
 ) -> Outlook {
   proved require db.faults.row(fault.number) is not none and conditions.is_catalog(db, catalog)
-  claim result.fault == fault and result.is_true(db, calendar.begins(date), expected)
+  claim result.fault == fault and result.is_true(db, date, expected, when)
 
   saved = db.faults.get(fault.number) else panic("the summary is of a saved fault")
   case = desk.case_of(db, fault.number, saved)
-  begins = calendar.begins(date)
-  needed = case.needs(begins)
-  prove needed == rulebook.needs(db, fault.number, saved, begins)
-  prove case.is_testable(begins, needed) == rulebook.is_repaired_before(db, fault.number, begins)
-  missing = conditions.among(catalog, needed.filter(id => not expected.has(id)))
-  prospect: Prospect = if case.is_testable(begins, expected) {
-    if fault.proofs == nights_to_close - 1 { :closes } else { :tests }
-  } else if not case.is_testable(begins, needed) {
-    :too_soon
-  } else if missing.all(condition => condition.kind.can_be_arranged) {
-    :within_reach
-  } else {
-    :needs_weather
+  (begins, night) = (calendar.begins(date), Span { from: 0, to: calendar.minutes_in(date) })
+  (needs, needed) = (case.needs(begins), case.minutes_needed(begins))
+  prove needs == rulebook.needs(db, fault.number, saved, begins)
+  prove case.is_testable(begins, needs) == rulebook.is_repaired_before(db, fault.number, begins)
+  missing = conditions.among(catalog, needs.filter(id => not expected.has(id)))
+  waits = Outlook { fault, prospect: :needs_weather, needed, missing }
+  if not case.is_testable(begins, needs) { return Outlook { ..waits, prospect: :too_soon } }
+
+  together = hours.longest(when, needs, night)
+  if case.is_testable(begins, expected) and together.minutes() >= needed {
+    prospect: Prospect = if fault.proofs == nights_to_close - 1 { :closes } else { :tests }
+    return Outlook { ..waits, prospect, stretch: clock_spans.shown(date, together) }
   }
 
-  Outlook { fault, prospect, missing }
+  weather = needs.filter(id => db.conditions.get(id)?.kind.can_be_arranged == false)
+  if not weather.all(id => expected.has(id)) { return waits }
+  window = hours.longest(when, weather, night)
+  stretch = clock_spans.shown(date, window)
+  if window.minutes() < needed { return Outlook { ..waits, stretch } }
+
+  planned = conditions.among(catalog, needs.filter(id => expected.has(id)))
+  Outlook {
+    ..waits,
+    prospect: :within_reach,
+    stretch,
+    to_extend: too_brief(when, planned, window, needed),
+  }
+}
+
+// Leaves each condition as it is for as long as there's still room for the test, and returns the
+// others. So the crew isn't asked to open the dome at 18:00 for a test that fits after 20:00.
+fn too_brief(when: Hours, planned: [Condition], window: Span, needed: Int) -> List<Condition> {
+  var kept = List<Int>(), brief = List<Condition>()
+  for condition in planned {
+    kept.push(condition.id)
+    if hours.longest(when, kept, window).minutes() < needed {
+      _ = kept.pop()
+      brief.push(condition)
+    }
+  }
+
+  brief
 }
 
 // A gap in the log may hide a proof or a recurrence, but not from before there were any faults.

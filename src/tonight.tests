@@ -121,7 +121,7 @@ test "an operator ticks what's expected, and the whole crew sees what it could p
       == ["A quiet night closes it", "Would be night 1 of 3"]
     expect tab.count(css("#testable .moon.lit")) == 2
     expect tab.texts(css("#within-reach .advice")) == ["Add Spectrograph"]
-    expect tab.texts(css("#later .advice")) == ["Needs High wind and Spectrograph"]
+    expect tab.texts(css("#later .advice")) == ["Needs High wind"]
     expect tab.texts(css("#to-repair a")) == ["Cable snags", "Fan rattles"]
 
     tab.click("Spectrograph")
@@ -158,6 +158,35 @@ test "an operator gives an expected condition its hours, and the rest of the cre
     workshop = ed.open_tab("/")
     expect workshop.texts(css("[aria-label=Hours] li"))
       == ["Deep cold All night", "High wind 22:15–01:30"]
+  })
+}
+
+// What the plan says of each waiting repair in one of its groups.
+pub fn outcomes(reader: TestClient, group: Str) -> List<Text> {
+  tab = reader.open_tab("/")
+  lines = tab.texts(css("#{group} .outcome"))
+  tab.close()
+  lines
+}
+
+test "a fault with no weather has the whole night, and only what's in the way is asked for"
+    with scenarios, test_tabs {
+  play(() => {
+    (olga, ed) = on_duty()
+    repair(ed, report(olga, "Slit jams", [spectrograph, crew.camera, crew.dome_open]))
+    wait_until(2, 6)  // The plan still considers the hours that have passed.
+    crew.forecast(olga, 1, [crew.dome_open])
+    crew.expect_hours(olga, 1, crew.dome_open, ["20:00–06:00"])
+    when = "in 18:00–07:00, for at least 60 minutes together"
+    expect outcomes(ed, "within-reach") == ["Add Spectrograph and Infrared camera {when}"]
+
+    crew.forecast(olga, 1, [crew.camera])
+    crew.expect_hours(olga, 1, crew.camera, ["21:00–21:59"])
+    expect outcomes(ed, "within-reach") == ["Add Spectrograph, and extend Infrared camera {when}"]
+
+    crew.forecast(olga, 1, [spectrograph])
+    crew.expect_hours(olga, 1, crew.camera, ["18:00–20:59"])
+    expect outcomes(ed, "within-reach") == ["Extend Dome open {when}"]
   })
 }
 

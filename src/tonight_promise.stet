@@ -2,18 +2,28 @@
 part of tonight
 
 // Proves "A quiet night closes it": if tonight is logged with at least the expected conditions and
-// without this fault, and anyone but its repairer signs that off, then the fault is closed at dawn.
-// Nothing calls this.
+// hours and without this fault, and anyone but its repairer signs that off once the stretch has
+// lasted long enough, then the fault is closed at dawn. Nothing calls this.
 pub fn quiet_night_closes_it(
   edit db: State,
   promise: Outlook,
   expected: [Int],
+  when: Hours,
   now: Moment,
   night: Night,
 ) -> Bool {
   proved require promise.fault.is_true(db, now) and promise.fault.stage is :waiting
-  proved require promise.is_true(db, night.begins, expected) and promise.prospect is :closes
+  proved require promise.is_true(db, night.date, expected, when) and promise.prospect is :closes
+  proved require night.begins == calendar.begins(night.date)
   proved require every id in expected { night.entry.conditions.has(id) }
+  proved require every id in expected {
+    every minute: Int {
+      not hours.held(when, id, minute) or hours.held(night.entry.hours, id, minute)
+    }
+  }
+
+  proved require promise.stretch is some(shown)
+    and shown.span.from + promise.needed <= rulebook.minutes_that_count(night)
   proved require not night.entry.came_back.has(promise.fault.number)
   proved require night.signed_off is some(sign_off)
     and not rulebook.is_repairer(db, promise.fault.number, sign_off.user_id)

@@ -1,8 +1,8 @@
 // The lists of faults in tonight's plan.
-import ../../share/vocabulary { nights_to_close }
+import ../../share/vocabulary { in_minutes, nights_to_close }
 import ../../src/desk { Summary }
 import ../../src/tonight { Outlook }
-import ./labels { ConditionTags, names, ProofMoons, StageBadge }
+import ./labels { ConditionTags, names, ProofMoons, span_text, StageBadge }
 
 pub view Outlooks(waiting: [Outlook]) {
   <Group
@@ -33,6 +33,7 @@ view Group(id: HtmlName, title: Str, outlooks: [Outlook]) {
           <small class="advice" class.success={outlook.prospect is :closes}>
             {advice(outlook)}
           </small>
+          if timing(outlook) is some(text) { <small class="timing muted">{text}</small> }
         </FaultRow>
       }
     </ul>
@@ -40,13 +41,30 @@ view Group(id: HtmlName, title: Str, outlooks: [Outlook]) {
 }
 
 fn advice(outlook: Outlook) -> Text {
-  match outlook.prospect {
-    :closes => "A quiet night closes it"
-    :tests => "Would be night {outlook.fault.proofs + 1} of {nights_to_close}"
-    :within_reach => "Add {names(outlook.missing)}"
-    :needs_weather => "Needs {names(outlook.missing)}"
-    :too_soon => "Repaired after tonight began"
+  match (outlook.prospect, outlook.stretch) {
+    (:closes, _) => "A quiet night closes it"
+    (:tests, _) => "Would be night {outlook.fault.proofs + 1} of {nights_to_close}"
+    (:within_reach, _) => change_of_plan(outlook)
+    (:needs_weather, none) =>
+      "Needs {names(outlook.missing.filter(it => not it.kind.can_be_arranged))}"
+    (:needs_weather, some(stretch)) =>
+      "Its weather gives {stretch.span.to - stretch.span.from} of {in_minutes(outlook.needed)} together"
+    (:too_soon, _) => "Repaired after tonight began"
   }
+}
+
+fn change_of_plan(outlook: Outlook) -> Text {
+  (added, extended) = (names(outlook.missing), names(outlook.to_extend))
+  if outlook.to_extend.is_empty() { return "Add {added}" }
+  if outlook.missing.is_empty() { "Extend {extended}" } else { "Add {added}, and extend {extended}" }
+}
+
+fn timing(outlook: Outlook) -> Text? {
+  if outlook.prospect is :needs_weather { return none }
+  stretch = try outlook.stretch
+  times = span_text(stretch.from, stretch.to)
+  if outlook.prospect is not :within_reach { return "Tested in {times}" }
+  "in {times}, for at least {in_minutes(outlook.needed)} together"
 }
 
 pub view ToRepair(faults: [Summary]) {
