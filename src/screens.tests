@@ -38,7 +38,9 @@ fn busy_desk(title: Title = "Dome sticks") -> scenarios.TestClient {
   (olga, ed) = on_duty()
   for _ in 0..2 { repair(ed, report(olga, title, [cold])) }
   wait_until(2, 20)
-  log(olga, 1, [cold], came_back: [2])
+  log(olga, 1, [cold], came_back: [2], spans: [(cold, "20:00–22:00"), (cold, "23:00–07:00")])
+  crew.forecast(olga, 2, [cold])
+  crew.expect_hours(olga, 2, cold, ["22:15–01:30"])
   olga
 }
 

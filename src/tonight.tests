@@ -115,7 +115,7 @@ test "an operator ticks what's expected, and the whole crew sees what it could p
     expect tab.texts(css(".reminder a")) == ["Sun, Feb 28", "Wed, Mar 3"]
 
     tab.click("Deep cold")
-    expect tab.texts(css("h1")) == ["Tonight could test 2 repairs and close 1 fault"]
+    expect tab.texts(css("h1")) == ["Tonight could test 2 repairs and close 1 of their faults"]
     expect tab.texts(css("#testable a")) == ["Dome sticks", "Oil is slow"]
     expect tab.texts(css("#testable .advice"))
       == ["A quiet night closes it", "Would be night 1 of 3"]
@@ -127,7 +127,7 @@ test "an operator ticks what's expected, and the whole crew sees what it could p
     tab.click("Spectrograph")
     expect scenarios.becomes_true(
       15s,
-      () => workshop.is_visible("Tonight could test 3 repairs and close 1 fault"),
+      () => workshop.is_visible("Tonight could test 3 repairs and close 1 of their faults"),
     )
     expect workshop.is_checked("Spectrograph") and workshop.is_disabled("Spectrograph")
 
@@ -187,6 +187,23 @@ test "a fault with no weather has the whole night, and only what's in the way is
     crew.forecast(olga, 1, [spectrograph])
     crew.expect_hours(olga, 1, crew.camera, ["18:00–20:59"])
     expect outcomes(ed, "within-reach") == ["Extend Dome open {when}"]
+  })
+}
+
+test "the headline doesn't count one fault twice" with scenarios, test_tabs {
+  play(() => {
+    (olga, ed) = on_duty()
+    for id in [cold, wind] { repair(ed, report(olga, "Dome sticks", [id])) }
+    wait_until(3, 12)
+    for day in [1, 2] { log(olga, day, [cold, wind]) }
+    tab = olga.open_tab("/")
+    tab.click("Deep cold")
+    expect tab.texts(css("h1")) == ["Tonight could test 1 repair and close its fault"]
+    tab.click("High wind")
+    expect tab.texts(css("h1")) == ["Tonight could test 2 repairs and close their faults"]
+
+    // A phone shows them in this order.
+    expect tab.texts(css("h2")) == ["Tonight can test these", "Expected tonight"]
   })
 }
 

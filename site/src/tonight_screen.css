@@ -9,4 +9,5 @@
 
 @media (min-width: 56rem) {
   .board { grid-template-columns: 22rem 1fr }
+  .groups { order: 1 }
 }

@@ -38,12 +38,12 @@ view TonightScreen() at "/" in Shell {
       </p>
     }
     <div class="board">
-      <Expected plan={@plan} catalog={@catalog} may_change={@me.may.has(:forecast)}/>
       <div class="groups">
         if @plan.waiting.is_empty() { <HowItWorks/> }
         <Outlooks waiting={@plan.waiting}/>
         <ToRepair faults={@plan.to_repair}/>
       </div>
+      <Expected plan={@plan} catalog={@catalog} may_change={@me.may.has(:forecast)}/>
     </div>
   </main>
 }
@@ -57,7 +57,9 @@ fn headline(plan: Plan) -> Text {
   if tested == 0 { return "Tonight won't test any repair as planned" }
 
   tests = "Tonight could test {tested.with_noun("repair", "repairs")}"
-  if closed == 0 { tests } else { "{tests} and close {closed.with_noun("fault", "faults")}" }
+  if closed == 0 { return tests }
+  if closed < tested { return "{tests} and close {closed} of their faults" }
+  if tested == 1 { "{tests} and close its fault" } else { "{tests} and close their faults" }
 }
 
 view HowItWorks() {
