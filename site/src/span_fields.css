@@ -14,10 +14,12 @@
 
 .span {
   display: grid;
-  grid-template-columns: minmax(0, 9rem) auto minmax(0, 9rem) minmax(max-content, 1fr);
+  grid-template-columns: minmax(0, 9rem) auto minmax(0, 9rem) minmax(2rem, 1fr);
   align-items: center;
   gap: 0.2rem 0.4rem;
 }
+
+.span input { padding-inline: 0.4rem }
 
 /* A field's message goes below the whole row. */
 .span :global(.field-error) { grid-column: 1 / -1; order: 1 }
