@@ -75,7 +75,7 @@ pub fn repair(engineer: TestClient, number: Int) {
 }
 
 // Each is a condition and one of its spans, as in `(wind, "22:15–01:30")`.
-pub fn typed_spans(spans: [(Int, Str)]) -> List<TypedSpan> {
+pub fn typed_spans(spans: [(Int, Text)]) -> List<TypedSpan> {
   List.filled_by(spans.size, i => {
     (condition, text) = spans[i]
     times = text.split_text("–").map(it => ClockTime.of(clock(it)) else panic("it has no seconds"))
@@ -90,7 +90,7 @@ pub fn log(
   ticked: List<Int>,
   came_back: List<Int> = [],
   reason: Notes = "",
-  spans: [(Int, Str)] = [],
+  spans: [(Int, Text)] = [],
 ) {
   was = operator.send(Server.night_log.entry(march(day)))
   _ = operator.send(
@@ -108,7 +108,7 @@ pub fn forecast(operator: TestClient, day: Int, expected: [Int]) {
 }
 
 // Gives an expected condition these spans in place of its own.
-pub fn expect_hours(operator: TestClient, day: Int, id: Int, spans: [Str]) {
+pub fn expect_hours(operator: TestClient, day: Int, id: Int, spans: [Text]) {
   was = operator.send(Server.tonight.plan()).spans.filter(row => row.condition == id)
   typed = HoursForm { spans: typed_spans(spans.map(span => (id, span))) }
   _ = operator.send(Server.tonight.set_hours(id, march(day), Edit.of(HoursForm { spans: was }, typed)))

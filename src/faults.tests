@@ -79,7 +79,7 @@ test "the screen says from when another save would make a night count, and only 
       repair(ed, report(olga, "Dome sticks", [cold], minutes: minutes))
     }
 
-    spans = [(cold, "04:50–05:35"), (cold, "05:40–07:00")]
+    spans: List<(Int, Text)> = [(cold, "04:50–05:35"), (cold, "05:40–07:00")]
     wait_until(2, 4)
     log(olga, 1, [cold], spans: spans)
     expect uncounted(ed, 1)

@@ -32,7 +32,7 @@ fn Crew.new() -> Crew {
 }
 
 // Olga saves a night's form at 07:00 on its morning.
-fn Crew.work(self, day: Int, ticked: List<Int>, spans: [(Int, Str)]) {
+fn Crew.work(self, day: Int, ticked: List<Int>, spans: [(Int, Text)]) {
   wait_until(day + 1, 7)
   log(@olga, day, ticked, spans: spans)
 }
@@ -195,7 +195,7 @@ test "case 5: a night needs its old conditions and the new ones all together"
     with scenarios, test_tabs {
   play(() => {
     team = Crew()
-    spans = [(camera, "20:00–22:00"), (spectrograph, "21:00–23:00")]
+    spans: List<(Int, Text)> = [(camera, "20:00–22:00"), (spectrograph, "21:00–23:00")]
     team.work(1, [cold, camera, spectrograph], spans)
     expect team.standing(3) == (:waiting, 1)
 

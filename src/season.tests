@@ -5,22 +5,16 @@ import server/scenarios { TestClient, wait }
 import ./account { signed_in }
 import ./conditions
 import ./crew { cold, march, spectrograph, wind }
-import ./diary { Card, Diary, Page }
+import ./diary { Card, Diary, minute_of, Page, Season, Spell }
 import ./faults
 import ./history { Happening }
 import ./main { play }
 import ./night_log
 import ./nights
 import ./people { invited }
-import ./records { Notes, Report, Triggers }
+import ./records { Notes, Report, TestLength, Triggers }
 import ./reports { NewFault, withdraw_as }
 import ./tonight
-
-// The clocks change in the nights of April 3 and September 4. These count days as `march` does.
-table Season | change_day: Int {
-  autumn     | 34
-  spring     | 188
-}
 
 // The times at which things happen, counted from the midnight before the day shift.
 const stops = [7h + 5m, 12h, 17h + 50m, 18h + 5m, 27h, 30h + 50m]
@@ -46,6 +40,22 @@ table ticks(sky: Sky) -> Triggers {
   :cold_spectra => [cold, spectrograph]
 }
 
+type Timing = all_night | over_midnight | until_dawn | in_turns
+
+// Each is a condition and two hours, where 25 is 01:00.
+table hours_of(timing: Timing) -> List<(Int, Int, Int)> {
+  :all_night     => []
+  :over_midnight => [(cold, 23, 25)]
+  :until_dawn    => [(cold, 29, 31), (spectrograph, 18, 30)]
+  :in_turns      => [(cold, 19, 21), (cold, 26, 29), (wind, 21, 26), (spectrograph, 20, 28)]
+}
+
+table length_of(hours: Few) -> TestLength {
+  1    => 60
+  2    => 120
+  else => 180
+}
+
 type Step =
   | pass(stops: Few)
   | hard_nights(Few)  // Each has every condition, is quiet, and is logged the next morning.
@@ -54,6 +64,8 @@ type Step =
   | log(NightsAgo, Sky, came_back: Number?)
   | add_recurrence(NightsAgo, Number)
   | amend(Number, Sky)
+  | set_length(Number, hours: Few)
+  | set_timing(Timing)  // Later logs and forecasts have these hours.
   | withdraw(Number)
   | forecast(Sky)
   | rotate     // Ed and Eva swap roles.
@@ -68,6 +80,18 @@ type Scene {
   engineer_name: Text = "ed",
   relief_name: Text = "eva",
   is_relieved: Bool = false,
+  timing: Timing = :all_night,
+}
+
+fn Scene.spells(self, day: Int, ticked: [Int]) -> List<Spell> {
+  hours_of(@timing)
+    .filter(it => ticked.has(it.0))
+    .map(((id, from, to)) => (id, minute_of(day, from), minute_of(day, to)))
+}
+
+fn Scene.typed_spans(self) -> List<(Int, Text)> {
+  hours_of(@timing)
+    .map(((id, from, to)) => (id, "{(from % 24).zero_pad(2)}:00–{(to % 24).zero_pad(2)}:00"))
 }
 
 fn Scene.operator_name(self) -> Text {
@@ -125,13 +149,20 @@ fn Scene.take_step(edit self, step: Step) {
     }
     :add_recurrence(ago, number) => @add_recurrence(@diary.latest_night() - ago, number)
     :amend(number, sky) => @amend(number, ticks(sky))
+    :set_length(number, hours) => @set_length(number, length_of(hours))
+    :set_timing(timing) => @timing = timing
     :withdraw(number) => @withdraw(number)
     :forecast(sky) => {
       for id in ticks(:everything) {
         @operator().send(Server.tonight.set_expected(id, march(@diary.today()), ticks(sky).has(id)))
       }
 
-      @diary.forecasts[@diary.today()] = ticks(sky)
+      (today, typed) = (@diary.today(), @typed_spans())
+      for id in ticks(sky) {
+        crew.expect_hours(@operator(), today, id, typed.filter(it => it.0 == id).map(it => it.1))
+      }
+
+      @diary.forecasts[today] = Page { weather: ticks(sky), spells: @spells(today, ticks(sky)) }
     }
     :rotate => {
       (@engineer_name, @relief_name) = (copy @relief_name, copy @engineer_name)
@@ -153,7 +184,10 @@ fn Scene.pass(edit self, count: Int) {
   next_night = @diary.latest_night() + 1
   @diary.shift = @stop / 3
   for day in next_night..=@diary.latest_night() {
-    for edit card in @diary.cards { card.needs_at_dusk[day] = card.needs }
+    for edit card in @diary.cards {
+      card.needs_at_dusk[day] = card.needs
+      card.minutes_at_dusk[day] = card.minutes
+    }
   }
 
   wait(moment_of(@stop) - Clock.now(), jumps: 2)
@@ -182,6 +216,15 @@ fn Scene.amend(edit self, number: Int, needs: Triggers) {
   }
 }
 
+fn Scene.set_length(edit self, number: Int, minutes: TestLength) {
+  if @is_own_repair(number) and minutes < @diary.cards[number - 1].minutes {
+    expect crew.set_length(@operator(), number, minutes) fails e and e.kind is :invalid
+  } else {
+    crew.set_length(@operator(), number, minutes)
+    @diary.cards[number - 1].minutes = minutes
+  }
+}
+
 fn Scene.log(edit self, day: Int, page: Page) {
   struck = @diary.struck_by(day, page)
   if @could_be_true(day, page) and not struck.any(number => @is_own_repair(number)) {
@@ -192,10 +235,19 @@ fn Scene.log(edit self, day: Int, page: Page) {
     }
 
     reason: Notes = if is_striking { "A mistake." } else { "" }
-    crew.log(@operator(), day, page.weather, came_back: page.came_back, reason: reason)
+    crew.log(
+      @operator(),
+      day,
+      page.weather,
+      came_back: page.came_back,
+      reason: reason,
+      spans: @typed_spans(),
+    )
     is_past_five = @stop >= day * stops.size + 5  // Only a night's last stop is that late.
     signer: Text? = if is_past_five { @operator_name() } else { none }
-    @diary.write(day, Page { ..page, signer }, is_sign_off: is_past_five)
+    minutes_early = if @stop == day * stops.size + 5 { 10 } else { 0 }
+    spells = @spells(day, page.weather)
+    @diary.write(day, Page { ..page, signer, spells, minutes_early }, is_sign_off: is_past_five)
   } else {
     expect crew.log(
       @operator(),
@@ -225,7 +277,11 @@ fn Scene.repair(edit self, number: Int) {
   } else {
     crew.repair(@engineer(), number)
     edit card = @diary.cards[number - 1]
-    if not card.repair_shifts.is_empty() { card.past_needs.push(card.needs) }
+    if not card.repair_shifts.is_empty() {
+      card.past_needs.push(card.needs)
+      card.past_minutes.push(card.minutes)
+    }
+
     card.repair_shifts.push(@diary.shift)
     card.repairers.push(@engineer_name)
   }
@@ -256,6 +312,11 @@ fn Scene.compare_fault(self, card: Card) {
   charted = file.trials.filter(it => it.verdict is :proof).map(it => it.date)
   expect charted.all(date => tally.proof_days.map(march).has(date))
   expect first_three(tally.proof_days).all(day => charted.has(march(day)))
+
+  for day in @diary.versions.keys() {
+    trial = file.trials.first_where(it => it.date == march(day)) else continue
+    expect trial.minutes == @diary.page(day).together(day, card.needs + card.at_dusk(day))
+  }
 
   repaired = card.repair_shifts.last()
   expect file.summary.repaired?.counts_from == repaired.map(shift => march((shift + 1) / 2))
@@ -299,6 +360,10 @@ fn Scene.compare_night(self, day: Int) {
     is_partial: logged.conditions is none,
     signer: logged.signed_off?.name,
     came_back: logged.came_back.map(it => it.number),
+    spells: logged.timeline.lanes.flat_map(
+      lane => lane.spans.map(it => (lane.condition.id, Int(it.span.from), Int(it.span.to)))
+    ),
+    minutes_early: logged.timeline.uncounted?.span.minutes() else 0,
   })
 }
 
@@ -366,6 +431,20 @@ test "a condition that's taken off at any hour is needed by just the nights that
     for _ in 0..4 {
       scene.pass(stops.size)
       scene.run([:log(1, :only_cold, none)])
+    }
+  })
+}
+
+test "hours and lengths are judged alike everywhere, across a change of clocks" with scenarios {
+  set_time_limit(5m)
+  play(() => {
+    var scene = Scene(each(Season.autumn, Season.spring).change_day - 1)
+    timing = each(Timing.over_midnight, :until_dawn, :in_turns)
+    scene.run([:repair_all, :set_timing(timing), :set_length(1, 3), :set_length(3, 2), :pass(3)])
+    scene.run([:set_length(1, 2)])
+    for _ in 0..4 {
+      scene.run([:forecast(:everything), :pass(2), :log(0, :everything, none), :pass(1)])
+      scene.run([:log(0, :everything, none), :pass(3)])
     }
   })
 }

@@ -83,13 +83,13 @@ test "of two operators who give hours at once, neither undoes the other" with sc
   play(() => {
     operators = [on_duty().0, people.invited("pia", :operator).0]
     crew.forecast(operators[0], 0, [cold, wind])
-    typed: List<(Int, Str)> = [(cold, "20:00–21:00"), (each(cold, wind), "03:00–04:00")]
+    typed: List<(Int, Text)> = [(cold, "20:00–21:00"), (each(cold, wind), "03:00–04:00")]
     replies = simulate(only: [], () => tasks.map_index(2, i => {
       change = Edit.of(HoursForm {}, HoursForm { spans: crew.typed_spans(typed[i..i + 1]) })
       operators[i].post_call(Server.tonight.set_hours(typed[i].0, march(0), change))
     }))
 
-    saved = [0, 1].filter(i => replies[i].status() == 200).map(i => (typed[i].0, Text(typed[i].1)))
+    saved = [0, 1].filter(i => replies[i].status() == 200).map(i => typed[i])
     expect saved.size == (if typed[1].0 == wind { 2 } else { 1 })
     expect expected_spans(operators[0]) == saved
   })
