@@ -2,7 +2,7 @@
 import calls
 import time { Date, TimeOfDay }
 import ./calendar
-import ./hours { held, Hours, Span }
+import ./hours { held, Hours, Span, Timing }
 
 pub type ClockTime = TimeOfDay where it.second == 0 and it.ms == 0, "Give the time to the minute."
 
@@ -21,13 +21,14 @@ pub fn shown(night: Date, span: Span) -> ShownSpan {
 
 // This is empty if the condition lasted all night.
 pub fn shown_for(night: Date, saved: Hours, id: Int) -> List<ShownSpan> {
-  saved.get(id)?.map(span => shown(night, span)) else []
+  saved.first_where(it => it.condition == id)?.spans.map(span => shown(night, span)) else []
 }
 
 pub fn for_form(night: Date, saved: Hours) -> List<TypedSpan> {
   var rows = List<TypedSpan>()
-  for condition, spans in saved {
-    for span in spans {
+  for timing in saved {
+    condition = timing.condition
+    for span in timing.spans {
       ShownSpan { from, to, .. } = shown(night, span)
       id = (condition * 1_000 + span.from) * 1_000 + span.to  // No night has 1,000 minutes.
       rows.push(TypedSpan { id, condition, from, to })
@@ -71,13 +72,15 @@ pub fn checked(night: Date, ticked: [Int], typed: [TypedSpan]) -> Hours {
   }
 
   claim if succeeds {
-    every id, _ in result { ticked.has(id) }
+    every it in result { ticked.has(it.condition) }
   }
 
   var found = Hours()
   for id in ticked {
     spans = spans_of(night, id, typed)
-    if not spans.is_empty() { found[id] = hours.joined(spans) }
+    if not spans.is_empty() {
+      found.push(Timing { condition: id, spans: hours.joined(spans) })
+    }
   }
 
   found

@@ -13,8 +13,10 @@ fn are_apart(spans: [Span]) -> Bool {
   every i in 1..spans.size { spans[i - 1].to < spans[i].from }
 }
 
-// By a ticked condition's id. One that isn't here lasted all night.
-pub type Hours = Map<Int, Spans>
+pub data Timing { condition: Int, spans: Spans }
+
+// A ticked condition that isn't here lasted all night.
+pub type Hours = List<Timing>
 
 // ## What hours mean, minute by minute
 // The claims use these and the code doesn't, so that one slip can't change both.
@@ -24,8 +26,7 @@ pub spec fn covers(spans: [Span], minute: Int) -> Bool {
 }
 
 pub spec fn held(hours: Hours, id: Int, minute: Int) -> Bool {
-  spans = hours.get(id) else return true
-  covers(spans, minute)
+  every timing in hours { timing.condition != id or covers(timing.spans, minute) }
 }
 
 spec fn all_held(hours: Hours, ids: [Int], minute: Int) -> Bool {
@@ -98,12 +99,14 @@ pub fn longest(hours: Hours, ids: [Int], within: Span) -> Span {
 // that ends there, which may be empty.
 fn next_stretch(hours: Hours, ids: [Int], at: Size, end: Size) -> Span {
   var from = at, to = end
-  for id in ids {
-    spans = hours.get(id) else continue
-    span = spans.get(spans.partition_point(it => it.to <= at))
-      else return Span { from: end, to: end }
+  for timing in hours {
+    if not ids.has(timing.condition) { continue }
+    span = next_span(timing.spans, at) else return Span { from: end, to: end }
     (from, to) = (max(from, span.from), min(to, span.to))
   }
 
   Span { from: min(from, to), to }
 }
+
+// The first span that isn't over by this minute.
+fn next_span(spans: Spans, at: Int) -> Span? { spans.get(spans.partition_point(it => it.to <= at)) }

@@ -8,10 +8,11 @@ test "spans are joined where they overlap or touch, and nowhere else" {
 }
 
 test "a stretch is unbroken, and the earliest of equals wins" {
-  var hours = Hours()
-  hours[1] = joined([span(240, 360), span(480, 600)])
-  hours[2] = joined([span(0, 300), span(500, 780)])
-  hours[3] = joined([span(360, 480)])
+  hours: Hours = [
+    Timing { condition: 1, spans: joined([span(240, 360), span(480, 600)]) },
+    Timing { condition: 2, spans: joined([span(0, 300), span(500, 780)]) },
+    Timing { condition: 3, spans: joined([span(360, 480)]) },
+  ]
   expect longest(hours, [1], night) == span(240, 360)
   expect longest(hours, [1, 2], night) == span(500, 600)
   expect longest(hours, [1, 2], span(0, 550)) == span(240, 300)
@@ -31,8 +32,9 @@ test "the longest stretch is the one that's found by trying each minute" (
   end: Start,
 ) {
   var hours = Hours()
-  for (id, _, _) in typed {
-    hours[id] = joined(typed.filter(it => it.0 == id).map(it => span(it.1, it.1 + it.2)))
+  for id in Set.of(typed.map(it => it.0)) {
+    spans = joined(typed.filter(it => it.0 == id).map(it => span(it.1, it.1 + it.2)))
+    hours.push(Timing { condition: id, spans })
   }
 
   within = span(min(start, end), max(start, end))

@@ -23,7 +23,7 @@ pub data LogForm {
 }
 
 fn form_for(date: Date, saved: Entry) -> LogForm {
-  claim result.without_hours() == Entry { ..saved, hours: Map() }
+  claim result.without_hours() == Entry { ..saved, hours: [] }
 
   LogForm {
     conditions: saved.conditions,

@@ -61,8 +61,8 @@ pub data Entry {
   conditions: List<Int> = [],
   came_back: List<Int> = [],
   notes: Notes = "",
-  hours: Hours = Map(),
-} where hours.all((id, _) => conditions.has(id))
+  hours: Hours = [],
+} where hours.all(it => conditions.has(it.condition))
 
 // A night keeps its own hours, so that a later change to the calendar can't rewrite a proof.
 pub data Night {
@@ -122,5 +122,5 @@ data NightV1 {
 pub NightV1 is store.Row
 
 // The conditions that the crew expects on a night. Nothing but the plan for that night reads this.
-pub data Forecast { conditions: List<Int>, signed: Stamp, hours: Hours = Map() }
-  where hours.all((id, _) => conditions.has(id))
+pub data Forecast { conditions: List<Int>, signed: Stamp, hours: Hours = [] }
+  where hours.all(it => conditions.has(it.condition))

@@ -67,7 +67,9 @@ spec fn Outlook.asks_enough(self, db: State, needs: [Int], expected: [Int], when
   shown = @stretch else return false
   rest = needs.filter(id => expected.has(id) and not @to_extend.any(it => it.id == id))
   lasted(when, rest, @needed, shown.span.from, shown.span.to) and every it in @to_extend {
-    needs.has(it.id) and when.has(it.id) and db.conditions.row(it.id)?.kind != :weather
+    needs.has(it.id)
+      and when.any(timing => timing.condition == it.id)
+      and db.conditions.row(it.id)?.kind != :weather
   }
 }
 
@@ -90,12 +92,7 @@ export query plan(_user: User, db: State, now: Now) -> Plan {
   claim succeeds and every it in result.waiting {
     it.fault.is_true(db, now)
       and it.fault.stage is :waiting
-      and it.is_true(
-        db,
-        result.date,
-        result.expected,
-        db.forecasts.row(result.date)?.hours else Map(),
-      )
+      and it.is_true(db, result.date, result.expected, db.forecasts.row(result.date)?.hours else [])
   }
 
   claim succeeds and every fault in result.to_repair {
@@ -162,14 +159,8 @@ export mutation set_expected(
 
   // A condition loses its hours only when it's unticked.
   claim if succeeds {
-    every id: Int {
-      expected_hours(db, date).get(id)
-        == if id == condition and not is_expected {
-          none
-        } else {
-          expected_hours(old db, date).get(id)
-        }
-    }
+    expected_hours(db, date)
+      == expected_hours(old db, date).filter(it => is_expected or it.condition != condition)
   }
 
   // What's expected never finds its way into the log.
@@ -178,8 +169,8 @@ export mutation set_expected(
   access.permit(tx.role, :forecast)
   check_tonight(date, tx.now)
   var ticked = (db.forecasts.get(date)?.conditions else []).filter(id => id != condition)
-  var kept = expected_hours(db, date)
-  if is_expected { ticked.push(condition) } else { _ = kept.swap_remove(condition) }
+  if is_expected { ticked.push(condition) }
+  kept = expected_hours(db, date).filter(it => is_expected or it.condition != condition)
   db.forecasts.put(date, Forecast {
     conditions: conditions.checked(db, ticked),
     signed: stamp(tx),
@@ -212,9 +203,7 @@ export mutation set_hours(
   claim if succeeds {
     change.over(hours_form(old db, date, condition)) returns _
       and db.forecasts.row(date)?.conditions == was
-      and every id: Int {
-        id == condition or expected_hours(db, date).get(id) == expected_hours(old db, date).get(id)
-      }
+      and others_hours(db, date, condition) == others_hours(old db, date, condition)
   }
 
   claim identical(db, State { ..old db, forecasts: db.forecasts })
@@ -224,13 +213,7 @@ export mutation set_hours(
   ticked = db.forecasts.get(date)?.conditions else []
   if not ticked.has(condition) { fail calls.invalid("Tick that condition as expected first.") }
   typed = change.over(hours_form(db, date, condition))
-  var changed = expected_hours(db, date)
-  if clock_spans.checked(date, [condition], typed.spans).get(condition) is some(spans) {
-    changed[condition] = spans
-  } else {
-    _ = changed.swap_remove(condition)
-  }
-
+  changed = others_hours(db, date, condition) + clock_spans.checked(date, [condition], typed.spans)
   db.forecasts.put(date, Forecast { conditions: ticked, signed: stamp(tx), hours: changed })
   hours_form(db, date, condition)
 }
@@ -241,7 +224,11 @@ fn check_tonight(date: Date, now: Moment) {
   }
 }
 
-fn expected_hours(db: State, date: Date) -> Hours { db.forecasts.get(date)?.hours else Map() }
+fn expected_hours(db: State, date: Date) -> Hours { db.forecasts.get(date)?.hours else [] }
+
+fn others_hours(db: State, date: Date, condition: Int) -> Hours {
+  expected_hours(db, date).filter(it => it.condition != condition)
+}
 
 fn hours_form(db: State, date: Date, condition: Int) -> HoursForm {
   rows = clock_spans.for_form(date, expected_hours(db, date))
