@@ -42,9 +42,9 @@ pub type Verdict =
 pub type Prospect =
   | closes  // This would be its last night of proof.
   | tests
-  | within_reach  // Its weather would do, and the crew could arrange the rest.
+  | within_reach   // Its weather would do, and the crew could arrange the rest.
   | needs_weather  // That's missing, or isn't together for long enough.
-  | too_soon  // It was repaired after tonight began.
+  | too_soon       // It was repaired after tonight began.
 
 pub const nights_to_close = 3
 

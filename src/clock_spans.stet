@@ -12,6 +12,8 @@ pub data TypedSpan { key id: Int, condition: Int, from: ClockTime, to: ClockTime
 pub data ShownSpan { span: Span, from: TimeOfDay, to: TimeOfDay }
 
 pub fn shown(night: Date, span: Span) -> ShownSpan {
+  claim result.span == span
+
   ShownSpan {
     span,
     from: calendar.clock_at(night, span.from),
@@ -51,6 +53,8 @@ spec fn is_fair(night: Date, row: TypedSpan) -> Bool {
 
 // No minute is lost and none is made up. A condition that was given no span lasted all night.
 pub spec fn is_as_typed(saved: Hours, night: Date, id: Int, typed: [TypedSpan]) -> Bool {
+  opaque
+
   every minute: Int {
     held(saved, id, minute)
       == ((every row in typed { row.condition != id })
@@ -76,7 +80,14 @@ pub fn checked(night: Date, ticked: [Int], typed: [TypedSpan]) -> Hours {
   }
 
   var found = Hours()
-  for id in ticked {
+  for i, id in ticked {
+    invariant every it in found { ticked.has(it.condition) and is_timing_of(it, night, typed) }
+    invariant every row in typed {
+      if ticked[..i].has(row.condition) {
+        is_fair(night, row) and any it in found { it.condition == row.condition }
+      }
+    }
+
     spans = spans_of(night, id, typed)
     if not spans.is_empty() {
       found.push(Timing { condition: id, spans: hours.joined(spans) })
@@ -86,9 +97,32 @@ pub fn checked(night: Date, ticked: [Int], typed: [TypedSpan]) -> Hours {
   found
 }
 
+spec fn is_timing_of(timing: Timing, night: Date, typed: [TypedSpan]) -> Bool {
+  (any row in typed { row.condition == timing.condition })
+    and are_spans_of(timing.spans, night, timing.condition, typed)
+}
+
+spec fn are_spans_of(spans: [Span], night: Date, id: Int, typed: [TypedSpan]) -> Bool {
+  every minute: Int {
+    hours.covers(spans, minute)
+      == any row in typed { row.condition == id and includes(night, row, minute) }
+  }
+}
+
 fn spans_of(night: Date, id: Int, typed: [TypedSpan]) -> List<Span> {
+  claim succeeds == every row in typed { row.condition != id or is_fair(night, row) }
+  claim if succeeds {
+    result.is_empty() == every row in typed { row.condition != id }
+  }
+
+  claim if succeeds { are_spans_of(result, night, id, typed) }
+
   var spans = List<Span>()
   for i, row in typed {
+    invariant every it in typed[..i] { it.condition != id or is_fair(night, it) }
+    invariant spans.is_empty() == every it in typed[..i] { it.condition != id }
+    invariant are_spans_of(spans, night, id, typed[..i])
+
     if row.condition != id { continue }
     from = minute_at(night, row.from, "spans[{i}].from")
     to = minute_at(night, row.to, "spans[{i}].to")

@@ -111,5 +111,7 @@ pub fn forecast(operator: TestClient, day: Int, expected: [Int]) {
 pub fn expect_hours(operator: TestClient, day: Int, id: Int, spans: [Text]) {
   was = operator.send(Server.tonight.plan()).spans.filter(row => row.condition == id)
   typed = HoursForm { spans: typed_spans(spans.map(span => (id, span))) }
-  _ = operator.send(Server.tonight.set_hours(id, march(day), Edit.of(HoursForm { spans: was }, typed)))
+  _ = operator.send(
+    Server.tonight.set_hours(id, march(day), Edit.of(HoursForm { spans: was }, typed))
+  )
 }

@@ -4,8 +4,9 @@ import time { Date }
 import ../share/vocabulary { Stage }
 import ./calendar
 import ./conditions { Condition }
+import ./hours
 import ./proving { Amendment, Case }
-import ./records { Fault, Night, Remark }
+import ./records { Fault, Night, Remark, Report }
 import ./rulebook { RemarkRow }
 import ./state { State }
 
@@ -195,6 +196,38 @@ pub proof fn withdrawal_hides_nothing(summary: Summary, db: State, now: Moment) 
   claim every date: Date {
     if db.nights.row(date) is some(night) { not night.entry.came_back.has(summary.number) }
   }
+}
+
+// No night is credited for conditions that took turns, for less time than the fault has asked for,
+// or for minutes that were still to come when it was signed off.
+pub proof fn proof_was_witnessed(db: State, number: Int, saved: Fault, night: Night, now: Moment) {
+  require rulebook.is_proof(db, number, saved, night, now), night.is_timed
+  claim any from: Int { was_witnessed(night, saved.report, from) }
+  claim any from: Int {
+    was_witnessed(night, rulebook.report_at(db, number, saved, night.begins), from)
+  }
+
+  needs = rulebook.needs(db, number, saved, night.begins)
+  needed = rulebook.minutes_needed(db, number, saved, night.begins)
+  prove every from: Int {
+    if 0 <= from
+        and from + needed <= rulebook.minutes_that_count(night)
+        and hours.is_unbroken(night.entry.hours, needs, from, from + needed) {
+      was_witnessed(night, saved.report, from)
+        and was_witnessed(night, rulebook.report_at(db, number, saved, night.begins), from)
+    }
+  }
+}
+
+spec fn was_witnessed(night: Night, report: Report, from: Int) -> Bool {
+  sign_off = night.signed_off else return false
+  to = from + report.minutes
+  0 <= from
+    and night.begins.micros() + to * 60_000_000 <= sign_off.at.micros()
+    and every id in report.conditions {
+      night.entry.conditions.has(id)
+        and every minute in from..to { hours.held(night.entry.hours, id, minute) }
+    }
 }
 
 // However often a night is saved or corrected, it can't stand in for another.

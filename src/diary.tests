@@ -7,8 +7,8 @@ import ./history { Happening }
 
 // The clocks change in the nights of April 3 and September 4. These count days as `march` does.
 pub table Season | change_day: Int {
-  autumn     | 34
-  spring     | 188
+  autumn         | 34
+  spring         | 188
 }
 
 // The real minutes from dusk until an hour, where 25 is 01:00. Midnight is never asked for.
@@ -139,6 +139,7 @@ pub fn Diary.prospect(self, card: Card) -> Prospect {
     weather: expected.weather + [spectrograph],
     spells: expected.spells.filter(it => it.0 != spectrograph),
   }
+
   if @after_quiet_night(card, arranged).proof_days.has(@today()) { return :within_reach }
 
   ideal = Page { weather: card.needs + card.at_dusk(@today()) }

@@ -40,6 +40,8 @@ pub spec fn is_unbroken(hours: Hours, ids: [Int], from: Int, to: Int) -> Bool {
 
 // They held together for one unbroken stretch of this many minutes, between `start` and `end`.
 pub spec fn lasted(hours: Hours, ids: [Int], minutes: Int, start: Int, end: Int) -> Bool {
+  opaque
+
   any from: Int {
     start <= from and from + minutes <= end and is_unbroken(hours, ids, from, from + minutes)
   }
@@ -47,14 +49,20 @@ pub spec fn lasted(hours: Hours, ids: [Int], minutes: Int, start: Int, end: Int)
 
 // No other stretch between `start` and `end` is longer, or as long and earlier.
 pub spec fn is_longest(stretch: Span, hours: Hours, ids: [Int], start: Int, end: Int) -> Bool {
+  opaque
+
   start <= stretch.from
     and stretch.to <= end
     and is_unbroken(hours, ids, stretch.from, stretch.to)
-    and every from in start..end {
-      every to in from + 1..=end {
-        if is_unbroken(hours, ids, from, to) { is_no_worse(stretch, from, to) }
-      }
+    and is_unbeaten(stretch, hours, ids, start, end)
+}
+
+spec fn is_unbeaten(stretch: Span, hours: Hours, ids: [Int], start: Int, end: Int) -> Bool {
+  every from in start..end {
+    every to in from + 1..=end {
+      if is_unbroken(hours, ids, from, to) { is_no_worse(stretch, from, to) }
     }
+  }
 }
 
 spec fn is_no_worse(stretch: Span, from: Int, to: Int) -> Bool {
@@ -69,7 +77,12 @@ pub fn joined(spans: [Span]) -> Spans {
   claim every minute: Int { covers(result, minute) == covers(spans, minute) }
 
   var apart = List<Span>()
-  for span in spans.sorted_by(it => it.from) {
+  in_order = spans.sorted_by(it => it.from)
+  for i, span in in_order {
+    invariant are_apart(apart)
+    invariant apart.size == 0 or (i > 0 and apart[apart.size - 1].from <= in_order[i - 1].from)
+    invariant every minute: Int { covers(apart, minute) == covers(in_order[..i], minute) }
+
     if apart.last() is some(last) and span.from <= last.to {
       apart[apart.size - 1] = Span { from: last.from, to: max(last.to, span.to) }
     } else {
@@ -84,12 +97,28 @@ pub fn joined(spans: [Span]) -> Spans {
 // they never did.
 pub fn longest(hours: Hours, ids: [Int], within: Span) -> Span {
   claim is_longest(result, hours, ids, within.from, within.to)
+  claim every minutes: Int {
+    minutes < 1
+      or lasted(hours, ids, minutes, within.from, within.to) == (minutes <= result.to - result.from)
+  }
 
   var best = Span { from: within.from, to: within.from }, at = within.from
   while at < within.to {
+    invariant within.from <= best.from and best.to <= at <= within.to
+    invariant at == within.from or at == within.to or not all_held(hours, ids, at)
+    invariant is_unbroken(hours, ids, best.from, best.to)
+    invariant is_unbeaten(best, hours, ids, within.from, at)
+
     next = next_stretch(hours, ids, at, within.to)
     if next.minutes() > best.minutes() { best = next }
     at = next.to
+  }
+
+  prove every minutes: Int {
+    minutes < 1
+      or lasted(hours, ids, minutes, within.from, within.to) == (minutes <= best.to - best.from)
+  } by {
+    longest_decides(best, hours, ids, within, minutes)
   }
 
   best
@@ -98,8 +127,21 @@ pub fn longest(hours: Hours, ids: [Int], within: Span) -> Span {
 // Looks ahead to the first minute at which one of the conditions stops, and returns the stretch
 // that ends there, which may be empty.
 fn next_stretch(hours: Hours, ids: [Int], at: Size, end: Size) -> Span {
+  proved require at < end
+  claim at <= result.from and at < result.to <= end
+  claim every minute in at..result.to { all_held(hours, ids, minute) == (minute >= result.from) }
+  claim result.to == end or not all_held(hours, ids, result.to)
+
   var from = at, to = end
-  for timing in hours {
+  for i, timing in hours {
+    invariant at <= from and at < to <= end
+    invariant every minute in at..to {
+      (minute >= from)
+        == every it in hours[..i] { not ids.has(it.condition) or covers(it.spans, minute) }
+    }
+
+    invariant to == end or not all_held(hours, ids, to)
+
     if not ids.has(timing.condition) { continue }
     span = next_span(timing.spans, at) else return Span { from: end, to: end }
     (from, to) = (max(from, span.from), min(to, span.to))
@@ -109,4 +151,54 @@ fn next_stretch(hours: Hours, ids: [Int], at: Size, end: Size) -> Span {
 }
 
 // The first span that isn't over by this minute.
-fn next_span(spans: Spans, at: Int) -> Span? { spans.get(spans.partition_point(it => it.to <= at)) }
+fn next_span(spans: Spans, at: Int) -> Span? {
+  claim if result is some(span) {
+    at < span.to
+      and not covers(spans, span.to)
+      and every minute in at..span.to { covers(spans, minute) == (minute >= span.from) }
+  } else {
+    every minute: Int { minute < at or not covers(spans, minute) }
+  }
+
+  proof all_are_apart(spans)
+  spans.get(spans.partition_point(it => it.to <= at))
+}
+
+// ## Lemmas
+
+proof fn all_are_apart(spans: [Span]) {
+  require are_apart(spans)
+  claim every j in 0..spans.size {
+    every i in 0..j { spans[i].to < spans[j].from }
+  }
+
+  if spans.size > 1 { all_are_apart(spans[..spans.size - 1]) }
+}
+
+proof fn longest_decides(stretch: Span, hours: Hours, ids: [Int], within: Span, minutes: Int) {
+  require is_longest(stretch, hours, ids, within.from, within.to)
+  claim minutes < 1
+    or lasted(hours, ids, minutes, within.from, within.to) == (minutes <= stretch.to - stretch.from)
+
+  if 1 <= minutes <= stretch.to - stretch.from {
+    prove is_unbroken(hours, ids, stretch.from, stretch.from + minutes)
+  }
+}
+
+pub proof fn all_night_lasts(hours: Hours, ids: [Int], within: Span, minutes: Int) {
+  require hours.is_empty()
+  claim minutes < 1
+    or lasted(hours, ids, minutes, within.from, within.to) == (minutes <= within.to - within.from)
+
+  prove is_unbroken(hours, ids, within.from, within.from + minutes)
+}
+
+// Other conditions last as long, if each is one of these or held throughout.
+pub proof fn others_last(hours: Hours, ids: [Int], others: [Int], minutes: Int, within: Span) {
+  require lasted(hours, ids, minutes, within.from, within.to)
+  require every id in others {
+    ids.has(id) or is_unbroken(hours, [id], within.from, within.to)
+  }
+
+  claim lasted(hours, others, minutes, within.from, within.to)
+}

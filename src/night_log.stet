@@ -34,6 +34,7 @@ fn form_for(date: Date, saved: Entry) -> LogForm {
 }
 
 fn LogForm.without_hours(self) -> Entry {
+  claim succeeds and result.hours.is_empty()
   claim result.conditions == @conditions
     and result.came_back == @came_back
     and result.notes == @notes
@@ -119,16 +120,39 @@ export mutation save(edit db: State, edit tx: Tx, date: Date, change: Edit<LogFo
   check_begun(calendar.begins(date), tx.now)
   reason = reason_to_strike(db, tx.user_id, saved, typed)
   signed_off = if tx.now < calendar.sign_off_opens(date) { none } else { some(stamp(tx)) }
-  hours = clock_spans.checked(date, conditions.checked(db, typed.conditions), typed.spans)
-  corrected = Entry { ..typed.without_hours(), hours }
+  corrected = with_hours(db, date, typed)
+  prove can_be_logged(db, date, corrected, tx.now)
+    == can_be_logged(db, date, typed.without_hours(), tx.now)
   form_for(
     date,
     write(edit db, tx, date, corrected, signed_off, reason, is_partial: false, is_timed: true),
   )
 }
 
+fn with_hours(db: State, date: Date, typed: LogForm) -> Entry {
+  claim succeeds
+    == (are_listed(db, typed.conditions)
+      and clock_spans.are_fair(date, typed.conditions, typed.spans))
+  claim if succeeds {
+    result.conditions == typed.conditions
+      and result.came_back == typed.came_back
+      and result.notes == typed.notes
+      and every id in typed.conditions {
+        clock_spans.is_as_typed(result.hours, date, id, typed.spans)
+      }
+  }
+
+  hours = clock_spans.checked(date, conditions.checked(db, typed.conditions), typed.spans)
+  Entry { ..typed.without_hours(), hours }
+}
+
 // Returns none if the form strikes out no recurrence.
 fn reason_to_strike(db: State, user_id: Str, saved: Entry, typed: LogForm) -> Explanation? {
+  claim succeeds == may_strike(db, user_id, saved, typed)
+  claim if succeeds {
+    every number in saved.came_back { typed.came_back.has(number) or result == typed.reason }
+  }
+
   struck = saved.came_back.filter(number => not typed.came_back.has(number))
   if struck.is_empty() { return none }
   for number in struck {
@@ -229,6 +253,12 @@ fn write(
       and sign_off(db, date) == signed_off
       and db.nights.row(date)?.is_timed == is_timed
       and changes_only(old db, db, date)
+  }
+
+  claim if succeeds {
+    every number in saved_entry(old db, date).came_back {
+      typed.came_back.has(number) or db.nights.row(date)?.reason == reason
+    }
   }
 
   (saved, new_entry) = (db.nights.get(date), checked(db, date, typed))

@@ -94,11 +94,34 @@ pub fn Case.minutes_needed(self, begins: Moment) -> TestLength {
 
 // The longest stretch of all that the night needs, in this part of it, given that each is ticked.
 pub fn Case.minutes_together(self, night: Night, within: Span) -> Int {
-  if night.entry.hours.is_empty() { return within.minutes() }
+  claim every minutes: Int {
+    minutes < 1
+      or (minutes <= result) == lasted(
+        night.entry.hours,
+        @conditions + had_at(self, night.begins),
+        minutes,
+        within.from,
+        within.to,
+      )
+  }
+
+  if night.entry.hours.is_empty() {
+    spec ids = @conditions + had_at(self, night.begins)
+    prove every minutes: Int {
+      minutes < 1
+        or (minutes <= within.to - within.from)
+          == lasted(night.entry.hours, ids, minutes, within.from, within.to)
+    } by {
+      hours.all_night_lasts(night.entry.hours, ids, within, minutes)
+    }
+
+    return within.minutes()
+  }
+
   hours.longest(night.entry.hours, @needs(night.begins), within).minutes()
 }
 
-// Whether a night that begins then would test the latest repair, if it had these conditions.
+// Whether a night that begins then would test the latest repair, given enough of these conditions.
 pub fn Case.is_testable(self, begins: Moment, expected: [Int]) -> Bool {
   @repairs.max() is some(repaired)
     and repaired < begins

@@ -100,7 +100,11 @@ test "a night needs just what the fault had as it began, and what it has now" {
 
 test "a night needs the greater of the fault's length now and as it began" {
   var night = night_of(6, [cold, wind])
-  night.entry.hours.push(hours.Timing { condition: wind, spans: hours.joined([Span { from: 100, to: 190 }]) })
+  night.entry.hours.push(hours.Timing {
+    condition: wind,
+    spans: hours.joined([Span { from: 100, to: 190 }]),
+  })
+
   lengths: List<(TestLength, TestLength, Moment, Verdict)> = [
     (91, 90, night.begins - 1ms, :proof),
     (91, 90, night.begins, :too_short),

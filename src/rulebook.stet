@@ -66,6 +66,8 @@ pub spec fn minutes_that_count(night: Night) -> Int {
 }
 
 pub spec fn is_proof(db: State, number: Int, fault: Fault, night: Night, now: Moment) -> Bool {
+  opaque
+
   is_repaired_before(db, number, night.begins)
     and (every id in needs(db, number, fault, night.begins) { night.entry.conditions.has(id) })
     and lasted(

@@ -195,7 +195,11 @@ test "nobody's sign-off is left on a log that has been made to prove more" {
 
 test "nobody's sign-off is left on a log whose hours have changed" {
   var brief = Entry { conditions: [1] }
-  brief.hours.push(hours.Timing { condition: 1, spans: hours.joined([hours.Span { from: 0, to: 5 }]) })
+  brief.hours.push(hours.Timing {
+    condition: 1,
+    spans: hours.joined([hours.Span { from: 0, to: 5 }]),
+  })
+
   expect can_keep_sign_off(brief, logged: brief)
   expect not can_keep_sign_off(Entry { conditions: [1] }, logged: brief)
 }

@@ -12,7 +12,7 @@ import ./calendar
 import ./clock_spans { ShownSpan, TypedSpan }
 import ./conditions { Condition }
 import ./desk { Desk, Summary }
-import ./hours { Hours, is_longest, lasted, Span }
+import ./hours { Hours, is_longest, is_unbroken, lasted, Span }
 import ./records { Fault, Forecast, Night }
 import ./roles { rank }
 import ./rulebook
@@ -30,16 +30,33 @@ pub data Outlook {
   to_extend: List<Condition> = [],  // for `within_reach`, those that are expected too briefly
 }
 
-// What each prospect means, for a night that has the expected conditions and hours.
 spec fn Outlook.is_true(self, db: State, date: Date, expected: [Int], when: Hours) -> Bool {
   saved = db.faults.row(@fault.number) else return false
-  (begins, end) = (calendar.begins(date), calendar.minutes_in(date))
+  begins = calendar.begins(date)
   needs = rulebook.needs(db, @fault.number, saved, begins)
+  @needed == rulebook.minutes_needed(db, @fault.number, saved, begins)
+    and conditions.are_just(db, @missing, needs.filter(id => not expected.has(id)))
+    and if rulebook.is_repaired_before(db, @fault.number, begins) {
+      @fits(db, needs, expected, when, calendar.minutes_in(date))
+    } else {
+      @prospect is :too_soon and @stretch is none
+    }
+}
+
+// What each prospect means for a repair that came in time, in a night of `end` minutes.
+spec fn Outlook.fits(
+  self,
+  db: State,
+  needs: [Int],
+  expected: [Int],
+  when: Hours,
+  end: Int,
+) -> Bool {
+  opaque
+
   weather = needs.filter(id => db.conditions.row(id)?.kind == :weather)
   has_weather = every id in weather { expected.has(id) }
-  is_right = if not rulebook.is_repaired_before(db, @fault.number, begins) {
-    @prospect is :too_soon and @stretch is none
-  } else if (every id in needs { expected.has(id) }) and lasted(when, needs, @needed, 0, end) {
+  if (every id in needs { expected.has(id) }) and lasted(when, needs, @needed, 0, end) {
     @prospect == (if @fault.proofs == 2 { :closes } else { :tests })
       and @shows_longest(when, needs, end)
   } else if has_weather and lasted(when, weather, @needed, 0, end) {
@@ -50,10 +67,6 @@ spec fn Outlook.is_true(self, db: State, date: Date, expected: [Int], when: Hour
     @prospect is :needs_weather
       and if has_weather { @shows_longest(when, weather, end) } else { @stretch is none }
   }
-
-  is_right
-    and @needed == rulebook.minutes_needed(db, @fault.number, saved, begins)
-    and conditions.are_just(db, @missing, needs.filter(id => not expected.has(id)))
 }
 
 spec fn Outlook.shows_longest(self, when: Hours, ids: [Int], end: Int) -> Bool {
@@ -61,15 +74,20 @@ spec fn Outlook.shows_longest(self, when: Hours, ids: [Int], end: Int) -> Bool {
 }
 
 // If the crew gives what's named the whole stretch, the rest leaves room for the test. They're
-// never asked for weather, or to extend something that the fault doesn't need or that lasts all
-// night.
+// never asked to extend weather, what the fault doesn't need, or what already covers the stretch.
 spec fn Outlook.asks_enough(self, db: State, needs: [Int], expected: [Int], when: Hours) -> Bool {
-  shown = @stretch else return false
-  rest = needs.filter(id => expected.has(id) and not @to_extend.any(it => it.id == id))
-  lasted(when, rest, @needed, shown.span.from, shown.span.to) and every it in @to_extend {
+  opaque
+
+  window = @stretch?.span else return false
+  rest = needs.filter(
+    id => expected.has(id)
+      and db.conditions.row(id) is not none
+      and not @to_extend.any(it => it.id == id)
+  )
+  lasted(when, rest, @needed, window.from, window.to) and every it in @to_extend {
     needs.has(it.id)
-      and when.any(timing => timing.condition == it.id)
       and db.conditions.row(it.id)?.kind != :weather
+      and not is_unbroken(when, [it.id], window.from, window.to)
   }
 }
 
@@ -248,48 +266,107 @@ fn outlook(
 
   saved = db.faults.get(fault.number) else panic("the summary is of a saved fault")
   case = desk.case_of(db, fault.number, saved)
-  (begins, night) = (calendar.begins(date), Span { from: 0, to: calendar.minutes_in(date) })
-  (needs, needed) = (case.needs(begins), case.minutes_needed(begins))
+  begins = calendar.begins(date)
+  needs = case.needs(begins)
   prove needs == rulebook.needs(db, fault.number, saved, begins)
   prove case.is_testable(begins, needs) == rulebook.is_repaired_before(db, fault.number, begins)
   missing = conditions.among(catalog, needs.filter(id => not expected.has(id)))
-  waits = Outlook { fault, prospect: :needs_weather, needed, missing }
-  if not case.is_testable(begins, needs) { return Outlook { ..waits, prospect: :too_soon } }
+  prove conditions.are_just(db, missing, needs.filter(id => not expected.has(id)))
+  var found = Outlook { fault, prospect: :too_soon, needed: case.minutes_needed(begins), missing }
+  if case.is_testable(begins, needs) { found.weigh(db, catalog, needs, date, expected, when) }
+  found
+}
 
+// Fills in what the expected conditions and hours could do for a repair that came in time.
+fn Outlook.weigh(
+  edit self,
+  db: State,
+  catalog: [Condition],
+  needs: [Int],
+  date: Date,
+  expected: [Int],
+  when: Hours,
+) {
+  proved require conditions.is_catalog(db, catalog) and @needed >= 1 and @stretch is none
+  claim @fault == old @fault and @needed == old @needed and @missing == old @missing
+  claim @fits(db, needs, expected, when, calendar.minutes_in(date))
+
+  night = Span { from: 0, to: calendar.minutes_in(date) }
   together = hours.longest(when, needs, night)
-  if case.is_testable(begins, expected) and together.minutes() >= needed {
-    prospect: Prospect = if fault.proofs == nights_to_close - 1 { :closes } else { :tests }
-    return Outlook { ..waits, prospect, stretch: clock_spans.shown(date, together) }
+  if needs.all(id => expected.has(id)) and together.minutes() >= @needed {
+    @prospect = if @fault.proofs == nights_to_close - 1 { :closes } else { :tests }
+    @stretch = clock_spans.shown(date, together)
+    return
   }
 
+  @prospect = :needs_weather
   weather = needs.filter(id => db.conditions.get(id)?.kind.can_be_arranged == false)
-  if not weather.all(id => expected.has(id)) { return waits }
+  prove weather == needs.filter(id => db.conditions.row(id)?.kind == :weather)
+  if not weather.all(id => expected.has(id)) { return }
   window = hours.longest(when, weather, night)
-  stretch = clock_spans.shown(date, window)
-  if window.minutes() < needed { return Outlook { ..waits, stretch } }
+  @stretch = clock_spans.shown(date, window)
+  if window.minutes() < @needed { return }
 
-  planned = conditions.among(catalog, needs.filter(id => expected.has(id)))
-  Outlook {
-    ..waits,
-    prospect: :within_reach,
-    stretch,
-    to_extend: too_brief(when, planned, window, needed),
-  }
+  @prospect = :within_reach
+  planned = needs.filter(id => expected.has(id))
+  @to_extend = too_brief(catalog, planned, when, window, @needed)
+  prove is_unbroken(when, weather, window.from, window.to)
+  prove every it in @to_extend { not weather.has(it.id) }
+  spec rest = needs.filter(
+    id => expected.has(id)
+      and db.conditions.row(id) is not none
+      and not @to_extend.any(it => it.id == id)
+  )
+  proof hours.others_last(when, left_alone(catalog, planned, @to_extend), rest, @needed, window)
+  prove @asks_enough(db, needs, expected, when)
 }
 
 // Leaves each condition as it is for as long as there's still room for the test, and returns the
 // others. So the crew isn't asked to open the dome at 18:00 for a test that fits after 20:00.
-fn too_brief(when: Hours, planned: [Condition], window: Span, needed: Int) -> List<Condition> {
+fn too_brief(
+  catalog: [Condition],
+  ids: [Int],
+  when: Hours,
+  window: Span,
+  needed: Int,
+) -> List<Condition> {
+  proved require 1 <= needed <= window.to - window.from
+  claim lasted(when, left_alone(catalog, ids, result), needed, window.from, window.to)
+  claim every it in result {
+    ids.has(it.id) and not is_unbroken(when, [it.id], window.from, window.to)
+  }
+
   var kept = List<Int>(), brief = List<Condition>()
-  for condition in planned {
+  prove is_unbroken(when, kept, window.from, window.from + needed)
+  for i, condition in catalog {
+    invariant lasted(when, kept, needed, window.from, window.to)
+    invariant every it in catalog[..i] { not ids.has(it.id) or kept.has(it.id) or brief.has(it) }
+    invariant every it in brief {
+      ids.has(it.id) and not is_unbroken(when, [it.id], window.from, window.to)
+    }
+
+    if not ids.has(condition.id) { continue }
+    spec before = kept
     kept.push(condition.id)
+    prove if is_unbroken(when, [condition.id], window.from, window.to) {
+      lasted(when, kept, needed, window.from, window.to)
+    } by {
+      hours.others_last(when, before, kept, needed, window)
+    }
+
     if hours.longest(when, kept, window).minutes() < needed {
       _ = kept.pop()
+      prove kept == before
       brief.push(condition)
     }
   }
 
+  proof hours.others_last(when, kept, left_alone(catalog, ids, brief), needed, window)
   brief
+}
+
+spec fn left_alone(catalog: [Condition], ids: [Int], named: [Condition]) -> List<Int> {
+  ids.filter(id => catalog.any(it => it.id == id) and not named.any(it => it.id == id))
 }
 
 // A gap in the log may hide a proof or a recurrence, but not from before there were any faults.

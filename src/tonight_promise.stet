@@ -35,6 +35,13 @@ pub fn quiet_night_closes_it(
 
   number = promise.fault.number
   saved = desk.fault(db, number)
+  spec needs = rulebook.needs(db, number, saved, night.begins)
+  spec from = promise.stretch?.span.from else 0
+  prove is_unbroken(when, needs, from, from + promise.needed)
+  prove is_unbroken(night.entry.hours, needs, from, from + promise.needed)
+  prove lasted(night.entry.hours, needs, promise.needed, 0, rulebook.minutes_that_count(night))
+  prove rulebook.is_proof(db, number, saved, night, night.ends)
+  prove rulebook.log(db).count(it => rulebook.is_proof(db, number, saved, it, now)) == 2
   spec before = db
   db.nights.put(night.date, night)
 
@@ -42,6 +49,11 @@ pub fn quiet_night_closes_it(
   prove every it: Night {
     rulebook.is_proof(db, number, saved, it, now)
       == rulebook.is_proof(before, number, saved, it, now)
+  }
+
+  prove not rulebook.is_proof(before, number, saved, night, now)
+  prove if before.nights.row(night.date) is some(earlier) {
+    not rulebook.is_proof(before, number, saved, earlier, now)
   }
 
   prove rulebook.log(db).count(it => rulebook.is_proof(before, number, saved, it, now)) == 2

@@ -67,7 +67,12 @@ fn shown_verdict(trial: Trial, fault: Summary) -> Verdict {
 
 view NightColumn(trial: Trial, fault: Summary) {
   verdict = shown_verdict(trial, fault)
-  stretch = if trial.minutes > 0 and verdict is not :too_short { " ({in_minutes(trial.minutes)} together)" } else { "" }
+  stretch = if trial.minutes > 0 and verdict is not :too_short {
+    " ({in_minutes(trial.minutes)} together)"
+  } else {
+    ""
+  }
+
   label = "{short_date(trial.date)}: {explanation(trial, fault)}{stretch}"
 
   <a class="night {verdict.name}" href="/nights/{trial.date}" aria-label={label} data-tip={label}>
@@ -102,8 +107,7 @@ fn explanation(trial: Trial, fault: Summary) -> Text {
     :no_test =>
       "lacked {names(fault.conditions.filter(condition => trial.missing.has(condition.id)))}"
     :lacked_then => "lacked {names(trial.missing_then)}, which it needed then"
-    :too_short =>
-      "{trial.minutes} of {in_minutes(trial.needed)} together{needed_then(trial, fault)}{remedy(trial, fault)}"
+    :too_short => "{trial.minutes} of {in_minutes(trial.needed)} together{needed_then(trial, fault)}{remedy(trial, fault)}"
     :not_signed_off if trial.second_chance?.from is not none =>
       "not signed off{remedy(trial, fault)}"
     :not_signed_off => "not signed off, which takes a save from 05:00 on"

@@ -79,5 +79,9 @@ pub fn clock_time(clock: TimeOfDay) -> Text {
 pub fn span_text(from: TimeOfDay, to: TimeOfDay) -> Text { "{clock_time(from)}–{clock_time(to)}" }
 
 pub fn hours_text(spans: [(TimeOfDay, TimeOfDay)]) -> Text {
-  if spans.is_empty() { "All night" } else { spans.map(((from, to)) => span_text(from, to)).join(", ") }
+  if spans.is_empty() {
+    "All night"
+  } else {
+    spans.map(((from, to)) => span_text(from, to)).join(", ")
+  }
 }

@@ -47,8 +47,7 @@ fn advice(outlook: Outlook) -> Text {
     (:within_reach, _) => change_of_plan(outlook)
     (:needs_weather, none) =>
       "Needs {names(outlook.missing.filter(it => not it.kind.can_be_arranged))}"
-    (:needs_weather, some(stretch)) =>
-      "Its weather gives {stretch.span.to - stretch.span.from} of {in_minutes(outlook.needed)} together"
+    (:needs_weather, some(stretch)) => "Its weather gives {stretch.span.to - stretch.span.from} of {in_minutes(outlook.needed)} together"
     (:too_soon, _) => "Repaired after tonight began"
   }
 }
@@ -56,7 +55,11 @@ fn advice(outlook: Outlook) -> Text {
 fn change_of_plan(outlook: Outlook) -> Text {
   (added, extended) = (names(outlook.missing), names(outlook.to_extend))
   if outlook.to_extend.is_empty() { return "Add {added}" }
-  if outlook.missing.is_empty() { "Extend {extended}" } else { "Add {added}, and extend {extended}" }
+  if outlook.missing.is_empty() {
+    "Extend {extended}"
+  } else {
+    "Add {added}, and extend {extended}"
+  }
 }
 
 fn timing(outlook: Outlook) -> Text? {
