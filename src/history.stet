@@ -46,9 +46,16 @@ pub fn of(db: State, today: Desk, case: Case, fault: Fault) -> List<Event> {
   original = amendments(db, case.number).first()?.was else fault.report
   reported = Event { what: :reported, text: original.details, by: byline(db, fault.signed) }
   timed = closings(db, today, case)
-    + today.log.flat_map(night => recurrences_in(db, case.number, night))
+    + recurrences_in_log(db, case.number, today.log)
     + written_events(db, today, case.number).map(it => (it.by.at, it))
-  [reported] + timed.sorted_by(it => it.0).map(it => it.1)
+  events = [reported] + timed.sorted_by(it => it.0).map(it => it.1)
+  spec logged = recurrences_in_log(db, case.number, today.log)
+  prove every it in logged { events.has(it.1) }
+  prove every what: Happening {
+    not tells(logged.map(it => it.1), what) or tells(events, what)
+  }
+
+  events
 }
 
 // The report that an amendment replaced. Its id sorts after that of any earlier remark or repair.
@@ -66,6 +73,12 @@ fn closings(db: State, today: Desk, case: Case) -> List<(Moment, Event)> {
     sign_off = night.signed_off else panic("it's proof")
     (night.ends, Event { what: :closed(night.date), by: byline(db, sign_off) })
   })
+}
+
+fn recurrences_in_log(db: State, number: Int, log: [Night]) -> List<(Moment, Event)> {
+  claim every night in log { keeps_recurrence(result.map(it => it.1), db, number, night) }
+
+  log.flat_map(night => recurrences_in(db, number, night))
 }
 
 fn recurrences_in(db: State, number: Int, night: Night) -> List<(Moment, Event)> {
