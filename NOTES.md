@@ -1,7 +1,7 @@
 # Notes
 
 ## Open questions
-None.
+1. **What if a duplicate was first seen before the fault that it duplicates?** Its recurrence would break rule 12, and rule 11 keeps the other fault's first night from moving, so for now that choice is refused. The operator can still withdraw it with no fault chosen, or withdraw the later report as its duplicate if that's only a report.
 
 ## Rules that must always hold
 1. A night counts as proof only if it began after the fault's latest repair, had every one of the fault's present conditions, and is over.
@@ -22,6 +22,8 @@ None.
 16. Whoever recorded a fault's latest repair can't strike out a recurrence of it, take a condition off it or shorten its test, whatever their role is now.
 17. Old logs aside, a night is proof only if the fault's conditions held together, unbroken, for its test length before the sign-off.
 18. A night is never proof if it fell short of the length that the fault had when it began.
+19. A withdrawal as a duplicate and its recurrence are saved together, or neither is.
+20. Such a withdrawal changes nothing else in any night's log, and no third fault.
 
 | | Viewer | Operator | Engineer | Admin |
 |-|-|-|-|-|
@@ -70,6 +72,11 @@ None.
 - An earlier repair is judged by its own repairer, and by the conditions and length that the fault had when the next was recorded as well as when each night began.
 - A fault's history shows each amendment, and comments there can't be edited.
 - A report can be withdrawn only if the fault has no repair and no recurrence. If it's later logged as coming back, it needs a repair again, unless that log is corrected before anyone repairs it.
+- A withdrawal may name the fault that the report duplicates, which is then logged as coming back on the night when the duplicate was first seen, in that operator's name. The form says so beforehand, and names the night. If the log has that recurrence already, it gets no new version.
+- The fault that's chosen can't be the report itself, one that's shown as withdrawn, one that doesn't exist, or one that was first seen on a later night. Words in the form's search that aren't a fault stop the form.
+- A duplicate shows as "Withdrawn, duplicate of F-1" for as long as it's withdrawn. Both faults' histories link to the other for good, with who withdrew it, when and why, even if the recurrence is struck out.
+- A history shows a recurrence in the name of whoever last changed what that night's log says. A duplicate's withdrawal doesn't count as such a change for the other faults that came back that night.
+- While a repair awaits proof, its fault's screen says from which night its conditions count, and for how many minutes.
 - A condition is never removed. A retired one leaves the forms, except where it's already ticked or a repair is waiting for it.
 - Renaming a condition leaves no record, and signed logs show the new name.
 - There's no limit on how much an invited person writes.
