@@ -16,7 +16,9 @@ test "an engineer records a repair, and the fault then awaits proof" with scenar
     tab.type("What you did", "Changed the grease.")
     tab.click("Record repair")
     expect tab.is_visible("Awaiting proof") and tab.is_visible("3 more nights to go")
-    expect tab.is_visible("Nights with Deep cold and High wind count from Mar 1, 2027.")
+    expect tab.is_visible(
+      "Nights with Deep cold and High wind together for at least 60 minutes count from Mar 1, 2027."
+    )
     expect tab.texts(css(".history strong")) == ["Reported", "Repaired"]
     expect tab.is_visible("Changed the grease.") and tab.is_visible("ed · Mar 1, 2027, 06:00")
   })
@@ -68,6 +70,19 @@ test "of two engineers who record a repair at once, the second is told" with sce
     expect replies.count(reply => reply.status() == 200) == 1
     expect replies.count(reply => reply.contains("changed_elsewhere")) == 1
     expect olga.send(Server.faults.one(1)).history.count(it => it.what is :repaired) == 1
+  })
+}
+
+test "a fault's screen gives its test length with the night from which it counts"
+    with scenarios, test_tabs {
+  play(() => {
+    (olga, ed) = on_duty()
+    repair(ed, report(olga, "Dome sticks", [cold], minutes: 180))
+    tab = ed.open_tab("/faults/1")
+    expect tab.is_visible("Nights with Deep cold for at least 180 minutes count from Mar 1, 2027.")
+    crew.set_length(olga, 1, 1)
+    tab.reload()
+    expect tab.is_visible("Nights with Deep cold for at least 1 minute count from Mar 1, 2027.")
   })
 }
 

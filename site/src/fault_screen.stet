@@ -86,7 +86,10 @@ view Status(file: FaultFile) {
       :waiting => {
         <h2>"{(nights_to_close - fault.proofs).with_noun("more night", "more nights")} to go"</h2>
         if fault.repaired?.counts_from is some(first) {
-          <p>"Nights with {names(fault.conditions)} count from {locale.date(first)}."</p>
+          together = if fault.conditions.size > 1 { " together" } else { "" }
+          <p>
+            "Nights with {names(fault.conditions)}{together} for at least {in_minutes(fault.minutes)} count from {locale.date(first)}."
+          </p>
         }
       }
       :withdrawn => {
