@@ -191,6 +191,10 @@ export mutation add_recurrence(edit db: State, edit tx: Tx, date: Date, number: 
       and had_been_seen(old db, [number], date))
 
   access.permit(tx.role, :log_night)
+  write_recurrence(edit db, tx, date, number)
+}
+
+pub fn write_recurrence(edit db: State, tx: Tx, date: Date, number: Int) {
   check_begun(calendar.begins(date), tx.now)
   saved = db.nights.get(date)
   var longer = saved_entry(db, date)

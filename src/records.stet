@@ -50,8 +50,8 @@ pub type RemarkKind = comment(Explanation) | amended(was: Report, became: Report
 // A line in a fault's history that's neither a repair nor a night.
 pub data Remark { kind: RemarkKind, signed: Stamp }
 
-// Says that a report was a mistake or a duplicate.
-pub data Withdrawal { reason: Explanation, signed: Stamp }
+// Says that a report was a mistake or a duplicate, and of which fault if the operator chose one.
+pub data Withdrawal { reason: Explanation, signed: Stamp, duplicate_of: Int? = none }
 
 pub data Repair { work: Explanation, signed: Stamp }
 

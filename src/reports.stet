@@ -6,6 +6,7 @@ import ./access
 import ./calendar
 import ./conditions
 import ./desk { Desk, Summary }
+import ./night_log
 import ./records { Explanation, Fault, Remark, Report, Triggers, Withdrawal }
 import ./roles { rank }
 import ./rulebook { are_listed, are_same_ticks }
@@ -99,8 +100,18 @@ export mutation amend(edit db: State, edit tx: Tx, number: Int, change: Edit<Rep
   report
 }
 
-export mutation withdraw(edit db: State, edit tx: Tx, seen: Seen<Summary>, reason: Explanation) {
-  claim identical(db, State { ..old db, withdrawals: db.withdrawals })
+// A duplicate is a sighting of the fault that it duplicates, so that's logged as coming back.
+export mutation withdraw(
+  edit db: State,
+  edit tx: Tx,
+  seen: Seen<Summary>,
+  reason: Explanation,
+  duplicate_of: Int? = none,
+) {
+  claim if duplicate_of is none {
+    identical(db, State { ..old db, withdrawals: db.withdrawals })
+  }
+
   claim if succeeds {
     db.withdrawals.row(seen.value.number)?.reason == reason and every other: Int {
       other == seen.value.number or db.withdrawals.row(other) == (old db).withdrawals.row(other)
@@ -121,7 +132,30 @@ export mutation withdraw(edit db: State, edit tx: Tx, seen: Seen<Summary>, reaso
   }
 
   seen.check_unchanged(today.summary(db, number, saved))
-  db.withdrawals.insert(number, Withdrawal { reason, signed: stamp(tx) })
+  if duplicate_of is some(original) {
+    check_original(db, today, original, number, saved.first_seen)
+    night_log.write_recurrence(edit db, tx, saved.first_seen, original)
+  }
+
+  db.withdrawals.insert(number, Withdrawal { reason, signed: stamp(tx), duplicate_of })
+}
+
+fn check_original(db: State, today: Desk, original: Int, duplicate: Int, night: Date) {
+  if original == duplicate {
+    fail calls.invalid("A report can't be a duplicate of itself.")
+  }
+
+  saved = desk.fault(db, original)
+  if today.summary(db, original, saved).stage is :withdrawn {
+    fail calls.invalid("F-{original} has been withdrawn. Choose another fault, or none.")
+  }
+
+  // No fault comes back before it was first seen, and that night never changes.
+  if night < saved.first_seen {
+    fail calls.invalid(
+      "F-{duplicate} was seen before F-{original}, so it can't be that fault coming back. Choose another fault, or none."
+    )
+  }
 }
 
 // A condition that was dropped on the way would make the fault's repair easier to prove.

@@ -136,6 +136,7 @@ test "a fault that has been repaired or has come back can't be withdrawn"
   })
 }
 
-pub fn withdraw_as(person: scenarios.TestClient, number: Int) {
-  person.send(Server.reports.withdraw(Seen.of(crew.summary(person, number)), "A mistake."))
+pub fn withdraw_as(person: scenarios.TestClient, number: Int, duplicate_of: Int? = none) {
+  seen = Seen.of(crew.summary(person, number))
+  person.send(Server.reports.withdraw(seen, "A mistake.", duplicate_of: duplicate_of))
 }

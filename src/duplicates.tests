@@ -1,0 +1,259 @@
+// The owner's own cases of a report that's withdrawn as a duplicate, and some around them.
+import calls { Edit, Seen }
+import tasks
+import time
+import server/scenarios { TestClient }
+import ../share/vocabulary { Stage }
+import ./account { signed_in }
+import ./conditions
+import ./crew { cold, log, march, wait_until }
+import ./faults
+import ./history { Event }
+import ./main { play }
+import ./night_log { LogForm }
+import ./nights { Logged }
+import ./people { invited }
+import ./records { Report, Title }
+import ./reports { NewFault, withdraw_as }
+import ./tonight
+import ./clock_spans
+
+type Crew { olga: TestClient, omar: TestClient, ed: TestClient }
+
+fn report(operator: TestClient, title: Title, first_seen: Int) {
+  _ = operator.send(Server.reports.add(NewFault {
+    report: Report { title, conditions: [cold] },
+    first_seen: march(first_seen),
+  }))
+}
+
+// F-1 and F-2 were first seen on February 26, and nights 1 to 3 have closed both.
+fn Crew.new() -> Crew {
+  ((olga, _), (omar, _)) = (invited("olga", :operator), invited("omar", :operator))
+  (ed, _) = invited("ed", :engineer)
+  olga.send(Server.conditions.add_usual())
+  report(olga, "Dome sticks", -2)
+  report(olga, "Oil is slow", -2)
+  wait_until(1, 12)
+  for number in 1..=2 { crew.repair(ed, number) }
+  for day in 1..=3 {
+    wait_until(day + 1, 7)
+    log(olga, day, [cold])
+  }
+
+  Crew { olga, omar, ed }
+}
+
+// Omar reports F-3 on March 6 at 12:00.
+fn Crew.report_again(self, first_seen: Int) {
+  wait_until(6, 12)
+  report(@omar, "Shutter jams", first_seen)
+}
+
+fn Crew.standing(self, number: Int) -> (Stage, Int) {
+  fault = crew.summary(@ed, number)
+  (fault.stage, fault.proofs)
+}
+
+fn Crew.history(self, number: Int) -> List<Event> { @ed.send(Server.faults.one(number)).history }
+
+// The night of each recurrence in a fault's history, and whose name it's in.
+fn Crew.recurrences(self, number: Int) -> List<(time.Date, Text)> {
+  @history(number).filter_map(event => {
+    :came_back(night) = event.what else return none
+    some((night, Text(event.by.name)))
+  })
+}
+
+// Each version of a night's log, oldest first.
+fn Crew.versions(self, day: Int) -> List<Logged> {
+  latest = @ed.send(Server.nights.one(march(day))).logged else return []
+  @ed.send(Server.nights.earlier_versions(march(day))).reversed() + [latest]
+}
+
+// Every version of every night from February 26 to March 5.
+fn Crew.whole_log(self) -> List<List<Logged>> { List.filled_by(8, i => @versions(i - 2)) }
+
+fn after_case_1() -> Crew {
+  team = Crew()
+  wait_until(5, 5, minute: 30)
+  spans = crew.typed_spans([(cold, "22:00–04:00")])
+  typed = LogForm { conditions: [cold], spans, notes: "Clear" }
+  _ = team.olga.send(Server.night_log.save(march(4), Edit.of(LogForm {}, typed)))
+  team.report_again(4)
+  expect team.standing(1) == (:closed, 4) and team.standing(2) == (:closed, 4)
+  withdraw_as(team.omar, 3, duplicate_of: 1)
+  team
+}
+
+test "case 1: a duplicate reopens its fault, and the rest of the night stays" with scenarios {
+  play(() => {
+    team = after_case_1()
+    expect team.standing(1).0 is :reopened and team.recurrences(1) == [(march(4), "omar")]
+    expect team.standing(3).0 is :withdrawn and team.standing(2) == (:closed, 4)
+
+    [earlier, latest] = team.versions(4) else panic("it has two versions")
+    expect earlier.came_back.is_empty() and latest.came_back.map(it => it.number) == [1]
+    expect latest == Logged { ..earlier, came_back: latest.came_back, by: latest.by }
+    expect latest.notes == "Clear" and latest.signed_off == earlier.by and earlier.by.name == "olga"
+    expect clock_spans.saved_spans(team.olga, 4) == [(cold, "22:00–04:00")]
+  })
+}
+
+test "case 2: striking the recurrence out doesn't undo the withdrawal" with scenarios {
+  play(() => {
+    team = after_case_1()
+    log(team.olga, 4, [cold], reason: "It was the interlock.", spans: [(cold, "22:00–04:00")])
+    expect team.standing(1) == (:closed, 4) and team.standing(3).0 is :withdrawn
+    expect team.history(1).any(it => it.what == :struck_out(march(4)))
+  })
+}
+
+test "case 3: a night that nobody logged gets just the recurrence" with scenarios {
+  play(() => {
+    team = Crew()
+    team.report_again(5)
+    withdraw_as(team.omar, 3, duplicate_of: 1)
+    expect team.standing(1).0 is :reopened
+
+    [only] = team.versions(5) else panic("it has one version")
+    expect only.came_back.map(it => it.number) == [1]
+    expect only.conditions is none and only.notes == "" and only.signed_off is none
+    expect team.olga.send(Server.tonight.plan()).unlogged.has(march(5))
+  })
+}
+
+test "case 4: a duplicate from before the repair doesn't count against it" with scenarios {
+  play(() => {
+    team = Crew()
+    team.report_again(0)
+    withdraw_as(team.omar, 3, duplicate_of: 1)
+    expect team.recurrences(1) == [(march(0), "omar")] and team.standing(1) == (:closed, 3)
+  })
+}
+
+test "case 5: a log that has the recurrence already stays as it is" with scenarios {
+  play(() => {
+    team = Crew()
+    team.report_again(4)
+    team.olga.send(Server.night_log.add_recurrence(march(4), 1))
+    before = team.whole_log()
+    withdraw_as(team.omar, 3, duplicate_of: 1)
+    expect team.whole_log() == before and team.versions(4).size == 1
+    expect team.recurrences(1) == [(march(4), "olga")] and team.standing(3).0 is :withdrawn
+  })
+}
+
+fn Crew.expect_nothing_saved(self) {
+  expect @versions(4).is_empty()
+  expect @standing(1) == (:closed, 3) and @standing(3).0 is not :withdrawn
+  expect not @history(3).any(it => it.what is :withdrawn)
+}
+
+test "case 6: a refusal saves neither the withdrawal nor the recurrence" with scenarios {
+  play(() => {
+    team = Crew()
+    team.report_again(4)
+    report(team.omar, "Fan rattles", 3)
+    withdraw_as(team.omar, 4)
+    for (original, why) in [(3, "of itself"), (4, "has been withdrawn"), (99, "no fault with")] {
+      expect withdraw_as(team.omar, 3, duplicate_of: original) fails e and e.message.contains(why)
+      team.expect_nothing_saved()
+    }
+
+    seen = Seen.of(crew.summary(team.omar, 3))
+    var blank = team.omar.new_call(Server.reports.withdraw(seen, "Same.", duplicate_of: 1))
+    blank.body = blank.body.replace("Same.", " ")
+    expect blank.send().status() == 400
+    team.expect_nothing_saved()
+
+    for person in [copy team.ed, signed_in("admin")] {
+      expect withdraw_as(person, 3, duplicate_of: 1) fails e and e.kind is :forbidden
+      team.expect_nothing_saved()
+    }
+
+    crew.repair(team.ed, 3)
+    expect withdraw_as(team.omar, 3, duplicate_of: 1) fails e
+      and e.message.contains("has been repaired")
+    team.expect_nothing_saved()
+  })
+}
+
+test "case 7: a reason that names a fault chooses none" with scenarios {
+  play(() => {
+    team = Crew()
+    team.report_again(2)
+    before = team.whole_log()
+    team.omar.send(Server.reports.withdraw(Seen.of(crew.summary(team.omar, 3)), "Duplicate of F-1"))
+    expect team.whole_log() == before
+    expect team.standing(3).0 is :withdrawn and team.standing(1) == (:closed, 3)
+  })
+}
+
+test "a duplicate can be from the night when its fault was first seen, but not from before"
+    with scenarios {
+  play(() => {
+    team = Crew()
+    team.report_again(-3)
+    expect withdraw_as(team.omar, 3, duplicate_of: 1) fails e
+      and e.message.contains("F-3 was seen before F-1")
+    expect team.versions(-3).is_empty() and team.standing(3).0 is :open
+
+    report(team.omar, "Dome is stuck", -2)
+    withdraw_as(team.omar, 4, duplicate_of: 1)
+    expect team.recurrences(1) == [(march(-2), "omar")]
+  })
+}
+
+test "a withdrawn report that has since come back can be chosen" with scenarios {
+  play(() => {
+    team = Crew()
+    team.report_again(3)
+    withdraw_as(team.omar, 3)
+    team.olga.send(Server.night_log.add_recurrence(march(4), 3))
+    report(team.omar, "Shutter is stuck", 5)
+    withdraw_as(team.omar, 4, duplicate_of: 3)
+    expect team.recurrences(3) == [(march(4), "olga"), (march(5), "omar")]
+  })
+}
+
+test "of two reports that are withdrawn as each other's duplicate at once, one stays"
+    with scenarios {
+  play(() => {
+    team = Crew()
+    team.report_again(4)
+    report(team.olga, "Shutter is stuck", 4)
+    (operators, seen) =
+      ([copy team.omar, copy team.olga], [3, 4].map(it => crew.summary(team.ed, it)))
+    replies = simulate(only: [], () => tasks.map_index(2, i => {
+      operators[i].post_call(
+        Server.reports.withdraw(Seen.of(seen[i]), "Same.", duplicate_of: 4 - i)
+      )
+    }))
+
+    expect replies.map(reply => reply.status()).sorted() == [200, 400]
+    (gone, kept) = if replies[0].status() == 200 { (3, 4) } else { (4, 3) }
+    expect team.standing(gone).0 is :withdrawn and team.standing(kept).0 is :open
+    expect team.versions(4).map(it => it.came_back.map(fault => fault.number)) == [[kept]]
+  })
+}
+
+test "a withdrawal and its recurrence are saved together, even if the server or its disk fails"
+    with scenarios {
+  set_time_limit(2m)
+  play(() => {
+    (olga, _) = crew.on_duty()
+    report(olga, "Dome sticks", -2)
+    report(olga, "Shutter jams", 0)
+    same_call = olga.with_header("idempotency-key", "duplicate")
+    withdrawing = Server.reports.withdraw(Seen.of(crew.summary(olga, 2)), "Same.", duplicate_of: 1)
+    _ = simulate(() => same_call.post_call(withdrawing))
+    expect (crew.summary(olga, 2).stage is :withdrawn)
+      == (olga.send(Server.night_log.entry(march(0))).came_back == [1])
+
+    same_call.send(withdrawing)
+    expect crew.summary(olga, 2).stage is :withdrawn
+    expect olga.send(Server.night_log.entry(march(0))).came_back == [1]
+    expect olga.send(Server.nights.earlier_versions(march(0))).is_empty()
+  })
+}
