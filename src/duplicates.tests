@@ -217,6 +217,23 @@ test "a withdrawn report that has since come back can be chosen" with scenarios 
   })
 }
 
+test "another fault that came back that night keeps its history, with the same name on it"
+    with scenarios {
+  play(() => {
+    team = Crew()
+    team.report_again(4)
+    log(team.olga, 4, [cold], came_back: [2])
+    before = team.ed.send(Server.faults.one(2))
+    withdraw_as(team.omar, 3, duplicate_of: 1)
+    expect team.ed.send(Server.faults.one(2)) == before
+
+    // Nor does a later sign-off make either recurrence the signer's.
+    log(invited("pia", :operator).0, 4, [cold], came_back: [1, 2])
+    expect team.recurrences(1) == [(march(4), "omar")]
+    expect team.recurrences(2) == [(march(4), "olga")]
+  })
+}
+
 test "of two reports that are withdrawn as each other's duplicate at once, one stays"
     with scenarios {
   play(() => {

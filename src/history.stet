@@ -103,8 +103,11 @@ fn recurrences(db: State, number: Int, date: Date, versions: [Night]) -> List<Ev
       == any it in versions[..i] { it.entry.came_back.has(number) }
 
     if version.entry.came_back.has(number) {
-      // Signing off a colleague's log doesn't put one's name on their words.
-      if standing?.entry != version.entry { standing = version }
+      // Signing off a colleague's log doesn't put one's name on their words, and nor does
+      // withdrawing a duplicate of another fault.
+      if standing is none or (versions[i - 1].entry != version.entry and not version.is_for_duplicate) {
+        standing = version
+      }
     } else if standing.take() is some(struck) {
       strike = Strike { by: byline(db, version.signed), reason: version.reason }
       events.push(Event { ..as_logged(db, :struck_out(date), struck), strike })

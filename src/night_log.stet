@@ -191,10 +191,10 @@ export mutation add_recurrence(edit db: State, edit tx: Tx, date: Date, number: 
       and had_been_seen(old db, [number], date))
 
   access.permit(tx.role, :log_night)
-  write_recurrence(edit db, tx, date, number)
+  write_recurrence(edit db, tx, date, number, is_for_duplicate: false)
 }
 
-pub fn write_recurrence(edit db: State, tx: Tx, date: Date, number: Int) {
+pub fn write_recurrence(edit db: State, tx: Tx, date: Date, number: Int, is_for_duplicate: Bool) {
   check_begun(calendar.begins(date), tx.now)
   saved = db.nights.get(date)
   var longer = saved_entry(db, date)
@@ -208,6 +208,7 @@ pub fn write_recurrence(edit db: State, tx: Tx, date: Date, number: Int) {
     reason: none,
     is_partial: saved?.is_partial else true,
     is_timed: saved?.is_timed else true,
+    is_for_duplicate: is_for_duplicate,
   )
 }
 
@@ -248,6 +249,7 @@ fn write(
   reason: Explanation?,
   is_partial: Bool,
   is_timed: Bool,
+  is_for_duplicate: Bool = false,
 ) -> Entry {
   proved require calendar.begins(date) <= tx.now
   claim succeeds == can_be_logged(old db, date, typed, tx.now)
@@ -284,6 +286,7 @@ fn write(
     signed_off,
     reason,
     is_timed,
+    is_for_duplicate,
   })
 
   new_entry

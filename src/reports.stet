@@ -134,7 +134,7 @@ export mutation withdraw(
   seen.check_unchanged(today.summary(db, number, saved))
   if duplicate_of is some(original) {
     check_original(db, today, original, number, saved.first_seen)
-    night_log.write_recurrence(edit db, tx, saved.first_seen, original)
+    night_log.write_recurrence(edit db, tx, saved.first_seen, original, is_for_duplicate: true)
   }
 
   db.withdrawals.insert(number, Withdrawal { reason, signed: stamp(tx), duplicate_of })
