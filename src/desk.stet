@@ -23,6 +23,7 @@ pub data Summary {
   repaired: LatestRepair?,
   stage: Stage,
   proofs: Int,  // how many nights have proved the latest repair
+  duplicate_of: Int? = none,  // only while its stage is `withdrawn`
 }
 
 // The summary is of a saved fault, and shows the stage, count, conditions and length that the
@@ -148,6 +149,7 @@ pub fn Desk.summary(self, db: State, number: Int, saved: Fault) -> Summary {
 
   prove standing.proofs.size == rulebook.proof_count(db, number, saved, @now)
   prove (standing.stage is :reopened) == rulebook.has_repair_failed(db, number)
+  is_withdrawn = db.withdrawals.has(number) and @is_only_a_report(db, number)
   Summary {
     number,
     title: saved.report.title,
@@ -159,12 +161,9 @@ pub fn Desk.summary(self, db: State, number: Int, saved: Fault) -> Summary {
       counts_from: calendar.next_night(at),
       fails_from: calendar.tonight(at),
     }),
-    stage: if db.withdrawals.has(number) and @is_only_a_report(db, number) {
-      :withdrawn
-    } else {
-      standing.stage
-    },
+    stage: if is_withdrawn { :withdrawn } else { standing.stage },
     proofs: standing.proofs.size,
+    duplicate_of: if is_withdrawn { db.withdrawals.get(number)?.duplicate_of } else { none },
   }
 }
 

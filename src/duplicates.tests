@@ -1,6 +1,7 @@
 // The owner's own cases of a report that's withdrawn as a duplicate, and some around them.
 import calls { Edit, Seen }
 import tasks
+import test_tabs { css }
 import time
 import server/scenarios { TestClient }
 import ../share/vocabulary { Stage }
@@ -74,6 +75,24 @@ fn Crew.versions(self, day: Int) -> List<Logged> {
 // Every version of every night from February 26 to March 5.
 fn Crew.whole_log(self) -> List<List<Logged>> { List.filled_by(8, i => @versions(i - 2)) }
 
+// What a fault's own screen and the list of faults call its stage.
+fn Crew.badge(self, number: Int) -> Text {
+  tab = @ed.open_tab("/faults/{number}")
+  [badge] = tab.texts(css("header .badge")) else panic("it has one")
+  tab.visit("/faults?show=every")
+  expect tab.texts(css("tr:has(a[href='/faults/{number}']) .badge")) == [badge]
+  tab.close()
+  badge
+}
+
+// The reports that a fault's history names as its duplicates, and who withdrew each.
+fn Crew.duplicates(self, number: Int) -> List<(Int, Text)> {
+  @history(number).filter_map(event => {
+    :duplicated_by(duplicate) = event.what else return none
+    some((duplicate.number, Text(event.by.name)))
+  })
+}
+
 fn after_case_1() -> Crew {
   team = Crew()
   wait_until(5, 5, minute: 30)
@@ -100,12 +119,34 @@ test "case 1: a duplicate reopens its fault, and the rest of the night stays" wi
   })
 }
 
-test "case 2: striking the recurrence out doesn't undo the withdrawal" with scenarios {
+test "case 1: the duplicate and its fault each link to the other" with scenarios, test_tabs {
+  play(() => {
+    team = after_case_1()
+    expect [1, 2, 3].map(it => team.badge(it))
+      == ["Reopened", "Closed", "Withdrawn, duplicate of F-1"]
+
+    tab = team.ed.open_tab("/faults/3")
+    expect tab.texts(css(".history strong"))
+      == ["Reported", "Withdrawn as a duplicate of F-1 Dome sticks"]
+    tab.click("F-1")
+    expect tab.address() == "/faults/1"
+    expect tab.texts(css(".history strong"))[3..]
+      == ["Came back on the night of Mar 4, 2027", "Duplicate withdrawn: F-3 Shutter jams"]
+    expect tab.texts(css(".history small"))[3..]
+      == ["omar · Mar 6, 2027, 12:00", "omar · Mar 6, 2027, 12:00"]
+    expect tab.texts(css(".history p")).last() == "A mistake."
+    tab.click("F-3 Shutter jams")
+    expect tab.address() == "/faults/3"
+  })
+}
+
+test "case 2: striking the recurrence out doesn't undo the withdrawal" with scenarios, test_tabs {
   play(() => {
     team = after_case_1()
     log(team.olga, 4, [cold], reason: "It was the interlock.", spans: [(cold, "22:00–04:00")])
-    expect team.standing(1) == (:closed, 4) and team.standing(3).0 is :withdrawn
+    expect team.standing(1) == (:closed, 4) and team.badge(3) == "Withdrawn, duplicate of F-1"
     expect team.history(1).any(it => it.what == :struck_out(march(4)))
+    expect team.duplicates(1) == [(3, "omar")]
   })
 }
 
@@ -141,13 +182,14 @@ test "case 5: a log that has the recurrence already stays as it is" with scenari
     withdraw_as(team.omar, 3, duplicate_of: 1)
     expect team.whole_log() == before and team.versions(4).size == 1
     expect team.recurrences(1) == [(march(4), "olga")] and team.standing(3).0 is :withdrawn
+    expect team.duplicates(1) == [(3, "omar")]
   })
 }
 
 fn Crew.expect_nothing_saved(self) {
   expect @versions(4).is_empty()
   expect @standing(1) == (:closed, 3) and @standing(3).0 is not :withdrawn
-  expect not @history(3).any(it => it.what is :withdrawn)
+  expect not @history(3).any(it => it.what is :withdrawn(_))
 }
 
 test "case 6: a refusal saves neither the withdrawal nor the recurrence" with scenarios {
@@ -179,14 +221,25 @@ test "case 6: a refusal saves neither the withdrawal nor the recurrence" with sc
   })
 }
 
-test "case 7: a reason that names a fault chooses none" with scenarios {
+test "case 7: a reason that names a fault chooses none" with scenarios, test_tabs {
   play(() => {
     team = Crew()
     team.report_again(2)
     before = team.whole_log()
     team.omar.send(Server.reports.withdraw(Seen.of(crew.summary(team.omar, 3)), "Duplicate of F-1"))
     expect team.whole_log() == before
-    expect team.standing(3).0 is :withdrawn and team.standing(1) == (:closed, 3)
+    expect team.badge(3) == "Withdrawn" and team.standing(1) == (:closed, 3)
+    expect team.duplicates(1).is_empty()
+  })
+}
+
+test "a duplicate that comes back itself isn't shown as withdrawn, and both histories stay"
+    with scenarios, test_tabs {
+  play(() => {
+    team = after_case_1()
+    team.olga.send(Server.night_log.add_recurrence(march(5), 3))
+    expect team.badge(3) == "Needs repair" and team.duplicates(1) == [(3, "omar")]
+    expect team.history(3).any(it => it.what is :withdrawn(some(_)))
   })
 }
 

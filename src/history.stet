@@ -4,6 +4,7 @@ import ../share/vocabulary { in_minutes, nights_to_close }
 import ./account { byline, Byline }
 import ./conditions { Condition }
 import ./desk { Desk }
+import ./nights { FaultName, name_of }
 import ./proving { Case }
 import ./records { Explanation, Fault, Night, Report }
 import ./state { State }
@@ -12,7 +13,8 @@ pub type Happening =
   | reported
   | amended
   | commented
-  | withdrawn
+  | withdrawn(duplicate_of: FaultName?)
+  | duplicated_by(FaultName)  // a report that was withdrawn as a duplicate of this fault
   | repaired
   | came_back(night: Date)
   | struck_out(night: Date)  // a recurrence that a correction removed
@@ -140,9 +142,16 @@ fn written_events(db: State, today: Desk, number: Int) -> List<Event> {
     })
   }
 
-  if db.withdrawals.get(number) is some(withdrawal) {
-    by = byline(db, withdrawal.signed)
-    events.push(Event { what: :withdrawn, text: withdrawal.reason, by })
+  for (withdrawn, withdrawal) in db.withdrawals.all().to_list() {
+    what: Happening = if withdrawn == number {
+      :withdrawn(withdrawal.duplicate_of.map(original => name_of(db, original)))
+    } else if withdrawal.duplicate_of == number {
+      :duplicated_by(name_of(db, withdrawn))
+    } else {
+      continue
+    }
+
+    events.push(Event { what, text: withdrawal.reason, by: byline(db, withdrawal.signed) })
   }
 
   events

@@ -110,7 +110,7 @@ fn timeline_of(catalog: [Condition], night: Night) -> Timeline {
   }
 }
 
-fn name_of(db: State, number: Int) -> FaultName {
+pub fn name_of(db: State, number: Int) -> FaultName {
   fault = db.faults.get(number) else panic("`State.invariants` says that it exists")
   FaultName { number, title: fault.report.title }
 }

@@ -6,6 +6,7 @@ import ./conditions { retire }
 import ./crew { cold, log, on_duty, repair, report, wait_until, wind }
 import ./main { play }
 import ./records { Title }
+import ./reports { withdraw_as }
 
 test "the Tonight link leads back to the evening's plan" with scenarios, test_tabs {
   play(() => {
@@ -23,6 +24,9 @@ const screens: List<Text> = [
   "/faults",
   "/faults/1",
   "/faults/1/amend",
+  "/faults/2",
+  "/faults/3",
+  "/faults?show=every",
   "/nights",
   "/nights/2027-02-28",
   "/nights/2027-03-01",
@@ -39,6 +43,7 @@ fn busy_desk(title: Title = "Dome sticks") -> scenarios.TestClient {
   for _ in 0..2 { repair(ed, report(olga, title, [cold])) }
   wait_until(2, 20)
   log(olga, 1, [cold], came_back: [2], spans: [(cold, "20:00–22:00"), (cold, "23:00–07:00")])
+  withdraw_as(olga, report(olga, title, [cold]), duplicate_of: 2)
   crew.forecast(olga, 2, [cold])
   crew.expect_hours(olga, 2, cold, ["22:15–01:30"])
   olga

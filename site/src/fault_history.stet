@@ -4,7 +4,8 @@ import locale
 import time { Date }
 import ../../src/comments
 import ../../src/history { Event }
-import ./labels { Signature }
+import ../../src/nights { FaultName }
+import ./labels { FaultLink, Signature }
 
 pub view History(events: [Event]) {
   <ol class="history">
@@ -21,8 +22,14 @@ pub view History(events: [Event]) {
           :commented => <Heading tone="muted" title="Comment">
             <Icon name={icons.message_square}/>
           </Heading>
-          :withdrawn => <Heading tone="muted" title="Withdrawn">
+          :withdrawn(none) => <Heading tone="muted" title="Withdrawn">
             <Icon name={icons.archive}/>
+          </Heading>
+          :withdrawn(some(original)) => <Heading tone="muted" title="Withdrawn as a duplicate of" fault={original}>
+            <Icon name={icons.archive}/>
+          </Heading>
+          :duplicated_by(duplicate) => <Heading tone="muted" title="Duplicate withdrawn:" fault={duplicate}>
+            <Icon name={icons.files}/>
           </Heading>
           :came_back(night) => <Heading tone="danger" title="Came back" night={night}>
             <Icon name={icons.rotate_ccw}/>
@@ -47,13 +54,14 @@ pub view History(events: [Event]) {
   </ol>
 }
 
-view Heading(tone: Literal, title: Str, night: Date? = none, children: view()) {
+view Heading(tone: Literal, title: Str, night: Date? = none, fault: FaultName? = none, children: view()) {
   <span class="marker {tone}">children()</span>
   <strong>
     {title}
     if night is some(date) {
       " on the night of " <a href="/nights/{date}">{locale.date(date)}</a>
     }
+    if fault is some(other) { " " <FaultLink fault={other}/> }
   </strong>
 }
 

@@ -96,7 +96,7 @@ view FaultTable(shown: [Summary], empty: Str) {
           <small class="muted code">" {row.label}"</small>
         }
         "conditions" => <ConditionTags conditions={fault.conditions}/>
-        "fault.stage" => <StageBadge stage={fault.stage}/>
+        "fault.stage" => <StageBadge fault={fault}/>
         "proofs" => if fault.stage is :waiting | :closed {
           <ProofMoons proofs={row.proofs}/>
         }

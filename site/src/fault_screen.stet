@@ -23,7 +23,7 @@ view FaultScreen(number: Int) at "/faults/{number}" in Shell {
           <p>"F-{number} · first seen on the night of {locale.date(@fault.first_seen)}"</p>
         </hgroup>
         <div class="row">
-          <StageBadge stage={@fault.stage}/>
+          <StageBadge fault={@fault}/>
           <ConditionTags conditions={@fault.conditions}/>
           <small class="muted">"Test length: {in_minutes(@fault.minutes)}"</small>
         </div>
@@ -94,6 +94,9 @@ view Status(file: FaultFile) {
       }
       :withdrawn => {
         <h2>"The report was withdrawn"</h2>
+        if fault.duplicate_of is some(original) {
+          <p>"It's a duplicate of " <a href="/faults/{original}">"F-{original}"</a> "."</p>
+        }
         <p>"If a night's log says that it came back, it will need a repair after all."</p>
       }
       :closed => {

@@ -19,3 +19,5 @@
 .moon :global(svg) { width: 1em; height: 1em; stroke-width: 1.5 }
 .moon.lit { color: var(--moonlight); opacity: 1 }
 .moon.lit :global(svg) { fill: currentColor }
+
+a { overflow-wrap: anywhere }

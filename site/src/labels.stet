@@ -2,11 +2,11 @@
 import icons { Icon }
 import locale
 import time { TimeOfDay }
-import ../../share/vocabulary { ConditionKind, nights_to_close, Stage }
+import ../../share/vocabulary { ConditionKind, nights_to_close }
 import ../../src/account { Byline }
 import ../../src/conditions { Condition }
 import ../../src/desk { Summary }
-import ../../src/nights { Logged }
+import ../../src/nights { FaultName, Logged }
 
 pub view KindIcon(kind: ConditionKind) {
   match kind {
@@ -33,7 +33,15 @@ pub view LoggedConditions(logged: Logged) {
   }
 }
 
-pub view StageBadge(stage: Stage) { <span class="badge {stage.tone}">{stage.label}</span> }
+pub view StageBadge(fault: Summary) {
+  duplicate = fault.duplicate_of.map(original => ", duplicate of F-{original}") else ""
+
+  <span class="badge {fault.stage.tone}">"{fault.stage.label}{duplicate}"</span>
+}
+
+pub view FaultLink(fault: FaultName) {
+  <a href="/faults/{fault.number}">"F-{fault.number} {fault.title}"</a>
+}
 
 // A moon for each of the nights that it takes to close a fault, lit once that night has come.
 pub view ProofMoons(proofs: Int) {

@@ -3,8 +3,8 @@ import locale
 import time { Date }
 import ../../share/vocabulary { nights_to_close }
 import ../../src/account
-import ../../src/nights { FaultName, Logged, NightSheet }
-import ./labels { LoggedConditions, NotSignedOff, ProofMoons, Signature }
+import ../../src/nights { Logged, NightSheet }
+import ./labels { FaultLink, LoggedConditions, NotSignedOff, ProofMoons, Signature }
 import ./layout { Shell }
 import ./timeline { NightTimeline }
 
@@ -91,8 +91,4 @@ view Credits(sheet: NightSheet) {
       </li>
     }
   </ul>
-}
-
-view FaultLink(fault: FaultName) {
-  <a href="/faults/{fault.number}">"F-{fault.number} {fault.title}"</a>
 }

@@ -76,7 +76,7 @@ pub view ToRepair(faults: [Summary]) {
     <h2>"Still to be repaired"</h2>
     <ul>
       for fault in faults {
-        <FaultRow fault={fault}><StageBadge stage={fault.stage}/></FaultRow>
+        <FaultRow fault={fault}><StageBadge fault={fault}/></FaultRow>
       }
     </ul>
   </section>

@@ -1,1 +1,0 @@
-a { overflow-wrap: anywhere }
