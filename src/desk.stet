@@ -22,7 +22,7 @@ pub data Summary {
   first_seen: Date,
   repaired: LatestRepair?,
   stage: Stage,
-  proofs: Int,  // how many nights have proved the latest repair
+  proofs: Int,                // how many nights have proved the latest repair
   duplicate_of: Int? = none,  // only while its stage is `withdrawn`
 }
 

@@ -1,7 +1,7 @@
 // The owner's own cases of a report that's withdrawn as a duplicate, and some around them.
 import calls { Edit, Seen }
 import tasks
-import test_tabs { css }
+import test_tabs { BrowserTab, css }
 import time
 import server/scenarios { TestClient }
 import ../share/vocabulary { Stage }
@@ -325,5 +325,113 @@ test "a withdrawal and its recurrence are saved together, even if the server or 
     expect crew.summary(olga, 2).stage is :withdrawn
     expect olga.send(Server.night_log.entry(march(0))).came_back == [1]
     expect olga.send(Server.nights.earlier_versions(march(0))).is_empty()
+  })
+}
+
+// ## The form
+
+const picker = "Duplicate of (optional)"
+
+// Omar opens the form for F-3, and gives a reason.
+fn Crew.open_form(self) -> BrowserTab {
+  tab = @omar.open_tab("/faults/3")
+  tab.click("Withdraw")
+  tab.type("Reason", "Ed knows of it.")
+  tab
+}
+
+fn pick(tab: BrowserTab, words: Str) {
+  tab.type(picker, words)
+  tab.click(css("[role=option]"))
+}
+
+test "a fault is chosen by title or number, and the form says what it will log"
+    with scenarios, test_tabs {
+  play(() => {
+    team = Crew()
+    team.report_again(4)
+    tab = team.open_form()
+    expect tab.count(css("dialog .alert")) == 0
+    pick(tab, "oil")
+    pick(tab, each("dome", "F-1", "1"))
+    expect tab.texts(css("dialog .alert")) == [
+      "F-1 will be logged as coming back on the night of Mar 4, 2027, in your name, unless that night's log says so already.",
+    ]
+    expect not tab.has_text(css("dialog"), "won't reopen it") and team.versions(4).is_empty()
+
+    tab.click("Withdraw report")
+    expect tab.is_visible("Withdrawn, duplicate of F-1") and tab.is_visible("Ed knows of it.")
+    expect team.recurrences(1) == [(march(4), "omar")] and team.recurrences(2).is_empty()
+  })
+}
+
+test "the form offers neither the report itself nor a withdrawn one" with scenarios, test_tabs {
+  play(() => {
+    team = Crew()
+    team.report_again(4)
+    for title in ["Fan rattles", " Fan  hums "] {
+      report(team.omar, Title.of(title) else panic("it fits"), 3)
+    }
+
+    withdraw_as(team.omar, 4)
+    tab = team.open_form()
+    tab.type(picker, "F-")
+    expect tab.texts(css("[role=option]")) == ["F-1 Dome sticks", "F-2 Oil is slow", "F-5 Fan hums"]
+    pick(tab, "hums")
+    tab.click("Withdraw report")
+    expect tab.is_visible("Withdrawn, duplicate of F-5")
+  })
+}
+
+test "a fault that's typed but not picked stops the form, and clearing it chooses none"
+    with scenarios, test_tabs {
+  play(() => {
+    team = Crew()
+    team.report_again(4)
+    tab = team.open_form()
+    if each(true, false) { pick(tab, "oil") }
+    tab.type(picker, "dome")
+    tab.press("enter")
+    expect tab.is_visible("Pick a fault, or clear the search.")
+    team.expect_nothing_saved()
+
+    tab.type(picker, "")
+    tab.press("tab")
+    expect tab.count(css("dialog .alert")) == 0
+    tab.click("Withdraw report")
+    expect tab.texts(css("header .badge")) == ["Withdrawn"] and team.versions(4).is_empty()
+  })
+}
+
+test "the form still needs a reason, and “Keep it” forgets the choice" with scenarios, test_tabs {
+  play(() => {
+    team = Crew()
+    team.report_again(4)
+    tab = team.open_form()
+    pick(tab, "dome")
+    tab.type("Reason", " ")
+    tab.click("Withdraw report")
+    expect tab.count(css(".field-error")) == 1
+    team.expect_nothing_saved()
+
+    for label in ["Keep it", "Withdraw"] { tab.click(label) }
+    expect tab.value(picker) == "" and tab.count(css("dialog .alert")) == 0
+  })
+}
+
+test "the form says when a night is too early to reopen a fault, or to be it at all"
+    with scenarios, test_tabs {
+  play(() => {
+    team = Crew()
+    (first_seen, warning) = each(
+      (0, "F-1 was repaired after that night, so this won't reopen it."),
+      (-3, "F-1 wasn't seen until Feb 26, 2027, so this report can't be that fault coming back."),
+    )
+    team.report_again(first_seen)
+    tab = team.open_form()
+    pick(tab, "dome")
+    expect tab.has_text(css("dialog"), warning)
+    tab.click("Withdraw report")
+    expect (team.standing(3).0 is :withdrawn) == (first_seen == 0)
   })
 }

@@ -107,7 +107,8 @@ fn recurrences(db: State, number: Int, date: Date, versions: [Night]) -> List<Ev
     if version.entry.came_back.has(number) {
       // Signing off a colleague's log doesn't put one's name on their words, and nor does
       // withdrawing a duplicate of another fault.
-      if standing is none or (versions[i - 1].entry != version.entry and not version.is_for_duplicate) {
+      if standing is none
+          or (versions[i - 1].entry != version.entry and not version.is_for_duplicate) {
         standing = version
       }
     } else if standing.take() is some(struck) {

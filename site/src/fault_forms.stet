@@ -1,17 +1,21 @@
 // The forms that change where a fault stands.
 import calls
+import editing { Draft }
 import icons { Icon }
 import locale
 import router
+import text_search
 import time { Date }
+import widgets/combobox { SelectField }
 import widgets/dialog
 import widgets/toasts
 import ../../src/desk { Summary }
+import ../../src/faults
 import ../../src/night_log
+import ../../src/records { Explanation }
 import ../../src/repairs
 import ../../src/reports
-import ./labels { too_early_to_reopen }
-import ./layout { Field }
+import ./labels { option_for, too_early_to_reopen }
 
 // A repair starts the count again, so it's refused if the fault has changed since it was shown.
 pub view RepairForm(fault: Summary) {
@@ -61,23 +65,72 @@ pub view CameBackButton(fault: Summary, night: Date) {
 }
 
 pub view WithdrawButton(fault: Summary) {
-  live decision = calls.deciding_on(fault)
   var is_asking = false
 
   <button class="ghost" on.click={@is_asking = true}>"Withdraw"</button>
   if @is_asking {
     <dialog.Dialog aria-label="Withdraw this report?" on.close={@is_asking = false}>
-      <form on.submit={await Server.reports.withdraw(@decision.seen, form)}>
-        <h2>"Withdraw F-{fault.number}?"</h2>
-        <p class="muted">
-          "This is for a mistake or a duplicate. It stays on record, with your reason."
-        </p>
-        <Field label="Reason" name="reason" required autocomplete="off"/>
-        <footer>
-          <button type="button" on.click={@is_asking = false}>"Keep it"</button>
-          <button class="danger">"Withdraw report"</button>
-        </footer>
-      </form>
+      <WithdrawForm fault={fault} on.cancel={@is_asking = false}/>
     </dialog.Dialog>
+  }
+}
+
+// `duplicate_of` is the value of the option that's chosen, which is a fault's number.
+data Withdrawing { reason: Explanation, duplicate_of: Text? }
+
+view WithdrawForm(fault: Summary, on.cancel) {
+  live decision = calls.deciding_on(fault)
+  live all_faults = Server.faults.all()
+  live others = @all_faults.map(
+    all => all.filter(it => it.number != fault.number and it.stage is not :withdrawn)
+  )
+  var draft = Draft<Withdrawing>.blank()
+  var search = ""
+  live original = @all_faults?.first_where(it => option_for(it).value == @draft.duplicate_of.value())
+
+  fn withdraw(typed: Withdrawing) {
+    number = typed.duplicate_of.map(value => value.to_int() else panic("it's a fault's number"))
+    await Server.reports.withdraw(@decision.seen, typed.reason, duplicate_of: number)
+  }
+
+  <form edits={edit @draft} key={fault.number} on.submit={await withdraw(form)}>
+    <h2>"Withdraw F-{fault.number}?"</h2>
+    <p class="muted">
+      "This is for a mistake or a duplicate. It stays on record, with your reason."
+    </p>
+    <div>
+      <label>"Reason" <input value={edit @draft.reason} required autocomplete="off"/></label>
+    </div>
+    <div class="original">
+      <label for="duplicate-of">"Duplicate of (optional)"</label>
+      <SelectField
+        id="duplicate-of"
+        value={edit @draft.duplicate_of}
+        placeholder="Search by title or number"
+        options={@others.map(
+          all => all.map(option_for).filter(it => text_search.contains(it.label, @search))
+        )}
+        not_an_option="Pick a fault, or clear the search."
+        on.search={@search = value}
+      />
+    </div>
+    if @original is some(original) { <WhatIsLogged original={original} night={fault.first_seen}/> }
+    <footer>
+      <button type="button" on.click={on.cancel()}>"Keep it"</button>
+      <button class="danger">"Withdraw report"</button>
+    </footer>
+  </form>
+}
+
+view WhatIsLogged(original: Summary, night: Date) {
+  if night < original.first_seen {
+    <p class="alert danger" role="status">
+      "F-{original.number} wasn't seen until {locale.date(original.first_seen)}, so this report can't be that fault coming back."
+    </p>
+  } else {
+    <p class="alert warning" role="status">
+      "F-{original.number} will be logged as coming back on the night of {locale.date(night)}, in your name, unless that night's log says so already."
+    </p>
+    if too_early_to_reopen(original, night) is some(text) { <p class="muted">{text}</p> }
   }
 }

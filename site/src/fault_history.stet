@@ -25,10 +25,18 @@ pub view History(events: [Event]) {
           :withdrawn(none) => <Heading tone="muted" title="Withdrawn">
             <Icon name={icons.archive}/>
           </Heading>
-          :withdrawn(some(original)) => <Heading tone="muted" title="Withdrawn as a duplicate of" fault={original}>
+          :withdrawn(some(original)) => <Heading
+            tone="muted"
+            title="Withdrawn as a duplicate of"
+            fault={original}
+          >
             <Icon name={icons.archive}/>
           </Heading>
-          :duplicated_by(duplicate) => <Heading tone="muted" title="Duplicate withdrawn:" fault={duplicate}>
+          :duplicated_by(duplicate) => <Heading
+            tone="muted"
+            title="Duplicate withdrawn:"
+            fault={duplicate}
+          >
             <Icon name={icons.files}/>
           </Heading>
           :came_back(night) => <Heading tone="danger" title="Came back" night={night}>
@@ -54,7 +62,13 @@ pub view History(events: [Event]) {
   </ol>
 }
 
-view Heading(tone: Literal, title: Str, night: Date? = none, fault: FaultName? = none, children: view()) {
+view Heading(
+  tone: Literal,
+  title: Str,
+  night: Date? = none,
+  fault: FaultName? = none,
+  children: view(),
+) {
   <span class="marker {tone}">children()</span>
   <strong>
     {title}

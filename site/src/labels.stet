@@ -2,6 +2,7 @@
 import icons { Icon }
 import locale
 import time { TimeOfDay }
+import widgets/combobox { Option }
 import ../../share/vocabulary { ConditionKind, nights_to_close }
 import ../../src/account { Byline }
 import ../../src/conditions { Condition }
@@ -61,6 +62,10 @@ pub view Signature(by: Byline, did: Str = "") {
 pub view NotSignedOff() { <span class="status warning">"Not signed off"</span> }
 
 pub fn names(conditions: [Condition]) -> Text { locale.list(conditions.map(it => it.name)) }
+
+pub fn option_for(fault: Summary) -> Option {
+  Option { value: "{fault.number}", label: "F-{fault.number} {fault.title}" }
+}
 
 // Returns a warning if a recurrence on this night would be from before the latest repair.
 pub fn too_early_to_reopen(fault: Summary, night: time.Date) -> Text? {

@@ -12,7 +12,7 @@ import ../../src/desk { Summary }
 import ../../src/faults
 import ../../src/night_log
 import ./condition_picker { awaited, ConditionPicker }
-import ./labels { ConditionTags, too_early_to_reopen }
+import ./labels { ConditionTags, option_for, too_early_to_reopen }
 import ./layout { Shell }
 import ./span_fields { HoursHint, SpanFields }
 
@@ -184,8 +184,4 @@ view Recurrences(
       />
     </div>
   </fieldset>
-}
-
-fn option_for(fault: Summary) -> Option {
-  Option { value: "{fault.number}", label: "F-{fault.number} {fault.title}" }
 }
