@@ -233,6 +233,32 @@ test "case 7: a reason that names a fault chooses none" with scenarios, test_tab
   })
 }
 
+// The last release before duplicates wrote these, in a scene of case 7.
+const old_state_0: [u8] = embed "../fixtures/before_duplicates/state.0"
+const old_state_1: [u8] = embed "../fixtures/before_duplicates/state.1"
+const old_state_end: [u8] = embed "../fixtures/before_duplicates/state.end"
+
+test "case 7: a withdrawal that the last release saved opens the same way"
+    with scenarios, test_tabs {
+  play(() => {
+    wait_until(9, 12)  // Every scene makes the same idempotency keys, so the old ones must expire.
+    scenarios.kill()
+    scenarios.write_file("data/state.0", old_state_0)
+    scenarios.write_file("data/state.1", old_state_1)
+    scenarios.write_file("data/state.end", old_state_end)
+    scenarios.start([])
+    team = Crew { olga: signed_in("olga"), omar: signed_in("omar"), ed: signed_in("ed") }
+    expect team.badge(3) == "Withdrawn" and team.history(3).last()?.text == "Duplicate of F-1"
+    expect team.whole_log().map(it => it.size) == [0, 0, 0, 1, 1, 1, 0, 0]
+    expect team.standing(1) == (:closed, 3) and team.duplicates(1).is_empty()
+
+    // Its nights take a duplicate's recurrence like any others.
+    report(team.omar, "Shutter is stuck", 2)
+    withdraw_as(team.omar, 4, duplicate_of: 1)
+    expect team.standing(1).0 is :reopened and team.standing(2) == (:closed, 3)
+  })
+}
+
 test "a duplicate that comes back itself isn't shown as withdrawn, and both histories stay"
     with scenarios, test_tabs {
   play(() => {
