@@ -59,6 +59,8 @@ pub data Card {
   needs_at_dusk: Map<Int, List<Int>> = Map(),  // by day, as noted when each night began
   struck_days: List<Int> = [],  // one for each time that a recurrence was struck out
   is_withdrawn: Bool = false,
+  duplicate_of: Int? = none,
+  duplicates: List<Int> = [],
 }
 
 pub data Diary {

@@ -1,13 +1,15 @@
 // Plays untidy weeks against the server and the model in diary.tests: late logs, corrections,
-// amendments, withdrawals and repairs at any hour, across each of Chile's changes of clocks.
+// amendments, withdrawals, duplicates and repairs at any hour, across each of Chile's changes of
+// clocks.
 import calls { Edit }
 import server/scenarios { TestClient, wait }
 import ./account { signed_in }
 import ./conditions
 import ./crew { cold, march, spectrograph, wind }
+import ./desk { Summary }
 import ./diary { Card, Diary, minute_of, Page, Season, Spell }
 import ./faults
-import ./history { Happening }
+import ./history { Event, Happening }
 import ./main { play }
 import ./night_log
 import ./nights
@@ -66,7 +68,9 @@ type Step =
   | amend(Number, Sky)
   | set_length(Number, hours: Few)
   | set_timing(Timing)  // Later logs and forecasts have these hours.
-  | withdraw(Number)
+  | withdraw(Number, duplicate_of: Number?)
+  // A new report is made, and withdrawn as this fault's duplicate.
+  | report_again(NightsAgo, Number)
   | forecast(Sky)
   | rotate     // Ed and Eva swap roles.
   | hand_over  // The log passes from Olga to whichever of them is an operator, or back.
@@ -76,7 +80,6 @@ type Scene {
   ids: Map<Text, Text>,
   diary: Diary,
   stop: Int,
-  first_day: Int,
   engineer_name: Text = "ed",
   relief_name: Text = "eva",
   is_relieved: Bool = false,
@@ -112,16 +115,17 @@ fn Scene.new(first_day: Int) -> Scene {
     ids[name] = id
   }
 
-  olga = copy (clients.get("olga") else panic("she's crew"))
-  olga.send(Server.conditions.add_usual())
-  var diary = Diary { shift: 2 * first_day }
-  for sky in [Sky.only_cold, :stormy, :cold_spectra] {
-    report = Report { title: "It sticks", conditions: ticks(sky) }
-    number = olga.send(Server.reports.add(NewFault { report, first_seen: march(first_day - 1) }))
-    diary.cards.push(Card { number, needs: ticks(sky), first_seen: first_day - 1 })
-  }
+  diary = Diary { shift: 2 * first_day }
+  var scene = Scene { clients, ids, diary, stop: first_day * stops.size }
+  scene.operator().send(Server.conditions.add_usual())
+  for sky in [Sky.only_cold, :stormy, :cold_spectra] { scene.report(sky, first_day - 1) }
+  scene
+}
 
-  Scene { clients, ids, diary, stop: first_day * stops.size, first_day }
+fn Scene.report(edit self, sky: Sky, first_seen: Int) {
+  report = Report { title: "It sticks", conditions: ticks(sky) }
+  number = @operator().send(Server.reports.add(NewFault { report, first_seen: march(first_seen) }))
+  @diary.cards.push(Card { number, needs: ticks(sky), first_seen })
 }
 
 fn Scene.run(edit self, steps: [Step]) {
@@ -151,7 +155,11 @@ fn Scene.take_step(edit self, step: Step) {
     :amend(number, sky) => @amend(number, ticks(sky))
     :set_length(number, hours) => @set_length(number, length_of(hours))
     :set_timing(timing) => @timing = timing
-    :withdraw(number) => @withdraw(number)
+    :withdraw(number, duplicate_of) => @withdraw(number, duplicate_of.map(it => Int(it)))
+    :report_again(ago, original) => {
+      @report(:only_cold, @diary.latest_night() - max(0, ago))
+      @withdraw(@diary.cards.size, original)
+    }
     :forecast(sky) => {
       for id in ticks(:everything) {
         @operator().send(Server.tonight.set_expected(id, march(@diary.today()), ticks(sky).has(id)))
@@ -259,9 +267,14 @@ fn Scene.log(edit self, day: Int, page: Page) {
   }
 }
 
+fn Scene.with_recurrence(self, day: Int, number: Int) -> Page {
+  was = @diary.page(day)
+  Page { ..was, came_back: [1, 2, 3].filter(it => it == number or was.came_back.has(it)) }
+}
+
 fn Scene.add_recurrence(edit self, day: Int, number: Int) {
-  (was, adding) = (@diary.page(day), Server.night_log.add_recurrence(march(day), number))
-  page = Page { ..was, came_back: [1, 2, 3].filter(it => it == number or was.came_back.has(it)) }
+  (page, adding) =
+    (@with_recurrence(day, number), Server.night_log.add_recurrence(march(day), number))
   if @could_be_true(day, page) {
     @operator().send(adding)
     @diary.write(day, page)
@@ -287,13 +300,37 @@ fn Scene.repair(edit self, number: Int) {
   }
 }
 
-fn Scene.withdraw(edit self, number: Int) {
-  if @can_be_withdrawn(@diary.cards[number - 1]) {
-    withdraw_as(@operator(), number)
-    @diary.cards[number - 1].is_withdrawn = true
-  } else {
-    expect withdraw_as(@operator(), number) fails e and e.kind is :invalid
+fn Scene.withdraw(edit self, number: Int, duplicate_of: Int?) {
+  night = @diary.cards[number - 1].first_seen
+  is_fair_choice = duplicate_of.map(original => {
+    original != number
+      and @diary.tally(@diary.cards[original - 1]).stage is not :withdrawn
+      and @could_be_true(night, Page { came_back: [original] })
+  }) else true
+
+  if not (is_fair_choice and @can_be_withdrawn(@diary.cards[number - 1])) {
+    expect withdraw_as(@operator(), number, duplicate_of: duplicate_of) fails e
+      and e.kind is :invalid
+    return
   }
+
+  others = @diary.cards.map(it => it.number).filter(it => it != number and it != duplicate_of)
+  before = others.map(it => @gist(it))
+  withdraw_as(@operator(), number, duplicate_of: duplicate_of)
+  expect others.map(it => @gist(it)) == before
+
+  @diary.cards[number - 1].is_withdrawn = true
+  @diary.cards[number - 1].duplicate_of = duplicate_of
+  if duplicate_of is some(original) {
+    @diary.cards[original - 1].duplicates.push(number)
+    @diary.write(night, @with_recurrence(night, original))
+  }
+}
+
+// All of a fault's screen but its chart, which has a column for any night that gets a log.
+fn Scene.gist(self, number: Int) -> (Summary, List<Event>) {
+  file = @engineer().send(Server.faults.one(number))
+  (file.summary, file.history)
 }
 
 fn Scene.can_be_withdrawn(self, card: Card) -> Bool {
@@ -308,6 +345,12 @@ fn Scene.compare_fault(self, card: Card) {
     == tally.story
   expect file.history.map(it => it.what).filter(it => it is :struck_out(_))
     == card.struck_days.sorted().map(day => Happening.struck_out(march(day)))
+  expect file.summary.duplicate_of
+    == if tally.stage is :withdrawn { card.duplicate_of } else { none }
+  expect card.duplicates == file.history.filter_map(event => {
+    :duplicated_by(duplicate) = event.what else return none
+    some(duplicate.number)
+  })
 
   charted = file.trials.filter(it => it.verdict is :proof).map(it => it.date)
   expect charted.all(date => tally.proof_days.map(march).has(date))
@@ -337,7 +380,11 @@ fn Scene.compare_plan(self) {
 
   last_week = List.filled_by(7, i => today - 7 + i)
   expect plan.unlogged
-    == last_week.filter(day => day >= @first_day - 1 and @diary.page(day).signer is none).map(march)
+    == last_week
+      .filter(
+        day => @diary.cards.any(it => it.first_seen <= day) and @diary.page(day).signer is none
+      )
+      .map(march)
 }
 
 fn Scene.compare_night(self, day: Int) {
@@ -446,5 +493,17 @@ test "hours and lengths are judged alike everywhere, across a change of clocks" 
       scene.run([:forecast(:everything), :pass(2), :log(0, :everything, none), :pass(1)])
       scene.run([:log(0, :everything, none), :pass(3)])
     }
+  })
+}
+
+// Generated steps seldom find a fault that's still only a report, or a night with other
+// recurrences.
+test "a duplicate is judged like any recurrence, whatever its night had" with scenarios {
+  set_time_limit(5m)
+  play(() => {
+    var scene = Scene(2)
+    scene.run([:repair(1), :hard_nights(3), :log(1, :everything, 2), :pass(3)])
+    scene.run([:report_again(each(0, 1, 2, 4), 1), :withdraw(3, 1), :report_again(2, 3)])
+    scene.run([:add_recurrence(0, 3), :report_again(2, 3), :log(2, :everything, none)])
   })
 }
