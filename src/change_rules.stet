@@ -46,6 +46,14 @@ pub fn only_reports_are_withdrawn(before: State, after: State) -> Bool {
   })
 }
 
+pub fn duplicates_come_back(before: State, after: State) -> Bool {
+  after.withdrawals.all_changes(before.withdrawals, (number, _, withdrawal) => {
+    original = withdrawal?.duplicate_of else return true
+    duplicate = after.faults.get(number) else return false
+    after.nights.get(duplicate.first_seen)?.entry.came_back.has(original) == true
+  })
+}
+
 pub fn engineers_repair(before: State, after: State, tx: Tx) -> Bool {
   after.repairs.all_changes(before.repairs, (_, was, is_now) => {
     tx.role == rank(:engineer) and was is none and is_now?.signed == stamp(tx)

@@ -77,3 +77,10 @@ pub fn rows_have_a_fault(before: State, after: State) -> Bool {
       (number, _, _) => after.faults.has(number),
     )
 }
+
+pub fn originals_exist(before: State, after: State) -> Bool {
+  after.withdrawals.all_changes(before.withdrawals, (number, _, withdrawal) => {
+    original = withdrawal?.duplicate_of else return true
+    original != number and after.faults.has(original)
+  })
+}

@@ -84,6 +84,12 @@ pub State is saved_state.Stored {
     )
     proved require kept_real_faults
 
+    kept_duplicates = tx.keeps_rule(
+      "a withdrawal as a duplicate is saved with its recurrence, on the night it was first seen",
+      change_rules.duplicates_come_back(before, after),
+    )
+    proved require kept_duplicates
+
     kept_repairs = tx.keeps_rule(
       "only engineers record a repair, and it's never backdated, changed or removed",
       change_rules.engineers_repair(before, after, tx),
@@ -182,6 +188,12 @@ pub State is saved_state.Stored {
       references.rows_have_a_fault(before, after),
     )
     proved require kept_owners
+
+    kept_originals = checks.keeps_rule(
+      "a duplicate is of another fault that exists",
+      references.originals_exist(before, after),
+    )
+    proved require kept_originals
 
     proved require if references.is_log_sound(before) and checks.have_passed() {
       references.is_log_sound(after)

@@ -287,6 +287,26 @@ test "a fault isn't withdrawn after a repair or a recurrence" {
   }).is_empty()
 }
 
+test "a withdrawal as a duplicate is saved with its recurrence, on the night it was first seen" {
+  duplicate = Withdrawal { ..withdrawal, duplicate_of: 1 }
+  expect roles_allowed(db => db.withdrawals.put(2, duplicate)).is_empty()
+  expect roles_allowed(db => {
+    log(edit db, 2, Entry { came_back: [1] })
+    db.withdrawals.put(2, duplicate)
+  }).is_empty()
+
+  came_back = each(1, 9)
+  expect roles_allowed(db => {
+    keep_version_2(edit db)
+    db.nights.put(march_1, Night {
+      ..log_of(1, by_ann, entry: Entry { came_back: [came_back] }),
+      version: 3,
+    })
+
+    db.withdrawals.put(2, duplicate)
+  }).size == Int(came_back == 1)
+}
+
 // ## Invariants
 
 fn log(edit db: State, day: Int, entry: Entry) {
@@ -335,4 +355,11 @@ test "a repair, a remark or a withdrawal is of a fault that exists" {
   expect roles_allowed(db => db.repairs.put((3, "a"), repair)).is_empty()
   expect roles_allowed(db => db.remarks.put((3, "a"), anns_remark)).is_empty()
   expect roles_allowed(db => db.withdrawals.put(3, withdrawal)).is_empty()
+}
+
+test "a duplicate is of another fault that exists" {
+  original = each(1, 2, 3)
+  var after = sample_state()
+  after.withdrawals.put(2, Withdrawal { ..withdrawal, duplicate_of: original })
+  expect references.originals_exist(sample_state(), after) == (original == 1)
 }
