@@ -26,20 +26,22 @@ pub data Summary {
   duplicate_of: Int? = none,  // only while its stage is `withdrawn`
 }
 
-// The summary is of a saved fault, and shows the stage, count, conditions and length that the
-// rows call for.
+// The summary is of a saved fault, and shows the stage, count, conditions, length and duplicated
+// fault that the rows call for.
 pub spec fn Summary.is_true(self, db: State, now: Moment) -> Bool {
   db.faults.row(@number) is some(saved)
     and @stage == rulebook.stage(db, @number, saved, now)
     and @proofs == rulebook.proof_count(db, @number, saved, now)
     and conditions.are_just(db, @conditions, saved.report.conditions)
     and @minutes == saved.report.minutes
+    and @duplicate_of
+      == if @stage is :withdrawn { db.withdrawals.row(@number)?.duplicate_of } else { none }
 }
 
 // What every fault is judged against. A query reads it once, however many faults it shows.
 pub data Desk { catalog: List<Condition>, log: List<Night>, now: Moment }
 
-spec fn Desk.is_read_from(self, db: State) -> Bool {
+pub spec fn Desk.is_read_from(self, db: State) -> Bool {
   @log == rulebook.log(db) and conditions.is_catalog(db, @catalog)
 }
 

@@ -173,18 +173,7 @@ spec fn may_strike(db: State, user_id: Str, was: Entry, typed: LogForm) -> Bool 
 // This only adds to the log, so it can't undo what a colleague has saved meanwhile.
 export mutation add_recurrence(edit db: State, edit tx: Tx, date: Date, number: Int) {
   spec was = (old db).nights.row(date)?.entry else Entry {}
-  claim if succeeds {
-    db.nights.row(date) is some(night)
-      and are_same_ticks(night.entry.came_back, was.came_back + [number])
-      and are_same_ticks(night.entry.conditions, was.conditions)
-      and night.entry.hours == was.hours
-      and night.entry.notes == was.notes
-      and night.is_partial == ((old db).nights.row(date)?.is_partial != false)
-      and night.is_timed == ((old db).nights.row(date)?.is_timed != false)
-      and sign_off(db, date) == sign_off(old db, date)
-  }
-
-  claim if succeeds { changes_only(old db, db, date) }
+  claim if succeeds { only_adds_recurrence(old db, db, date, number) }
   claim succeeds
     == (tx.role == rank(:operator)
       and can_be_logged(old db, date, was, tx.now)
@@ -194,7 +183,27 @@ export mutation add_recurrence(edit db: State, edit tx: Tx, date: Date, number: 
   write_recurrence(edit db, tx, date, number, is_for_duplicate: false)
 }
 
-pub fn write_recurrence(edit db: State, tx: Tx, date: Date, number: Int, is_for_duplicate: Bool) {
+// A withdrawn duplicate was a sighting of this fault on this night.
+pub fn add_duplicate(edit db: State, tx: Tx, date: Date, number: Int) {
+  if saved_entry(db, date).came_back.has(number) { return }
+  write_recurrence(edit db, tx, date, number, is_for_duplicate: true)
+}
+
+// The night's log has the fault coming back, and says nothing else that it didn't say before.
+pub spec fn only_adds_recurrence(before: State, after: State, date: Date, number: Int) -> Bool {
+  was = before.nights.row(date)?.entry else Entry {}
+  after.nights.row(date) is some(night)
+    and are_same_ticks(night.entry.came_back, was.came_back + [number])
+    and are_same_ticks(night.entry.conditions, was.conditions)
+    and night.entry.hours == was.hours
+    and night.entry.notes == was.notes
+    and night.is_partial == (before.nights.row(date)?.is_partial != false)
+    and night.is_timed == (before.nights.row(date)?.is_timed != false)
+    and sign_off(after, date) == sign_off(before, date)
+    and changes_only(before, after, date)
+}
+
+fn write_recurrence(edit db: State, tx: Tx, date: Date, number: Int, is_for_duplicate: Bool) {
   check_begun(calendar.begins(date), tx.now)
   saved = db.nights.get(date)
   var longer = saved_entry(db, date)
@@ -265,6 +274,15 @@ fn write(
     every number in saved_entry(old db, date).came_back {
       typed.came_back.has(number) or db.nights.row(date)?.reason == reason
     }
+  }
+
+  // Either nothing changes, or the new version is in its writer's name.
+  claim if succeeds {
+    identical(db, old db)
+      or (db.nights.row(date) is some(night)
+        and night.signed == stamp(tx)
+        and night.begins == calendar.begins(date)
+        and night.ends == calendar.ends(date))
   }
 
   (saved, new_entry) = (db.nights.get(date), checked(db, date, typed))

@@ -8,6 +8,7 @@ import ./conditions
 import ./desk { Desk, Summary }
 import ./night_log
 import ./records { Explanation, Fault, Remark, Report, Triggers, Withdrawal }
+import ./references
 import ./roles { rank }
 import ./rulebook { are_listed, are_same_ticks }
 import ./state { stamp, State }
@@ -113,9 +114,51 @@ export mutation withdraw(
   }
 
   claim if succeeds {
-    db.withdrawals.row(seen.value.number)?.reason == reason and every other: Int {
-      other == seen.value.number or db.withdrawals.row(other) == (old db).withdrawals.row(other)
+    db.withdrawals.row(seen.value.number) == Withdrawal { reason, signed: stamp(tx), duplicate_of }
+      and every other: Int {
+        other == seen.value.number or db.withdrawals.row(other) == (old db).withdrawals.row(other)
+      }
+  }
+
+  // The recurrence is all that's added to the log, which stays as it is if it has that already.
+  claim if succeeds and duplicate_of is some(original) {
+    (old db).faults.row(seen.value.number) is some(saved)
+      and night_log.only_adds_recurrence(
+        State { ..old db, withdrawals: db.withdrawals },
+        db,
+        saved.first_seen,
+        original,
+      )
+      and if (old db).nights.row(saved.first_seen)?.entry.came_back.has(original) == true {
+        identical(db, State { ..old db, withdrawals: db.withdrawals })
+      } else {
+        db.nights.row(saved.first_seen)?.signed == stamp(tx)
+      }
+  }
+
+  // No third fault gains or loses a recurrence, or a night of proof.
+  claim if succeeds {
+    every other: Int {
+      if other != duplicate_of and (old db).faults.row(other) is some(fault) {
+        every date: Date { says_the_same(old db, db, other, fault, date) }
+      }
     }
+  }
+
+  // It's refused for just the reasons in NOTES.md, or for a screen that's behind.
+  claim if succeeds {
+    tx.role == rank(:operator) and may_withdraw(old db, seen.value.number, duplicate_of, tx.now)
+  }
+
+  claim if tx.role == rank(:operator)
+      and may_withdraw(old db, seen.value.number, duplicate_of, tx.now)
+      and references.is_log_sound(old db)
+      and (old db).faults.row(seen.value.number) is some(saved)
+      and calendar.begins(saved.first_seen) <= tx.now
+      and seen.check_unchanged(
+        Desk(old db, tx.now).summary(old db, seen.value.number, saved)
+      ) returns _ {
+    succeeds
   }
 
   access.permit(tx.role, :report)
@@ -134,13 +177,43 @@ export mutation withdraw(
   seen.check_unchanged(today.summary(db, number, saved))
   if duplicate_of is some(original) {
     check_original(db, today, original, number, saved.first_seen)
-    night_log.write_recurrence(edit db, tx, saved.first_seen, original, is_for_duplicate: true)
+    night_log.add_duplicate(edit db, tx, saved.first_seen, original)
   }
 
+  prove every date: Date { db.nights.row(date)?.entry.came_back.has(number) != true }
+  prove db.nights.all().values().all(night => not night.entry.came_back.has(number))
   db.withdrawals.insert(number, Withdrawal { reason, signed: stamp(tx), duplicate_of })
 }
 
+// A new version of a log takes its dusk and dawn from the calendar, so that has to be unchanged.
+spec fn says_the_same(before: State, after: State, number: Int, fault: Fault, date: Date) -> Bool {
+  (was, night) = (before.nights.row(date), after.nights.row(date))
+  (was?.entry.came_back.has(number) == true) == (night?.entry.came_back.has(number) == true)
+    and if was is none
+        or (was?.begins == calendar.begins(date) and was?.ends == calendar.ends(date)) {
+          every now: Moment {
+            (was is some(it) and rulebook.is_proof(before, number, fault, it, now))
+              == (night is some(it) and rulebook.is_proof(after, number, fault, it, now))
+          }
+        }
+}
+
+spec fn may_withdraw(db: State, number: Int, duplicate_of: Int?, now: Moment) -> Bool {
+  db.faults.row(number) is some(report)
+    and db.withdrawals.row(number) is none
+    and not rulebook.is_repaired(db, number)
+    and not rulebook.has_ever_come_back(db, number)
+    and if duplicate_of is some(original) {
+      original != number
+        and db.faults.row(original) is some(fault)
+        and fault.first_seen <= report.first_seen
+        and rulebook.stage(db, original, fault, now) is not :withdrawn
+    }
+}
+
 fn check_original(db: State, today: Desk, original: Int, duplicate: Int, night: Date) {
+  proved require today.is_read_from(db)
+
   if original == duplicate {
     fail calls.invalid("A report can't be a duplicate of itself.")
   }

@@ -86,7 +86,8 @@ view WithdrawForm(fault: Summary, on.cancel) {
   )
   var draft = Draft<Withdrawing>.blank()
   var search = ""
-  live original = @all_faults?.first_where(it => option_for(it).value == @draft.duplicate_of.value())
+  live original =
+    @all_faults?.first_where(it => option_for(it).value == @draft.duplicate_of.value())
 
   fn withdraw(typed: Withdrawing) {
     number = typed.duplicate_of.map(value => value.to_int() else panic("it's a fault's number"))
@@ -114,7 +115,9 @@ view WithdrawForm(fault: Summary, on.cancel) {
         on.search={@search = value}
       />
     </div>
-    if @original is some(original) { <WhatIsLogged original={original} night={fault.first_seen}/> }
+    if @original is some(original) {
+      <WhatIsLogged original={original} night={fault.first_seen}/>
+    }
     <footer>
       <button type="button" on.click={on.cancel()}>"Keep it"</button>
       <button class="danger">"Withdraw report"</button>
