@@ -143,7 +143,9 @@ fn written_events(db: State, today: Desk, number: Int) -> List<Event> {
     })
   }
 
-  for (withdrawn, withdrawal) in db.withdrawals.all().to_list() {
+  for row in db.withdrawals.all() {
+    withdrawn = row.key()
+    withdrawal = row.value()
     what: Happening = if withdrawn == number {
       :withdrawn(withdrawal.duplicate_of.map(original => name_of(db, original)))
     } else if withdrawal.duplicate_of == number {
