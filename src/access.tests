@@ -9,7 +9,8 @@ import ./faults
 import ./main { play }
 import ./nights
 import ./people { invited }
-import ./reports { withdraw_as }
+import ./records { Report }
+import ./reports { NewFault, withdraw_as }
 import ./reset
 import ./tonight
 
@@ -118,6 +119,14 @@ const for_operators = """
 const for_engineers = "/_calls/repairs/add /_calls/comments/add"
 const for_admins = "/_calls/people/* /_calls/conditions/* /_calls/comments/add"
 
+// It's from an earlier night than the one that's logged below, whose save would strike it out.
+fn withdraw_a_duplicate(operator: TestClient) {
+  report = Report { title: "Shutter jams", conditions: [crew.cold] }
+  adding = Server.reports.add(NewFault { report, first_seen: crew.march(-1) })
+  original = operator.send(adding)
+  withdraw_as(operator, operator.send(adding), duplicate_of: original)
+}
+
 fn set_up_crew(name: Str) -> Customer {
   (viewer, admin) = (joined(name), signed_in("admin"))
   (operator, _) = invited("night-{name}", :operator)
@@ -130,6 +139,7 @@ fn set_up_crew(name: Str) -> Customer {
   _ = operator.send(Server.nights.in_month(crew.march(0).year_month()))
   crew.forecast(operator, 0, [crew.cold])
   crew.expect_hours(operator, 0, crew.cold, ["22:00–02:00"])
+  withdraw_a_duplicate(operator)
   _ = crew.report(operator, "Fan rattles", [crew.wind])
   Customer {
     people: [copy operator, copy engineer, copy viewer],

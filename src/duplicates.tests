@@ -316,21 +316,22 @@ test "another fault that came back that night keeps its history, with the same n
 test "of two reports that are withdrawn as each other's duplicate at once, one stays"
     with scenarios {
   play(() => {
-    team = Crew()
-    team.report_again(4)
-    report(team.olga, "Shutter is stuck", 4)
+    (olga, ed) = crew.on_duty()
+    team = Crew { olga, omar: invited("omar", :operator).0, ed }
+    report(team.omar, "Shutter jams", 0)
+    report(team.olga, "Shutter is stuck", 0)
     (operators, seen) =
-      ([copy team.omar, copy team.olga], [3, 4].map(it => crew.summary(team.ed, it)))
+      ([copy team.omar, copy team.olga], [1, 2].map(it => crew.summary(team.ed, it)))
     replies = simulate(only: [], () => tasks.map_index(2, i => {
       operators[i].post_call(
-        Server.reports.withdraw(Seen.of(seen[i]), "Same.", duplicate_of: 4 - i)
+        Server.reports.withdraw(Seen.of(seen[i]), "Same.", duplicate_of: 2 - i)
       )
     }))
 
     expect replies.map(reply => reply.status()).sorted() == [200, 400]
-    (gone, kept) = if replies[0].status() == 200 { (3, 4) } else { (4, 3) }
+    (gone, kept) = if replies[0].status() == 200 { (1, 2) } else { (2, 1) }
     expect team.standing(gone).0 is :withdrawn and team.standing(kept).0 is :open
-    expect team.versions(4).map(it => it.came_back.map(fault => fault.number)) == [[kept]]
+    expect team.versions(0).map(it => it.came_back.map(fault => fault.number)) == [[kept]]
   })
 }
 
