@@ -1,5 +1,42 @@
 # Reviews
 
+## January 8, 2027, second review, at bb34255
+I looked where the review below didn't, and found three small bugs. None changes a fault's stage or count. That review's two bugs are still open, and matter more.
+
+### Bugs, worst first
+**1. After a test is made easier, a fault's screen says that nights count which don't.**
+- Input: F-1 needs Deep cold and High wind for 120 minutes, and is repaired on March 1 by day. Nights 1 to 3 are signed off with Deep cold 22:00–23:00. On March 5 at 12:00, Olga shortens the test to 30 minutes and takes High wind off.
+- Right answer: those nights don't count, and the screen says that the easier test counts from March 5. NOTES.md has it say "from which night its conditions count, and for how many minutes", and such a change works only forwards.
+- What it did: it says **"Nights with Deep cold for at least 30 minutes count from Mar 1, 2027"**, beside 0 of 3 nights, with three such nights in the log. The count is right, and the chart gives the true reason.
+
+**2. On a phone, a condition's long name hides all of a fault's chart.**
+- Input: a repaired fault needs "WIDE-FIELD MOSAIC CAMERA, NARROW-BAND", which is 37 of the 40 characters allowed. Some nights are logged. Open the fault on a screen that's 360 pixels wide.
+- Right answer: its nights can be seen, or scrolled to.
+- What it did: Chromium shows the rows' names and no night, however far the chart is scrolled. At 390 pixels, less than one night shows. A name of 39 characters in lower case leaves room for about two.
+
+**3. In the first release's data, a night that has only had "It came back" opens as signed off.**
+- Input: with the server built at 09bb028, Olga reports a fault that was first seen on January 5, and presses "It came back" for January 6, which nobody has logged. Start the present server on that store on January 8.
+- Right answer: README.md says of data from before sign-offs that such a night "isn't signed off". It would then be among the reminders.
+- What it did: the night is signed off by Olga, with none of the conditions, and the crew isn't reminded of it. The same night from d0b1ab0 or later opens rightly. This matters only if such a store exists.
+
+### For the owner to decide
+I saw each of these. An owner could have wanted them, but they could hurt someone.
+1. **Typing a waiting fault's number into the log's search picks another fault.** F-1 has two nights of proof, and F-10 needs a repair. Olga types "F-1" under "Any other known fault", presses Enter and saves. F-10 is logged as coming back, and **F-1 closes on the night that it failed.** The form does show F-10, and F-1 has its own box above. Searching for F-1's title says "No matches". Should the search offer the waiting faults too?
+2. **The form gives no warning on the night when the clocks go back.** On April 3, 20 minutes of Deep cold from the second 23:50 can only be typed as 23:50–00:10. That counts as 80 minutes, and closed a fault that needs 60. Only README.md mentions this.
+3. **Two operators who each shorten one span can leave a longer one.** Olga changes 22:00–02:00 to 22:00–22:40, while Omar saves 22:30–23:10. "Keep mine" keeps both, and their 70 minutes close a fault that needs 60. Her form does show both. Whoever mends bug 1 of the review below should try this too.
+4. **A fault's chart and its list of nights give no year.** After three years, "Mon, Jan 29", "Mon, Jan 27" and "Fri, Feb 7" share a line. The chart opens at its oldest night, and a closed fault had over 60 lines of short nights above its history.
+5. **A fourth night of proof denies that it's one.** The chart calls it proof, and links to a screen that says "No fault's latest repair is credited with this night". NOTES.md doesn't say that only the first three are listed.
+6. **The admin isn't told that an invitation's mail was refused.** The person stays "Invited", and only the server's log says why.
+
+### What I tried
+- **Older data:** stores of 60 faults and 40 nights from 09bb028, d0b1ab0, d3da009 and 4aa2e76 kept every stage and count. None had a condition taken off, or a night that its repairer wrote. A log that was open during the upgrade could still be saved, and a half-written one came back in each release that kept them.
+- **A damaged store:** each file missing, empty, cut short or with a bit changed, after a stop and after a kill. It opened whole or refused to start, but for a killed server's journal with a bad end, where it kept what came before and said so in its log. Also a second server on one folder, and a folder reached by a link.
+- **Mail, through a local relay with no TLS or login:** odd addresses, a refusal, a delay and a hang among good mails, and a kill with a mail unsent. Old and disabled links, and an ADMIN_EMAIL that's already a member's.
+- **Chromium:** five languages and time zones, real keys in the time, date and search fields, odd test lengths, double clicks, Back, and the list's search and pages. Two people on one browser, and a session or role that ends while a form is open.
+- **Ten years of nights with hours, and 2,000 repairs spread over them:** the slowest call took 0.23 s.
+
+To backdate the repairs in the large and the older stores, I wrote them with patched copies of the server, and read them with unpatched ones. I didn't try a clock that steps back, a restore from a backup, or any other browser.
+
 ## January 8, 2027, at e457c60
 I found two bugs, both in the night log's form when two operators change one night. I found none in the count of nights, or in what the server does with a duplicate.
 
