@@ -1,0 +1,111 @@
+// The owner's own cases of a log that has to say what the operator meant, and some around them.
+import test_tabs { BrowserTab, css }
+import server/scenarios { TestClient }
+import ../share/vocabulary { Stage }
+import ./clock_spans { saved_spans }
+import ./conditions
+import ./crew { cold, log, march, report, wait_until, wind }
+import ./main { play }
+import ./nights
+import ./people { invited }
+import ./tonight
+
+type Crew { olga: TestClient, omar: TestClient, ed: TestClient }
+
+// F-1 is repaired on March 1, and has two nights of proof by 07:00 on March 4. `before_repair` is
+// what else happens first.
+fn Crew.after(before_repair: fn(Crew)) -> Crew {
+  ((olga, ed), (omar, _)) = (crew.on_duty(), invited("omar", :operator))
+  team = Crew { olga, omar, ed }
+  _ = report(team.olga, "Dome shutter stalls", [cold])
+  wait_until(1, 12)
+  before_repair(team)
+  crew.repair(team.ed, 1)
+  wait_until(4, 7)
+  for day in 1..=2 { log(team.olga, day, [cold]) }
+  team
+}
+
+fn Crew.new() -> Crew {
+  Crew.after(_ => {})
+}
+
+fn Crew.standing(self, number: Int) -> (Stage, Int) {
+  fault = crew.summary(@ed, number)
+  (fault.stage, fault.proofs)
+}
+
+fn Crew.ticked(self, day: Int) -> List<Int> {
+  (@ed.send(Server.nights.one(march(day))).logged?.conditions else []).map(it => it.id)
+}
+
+// ## Two corrections
+
+const night_3 = "/nights/2027-03-03/log"
+
+// Saves a form, and gives this answer if it asks whose change to keep. Returns whether it asked.
+fn save(tab: BrowserTab, answer: Str, button: Str = "Save the log") -> Bool {
+  tab.click(button)
+  is_asked = tab.is_visible(answer)
+  if is_asked { tab.click(answer) }
+  if tab.is_visible(button) { tab.click(button) }
+  expect not tab.is_visible(button)
+  is_asked
+}
+
+test "case 1: a tick and a colleague's untick don't add up to all night" with scenarios, test_tabs {
+  play(() => {
+    (team, is_reopened) = (Crew(), each(false, true))
+    log(team.olga, 3, [cold], spans: [(cold, "22:00–22:30")])
+    tab = team.olga.open_tab(night_3)
+    tab.click("High wind")
+    if is_reopened { tab.click("Tonight") }
+    log(team.omar, 3, [])
+    if is_reopened { tab.visit(night_3) }
+    is_asked = save(tab, "Keep mine")
+    expect team.standing(1) == (:waiting, 2)
+    expect team.ticked(3) == [wind] and not is_asked
+  })
+}
+
+test "case 2: of two spans that are each removed, one stays" with scenarios, test_tabs {
+  play(() => {
+    team = Crew()
+    (answer, kept) = each(("Keep mine", "01:00–01:20"), ("Use theirs", "22:00–22:30"))
+    log(team.olga, 3, [cold], spans: [(cold, "22:00–22:30"), (cold, "01:00–01:20")])
+    tab = team.olga.open_tab(night_3)
+    tab.click("Remove Deep cold, span 1")
+    log(team.omar, 3, [cold], spans: [(cold, "22:00–22:30")])
+    is_asked = save(tab, answer)
+    expect team.standing(1) == (:waiting, 2)
+    expect is_asked and saved_spans(team.olga, 3) == [(cold, kept)]
+  })
+}
+
+test "case 2: it's the same for tonight's expected hours" with scenarios, test_tabs {
+  play(() => {
+    team = Crew()
+    (answer, kept) = each(("Keep mine", "01:00–01:20"), ("Use theirs", "22:00–22:30"))
+    crew.forecast(team.olga, 4, [cold])
+    crew.expect_hours(team.olga, 4, cold, ["22:00–22:30", "01:00–01:20"])
+    tab = team.olga.open_tab("/")
+    for label in ["Set the hours of Deep cold", "Remove Deep cold, span 1"] { tab.click(label) }
+    crew.expect_hours(team.omar, 4, cold, ["22:00–22:30"])
+    is_asked = save(tab, answer, button: "Save the hours")
+    expect tab.texts(css("[aria-label=Hours] small")) == [kept] and is_asked
+  })
+}
+
+test "case 3: a span that's shortened twice ends as one of the two" with scenarios, test_tabs {
+  play(() => {
+    team = Crew()
+    (answer, kept) = each(("Keep mine", "22:00–22:40"), ("Use theirs", "22:30–23:10"))
+    log(team.olga, 3, [cold], spans: [(cold, "22:00–02:00")])
+    tab = team.olga.open_tab(night_3)
+    tab.type("Deep cold, span 1, to", "22:40")
+    log(team.omar, 3, [cold], spans: [(cold, "22:30–23:10")])
+    is_asked = save(tab, answer)
+    expect team.standing(1) == (:waiting, 2)
+    expect is_asked and saved_spans(team.olga, 3) == [(cold, kept)]
+  })
+}
