@@ -1,0 +1,142 @@
+// Two operators change one night's conditions at once. Whatever each does, a condition has to end
+// as one of them had it, and a change may be dropped only by an answer to the form's question.
+import test_tabs { BrowserTab, css }
+import server/scenarios { TestClient }
+import ./clock_spans { add_span }
+import ./crew { cold, march, on_duty, wind }
+import ./main { play }
+import ./people { invited }
+import ./tonight
+
+// What someone says of one condition.
+type Said = unticked | all_night | early | late | both | shortened
+
+table spans_of(said: Said) -> List<Text> {
+  :unticked or :all_night => []
+  :early                  => ["22:00–22:30"]
+  :late                   => ["01:00–01:20"]
+  :both                   => ["22:00–22:30", "01:00–01:20"]
+  :shortened              => ["22:00–22:10"]
+}
+
+// One condition as it was saved, as Olga has it in her form, and as Omar then saves it.
+data Versions { saved: Said, hers: Said, his: Said }
+
+fn Versions.is_clash(self) -> Bool { @hers != @saved and @his != @saved and @hers != @his }
+
+type Answer = keep_mine | use_theirs
+
+fn Versions.outcome(self, answer: Answer) -> Said {
+  if @hers == @saved or (@is_clash() and answer is :use_theirs) { @his } else { @hers }
+}
+
+// Makes just the changes that a person would, so that the spans which stay are untouched.
+fn change(tab: BrowserTab, name: Str, was: Said, becomes: Said) {
+  if (was is :unticked) != (becomes is :unticked) { tab.click(name) }
+  if becomes is :unticked { return }
+  if was is :early and becomes is :shortened { return tab.type("{name}, span 1, to", "22:10") }
+
+  (had, has) = (spans_of(was), spans_of(becomes))
+  for i, span in reverse had {
+    if not has.has(span) { tab.click("Remove {name}, span {i + 1}") }
+  }
+
+  kept = had.count(span => has.has(span))
+  for i, span in has.filter(span => not had.has(span)) {
+    times = span.split_text("–")
+    add_span(tab, name, kept + i + 1, times[0], times[1])
+  }
+}
+
+fn save(tab: BrowserTab, button: Str, answer: Answer, must_ask: Bool) {
+  label = if answer is :keep_mine { "Keep mine" } else { "Use theirs" }
+  tab.click(button)
+  expect tab.is_visible(label) or not must_ask
+  if tab.is_visible(label) { tab.click(label) }
+  if tab.is_visible(button) { tab.click(button) }
+  expect not tab.is_visible(button)
+}
+
+// How the night log or the plan lists these conditions.
+fn listed(conditions: [(Text, Said)]) -> List<Text> {
+  conditions.filter(it => it.1 is not :unticked).map(((name, said)) => {
+    hours = if said is :all_night { "All night" } else { spans_of(said).join(", ") }
+    "{name} {hours}"
+  })
+}
+
+fn log(operator: TestClient, day: Int, of_cold: Said, of_wind: Said) {
+  said = [(cold, of_cold), (wind, of_wind)]
+  ticked = said.filter(it => it.1 is not :unticked).map(it => it.0)
+  spans = said.flat_map(((id, it)) => spans_of(it).map(span => (id, span)))
+  crew.log(operator, day, ticked, spans: spans)
+}
+
+type Detour = stays_open | link | closed_tab
+
+// Both may change Deep cold, and just one of them changes High wind.
+data Correction {
+  of_cold: Versions,
+  wind_was: Said,
+  wind_becomes: Said,
+  is_wind_hers: Bool,
+  detour: Detour,
+  answer: Answer,
+}
+
+fn correct(olga: TestClient, omar: TestClient, day: Int, correction: Correction) {
+  Correction { of_cold, wind_was, wind_becomes, is_wind_hers, detour, answer } = correction
+  address = "/nights/{march(day)}/log"
+  log(olga, day, of_cold.saved, wind_was)
+  var tab = olga.open_tab(address)
+  change(tab, "Deep cold", of_cold.saved, of_cold.hers)
+  if is_wind_hers { change(tab, "High wind", wind_was, wind_becomes) }
+  if detour is :link { tab.click("Tonight") }
+  if detour is :closed_tab { tab.close() }
+
+  log(omar, day, of_cold.his, if is_wind_hers { wind_was } else { wind_becomes })
+  if detour is :link { tab.back() }
+  if detour is :closed_tab { tab = olga.open_tab(address) }
+  save(tab, "Save the log", answer, must_ask: of_cold.is_clash())
+  expect tab.texts(css("[aria-label='The log'] .lane"))
+    == listed([("Deep cold", of_cold.outcome(answer)), ("High wind", wind_becomes)])
+  tab.close()
+}
+
+test "each logged condition ends as one of two operators had it" (corrections: [Correction; 10])
+    with scenarios, test_tabs {
+  set_time_limit(5m)
+  play(() => {
+    ((olga, _), (omar, _)) = (on_duty(), invited("omar", :operator))
+    for i, correction in corrections { correct(olga, omar, -i, correction) }
+  })
+}
+
+fn forecast(operator: TestClient, said: Said) {
+  operator.send(Server.tonight.set_expected(cold, march(0), said is not :unticked))
+  if said is not :unticked { crew.expect_hours(operator, 0, cold, spans_of(said)) }
+}
+
+// Only an expected condition has a form for its hours, and that form has no box to untick.
+type Expected = Said where it is not :unticked
+
+test "an expected condition ends as one of two operators had it" (
+  changes: [(Expected, Expected, Said, Answer); 10],
+) with scenarios, test_tabs {
+  set_time_limit(5m)
+  play(() => {
+    ((olga, _), (omar, _)) = (on_duty(), invited("omar", :operator))
+    for (saved, hers, his, answer) in changes {
+      versions = Versions { saved, hers, his }
+      forecast(olga, saved)
+      tab = olga.open_tab("/")
+      tab.click("Set the hours of Deep cold")
+      change(tab, "Deep cold", saved, hers)
+      forecast(omar, his)
+      save(tab, "Save the hours", answer, must_ask: versions.is_clash())
+      expect tab.texts(css("[aria-label=Hours] li > div"))
+        == listed([("Deep cold", versions.outcome(answer))])
+      tab.close()
+    }
+  })
+}
