@@ -24,6 +24,7 @@
 18. A night is never proof if it fell short of the length that the fault had when it began.
 19. A withdrawal as a duplicate and its recurrence are saved together, or neither is.
 20. Such a withdrawal changes nothing else in any night's log, and no third fault.
+21. No condition is saved with hours that no operator gave it.
 
 | | Viewer | Operator | Engineer | Admin |
 |-|-|-|-|-|
@@ -58,6 +59,8 @@
 - A repair that's recorded late loses the nights in between.
 - The log doesn't give a recurrence's hour, so one in the same night as a repair counts against that repair. If it's already logged, the repair can't be recorded until 07:00.
 - A closed or withdrawn fault takes no repairs, so more work on a closed one is a comment, and leaves it closed. Any other repair starts the count again.
+- A condition's tick and hours go together. If two operators change one night's log or expected hours, each condition ends as one of them had it, and if both changed it, the later is asked whose to keep. Keeping hers ticks it again if he unticked it.
+- A log that's open when a condition is added to the list is stopped once at its next save, as it is after a colleague's save.
 - A half-written log, report or amendment stays on the device, even through a sign-out, until it's saved, canceled or discarded.
 - A log isn't saved while there are words in its search for a fault.
 - A fault has at least one condition, and a test length of 1 to 720 whole minutes, which starts at 60 in the report's form.

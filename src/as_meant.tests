@@ -3,12 +3,10 @@ import test_tabs { BrowserTab, css }
 import server/scenarios { TestClient }
 import ../share/vocabulary { Stage }
 import ./clock_spans { saved_spans }
-import ./conditions
 import ./crew { cold, log, march, report, wait_until, wind }
 import ./main { play }
 import ./nights
 import ./people { invited }
-import ./tonight
 
 type Crew { olga: TestClient, omar: TestClient, ed: TestClient }
 

@@ -6,8 +6,15 @@ import ./hours { held, Hours, Span, Timing }
 
 pub type ClockTime = TimeOfDay where it.second == 0 and it.ms == 0, "Give the time to the minute."
 
-// A row of a form. `id` only tells it from the others, so that two people's edits can be merged.
-pub data TypedSpan { key id: Int, condition: Int, from: ClockTime, to: ClockTime }
+// `id` only tells a form's rows apart. It mustn't be a `key`, or a form would merge two people's
+// spans one by one, into hours that neither gave.
+pub data TypedSpan { id: Int, from: ClockTime, to: ClockTime }
+
+// A condition's tick and hours, which is none if it's unticked, and empty if it lasts all night. To
+// a form that's one part, so if two people change it, the form asks whose to keep.
+pub type TypedHours = List<TypedSpan>?
+
+pub data Tick { key condition: Int, spans: TypedHours = none }
 
 pub data ShownSpan { span: Span, from: TimeOfDay, to: TimeOfDay }
 
@@ -26,23 +33,19 @@ pub fn shown_for(night: Date, saved: Hours, id: Int) -> List<ShownSpan> {
   saved.first_where(it => it.condition == id)?.spans.map(span => shown(night, span)) else []
 }
 
-pub fn for_form(night: Date, saved: Hours) -> List<TypedSpan> {
-  var rows = List<TypedSpan>()
-  for timing in saved {
-    condition = timing.condition
-    for span in timing.spans {
-      ShownSpan { from, to, .. } = shown(night, span)
-      id = (condition * 1_000 + span.from) * 1_000 + span.to  // No night has 1,000 minutes.
-      rows.push(TypedSpan { id, condition, from, to })
-    }
-  }
+pub fn for_form(night: Date, ticked: [Int], saved: Hours, id: Int) -> Tick {
+  claim result.condition == id and (result.spans is not none) == ticked.has(id)
 
-  rows
+  if not ticked.has(id) { return Tick { condition: id } }
+  spans =
+    shown_for(night, saved, id).map(it => TypedSpan { id: it.span.from, from: it.from, to: it.to })
+
+  Tick { condition: id, spans }
 }
 
-// Each span of a ticked condition is inside the night, and ends after it starts.
-pub spec fn are_fair(night: Date, ticked: [Int], typed: [TypedSpan]) -> Bool {
-  every row in typed { not ticked.has(row.condition) or is_fair(night, row) }
+// Each span is inside the night, and ends after it starts.
+pub spec fn are_fair(night: Date, typed: [TypedSpan]) -> Bool {
+  every row in typed { is_fair(night, row) }
 }
 
 spec fn is_fair(night: Date, row: TypedSpan) -> Bool {
@@ -57,8 +60,7 @@ pub spec fn is_as_typed(saved: Hours, night: Date, id: Int, typed: [TypedSpan]) 
 
   every minute: Int {
     held(saved, id, minute)
-      == ((every row in typed { row.condition != id })
-        or any row in typed { row.condition == id and includes(night, row, minute) })
+      == (typed.is_empty() or any row in typed { includes(night, row, minute) })
   }
 }
 
@@ -68,72 +70,30 @@ spec fn includes(night: Date, row: TypedSpan, minute: Int) -> Bool {
     and from <= minute < to
 }
 
-// A form keeps the spans of a condition that has been unticked, so those are left out here.
-pub fn checked(night: Date, ticked: [Int], typed: [TypedSpan]) -> Hours {
-  claim succeeds == are_fair(night, ticked, typed)
+// The hours to save for one ticked condition. `field` is where its form has the spans.
+pub fn checked(night: Date, id: Int, typed: [TypedSpan], field: Str) -> Hours {
+  claim succeeds == are_fair(night, typed)
   claim if succeeds {
-    every id in ticked { is_as_typed(result, night, id, typed) }
+    is_as_typed(result, night, id, typed) and every it in result { it.condition == id }
   }
-
-  claim if succeeds {
-    every it in result { ticked.has(it.condition) }
-  }
-
-  var found = Hours()
-  for i, id in ticked {
-    invariant every it in found { ticked.has(it.condition) and is_timing_of(it, night, typed) }
-    invariant every row in typed {
-      if ticked[..i].has(row.condition) {
-        is_fair(night, row) and any it in found { it.condition == row.condition }
-      }
-    }
-
-    spans = spans_of(night, id, typed)
-    if not spans.is_empty() {
-      found.push(Timing { condition: id, spans: hours.joined(spans) })
-    }
-  }
-
-  found
-}
-
-spec fn is_timing_of(timing: Timing, night: Date, typed: [TypedSpan]) -> Bool {
-  (any row in typed { row.condition == timing.condition })
-    and are_spans_of(timing.spans, night, timing.condition, typed)
-}
-
-spec fn are_spans_of(spans: [Span], night: Date, id: Int, typed: [TypedSpan]) -> Bool {
-  every minute: Int {
-    hours.covers(spans, minute)
-      == any row in typed { row.condition == id and includes(night, row, minute) }
-  }
-}
-
-fn spans_of(night: Date, id: Int, typed: [TypedSpan]) -> List<Span> {
-  claim succeeds == every row in typed { row.condition != id or is_fair(night, row) }
-  claim if succeeds {
-    result.is_empty() == every row in typed { row.condition != id }
-  }
-
-  claim if succeeds { are_spans_of(result, night, id, typed) }
 
   var spans = List<Span>()
   for i, row in typed {
-    invariant every it in typed[..i] { it.condition != id or is_fair(night, it) }
-    invariant spans.is_empty() == every it in typed[..i] { it.condition != id }
-    invariant are_spans_of(spans, night, id, typed[..i])
+    invariant are_fair(night, typed[..i])
+    invariant every minute: Int {
+      hours.covers(spans, minute) == any it in typed[..i] { includes(night, it, minute) }
+    }
 
-    if row.condition != id { continue }
-    from = minute_at(night, row.from, "spans[{i}].from")
-    to = minute_at(night, row.to, "spans[{i}].to")
+    from = minute_at(night, row.from, "{field}[{i}].from")
+    to = minute_at(night, row.to, "{field}[{i}].to")
     if to <= from {
-      fail calls.invalid("A span has to end after it starts.", field: "spans[{i}].to")
+      fail calls.invalid("A span has to end after it starts.", field: "{field}[{i}].to")
     }
 
     spans.push(Span { from, to })
   }
 
-  spans
+  if typed.is_empty() { [] } else { [Timing { condition: id, spans: hours.joined(spans) }] }
 }
 
 fn minute_at(night: Date, time_of_day: TimeOfDay, field: Str) -> Size {

@@ -14,11 +14,15 @@ pub fn add_span(tab: BrowserTab, name: Str, place: Int, from: Str, to: Str) {
 
 // The spans that a night's form begins from.
 pub fn saved_spans(operator: TestClient, day: Int) -> List<(Int, Text)> {
-  as_text(operator.send(Server.night_log.entry(march(day))).spans)
+  as_text(operator.send(Server.night_log.entry(march(day))).ticks)
 }
 
-pub fn as_text(rows: [TypedSpan]) -> List<(Int, Text)> {
-  rows.map(row => (row.condition, "{row.from}"[..5] + "–" + "{row.to}"[..5]))
+pub fn as_text(ticks: [Tick]) -> List<(Int, Text)> {
+  ticks.flat_map(
+    tick => (tick.spans else []).map(
+      row => (tick.condition, "{row.from}"[..5] + "–" + "{row.to}"[..5])
+    )
+  )
 }
 
 test "an operator gives a condition spans, is told of each mistake, and takes them off again"

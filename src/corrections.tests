@@ -7,6 +7,7 @@ import ./crew { cold, march, on_duty, wind }
 import ./main { play }
 import ./people { invited }
 import ./tonight
+import ./conditions
 
 // What someone says of one condition.
 type Said = unticked | all_night | early | late | both | shortened
@@ -138,5 +139,78 @@ test "an expected condition ends as one of two operators had it" (
         == listed([("Deep cold", versions.outcome(answer))])
       tab.close()
     }
+  })
+}
+
+test "each condition that both have changed gets its own question" with scenarios, test_tabs {
+  play(() => {
+    ((olga, _), (omar, _)) = (on_duty(), invited("omar", :operator))
+    log(olga, 0, :both, :both)
+    tab = olga.open_tab("/nights/2027-02-28/log")
+    change(tab, "Deep cold", :both, :unticked)
+    change(tab, "High wind", :both, :late)
+    log(omar, 0, :early, :unticked)
+    tab.click("Save the log")
+    tab.click(css(".picker button", text: "Use theirs"))
+    for label in ["Keep mine", "Save the log"] { tab.click(label) }
+    expect tab.texts(css("[aria-label='The log'] .lane"))
+      == listed([("Deep cold", :early), ("High wind", :late)])
+  })
+}
+
+test "a blank span stays in sight when a colleague unticks its condition"
+    with scenarios, test_tabs {
+  play(() => {
+    ((olga, _), (omar, _)) = (on_duty(), invited("omar", :operator))
+    log(olga, 0, :early, :unticked)
+    tab = olga.open_tab("/nights/2027-02-28/log")
+    tab.click("Add a span to Deep cold")
+    log(omar, 0, :unticked, :all_night)
+    tab.click("Save the log")
+    expect tab.count(css(".span .field-error")) == 2
+
+    tab.click("Remove Deep cold, span 2")
+    save(tab, "Save the log", :use_theirs, must_ask: false)
+    expect tab.texts(css("[aria-label='The log'] .lane")) == ["High wind All night"]
+  })
+}
+
+test "a double click removes one span, and doesn't leave all night" with scenarios, test_tabs {
+  play(() => {
+    (olga, _) = on_duty()
+    log(olga, 0, :both, :unticked)
+    tab = olga.open_tab("/nights/2027-02-28/log")
+    tab.double_click("Remove Deep cold, span 1")
+    tab.click("Save the log")
+    expect clock_spans.saved_spans(olga, 0) == [(cold, "01:00–01:20")]
+  })
+}
+
+test "a condition that's added meanwhile can be ticked in a half-written log"
+    with scenarios, test_tabs {
+  play(() => {
+    (olga, _) = on_duty()
+    tab = olga.open_tab("/nights/2027-02-28/log")
+    change(tab, "Deep cold", :unticked, :early)
+    olga.send(Server.conditions.add("Dust", :weather))
+    if each(true, false) { scenarios.wait(5s) } else { tab.reload() }
+    tab.click("Dust")
+    save(tab, "Save the log", :keep_mine, must_ask: false)
+    expect tab.texts(css("[aria-label='The log'] .lane"))
+      == listed([("Deep cold", :early), ("Dust", :all_night)])
+  })
+}
+
+test "hours that are being typed at dawn aren't offered for the next night"
+    with scenarios, test_tabs {
+  play(() => {
+    (olga, _) = on_duty()
+    forecast(olga, :all_night)
+    crew.wait_until(1, 6, minute: 58)
+    tab = olga.open_tab("/")
+    tab.click("Set the hours of Deep cold")
+    change(tab, "Deep cold", :all_night, :early)
+    scenarios.wait(4m)
+    expect not tab.is_visible("Save the hours")
   })
 }

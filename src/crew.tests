@@ -4,7 +4,7 @@ import calls { Edit, Seen }
 import time { Date }
 import server/scenarios { TestClient, wait }
 import ./calendar { clock }
-import ./clock_spans { ClockTime, TypedSpan }
+import ./clock_spans { ClockTime, Tick, TypedSpan }
 import ./conditions
 import ./desk { Summary }
 import ./faults
@@ -74,13 +74,29 @@ pub fn repair(engineer: TestClient, number: Int) {
   engineer.send(Server.repairs.add(Seen.of(summary(engineer, number)), "Replaced the bearing."))
 }
 
-// Each is a condition and one of its spans, as in `(wind, "22:15–01:30")`.
-pub fn typed_spans(spans: [(Int, Text)]) -> List<TypedSpan> {
+// Each is written as in "22:15–01:30".
+pub fn typed_spans(spans: [Text]) -> List<TypedSpan> {
   List.filled_by(spans.size, i => {
-    (condition, text) = spans[i]
-    times = text.split_text("–").map(it => ClockTime.of(clock(it)) else panic("it has no seconds"))
-    TypedSpan { id: i, condition, from: times[0], to: times[1] }
+    times =
+      spans[i].split_text("–").map(it => ClockTime.of(clock(it)) else panic("it has no seconds"))
+    TypedSpan { id: i, from: times[0], to: times[1] }
   })
+}
+
+// A night's form, by default with a row for each of the usual conditions. Each of `spans` is a
+// condition and one of its spans, as in `(wind, "22:15–01:30")`.
+pub fn form(
+  ticked: [Int],
+  came_back: List<Int> = [],
+  spans: [(Int, Text)] = [],
+  last_id: Int = 10,
+) -> LogForm {
+  ticks = List.filled_by(last_id, i => {
+    own = typed_spans(spans.filter(it => it.0 == i + 1).map(it => it.1))
+    Tick { condition: i + 1, spans: if ticked.has(i + 1) { own } else { none } }
+  })
+
+  LogForm { ticks, came_back }
 }
 
 // Logs a night in March, or corrects its log.
@@ -93,12 +109,8 @@ pub fn log(
   spans: [(Int, Text)] = [],
 ) {
   was = operator.send(Server.night_log.entry(march(day)))
-  _ = operator.send(
-    Server.night_log.save(
-      march(day),
-      Edit.of(was, LogForm { conditions: ticked, spans: typed_spans(spans), came_back, reason }),
-    )
-  )
+  typed = form(ticked, came_back: came_back, spans: spans, last_id: ticked.max() else 0)
+  _ = operator.send(Server.night_log.save(march(day), Edit.of(was, LogForm { ..typed, reason })))
 }
 
 pub fn forecast(operator: TestClient, day: Int, expected: [Int]) {
@@ -109,8 +121,8 @@ pub fn forecast(operator: TestClient, day: Int, expected: [Int]) {
 
 // Gives an expected condition these spans in place of its own.
 pub fn expect_hours(operator: TestClient, day: Int, id: Int, spans: [Text]) {
-  was = operator.send(Server.tonight.plan()).spans.filter(row => row.condition == id)
-  typed = HoursForm { spans: typed_spans(spans.map(span => (id, span))) }
+  was = operator.send(Server.tonight.plan()).ticks.first_where(it => it.condition == id)?.spans
+  typed = HoursForm { spans: typed_spans(spans) }
   _ = operator.send(
     Server.tonight.set_hours(id, march(day), Edit.of(HoursForm { spans: was }, typed))
   )

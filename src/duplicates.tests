@@ -96,9 +96,8 @@ fn Crew.duplicates(self, number: Int) -> List<(Int, Text)> {
 fn after_case_1() -> Crew {
   team = Crew()
   wait_until(5, 5, minute: 30)
-  spans = crew.typed_spans([(cold, "22:00–04:00")])
-  typed = LogForm { conditions: [cold], spans, notes: "Clear" }
-  _ = team.olga.send(Server.night_log.save(march(4), Edit.of(LogForm {}, typed)))
+  typed = LogForm { ..crew.form([cold], spans: [(cold, "22:00–04:00")]), notes: "Clear" }
+  _ = team.olga.send(Server.night_log.save(march(4), Edit.of(crew.form([]), typed)))
   team.report_again(4)
   expect team.standing(1) == (:closed, 4) and team.standing(2) == (:closed, 4)
   withdraw_as(team.omar, 3, duplicate_of: 1)

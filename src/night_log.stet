@@ -4,30 +4,32 @@ import time { Date }
 import server/backend { Now, Tx, User }
 import ./access
 import ./calendar
-import ./clock_spans { TypedSpan }
+import ./clock_spans { Tick }
 import ./conditions
 import ./desk { Desk }
+import ./hours { Hours }
 import ./records { Entry, Explanation, Night, Notes, Stamp }
 import ./roles { rank }
 import ./rulebook { are_listed, are_same_ticks, had_been_seen }
 import ./state { stamp, State }
 
+// A form has a row for every condition, in order, even for one that's unticked. If a colleague's
+// untick removed the row, a half-written log that had changed its hours couldn't be reopened.
+pub type Ticks = List<Tick> where every i in 1..it.size { it[i - 1].condition < it[i].condition }
+
 // A night's entry, and the reason for any recurrences that it strikes out. That's asked afresh of
 // each correction, and is here so that it stays on the device with the rest of a half-written log.
-pub data LogForm {
-  conditions: List<Int> = [],
-  spans: List<TypedSpan> = [],
-  came_back: List<Int> = [],
-  notes: Notes = "",
-  reason: Notes = "",
-}
+pub data LogForm { ticks: Ticks, came_back: List<Int> = [], notes: Notes = "", reason: Notes = "" }
 
-fn form_for(date: Date, saved: Entry) -> LogForm {
-  claim result.without_hours() == Entry { ..saved, hours: [] }
+fn form_for(db: State, date: Date, saved: Entry) -> LogForm {
+  claim result.came_back == saved.came_back and result.notes == saved.notes
+  claim if are_listed(db, saved.conditions) {
+    are_same_ticks(result.without_hours().conditions, saved.conditions)
+  }
 
+  ids = db.conditions.all().keys()
   LogForm {
-    conditions: saved.conditions,
-    spans: clock_spans.for_form(date, saved.hours),
+    ticks: ids.map(id => clock_spans.for_form(date, saved.conditions, saved.hours, id)),
     came_back: saved.came_back,
     notes: saved.notes,
   }
@@ -35,18 +37,33 @@ fn form_for(date: Date, saved: Entry) -> LogForm {
 
 fn LogForm.without_hours(self) -> Entry {
   claim succeeds and result.hours.is_empty()
-  claim result.conditions == @conditions
-    and result.came_back == @came_back
-    and result.notes == @notes
+  claim result.came_back == @came_back and result.notes == @notes
+  claim every id: Int {
+    result.conditions.has(id)
+      == any tick in @ticks { tick.condition == id and tick.spans is not none }
+  }
 
-  Entry { conditions: @conditions, came_back: @came_back, notes: @notes }
+  ticked = @ticks.filter(tick => tick.spans is not none).map(tick => tick.condition)
+  Entry { conditions: ticked, came_back: @came_back, notes: @notes }
+}
+
+spec fn are_fair(date: Date, ticks: [Tick]) -> Bool {
+  every tick in ticks {
+    if tick.spans is some(spans) { clock_spans.are_fair(date, spans) }
+  }
+}
+
+spec fn are_as_typed(saved: Hours, date: Date, ticks: [Tick]) -> Bool {
+  every tick in ticks {
+    if tick.spans is some(spans) { clock_spans.is_as_typed(saved, date, tick.condition, spans) }
+  }
 }
 
 // What the form begins from, which is blank for a night that hasn't been logged.
 export query entry(user: User, db: State, now: Now, date: Date) -> LogForm {
   access.permit(user.role, :log_night)
   check_begun(calendar.begins(date), now)
-  form_for(date, saved_entry(db, date))
+  form_for(db, date, saved_entry(db, date))
 }
 
 // Whether saving the form now would leave the night still to be signed off.
@@ -78,25 +95,23 @@ export query still_needed(user: User, db: State, now: Now, date: Date) -> List<I
 
 export mutation save(edit db: State, edit tx: Tx, date: Date, change: Edit<LogForm>) -> LogForm {
   spec was = saved_entry(old db, date)
-  claim if change.over(form_for(date, was)) returns typed {
+  claim if change.over(form_for(old db, date, was)) returns typed {
     succeeds
         == (tx.role == rank(:operator)
           and can_be_logged(old db, date, typed.without_hours(), tx.now)
-          and clock_spans.are_fair(date, typed.conditions, typed.spans)
+          and are_fair(date, typed.ticks)
           and may_strike(old db, tx.user_id, was, typed))
       and if succeeds {
         is_logged(db, date, typed.without_hours(), is_partial: false)
       }
   }
 
-  claim if succeeds and change.over(form_for(date, was)) returns typed {
-    every id in typed.conditions {
-      clock_spans.is_as_typed(saved_entry(db, date).hours, date, id, typed.spans)
-    }
+  claim if succeeds and change.over(form_for(old db, date, was)) returns typed {
+    are_as_typed(saved_entry(db, date).hours, date, typed.ticks)
   }
 
   // The reason that was typed is the one on record.
-  claim if succeeds and change.over(form_for(date, was)) returns typed {
+  claim if succeeds and change.over(form_for(old db, date, was)) returns typed {
     every number in was.came_back {
       typed.came_back.has(number) or db.nights.row(date)?.reason == typed.reason
     }
@@ -111,39 +126,54 @@ export mutation save(edit db: State, edit tx: Tx, date: Date, change: Edit<LogFo
 
   // A screen that's behind saves nothing.
   claim if succeeds {
-    change.over(form_for(date, was)) returns _ and changes_only(old db, db, date)
+    change.over(form_for(old db, date, was)) returns _ and changes_only(old db, db, date)
   }
 
   access.permit(tx.role, :log_night)
   saved = saved_entry(db, date)
-  typed = change.over(form_for(date, saved))
+  typed = change.over(form_for(db, date, saved))
   check_begun(calendar.begins(date), tx.now)
   reason = reason_to_strike(db, tx.user_id, saved, typed)
   signed_off = if tx.now < calendar.sign_off_opens(date) { none } else { some(stamp(tx)) }
-  corrected = with_hours(db, date, typed)
+  corrected = with_hours(date, typed)
   prove can_be_logged(db, date, corrected, tx.now)
     == can_be_logged(db, date, typed.without_hours(), tx.now)
-  form_for(
-    date,
-    write(edit db, tx, date, corrected, signed_off, reason, is_partial: false, is_timed: true),
-  )
+  written =
+    write(edit db, tx, date, corrected, signed_off, reason, is_partial: false, is_timed: true)
+  form_for(db, date, written)
 }
 
-fn with_hours(db: State, date: Date, typed: LogForm) -> Entry {
-  claim succeeds
-    == (are_listed(db, typed.conditions)
-      and clock_spans.are_fair(date, typed.conditions, typed.spans))
+fn with_hours(date: Date, typed: LogForm) -> Entry {
+  claim succeeds == are_fair(date, typed.ticks)
   claim if succeeds {
-    result.conditions == typed.conditions
+    result.conditions == typed.without_hours().conditions
       and result.came_back == typed.came_back
       and result.notes == typed.notes
-      and every id in typed.conditions {
-        clock_spans.is_as_typed(result.hours, date, id, typed.spans)
-      }
+      and are_as_typed(result.hours, date, typed.ticks)
   }
 
-  hours = clock_spans.checked(date, conditions.checked(db, typed.conditions), typed.spans)
+  proof earlier_ticks_are_others(typed.ticks)
+  var hours = Hours()
+  for i, tick in typed.ticks {
+    invariant are_fair(date, typed.ticks[..i]) and are_as_typed(hours, date, typed.ticks[..i])
+    invariant every it in hours {
+      any done in typed.ticks[..i] { done.condition == it.condition and done.spans is not none }
+    }
+
+    spans = tick.spans else continue
+    hours.append(clock_spans.checked(date, tick.condition, spans, "ticks[{i}].spans"))
+  }
+
   Entry { ..typed.without_hours(), hours }
+}
+
+proof fn earlier_ticks_are_others(ticks: [Tick]) {
+  require every i in 1..ticks.size { ticks[i - 1].condition < ticks[i].condition }
+  claim every j in 0..ticks.size {
+    every i in 0..j { ticks[i].condition < ticks[j].condition }
+  }
+
+  if ticks.size > 1 { earlier_ticks_are_others(ticks[..ticks.size - 1]) }
 }
 
 // Returns none if the form strikes out no recurrence.

@@ -2,7 +2,7 @@ import tasks
 import test_tabs { css, role }
 import server/scenarios
 import ./account { signed_in }
-import ./crew { cold, log, march, on_duty, repair, report, summary, wait_until, wind }
+import ./crew { cold, form, log, march, on_duty, repair, report, summary, wait_until, wind }
 import ./faults
 import ./main { play }
 import ./nights
@@ -67,7 +67,7 @@ test "nobody but an operator can log a night or correct one" with scenarios {
   play(() => {
     ((olga, _), (other, _)) = (on_duty(), invited("zed", each(:engineer, :admin, :viewer)))
     if each(false, true) { log(olga, 0, []) }
-    saving = Server.night_log.save(march(0), Edit.of(LogForm {}, LogForm { conditions: [cold] }))
+    saving = Server.night_log.save(march(0), Edit.of(form([]), form([cold])))
     recurring = Server.night_log.add_recurrence(march(0), report(olga, "Dome sticks", [cold]))
     expect other.send(recurring) fails e and e.kind is :forbidden
     expect other.send(saving) fails e
@@ -80,7 +80,7 @@ test "a log is refused if it couldn't be true" with scenarios {
     (olga, _) = on_duty()
     dome = report(olga, "Dome sticks", [cold])
     for date in [march(1), Date { year: 9999, month: 12, day: 31 }] {
-      expect olga.send(Server.night_log.save(date, Edit.of(LogForm {}, LogForm {}))) fails e
+      expect olga.send(Server.night_log.save(date, Edit.of(form([]), form([])))) fails e
         and e.message.contains("That night hasn't begun.")
     }
 
@@ -112,7 +112,7 @@ test "a correction is saved once, even if the server crashes or its disk fails" 
     (olga, _) = on_duty()
     log(olga, 0, [cold])
     same_call = olga.with_header("idempotency-key", "correction")
-    (was, corrected) = (LogForm { conditions: [cold] }, LogForm { conditions: [wind] })
+    (was, corrected) = (form([cold]), form([wind]))
     correcting = Server.night_log.save(march(0), Edit.of(was, corrected))
     _ = simulate(() => same_call.post_call(correcting))
     _ = same_call.send(correcting)
@@ -170,9 +170,7 @@ test "of a sign-off and a recurrence at the same moment, neither is lost unnotic
         return pia.post_call(Server.night_log.add_recurrence(march(0), dome))
       }
 
-      olga.post_call(
-        Server.night_log.save(march(0), Edit.of(LogForm {}, LogForm { conditions: [cold] }))
-      )
+      olga.post_call(Server.night_log.save(march(0), Edit.of(form([]), form([cold]))))
     }))
 
     expect olga.send(Server.night_log.entry(march(0))).came_back == [dome]
@@ -201,8 +199,7 @@ test "one reason covers a save's strike-outs, and no later one's" with scenarios
       came_back: [2, 3],
       reason: each("", " \n", "\u{a0}\u{200b}"),
     ) fails e and e.message == "Give a reason for striking out a recurrence."
-    expect olga.send(Server.night_log.entry(march(0)))
-      == LogForm { conditions: [cold], came_back: [1, 2] }
+    expect olga.send(Server.night_log.entry(march(0))) == form([cold], came_back: [1, 2])
 
     longest = Notes.of("ñ".repeat(4_000)) else panic("that fits")
     log(olga, 0, [cold], came_back: [3], reason: longest)
@@ -334,10 +331,9 @@ test "an operator can't unknowingly save over a colleague's recurrence" with sce
     tab.click("Save the log")
     expect tab.address() == "/nights/2027-03-01/log" and tab.is_checked("F-1 Dome sticks came back")
     tab.click("Save the log")
-    expect olga.send(Server.night_log.entry(march(1)))
-      == LogForm { conditions: [cold], came_back: [dome] }
+    expect olga.send(Server.night_log.entry(march(1))) == form([cold], came_back: [dome])
 
-    stale = Edit.of(LogForm {}, LogForm { conditions: [cold] })
+    stale = Edit.of(form([]), form([cold]))
     expect pia.send(Server.night_log.save(march(1), stale)) fails e
       and e.code == "changed_elsewhere"
   })
@@ -366,8 +362,7 @@ test "a closed fault is reopened from its own screen, and the rest of the log st
     tab.click("It came back")
     tab.click("Log it")
     tab.click("Save the log")
-    expect olga.send(Server.night_log.entry(march(4)))
-      == LogForm { conditions: [cold], came_back: [1, guider] }
+    expect olga.send(Server.night_log.entry(march(4))) == form([cold], came_back: [1, guider])
     tab.click("F-1 Dome sticks")
     expect tab.is_visible("The repair didn't hold")
   })
@@ -468,8 +463,7 @@ test "a half-written log is still there after a look at the plan" with scenarios
     tab = olga.open_tab("/nights/2027-02-28/log")
     for label in ["Deep cold", "F-1 Dome sticks came back"] { tab.click(label) }
     for label in ["Tonight", "Log tonight", "Save the log"] { tab.click(label) }
-    expect olga.send(Server.night_log.entry(march(0)))
-      == LogForm { conditions: [cold], came_back: [1] }
+    expect olga.send(Server.night_log.entry(march(0))) == form([cold], came_back: [1])
   })
 }
 

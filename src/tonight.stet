@@ -9,7 +9,7 @@ import ../share/vocabulary { nights_to_close, Prospect }
 import ./access
 import ./account { Byline }
 import ./calendar
-import ./clock_spans { ShownSpan, TypedSpan }
+import ./clock_spans { ShownSpan, Tick, TypedHours }
 import ./conditions { Condition }
 import ./desk { Desk, Summary }
 import ./hours { Hours, is_longest, is_unbroken, lasted, Span }
@@ -95,7 +95,7 @@ pub data Plan {
   date: Date,
   has_begun: Bool,
   expected: List<Int>,
-  spans: List<TypedSpan>,
+  ticks: List<Tick>,  // the expected conditions with their hours
   expected_by: Byline?,
   waiting: List<Outlook>,    // with the nearest to closing first
   to_repair: List<Summary>,  // with the reopened ones first
@@ -147,7 +147,7 @@ export query plan(_user: User, db: State, now: Now) -> Plan {
     date,
     has_begun: calendar.begins(date) <= now,
     expected,
-    spans: clock_spans.for_form(date, when),
+    ticks: expected.map(id => clock_spans.for_form(date, expected, when, id)),
     expected_by: forecast.map(it => account.byline(db, it.signed)),
     waiting: outlooks,
     to_repair: faults.filter(fault => fault.stage is :reopened)
@@ -186,19 +186,18 @@ export mutation set_expected(
 
   access.permit(tx.role, :forecast)
   check_tonight(date, tx.now)
-  var ticked = (db.forecasts.get(date)?.conditions else []).filter(id => id != condition)
-  if is_expected { ticked.push(condition) }
   kept = expected_hours(db, date).filter(it => is_expected or it.condition != condition)
   db.forecasts.put(date, Forecast {
-    conditions: conditions.checked(db, ticked),
+    conditions: with_tick(db, date, condition, is_expected),
     signed: stamp(tx),
     hours: kept,
   })
 }
 
-pub data HoursForm { spans: List<TypedSpan> = [] }
+pub data HoursForm { spans: TypedHours }
 
-// This too takes one condition at a time.
+// This too takes one condition at a time. It saves the tick with the hours, since an operator may
+// choose to keep hers after a colleague has unticked the condition.
 export mutation set_hours(
   edit db: State,
   edit tx: Tx,
@@ -208,38 +207,58 @@ export mutation set_hours(
 ) -> HoursForm {
   spec was = (old db).forecasts.row(date)?.conditions else []
   claim if change.over(hours_form(old db, date, condition)) returns typed {
-    succeeds
+    if rulebook.are_listed(old db, was + [condition]) {
+      succeeds
         == (tx.role == rank(:operator)
           and date == calendar.tonight(tx.now)
-          and was.has(condition)
-          and clock_spans.are_fair(date, [condition], typed.spans))
-      and if succeeds {
-        clock_spans.is_as_typed(expected_hours(db, date), date, condition, typed.spans)
+          and clock_spans.are_fair(date, typed.spans else []))
+    }
+  }
+
+  claim if succeeds {
+    change.over(hours_form(old db, date, condition)) returns typed
+      and clock_spans.is_as_typed(expected_hours(db, date), date, condition, typed.spans else [])
+      and db.forecasts.row(date) is some(forecast)
+      and every id: Int {
+        forecast.conditions.has(id)
+          == if id == condition { typed.spans is not none } else { was.has(id) }
       }
   }
 
   claim if succeeds {
-    change.over(hours_form(old db, date, condition)) returns _
-      and db.forecasts.row(date)?.conditions == was
-      and others_hours(db, date, condition) == others_hours(old db, date, condition)
+    others_hours(db, date, condition) == others_hours(old db, date, condition)
   }
 
   claim identical(db, State { ..old db, forecasts: db.forecasts })
 
   access.permit(tx.role, :forecast)
   check_tonight(date, tx.now)
-  ticked = db.forecasts.get(date)?.conditions else []
-  if not ticked.has(condition) { fail calls.invalid("Tick that condition as expected first.") }
   typed = change.over(hours_form(db, date, condition))
-  changed = others_hours(db, date, condition) + clock_spans.checked(date, [condition], typed.spans)
-  db.forecasts.put(date, Forecast { conditions: ticked, signed: stamp(tx), hours: changed })
+  own_hours = clock_spans.checked(date, condition, typed.spans else [], "spans")
+  db.forecasts.put(date, Forecast {
+    conditions: with_tick(db, date, condition, typed.spans is not none),
+    signed: stamp(tx),
+    hours: others_hours(db, date, condition) + own_hours,
+  })
+
   hours_form(db, date, condition)
+}
+
+// The conditions that are expected once this one has been ticked or unticked.
+fn with_tick(db: State, date: Date, condition: Int, is_expected: Bool) -> List<Int> {
+  var ticked = expected_conditions(db, date).filter(id => id != condition)
+  if is_expected { ticked.push(condition) }
+  conditions.checked(db, ticked)
 }
 
 fn check_tonight(date: Date, now: Moment) {
   if date != calendar.tonight(now) {
     fail calls.invalid("That plan is for another night. Tick what's expected tonight instead.")
   }
+}
+
+fn expected_conditions(db: State, date: Date) -> List<Int> {
+  db.forecasts.get(date)?.conditions else []
 }
 
 fn expected_hours(db: State, date: Date) -> Hours { db.forecasts.get(date)?.hours else [] }
@@ -249,8 +268,9 @@ fn others_hours(db: State, date: Date, condition: Int) -> Hours {
 }
 
 fn hours_form(db: State, date: Date, condition: Int) -> HoursForm {
-  rows = clock_spans.for_form(date, expected_hours(db, date))
-  HoursForm { spans: rows.filter(row => row.condition == condition) }
+  tick =
+    clock_spans.for_form(date, expected_conditions(db, date), expected_hours(db, date), condition)
+  HoursForm { spans: tick.spans }
 }
 
 fn outlook(

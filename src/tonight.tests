@@ -51,15 +51,19 @@ test "what's expected proves nothing, and lasts only until dawn" with scenarios 
   })
 }
 
+const all_night = HoursForm { spans: some([]) }
+
 fn expected_spans(reader: TestClient) -> List<(Int, Text)> {
-  clock_spans.as_text(reader.send(Server.tonight.plan()).spans).sorted()
+  clock_spans.as_text(reader.send(Server.tonight.plan()).ticks).sorted()
 }
 
 test "expected hours are joined and checked as logged ones are, and go with their tick"
     with scenarios {
   play(() => {
     (olga, ed) = on_duty()
-    expect crew.expect_hours(olga, 0, cold, ["22:00–23:00"]) fails e and e.kind is :invalid
+    unseen_untick = Edit.of(all_night, HoursForm { spans: crew.typed_spans(["22:00–23:00"]) })
+    expect olga.send(Server.tonight.set_hours(cold, march(0), unseen_untick)) fails e
+      and e.code == "changed_elsewhere"
     crew.forecast(olga, 0, [cold, wind])
     crew.expect_hours(olga, 0, cold, ["23:00–01:00", "22:00–23:00"])
     crew.expect_hours(olga, 0, wind, ["03:00–04:00"])
@@ -85,7 +89,7 @@ test "of two operators who give hours at once, neither undoes the other" with sc
     crew.forecast(operators[0], 0, [cold, wind])
     typed: List<(Int, Text)> = [(cold, "20:00–21:00"), (each(cold, wind), "03:00–04:00")]
     replies = simulate(only: [], () => tasks.map_index(2, i => {
-      change = Edit.of(HoursForm {}, HoursForm { spans: crew.typed_spans(typed[i..i + 1]) })
+      change = Edit.of(all_night, HoursForm { spans: crew.typed_spans([typed[i].1]) })
       operators[i].post_call(Server.tonight.set_hours(typed[i].0, march(0), change))
     }))
 

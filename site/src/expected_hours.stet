@@ -8,32 +8,44 @@ import ../../src/tonight { HoursForm, Plan }
 import ./labels { hours_text }
 import ./span_fields { HoursHint, SpanFields }
 
-pub view ExpectedHours(plan: Plan, condition: Condition, may_change: Bool) {
-  var is_editing = false
-  live saved = HoursForm { spans: plan.spans.filter(row => row.condition == condition.id) }
+// The form is outside the list, so that it stays open if a colleague unticks its condition.
+pub view ExpectedHours(plan: Plan, catalog: [Condition], may_change: Bool) {
+  var editing_id: Int? = none
 
-  <li>
-    <div>
-      {condition.name}<small>{hours_text(@saved.spans.map(row => (row.from, row.to)))}</small>
-    </div>
-    if may_change {
-      <button
-        class="ghost small"
-        aria-label="Set the hours of {condition.name}"
-        on.click={@is_editing = true}
-      >
-        <Icon name={icons.clock}/>"Hours"
-      </button>
-    }
-    if @is_editing {
-      <HoursDialog
-        date={plan.date}
-        condition={condition}
-        saved={@saved}
-        on.close={@is_editing = false}
-      />
-    }
-  </li>
+  if not plan.expected.is_empty() {
+    <ul class="list" aria-label="Hours">
+      for condition in catalog {
+        spans = form_for(plan, condition).spans else continue
+
+        <li>
+          <div>
+            {condition.name}<small>{hours_text(spans.map(row => (row.from, row.to)))}</small>
+          </div>
+          if may_change {
+            <button
+              class="ghost small"
+              aria-label="Set the hours of {condition.name}"
+              on.click={@editing_id = condition.id}
+            >
+              <Icon name={icons.clock}/>"Hours"
+            </button>
+          }
+        </li>
+      }
+    </ul>
+  }
+  for condition in catalog if condition.id == @editing_id {
+    <HoursDialog
+      date={plan.date}
+      condition={condition}
+      saved={form_for(plan, condition)}
+      on.close={@editing_id = none}
+    />
+  }
+}
+
+fn form_for(plan: Plan, condition: Condition) -> HoursForm {
+  HoursForm { spans: plan.ticks.first_where(tick => tick.condition == condition.id)?.spans }
 }
 
 view HoursDialog(date: Date, condition: Condition, saved: HoursForm, on.close) {
@@ -50,7 +62,11 @@ view HoursDialog(date: Date, condition: Condition, saved: HoursForm, on.close) {
     >
       <h2>"When is it expected?"</h2>
       <HoursHint/>
-      <SpanFields spans={edit @draft.spans} condition={condition}/>
+      if @draft.spans.is_on() {
+        <SpanFields spans={edit @draft.spans} condition={condition}/>
+      } else {
+        <p class="alert warning">"{condition.name} is no longer expected."</p>
+      }
       <footer>
         <button type="button" on.click={on.close()}>"Cancel"</button>
         <button class="primary">"Save the hours"</button>

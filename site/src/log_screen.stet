@@ -26,16 +26,15 @@ view LogScreen(date: Date) at "/nights/{date}/log" in Shell {
   live known = @all_faults.filter(fault => fault.first_seen <= date)
   var draft = Draft.of(@entry)
   var search = ""
-  live ticked = @draft.conditions.value() else []
-  live in_use = @entry.conditions + @ticked + awaited(@known) + @still_needed
+  live saved_ticks = @entry.ticks.filter(tick => tick.spans is not none).map(tick => tick.condition)
+  live ticked =
+    @draft.ticks.filter(tick => tick.spans.is_on()).filter_map(tick => tick.condition.value())
+  live in_use = @saved_ticks + @ticked + awaited(@known) + @still_needed
   live is_striking =
     @entry.came_back.any(number => not (@draft.came_back.value() else []).has(number))
 
-  // An unticked condition keeps its spans in case that was a slip, but a half-typed one would stop
-  // the form from out of sight.
-  fn drop_unfinished_spans(id: Int) {
-    @draft.spans.retain(row => row.condition.value() != id or row.value() is not none)
-  }
+  // An unticked condition keeps its spans in case that was a slip, but only the finished ones.
+  fn drop_unfinished_spans(i: Int) { @draft.ticks[i].spans.retain(row => row.value() is not none) }
 
   <title>"Log the night of {locale.date(date)}"</title>
   <main class="flow narrow">
@@ -63,17 +62,19 @@ view LogScreen(date: Date) at "/nights/{date}/log" in Shell {
         </p>
         <ConditionPicker catalog={@catalog} in_use={@in_use}>
           view checkbox(condition) {
-            <input
-              type="checkbox"
-              checked={edit @draft.conditions}
-              value={condition.id}
-              on.change={drop_unfinished_spans(condition.id)}
-            />
+            if @draft.ticks.find_where(tick => tick.condition.value() == condition.id) is some(i) {
+              <input
+                type="checkbox"
+                checked={edit @draft.ticks[i].spans}
+                on.change={if checked { drop_unfinished_spans(i) }}
+              />
+            }
           }
         </ConditionPicker>
         <HoursHint/>
         for condition in @catalog if @ticked.has(condition.id) {
-          <SpanFields spans={edit @draft.spans} condition={condition}/>
+          i = @draft.ticks.find_where(tick => tick.condition.value() == condition.id) else continue
+          <SpanFields spans={edit @draft.ticks[i].spans} condition={condition}/>
         }
       </fieldset>
       <Recurrences

@@ -1,7 +1,7 @@
 // The fields that give one condition its hours.
 import editing { Draft }
 import icons { Icon }
-import ../../src/clock_spans { TypedSpan }
+import ../../src/clock_spans { TypedHours }
 import ../../src/conditions { Condition }
 
 pub view HoursHint() {
@@ -10,23 +10,13 @@ pub view HoursHint() {
   </p>
 }
 
-// `spans` may have other conditions' rows too.
-pub view SpanFields(edit spans: Draft<List<TypedSpan>>, condition: Condition) {
-  fn add_span() {
-    edit row = @spans.add()
-    row.id.set(Random.below(1 << 50))
-    row.condition.set(condition.id)
-  }
-
-  <div class="hours" role="group" aria-label="Hours of {condition.name}">
+pub view SpanFields(edit spans: Draft<TypedHours>, condition: Condition) {
+  <div class="hours" role="group" aria-label="Hours of {condition.name}" form-part={edit @spans}>
     <strong>{condition.name}</strong>
     <div class="spans">
-      if not @spans.any(row => row.condition.value() == condition.id) {
-        <span class="muted">"All night"</span>
-      }
-      for i, row in @spans if row.condition.value() == condition.id {
-        place = 1 + @spans[..i].count(other => other.condition.value() == condition.id)
-        name = "{condition.name}, span {place}"
+      if @spans.is_empty() { <span class="muted">"All night"</span> }
+      for i, row in @spans key row.id.text() {
+        name = "{condition.name}, span {i + 1}"
 
         <div class="span">
           <input type="time" aria-label="{name}, from" value={edit @spans[i].from} required/>
@@ -47,7 +37,7 @@ pub view SpanFields(edit spans: Draft<List<TypedSpan>>, condition: Condition) {
       type="button"
       class="ghost small"
       aria-label="Add a span to {condition.name}"
-      on.click={add_span()}
+      on.click={@spans.add().id.set(Random.below(1 << 50))}
     >
       <Icon name={icons.plus}/>"Add a span"
     </button>

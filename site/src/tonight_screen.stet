@@ -98,13 +98,7 @@ view Expected(plan: Plan, catalog: [Condition], may_change: Bool) {
         <ExpectedBox plan={plan} id={condition.id} disabled={not may_change}/>
       }
     </ConditionPicker>
-    if not plan.expected.is_empty() {
-      <ul class="list" aria-label="Hours">
-        for condition in catalog if plan.expected.has(condition.id) {
-          <ExpectedHours plan={plan} condition={condition} may_change={may_change}/>
-        }
-      </ul>
-    }
+    <ExpectedHours key="{plan.date}" plan={plan} catalog={catalog} may_change={may_change}/>
     if plan.expected_by is some(by) {
       <Signature by={by}/>
     } else {
