@@ -107,3 +107,50 @@ test "case 3: a span that's shortened twice ends as one of the two" with scenari
     expect is_asked and saved_spans(team.olga, 3) == [(cold, kept)]
   })
 }
+
+// ## Searching for a fault
+
+const search = "Any other known fault"
+
+fn offered(tab: BrowserTab) -> List<Text> { tab.texts(css("[role=option]")) }
+
+fn Crew.came_back(self, day: Int) -> List<Int> {
+  (@ed.send(Server.nights.one(march(day))).logged?.came_back else []).map(it => it.number)
+}
+
+fn with_twenty_faults() -> Crew {
+  team = Crew()
+  for _ in 2..=20 { _ = report(team.olga, "Guider drifts", [wind]) }
+  team
+}
+
+test "case 4: searching for F-1 ticks F-1, and nothing else" with scenarios, test_tabs {
+  play(() => {
+    team = with_twenty_faults()
+    tab = team.olga.open_tab(night_3)
+    tab.click("Deep cold")
+    tab.type(search, "F-1")
+    tab.press("enter")
+    expect tab.is_checked("F-1 Dome shutter stalls came back")
+    expect not tab.has_text(css("form"), "Guider drifts")
+
+    tab.type(search, "shutter")
+    expect offered(tab) == ["F-1 Dome shutter stalls"]
+    tab.press("enter")
+    expect tab.is_checked("F-1 Dome shutter stalls came back")
+    tab.click("Save the log")
+    expect team.came_back(3) == [1] and team.standing(1).0 is :reopened
+  })
+}
+
+test "case 4: in a withdrawal, a number offers its fault alone, or nothing"
+    with scenarios, test_tabs {
+  play(() => {
+    tab = with_twenty_faults().olga.open_tab("/faults/2")
+    tab.click("Withdraw")
+    tab.type("Duplicate of (optional)", "f-1")
+    expect offered(tab) == ["F-1 Dome shutter stalls"]
+    tab.type("Duplicate of (optional)", "F-2")
+    expect offered(tab).is_empty()
+  })
+}
