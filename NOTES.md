@@ -62,7 +62,8 @@
 - A condition's tick and hours go together. If two operators change one night's log or expected hours, each condition ends as one of them had it, and if both changed it, the later is asked whose to keep. Keeping hers ticks it again if he unticked it.
 - A log that's open when a condition is added to the list is stopped once at its next save, as it is after a colleague's save.
 - A half-written log, report or amendment stays on the device, even through a sign-out, until it's saved, canceled or discarded.
-- A log isn't saved while there are words in its search for a fault.
+- A log isn't saved while there are words in its search for a fault. That search also finds the faults that have a box, and picking one ticks it.
+- In either search, a fault's number, typed as "F-1" or "f-1", offers that fault alone, or nothing if it can't be chosen. In a withdrawal, a fault that was first seen later is still found by its title, and the form says why it can't be chosen.
 - A fault has at least one condition, and a test length of 1 to 720 whole minutes, which starts at 60 in the report's form.
 - A night needs the fault's present conditions and those that it had when the night began, all together in one stretch, for the greater of the two lengths. Separate stretches don't add up.
 - No two conditions have the same name, ignoring case, any kind of space and invisible characters.

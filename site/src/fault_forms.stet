@@ -4,7 +4,6 @@ import editing { Draft }
 import icons { Icon }
 import locale
 import router
-import text_search
 import time { Date }
 import widgets/combobox { SelectField }
 import widgets/dialog
@@ -15,6 +14,7 @@ import ../../src/night_log
 import ../../src/records { Explanation }
 import ../../src/repairs
 import ../../src/reports
+import ./fault_search
 import ./labels { option_for, too_early_to_reopen }
 
 // A repair starts the count again, so it's refused if the fault has changed since it was shown.
@@ -81,9 +81,6 @@ data Withdrawing { reason: Explanation, duplicate_of: Text? }
 view WithdrawForm(fault: Summary, on.cancel) {
   live decision = calls.deciding_on(fault)
   live all_faults = Server.faults.all()
-  live others = @all_faults.map(
-    all => all.filter(it => it.number != fault.number and it.stage is not :withdrawn)
-  )
   var draft = Draft<Withdrawing>.blank()
   var search = ""
   live original =
@@ -108,9 +105,7 @@ view WithdrawForm(fault: Summary, on.cancel) {
         id="duplicate-of"
         value={edit @draft.duplicate_of}
         placeholder="Search by title or number"
-        options={@others.map(
-          all => all.map(option_for).filter(it => text_search.contains(it.label, @search))
-        )}
+        options={@all_faults.map(all => all.filter(it => is_offered(it, fault, @search)).map(option_for))}
         not_an_option="Pick a fault, or clear the search."
         on.search={@search = value}
       />
@@ -123,6 +118,15 @@ view WithdrawForm(fault: Summary, on.cancel) {
       <button class="danger">"Withdraw report"</button>
     </footer>
   </form>
+}
+
+// A fault that was first seen later can't be chosen. Its title still finds it, so that the form can
+// say why.
+fn is_offered(original: Summary, duplicate: Summary, words: Str) -> Bool {
+  original.number != duplicate.number
+    and original.stage is not :withdrawn
+    and (original.first_seen <= duplicate.first_seen or not fault_search.is_number(words))
+    and fault_search.finds(words, original)
 }
 
 view WhatIsLogged(original: Summary, night: Date) {

@@ -4,7 +4,6 @@ import drafts
 import editing { Draft }
 import locale
 import router
-import text_search
 import time { Date }
 import widgets/combobox { MultiSelect, Option }
 import ../../src/conditions
@@ -12,6 +11,7 @@ import ../../src/desk { Summary }
 import ../../src/faults
 import ../../src/night_log
 import ./condition_picker { awaited, ConditionPicker }
+import ./fault_search
 import ./labels { ConditionTags, option_for, too_early_to_reopen }
 import ./layout { Shell }
 import ./span_fields { HoursHint, SpanFields }
@@ -143,7 +143,7 @@ fn caution(fault: Summary, date: Date, is_ticked: Bool, was_saved: Bool) -> Text
 }
 
 // The repairs that await proof each get a box, so that none is passed over. There may be hundreds
-// of other faults, so those are found by typing.
+// of other faults, so those are found by typing. The search finds the ones with boxes too.
 view Recurrences(
   edit came_back: Draft<List<Int>>,
   edit search: Text,
@@ -154,9 +154,10 @@ view Recurrences(
   live boxed = known.filter(fault => fault.stage is :waiting or saved.has(fault.number))
   live others = known.filter(fault => not @boxed.any(it => it.number == fault.number))
 
-  fn choose_others(chosen: [Option]) {
+  fn choose(chosen: [Option]) {
     kept = @ticked.filter(number => @boxed.any(fault => fault.number == number))
-    @came_back.set(kept + chosen.filter_map(option => option.value.to_int()))
+    picked = chosen.filter_map(option => option.value.to_int())
+    @came_back.set(kept + picked.filter(number => not kept.has(number)))
   }
 
   <fieldset>
@@ -179,9 +180,9 @@ view Recurrences(
         id="other-faults"
         placeholder="Search by title or number"
         chosen={@others.filter(fault => @ticked.has(fault.number)).map(option_for)}
-        options={@others.map(option_for).filter(it => text_search.contains(it.label, @search))}
+        options={known.filter(fault => fault_search.finds(@search, fault)).map(option_for)}
         on.search={@search = value}
-        on.change={choose_others(value)}
+        on.change={choose(value)}
       />
     </div>
   </fieldset>
