@@ -4,9 +4,11 @@ import server/scenarios { TestClient }
 import ../share/vocabulary { Stage }
 import ./clock_spans { saved_spans }
 import ./crew { cold, log, march, report, wait_until, wind }
+import ./faults
 import ./main { play }
 import ./nights
 import ./people { invited }
+import ./reports { withdraw_as }
 
 type Crew { olga: TestClient, omar: TestClient, ed: TestClient }
 
@@ -152,5 +154,85 @@ test "case 4: in a withdrawal, a number offers its fault alone, or nothing"
     expect offered(tab) == ["F-1 Dome shutter stalls"]
     tab.type("Duplicate of (optional)", "F-2")
     expect offered(tab).is_empty()
+  })
+}
+
+// ## A sighting of a duplicate
+
+// F-2 was withdrawn before the repair, and night 3 has closed F-1. It's 07:00 on March 5.
+fn with_withdrawn_report(duplicate_of: Int?) -> Crew {
+  team = Crew.after(it => {
+    withdraw_as(it.omar, report(it.olga, "Shutter jams", [cold]), duplicate_of: duplicate_of)
+  })
+
+  log(team.olga, 3, [cold])
+  wait_until(5, 7)
+  expect team.standing(1) == (:closed, 3)
+  team
+}
+
+fn Crew.badge(self, number: Int) -> Text {
+  tab = @ed.open_tab("/faults/{number}")
+  [badge] = tab.texts(css("header .badge")) else panic("it has one")
+  tab.close()
+  badge
+}
+
+// Olga logs night 4 with a sighting of F-2. Returns what the form or the question said.
+fn Crew.sight_jams(self, is_by_search: Bool) -> Text {
+  tab = @olga.open_tab(if is_by_search { "/nights/2027-03-04/log" } else { "/faults/2" })
+  if is_by_search {
+    tab.type(search, "jams")
+    tab.click(css("[role=option]"))
+  } else {
+    tab.click("It came back")
+  }
+
+  said = tab.texts(css(if is_by_search { "form" } else { "dialog" })).join(" ")
+  if not is_by_search { tab.click("Log it") }
+  for label in ["Deep cold", "Save the log"] { tab.click(label) }
+  expect tab.address() == "/nights/2027-03-04"
+  said
+}
+
+test "case 5: a sighting of a duplicate reopens its fault" with scenarios, test_tabs {
+  play(() => {
+    team = with_withdrawn_report(1)
+    said = team.sight_jams(each(true, false))
+    expect team.came_back(4) == [1] and said.contains("F-1 Dome shutter stalls")
+    expect [1, 2].map(it => team.badge(it)) == ["Reopened", "Withdrawn, duplicate of F-1"]
+  })
+}
+
+test "case 5: a report that was withdrawn with no fault chosen is logged itself"
+    with scenarios, test_tabs {
+  play(() => {
+    team = with_withdrawn_report(none)
+    said = team.sight_jams(each(true, false))
+    expect team.came_back(4) == [2] and not said.contains("F-1")
+    expect [1, 2].map(it => team.badge(it)) == ["Closed", "Needs repair"]
+  })
+}
+
+test "case 6: a fault that became a duplicate after it was picked isn't logged"
+    with scenarios, test_tabs {
+  play(() => {
+    team = Crew()
+    _ = report(team.olga, "Shutter jams", [cold])
+    tab = team.olga.open_tab(night_3)
+    tab.click("Deep cold")
+    tab.type("Notes", "It jammed twice.")
+    tab.type(search, "jams")
+    tab.press("enter")
+    withdraw_as(team.omar, 2, duplicate_of: 1)
+    if each(false, true) { tab.reload() }
+    tab.click("Save the log")
+    expect team.came_back(3).is_empty()
+    expect tab.has_text(css(".form-error"), "F-1 Dome shutter stalls")
+
+    for label in ["Log F-1 in place of F-2", "Save the log"] { tab.click(label) }
+    expect team.came_back(3) == [1] and team.ticked(3) == [cold]
+    expect tab.is_visible("It jammed twice.")
+    expect [1, 2].map(it => team.badge(it)) == ["Reopened", "Withdrawn, duplicate of F-1"]
   })
 }
