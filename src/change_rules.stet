@@ -54,6 +54,15 @@ pub fn duplicates_come_back(before: State, after: State) -> Bool {
   })
 }
 
+pub fn duplicates_gain_no_recurrence(before: State, after: State) -> Bool {
+  after.nights.all_changes(before.nights, (_, was, is_now) => {
+    night = is_now else return true
+    night.entry.came_back.all(
+      number => was?.entry.came_back.has(number) == true or desk.duplicate_of(before, number) is none
+    )
+  })
+}
+
 pub fn engineers_repair(before: State, after: State, tx: Tx) -> Bool {
   after.repairs.all_changes(before.repairs, (_, was, is_now) => {
     tx.role == rank(:engineer) and was is none and is_now?.signed == stamp(tx)

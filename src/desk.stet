@@ -64,6 +64,15 @@ pub fn repairer(db: State, number: Int) -> Text? {
   db.repairs.all().under(number).to_list().last()?.1.signed.user_id
 }
 
+// The fault that a report is shown as a duplicate of.
+pub fn duplicate_of(db: State, number: Int) -> Int? {
+  claim result == rulebook.duplicate_of(db, number)
+
+  original = try db.withdrawals.get(number)?.duplicate_of
+  has_come_back = db.nights.all().values().any(night => night.entry.came_back.has(number))
+  if has_come_back or db.repairs.count_under(number) > 0 { none } else { original }
+}
+
 fn amendments(db: State, number: Int) -> List<Amendment> {
   claim every moment: Moment {
     result.first_where(it => it.at >= moment)?.had

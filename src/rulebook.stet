@@ -107,6 +107,12 @@ pub spec fn stage(db: State, number: Int, fault: Fault, now: Moment) -> Stage {
   if proof_count(db, number, fault, now) >= 3 { :closed } else { :waiting }
 }
 
+// The fault that a report is shown as a duplicate of.
+pub spec fn duplicate_of(db: State, number: Int) -> Int? {
+  if is_repaired(db, number) or has_ever_come_back(db, number) { return none }
+  db.withdrawals.row(number)?.duplicate_of
+}
+
 // ## What may be saved
 
 pub spec fn are_listed(db: State, ids: [Int]) -> Bool {

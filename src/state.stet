@@ -90,6 +90,12 @@ pub State is saved_state.Stored {
     )
     proved require kept_duplicates
 
+    kept_withdrawn = tx.keeps_rule(
+      "no new recurrence is logged against a report while it shows as a duplicate",
+      change_rules.duplicates_gain_no_recurrence(before, after),
+    )
+    proved require kept_withdrawn
+
     kept_repairs = tx.keeps_rule(
       "only engineers record a repair, and it's never backdated, changed or removed",
       change_rules.engineers_repair(before, after, tx),

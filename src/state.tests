@@ -307,6 +307,17 @@ test "a withdrawal as a duplicate is saved with its recurrence, on the night it 
   }).size == Int(came_back == 1)
 }
 
+test "no new recurrence is logged against a report while it shows as a duplicate" {
+  (original, has_come_back) = (each(none, some(1)), each(false, true))
+  var before = sample_state()
+  before.withdrawals.put(2, Withdrawal { ..withdrawal, duplicate_of: original })
+  if has_come_back { log(edit before, 1, Entry { came_back: [2] }) }
+  var after = copy before, tx = saved_state.fake_tx("ann", by_ann.at, rank(:operator))
+  log(edit after, 2, Entry { came_back: [2] })
+  saved_state.run_rules(before, after, edit tx)
+  expect (tx.broken_rule is none) == (original is none or has_come_back)
+}
+
 // ## Invariants
 
 fn log(edit db: State, day: Int, entry: Entry) {
