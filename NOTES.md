@@ -25,6 +25,7 @@
 19. A withdrawal as a duplicate and its recurrence are saved together, or neither is.
 20. Such a withdrawal changes nothing else in any night's log, and no third fault.
 21. No condition is saved with hours that no operator gave it.
+22. No new recurrence is logged against a report while it shows as a duplicate.
 
 | | Viewer | Operator | Engineer | Admin |
 |-|-|-|-|-|
@@ -75,10 +76,13 @@
 - Adding a condition to a fault, or lengthening its test, counts the nights since its latest repair afresh, which may undo its closing. Taking one off, or shortening the test, works only for nights that begin afterwards, so at 18:00 exactly it's too late for that night, and for that night's plan. The amendment's form explains this.
 - An earlier repair is judged by its own repairer, and by the conditions and length that the fault had when the next was recorded as well as when each night began.
 - A fault's history shows each amendment, and comments there can't be edited.
-- A report can be withdrawn only if the fault has no repair and no recurrence. If it's later logged as coming back, it needs a repair again, unless that log is corrected before anyone repairs it.
+- A report can be withdrawn only if the fault has no repair and no recurrence. If it was withdrawn with no fault chosen and is later logged as coming back, it needs a repair again, unless that log is corrected before anyone repairs it.
 - A withdrawal may name the fault that the report duplicates, which is then logged as coming back on the night when the duplicate was first seen, in that operator's name. The form says so beforehand, and names the night. If the log has that recurrence already, it gets no new version.
 - The fault that's chosen can't be the report itself, one that's shown as withdrawn, one that doesn't exist, or one that was first seen on a later night. Words in the form's search that aren't a fault stop the form.
 - A duplicate shows as "Withdrawn, duplicate of F-1" for as long as it's withdrawn. Both faults' histories link to the other for good, with who withdrew it, when and why, even if the recurrence is struck out.
+- While a report shows as a duplicate, picking it in the log or pressing "It came back" names the fault that it duplicates, and logs that one. If that's a duplicate too, it's followed until one isn't. A report that wasn't a duplicate after all is reported afresh.
+- A save that would add a duplicate's own recurrence is refused, and names the fault. If it became a duplicate after it was picked, the form offers to put that fault in its place.
+- A duplicate that an older log has coming back isn't shown as withdrawn, and is logged like any other fault, until all of its recurrences are struck out. If that leaves duplicates that lead round in a circle, none of them can be logged.
 - A history shows a recurrence in the name of whoever last changed what that night's log says. A duplicate's withdrawal doesn't count as such a change for the other faults that came back that night.
 - While a repair awaits proof, its fault's screen says from which night its conditions count, and for how many minutes.
 - A condition is never removed. A retired one leaves the forms, except where it's already ticked or a repair is waiting for it.

@@ -1,13 +1,19 @@
 // The owner's own cases of a log that has to say what the operator meant, and some around them.
+import calls { Seen }
+import tasks
 import test_tabs { BrowserTab, css }
 import server/scenarios { TestClient }
 import ../share/vocabulary { Stage }
+import ./account { signed_in }
 import ./clock_spans { saved_spans }
 import ./crew { cold, log, march, report, wait_until, wind }
 import ./faults
+import ./history { Event }
 import ./main { play }
+import ./night_log
 import ./nights
 import ./people { invited }
+import ./records { Title }
 import ./reports { withdraw_as }
 
 type Crew { olga: TestClient, omar: TestClient, ed: TestClient }
@@ -234,5 +240,119 @@ test "case 6: a fault that became a duplicate after it was picked isn't logged"
     expect team.came_back(3) == [1] and team.ticked(3) == [cold]
     expect tab.is_visible("It jammed twice.")
     expect [1, 2].map(it => team.badge(it)) == ["Reopened", "Withdrawn, duplicate of F-1"]
+  })
+}
+
+test "a duplicate of a duplicate is followed until one isn't" with scenarios, test_tabs {
+  play(() => {
+    team = Crew()
+    for title in ["Shutter jams", "Shutter is stuck"] {
+      _ = report(team.olga, Title.of(title) else panic("it fits"), [cold])
+    }
+
+    withdraw_as(team.omar, 2, duplicate_of: 3)
+    log(team.olga, 0, [], reason: "They're both F-1.")
+    withdraw_as(team.omar, 3, duplicate_of: 1)
+    wait_until(5, 7)
+    expect team.olga.send(Server.night_log.add_recurrence(march(4), 2)) fails e
+      and e.message
+        == "F-2 has been withdrawn as a duplicate. Log F-1 Dome shutter stalls in its place."
+
+    said = team.sight_jams(each(true, false))
+    expect team.came_back(4) == [1] and said.contains("F-1 Dome shutter stalls")
+    expect [1, 2, 3].map(it => team.badge(it))
+      == ["Reopened", "Withdrawn, duplicate of F-3", "Withdrawn, duplicate of F-1"]
+  })
+}
+
+test "a duplicate is offered with its fault's name, and picking both logs that once"
+    with scenarios, test_tabs {
+  play(() => {
+    team = with_withdrawn_report(1)
+    tab = team.olga.open_tab("/nights/2027-03-04/log")
+    tab.type(search, "F-1")
+    tab.press("enter")
+    tab.type(search, "F-2")
+    expect offered(tab) == ["F-2 Shutter jams (duplicate of F-1 Dome shutter stalls)"]
+    tab.press("enter")
+    tab.click("Save the log")
+    expect team.came_back(4) == [1]
+  })
+}
+
+test "of a sighting and a withdrawal as a duplicate at the same moment, only one is saved"
+    with scenarios {
+  play(() => {
+    team = Crew()
+    seen = Seen.of(crew.summary(team.ed, report(team.olga, "Shutter jams", [cold])))
+    replies = simulate(only: [], () => tasks.map_index(2, i => {
+      if i == 0 {
+        return team.olga.post_call(Server.night_log.add_recurrence(march(3), 2))
+      }
+
+      team.omar.post_call(Server.reports.withdraw(seen, "Same.", duplicate_of: 1))
+    }))
+
+    expect replies.map(reply => reply.status()).sorted() == [200, 400]
+    expect (team.came_back(3), team.standing(2).0)
+      == if replies[0].status() == 200 { ([2], Stage.open) } else { ([], Stage.withdrawn) }
+  })
+}
+
+// The last release that let a duplicate come back wrote these. F-2 was withdrawn as a duplicate of
+// F-1, and F-4 of F-3. Olga logged night 3 at 07:00, with F-2 and the note "Clear", and at 08:00
+// Omar pressed "It came back" on F-4. F-3's recurrence was struck out, and it was withdrawn as
+// F-4's duplicate.
+const old_state_0: [u8] = embed "../fixtures/duplicates_came_back/state.0"
+const old_state_1: [u8] = embed "../fixtures/duplicates_came_back/state.1"
+const old_state_end: [u8] = embed "../fixtures/duplicates_came_back/state.end"
+
+fn from_old_store() -> Crew {
+  wait_until(6, 12)  // Every scene makes the same idempotency keys, so the old ones must expire.
+  scenarios.kill()
+  scenarios.write_file("data/state.0", old_state_0)
+  scenarios.write_file("data/state.1", old_state_1)
+  scenarios.write_file("data/state.end", old_state_end)
+  scenarios.start([])
+  Crew { olga: signed_in("olga"), omar: signed_in("omar"), ed: signed_in("ed") }
+}
+
+fn Crew.history(self, number: Int) -> List<Event> { @ed.send(Server.faults.one(number)).history }
+
+test "case 6: a duplicate that the last release logged keeps its stage, and its log can be corrected"
+    with scenarios, test_tabs {
+  play(() => {
+    team = from_old_store()
+    stages: List<Text> = ["Closed", "Needs repair", "Withdrawn, duplicate of F-4", "Needs repair"]
+    expect [1, 2, 3, 4].map(it => team.badge(it)) == stages
+    expect team.history(1).any(it => it.what is :duplicated_by(_))
+    expect team.history(2).any(it => it.what is :withdrawn(some(_)))
+
+    tab = team.olga.open_tab(night_3)
+    tab.type("Notes", "Clear until 03:00")
+    tab.click("Save the log")
+    expect tab.is_visible("Clear until 03:00") and team.came_back(3) == [2, 4]
+    expect [1, 2, 3, 4].map(it => team.badge(it)) == stages
+
+    // It doesn't show as a duplicate, so it's logged itself.
+    _ = team.sight_jams(true)
+    expect team.came_back(4) == [2]
+  })
+}
+
+test "two old reports that end as each other's duplicate can only be reported afresh"
+    with scenarios, test_tabs {
+  play(() => {
+    team = from_old_store()
+    log(team.olga, 0, [], came_back: [1], reason: "No fan.")
+    log(team.olga, 3, [cold], came_back: [2], reason: "No fan.")
+    expect team.olga.send(Server.night_log.add_recurrence(march(4), 3)) fails e
+      and e.message.contains("report it afresh")
+
+    tab = team.olga.open_tab("/faults/4")
+    expect tab.is_visible("Withdrawn, duplicate of F-3") and not tab.is_visible("It came back")
+    tab.visit(night_3)
+    tab.type(search, "fan")
+    expect offered(tab).is_empty()
   })
 }

@@ -58,7 +58,8 @@ pub fn duplicates_gain_no_recurrence(before: State, after: State) -> Bool {
   after.nights.all_changes(before.nights, (_, was, is_now) => {
     night = is_now else return true
     night.entry.came_back.all(
-      number => was?.entry.came_back.has(number) == true or desk.duplicate_of(before, number) is none
+      number => was?.entry.came_back.has(number) == true
+        or desk.duplicate_of(before, number) is none
     )
   })
 }

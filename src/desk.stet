@@ -1,6 +1,7 @@
 // Brings the saved rows to the rule in proving.stet, and sums up each fault for the screens.
 import calls
 import time { Date }
+import ../share/sightings
 import ../share/vocabulary { Stage }
 import ./calendar
 import ./conditions { Condition }
@@ -71,6 +72,11 @@ pub fn duplicate_of(db: State, number: Int) -> Int? {
   original = try db.withdrawals.get(number)?.duplicate_of
   has_come_back = db.nights.all().values().any(night => night.entry.came_back.has(number))
   if has_come_back or db.repairs.count_under(number) > 0 { none } else { original }
+}
+
+// The fault that's logged when this one is seen.
+pub fn logged_as(db: State, number: Int) -> Int? {
+  sightings.logged_as(number, it => duplicate_of(db, it))
 }
 
 fn amendments(db: State, number: Int) -> List<Amendment> {

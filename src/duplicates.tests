@@ -258,16 +258,6 @@ test "case 7: a withdrawal that the last release saved opens the same way"
   })
 }
 
-test "a duplicate that comes back itself isn't shown as withdrawn, and both histories stay"
-    with scenarios, test_tabs {
-  play(() => {
-    team = after_case_1()
-    team.olga.send(Server.night_log.add_recurrence(march(5), 3))
-    expect team.badge(3) == "Needs repair" and team.duplicates(1) == [(3, "omar")]
-    expect team.history(3).any(it => it.what is :withdrawn(some(_)))
-  })
-}
-
 test "a duplicate can be from the night when its fault was first seen, but not from before"
     with scenarios {
   play(() => {

@@ -38,7 +38,8 @@ pub data FaultFile {
   trials: List<Trial>,  // just those that are worth showing
   history: List<Event>,
   can_be_withdrawn: Bool,
-  latest_night: Date,  // where a recurrence would most likely be logged
+  latest_night: Date,   // where a recurrence would most likely be logged
+  logged_as: Summary?,  // what “It came back” logs, which for a duplicate is another fault
 }
 
 const recent_trials = 12
@@ -73,6 +74,10 @@ export query one(_user: User, db: State, now: Now, number: Int) -> FaultFile {
     history: history.of(db, today, case, saved),
     can_be_withdrawn: summary.stage is :open and today.is_only_a_report(db, number),
     latest_night: calendar.latest_night(now),
+    logged_as: desk.logged_as(db, number).map(it => {
+      if it == number { return summary }
+      today.summary(db, it, db.faults.get(it) else panic("`State.invariants` says that it exists"))
+    }),
   }
 }
 

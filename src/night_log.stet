@@ -100,6 +100,7 @@ export mutation save(edit db: State, edit tx: Tx, date: Date, change: Edit<LogFo
         == (tx.role == rank(:operator)
           and can_be_logged(old db, date, typed.without_hours(), tx.now)
           and are_fair(date, typed.ticks)
+          and adds_no_duplicate(old db, was, typed.came_back)
           and may_strike(old db, tx.user_id, was, typed))
       and if succeeds {
         is_logged(db, date, typed.without_hours(), is_partial: false)
@@ -133,6 +134,7 @@ export mutation save(edit db: State, edit tx: Tx, date: Date, change: Edit<LogFo
   saved = saved_entry(db, date)
   typed = change.over(form_for(db, date, saved))
   check_begun(calendar.begins(date), tx.now)
+  check_no_duplicate(db, saved, typed.came_back)
   reason = reason_to_strike(db, tx.user_id, saved, typed)
   signed_off = if tx.now < calendar.sign_off_opens(date) { none } else { some(stamp(tx)) }
   corrected = with_hours(date, typed)
@@ -200,6 +202,28 @@ spec fn may_strike(db: State, user_id: Str, was: Entry, typed: LogForm) -> Bool 
   }
 }
 
+// A recurrence that's already saved may stay, whatever it's of.
+fn check_no_duplicate(db: State, saved: Entry, came_back: [Int]) {
+  claim succeeds == adds_no_duplicate(db, saved, came_back)
+
+  number = came_back.first_where(
+    it => not saved.came_back.has(it) and desk.duplicate_of(db, it) is not none
+  ) else return
+  remedy = if desk.logged_as(db, number) is some(original) {
+    "Log F-{original} {desk.fault(db, original).report.title} in its place."
+  } else {
+    "If it wasn't one after all, report it afresh."
+  }
+
+  fail calls.invalid("F-{number} has been withdrawn as a duplicate. {remedy}")
+}
+
+spec fn adds_no_duplicate(db: State, was: Entry, came_back: [Int]) -> Bool {
+  every number in came_back {
+    was.came_back.has(number) or rulebook.duplicate_of(db, number) is none
+  }
+}
+
 // This only adds to the log, so it can't undo what a colleague has saved meanwhile.
 export mutation add_recurrence(edit db: State, edit tx: Tx, date: Date, number: Int) {
   spec was = (old db).nights.row(date)?.entry else Entry {}
@@ -207,9 +231,11 @@ export mutation add_recurrence(edit db: State, edit tx: Tx, date: Date, number: 
   claim succeeds
     == (tx.role == rank(:operator)
       and can_be_logged(old db, date, was, tx.now)
-      and had_been_seen(old db, [number], date))
+      and had_been_seen(old db, [number], date)
+      and adds_no_duplicate(old db, was, [number]))
 
   access.permit(tx.role, :log_night)
+  check_no_duplicate(db, saved_entry(db, date), [number])
   write_recurrence(edit db, tx, date, number, is_for_duplicate: false)
 }
 

@@ -209,6 +209,11 @@ fn Scene.pass(edit self, count: Int) {
 fn Scene.could_be_true(self, day: Int, page: Page) -> Bool {
   day <= @diary.latest_night()
     and page.came_back.all(number => @diary.cards[number - 1].first_seen <= day)
+    and not page.came_back.any(number => @is_duplicate(@diary.cards[number - 1]))
+}
+
+fn Scene.is_duplicate(self, card: Card) -> Bool {
+  card.duplicate_of is not none and @diary.tally(card).stage is :withdrawn
 }
 
 fn Scene.is_own_repair(self, number: Int) -> Bool {
@@ -347,6 +352,12 @@ fn Scene.compare_fault(self, card: Card) {
     == card.struck_days.sorted().map(day => Happening.struck_out(march(day)))
   expect file.summary.duplicate_of
     == if tally.stage is :withdrawn { card.duplicate_of } else { none }
+  var original = copy card
+  while @is_duplicate(original) {
+    original = @diary.cards[(original.duplicate_of else panic("it's a duplicate")) - 1]
+  }
+
+  expect file.logged_as?.number == original.number
   expect card.duplicates == file.history.filter_map(event => {
     :duplicated_by(duplicate) = event.what else return none
     some(duplicate.number)
@@ -503,7 +514,9 @@ test "a duplicate is judged like any recurrence, whatever its night had" with sc
   play(() => {
     var scene = Scene(2)
     scene.run([:repair(1), :hard_nights(3), :log(1, :everything, 2), :pass(3)])
-    scene.run([:report_again(each(0, 1, 2, 4), 1), :withdraw(3, 1), :report_again(2, 3)])
+    scene.run([
+      :report_again(each(0, 1, 2, 4), 1), :withdraw(3, each(some(1), none)), :report_again(2, 3),
+    ])
     scene.run([:add_recurrence(0, 3), :report_again(2, 3), :log(2, :everything, none)])
   })
 }

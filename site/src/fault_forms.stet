@@ -47,16 +47,19 @@ pub view RepairForm(fault: Summary) {
   </form>
 }
 
-// This goes on to the night's form, since its conditions may not have been logged yet.
-pub view CameBackButton(fault: Summary, night: Date) {
+// `fault` is the one to log, which isn't the one that was `seen` if that's a duplicate. This goes
+// on to the night's form, since its conditions may not have been logged yet.
+pub view CameBackButton(seen: Int, fault: Summary, night: Date) {
   action log_recurrence() {
     skip if running
 
-    date = night
-    question = "Did it come back on the night of {locale.date(date)}?"
-    detail = too_early_to_reopen(fault, date) else "For an earlier night, use the night log."
-    if not await dialog.confirm(question, detail: detail, accept: "Log it") { return }
-    await Server.night_log.add_recurrence(date, fault.number)
+    (date, number) = (night, fault.number)
+    name = if number == seen { "it" } else { option_for(fault).label }
+    question = "Did {name} come back on the night of {locale.date(date)}?"
+    why = if number == seen { "" } else { "F-{seen} is a duplicate of that fault. " }
+    advice = too_early_to_reopen(fault, date) else "For an earlier night, use the night log."
+    if not await dialog.confirm(question, detail: why + advice, accept: "Log it") { return }
+    await Server.night_log.add_recurrence(date, number)
     toasts.show("The recurrence is logged. Check the rest of the night.", kind: :success)
     router.push("/nights/{date}/log")
   }
@@ -105,7 +108,9 @@ view WithdrawForm(fault: Summary, on.cancel) {
         id="duplicate-of"
         value={edit @draft.duplicate_of}
         placeholder="Search by title or number"
-        options={@all_faults.map(all => all.filter(it => is_offered(it, fault, @search)).map(option_for))}
+        options={@all_faults.map(
+          all => all.filter(it => is_offered(it, fault, @search)).map(option_for)
+        )}
         not_an_option="Pick a fault, or clear the search."
         on.search={@search = value}
       />

@@ -31,7 +31,9 @@ view FaultScreen(number: Int) at "/faults/{number}" in Shell {
       if @me.may.has(:report) {
         if @file.can_be_withdrawn { <WithdrawButton fault={@fault}/> }
         <a class="button ghost" href="/faults/{number}/amend">"Amend"</a>
-        <CameBackButton fault={@fault} night={@file.latest_night}/>
+        if @file.logged_as is some(fault) {
+          <CameBackButton seen={number} fault={fault} night={@file.latest_night}/>
+        }
       }
     </header>
     <div class="file">
@@ -96,8 +98,13 @@ view Status(file: FaultFile) {
         <h2>"The report was withdrawn"</h2>
         if fault.duplicate_of is some(original) {
           <p>"It's a duplicate of " <a href="/faults/{original}">"F-{original}"</a> "."</p>
+          if file.logged_as is some(other) {
+            <p>"If it's seen again, that's logged as F-{other.number} coming back."</p>
+          }
+          <p>"If it wasn't a duplicate after all, report it afresh."</p>
+        } else {
+          <p>"If a night's log says that it came back, it will need a repair after all."</p>
         }
-        <p>"If a night's log says that it came back, it will need a repair after all."</p>
       }
       :closed => {
         <h2>"The repair is proved"</h2>

@@ -17,3 +17,4 @@
 }
 
 .others { display: grid; gap: 0.35rem }
+.duplicate { display: flex; flex-wrap: wrap; align-items: center; justify-content: space-between }

@@ -6,6 +6,7 @@ import locale
 import router
 import time { Date }
 import widgets/combobox { MultiSelect, Option }
+import ../../share/sightings
 import ../../src/conditions
 import ../../src/desk { Summary }
 import ../../src/faults
@@ -154,10 +155,34 @@ view Recurrences(
   live boxed = known.filter(fault => fault.stage is :waiting or saved.has(fault.number))
   live others = known.filter(fault => not @boxed.any(it => it.number == fault.number))
 
+  live duplicates = Map.of(known, fault => (fault.number, fault.duplicate_of))
+
+  fn logged_as(number: Int) -> Int? { sightings.logged_as(number, it => try @duplicates.get(it)) }
+
+  // A duplicate's option names the fault that picking it will log.
+  fn offer(fault: Summary) -> Option? {
+    option = option_for(fault)
+    if fault.duplicate_of is none { return option }
+    number = try logged_as(fault.number)
+    original = try known.first_where(it => it.number == number)
+    Option { ..option, label: "{option.label} (duplicate of {option_for(original).label})" }
+  }
+
   fn choose(chosen: [Option]) {
-    kept = @ticked.filter(number => @boxed.any(fault => fault.number == number))
-    picked = chosen.filter_map(option => option.value.to_int())
-    @came_back.set(kept + picked.filter(number => not kept.has(number)))
+    var numbers = @ticked.filter(number => @boxed.any(fault => fault.number == number))
+    for picked in chosen.filter_map(option => option.value.to_int()) {
+      // One that has become a duplicate since it was picked stays until the operator replaces it.
+      number = if @ticked.has(picked) { picked } else { logged_as(picked) else continue }
+      if not numbers.has(number) { numbers.push(number) }
+    }
+
+    @came_back.set(numbers)
+  }
+
+  fn replace_duplicate(duplicate: Int, original: Int) {
+    @came_back.set(
+      @ticked.filter(number => number != duplicate and number != original) + [original]
+    )
   }
 
   <fieldset>
@@ -180,10 +205,22 @@ view Recurrences(
         id="other-faults"
         placeholder="Search by title or number"
         chosen={@others.filter(fault => @ticked.has(fault.number)).map(option_for)}
-        options={known.filter(fault => fault_search.finds(@search, fault)).map(option_for)}
+        options={known
+          .filter(fault => fault_search.finds(@search, fault))
+          .filter_map(fault => offer(fault))}
         on.search={@search = value}
         on.change={choose(value)}
       />
     </div>
+    for fault in @others if @ticked.has(fault.number) and fault.duplicate_of is not none {
+      original = logged_as(fault.number) else continue
+
+      <p class="alert warning duplicate">
+        <span>"F-{fault.number} has been withdrawn as a duplicate of F-{original}."</span>
+        <button type="button" class="small" on.click={replace_duplicate(fault.number, original)}>
+          "Log F-{original} in place of F-{fault.number}"
+        </button>
+      </p>
+    }
   </fieldset>
 }
