@@ -356,3 +356,59 @@ test "two old reports that end as each other's duplicate can only be reported af
     expect offered(tab).is_empty()
   })
 }
+
+// ## Whose name is on a recurrence
+
+// The lines of a fault's history that tell of night 3.
+fn Crew.told_of_night_3(self, number: Int) -> List<Text> {
+  tab = @ed.open_tab("/faults/{number}")
+  lines = tab.texts(css(".history li:has(a[href='/nights/2027-03-03']) :is(small, p)"))
+  tab.close()
+  lines
+}
+
+const olgas_note: List<Text> = ["Night's notes by olga · Mar 4, 2027, 07:00", "Clear"]
+
+test "case 7: a recurrence stays Omar's and a note stays Olga's, whatever is saved later"
+    with scenarios, test_tabs {
+  play(() => {
+    team = Crew()
+    _ = report(team.olga, "Guider drifts", [wind])
+    log(team.olga, 3, [cold], spans: [(cold, "22:00–22:30")], notes: "Clear")
+    wait_until(4, 8)
+    team.omar.send(Server.night_log.add_recurrence(march(3), 1))
+    wait_until(4, 9)
+    team.olga.send(Server.night_log.add_recurrence(march(3), 2))
+    log(team.olga, 3, [cold], came_back: [1, 2], spans: [(cold, "22:00–23:00")], notes: "Clear")
+    expect team.told_of_night_3(1) == ["omar · Mar 4, 2027, 08:00"] + olgas_note
+
+    wait_until(4, 10)
+    log(team.olga, 3, [cold], came_back: [2], reason: "It was the interlock.", notes: "Clear")
+    struck = ["Logged by omar · Mar 4, 2027, 08:00"]
+      + olgas_note
+      + ["Struck out by olga · Mar 4, 2027, 10:00", "It was the interlock."]
+    expect team.told_of_night_3(1) == struck
+
+    wait_until(4, 11)
+    team.olga.send(Server.night_log.add_recurrence(march(3), 1))
+    expect team.told_of_night_3(1) == struck + ["olga · Mar 4, 2027, 11:00"] + olgas_note
+  })
+}
+
+test "case 7: a duplicate's recurrence stays Omar's when Olga fills in that night" with scenarios {
+  play(() => {
+    team = Crew()
+    withdraw_as(team.omar, report(team.olga, "Shutter jams", [cold]), duplicate_of: 1)
+    log(team.olga, 0, [cold], came_back: [1])
+    expect team.history(1).filter(it => it.what is :came_back(_)).map(it => it.by.name) == ["omar"]
+  })
+}
+
+test "an old log's recurrences are in the names of those who logged them"
+    with scenarios, test_tabs {
+  play(() => {
+    team = from_old_store()
+    expect team.told_of_night_3(2) == ["olga · Mar 4, 2027, 07:00", "Clear"]
+    expect team.told_of_night_3(4) == ["omar · Mar 4, 2027, 08:00"] + olgas_note
+  })
+}

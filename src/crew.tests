@@ -107,10 +107,11 @@ pub fn log(
   came_back: List<Int> = [],
   reason: Notes = "",
   spans: [(Int, Text)] = [],
+  notes: Notes = "",
 ) {
   was = operator.send(Server.night_log.entry(march(day)))
   typed = form(ticked, came_back: came_back, spans: spans, last_id: ticked.max() else 0)
-  _ = operator.send(Server.night_log.save(march(day), Edit.of(was, LogForm { ..typed, reason })))
+  _ = operator.send(Server.night_log.save(march(day), Edit.of(was, LogForm { ..typed, notes, reason })))
 }
 
 pub fn forecast(operator: TestClient, day: Int, expected: [Int]) {
