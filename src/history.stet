@@ -90,12 +90,25 @@ fn recurrences_in(db: State, number: Int, night: Night) -> List<(Moment, Event)>
   recurrences(db, number, night.date, versions).map(event => (min(night.ends, event.by.at), event))
 }
 
+// The versions that added the recurrence to the log, or added it again.
+spec fn loggings(number: Int, versions: [Night]) -> List<Night> {
+  range_list(0, versions.size)
+    .filter(
+      i => versions[i].entry.came_back.has(number)
+        and (i == 0 or not versions[i - 1].entry.came_back.has(number))
+    )
+    .map(i => versions[i])
+}
+
 // Each time that a night's log has said that the fault came back. The versions are oldest first.
 fn recurrences(db: State, number: Int, date: Date, versions: [Night]) -> List<Event> {
   spec stands = versions.last()?.entry.came_back.has(number) == true
   claim tells(result, :came_back(date)) == stands
   claim stands
     or tells(result, :struck_out(date)) == any it in versions { it.entry.came_back.has(number) }
+
+  // Each keeps the name and time of whoever logged it, struck out or not.
+  claim result.map(it => it.by) == loggings(number, versions).map(it => byline(db, it.signed))
 
   var events = List<Event>(), standing: Night? = none
   for i, version in versions {

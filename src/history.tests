@@ -6,7 +6,8 @@ import ./crew { cold, log, march, on_duty, repair, report, wait_until }
 import ./faults
 import ./main { play }
 import ./people { invited }
-import ./reports { NewFault }
+import ./reports { NewFault, withdraw_as }
+import ./night_log
 
 test "a fault's history is in the order that it happened, however late it was logged"
     with scenarios, test_tabs {
@@ -156,6 +157,84 @@ test "a recurrence stays in its writer's name when a colleague signs the night o
     wait_until(2, 8)
     log(pia, 1, [cold], came_back: [dome])
     expect ed.send(Server.faults.one(dome)).history == before
+  })
+}
+
+type Writer = Int where 0 <= it <= 2
+type Recurring = Int where 1 <= it <= 2
+
+// The ways in which a night's log gets a new version.
+type Save =
+  | came_back(Recurring)
+  | duplicate(Recurring)
+  | form(has_first: Bool, has_second: Bool, is_cold: Bool, wording: Writer?)
+
+// Who did something, and at what hour.
+type Deed = (Text, Int)
+
+// What a history should tell of one recurrence.
+data Told { logged: Deed, notes: Text = "", notes_by: Deed? = none, struck: Deed? = none }
+
+fn deed_of(by: Byline) -> Deed { (Text(by.name), (by.at - calendar.ends(march(0))) / 1h + 7) }
+
+fn told_in(history: [Event]) -> List<Told> {
+  history.filter(it => it.what is :came_back(_) | :struck_out(_)).map(it => Told {
+    logged: deed_of(it.by),
+    notes: it.text,
+    notes_by: if it.text.is_empty() { none } else { deed_of(it.by) },
+    struck: it.strike.map(strike => deed_of(strike.by)),
+  })
+}
+
+test "a recurrence and a note stay their writers', whoever saves that night and how" (
+  saves: [(Writer, Save); 12],
+) with scenarios {
+  set_time_limit(2m)
+  play(() => {
+    names: List<Text> = ["olga", "omar", "pia"]
+    operators = [on_duty().0, invited("omar", :operator).0, invited("pia", :operator).0]
+    wordings: List<records.Notes> = ["", "Clear", "Cloudy"]
+    for _ in 1..=2 { _ = report(operators[0], "Dome sticks", [cold]) }
+
+    var told: List<List<Told>> = [[], []], logged = List<Int>()
+    var notes: records.Notes = "", notes_by: Deed? = none
+    for i, (writer, save) in saves {
+      wait_until(1, 8 + i)
+      (operator, was) = (operators[writer], copy logged)
+      deed: Deed = (names[writer], 8 + i)
+      match save {
+        :came_back(number) => {
+          operator.send(Server.night_log.add_recurrence(march(0), number))
+          logged.push(number)
+        }
+        :duplicate(number) => {
+          withdraw_as(operator, report(operator, "Shutter jams", [cold]), duplicate_of: number)
+          logged.push(number)
+        }
+        :form(has_first, has_second, is_cold, wording) => {
+          logged = [1, 2].filter(it => if it == 1 { has_first } else { has_second })
+          if wording is some(choice) and wordings[choice] != notes {
+            notes = wordings[choice]
+            notes_by = if notes.is_empty() { none } else { deed }
+          }
+
+          ticked: List<Int> = if is_cold { [cold] } else { [] }
+          log(operator, 0, ticked, came_back: logged, reason: "A mistake.", notes: notes)
+        }
+      }
+
+      for number in 1..=2 {
+        edit own = told[number - 1]
+        if logged.has(number) and not was.has(number) { own.push(Told { logged: deed }) }
+        if logged.has(number) {
+          own[own.size - 1] = Told { ..own[own.size - 1], notes, notes_by }
+        } else if was.has(number) {
+          own[own.size - 1].struck = deed
+        }
+
+        expect told_in(operator.send(Server.faults.one(number)).history) == own
+      }
+    }
   })
 }
 
