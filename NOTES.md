@@ -26,6 +26,7 @@
 20. Such a withdrawal changes nothing else in any night's log, and no third fault.
 21. No condition is saved with hours that no operator gave it.
 22. No new recurrence is logged against a report while it shows as a duplicate.
+23. A recurrence stays in the name of whoever logged it.
 
 | | Viewer | Operator | Engineer | Admin |
 |-|-|-|-|-|
@@ -83,7 +84,8 @@
 - While a report shows as a duplicate, picking it in the log or pressing "It came back" names the fault that it duplicates, and logs that one. If that's a duplicate too, it's followed until one isn't. A report that wasn't a duplicate after all is reported afresh.
 - A save that would add a duplicate's own recurrence is refused, and names the fault. If it became a duplicate after it was picked, the form offers to put that fault in its place.
 - A duplicate that an older log has coming back isn't shown as withdrawn, and is logged like any other fault, until all of its recurrences are struck out. If that leaves duplicates that lead round in a circle, none of them can be logged.
-- A history shows a recurrence in the name of whoever last changed what that night's log says. A duplicate's withdrawal doesn't count as such a change for the other faults that came back that night.
+- A history shows a recurrence with the name and time of the save that logged it, in old logs too. One that's struck out and logged again is a new one.
+- The night's notes show with a recurrence, as the words of whoever last changed them. One that's struck out keeps the notes that it last stood with.
 - While a repair awaits proof, its fault's screen says from which night its conditions count, and for how many minutes.
 - A condition is never removed. A retired one leaves the forms, except where it's already ticked or a repair is waiting for it.
 - Renaming a condition leaves no record, and signed logs show the new name.

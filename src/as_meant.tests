@@ -383,7 +383,7 @@ test "case 7: a recurrence stays Omar's and a note stays Olga's, whatever is sav
     expect team.told_of_night_3(1) == ["omar · Mar 4, 2027, 08:00"] + olgas_note
 
     wait_until(4, 10)
-    log(team.olga, 3, [cold], came_back: [2], reason: "It was the interlock.", notes: "Clear")
+    log(team.olga, 3, [], came_back: [2], reason: "It was the interlock.", notes: "Clear")
     struck = ["Logged by omar · Mar 4, 2027, 08:00"]
       + olgas_note
       + ["Struck out by olga · Mar 4, 2027, 10:00", "It was the interlock."]

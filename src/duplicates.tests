@@ -131,8 +131,11 @@ test "case 1: the duplicate and its fault each link to the other" with scenarios
     expect tab.address() == "/faults/1"
     expect tab.texts(css(".history strong"))[3..]
       == ["Came back on the night of Mar 4, 2027", "Duplicate withdrawn: F-3 Shutter jams"]
-    expect tab.texts(css(".history small"))[3..]
-      == ["omar · Mar 6, 2027, 12:00", "omar · Mar 6, 2027, 12:00"]
+    expect tab.texts(css(".history small"))[3..] == [
+      "omar · Mar 6, 2027, 12:00",
+      "Night's notes by olga · Mar 5, 2027, 05:30",
+      "omar · Mar 6, 2027, 12:00",
+    ]
     expect tab.texts(css(".history p")).last() == "A mistake."
     tab.click("F-3 Shutter jams")
     expect tab.address() == "/faults/3"

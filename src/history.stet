@@ -23,7 +23,14 @@ pub type Happening =
 // The correction that struck out a recurrence. One from before reasons were asked for has none.
 pub data Strike { by: Byline, reason: Explanation? }
 
-pub data Event { what: Happening, text: Text = "", by: Byline, strike: Strike? = none }
+pub data Event {
+  what: Happening,
+  text: Text = "",
+  by: Byline,
+  // A recurrence's text is its night's notes, and this is who last changed them.
+  notes_by: Byline? = none,
+  strike: Strike? = none,
+}
 
 // If the night's log has the fault coming back, so do the events. If only an earlier version has,
 // they show it as struck out.
@@ -90,14 +97,12 @@ fn recurrences_in(db: State, number: Int, night: Night) -> List<(Moment, Event)>
   recurrences(db, number, night.date, versions).map(event => (min(night.ends, event.by.at), event))
 }
 
-// The versions that added the recurrence to the log, or added it again.
-spec fn loggings(number: Int, versions: [Night]) -> List<Night> {
-  range_list(0, versions.size)
-    .filter(
-      i => versions[i].entry.came_back.has(number)
-        and (i == 0 or not versions[i - 1].entry.came_back.has(number))
-    )
-    .map(i => versions[i])
+// Who saved each version that added the recurrence to the log, or added it again.
+spec fn loggers(db: State, number: Int, versions: [Night]) -> List<Byline> {
+  latest = versions.last() else return []
+  earlier = versions[..versions.size - 1]
+  is_new = latest.entry.came_back.has(number) and earlier.last()?.entry.came_back.has(number) != true
+  loggers(db, number, earlier) + if is_new { [byline(db, latest.signed)] } else { [] }
 }
 
 // Each time that a night's log has said that the fault came back. The versions are oldest first.
@@ -108,34 +113,36 @@ fn recurrences(db: State, number: Int, date: Date, versions: [Night]) -> List<Ev
     or tells(result, :struck_out(date)) == any it in versions { it.entry.came_back.has(number) }
 
   // Each keeps the name and time of whoever logged it, struck out or not.
-  claim result.map(it => it.by) == loggings(number, versions).map(it => byline(db, it.signed))
+  claim result.map(it => it.by) == loggers(db, number, versions)
 
-  var events = List<Event>(), standing: Night? = none
+  var events = List<Event>(), standing: Event? = none, notes_by: Byline? = none
   for i, version in versions {
     invariant (standing is not none) == (i > 0 and versions[i - 1].entry.came_back.has(number))
+    invariant standing is none or standing?.what == :came_back(date)
     invariant every event in events { event.what == :struck_out(date) }
     invariant (standing is not none or events.size > 0)
       == any it in versions[..i] { it.entry.came_back.has(number) }
+    invariant loggers(db, number, versions[..i])
+      == events.map(it => it.by) + if standing is some(event) { [event.by] } else { [] }
+
+    (notes, by) = (version.entry.notes, byline(db, version.signed))
+    if i == 0 or versions[i - 1].entry.notes != notes {
+      notes_by = if notes.is_blank() { none } else { by }
+    }
 
     if version.entry.came_back.has(number) {
-      // Signing off a colleague's log doesn't put one's name on their words, and nor does
-      // withdrawing a duplicate of another fault.
-      if standing is none
-          or (versions[i - 1].entry != version.entry and not version.is_for_duplicate) {
-        standing = version
-      }
+      standing = Event { what: :came_back(date), text: notes, by: standing?.by else by, notes_by }
     } else if standing.take() is some(struck) {
-      strike = Strike { by: byline(db, version.signed), reason: version.reason }
-      events.push(Event { ..as_logged(db, :struck_out(date), struck), strike })
+      events.push(Event {
+        ..struck,
+        what: :struck_out(date),
+        strike: Strike { by, reason: version.reason },
+      })
     }
   }
 
-  if standing is some(night) { events.push(as_logged(db, :came_back(date), night)) }
+  if standing is some(event) { events.push(event) }
   events
-}
-
-fn as_logged(db: State, what: Happening, night: Night) -> Event {
-  Event { what, text: night.entry.notes, by: byline(db, night.signed) }
 }
 
 fn written_events(db: State, today: Desk, number: Int) -> List<Event> {

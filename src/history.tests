@@ -181,7 +181,7 @@ fn told_in(history: [Event]) -> List<Told> {
   history.filter(it => it.what is :came_back(_) | :struck_out(_)).map(it => Told {
     logged: deed_of(it.by),
     notes: it.text,
-    notes_by: if it.text.is_empty() { none } else { deed_of(it.by) },
+    notes_by: it.notes_by.map(deed_of),
     struck: it.strike.map(strike => deed_of(strike.by)),
   })
 }

@@ -236,13 +236,13 @@ export mutation add_recurrence(edit db: State, edit tx: Tx, date: Date, number: 
 
   access.permit(tx.role, :log_night)
   check_no_duplicate(db, saved_entry(db, date), [number])
-  write_recurrence(edit db, tx, date, number, is_for_duplicate: false)
+  write_recurrence(edit db, tx, date, number)
 }
 
 // A withdrawn duplicate was a sighting of this fault on this night.
 pub fn add_duplicate(edit db: State, tx: Tx, date: Date, number: Int) {
   if saved_entry(db, date).came_back.has(number) { return }
-  write_recurrence(edit db, tx, date, number, is_for_duplicate: true)
+  write_recurrence(edit db, tx, date, number)
 }
 
 // The night's log has the fault coming back, and says nothing else that it didn't say before.
@@ -259,7 +259,7 @@ pub spec fn only_adds_recurrence(before: State, after: State, date: Date, number
     and changes_only(before, after, date)
 }
 
-fn write_recurrence(edit db: State, tx: Tx, date: Date, number: Int, is_for_duplicate: Bool) {
+fn write_recurrence(edit db: State, tx: Tx, date: Date, number: Int) {
   check_begun(calendar.begins(date), tx.now)
   saved = db.nights.get(date)
   var longer = saved_entry(db, date)
@@ -273,7 +273,6 @@ fn write_recurrence(edit db: State, tx: Tx, date: Date, number: Int, is_for_dupl
     reason: none,
     is_partial: saved?.is_partial else true,
     is_timed: saved?.is_timed else true,
-    is_for_duplicate: is_for_duplicate,
   )
 }
 
@@ -314,7 +313,6 @@ fn write(
   reason: Explanation?,
   is_partial: Bool,
   is_timed: Bool,
-  is_for_duplicate: Bool = false,
 ) -> Entry {
   proved require calendar.begins(date) <= tx.now
   claim succeeds == can_be_logged(old db, date, typed, tx.now)
@@ -360,7 +358,6 @@ fn write(
     signed_off,
     reason,
     is_timed,
-    is_for_duplicate,
   })
 
   new_entry

@@ -77,7 +77,7 @@ pub data Night {
   reason: Explanation? = none,  // why this version struck out recurrences, if it did
   // Its form has been saved since logs had hours. If not, it counts in full.
   is_timed: Bool = false,
-  is_for_duplicate: Bool = false,  // This version only added a withdrawn duplicate's recurrence.
+  is_for_duplicate: Bool = false,  // Older rows have this, and nothing sets or reads it.
 } where begins < ends
 
 // The part of the night that can be proof: the whole minutes before its sign-off. If it has none

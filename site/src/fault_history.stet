@@ -50,6 +50,9 @@ pub view History(events: [Event]) {
           </Heading>
         }
         <Signature by={item.by} did={if item.strike is none { "" } else { "Logged by " }}/>
+        if item.notes_by is some(writer) and writer != item.by {
+          <div><Signature by={writer} did="Night's notes by "/></div>
+        }
         if not item.text.is_blank() { <p class="written">{item.text}</p> }
         if item.strike is some(strike) {
           <div class="strike">
