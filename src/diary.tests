@@ -83,6 +83,18 @@ fn Card.is_tested_by(self, page: Page, day: Int, repair: Int) -> Bool {
 pub fn Diary.today(self) -> Int { @shift / 2 }
 pub fn Diary.latest_night(self) -> Int { (@shift - 1) / 2 }
 
+// The first night after the latest repair from which the present test is always enough. This finds
+// out by trying the least that would pass it on each night.
+pub fn Diary.counts_from(self, card: Card) -> Int? {
+  first = ((try card.repair_shifts.last()) + 1) / 2
+  least = Page { weather: card.needs, spells: card.needs.map(id => (id, 0, card.minutes)) }
+  for day in reverse first..=@latest_night() {
+    if not card.is_tested_by(least, day, card.repair_shifts.size - 1) { return day + 1 }
+  }
+
+  first
+}
+
 pub fn Diary.page(self, day: Int) -> Page {
   @versions.get(day)?.last() else Page { is_partial: true }
 }

@@ -373,7 +373,7 @@ fn Scene.compare_fault(self, card: Card) {
   }
 
   repaired = card.repair_shifts.last()
-  expect file.summary.repaired?.counts_from == repaired.map(shift => march((shift + 1) / 2))
+  expect file.summary.repaired?.counts_from == @diary.counts_from(card).map(march)
   expect file.summary.repaired?.fails_from == repaired.map(shift => march(shift / 2))
 }
 
@@ -490,6 +490,25 @@ test "a condition that's taken off at any hour is needed by just the nights that
       scene.pass(stops.size)
       scene.run([:log(1, :only_cold, none)])
     }
+  })
+}
+
+// Generated steps seldom change one test back and forth, or twice between two dusks.
+test "a test counts from the night after the last harder one, however it has changed"
+    with scenarios {
+  set_time_limit(5m)
+  play(() => {
+    var scene = Scene(2)
+    (harder, easier) = each(
+      (Step.set_length(1, 3), Step.set_length(1, 2)),
+      (Step.amend(1, :stormy), Step.amend(1, :only_cold)),
+      (Step.amend(1, :only_wind), Step.amend(1, :only_cold)),
+    )
+    scene.run([harder, :repair(1)])
+    scene.pass(each(1, 3, 7))
+    scene.run([easier, :pass(3), harder])
+    scene.pass(each(1, 3, 6))
+    scene.run([easier, :pass(3), :set_length(1, 3), :pass(3), :repair(1), easier])
   })
 }
 
