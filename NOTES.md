@@ -86,7 +86,7 @@
 - A duplicate that an older log has coming back isn't shown as withdrawn, and is logged like any other fault, until all of its recurrences are struck out. If that leaves duplicates that lead round in a circle, none of them can be logged.
 - A history shows a recurrence with the name and time of the save that logged it, in old logs too. One that's struck out and logged again is a new one.
 - The night's notes show with a recurrence, as the words of whoever last changed them. One that's struck out keeps the notes that it last stood with.
-- While a repair awaits proof, its fault's screen says from which night its conditions count, and for how many minutes.
+- While a repair awaits proof, its fault's screen gives its present conditions and length, and the first night from which those are always enough. If an earlier night since the repair had a harder test, it says so. A test that came and went between two dusks makes no difference.
 - A condition is never removed. A retired one leaves the forms, except where it's already ticked or a repair is waiting for it.
 - Renaming a condition leaves no record, and signed logs show the new name.
 - There's no limit on how much an invited person writes.

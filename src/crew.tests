@@ -111,7 +111,9 @@ pub fn log(
 ) {
   was = operator.send(Server.night_log.entry(march(day)))
   typed = form(ticked, came_back: came_back, spans: spans, last_id: ticked.max() else 0)
-  _ = operator.send(Server.night_log.save(march(day), Edit.of(was, LogForm { ..typed, notes, reason })))
+  _ = operator.send(
+    Server.night_log.save(march(day), Edit.of(was, LogForm { ..typed, notes, reason }))
+  )
 }
 
 pub fn forecast(operator: TestClient, day: Int, expected: [Int]) {

@@ -11,9 +11,13 @@ import ./records { Fault, Night, Remark, Report }
 import ./rulebook { RemarkRow }
 import ./state { State }
 
-// The first night that can count for a repair, and the first that can count against it. They differ
-// if it was recorded during a night.
-pub data LatestRepair { at: Moment, counts_from: Date, fails_from: Date }
+pub data LatestRepair {
+  at: Moment,
+  counts_from: Date,         // the first night from which the fault's present test is always enough
+  was_harder: Bool = false,  // An earlier night followed the repair, and had a harder test.
+  // the first night that can count against it, which may be the one it was made in
+  fails_from: Date,
+}
 
 pub data Summary {
   key number: Int,
@@ -173,14 +177,31 @@ pub fn Desk.summary(self, db: State, number: Int, saved: Fault) -> Summary {
     conditions: conditions.among(@catalog, saved.report.conditions),
     minutes: saved.report.minutes,
     first_seen: saved.first_seen,
-    repaired: case.repairs.max().map(at => LatestRepair {
-      at,
-      counts_from: calendar.next_night(at),
-      fails_from: calendar.tonight(at),
-    }),
+    repaired: latest_repair(case),
     stage: if is_withdrawn { :withdrawn } else { standing.stage },
     proofs: standing.proofs.size,
     duplicate_of: if is_withdrawn { db.withdrawals.get(number)?.duplicate_of } else { none },
+  }
+}
+
+fn latest_repair(case: Case) -> LatestRepair? {
+  at = try case.repairs.max()
+  first = calendar.next_night(at)
+
+  // A test lasts until the night that had begun when it was amended, so only those need trying.
+  amended = Set.of(case.amendments.map(it => calendar.latest_night(it.at)))
+  var counts_from = first
+  for night in amended {
+    if night >= counts_from and case.is_harder_at(calendar.begins(night)) {
+      counts_from = calendar.days_after(night, 1)
+    }
+  }
+
+  LatestRepair {
+    at,
+    counts_from,
+    was_harder: counts_from > first,
+    fails_from: calendar.tonight(at),
   }
 }
 

@@ -101,7 +101,8 @@ fn recurrences_in(db: State, number: Int, night: Night) -> List<(Moment, Event)>
 spec fn loggers(db: State, number: Int, versions: [Night]) -> List<Byline> {
   latest = versions.last() else return []
   earlier = versions[..versions.size - 1]
-  is_new = latest.entry.came_back.has(number) and earlier.last()?.entry.came_back.has(number) != true
+  is_new =
+    latest.entry.came_back.has(number) and earlier.last()?.entry.came_back.has(number) != true
   loggers(db, number, earlier) + if is_new { [byline(db, latest.signed)] } else { [] }
 }
 

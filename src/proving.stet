@@ -92,6 +92,11 @@ pub fn Case.minutes_needed(self, begins: Moment) -> TestLength {
   @minutes
 }
 
+// Whether a night that begins then needs more than the fault's present test.
+pub fn Case.is_harder_at(self, begins: Moment) -> Bool {
+  @minutes_needed(begins) > @minutes or @conditions_at(begins).any(id => not @conditions.has(id))
+}
+
 // The longest stretch of all that the night needs, in this part of it, given that each is ticked.
 pub fn Case.minutes_together(self, night: Night, within: Span) -> Int {
   claim every minutes: Int {

@@ -374,6 +374,8 @@ fn Scene.compare_fault(self, card: Card) {
 
   repaired = card.repair_shifts.last()
   expect file.summary.repaired?.counts_from == @diary.counts_from(card).map(march)
+  expect file.summary.repaired?.was_harder
+    == repaired.map(shift => @diary.counts_from(card) != (shift + 1) / 2)
   expect file.summary.repaired?.fails_from == repaired.map(shift => march(shift / 2))
 }
 

@@ -87,11 +87,12 @@ view Status(file: FaultFile) {
       }
       :waiting => {
         <h2>"{(nights_to_close - fault.proofs).with_noun("more night", "more nights")} to go"</h2>
-        if fault.repaired?.counts_from is some(first) {
+        if fault.repaired is some(repair) {
           together = if fault.conditions.size > 1 { " together" } else { "" }
           <p>
-            "Nights with {names(fault.conditions)}{together} for at least {in_minutes(fault.minutes)} count from {locale.date(first)}."
+            "Nights with {names(fault.conditions)}{together} for at least {in_minutes(fault.minutes)} count from {locale.date(repair.counts_from)}."
           </p>
+          if repair.was_harder { <p>"Earlier nights had a harder test."</p> }
         }
       }
       :withdrawn => {
