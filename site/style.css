@@ -20,6 +20,9 @@ fieldset[name=code] { display: contents }
 /* Text that someone has typed keeps its line breaks. */
 .written { white-space: pre-wrap; overflow-wrap: anywhere }
 
+/* These may quote a fault's title, and what follows that has to stay in sight. */
+dialog h2, .form-error, [role="option"] { white-space: normal; overflow-wrap: anywhere }
+
 form p { margin-block: 0 }
 legend { font-size: 1.0625rem; font-weight: 600 }
 

@@ -144,3 +144,27 @@ test "every screen fits a phone, with the longest word that a title can be"
     expect too_wide == []
   })
 }
+
+test "whatever names a duplicate's fault fits a phone" with scenarios, test_tabs {
+  set_time_limit(2m)
+  play(() => {
+    olga = busy_desk(title: Title.of("W".repeat(120)) else panic("that fits"))
+    tab = olga.open_tab("/faults/3")
+    tab.resize(390, 800)
+    tab.click("It came back")
+    expect not tab.overflows_horizontally(css("dialog"))
+    tab.click("Cancel")
+
+    number = report(olga, "Slit jams", [cold])
+    tab.visit("/nights/2027-03-01/log")
+    tab.type("Any other known fault", "F-3")
+    expect not tab.overflows_horizontally(css("[role=option]"))
+    expect not tab.overflows_horizontally(css("[role=listbox]"))
+
+    tab.type("Any other known fault", "F-{number}")
+    tab.press("enter")
+    withdraw_as(olga, number, duplicate_of: 1)
+    tab.click("Save the log")
+    expect tab.has_text(css(".form-error"), "WWW") and not tab.overflows_horizontally(css("body"))
+  })
+}
