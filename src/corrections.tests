@@ -214,3 +214,17 @@ test "hours that are being typed at dawn aren't offered for the next night"
     expect not tab.is_visible("Save the hours")
   })
 }
+
+test "an untick that's taken back doesn't drop a colleague's hours" with scenarios, test_tabs {
+  play(() => {
+    ((olga, _), (omar, _)) = (on_duty(), invited("omar", :operator))
+    log(olga, 0, :both, :unticked)
+    tab = olga.open_tab("/nights/2027-02-28/log")
+    tab.click("Deep cold")
+    log(omar, 0, :late, :unticked)
+    if each(true, false) { scenarios.wait(5s) } else { tab.reload() }
+    tab.click("Deep cold")
+    save(tab, "Save the log", :use_theirs, must_ask: false)
+    expect clock_spans.saved_spans(olga, 0) == [(cold, "01:00–01:20")]
+  })
+}
