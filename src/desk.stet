@@ -11,13 +11,10 @@ import ./records { Fault, Night, Remark, Report }
 import ./rulebook { RemarkRow }
 import ./state { State }
 
-pub data LatestRepair {
-  at: Moment,
-  counts_from: Date,         // the first night from which the fault's present test is always enough
-  was_harder: Bool = false,  // An earlier night followed the repair, and had a harder test.
-  // the first night that can count against it, which may be the one it was made in
-  fails_from: Date,
-}
+// `counts_from` is the first night from which the fault's present test is always enough, and
+// `was_harder` says that an earlier one followed the repair but needed more. `fails_from` is the
+// first night that can count against the repair, which may be the one in which it was recorded.
+pub data LatestRepair { at: Moment, counts_from: Date, was_harder: Bool = false, fails_from: Date }
 
 pub data Summary {
   key number: Int,

@@ -163,7 +163,29 @@ export mutation withdraw(
 
   access.permit(tx.role, :report)
   number = seen.value.number
-  (saved, today) = (desk.fault(db, number), Desk(db, tx.now))
+  first_seen = check_withdrawal(db, seen, duplicate_of, tx.now)
+  if duplicate_of is some(original) { night_log.add_duplicate(edit db, tx, first_seen, original) }
+
+  prove every date: Date { db.nights.row(date)?.entry.came_back.has(number) != true }
+  prove db.nights.all().values().all(night => not night.entry.came_back.has(number))
+  db.withdrawals.insert(number, Withdrawal { reason, signed: stamp(tx), duplicate_of })
+}
+
+// Returns the night on which the report was first seen.
+fn check_withdrawal(db: State, seen: Seen<Summary>, duplicate_of: Int?, now: Moment) -> Date {
+  claim if succeeds {
+    may_withdraw(db, seen.value.number, duplicate_of, now)
+      and db.faults.row(seen.value.number)?.first_seen == result
+  }
+
+  claim if may_withdraw(db, seen.value.number, duplicate_of, now)
+      and db.faults.row(seen.value.number) is some(saved)
+      and seen.check_unchanged(Desk(db, now).summary(db, seen.value.number, saved)) returns _ {
+    succeeds
+  }
+
+  number = seen.value.number
+  (saved, today) = (desk.fault(db, number), Desk(db, now))
   if not today.is_only_a_report(db, number) {
     fail calls.invalid(
       "This fault has been repaired or has come back, so only three nights of proof can close it."
@@ -177,12 +199,9 @@ export mutation withdraw(
   seen.check_unchanged(today.summary(db, number, saved))
   if duplicate_of is some(original) {
     check_original(db, today, original, number, saved.first_seen)
-    night_log.add_duplicate(edit db, tx, saved.first_seen, original)
   }
 
-  prove every date: Date { db.nights.row(date)?.entry.came_back.has(number) != true }
-  prove db.nights.all().values().all(night => not night.entry.came_back.has(number))
-  db.withdrawals.insert(number, Withdrawal { reason, signed: stamp(tx), duplicate_of })
+  saved.first_seen
 }
 
 // A new version of a log takes its dusk and dawn from the calendar, so that has to be unchanged.
