@@ -1,7 +1,7 @@
 # Notes
 
 ## Open questions
-1. **What if a duplicate was first seen before the fault that it duplicates?** Its recurrence would break rule 12, and rule 11 keeps the other fault's first night from moving, so for now that choice is refused. The operator can still withdraw it with no fault chosen, or withdraw the later report as its duplicate if that's only a report.
+None.
 
 ## Rules that must always hold
 1. A night counts as proof only if it began after the fault's latest repair, had every one of the fault's present conditions, and is over.
@@ -61,7 +61,7 @@
 - A repair that's recorded late loses the nights in between.
 - The log doesn't give a recurrence's hour, so one in the same night as a repair counts against that repair. If it's already logged, the repair can't be recorded until 07:00.
 - A closed or withdrawn fault takes no repairs, so more work on a closed one is a comment, and leaves it closed. Any other repair starts the count again.
-- A condition's tick and hours go together. If two operators change one night's log or expected hours, each condition ends as one of them had it, and if both changed it, the later is asked whose to keep. Keeping hers ticks it again if he unticked it.
+- A condition's tick and hours go together. If two operators change one night's log or expected hours, each condition ends as one of them had it, and if both changed it, the later is asked whose to keep. That includes hours for a condition which the other has unticked.
 - A log that's open when a condition is added to the list is stopped once at its next save, as it is after a colleague's save.
 - A half-written log, report or amendment stays on the device, even through a sign-out, until it's saved, canceled or discarded.
 - A log isn't saved while there are words in its search for a fault. That search also finds the faults that have a box, and picking one ticks it.
@@ -69,7 +69,7 @@
 - A fault has at least one condition, and a test length of 1 to 720 whole minutes, which starts at 60 in the report's form.
 - A night needs the fault's present conditions and those that it had when the night began, all together in one stretch, for the greater of the two lengths. Separate stretches don't add up.
 - No two conditions have the same name, ignoring case, any kind of space and invisible characters.
-- Expected conditions belong to one night, and start blank at 07:00.
+- Expected conditions belong to one night, and start blank at 07:00. Ticking or unticking one is saved at once, and an untick takes whatever hours it has by then.
 - The plan considers the whole night, whatever the time is. The stretch that it shows is the longest, and the earliest of equals.
 - Tonight tests a repair if the expected hours give it a long enough stretch. Otherwise it's within reach if its weather alone has one, and a fault with no weather has the whole night. Otherwise the plan names the weather that's missing, or says how short it falls.
 - For a repair that's within reach, the plan shows the weather's stretch, and names what to add or extend in it. It doesn't ask to extend a condition whose hours there already leave room for the test. Where either of two would do, it asks for the later in the list of conditions.

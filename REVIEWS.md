@@ -1,5 +1,11 @@
 # Reviews
 
+The ticket "The log must say what the operator meant" has since settled these:
+- At bb34255: bug 1, and questions 1 and 3.
+- At e457c60: both bugs, and questions 1 and 3.
+
+Bugs 2 and 3 at bb34255 are still open. For the other questions, the owner keeps today's answers.
+
 ## January 8, 2027, second review, at bb34255
 I looked where the review below didn't, and found three small bugs. None changes a fault's stage or count. That review's two bugs are still open, and matter more.
 
