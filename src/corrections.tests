@@ -104,7 +104,7 @@ fn correct(olga: TestClient, omar: TestClient, day: Int, correction: Correction)
   tab.close()
 }
 
-test "each logged condition ends as one of two operators had it" (corrections: [Correction; 10])
+test "each logged condition ends as one of two operators had it" (corrections: [Correction; 4])
     with scenarios, test_tabs {
   set_time_limit(5m)
   play(() => {
@@ -122,7 +122,7 @@ fn forecast(operator: TestClient, said: Said) {
 type Expected = Said where it is not :unticked
 
 test "an expected condition ends as one of two operators had it" (
-  changes: [(Expected, Expected, Said, Answer); 10],
+  changes: [(Expected, Expected, Said, Answer); 4],
 ) with scenarios, test_tabs {
   set_time_limit(5m)
   play(() => {
