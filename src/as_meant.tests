@@ -6,44 +6,12 @@ import server/scenarios { TestClient }
 import ../share/vocabulary { Stage }
 import ./account { signed_in }
 import ./clock_spans { saved_spans }
-import ./crew { cold, log, march, report, wait_until, wind }
-import ./faults
-import ./history { Event }
+import ./crew { cold, Crew, log, march, offered, report, wait_until, wind }
 import ./main { play }
 import ./night_log
-import ./nights
-import ./people { invited }
 import ./records { Title }
 import ./reports { withdraw_as }
-
-type Crew { olga: TestClient, omar: TestClient, ed: TestClient }
-
-// F-1 is repaired on March 1, and has two nights of proof by 07:00 on March 4. `before_repair` is
-// what else happens first.
-fn Crew.after(before_repair: fn(Crew)) -> Crew {
-  ((olga, ed), (omar, _)) = (crew.on_duty(), invited("omar", :operator))
-  team = Crew { olga, omar, ed }
-  _ = report(team.olga, "Dome shutter stalls", [cold])
-  wait_until(1, 12)
-  before_repair(team)
-  crew.repair(team.ed, 1)
-  wait_until(4, 7)
-  for day in 1..=2 { log(team.olga, day, [cold]) }
-  team
-}
-
-fn Crew.new() -> Crew {
-  Crew.after(_ => {})
-}
-
-fn Crew.standing(self, number: Int) -> (Stage, Int) {
-  fault = crew.summary(@ed, number)
-  (fault.stage, fault.proofs)
-}
-
-fn Crew.ticked(self, day: Int) -> List<Int> {
-  (@ed.send(Server.nights.one(march(day))).logged?.conditions else []).map(it => it.id)
-}
+import ./openings { two_nights_proved, two_nights_proved_after }
 
 // ## Two corrections
 
@@ -61,7 +29,7 @@ fn save(tab: BrowserTab, answer: Str, button: Str = "Save the log") -> Bool {
 
 test "case 1: a tick and a colleague's untick don't add up to all night" with scenarios, test_tabs {
   play(() => {
-    (team, is_reopened) = (Crew(), each(false, true))
+    (team, is_reopened) = (two_nights_proved(), each(false, true))
     log(team.olga, 3, [cold], spans: [(cold, "22:00–22:30")])
     tab = team.olga.open_tab(night_3)
     tab.click("High wind")
@@ -76,7 +44,7 @@ test "case 1: a tick and a colleague's untick don't add up to all night" with sc
 
 test "case 2: of two spans that are each removed, one stays" with scenarios, test_tabs {
   play(() => {
-    team = Crew()
+    team = two_nights_proved()
     (answer, kept) = each(("Keep mine", "01:00–01:20"), ("Use theirs", "22:00–22:30"))
     log(team.olga, 3, [cold], spans: [(cold, "22:00–22:30"), (cold, "01:00–01:20")])
     tab = team.olga.open_tab(night_3)
@@ -90,7 +58,7 @@ test "case 2: of two spans that are each removed, one stays" with scenarios, tes
 
 test "case 2: it's the same for tonight's expected hours" with scenarios, test_tabs {
   play(() => {
-    team = Crew()
+    team = two_nights_proved()
     (answer, kept) = each(("Keep mine", "01:00–01:20"), ("Use theirs", "22:00–22:30"))
     crew.forecast(team.olga, 4, [cold])
     crew.expect_hours(team.olga, 4, cold, ["22:00–22:30", "01:00–01:20"])
@@ -104,7 +72,7 @@ test "case 2: it's the same for tonight's expected hours" with scenarios, test_t
 
 test "case 3: a span that's shortened twice ends as one of the two" with scenarios, test_tabs {
   play(() => {
-    team = Crew()
+    team = two_nights_proved()
     (answer, kept) = each(("Keep mine", "22:00–22:40"), ("Use theirs", "22:30–23:10"))
     log(team.olga, 3, [cold], spans: [(cold, "22:00–02:00")])
     tab = team.olga.open_tab(night_3)
@@ -120,14 +88,8 @@ test "case 3: a span that's shortened twice ends as one of the two" with scenari
 
 const search = "Any other known fault"
 
-fn offered(tab: BrowserTab) -> List<Text> { tab.texts(css("[role=option]")) }
-
-fn Crew.came_back(self, day: Int) -> List<Int> {
-  (@ed.send(Server.nights.one(march(day))).logged?.came_back else []).map(it => it.number)
-}
-
 fn with_twenty_faults() -> Crew {
-  team = Crew()
+  team = two_nights_proved()
   for _ in 2..=20 { _ = report(team.olga, "Guider drifts", [wind]) }
   team
 }
@@ -142,8 +104,7 @@ test "case 4: searching for F-1 ticks F-1, and nothing else" with scenarios, tes
     expect tab.is_checked("F-1 Dome shutter stalls came back")
     expect not tab.has_text(css("form"), "Guider drifts")
 
-    tab.type(search, "shutter")
-    expect offered(tab) == ["F-1 Dome shutter stalls"]
+    expect offered(tab, search, "shutter") == ["F-1 Dome shutter stalls"]
     tab.press("enter")
     expect tab.is_checked("F-1 Dome shutter stalls came back")
     tab.click("Save the log")
@@ -156,10 +117,8 @@ test "case 4: in a withdrawal, a number offers its fault alone, or nothing"
   play(() => {
     tab = with_twenty_faults().olga.open_tab("/faults/2")
     tab.click("Withdraw")
-    tab.type("Duplicate of (optional)", "f-1")
-    expect offered(tab) == ["F-1 Dome shutter stalls"]
-    tab.type("Duplicate of (optional)", "F-2")
-    expect offered(tab).is_empty()
+    expect offered(tab, "Duplicate of (optional)", "f-1") == ["F-1 Dome shutter stalls"]
+    expect offered(tab, "Duplicate of (optional)", "F-2").is_empty()
   })
 }
 
@@ -167,7 +126,7 @@ test "case 4: in a withdrawal, a number offers its fault alone, or nothing"
 
 // F-2 was withdrawn before the repair, and night 3 has closed F-1. It's 07:00 on March 5.
 fn with_withdrawn_report(duplicate_of: Int?) -> Crew {
-  team = Crew.after(it => {
+  team = two_nights_proved_after(it => {
     withdraw_as(it.omar, report(it.olga, "Shutter jams", [cold]), duplicate_of: duplicate_of)
   })
 
@@ -175,13 +134,6 @@ fn with_withdrawn_report(duplicate_of: Int?) -> Crew {
   wait_until(5, 7)
   expect team.standing(1) == (:closed, 3)
   team
-}
-
-fn Crew.badge(self, number: Int) -> Text {
-  tab = @ed.open_tab("/faults/{number}")
-  [badge] = tab.texts(css("header .badge")) else panic("it has one")
-  tab.close()
-  badge
 }
 
 // Olga logs night 4 with a sighting of F-2. Returns what the form or the question said.
@@ -223,7 +175,7 @@ test "case 5: a report that was withdrawn with no fault chosen is logged itself"
 test "case 6: a fault that became a duplicate after it was picked isn't logged"
     with scenarios, test_tabs {
   play(() => {
-    team = Crew()
+    team = two_nights_proved()
     _ = report(team.olga, "Shutter jams", [cold])
     tab = team.olga.open_tab(night_3)
     tab.click("Deep cold")
@@ -245,7 +197,7 @@ test "case 6: a fault that became a duplicate after it was picked isn't logged"
 
 test "a duplicate of a duplicate is followed until one isn't" with scenarios, test_tabs {
   play(() => {
-    team = Crew()
+    team = two_nights_proved()
     for title in ["Shutter jams", "Shutter is stuck"] {
       _ = report(team.olga, Title.of(title) else panic("it fits"), [cold])
     }
@@ -272,8 +224,8 @@ test "a duplicate is offered with its fault's name, and picking both logs that o
     tab = team.olga.open_tab("/nights/2027-03-04/log")
     tab.type(search, "F-1")
     tab.press("enter")
-    tab.type(search, "F-2")
-    expect offered(tab) == ["F-2 Shutter jams (duplicate of F-1 Dome shutter stalls)"]
+    expect offered(tab, search, "F-2")
+      == ["F-2 Shutter jams (duplicate of F-1 Dome shutter stalls)"]
     tab.press("enter")
     tab.click("Save the log")
     expect team.came_back(4) == [1]
@@ -283,7 +235,7 @@ test "a duplicate is offered with its fault's name, and picking both logs that o
 test "of a sighting and a withdrawal as a duplicate at the same moment, only one is saved"
     with scenarios {
   play(() => {
-    team = Crew()
+    team = two_nights_proved()
     seen = Seen.of(crew.summary(team.ed, report(team.olga, "Shutter jams", [cold])))
     replies = simulate(only: [], () => tasks.map_index(2, i => {
       if i == 0 {
@@ -316,8 +268,6 @@ fn from_old_store() -> Crew {
   scenarios.start([])
   Crew { olga: signed_in("olga"), omar: signed_in("omar"), ed: signed_in("ed") }
 }
-
-fn Crew.history(self, number: Int) -> List<Event> { @ed.send(Server.faults.one(number)).history }
 
 test "case 6: a duplicate that the last release logged keeps its stage, and its log can be corrected"
     with scenarios, test_tabs {
@@ -352,8 +302,7 @@ test "two old reports that end as each other's duplicate can only be reported af
     tab = team.olga.open_tab("/faults/4")
     expect tab.is_visible("Withdrawn, duplicate of F-3") and not tab.is_visible("It came back")
     tab.visit(night_3)
-    tab.type(search, "fan")
-    expect offered(tab).is_empty()
+    expect offered(tab, search, "fan").is_empty()
   })
 }
 
@@ -372,7 +321,7 @@ const olgas_note: List<Text> = ["Night's notes by olga · Mar 4, 2027, 07:00", "
 test "case 7: a recurrence stays Omar's and a note stays Olga's, whatever is saved later"
     with scenarios, test_tabs {
   play(() => {
-    team = Crew()
+    team = two_nights_proved()
     _ = report(team.olga, "Guider drifts", [wind])
     log(team.olga, 3, [cold], spans: [(cold, "22:00–22:30")], notes: "Clear")
     wait_until(4, 8)
@@ -397,7 +346,7 @@ test "case 7: a recurrence stays Omar's and a note stays Olga's, whatever is sav
 
 test "case 7: a duplicate's recurrence stays Omar's when Olga fills in that night" with scenarios {
   play(() => {
-    team = Crew()
+    team = two_nights_proved()
     withdraw_as(team.omar, report(team.olga, "Shutter jams", [cold]), duplicate_of: 1)
     log(team.olga, 0, [cold], came_back: [1])
     expect team.history(1).filter(it => it.what is :came_back(_)).map(it => it.by.name) == ["omar"]
@@ -424,7 +373,9 @@ fn Crew.which_nights_count(self) -> List<Text> {
 }
 
 fn with_long_test() -> Crew {
-  Crew.after(it => crew.repair(it.ed, report(it.olga, "Guider drifts", [cold, wind], minutes: 120)))
+  two_nights_proved_after(
+    it => crew.repair(it.ed, report(it.olga, "Guider drifts", [cold, wind], minutes: 120))
+  )
 }
 
 test "case 8: an easier test counts from the next night to begin" with scenarios, test_tabs {

@@ -1,15 +1,20 @@
 // What the scenes share. Each begins at 06:00 in Chile on March 1, 2027, as the night of February
 // 28 is ending.
 import calls { Edit, Seen }
+import test_tabs { BrowserTab, css }
 import time { Date }
 import server/scenarios { TestClient, wait }
+import ../share/vocabulary { Stage }
+import ./account { signed_in }
 import ./calendar { clock }
 import ./clock_spans { ClockTime, Tick, TypedSpan }
 import ./conditions
 import ./desk { Summary }
 import ./faults
+import ./history { Event }
 import ./night_log { LogForm }
-import ./people { invited }
+import ./nights { Logged }
+import ./people { id_of, invited }
 import ./records { Notes, Report, TestLength, Title, Triggers }
 import ./repairs
 import ./reports { NewFault }
@@ -45,10 +50,11 @@ pub fn report(
   title: Title,
   triggers: Triggers,
   minutes: TestLength = 60,
+  first_seen: Int = 0,
 ) -> Int {
   operator.send(Server.reports.add(NewFault {
     report: Report { title, conditions: triggers, minutes },
-    first_seen: march(0),
+    first_seen: march(first_seen),
   }))
 }
 
@@ -129,4 +135,87 @@ pub fn expect_hours(operator: TestClient, day: Int, id: Int, spans: [Text]) {
   _ = operator.send(
     Server.tonight.set_hours(id, march(day), Edit.of(HoursForm { spans: was }, typed))
   )
+}
+
+// Each version of a night's log, oldest first.
+pub fn versions(reader: TestClient, day: Int) -> List<Logged> {
+  latest = reader.send(Server.nights.one(march(day))).logged else return []
+  reader.send(Server.nights.earlier_versions(march(day))).reversed() + [latest]
+}
+
+// What a search for a fault offers for these words.
+pub fn offered(tab: BrowserTab, field: Str, words: Str) -> List<Text> {
+  tab.type(field, words)
+  tab.texts(css("[role=option]"))
+}
+
+// ## A crew of three
+
+// Olga and Omar are operators, and Ed is an engineer.
+pub data Crew { olga: TestClient, omar: TestClient, ed: TestClient }
+
+pub fn Crew.new() -> Crew {
+  ((olga, ed), (omar, _)) = (on_duty(), invited("omar", :operator))
+  Crew { olga, omar, ed }
+}
+
+pub fn make_operator(name: Str) {
+  admin = signed_in("admin")
+  admin.send(Server.people.set_role(id_of(admin, name), :operator))
+}
+
+// Olga saves a night's form at this hour of its morning.
+pub fn Crew.work(
+  self,
+  day: Int,
+  ticked: List<Int>,
+  came_back: List<Int> = [],
+  spans: [(Int, Text)] = [],
+  hour: Int = 7,
+) {
+  wait_until(day + 1, hour)
+  log(@olga, day, ticked, came_back: came_back, spans: spans)
+}
+
+// A fault's stage, and its nights of proof.
+pub fn Crew.standing(self, number: Int) -> (Stage, Int) {
+  fault = summary(@ed, number)
+  (fault.stage, fault.proofs)
+}
+
+pub fn Crew.history(self, number: Int) -> List<Event> {
+  @ed.send(Server.faults.one(number)).history
+}
+
+// The faults whose repairs a night is credited with.
+pub fn Crew.credited(self, day: Int) -> List<Int> {
+  @ed.send(Server.nights.one(march(day))).credits.map(it => it.fault.number)
+}
+
+// The faults that a night's log has coming back.
+pub fn Crew.came_back(self, day: Int) -> List<Int> {
+  (@ed.send(Server.nights.one(march(day))).logged?.came_back else []).map(it => it.number)
+}
+
+// The conditions that a night's log has.
+pub fn Crew.ticked(self, day: Int) -> List<Int> {
+  (@ed.send(Server.nights.one(march(day))).logged?.conditions else []).map(it => it.id)
+}
+
+// What a fault's own screen and the list of faults call its stage.
+pub fn Crew.badge(self, number: Int) -> Text {
+  tab = @ed.open_tab("/faults/{number}")
+  [badge] = tab.texts(css("header .badge")) else panic("it has one")
+  tab.visit("/faults?show=every")
+  expect tab.texts(css("tr:has(a[href='/faults/{number}']) .badge")) == [badge]
+  tab.close()
+  badge
+}
+
+// The longest stretch that a fault's chart gives for each night.
+pub fn Crew.chart(self, number: Int) -> List<Text> {
+  tab = @olga.open_tab("/faults/{number}")
+  minutes = tab.texts(css(".night .minutes"))
+  tab.close()
+  minutes
 }

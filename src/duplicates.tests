@@ -4,12 +4,9 @@ import tasks
 import test_tabs { BrowserTab, css }
 import time
 import server/scenarios { TestClient }
-import ../share/vocabulary { Stage }
 import ./account { signed_in }
-import ./conditions
-import ./crew { cold, log, march, wait_until }
+import ./crew { cold, Crew, log, march, offered, report, versions, wait_until }
 import ./faults
-import ./history { Event }
 import ./main { play }
 import ./night_log { LogForm }
 import ./nights { Logged }
@@ -19,44 +16,24 @@ import ./reports { NewFault, withdraw_as }
 import ./tonight
 import ./clock_spans
 
-type Crew { olga: TestClient, omar: TestClient, ed: TestClient }
-
-fn report(operator: TestClient, title: Title, first_seen: Int) {
-  _ = operator.send(Server.reports.add(NewFault {
-    report: Report { title, conditions: [cold] },
-    first_seen: march(first_seen),
-  }))
-}
-
 // F-1 and F-2 were first seen on February 26, and nights 1 to 3 have closed both.
-fn Crew.new() -> Crew {
-  ((olga, _), (omar, _)) = (invited("olga", :operator), invited("omar", :operator))
-  (ed, _) = invited("ed", :engineer)
-  olga.send(Server.conditions.add_usual())
-  report(olga, "Dome sticks", -2)
-  report(olga, "Oil is slow", -2)
-  wait_until(1, 12)
-  for number in 1..=2 { crew.repair(ed, number) }
-  for day in 1..=3 {
-    wait_until(day + 1, 7)
-    log(olga, day, [cold])
+fn both_closed() -> Crew {
+  team = Crew()
+  for title in ["Dome sticks", "Oil is slow"] {
+    _ = report(team.olga, title, [cold], first_seen: -2)
   }
 
-  Crew { olga, omar, ed }
+  wait_until(1, 12)
+  for number in 1..=2 { crew.repair(team.ed, number) }
+  for day in 1..=3 { team.work(day, [cold]) }
+  team
 }
 
 // Omar reports F-3 on March 6 at 12:00.
 fn Crew.report_again(self, first_seen: Int) {
   wait_until(6, 12)
-  report(@omar, "Shutter jams", first_seen)
+  _ = report(@omar, "Shutter jams", [cold], first_seen: first_seen)
 }
-
-fn Crew.standing(self, number: Int) -> (Stage, Int) {
-  fault = crew.summary(@ed, number)
-  (fault.stage, fault.proofs)
-}
-
-fn Crew.history(self, number: Int) -> List<Event> { @ed.send(Server.faults.one(number)).history }
 
 // The night of each recurrence in a fault's history, and whose name it's in.
 fn Crew.recurrences(self, number: Int) -> List<(time.Date, Text)> {
@@ -66,24 +43,8 @@ fn Crew.recurrences(self, number: Int) -> List<(time.Date, Text)> {
   })
 }
 
-// Each version of a night's log, oldest first.
-fn Crew.versions(self, day: Int) -> List<Logged> {
-  latest = @ed.send(Server.nights.one(march(day))).logged else return []
-  @ed.send(Server.nights.earlier_versions(march(day))).reversed() + [latest]
-}
-
 // Every version of every night from February 26 to March 5.
-fn Crew.whole_log(self) -> List<List<Logged>> { List.filled_by(8, i => @versions(i - 2)) }
-
-// What a fault's own screen and the list of faults call its stage.
-fn Crew.badge(self, number: Int) -> Text {
-  tab = @ed.open_tab("/faults/{number}")
-  [badge] = tab.texts(css("header .badge")) else panic("it has one")
-  tab.visit("/faults?show=every")
-  expect tab.texts(css("tr:has(a[href='/faults/{number}']) .badge")) == [badge]
-  tab.close()
-  badge
-}
+fn Crew.whole_log(self) -> List<List<Logged>> { List.filled_by(8, i => versions(@ed, i - 2)) }
 
 // The reports that a fault's history names as its duplicates, and who withdrew each.
 fn Crew.duplicates(self, number: Int) -> List<(Int, Text)> {
@@ -94,7 +55,7 @@ fn Crew.duplicates(self, number: Int) -> List<(Int, Text)> {
 }
 
 fn after_case_1() -> Crew {
-  team = Crew()
+  team = both_closed()
   wait_until(5, 5, minute: 30)
   typed = LogForm { ..crew.form([cold], spans: [(cold, "22:00–04:00")]), notes: "Clear" }
   _ = team.olga.send(Server.night_log.save(march(4), Edit.of(crew.form([]), typed)))
@@ -110,7 +71,7 @@ test "case 1: a duplicate reopens its fault, and the rest of the night stays" wi
     expect team.standing(1).0 is :reopened and team.recurrences(1) == [(march(4), "omar")]
     expect team.standing(3).0 is :withdrawn and team.standing(2) == (:closed, 4)
 
-    [earlier, latest] = team.versions(4) else panic("it has two versions")
+    [earlier, latest] = versions(team.ed, 4) else panic("it has two versions")
     expect earlier.came_back.is_empty() and latest.came_back.map(it => it.number) == [1]
     expect latest == Logged { ..earlier, came_back: latest.came_back, by: latest.by }
     expect latest.notes == "Clear" and latest.signed_off == earlier.by and earlier.by.name == "olga"
@@ -154,12 +115,12 @@ test "case 2: striking the recurrence out doesn't undo the withdrawal" with scen
 
 test "case 3: a night that nobody logged gets just the recurrence" with scenarios {
   play(() => {
-    team = Crew()
+    team = both_closed()
     team.report_again(5)
     withdraw_as(team.omar, 3, duplicate_of: 1)
     expect team.standing(1).0 is :reopened
 
-    [only] = team.versions(5) else panic("it has one version")
+    [only] = versions(team.ed, 5) else panic("it has one version")
     expect only.came_back.map(it => it.number) == [1]
     expect only.conditions is none and only.notes == "" and only.signed_off is none
     expect team.olga.send(Server.tonight.plan()).unlogged.has(march(5))
@@ -168,7 +129,7 @@ test "case 3: a night that nobody logged gets just the recurrence" with scenario
 
 test "case 4: a duplicate from before the repair doesn't count against it" with scenarios {
   play(() => {
-    team = Crew()
+    team = both_closed()
     team.report_again(0)
     withdraw_as(team.omar, 3, duplicate_of: 1)
     expect team.recurrences(1) == [(march(0), "omar")] and team.standing(1) == (:closed, 3)
@@ -177,28 +138,28 @@ test "case 4: a duplicate from before the repair doesn't count against it" with 
 
 test "case 5: a log that has the recurrence already stays as it is" with scenarios {
   play(() => {
-    team = Crew()
+    team = both_closed()
     team.report_again(4)
     team.olga.send(Server.night_log.add_recurrence(march(4), 1))
     before = team.whole_log()
     withdraw_as(team.omar, 3, duplicate_of: 1)
-    expect team.whole_log() == before and team.versions(4).size == 1
+    expect team.whole_log() == before and versions(team.ed, 4).size == 1
     expect team.recurrences(1) == [(march(4), "olga")] and team.standing(3).0 is :withdrawn
     expect team.duplicates(1) == [(3, "omar")]
   })
 }
 
 fn Crew.expect_nothing_saved(self) {
-  expect @versions(4).is_empty()
+  expect versions(@ed, 4).is_empty()
   expect @standing(1) == (:closed, 3) and @standing(3).0 is not :withdrawn
   expect not @history(3).any(it => it.what is :withdrawn(_))
 }
 
 test "case 6: a refusal saves neither the withdrawal nor the recurrence" with scenarios {
   play(() => {
-    team = Crew()
+    team = both_closed()
     team.report_again(4)
-    report(team.omar, "Fan rattles", 3)
+    _ = report(team.omar, "Fan rattles", [cold], first_seen: 3)
     withdraw_as(team.omar, 4)
     for (original, why) in [(3, "of itself"), (4, "has been withdrawn"), (99, "no fault with")] {
       expect withdraw_as(team.omar, 3, duplicate_of: original) fails e and e.message.contains(why)
@@ -225,7 +186,7 @@ test "case 6: a refusal saves neither the withdrawal nor the recurrence" with sc
 
 test "case 7: a reason that names a fault chooses none" with scenarios, test_tabs {
   play(() => {
-    team = Crew()
+    team = both_closed()
     team.report_again(2)
     before = team.whole_log()
     team.omar.send(Server.reports.withdraw(Seen.of(crew.summary(team.omar, 3)), "Duplicate of F-1"))
@@ -255,7 +216,7 @@ test "case 7: a withdrawal that the last release saved opens the same way"
     expect team.standing(1) == (:closed, 3) and team.duplicates(1).is_empty()
 
     // Its nights take a duplicate's recurrence like any others.
-    report(team.omar, "Shutter is stuck", 2)
+    _ = report(team.omar, "Shutter is stuck", [cold], first_seen: 2)
     withdraw_as(team.omar, 4, duplicate_of: 1)
     expect team.standing(1).0 is :reopened and team.standing(2) == (:closed, 3)
   })
@@ -264,13 +225,13 @@ test "case 7: a withdrawal that the last release saved opens the same way"
 test "a duplicate can be from the night when its fault was first seen, but not from before"
     with scenarios {
   play(() => {
-    team = Crew()
+    team = both_closed()
     team.report_again(-3)
     expect withdraw_as(team.omar, 3, duplicate_of: 1) fails e
       and e.message.contains("F-3 was seen before F-1")
-    expect team.versions(-3).is_empty() and team.standing(3).0 is :open
+    expect versions(team.ed, -3).is_empty() and team.standing(3).0 is :open
 
-    report(team.omar, "Dome is stuck", -2)
+    _ = report(team.omar, "Dome is stuck", [cold], first_seen: -2)
     withdraw_as(team.omar, 4, duplicate_of: 1)
     expect team.recurrences(1) == [(march(-2), "omar")]
   })
@@ -278,11 +239,11 @@ test "a duplicate can be from the night when its fault was first seen, but not f
 
 test "a withdrawn report that has since come back can be chosen" with scenarios {
   play(() => {
-    team = Crew()
+    team = both_closed()
     team.report_again(3)
     withdraw_as(team.omar, 3)
     team.olga.send(Server.night_log.add_recurrence(march(4), 3))
-    report(team.omar, "Shutter is stuck", 5)
+    _ = report(team.omar, "Shutter is stuck", [cold], first_seen: 5)
     withdraw_as(team.omar, 4, duplicate_of: 3)
     expect team.recurrences(3) == [(march(4), "olga"), (march(5), "omar")]
   })
@@ -291,7 +252,7 @@ test "a withdrawn report that has since come back can be chosen" with scenarios 
 test "another fault that came back that night keeps its history, with the same name on it"
     with scenarios {
   play(() => {
-    team = Crew()
+    team = both_closed()
     team.report_again(4)
     log(team.olga, 4, [cold], came_back: [2])
     before = team.ed.send(Server.faults.one(2))
@@ -308,10 +269,9 @@ test "another fault that came back that night keeps its history, with the same n
 test "of two reports that are withdrawn as each other's duplicate at once, one stays"
     with scenarios {
   play(() => {
-    (olga, ed) = crew.on_duty()
-    team = Crew { olga, omar: invited("omar", :operator).0, ed }
-    report(team.omar, "Shutter jams", 0)
-    report(team.olga, "Shutter is stuck", 0)
+    team = Crew()
+    _ = report(team.omar, "Shutter jams", [cold], first_seen: 0)
+    _ = report(team.olga, "Shutter is stuck", [cold], first_seen: 0)
     (operators, seen) =
       ([copy team.omar, copy team.olga], [1, 2].map(it => crew.summary(team.ed, it)))
     replies = simulate(only: [], () => tasks.map_index(2, i => {
@@ -323,7 +283,7 @@ test "of two reports that are withdrawn as each other's duplicate at once, one s
     expect replies.map(reply => reply.status()).sorted() == [200, 400]
     (gone, kept) = if replies[0].status() == 200 { (1, 2) } else { (2, 1) }
     expect team.standing(gone).0 is :withdrawn and team.standing(kept).0 is :open
-    expect team.versions(0).map(it => it.came_back.map(fault => fault.number)) == [[kept]]
+    expect versions(team.ed, 0).map(it => it.came_back.map(fault => fault.number)) == [[kept]]
   })
 }
 
@@ -332,8 +292,8 @@ test "a withdrawal and its recurrence are saved together, even if the server or 
   set_time_limit(2m)
   play(() => {
     (olga, _) = crew.on_duty()
-    report(olga, "Dome sticks", -2)
-    report(olga, "Shutter jams", 0)
+    _ = report(olga, "Dome sticks", [cold], first_seen: -2)
+    _ = report(olga, "Shutter jams", [cold], first_seen: 0)
     same_call = olga.with_header("idempotency-key", "duplicate")
     withdrawing = Server.reports.withdraw(Seen.of(crew.summary(olga, 2)), "Same.", duplicate_of: 1)
     _ = simulate(() => same_call.post_call(withdrawing))
@@ -367,7 +327,7 @@ fn pick(tab: BrowserTab, words: Str) {
 test "a fault is chosen by title or number, and the form says what it will log"
     with scenarios, test_tabs {
   play(() => {
-    team = Crew()
+    team = both_closed()
     team.report_again(4)
     tab = team.open_form()
     expect tab.count(css("dialog .alert")) == 0
@@ -376,7 +336,7 @@ test "a fault is chosen by title or number, and the form says what it will log"
     expect tab.texts(css("dialog .alert")) == [
       "F-1 will be logged as coming back on the night of Mar 4, 2027, in your name, unless that night's log says so already.",
     ]
-    expect not tab.has_text(css("dialog"), "won't reopen it") and team.versions(4).is_empty()
+    expect not tab.has_text(css("dialog"), "won't reopen it") and versions(team.ed, 4).is_empty()
 
     tab.click("Withdraw report")
     expect tab.is_visible("Withdrawn, duplicate of F-1") and tab.is_visible("Ed knows of it.")
@@ -386,16 +346,15 @@ test "a fault is chosen by title or number, and the form says what it will log"
 
 test "the form offers neither the report itself nor a withdrawn one" with scenarios, test_tabs {
   play(() => {
-    team = Crew()
+    team = both_closed()
     team.report_again(4)
     for title in ["Fan rattles", " Fan  hums "] {
-      report(team.omar, Title.of(title) else panic("it fits"), 3)
+      _ = report(team.omar, Title.of(title) else panic("it fits"), [cold], first_seen: 3)
     }
 
     withdraw_as(team.omar, 4)
     tab = team.open_form()
-    tab.type(picker, "F-")
-    expect tab.texts(css("[role=option]")) == ["F-1 Dome sticks", "F-2 Oil is slow", "F-5 Fan hums"]
+    expect offered(tab, picker, "F-") == ["F-1 Dome sticks", "F-2 Oil is slow", "F-5 Fan hums"]
     pick(tab, "hums")
     tab.click("Withdraw report")
     expect tab.is_visible("Withdrawn, duplicate of F-5")
@@ -405,7 +364,7 @@ test "the form offers neither the report itself nor a withdrawn one" with scenar
 test "a fault that's typed but not picked stops the form, and clearing it chooses none"
     with scenarios, test_tabs {
   play(() => {
-    team = Crew()
+    team = both_closed()
     team.report_again(4)
     tab = team.open_form()
     if each(true, false) { pick(tab, "oil") }
@@ -418,13 +377,13 @@ test "a fault that's typed but not picked stops the form, and clearing it choose
     tab.press("tab")
     expect tab.count(css("dialog .alert")) == 0
     tab.click("Withdraw report")
-    expect tab.texts(css("header .badge")) == ["Withdrawn"] and team.versions(4).is_empty()
+    expect tab.texts(css("header .badge")) == ["Withdrawn"] and versions(team.ed, 4).is_empty()
   })
 }
 
 test "the form still needs a reason, and “Keep it” forgets the choice" with scenarios, test_tabs {
   play(() => {
-    team = Crew()
+    team = both_closed()
     team.report_again(4)
     tab = team.open_form()
     pick(tab, "dome")
@@ -441,7 +400,7 @@ test "the form still needs a reason, and “Keep it” forgets the choice" with 
 test "the form says when a night is too early to reopen a fault, or to be it at all"
     with scenarios, test_tabs {
   play(() => {
-    team = Crew()
+    team = both_closed()
     (first_seen, warning) = each(
       (0, "F-1 was repaired after that night, so this won't reopen it."),
       (-3, "F-1 wasn't seen until Feb 26, 2027, so this report can't be that fault coming back."),

@@ -4,62 +4,25 @@ import server/scenarios { TestClient }
 import ../share/vocabulary { Stage, Verdict }
 import ./account { signed_in }
 import ./clock_spans { saved_spans }
-import ./conditions
 import ./crew {
-  camera, cold, dome_open, log, march, report, set_length, spectrograph, wait_until, wind,
+  camera, cold, Crew, dome_open, log, make_operator, march, report, set_length, spectrograph,
+  wait_until, wind,
 }
 import ./faults { uncounted }
 import ./main { play }
 import ./night_log
 import ./nights
-import ./people { invited }
 import ./records
 import ./reports
 import ./tonight { outcomes }
-
-type Crew { olga: TestClient, omar: TestClient, ed: TestClient, ed_id: Text }
-
-fn Crew.new() -> Crew {
-  ((olga, _), (omar, _)) = (invited("olga", :operator), invited("omar", :operator))
-  (ed, ed_id) = invited("ed", :engineer)
-  olga.send(Server.conditions.add_usual())
-  _ = report(olga, "Dome sticks", [wind, dome_open], minutes: 60)
-  _ = report(olga, "Oil is slow", [cold], minutes: 180)
-  _ = report(olga, "Camera frosts", [cold, camera], minutes: 90)
-  wait_until(1, 12)
-  for number in 1..=3 { crew.repair(ed, number) }
-  Crew { olga, omar, ed, ed_id }
-}
-
-// Olga saves a night's form at 07:00 on its morning.
-fn Crew.work(self, day: Int, ticked: List<Int>, spans: [(Int, Text)]) {
-  wait_until(day + 1, 7)
-  log(@olga, day, ticked, spans: spans)
-}
-
-fn Crew.standing(self, number: Int) -> (Stage, Int) {
-  fault = crew.summary(@olga, number)
-  (fault.stage, fault.proofs)
-}
-
-// The longest stretch that a fault's chart gives for each night.
-fn Crew.chart(self, number: Int) -> List<Text> {
-  tab = @olga.open_tab("/faults/{number}")
-  minutes = tab.texts(css(".night .minutes"))
-  tab.close()
-  minutes
-}
-
-fn Crew.credited(self, day: Int) -> List<Int> {
-  @olga.send(Server.nights.one(march(day))).credits.map(it => it.fault.number)
-}
+import ./openings { three_lengths }
 
 test "case 1: a dome that shuts for wind tests nothing, until the two overlap for an hour"
     with scenarios, test_tabs {
   play(() => {
-    team = Crew()
+    team = three_lengths()
     for day in 1..=3 {
-      team.work(day, [dome_open, wind], [(dome_open, "20:00–01:00"), (wind, "01:00–06:00")])
+      team.work(day, [dome_open, wind], spans: [(dome_open, "20:00–01:00"), (wind, "01:00–06:00")])
     }
 
     expect team.standing(1) == (:waiting, 0) and team.chart(1) == ["0", "0", "0"]
@@ -85,13 +48,13 @@ test "case 1: a dome that shuts for wind tests nothing, until the two overlap fo
 test "case 2: separate stretches don't add up, touching ones do, and bad spans are refused"
     with scenarios, test_tabs {
   play(() => {
-    team = Crew()
-    team.work(1, [dome_open, wind], [(wind, "21:00–21:40"), (wind, "22:00–22:40")])
-    team.work(
-      2,
-      [dome_open, wind],
-      [(wind, "00:15–00:30"), (wind, "23:30–00:10"), (wind, "00:10–00:20")],
-    )
+    team = three_lengths()
+    team.work(1, [dome_open, wind], spans: [(wind, "21:00–21:40"), (wind, "22:00–22:40")])
+    team.work(2, [dome_open, wind], spans: [
+      (wind, "00:15–00:30"),
+      (wind, "23:30–00:10"),
+      (wind, "00:10–00:20"),
+    ])
     expect uncounted(team.olga, 1) == ["Mon, Mar 1 40 of 60 minutes together"]
     expect saved_spans(team.olga, 2) == [(wind, "23:30–00:30")] and team.credited(2) == [1]
 
@@ -107,7 +70,7 @@ test "case 2: separate stretches don't add up, touching ones do, and bad spans a
 // reports.tests tries these in the form.
 test "case 2: the server takes a length from 1 to 720" with scenarios {
   play(() => {
-    team = Crew()
+    team = three_lengths()
     typed = records.Report { title: "Fan rattles", conditions: [cold], minutes: 99 }
     call = team.olga.new_call(Server.reports.add(reports.NewFault {
       report: typed,
@@ -128,7 +91,7 @@ test "case 2: the server takes a length from 1 to 720" with scenarios {
 test "case 3: the minutes after a sign-off count once the form is saved again"
     with scenarios, test_tabs {
   play(() => {
-    team = Crew()
+    team = three_lengths()
     wait_until(2, 5, minute: 30)
     log(team.olga, 1, [cold], spans: [(cold, "03:00–07:00")])
     wait_until(2, 6, minute: 30)
@@ -148,7 +111,7 @@ test "case 3: the minutes after a sign-off count once the form is saved again"
 
 // Nights 1 to 6 each have two hours of cold, and F-2 is shortened to that on March 4.
 fn Crew.shorten_at(self, hour: Int) {
-  for day in 1..=3 { @work(day, [cold], [(cold, "02:00–04:00")]) }
+  for day in 1..=3 { @work(day, [cold], spans: [(cold, "02:00–04:00")]) }
   wait_until(4, hour)
   set_length(@olga, 2, 120)
   expect @olga.send(Server.faults.one(2)).history.last()?.text
@@ -156,13 +119,13 @@ fn Crew.shorten_at(self, hour: Int) {
   expect @standing(2) == (:waiting, 0)
   expect uncounted(@olga, 2)
     == ["Mon, Mar 1 Tue, Mar 2 Wed, Mar 3 120 of 180 minutes together. It needed 180 minutes then"]
-  for day in 4..=6 { @work(day, [cold], [(cold, "02:00–04:00")]) }
+  for day in 4..=6 { @work(day, [cold], spans: [(cold, "02:00–04:00")]) }
 }
 
 test "case 4: shortening works only forwards, and lengthening counts the nights afresh"
     with scenarios, test_tabs {
   play(() => {
-    team = Crew()
+    team = three_lengths()
     team.shorten_at(12)
     expect team.standing(2) == (:closed, 3)
     expect team.olga.send(Server.faults.one(2)).history.last()?.what == :closed(march(6))
@@ -174,7 +137,7 @@ test "case 4: shortening works only forwards, and lengthening counts the nights 
     set_length(team.olga, 2, 120)
     expect team.standing(2) == (:closed, 3) and team.credited(6) == [2]
 
-    signed_in("admin").send(Server.people.set_role(team.ed_id, :operator))
+    make_operator("ed")
     expect set_length(team.ed, 3, 89) fails e
       and e.message
         == "You recorded F-3's latest repair, so another operator must shorten its test."
@@ -185,7 +148,7 @@ test "case 4: shortening works only forwards, and lengthening counts the nights 
 
 test "case 4: at 18:00 it's too late to shorten a test for that night" with scenarios, test_tabs {
   play(() => {
-    team = Crew()
+    team = three_lengths()
     team.shorten_at(18)
     expect team.standing(2) == (:waiting, 2) and team.credited(4).is_empty()
   })
@@ -194,9 +157,9 @@ test "case 4: at 18:00 it's too late to shorten a test for that night" with scen
 test "case 5: a night needs its old conditions and the new ones all together"
     with scenarios, test_tabs {
   play(() => {
-    team = Crew()
+    team = three_lengths()
     spans: List<(Int, Text)> = [(camera, "20:00–22:00"), (spectrograph, "21:00–23:00")]
-    team.work(1, [cold, camera, spectrograph], spans)
+    team.work(1, [cold, camera, spectrograph], spans: spans)
     expect team.standing(3) == (:waiting, 1)
 
     wait_until(2, 12)
@@ -205,14 +168,14 @@ test "case 5: a night needs its old conditions and the new ones all together"
     expect uncounted(team.olga, 3)
       == ["Mon, Mar 1 60 of 90 minutes together. It needed Infrared camera then"]
 
-    team.work(2, [cold, camera, spectrograph], spans)
+    team.work(2, [cold, camera, spectrograph], spans: spans)
     expect team.standing(3) == (:waiting, 1) and team.chart(3) == ["60", "120"]
   })
 }
 
 test "case 6: the plan says when, and expected hours prove nothing" with scenarios, test_tabs {
   play(() => {
-    team = Crew()
+    team = three_lengths()
     wait_until(1, 16)
     crew.forecast(team.olga, 1, [cold, wind, camera, dome_open])
     crew.expect_hours(team.olga, 1, cold, ["22:00–00:00", "02:00–04:00"])
@@ -235,7 +198,7 @@ test "case 6: the plan says when, and expected hours prove nothing" with scenari
 
 test "case 7: lengths are real minutes when the clocks change" with scenarios {
   play(() => {
-    _ = Crew()
+    _ = three_lengths()
     (april_3, september_4) = (34, 188)
     wait_until(april_3 + 1, 7)
     var olga = signed_in("olga")

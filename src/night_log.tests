@@ -122,9 +122,7 @@ test "a correction is saved once, even if the server crashes or its disk fails" 
 }
 
 fn signers(reader: scenarios.TestClient, day: Int) -> List<Text?> {
-  latest = reader.send(Server.nights.one(march(day))).logged else panic("it was logged")
-  versions = reader.send(Server.nights.earlier_versions(march(day))).reversed() + [latest]
-  versions.map(it => it.signed_off?.name)
+  crew.versions(reader, day).map(it => it.signed_off?.name)
 }
 
 test "a night is signed off by whoever last saved its form, from 05:00 on" with scenarios {

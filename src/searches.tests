@@ -2,7 +2,7 @@
 // that have other faults' numbers in them.
 import test_tabs { BrowserTab, css }
 import server/scenarios { TestClient }
-import ./crew { cold, log, march, on_duty, repair, wait_until, wind }
+import ./crew { cold, log, march, offered, on_duty, repair, wait_until, wind }
 import ./main { play }
 import ./night_log
 import ./records { Report, Title }
@@ -52,11 +52,6 @@ fn full_desk() -> TestClient {
   log(olga, 4, [], came_back: [in_the_log])
   withdraw_as(olga, withdrawn)
   olga
-}
-
-fn offered(tab: BrowserTab, field: Str, words: Str) -> List<Text> {
-  tab.type(field, words)
-  tab.texts(css("[role=option]"))
 }
 
 fn label(number: Int) -> Text { "F-{number} {titles[number - 1]}" }

@@ -413,9 +413,7 @@ fn Scene.compare_night(self, day: Int) {
   expect sheet.credits.map(it => (it.fault.number, it.place)) == credits
   expect sheet.is_over == (day < @diary.today())
 
-  latest = sheet.logged else panic("that night was logged")
-  versions = @engineer().send(Server.nights.earlier_versions(march(day))).reversed() + [latest]
-  expect @diary.versions.get(day) == versions.map(logged => Page {
+  expect @diary.versions.get(day) == crew.versions(@engineer(), day).map(logged => Page {
     weather: (logged.conditions else []).map(it => it.id),
     is_partial: logged.conditions is none,
     signer: logged.signed_off?.name,
