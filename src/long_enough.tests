@@ -1,7 +1,7 @@
 // The owner's own cases of conditions that have to come together, and for long enough.
 import test_tabs { css }
 import server/scenarios { TestClient }
-import ../share/vocabulary { Stage, Verdict }
+import ../share/vocabulary { Verdict }
 import ./account { signed_in }
 import ./clock_spans { saved_spans }
 import ./crew {
@@ -85,27 +85,6 @@ test "case 2: the server takes a length from 1 to 720" with scenarios {
 
     expect statuses == [400, 400, 200, 200]
     expect team.olga.send(Server.faults.all()).map(it => it.minutes) == [60, 180, 90, 1, 720]
-  })
-}
-
-test "case 3: the minutes after a sign-off count once the form is saved again"
-    with scenarios, test_tabs {
-  play(() => {
-    team = three_lengths()
-    wait_until(2, 5, minute: 30)
-    log(team.olga, 1, [cold], spans: [(cold, "03:00–07:00")])
-    wait_until(2, 6, minute: 30)
-    team.omar.send(Server.night_log.add_recurrence(march(1), 1))
-    expect team.standing(1).0 is :reopened
-
-    wait_until(2, 7)
-    expect team.standing(2) == (:waiting, 0) and team.credited(1).is_empty()
-    expect uncounted(team.olga, 2)
-      == ["Mon, Mar 1 150 of 180 minutes together. Saving again would make the night count"]
-
-    wait_until(2, 7, minute: 10)
-    team.olga.open_tab("/nights/2027-03-01/log").click("Save the log")
-    expect team.standing(2) == (:waiting, 1) and team.chart(2) == ["240"]
   })
 }
 

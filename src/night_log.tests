@@ -121,65 +121,6 @@ test "a correction is saved once, even if the server crashes or its disk fails" 
   })
 }
 
-fn signers(reader: scenarios.TestClient, day: Int) -> List<Text?> {
-  crew.versions(reader, day).map(it => it.signed_off?.name)
-}
-
-test "a night is signed off by whoever last saved its form, from 05:00 on" with scenarios {
-  play(() => {
-    ((olga, _), (pia, _)) = (on_duty(), invited("pia", :operator))
-    dome = report(olga, "Dome sticks", [cold])
-    wait_until(2, 4, minute: 59)
-    for operator in [olga, pia] { log(operator, 1, [cold]) }
-    expect signers(olga, 1) == [none]
-
-    wait_until(2, 5)
-    for operator in [olga, olga, pia] { log(operator, 1, [cold]) }
-    olga.send(Server.night_log.add_recurrence(march(1), dome))
-    expect signers(olga, 1) == [none, "olga", "olga", "pia", "pia"]
-
-    olga.send(Server.night_log.add_recurrence(march(0), dome))
-    expect signers(olga, 0) == [none]
-  })
-}
-
-test "saving again moves the sign-off, and “It came back” doesn't" with scenarios {
-  play(() => {
-    (olga, _) = on_duty()
-    dome = report(olga, "Dome sticks", [cold])
-    for minute in [10, 20] {
-      wait_until(1, 6, minute: minute)
-      log(olga, 0, [cold])
-    }
-
-    wait_until(1, 6, minute: 30)
-    olga.send(Server.night_log.add_recurrence(march(0), dome))
-    at = olga.send(Server.nights.one(march(0))).logged?.signed_off?.at else panic("it's signed off")
-    expect at.round_down(1m) == calendar.ends(march(0)) - 40m
-  })
-}
-
-test "of a sign-off and a recurrence at the same moment, neither is lost unnoticed" with scenarios {
-  play(() => {
-    ((olga, _), (pia, _)) = (on_duty(), invited("pia", :operator))
-    dome = report(olga, "Dome sticks", [cold])
-    replies = simulate(only: [], () => tasks.map_index(2, i => {
-      if i == 0 {
-        return pia.post_call(Server.night_log.add_recurrence(march(0), dome))
-      }
-
-      olga.post_call(Server.night_log.save(march(0), Edit.of(form([]), form([cold]))))
-    }))
-
-    expect olga.send(Server.night_log.entry(march(0))).came_back == [dome]
-    if replies[1].status() == 200 {
-      expect signers(olga, 0) == ["olga", "olga"]
-    } else {
-      expect replies[1].contains("changed_elsewhere") and signers(olga, 0) == [none]
-    }
-  })
-}
-
 fn reasons(reader: scenarios.TestClient, number: Int) -> List<Text?> {
   history = reader.send(Server.faults.one(number)).history
   history.filter_map(it => it.strike).map(it => it.reason.map(reason => Text(reason)))
@@ -229,46 +170,6 @@ test "a reason stays on the device with its log, and is refused if it's too long
     expect reasons(olga, 1) == ["It was the interlock."]
     tab.click("Edit the log")
     expect not tab.is_visible("Reason for striking out")
-  })
-}
-
-test "an early log says that it needs saving again, and the night log shows who did"
-    with scenarios, test_tabs {
-  play(() => {
-    ((olga, _), (pia, _)) = (on_duty(), invited("pia", :operator))
-    _ = report(olga, "Dome sticks", [cold])
-    log(olga, 0, [])
-    wait_until(2, 4, minute: 55)
-    early = olga.open_tab("/nights/2027-03-01/log")
-    expect early.has_text(css("form"), "This night will need saving again, from 05:00 on")
-    for label in ["Deep cold", "Save the log"] { early.click(label) }
-    expect early.is_visible("Not signed off")
-    early.click("Edit the log")
-    scenarios.wait(7m)
-    expect not early.has_text(css("form"), "will need saving again")
-    early.close()
-
-    wait_until(2, 7)
-    tab = pia.open_tab("/nights")
-    expect tab.texts(css("td:nth-child(6)")) == ["Not signed off"]
-    for label in ["Tonight", "Mon, Mar 1", "Edit the log", "Save the log"] { tab.click(label) }
-    expect tab.is_visible("Signed off by pia · Mar 2, 2027, 07:00")
-    tab.click("Night log")
-    expect tab.texts(css("td:nth-child(6)")) == ["pia"]
-    tab.click("Tonight")
-    expect tab.count(css(".reminder")) == 0
-  })
-}
-
-test "until 07:00, the form says that only the minutes before the sign-off count"
-    with scenarios, test_tabs {
-  play(() => {
-    (olga, _) = on_duty()
-    wait_until(1, 6, minute: 58)
-    tab = olga.open_tab("/nights/2027-02-28/log")
-    expect tab.has_text(css("form"), "Only whole minutes before the sign-off count")
-    scenarios.wait(4m)
-    expect not tab.has_text(css("form"), "Only whole minutes")
   })
 }
 

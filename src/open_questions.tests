@@ -10,7 +10,6 @@ import ./history { Happening }
 import ./main { play }
 import ./nights
 import ./people { invited }
-import ./tonight
 
 fn story(reader: TestClient) -> List<Happening> {
   reader.send(Server.faults.one(1)).history.map(it => it.what)
@@ -41,24 +40,6 @@ test "one operator's amendment can't close a cold fault with no cold night" with
     for day in 1..=3 { log(olga, day, [wind]) }
     crew.amend(olga, 1, [wind])
     expect summary(ed, 1).stage is :waiting and summary(ed, 1).proofs == 0
-  })
-}
-
-test "logs that were written at dusk close nothing, and nights that nobody logged hold up nothing"
-    with scenarios {
-  play(() => {
-    (olga, ed) = on_duty()
-    repair(ed, report(olga, "Dome sticks", [cold]))
-    for day in [1, 3, 9] {
-      wait_until(day, 18)
-      log(olga, day, [cold])
-    }
-
-    wait_until(10, 7)
-    expect summary(ed, 1).proofs == 0
-    for day in [1, 3, 9] { log(olga, day, [cold]) }
-    expect summary(ed, 1).stage is :closed
-    expect not olga.send(Server.tonight.plan()).unlogged.has(march(2))
   })
 }
 

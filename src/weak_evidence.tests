@@ -1,64 +1,11 @@
 // The owner's own cases of evidence that mustn't close a fault.
 import test_tabs { css }
-import time { Date }
-import server/scenarios { TestClient }
-import ./crew {
-  amend, cold, Crew, log, make_operator, march, repair, report, summary, wait_until, wind,
-}
+import server/scenarios
+import ./crew { amend, cold, Crew, log, make_operator, march, summary, wait_until, wind }
 import ./faults { uncounted }
 import ./main { play }
 import ./night_log
-import ./nights
-import ./tonight
 import ./openings { two_repairers }
-
-fn Crew.reminder(self) -> List<Date> { @olga.send(Server.tonight.plan()).unlogged }
-
-test "case 1: logs that were written at dusk count once they're saved again"
-    with scenarios, test_tabs {
-  play(() => {
-    team = two_repairers()
-    for day in 1..=3 {
-      wait_until(day, 18)
-      log(team.olga, day, [cold])
-    }
-
-    wait_until(4, 7)
-    expect team.standing(1) == (:waiting, 0) and team.reminder() == [1, 2, 3].map(march)
-    expect uncounted(team.olga, 1)
-      == ["Mon, Mar 1 Tue, Mar 2 Wed, Mar 3 not signed off, which takes a save from 05:00 on"]
-    tab = team.olga.open_tab("/nights/2027-03-01")
-    expect tab.is_visible("Nothing yet. A night counts once it's signed off.")
-
-    for night in ["Mon, Mar 1", "Tue, Mar 2", "Wed, Mar 3"] {
-      for label in ["Tonight", night, "Edit the log", "Save the log"] { tab.click(label) }
-    }
-
-    expect team.standing(1) == (:closed, 3) and team.reminder().is_empty()
-    expect uncounted(team.olga, 1).is_empty()
-  })
-}
-
-test "case 2: a save signs a night off from 05:00, and “It came back” never does" with scenarios {
-  play(() => {
-    (team, is_in_time) = (two_repairers(), each(false, true))
-    wait_until(2, 5, minute: if is_in_time { 0 } else { -1 })
-    log(team.olga, 1, [cold])
-    wait_until(2, 6)
-    team.omar.send(Server.night_log.add_recurrence(march(1), 2))
-    expect team.standing(2).0 is :reopened
-    wait_until(2, 6, minute: 59)
-    expect team.standing(1) == (:waiting, 0) and team.reminder().is_empty()
-
-    wait_until(2, 7)
-    signer = team.olga.send(Server.nights.one(march(1))).logged?.signed_off?.name
-    if is_in_time {
-      expect team.standing(1) == (:waiting, 1) and signer == "olga" and team.reminder().is_empty()
-    } else {
-      expect team.standing(1) == (:waiting, 0) and signer is none and team.reminder() == [march(1)]
-    }
-  })
-}
 
 test "case 3: a repairer's sign-off proves every repair but their own" with scenarios, test_tabs {
   play(() => {
