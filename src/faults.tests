@@ -1,6 +1,5 @@
 import test_tabs { css }
 import server/scenarios
-import ./account
 import ./crew { cold, log, march, on_duty, repair, report, spectrograph, wait_until, wind }
 import ./main { play }
 import ./people
@@ -102,9 +101,9 @@ test "the screen says from when another save would make a night count, and only 
 
 test "a repairer isn't told that saving again themselves would do" with scenarios, test_tabs {
   play(() => {
-    ((olga, _), (fran, fran_id)) = (on_duty(), people.invited("fran", :engineer))
+    ((olga, _), (fran, _)) = (on_duty(), people.invited("fran", :engineer))
     repair(fran, report(olga, "Dome sticks", [cold]))
-    account.signed_in("admin").send(Server.people.set_role(fran_id, :operator))
+    crew.make_operator("fran")
     wait_until(2, 5)
     log(fran, 1, [cold], spans: [(cold, "04:30–06:00")])
     wait_until(2, 7)

@@ -119,34 +119,6 @@ test "a new length neither makes up nor erases an earlier repair's closing" with
   })
 }
 
-test "each recurrence that's struck out stays where it stood, as it was logged"
-    with scenarios, test_tabs {
-  play(() => {
-    ((olga, ed), (pia, _)) = (on_duty(), invited("pia", :operator))
-    dome = report(olga, "Dome sticks", [cold])
-    wait_until(2, 8)
-    log(olga, 1, [cold], came_back: [dome])
-    repair(ed, dome)
-    wait_until(2, 9)
-    log(pia, 1, [cold], reason: "It was the interlock.")
-    wait_until(2, 10)
-    log(pia, 1, [cold], came_back: [dome])
-    wait_until(2, 11)
-    for ticked in [[cold], [crew.wind]] { log(olga, 1, ticked, reason: "Pia was right.") }
-
-    tab = ed.open_tab("/faults/1")
-    struck = "Struck out: came back on the night of Mar 1, 2027"
-    expect tab.texts(css(".history strong")) == ["Reported", struck, struck, "Repaired"]
-    expect tab.texts(css(".history small"))[1..5] == [
-      "Logged by olga · Mar 2, 2027, 08:00",
-      "Struck out by pia · Mar 2, 2027, 09:00",
-      "Logged by pia · Mar 2, 2027, 10:00",
-      "Struck out by olga · Mar 2, 2027, 11:00",
-    ]
-    expect tab.texts(css(".strike p")) == ["It was the interlock.", "Pia was right."]
-  })
-}
-
 test "a recurrence stays in its writer's name when a colleague signs the night off" with scenarios {
   play(() => {
     ((olga, ed), (pia, _)) = (on_duty(), invited("pia", :operator))

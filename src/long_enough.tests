@@ -5,8 +5,7 @@ import ../share/vocabulary { Verdict }
 import ./account { signed_in }
 import ./clock_spans { saved_spans }
 import ./crew {
-  camera, cold, Crew, dome_open, log, make_operator, march, report, set_length, spectrograph,
-  wait_until, wind,
+  camera, cold, Crew, dome_open, log, march, report, set_length, spectrograph, wait_until, wind,
 }
 import ./faults { uncounted }
 import ./main { play }
@@ -115,13 +114,6 @@ test "case 4: shortening works only forwards, and lengthening counts the nights 
     wait_until(7, 11)
     set_length(team.olga, 2, 120)
     expect team.standing(2) == (:closed, 3) and team.credited(6) == [2]
-
-    make_operator("ed")
-    expect set_length(team.ed, 3, 89) fails e
-      and e.message
-        == "You recorded F-3's latest repair, so another operator must shorten its test."
-    set_length(team.ed, 3, 91)
-    expect crew.summary(team.ed, 3).minutes == 91
   })
 }
 

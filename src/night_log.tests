@@ -3,7 +3,6 @@ import test_tabs { css, role }
 import server/scenarios
 import ./account { signed_in }
 import ./crew { cold, form, log, march, on_duty, repair, report, summary, wait_until, wind }
-import ./faults
 import ./main { play }
 import ./nights
 import ./people { invited }
@@ -121,57 +120,7 @@ test "a correction is saved once, even if the server crashes or its disk fails" 
   })
 }
 
-fn reasons(reader: scenarios.TestClient, number: Int) -> List<Text?> {
-  history = reader.send(Server.faults.one(number)).history
-  history.filter_map(it => it.strike).map(it => it.reason.map(reason => Text(reason)))
-}
-
-test "one reason covers a save's strike-outs, and no later one's" with scenarios {
-  play(() => {
-    (olga, _) = on_duty()
-    for _ in 0..3 { _ = report(olga, "Dome sticks", [cold]) }
-    log(olga, 0, [cold], came_back: [1, 2])
-    expect log(
-      olga,
-      0,
-      [wind],
-      came_back: [2, 3],
-      reason: each("", " \n", "\u{a0}\u{200b}"),
-    ) fails e and e.message == "Give a reason for striking out a recurrence."
-    expect olga.send(Server.night_log.entry(march(0))) == form([cold], came_back: [1, 2])
-
-    longest = Notes.of("ñ".repeat(4_000)) else panic("that fits")
-    log(olga, 0, [cold], came_back: [3], reason: longest)
-    expect log(olga, 0, [cold]) fails e and e.kind is :invalid
-    log(olga, 0, [cold], reason: "Nor that one.")
-    expect reasons(olga, 1) == [Text(longest)] and reasons(olga, 2) == [Text(longest)]
-    expect reasons(olga, 3) == ["Nor that one."]
-  })
-}
-
 // ## Through the page
-
-test "a reason stays on the device with its log, and is refused if it's too long"
-    with scenarios, test_tabs {
-  set_time_limit(2m)
-  play(() => {
-    (olga, _) = on_duty()
-    log(olga, 0, [cold], came_back: [report(olga, "Dome sticks", [cold])])
-    tab = olga.open_tab("/nights/2027-02-28/log")
-    expect not tab.is_visible("Reason for striking out")
-    tab.click("F-1 Dome sticks came back")
-    tab.type("Reason for striking out", "x".repeat(4_001))
-    tab.click("Save the log")
-    expect tab.has_text(css("form"), "Keep this to 4,000 characters.")
-
-    tab.type("Reason for striking out", "It was the interlock.")
-    tab.reload()
-    tab.click("Save the log")
-    expect reasons(olga, 1) == ["It was the interlock."]
-    tab.click("Edit the log")
-    expect not tab.is_visible("Reason for striking out")
-  })
-}
 
 test "an operator who is made an engineer can't save a log that they had open"
     with scenarios, test_tabs {

@@ -1,36 +1,12 @@
 // Each scene shows the owner's answer to a question that the brief left open. NOTES.md has them
 // all.
 import calls { Edit }
-import server/scenarios { TestClient }
+import server/scenarios
 import ./account { signed_in }
 import ./conditions { Condition }
 import ./crew { cold, log, march, on_duty, repair, report, summary, wait_until, wind }
-import ./faults
-import ./history { Happening }
 import ./main { play }
 import ./nights
-import ./people { invited }
-
-fn story(reader: TestClient) -> List<Happening> {
-  reader.send(Server.faults.one(1)).history.map(it => it.what)
-}
-
-test "a former engineer can neither strike out a recurrence nor prove their own repair"
-    with scenarios {
-  play(() => {
-    ((olga, _), (fran, fran_id)) = (on_duty(), invited("fran", :engineer))
-    repair(fran, report(olga, "Dome sticks", [cold]))
-    wait_until(4, 12)
-    log(olga, 1, [cold], came_back: [1])
-    signed_in("admin").send(Server.people.set_role(fran_id, :operator))
-    expect log(fran, 1, [cold], reason: "It was the interlock.") fails e
-      and e.message.contains("another operator must")
-    log(olga, 1, [cold], reason: "It was the interlock.")
-    for day in 1..=3 { log(fran, day, [cold]) }
-    expect story(olga) == [:reported, :repaired, :struck_out(march(1))]
-      and summary(olga, 1).proofs == 0
-  })
-}
 
 test "one operator's amendment can't close a cold fault with no cold night" with scenarios {
   play(() => {

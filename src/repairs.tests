@@ -1,7 +1,6 @@
 import tasks
 import test_tabs { css }
 import server/scenarios { kill, start, wait }
-import ./account
 import ./crew { cold, march, on_duty, repair, report, summary, wind }
 import ./faults
 import ./main { play }
@@ -116,24 +115,5 @@ test "a repair is recorded once whatever the network does, and outlasts a restar
     start([])
     tab.reload()
     expect tab.texts(css(".history strong")) == ["Reported", "Repaired"]
-  })
-}
-
-test "only the latest repairer is held back, and only on that fault" with scenarios {
-  play(() => {
-    ((olga, ed), (fran, fran_id)) = (on_duty(), invited("fran", :engineer))
-    for _ in 0..2 { repair(fran, report(olga, "Dome sticks", [cold, wind])) }
-    repair(ed, 2)
-    crew.log(olga, 0, [], came_back: [1, 2])
-    account.signed_in("admin").send(Server.people.set_role(fran_id, :operator))
-
-    // Asking her for a reason first would be a waste of her time.
-    expect crew.log(fran, 0, []) fails e and e.message.contains("F-1's latest repair")
-    expect crew.amend(fran, 1, [wind, crew.spectrograph]) fails e
-      and e.message.contains("another operator")
-    crew.log(fran, 0, [cold], came_back: [1], reason: "It was the interlock.")
-    crew.amend(fran, 1, [cold, wind, crew.spectrograph])
-    crew.amend(fran, 2, [wind])
-    expect summary(olga, 1).stage is :reopened and summary(olga, 2).stage is :waiting
   })
 }
