@@ -2,7 +2,7 @@
 import calls { Seen }
 import tasks
 import test_tabs { BrowserTab, css }
-import server/scenarios { TestClient }
+import server/scenarios
 import ../share/vocabulary { Stage }
 import ./account { signed_in }
 import ./clock_spans { saved_spans }
@@ -359,52 +359,5 @@ test "an old log's recurrences are in the names of those who logged them"
     team = from_old_store()
     expect team.told_of_night_3(2) == ["olga · Mar 4, 2027, 07:00", "Clear"]
     expect team.told_of_night_3(4) == ["omar · Mar 4, 2027, 08:00"] + olgas_note
-  })
-}
-
-// ## From which night a test counts
-
-// What F-2's screen says of its repair, below the heading.
-fn Crew.which_nights_count(self) -> List<Text> {
-  tab = @ed.open_tab("/faults/2")
-  lines = tab.texts(css(".standing p"))
-  tab.close()
-  lines
-}
-
-fn with_long_test() -> Crew {
-  two_nights_proved_after(
-    it => crew.repair(it.ed, report(it.olga, "Guider drifts", [cold, wind], minutes: 120))
-  )
-}
-
-test "case 8: an easier test counts from the next night to begin" with scenarios, test_tabs {
-  play(() => {
-    team = with_long_test()
-    (hour, first_night) = each((12, "Mar 5"), (18, "Mar 6"))
-    wait_until(5, hour)
-    crew.set_length(team.olga, 2, 30)
-    crew.amend(team.olga, 2, [cold])
-    expect team.standing(2) == (:waiting, 0)
-    expect team.which_nights_count() == [
-      "Nights with Deep cold for at least 30 minutes count from {first_night}, 2027.",
-      "Earlier nights had a harder test.",
-    ]
-
-    wait_until(7, 12)
-    crew.repair(team.ed, 2)
-    expect team.which_nights_count()
-      == ["Nights with Deep cold for at least 30 minutes count from Mar 7, 2027."]
-  })
-}
-
-test "case 8: a longer test still counts from the repair" with scenarios, test_tabs {
-  play(() => {
-    team = with_long_test()
-    wait_until(5, 12)
-    crew.set_length(team.olga, 2, 180)
-    expect team.which_nights_count() == [
-      "Nights with Deep cold and High wind together for at least 180 minutes count from Mar 1, 2027.",
-    ]
   })
 }

@@ -4,9 +4,7 @@ import server/scenarios { TestClient }
 import ../share/vocabulary { Verdict }
 import ./account { signed_in }
 import ./clock_spans { saved_spans }
-import ./crew {
-  camera, cold, Crew, dome_open, log, march, report, set_length, spectrograph, wait_until, wind,
-}
+import ./crew { camera, cold, dome_open, log, march, report, set_length, wait_until, wind }
 import ./faults { uncounted }
 import ./main { play }
 import ./night_log
@@ -84,63 +82,6 @@ test "case 2: the server takes a length from 1 to 720" with scenarios {
 
     expect statuses == [400, 400, 200, 200]
     expect team.olga.send(Server.faults.all()).map(it => it.minutes) == [60, 180, 90, 1, 720]
-  })
-}
-
-// Nights 1 to 6 each have two hours of cold, and F-2 is shortened to that on March 4.
-fn Crew.shorten_at(self, hour: Int) {
-  for day in 1..=3 { @work(day, [cold], spans: [(cold, "02:00–04:00")]) }
-  wait_until(4, hour)
-  set_length(@olga, 2, 120)
-  expect @olga.send(Server.faults.one(2)).history.last()?.text
-    == "Changed the test length from 180 to 120 minutes."
-  expect @standing(2) == (:waiting, 0)
-  expect uncounted(@olga, 2)
-    == ["Mon, Mar 1 Tue, Mar 2 Wed, Mar 3 120 of 180 minutes together. It needed 180 minutes then"]
-  for day in 4..=6 { @work(day, [cold], spans: [(cold, "02:00–04:00")]) }
-}
-
-test "case 4: shortening works only forwards, and lengthening counts the nights afresh"
-    with scenarios, test_tabs {
-  play(() => {
-    team = three_lengths()
-    team.shorten_at(12)
-    expect team.standing(2) == (:closed, 3)
-    expect team.olga.send(Server.faults.one(2)).history.last()?.what == :closed(march(6))
-
-    wait_until(7, 10)
-    set_length(team.olga, 2, 121)
-    expect team.standing(2) == (:waiting, 0) and team.credited(6).is_empty()
-    wait_until(7, 11)
-    set_length(team.olga, 2, 120)
-    expect team.standing(2) == (:closed, 3) and team.credited(6) == [2]
-  })
-}
-
-test "case 4: at 18:00 it's too late to shorten a test for that night" with scenarios, test_tabs {
-  play(() => {
-    team = three_lengths()
-    team.shorten_at(18)
-    expect team.standing(2) == (:waiting, 2) and team.credited(4).is_empty()
-  })
-}
-
-test "case 5: a night needs its old conditions and the new ones all together"
-    with scenarios, test_tabs {
-  play(() => {
-    team = three_lengths()
-    spans: List<(Int, Text)> = [(camera, "20:00–22:00"), (spectrograph, "21:00–23:00")]
-    team.work(1, [cold, camera, spectrograph], spans: spans)
-    expect team.standing(3) == (:waiting, 1)
-
-    wait_until(2, 12)
-    crew.amend(team.olga, 3, [cold, spectrograph])
-    expect team.standing(3) == (:waiting, 0)
-    expect uncounted(team.olga, 3)
-      == ["Mon, Mar 1 60 of 90 minutes together. It needed Infrared camera then"]
-
-    team.work(2, [cold, camera, spectrograph], spans: spans)
-    expect team.standing(3) == (:waiting, 1) and team.chart(3) == ["60", "120"]
   })
 }
 

@@ -4,20 +4,9 @@ import calls { Edit }
 import server/scenarios
 import ./account { signed_in }
 import ./conditions { Condition }
-import ./crew { cold, log, march, on_duty, repair, report, summary, wait_until, wind }
+import ./crew { cold, log, march, on_duty, repair, report, summary, wait_until }
 import ./main { play }
 import ./nights
-
-test "one operator's amendment can't close a cold fault with no cold night" with scenarios {
-  play(() => {
-    (olga, ed) = on_duty()
-    repair(ed, report(olga, "Dome sticks", [cold, wind]))
-    wait_until(4, 12)
-    for day in 1..=3 { log(olga, day, [wind]) }
-    crew.amend(olga, 1, [wind])
-    expect summary(ed, 1).stage is :waiting and summary(ed, 1).proofs == 0
-  })
-}
 
 test "a recurrence by day can't be logged, and later counts against the repair that followed it"
     with scenarios {

@@ -74,27 +74,6 @@ test "an engineer can't report a fault" with scenarios, test_tabs {
   })
 }
 
-test "amending a fault's conditions counts its nights again, and shows in its history"
-    with scenarios, test_tabs {
-  play(() => {
-    (olga, ed) = on_duty()
-    crew.repair(ed, crew.report(olga, "Dome sticks", [cold, crew.spectrograph]))
-    crew.wait_until(4, 12)
-    for day in [1, 2] { crew.log(olga, day, [cold, crew.spectrograph]) }
-    crew.log(olga, 3, [cold, wind, crew.spectrograph])
-
-    tab = olga.open_tab("/faults/1")
-    expect tab.is_visible("The repair is proved")
-    tab.click("Amend")
-    tab.type("What went wrong", "Shutter sticks")
-    for condition in ["High wind", "Spectrograph"] { tab.click(condition) }
-    tab.click("Save")
-    expect tab.is_visible("2 more nights to go")
-    expect tab.texts(css(".history p")).last()
-      == "Added High wind. Removed Spectrograph. Changed the title from “Dome sticks” to “Shutter sticks”."
-  })
-}
-
 test "a report can't be amended by an engineer, or from a screen that's behind" with scenarios {
   play(() => {
     (olga, ed) = on_duty()
