@@ -1,126 +1,18 @@
 // The owner's own cases of a log that has to say what the operator meant, and some around them.
 import calls { Seen }
 import tasks
-import test_tabs { BrowserTab, css }
+import test_tabs { css }
 import server/scenarios
 import ../share/vocabulary { Stage }
 import ./account { signed_in }
-import ./clock_spans { saved_spans }
-import ./crew { cold, Crew, log, march, offered, report, wait_until, wind }
+import ./crew { cold, Crew, log, log_search, march, offered, report, wait_until, wind }
 import ./main { play }
 import ./night_log
 import ./records { Title }
 import ./reports { withdraw_as }
 import ./openings { two_nights_proved, two_nights_proved_after }
 
-// ## Two corrections
-
 const night_3 = "/nights/2027-03-03/log"
-
-// Saves a form, and gives this answer if it asks whose change to keep. Returns whether it asked.
-fn save(tab: BrowserTab, answer: Str, button: Str = "Save the log") -> Bool {
-  tab.click(button)
-  is_asked = tab.is_visible(answer)
-  if is_asked { tab.click(answer) }
-  if tab.is_visible(button) { tab.click(button) }
-  expect not tab.is_visible(button)
-  is_asked
-}
-
-test "case 1: a tick and a colleague's untick don't add up to all night" with scenarios, test_tabs {
-  play(() => {
-    (team, is_reopened) = (two_nights_proved(), each(false, true))
-    log(team.olga, 3, [cold], spans: [(cold, "22:00–22:30")])
-    tab = team.olga.open_tab(night_3)
-    tab.click("High wind")
-    if is_reopened { tab.click("Tonight") }
-    log(team.omar, 3, [])
-    if is_reopened { tab.visit(night_3) }
-    is_asked = save(tab, "Keep mine")
-    expect team.standing(1) == (:waiting, 2)
-    expect team.ticked(3) == [wind] and not is_asked
-  })
-}
-
-test "case 2: of two spans that are each removed, one stays" with scenarios, test_tabs {
-  play(() => {
-    team = two_nights_proved()
-    (answer, kept) = each(("Keep mine", "01:00–01:20"), ("Use theirs", "22:00–22:30"))
-    log(team.olga, 3, [cold], spans: [(cold, "22:00–22:30"), (cold, "01:00–01:20")])
-    tab = team.olga.open_tab(night_3)
-    tab.click("Remove Deep cold, span 1")
-    log(team.omar, 3, [cold], spans: [(cold, "22:00–22:30")])
-    is_asked = save(tab, answer)
-    expect team.standing(1) == (:waiting, 2)
-    expect is_asked and saved_spans(team.olga, 3) == [(cold, kept)]
-  })
-}
-
-test "case 2: it's the same for tonight's expected hours" with scenarios, test_tabs {
-  play(() => {
-    team = two_nights_proved()
-    (answer, kept) = each(("Keep mine", "01:00–01:20"), ("Use theirs", "22:00–22:30"))
-    crew.forecast(team.olga, 4, [cold])
-    crew.expect_hours(team.olga, 4, cold, ["22:00–22:30", "01:00–01:20"])
-    tab = team.olga.open_tab("/")
-    for label in ["Set the hours of Deep cold", "Remove Deep cold, span 1"] { tab.click(label) }
-    crew.expect_hours(team.omar, 4, cold, ["22:00–22:30"])
-    is_asked = save(tab, answer, button: "Save the hours")
-    expect tab.texts(css("[aria-label=Hours] small")) == [kept] and is_asked
-  })
-}
-
-test "case 3: a span that's shortened twice ends as one of the two" with scenarios, test_tabs {
-  play(() => {
-    team = two_nights_proved()
-    (answer, kept) = each(("Keep mine", "22:00–22:40"), ("Use theirs", "22:30–23:10"))
-    log(team.olga, 3, [cold], spans: [(cold, "22:00–02:00")])
-    tab = team.olga.open_tab(night_3)
-    tab.type("Deep cold, span 1, to", "22:40")
-    log(team.omar, 3, [cold], spans: [(cold, "22:30–23:10")])
-    is_asked = save(tab, answer)
-    expect team.standing(1) == (:waiting, 2)
-    expect is_asked and saved_spans(team.olga, 3) == [(cold, kept)]
-  })
-}
-
-// ## Searching for a fault
-
-const search = "Any other known fault"
-
-fn with_twenty_faults() -> Crew {
-  team = two_nights_proved()
-  for _ in 2..=20 { _ = report(team.olga, "Guider drifts", [wind]) }
-  team
-}
-
-test "case 4: searching for F-1 ticks F-1, and nothing else" with scenarios, test_tabs {
-  play(() => {
-    team = with_twenty_faults()
-    tab = team.olga.open_tab(night_3)
-    tab.click("Deep cold")
-    tab.type(search, "F-1")
-    tab.press("enter")
-    expect tab.is_checked("F-1 Dome shutter stalls came back")
-    expect not tab.has_text(css("form"), "Guider drifts")
-
-    expect offered(tab, search, "shutter") == ["F-1 Dome shutter stalls"]
-    tab.press("enter")
-    expect tab.is_checked("F-1 Dome shutter stalls came back")
-    tab.click("Save the log")
-    expect team.came_back(3) == [1] and team.standing(1).0 is :reopened
-  })
-}
-
-test "case 4: in a withdrawal, a number offers its fault alone, or nothing"
-    with scenarios, test_tabs {
-  play(() => {
-    tab = with_twenty_faults().olga.open_tab("/faults/2")
-    tab.click("Withdraw")
-    expect offered(tab, "Duplicate of (optional)", "f-1") == ["F-1 Dome shutter stalls"]
-    expect offered(tab, "Duplicate of (optional)", "F-2").is_empty()
-  })
-}
 
 // ## A sighting of a duplicate
 
@@ -140,7 +32,7 @@ fn with_withdrawn_report(duplicate_of: Int?) -> Crew {
 fn Crew.sight_jams(self, is_by_search: Bool) -> Text {
   tab = @olga.open_tab(if is_by_search { "/nights/2027-03-04/log" } else { "/faults/2" })
   if is_by_search {
-    tab.type(search, "jams")
+    tab.type(log_search, "jams")
     tab.click(css("[role=option]"))
   } else {
     tab.click("It came back")
@@ -180,7 +72,7 @@ test "case 6: a fault that became a duplicate after it was picked isn't logged"
     tab = team.olga.open_tab(night_3)
     tab.click("Deep cold")
     tab.type("Notes", "It jammed twice.")
-    tab.type(search, "jams")
+    tab.type(log_search, "jams")
     tab.press("enter")
     withdraw_as(team.omar, 2, duplicate_of: 1)
     if each(false, true) { tab.reload() }
@@ -222,9 +114,9 @@ test "a duplicate is offered with its fault's name, and picking both logs that o
   play(() => {
     team = with_withdrawn_report(1)
     tab = team.olga.open_tab("/nights/2027-03-04/log")
-    tab.type(search, "F-1")
+    tab.type(log_search, "F-1")
     tab.press("enter")
-    expect offered(tab, search, "F-2")
+    expect offered(tab, log_search, "F-2")
       == ["F-2 Shutter jams (duplicate of F-1 Dome shutter stalls)"]
     tab.press("enter")
     tab.click("Save the log")
@@ -302,7 +194,7 @@ test "two old reports that end as each other's duplicate can only be reported af
     tab = team.olga.open_tab("/faults/4")
     expect tab.is_visible("Withdrawn, duplicate of F-3") and not tab.is_visible("It came back")
     tab.visit(night_3)
-    expect offered(tab, search, "fan").is_empty()
+    expect offered(tab, log_search, "fan").is_empty()
   })
 }
 

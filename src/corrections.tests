@@ -2,9 +2,10 @@
 // as one of them had it, and a change may be dropped only by an answer to the form's question.
 import test_tabs { BrowserTab, css }
 import server/scenarios { TestClient }
-import ./clock_spans { add_span }
-import ./crew { cold, march, on_duty, wind }
+import ./clock_spans { add_span, saved_spans }
+import ./crew { cold, log, march, on_duty, wind }
 import ./main { play }
+import ./openings { two_nights_proved }
 import ./people { invited }
 import ./tonight
 import ./conditions
@@ -25,7 +26,10 @@ data Versions { saved: Said, hers: Said, his: Said }
 
 fn Versions.is_clash(self) -> Bool { @hers != @saved and @his != @saved and @hers != @his }
 
-type Answer = keep_mine | use_theirs
+table Answer | label: Str {
+  keep_mine  | "Keep mine"
+  use_theirs | "Use theirs"
+}
 
 fn Versions.outcome(self, answer: Answer) -> Said {
   if @hers == @saved or (@is_clash() and answer is :use_theirs) { @his } else { @hers }
@@ -49,13 +53,14 @@ fn change(tab: BrowserTab, name: Str, was: Said, becomes: Said) {
   }
 }
 
-fn save(tab: BrowserTab, button: Str, answer: Answer, must_ask: Bool) {
-  label = if answer is :keep_mine { "Keep mine" } else { "Use theirs" }
+// Saves a form, and gives this answer if it asks whose change to keep. Returns whether it asked.
+fn save(tab: BrowserTab, answer: Answer, button: Str = "Save the log") -> Bool {
   tab.click(button)
-  expect tab.is_visible(label) or not must_ask
-  if tab.is_visible(label) { tab.click(label) }
+  is_asked = tab.is_visible(answer.label)
+  if is_asked { tab.click(answer.label) }
   if tab.is_visible(button) { tab.click(button) }
   expect not tab.is_visible(button)
+  is_asked
 }
 
 // How the night log or the plan lists these conditions.
@@ -66,11 +71,11 @@ fn listed(conditions: [(Text, Said)]) -> List<Text> {
   })
 }
 
-fn log(operator: TestClient, day: Int, of_cold: Said, of_wind: Said) {
+fn log_said(operator: TestClient, day: Int, of_cold: Said, of_wind: Said) {
   said = [(cold, of_cold), (wind, of_wind)]
   ticked = said.filter(it => it.1 is not :unticked).map(it => it.0)
   spans = said.flat_map(((id, it)) => spans_of(it).map(span => (id, span)))
-  crew.log(operator, day, ticked, spans: spans)
+  log(operator, day, ticked, spans: spans)
 }
 
 type Detour = stays_open | link | closed_tab
@@ -88,17 +93,17 @@ data Correction {
 fn correct(olga: TestClient, omar: TestClient, day: Int, correction: Correction) {
   Correction { of_cold, wind_was, wind_becomes, is_wind_hers, detour, answer } = correction
   address = "/nights/{march(day)}/log"
-  log(olga, day, of_cold.saved, wind_was)
+  log_said(olga, day, of_cold.saved, wind_was)
   var tab = olga.open_tab(address)
   change(tab, "Deep cold", of_cold.saved, of_cold.hers)
   if is_wind_hers { change(tab, "High wind", wind_was, wind_becomes) }
   if detour is :link { tab.click("Tonight") }
   if detour is :closed_tab { tab.close() }
 
-  log(omar, day, of_cold.his, if is_wind_hers { wind_was } else { wind_becomes })
+  log_said(omar, day, of_cold.his, if is_wind_hers { wind_was } else { wind_becomes })
   if detour is :link { tab.back() }
   if detour is :closed_tab { tab = olga.open_tab(address) }
-  save(tab, "Save the log", answer, must_ask: of_cold.is_clash())
+  expect save(tab, answer) or not of_cold.is_clash()
   expect tab.texts(css("[aria-label='The log'] .lane"))
     == listed([("Deep cold", of_cold.outcome(answer)), ("High wind", wind_becomes)])
   tab.close()
@@ -113,7 +118,7 @@ test "each logged condition ends as one of two operators had it" (corrections: [
   })
 }
 
-fn forecast(operator: TestClient, said: Said) {
+fn forecast_said(operator: TestClient, said: Said) {
   operator.send(Server.tonight.set_expected(cold, march(0), said is not :unticked))
   if said is not :unticked { crew.expect_hours(operator, 0, cold, spans_of(said)) }
 }
@@ -129,12 +134,12 @@ test "an expected condition ends as one of two operators had it" (
     ((olga, _), (omar, _)) = (on_duty(), invited("omar", :operator))
     for (saved, hers, his, answer) in changes {
       versions = Versions { saved, hers, his }
-      forecast(olga, saved)
+      forecast_said(olga, saved)
       tab = olga.open_tab("/")
       tab.click("Set the hours of Deep cold")
       change(tab, "Deep cold", saved, hers)
-      forecast(omar, his)
-      save(tab, "Save the hours", answer, must_ask: versions.is_clash())
+      forecast_said(omar, his)
+      expect save(tab, answer, button: "Save the hours") or not versions.is_clash()
       expect tab.texts(css("[aria-label=Hours] li > div"))
         == listed([("Deep cold", versions.outcome(answer))])
       tab.close()
@@ -145,11 +150,11 @@ test "an expected condition ends as one of two operators had it" (
 test "each condition that both have changed gets its own question" with scenarios, test_tabs {
   play(() => {
     ((olga, _), (omar, _)) = (on_duty(), invited("omar", :operator))
-    log(olga, 0, :both, :both)
+    log_said(olga, 0, :both, :both)
     tab = olga.open_tab("/nights/2027-02-28/log")
     change(tab, "Deep cold", :both, :unticked)
     change(tab, "High wind", :both, :late)
-    log(omar, 0, :early, :unticked)
+    log_said(omar, 0, :early, :unticked)
     tab.click("Save the log")
     tab.click(css(".picker button", text: "Use theirs"))
     for label in ["Keep mine", "Save the log"] { tab.click(label) }
@@ -162,15 +167,15 @@ test "a blank span stays in sight when a colleague unticks its condition"
     with scenarios, test_tabs {
   play(() => {
     ((olga, _), (omar, _)) = (on_duty(), invited("omar", :operator))
-    log(olga, 0, :early, :unticked)
+    log_said(olga, 0, :early, :unticked)
     tab = olga.open_tab("/nights/2027-02-28/log")
     tab.click("Add a span to Deep cold")
-    log(omar, 0, :unticked, :all_night)
+    log_said(omar, 0, :unticked, :all_night)
     tab.click("Save the log")
     expect tab.count(css(".span .field-error")) == 2
 
     tab.click("Remove Deep cold, span 2")
-    save(tab, "Save the log", :use_theirs, must_ask: false)
+    _ = save(tab, :use_theirs)
     expect tab.texts(css("[aria-label='The log'] .lane")) == ["High wind All night"]
   })
 }
@@ -178,11 +183,11 @@ test "a blank span stays in sight when a colleague unticks its condition"
 test "a double click removes one span, and doesn't leave all night" with scenarios, test_tabs {
   play(() => {
     (olga, _) = on_duty()
-    log(olga, 0, :both, :unticked)
+    log_said(olga, 0, :both, :unticked)
     tab = olga.open_tab("/nights/2027-02-28/log")
     tab.double_click("Remove Deep cold, span 1")
     tab.click("Save the log")
-    expect clock_spans.saved_spans(olga, 0) == [(cold, "01:00–01:20")]
+    expect saved_spans(olga, 0) == [(cold, "01:00–01:20")]
   })
 }
 
@@ -195,7 +200,7 @@ test "a condition that's added meanwhile can be ticked in a half-written log"
     olga.send(Server.conditions.add("Dust", :weather))
     if each(true, false) { scenarios.wait(5s) } else { tab.reload() }
     tab.click("Dust")
-    save(tab, "Save the log", :keep_mine, must_ask: false)
+    _ = save(tab, :keep_mine)
     expect tab.texts(css("[aria-label='The log'] .lane"))
       == listed([("Deep cold", :early), ("Dust", :all_night)])
   })
@@ -205,7 +210,7 @@ test "hours that are being typed at dawn aren't offered for the next night"
     with scenarios, test_tabs {
   play(() => {
     (olga, _) = on_duty()
-    forecast(olga, :all_night)
+    forecast_said(olga, :all_night)
     crew.wait_until(1, 6, minute: 58)
     tab = olga.open_tab("/")
     tab.click("Set the hours of Deep cold")
@@ -218,13 +223,74 @@ test "hours that are being typed at dawn aren't offered for the next night"
 test "an untick that's taken back doesn't drop a colleague's hours" with scenarios, test_tabs {
   play(() => {
     ((olga, _), (omar, _)) = (on_duty(), invited("omar", :operator))
-    log(olga, 0, :both, :unticked)
+    log_said(olga, 0, :both, :unticked)
     tab = olga.open_tab("/nights/2027-02-28/log")
     tab.click("Deep cold")
-    log(omar, 0, :late, :unticked)
+    log_said(omar, 0, :late, :unticked)
     if each(true, false) { scenarios.wait(5s) } else { tab.reload() }
     tab.click("Deep cold")
-    save(tab, "Save the log", :use_theirs, must_ask: false)
-    expect clock_spans.saved_spans(olga, 0) == [(cold, "01:00–01:20")]
+    _ = save(tab, :use_theirs)
+    expect saved_spans(olga, 0) == [(cold, "01:00–01:20")]
+  })
+}
+
+// ## With a repair at stake
+
+const night_3 = "/nights/2027-03-03/log"
+
+test "a tick and a colleague's untick don't add up to all night" with scenarios, test_tabs {
+  play(() => {
+    (team, is_reopened) = (two_nights_proved(), each(false, true))
+    log(team.olga, 3, [cold], spans: [(cold, "22:00–22:30")])
+    tab = team.olga.open_tab(night_3)
+    tab.click("High wind")
+    if is_reopened { tab.click("Tonight") }
+    log(team.omar, 3, [])
+    if is_reopened { tab.visit(night_3) }
+    is_asked = save(tab, :keep_mine)
+    expect team.standing(1) == (:waiting, 2)
+    expect team.ticked(3) == [wind] and not is_asked
+  })
+}
+
+test "of two spans that are each removed, one stays" with scenarios, test_tabs {
+  play(() => {
+    team = two_nights_proved()
+    (answer, kept) = each((Answer.keep_mine, "01:00–01:20"), (Answer.use_theirs, "22:00–22:30"))
+    log(team.olga, 3, [cold], spans: [(cold, "22:00–22:30"), (cold, "01:00–01:20")])
+    tab = team.olga.open_tab(night_3)
+    tab.click("Remove Deep cold, span 1")
+    log(team.omar, 3, [cold], spans: [(cold, "22:00–22:30")])
+    is_asked = save(tab, answer)
+    expect team.standing(1) == (:waiting, 2)
+    expect is_asked and saved_spans(team.olga, 3) == [(cold, kept)]
+  })
+}
+
+test "of two expected spans that are each removed, one stays" with scenarios, test_tabs {
+  play(() => {
+    team = two_nights_proved()
+    (answer, kept) = each((Answer.keep_mine, "01:00–01:20"), (Answer.use_theirs, "22:00–22:30"))
+    crew.forecast(team.olga, 4, [cold])
+    crew.expect_hours(team.olga, 4, cold, ["22:00–22:30", "01:00–01:20"])
+    tab = team.olga.open_tab("/")
+    for label in ["Set the hours of Deep cold", "Remove Deep cold, span 1"] { tab.click(label) }
+    crew.expect_hours(team.omar, 4, cold, ["22:00–22:30"])
+    is_asked = save(tab, answer, button: "Save the hours")
+    expect tab.texts(css("[aria-label=Hours] small")) == [kept] and is_asked
+  })
+}
+
+test "a span that's shortened twice ends as one of the two" with scenarios, test_tabs {
+  play(() => {
+    team = two_nights_proved()
+    (answer, kept) = each((Answer.keep_mine, "22:00–22:40"), (Answer.use_theirs, "22:30–23:10"))
+    log(team.olga, 3, [cold], spans: [(cold, "22:00–02:00")])
+    tab = team.olga.open_tab(night_3)
+    tab.type("Deep cold, span 1, to", "22:40")
+    log(team.omar, 3, [cold], spans: [(cold, "22:30–23:10")])
+    is_asked = save(tab, answer)
+    expect team.standing(1) == (:waiting, 2)
+    expect is_asked and saved_spans(team.olga, 3) == [(cold, kept)]
   })
 }

@@ -143,6 +143,10 @@ pub fn versions(reader: TestClient, day: Int) -> List<Logged> {
   reader.send(Server.nights.earlier_versions(march(day))).reversed() + [latest]
 }
 
+// The fields of the two searches for a fault.
+pub const log_search = "Any other known fault"
+pub const duplicate_search = "Duplicate of (optional)"
+
 // What a search for a fault offers for these words.
 pub fn offered(tab: BrowserTab, field: Str, words: Str) -> List<Text> {
   tab.type(field, words)

@@ -5,7 +5,7 @@ import test_tabs { BrowserTab, css }
 import time
 import server/scenarios { TestClient }
 import ./account { signed_in }
-import ./crew { cold, Crew, log, march, offered, report, versions, wait_until }
+import ./crew { cold, Crew, duplicate_search, log, march, offered, report, versions, wait_until }
 import ./faults
 import ./main { play }
 import ./night_log { LogForm }
@@ -309,8 +309,6 @@ test "a withdrawal and its recurrence are saved together, even if the server or 
 
 // ## The form
 
-const picker = "Duplicate of (optional)"
-
 // Omar opens the form for F-3, and gives a reason.
 fn Crew.open_form(self) -> BrowserTab {
   tab = @omar.open_tab("/faults/3")
@@ -320,7 +318,7 @@ fn Crew.open_form(self) -> BrowserTab {
 }
 
 fn pick(tab: BrowserTab, words: Str) {
-  tab.type(picker, words)
+  tab.type(duplicate_search, words)
   tab.click(css("[role=option]"))
 }
 
@@ -354,7 +352,8 @@ test "the form offers neither the report itself nor a withdrawn one" with scenar
 
     withdraw_as(team.omar, 4)
     tab = team.open_form()
-    expect offered(tab, picker, "F-") == ["F-1 Dome sticks", "F-2 Oil is slow", "F-5 Fan hums"]
+    expect offered(tab, duplicate_search, "F-")
+      == ["F-1 Dome sticks", "F-2 Oil is slow", "F-5 Fan hums"]
     pick(tab, "hums")
     tab.click("Withdraw report")
     expect tab.is_visible("Withdrawn, duplicate of F-5")
@@ -368,12 +367,12 @@ test "a fault that's typed but not picked stops the form, and clearing it choose
     team.report_again(4)
     tab = team.open_form()
     if each(true, false) { pick(tab, "oil") }
-    tab.type(picker, "dome")
+    tab.type(duplicate_search, "dome")
     tab.press("enter")
     expect tab.is_visible("Pick a fault, or clear the search.")
     team.expect_nothing_saved()
 
-    tab.type(picker, "")
+    tab.type(duplicate_search, "")
     tab.press("tab")
     expect tab.count(css("dialog .alert")) == 0
     tab.click("Withdraw report")
@@ -393,7 +392,7 @@ test "the form still needs a reason, and “Keep it” forgets the choice" with 
     team.expect_nothing_saved()
 
     for label in ["Keep it", "Withdraw"] { tab.click(label) }
-    expect tab.value(picker) == "" and tab.count(css("dialog .alert")) == 0
+    expect tab.value(duplicate_search) == "" and tab.count(css("dialog .alert")) == 0
   })
 }
 

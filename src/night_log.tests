@@ -258,52 +258,6 @@ test "two operators each log a recurrence, and the second is shown the first's"
   })
 }
 
-test "a fault that's typed but not picked isn't saved as a quiet night" with scenarios, test_tabs {
-  play(() => {
-    (olga, _) = on_duty()
-    _ = report(olga, "Dome sticks", [cold])
-    tab = olga.open_tab("/nights/2027-02-28/log")
-    tab.type("Any other known fault", "F-1")
-    tab.click("Save the log")
-    expect olga.send(Server.nights.one(march(0))).logged is none
-    expect tab.has_text(
-      css("form"),
-      "Under “Any other known fault”, pick a fault or clear the search.",
-    )
-
-    tab.type("Any other known fault", "dome")
-    tab.click(role(:option, "F-1 Dome sticks"))
-    tab.click("Save the log")
-    expect tab.is_visible("Came back: F-1 Dome sticks")
-  })
-}
-
-test "no log is saved with words left in the search, however it's sent" with scenarios, test_tabs {
-  play(() => {
-    (olga, _) = on_duty()
-    for title in ["Dome sticks", "Dome leaks"] { _ = report(olga, title, [cold]) }
-    tab = olga.open_tab("/nights/2027-02-28/log")
-    picked: List<Int> = each([], [2])
-    for number in picked {
-      tab.type("Any other known fault", "F-{number}")
-      tab.press("enter")
-    }
-
-    tab.type("Any other known fault", each("F-1 Dome sticks", "dome", "no such fault"))
-    if each(true, false) {
-      tab.click("Save the log")
-    } else {
-      tab.press_in("Save the log", "enter")
-    }
-
-    expect olga.send(Server.nights.one(march(0))).logged is none
-
-    tab.type("Any other known fault", "")
-    tab.click("Save the log")
-    expect olga.send(Server.nights.one(march(0))).logged?.came_back.map(it => it.number) == picked
-  })
-}
-
 test "a half-written log is still there after a look at the plan" with scenarios, test_tabs {
   play(() => {
     (olga, ed) = on_duty()

@@ -1,13 +1,18 @@
-// Both searches for a fault, tried on a desk that has one of every kind, and numbers and titles
-// that have other faults' numbers in them.
-import test_tabs { BrowserTab, css }
+// The searches for a fault, in a night's log and in a withdrawal.
+import test_tabs { BrowserTab, css, role }
 import server/scenarios { TestClient }
-import ./crew { cold, log, march, offered, on_duty, repair, wait_until, wind }
+import ./crew {
+  cold, Crew, duplicate_search, log, log_search, march, offered, on_duty, repair, report,
+  wait_until, wind,
+}
 import ./main { play }
 import ./night_log
-import ./records { Report, Title }
-import ./reports { NewFault, withdraw_as }
+import ./nights
+import ./openings { two_nights_proved }
+import ./records { Title }
+import ./reports { withdraw_as }
 
+// There's a fault of every kind, and numbers and titles that have other faults' numbers in them.
 const titles: List<Title> = [
   "Awaits proof",
   "Closed",
@@ -36,13 +41,13 @@ fn full_desk() -> TestClient {
       wait_until(6, 8)
     }
 
-    report = Report {
-      title: titles[number - 1],
-      conditions: if number == 1 { [wind] } else { [cold] },
-    }
-
-    first_seen = march(if number == seen_later { 5 } else { 0 })
-    _ = olga.send(Server.reports.add(NewFault { report, first_seen }))
+    first_seen = if number == seen_later { 5 } else { 0 }
+    _ = report(
+      olga,
+      titles[number - 1],
+      if number == 1 { [wind] } else { [cold] },
+      first_seen: first_seen,
+    )
   }
 
   for day in 1..=3 {
@@ -76,7 +81,7 @@ test "the log's search finds every fault, and by number no other" with scenarios
   set_time_limit(2m)
   play(() => {
     tab = full_desk().open_tab("/nights/2027-03-04/log")
-    check_search(tab, "Any other known fault", ruled_out: [seen_later])
+    check_search(tab, log_search, ruled_out: [seen_later])
   })
 }
 
@@ -86,7 +91,7 @@ test "the withdrawal's search finds every fault that can be chosen, and by numbe
   play(() => {
     tab = full_desk().open_tab("/faults/8")
     tab.click("Withdraw")
-    check_search(tab, "Duplicate of (optional)", ruled_out: [8, withdrawn, seen_later])
+    check_search(tab, duplicate_search, ruled_out: [8, withdrawn, seen_later])
   })
 }
 
@@ -99,7 +104,7 @@ test "a log gains just the faults that were picked, in whatever order" (picks: [
     olga = full_desk()
     tab = olga.open_tab("/nights/2027-03-04/log")
     for number in Set.of(picks) {
-      tab.type("Any other known fault", "F-{number}")
+      tab.type(log_search, "F-{number}")
       tab.press("enter")
     }
 
@@ -107,5 +112,84 @@ test "a log gains just the faults that were picked, in whatever order" (picks: [
     meant = Set.of(picks.map(it => Int(it)) + [in_the_log])
     expect olga.send(Server.night_log.entry(march(4))).came_back
       == List.filled_by(titles.size, i => i + 1).filter(it => meant.has(it))
+  })
+}
+
+fn with_twenty_faults() -> Crew {
+  team = two_nights_proved()
+  for _ in 2..=20 { _ = report(team.olga, "Guider drifts", [wind]) }
+  team
+}
+
+test "searching for F-1 ticks F-1, and nothing else" with scenarios, test_tabs {
+  play(() => {
+    team = with_twenty_faults()
+    tab = team.olga.open_tab("/nights/2027-03-03/log")
+    tab.click("Deep cold")
+    tab.type(log_search, "F-1")
+    tab.press("enter")
+    expect tab.is_checked("F-1 Dome shutter stalls came back")
+    expect not tab.has_text(css("form"), "Guider drifts")
+
+    expect offered(tab, log_search, "shutter") == ["F-1 Dome shutter stalls"]
+    tab.press("enter")
+    expect tab.is_checked("F-1 Dome shutter stalls came back")
+    tab.click("Save the log")
+    expect team.came_back(3) == [1] and team.standing(1).0 is :reopened
+  })
+}
+
+test "in a withdrawal, a number offers its fault alone, or nothing" with scenarios, test_tabs {
+  play(() => {
+    tab = with_twenty_faults().olga.open_tab("/faults/2")
+    tab.click("Withdraw")
+    expect offered(tab, duplicate_search, "f-1") == ["F-1 Dome shutter stalls"]
+    expect offered(tab, duplicate_search, "F-2").is_empty()
+  })
+}
+
+test "a fault that's typed but not picked isn't saved as a quiet night" with scenarios, test_tabs {
+  play(() => {
+    (olga, _) = on_duty()
+    _ = report(olga, "Dome sticks", [cold])
+    tab = olga.open_tab("/nights/2027-02-28/log")
+    tab.type(log_search, "F-1")
+    tab.click("Save the log")
+    expect olga.send(Server.nights.one(march(0))).logged is none
+    expect tab.has_text(
+      css("form"),
+      "Under “Any other known fault”, pick a fault or clear the search.",
+    )
+
+    tab.type(log_search, "dome")
+    tab.click(role(:option, "F-1 Dome sticks"))
+    tab.click("Save the log")
+    expect tab.is_visible("Came back: F-1 Dome sticks")
+  })
+}
+
+test "no log is saved with words left in the search, however it's sent" with scenarios, test_tabs {
+  play(() => {
+    (olga, _) = on_duty()
+    for title in ["Dome sticks", "Dome leaks"] { _ = report(olga, title, [cold]) }
+    tab = olga.open_tab("/nights/2027-02-28/log")
+    picked: List<Int> = each([], [2])
+    for number in picked {
+      tab.type(log_search, "F-{number}")
+      tab.press("enter")
+    }
+
+    tab.type(log_search, each("F-1 Dome sticks", "dome", "no such fault"))
+    if each(true, false) {
+      tab.click("Save the log")
+    } else {
+      tab.press_in("Save the log", "enter")
+    }
+
+    expect olga.send(Server.nights.one(march(0))).logged is none
+
+    tab.type(log_search, "")
+    tab.click("Save the log")
+    expect olga.send(Server.nights.one(march(0))).logged?.came_back.map(it => it.number) == picked
   })
 }
