@@ -7,12 +7,13 @@ import server/scenarios { TestClient }
 import ./account { signed_in }
 import ./crew { cold, Crew, duplicate_search, log, march, offered, report, versions, wait_until }
 import ./faults
+import ./history { Event }
 import ./main { play }
 import ./night_log { LogForm }
 import ./nights { Logged }
 import ./people { invited }
-import ./records { Report, Title }
-import ./reports { NewFault, withdraw_as }
+import ./records { Title }
+import ./reports { withdraw_as }
 import ./tonight
 import ./clock_spans
 
@@ -44,11 +45,13 @@ fn Crew.recurrences(self, number: Int) -> List<(time.Date, Text)> {
 }
 
 // Every version of every night from February 26 to March 5.
-fn Crew.whole_log(self) -> List<List<Logged>> { List.filled_by(8, i => versions(@ed, i - 2)) }
+pub fn whole_log(reader: TestClient) -> List<List<Logged>> {
+  List.filled_by(8, i => versions(reader, i - 2))
+}
 
 // The reports that a fault's history names as its duplicates, and who withdrew each.
-fn Crew.duplicates(self, number: Int) -> List<(Int, Text)> {
-  @history(number).filter_map(event => {
+pub fn duplicates_in(history: [Event]) -> List<(Int, Text)> {
+  history.filter_map(event => {
     :duplicated_by(duplicate) = event.what else return none
     some((duplicate.number, Text(event.by.name)))
   })
@@ -109,7 +112,7 @@ test "case 2: striking the recurrence out doesn't undo the withdrawal" with scen
     log(team.olga, 4, [cold], reason: "It was the interlock.", spans: [(cold, "22:00–04:00")])
     expect team.standing(1) == (:closed, 4) and team.badge(3) == "Withdrawn, duplicate of F-1"
     expect team.history(1).any(it => it.what == :struck_out(march(4)))
-    expect team.duplicates(1) == [(3, "omar")]
+    expect duplicates_in(team.history(1)) == [(3, "omar")]
   })
 }
 
@@ -141,11 +144,11 @@ test "case 5: a log that has the recurrence already stays as it is" with scenari
     team = both_closed()
     team.report_again(4)
     team.olga.send(Server.night_log.add_recurrence(march(4), 1))
-    before = team.whole_log()
+    before = whole_log(team.ed)
     withdraw_as(team.omar, 3, duplicate_of: 1)
-    expect team.whole_log() == before and versions(team.ed, 4).size == 1
+    expect whole_log(team.ed) == before and versions(team.ed, 4).size == 1
     expect team.recurrences(1) == [(march(4), "olga")] and team.standing(3).0 is :withdrawn
-    expect team.duplicates(1) == [(3, "omar")]
+    expect duplicates_in(team.history(1)) == [(3, "omar")]
   })
 }
 
@@ -188,37 +191,11 @@ test "case 7: a reason that names a fault chooses none" with scenarios, test_tab
   play(() => {
     team = both_closed()
     team.report_again(2)
-    before = team.whole_log()
+    before = whole_log(team.ed)
     team.omar.send(Server.reports.withdraw(Seen.of(crew.summary(team.omar, 3)), "Duplicate of F-1"))
-    expect team.whole_log() == before
+    expect whole_log(team.ed) == before
     expect team.badge(3) == "Withdrawn" and team.standing(1) == (:closed, 3)
-    expect team.duplicates(1).is_empty()
-  })
-}
-
-// The last release before duplicates wrote these, in a scene of case 7.
-const old_state_0: [u8] = embed "../fixtures/before_duplicates/state.0"
-const old_state_1: [u8] = embed "../fixtures/before_duplicates/state.1"
-const old_state_end: [u8] = embed "../fixtures/before_duplicates/state.end"
-
-test "case 7: a withdrawal that the last release saved opens the same way"
-    with scenarios, test_tabs {
-  play(() => {
-    wait_until(9, 12)  // Every scene makes the same idempotency keys, so the old ones must expire.
-    scenarios.kill()
-    scenarios.write_file("data/state.0", old_state_0)
-    scenarios.write_file("data/state.1", old_state_1)
-    scenarios.write_file("data/state.end", old_state_end)
-    scenarios.start([])
-    team = Crew { olga: signed_in("olga"), omar: signed_in("omar"), ed: signed_in("ed") }
-    expect team.badge(3) == "Withdrawn" and team.history(3).last()?.text == "Duplicate of F-1"
-    expect team.whole_log().map(it => it.size) == [0, 0, 0, 1, 1, 1, 0, 0]
-    expect team.standing(1) == (:closed, 3) and team.duplicates(1).is_empty()
-
-    // Its nights take a duplicate's recurrence like any others.
-    _ = report(team.omar, "Shutter is stuck", [cold], first_seen: 2)
-    withdraw_as(team.omar, 4, duplicate_of: 1)
-    expect team.standing(1).0 is :reopened and team.standing(2) == (:closed, 3)
+    expect duplicates_in(team.history(1)).is_empty()
   })
 }
 

@@ -1,10 +1,11 @@
 import calls { Edit }
 import test_tabs { css }
-import server/scenarios
+import server/scenarios { TestClient }
 import ./calendar
-import ./crew { cold, log, march, on_duty, repair, report, wait_until }
+import ./crew { cold, log, march, on_duty, repair, report, wait_until, wind }
 import ./faults
 import ./main { play }
+import ./openings { two_nights_proved }
 import ./people { invited }
 import ./reports { NewFault, withdraw_as }
 import ./night_log
@@ -76,7 +77,7 @@ test "an amendment adds one entry, with the old words and the new, and rewrites 
   })
 }
 
-fn check_amendment(operator: scenarios.TestClient, number: Int, was: Report, became: Report) {
+fn check_amendment(operator: TestClient, number: Int, was: Report, became: Report) {
   before = operator.send(Server.faults.one(number)).history
   _ = operator.send(Server.reports.amend(number, Edit.of(was, became)))
   after = operator.send(Server.faults.one(number)).history
@@ -91,7 +92,7 @@ fn check_amendment(operator: scenarios.TestClient, number: Int, was: Report, bec
 test "an amendment neither makes up nor erases an earlier repair's closing" with scenarios {
   play(() => {
     ((olga, ed), had_closed) = (on_duty(), each(false, true))
-    dome = report(olga, "Dome sticks", if had_closed { [cold] } else { [cold, crew.wind] })
+    dome = report(olga, "Dome sticks", if had_closed { [cold] } else { [cold, wind] })
     repair(ed, dome)
     wait_until(5, 12)
     for day in 1..=3 { log(olga, day, [cold]) }
@@ -99,7 +100,7 @@ test "an amendment neither makes up nor erases an earlier repair's closing" with
     repair(ed, dome)
 
     was = olga.send(Server.faults.one(dome)).report
-    became = Report { ..was, conditions: if had_closed { [cold, crew.wind] } else { [cold] } }
+    became = Report { ..was, conditions: if had_closed { [cold, wind] } else { [cold] } }
     _ = olga.send(Server.reports.amend(dome, Edit.of(was, became)))
     expect olga.send(Server.faults.one(dome)).history.any(it => it.what is :closed(_)) == had_closed
   })
@@ -116,6 +117,62 @@ test "a new length neither makes up nor erases an earlier repair's closing" with
     repair(ed, dome)
     crew.set_length(olga, dome, if had_closed { 61 } else { 60 })
     expect olga.send(Server.faults.one(dome)).history.any(it => it.what is :closed(_)) == had_closed
+  })
+}
+
+test "a strike-out from before reasons were asked for is shown with none" {
+  (begins, ends) = (calendar.begins(march(1)), calendar.ends(march(1)))
+  signed = records.Stamp { user_id: "olga", at: ends }
+  quiet = Night { date: march(1), begins, ends, entry: records.Entry {}, signed, version: 2 }
+  bad = Night { ..quiet, entry: records.Entry { came_back: [1] }, version: 1 }
+  expect recurrences(State {}, 1, march(1), [bad, quiet]).map(it => (it.what, it.strike))
+    == [(:struck_out(march(1)), Strike { by: Byline { name: "", at: ends }, reason: none })]
+}
+
+// ## Whose name is on a recurrence
+
+// The lines of a fault's history that tell of night 3.
+pub fn told_of_night_3(reader: TestClient, number: Int) -> List<Text> {
+  tab = reader.open_tab("/faults/{number}")
+  lines = tab.texts(css(".history li:has(a[href='/nights/2027-03-03']) :is(small, p)"))
+  tab.close()
+  lines
+}
+
+pub const olgas_note: List<Text> = ["Night's notes by olga · Mar 4, 2027, 07:00", "Clear"]
+
+test "a recurrence stays Omar's and a note stays Olga's, whatever is saved later"
+    with scenarios, test_tabs {
+  play(() => {
+    team = two_nights_proved()
+    _ = report(team.olga, "Guider drifts", [wind])
+    log(team.olga, 3, [cold], spans: [(cold, "22:00–22:30")], notes: "Clear")
+    wait_until(4, 8)
+    team.omar.send(Server.night_log.add_recurrence(march(3), 1))
+    wait_until(4, 9)
+    team.olga.send(Server.night_log.add_recurrence(march(3), 2))
+    log(team.olga, 3, [cold], came_back: [1, 2], spans: [(cold, "22:00–23:00")], notes: "Clear")
+    expect told_of_night_3(team.ed, 1) == ["omar · Mar 4, 2027, 08:00"] + olgas_note
+
+    wait_until(4, 10)
+    log(team.olga, 3, [], came_back: [2], reason: "It was the interlock.", notes: "Clear")
+    struck = ["Logged by omar · Mar 4, 2027, 08:00"]
+      + olgas_note
+      + ["Struck out by olga · Mar 4, 2027, 10:00", "It was the interlock."]
+    expect told_of_night_3(team.ed, 1) == struck
+
+    wait_until(4, 11)
+    team.olga.send(Server.night_log.add_recurrence(march(3), 1))
+    expect told_of_night_3(team.ed, 1) == struck + ["olga · Mar 4, 2027, 11:00"] + olgas_note
+  })
+}
+
+test "a duplicate's recurrence stays Omar's when Olga fills in that night" with scenarios {
+  play(() => {
+    team = two_nights_proved()
+    withdraw_as(team.omar, report(team.olga, "Shutter jams", [cold]), duplicate_of: 1)
+    log(team.olga, 0, [cold], came_back: [1])
+    expect team.history(1).filter(it => it.what is :came_back(_)).map(it => it.by.name) == ["omar"]
   })
 }
 
@@ -208,13 +265,4 @@ test "a recurrence and a note stay their writers', whoever saves that night and 
       }
     }
   })
-}
-
-test "a strike-out from before reasons were asked for is shown with none" {
-  (begins, ends) = (calendar.begins(march(1)), calendar.ends(march(1)))
-  signed = records.Stamp { user_id: "olga", at: ends }
-  quiet = Night { date: march(1), begins, ends, entry: records.Entry {}, signed, version: 2 }
-  bad = Night { ..quiet, entry: records.Entry { came_back: [1] }, version: 1 }
-  expect recurrences(State {}, 1, march(1), [bad, quiet]).map(it => (it.what, it.strike))
-    == [(:struck_out(march(1)), Strike { by: Byline { name: "", at: ends }, reason: none })]
 }

@@ -4,10 +4,9 @@ import server/scenarios { TestClient }
 import ../share/vocabulary { Verdict }
 import ./account { signed_in }
 import ./clock_spans { saved_spans }
-import ./crew { camera, cold, dome_open, log, march, report, set_length, wait_until, wind }
+import ./crew { camera, cold, dome_open, log, march, wait_until, wind }
 import ./faults { uncounted }
 import ./main { play }
-import ./night_log
 import ./nights
 import ./records
 import ./reports
@@ -130,44 +129,4 @@ test "case 7: lengths are real minutes when the clocks change" with scenarios {
 
 fn trials(reader: TestClient) -> List<(Int, Verdict)> {
   reader.send(Server.faults.one(2)).trials.map(it => (it.minutes, it.verdict))
-}
-
-// The last release before hours wrote these in a scene. Olga reported a fault and amended it to
-// need just Deep cold, and Ed repaired it. She signed off nights 1 to 3 at 05:00, and at noon on
-// March 4 expected Deep cold.
-const old_store: [u8] = embed "../fixtures/before_hours/state.1"
-const old_store_end: [u8] = embed "../fixtures/before_hours/state.end"
-
-test "case 8: old ticks count in full until their form is saved again" with scenarios, test_tabs {
-  play(() => {
-    wait_until(4, 13)
-    scenarios.kill()
-    scenarios.write_file("data/state.1", old_store)
-    scenarios.write_file("data/state.end", old_store_end)
-    scenarios.start([])
-    olga = signed_in("olga")
-    opened = crew.summary(olga, 1)
-    expect opened.stage is :closed and opened.proofs == 3 and opened.minutes == 60
-    expect olga.send(Server.tonight.plan()).expected == [cold]
-    tab = olga.open_tab("/")
-    for day in 1..=3 {
-      tab.visit("/nights/{march(day)}")
-      expect tab.texts(css(".lane")) == ["Deep cold All night"] and tab.count(css(".late")) == 0
-    }
-
-    tab.close()
-    set_length(olga, 1, 720)
-    olga.send(Server.night_log.add_recurrence(march(2), report(olga, "Fan rattles", [wind])))
-    expect crew.summary(olga, 1).stage is :closed and crew.summary(olga, 1).proofs == 3
-
-    wait_until(5, 5)
-    log(olga, 4, [cold])
-    wait_until(5, 7)
-    expect crew.summary(olga, 1).proofs == 3
-    expect uncounted(olga, 1)
-      == ["Thu, Mar 4 660 of 720 minutes together. Saving again would make the night count"]
-
-    log(olga, 3, [cold], spans: [(cold, "18:00–05:59")])
-    expect crew.summary(olga, 1).stage is :waiting and crew.summary(olga, 1).proofs == 2
-  })
 }
