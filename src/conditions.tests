@@ -3,6 +3,7 @@ import server/scenarios
 import ./account { signed_in }
 import ./crew
 import ./main { play }
+import ./nights
 import ./people { invited }
 
 test "a new desk starts from the usual conditions, and adds its own" with scenarios, test_tabs {
@@ -76,6 +77,22 @@ test "only the admin renames a condition, and not to another's name" with scenar
     tab.type("Its name", "Below −5 °C")
     tab.click("Save")
     expect crew.summary(olga, dome).conditions[0].name == "Below −5 °C"
+  })
+}
+
+test "renaming a condition changes what a signed log says, and leaves no trace" with scenarios {
+  play(() => {
+    ((olga, _), admin) = (crew.on_duty(), signed_in("admin"))
+    crew.log(olga, 0, [crew.cold])
+    was = copy admin.send(Server.conditions.list())[0]
+    _ = admin.send(Server.conditions.update(crew.cold, Edit.of(was, Condition {
+      ..was,
+      name: "Mild",
+    })))
+
+    expect olga.send(Server.nights.one(crew.march(0))).logged?.conditions?.map(it => Text(it.name))
+      == ["Mild"]
+    expect olga.send(Server.nights.earlier_versions(crew.march(0))).is_empty()
   })
 }
 

@@ -1,5 +1,5 @@
-// The owner's own cases of a report that's withdrawn as a duplicate, and some around them.
-import calls { Edit, Seen }
+// Withdrawing a report as a duplicate. sightings.tests has what happens if it's then seen again.
+import calls { Seen }
 import tasks
 import test_tabs { BrowserTab, css }
 import time
@@ -9,7 +9,7 @@ import ./crew { cold, Crew, duplicate_search, log, march, offered, report, versi
 import ./faults
 import ./history { Event }
 import ./main { play }
-import ./night_log { LogForm }
+import ./night_log
 import ./nights { Logged }
 import ./people { invited }
 import ./records { Title }
@@ -57,20 +57,21 @@ pub fn duplicates_in(history: [Event]) -> List<(Int, Text)> {
   })
 }
 
-fn after_case_1() -> Crew {
+// Olga signs off night 4 with hours and a note. Omar reports F-3 from that night, and withdraws it
+// as a duplicate of F-1.
+fn with_duplicate_withdrawn() -> Crew {
   team = both_closed()
   wait_until(5, 5, minute: 30)
-  typed = LogForm { ..crew.form([cold], spans: [(cold, "22:00–04:00")]), notes: "Clear" }
-  _ = team.olga.send(Server.night_log.save(march(4), Edit.of(crew.form([]), typed)))
+  log(team.olga, 4, [cold], spans: [(cold, "22:00–04:00")], notes: "Clear")
   team.report_again(4)
   expect team.standing(1) == (:closed, 4) and team.standing(2) == (:closed, 4)
   withdraw_as(team.omar, 3, duplicate_of: 1)
   team
 }
 
-test "case 1: a duplicate reopens its fault, and the rest of the night stays" with scenarios {
+test "a duplicate reopens its fault, and the rest of the night stays" with scenarios {
   play(() => {
-    team = after_case_1()
+    team = with_duplicate_withdrawn()
     expect team.standing(1).0 is :reopened and team.recurrences(1) == [(march(4), "omar")]
     expect team.standing(3).0 is :withdrawn and team.standing(2) == (:closed, 4)
 
@@ -82,9 +83,9 @@ test "case 1: a duplicate reopens its fault, and the rest of the night stays" wi
   })
 }
 
-test "case 1: the duplicate and its fault each link to the other" with scenarios, test_tabs {
+test "the duplicate and its fault each link to the other" with scenarios, test_tabs {
   play(() => {
-    team = after_case_1()
+    team = with_duplicate_withdrawn()
     expect [1, 2, 3].map(it => team.badge(it))
       == ["Reopened", "Closed", "Withdrawn, duplicate of F-1"]
 
@@ -106,9 +107,9 @@ test "case 1: the duplicate and its fault each link to the other" with scenarios
   })
 }
 
-test "case 2: striking the recurrence out doesn't undo the withdrawal" with scenarios, test_tabs {
+test "striking the recurrence out doesn't undo the withdrawal" with scenarios, test_tabs {
   play(() => {
-    team = after_case_1()
+    team = with_duplicate_withdrawn()
     log(team.olga, 4, [cold], reason: "It was the interlock.", spans: [(cold, "22:00–04:00")])
     expect team.standing(1) == (:closed, 4) and team.badge(3) == "Withdrawn, duplicate of F-1"
     expect team.history(1).any(it => it.what == :struck_out(march(4)))
@@ -116,7 +117,7 @@ test "case 2: striking the recurrence out doesn't undo the withdrawal" with scen
   })
 }
 
-test "case 3: a night that nobody logged gets just the recurrence" with scenarios {
+test "a night that nobody logged gets just the recurrence" with scenarios {
   play(() => {
     team = both_closed()
     team.report_again(5)
@@ -130,7 +131,7 @@ test "case 3: a night that nobody logged gets just the recurrence" with scenario
   })
 }
 
-test "case 4: a duplicate from before the repair doesn't count against it" with scenarios {
+test "a duplicate from before the repair doesn't count against it" with scenarios {
   play(() => {
     team = both_closed()
     team.report_again(0)
@@ -139,7 +140,7 @@ test "case 4: a duplicate from before the repair doesn't count against it" with 
   })
 }
 
-test "case 5: a log that has the recurrence already stays as it is" with scenarios {
+test "a log that has the recurrence already stays as it is" with scenarios {
   play(() => {
     team = both_closed()
     team.report_again(4)
@@ -158,7 +159,7 @@ fn Crew.expect_nothing_saved(self) {
   expect not @history(3).any(it => it.what is :withdrawn(_))
 }
 
-test "case 6: a refusal saves neither the withdrawal nor the recurrence" with scenarios {
+test "a refusal saves neither the withdrawal nor the recurrence" with scenarios {
   play(() => {
     team = both_closed()
     team.report_again(4)
@@ -187,7 +188,7 @@ test "case 6: a refusal saves neither the withdrawal nor the recurrence" with sc
   })
 }
 
-test "case 7: a reason that names a fault chooses none" with scenarios, test_tabs {
+test "a reason that names a fault chooses none" with scenarios, test_tabs {
   play(() => {
     team = both_closed()
     team.report_again(2)

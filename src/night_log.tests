@@ -62,6 +62,20 @@ test "a fault that came back tonight is repaired in the morning" with scenarios 
   })
 }
 
+test "a recurrence by day can't be logged, and later counts against the repair that followed it"
+    with scenarios {
+  play(() => {
+    (olga, ed) = on_duty()
+    repair(ed, report(olga, "Dome sticks", [cold]))
+    wait_until(2, 10)
+    expect log(olga, 2, [], came_back: [1]) fails e and e.message.contains("hasn't begun")
+    repair(ed, 1)
+    wait_until(2, 18)
+    log(olga, 2, [], came_back: [1])
+    expect summary(ed, 1).stage is :reopened
+  })
+}
+
 test "nobody but an operator can log a night or correct one" with scenarios {
   play(() => {
     ((olga, _), (other, _)) = (on_duty(), invited("zed", each(:engineer, :admin, :viewer)))

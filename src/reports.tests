@@ -1,8 +1,9 @@
 import test_tabs { css }
 import server/scenarios
-import ./crew { cold, on_duty, wind }
+import ./crew { cold, march, on_duty, wind }
 import ./faults
 import ./main { play }
+import ./openings { three_lengths }
 import ./tonight
 
 test "an operator reports a fault, and is told of each mistake" with scenarios, test_tabs {
@@ -55,6 +56,23 @@ test "a test length starts at 60, is from 1 to 720, and is amended on the record
   })
 }
 
+test "the server takes a length from 1 to 720" with scenarios {
+  play(() => {
+    team = three_lengths()
+    typed = Report { title: "Fan rattles", conditions: [cold], minutes: 99 }
+    call = team.olga.new_call(Server.reports.add(NewFault { report: typed, first_seen: march(0) }))
+
+    statuses = [0, 721, 1, 720].map(length => {
+      var changed = copy call
+      changed.body = call.body.replace("99", "{length}")
+      changed.send().status()
+    })
+
+    expect statuses == [400, 400, 200, 200]
+    expect team.olga.send(Server.faults.all()).map(it => it.minutes) == [60, 180, 90, 1, 720]
+  })
+}
+
 test "a report's conditions have to be on the list, and count once each" with scenarios {
   play(() => {
     (olga, _) = on_duty()
@@ -85,7 +103,8 @@ test "a report can't be amended by an engineer, or from a screen that's behind" 
   })
 }
 
-test "a duplicate is withdrawn, and returns if it's seen again" with scenarios, test_tabs {
+test "a report that's withdrawn as a mistake needs a repair if it's seen again"
+    with scenarios, test_tabs {
   play(() => {
     (olga, ed) = on_duty()
     tab = olga.open_tab("/faults/{crew.report(olga, "Dome sticks", [cold])}")

@@ -1,8 +1,12 @@
 import tasks
 import test_tabs { css }
 import server/scenarios { TestClient }
-import ./crew { cold, log, march, on_duty, repair, report, spectrograph, summary, wait_until, wind }
+import ./crew {
+  camera, cold, Crew, dome_open, log, march, on_duty, repair, report, spectrograph, summary,
+  wait_until, wind,
+}
 import ./main { play }
+import ./openings { three_lengths }
 import ./people
 
 // It's 17:00 on March 4. Faults 1 to 4 await proof, and only the dome has any, with two nights.
@@ -173,23 +177,46 @@ pub fn outcomes(reader: TestClient, group: Str) -> List<Text> {
   lines
 }
 
+test "the plan says when, and expected hours prove nothing" with scenarios, test_tabs {
+  play(() => {
+    team = three_lengths()
+    wait_until(1, 16)
+    crew.forecast(team.olga, 1, [cold, wind, camera, dome_open])
+    crew.expect_hours(team.olga, 1, cold, ["22:00–00:00", "02:00–04:00"])
+    crew.expect_hours(team.olga, 1, wind, ["03:00–03:45"])
+    crew.expect_hours(team.olga, 1, camera, ["18:00–23:00"])
+    expect outcomes(team.ed, "later") == [
+      "Its weather gives 45 of 60 minutes together",
+      "Its weather gives 120 of 180 minutes together",
+    ]
+    expect outcomes(team.ed, "within-reach")
+      == ["Extend Infrared camera in 22:00–00:00, for at least 90 minutes together"]
+
+    crew.expect_hours(team.olga, 1, camera, ["18:00–23:30"])
+    expect outcomes(team.ed, "testable") == ["Would be night 1 of 3 Tested in 22:00–23:30"]
+
+    wait_until(2, 7)
+    for number in 1..=3 { expect team.standing(number) == (:waiting, 0) }
+  })
+}
+
 test "a fault with no weather has the whole night, and only what's in the way is asked for"
     with scenarios, test_tabs {
   play(() => {
     (olga, ed) = on_duty()
-    repair(ed, report(olga, "Slit jams", [spectrograph, crew.camera, crew.dome_open]))
+    repair(ed, report(olga, "Slit jams", [spectrograph, camera, dome_open]))
     wait_until(2, 6)  // The plan still considers the hours that have passed.
-    crew.forecast(olga, 1, [crew.dome_open])
-    crew.expect_hours(olga, 1, crew.dome_open, ["20:00–06:00"])
+    crew.forecast(olga, 1, [dome_open])
+    crew.expect_hours(olga, 1, dome_open, ["20:00–06:00"])
     when = "in 18:00–07:00, for at least 60 minutes together"
     expect outcomes(ed, "within-reach") == ["Add Spectrograph and Infrared camera {when}"]
 
-    crew.forecast(olga, 1, [crew.camera])
-    crew.expect_hours(olga, 1, crew.camera, ["21:00–21:59"])
+    crew.forecast(olga, 1, [camera])
+    crew.expect_hours(olga, 1, camera, ["21:00–21:59"])
     expect outcomes(ed, "within-reach") == ["Add Spectrograph, and extend Infrared camera {when}"]
 
     crew.forecast(olga, 1, [spectrograph])
-    crew.expect_hours(olga, 1, crew.camera, ["18:00–20:59"])
+    crew.expect_hours(olga, 1, camera, ["18:00–20:59"])
     expect outcomes(ed, "within-reach") == ["Extend Dome open {when}"]
   })
 }

@@ -1,19 +1,18 @@
-// The owner's own cases of conditions that have to come together, and for long enough.
+// A fault's conditions have to come together in one stretch of a night, and for long enough.
+import calls
+import tasks
 import test_tabs { css }
 import server/scenarios { TestClient }
 import ../share/vocabulary { Verdict }
 import ./account { signed_in }
 import ./clock_spans { saved_spans }
-import ./crew { camera, cold, dome_open, log, march, wait_until, wind }
+import ./crew { cold, dome_open, log, march, wait_until, wind }
 import ./faults { uncounted }
 import ./main { play }
 import ./nights
-import ./records
-import ./reports
-import ./tonight { outcomes }
 import ./openings { three_lengths }
 
-test "case 1: a dome that shuts for wind tests nothing, until the two overlap for an hour"
+test "a dome that shuts for wind tests nothing, until the two overlap for an hour"
     with scenarios, test_tabs {
   play(() => {
     team = three_lengths()
@@ -41,7 +40,7 @@ test "case 1: a dome that shuts for wind tests nothing, until the two overlap fo
   })
 }
 
-test "case 2: separate stretches don't add up, touching ones do, and bad spans are refused"
+test "separate stretches don't add up, touching ones do, and bad spans are refused"
     with scenarios, test_tabs {
   play(() => {
     team = three_lengths()
@@ -63,51 +62,7 @@ test "case 2: separate stretches don't add up, touching ones do, and bad spans a
   })
 }
 
-// reports.tests tries these in the form.
-test "case 2: the server takes a length from 1 to 720" with scenarios {
-  play(() => {
-    team = three_lengths()
-    typed = records.Report { title: "Fan rattles", conditions: [cold], minutes: 99 }
-    call = team.olga.new_call(Server.reports.add(reports.NewFault {
-      report: typed,
-      first_seen: march(0),
-    }))
-
-    statuses = [0, 721, 1, 720].map(length => {
-      var changed = copy call
-      changed.body = call.body.replace("99", "{length}")
-      changed.send().status()
-    })
-
-    expect statuses == [400, 400, 200, 200]
-    expect team.olga.send(Server.faults.all()).map(it => it.minutes) == [60, 180, 90, 1, 720]
-  })
-}
-
-test "case 6: the plan says when, and expected hours prove nothing" with scenarios, test_tabs {
-  play(() => {
-    team = three_lengths()
-    wait_until(1, 16)
-    crew.forecast(team.olga, 1, [cold, wind, camera, dome_open])
-    crew.expect_hours(team.olga, 1, cold, ["22:00–00:00", "02:00–04:00"])
-    crew.expect_hours(team.olga, 1, wind, ["03:00–03:45"])
-    crew.expect_hours(team.olga, 1, camera, ["18:00–23:00"])
-    expect outcomes(team.ed, "later") == [
-      "Its weather gives 45 of 60 minutes together",
-      "Its weather gives 120 of 180 minutes together",
-    ]
-    expect outcomes(team.ed, "within-reach")
-      == ["Extend Infrared camera in 22:00–00:00, for at least 90 minutes together"]
-
-    crew.expect_hours(team.olga, 1, camera, ["18:00–23:30"])
-    expect outcomes(team.ed, "testable") == ["Would be night 1 of 3 Tested in 22:00–23:30"]
-
-    wait_until(2, 7)
-    for number in 1..=3 { expect team.standing(number) == (:waiting, 0) }
-  })
-}
-
-test "case 7: lengths are real minutes when the clocks change" with scenarios {
+test "lengths are real minutes when the clocks change" with scenarios {
   play(() => {
     _ = three_lengths()
     (april_3, september_4) = (34, 188)
