@@ -1,6 +1,4 @@
 // What a night needs once its fault's conditions or test length have changed.
-import calls
-import tasks
 import test_tabs { css }
 import server/scenarios
 import ./crew {

@@ -5,6 +5,7 @@ import test_tabs { BrowserTab, css }
 import time
 import server/scenarios { TestClient }
 import ./account { signed_in }
+import ./clock_spans
 import ./crew { cold, Crew, duplicate_search, log, march, offered, report, versions, wait_until }
 import ./faults
 import ./history { Event }
@@ -15,7 +16,6 @@ import ./people { invited }
 import ./records { Title }
 import ./reports { withdraw_as }
 import ./tonight
-import ./clock_spans
 
 // F-1 and F-2 were first seen on February 26, and nights 1 to 3 have closed both.
 fn both_closed() -> Crew {

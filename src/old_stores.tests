@@ -1,6 +1,4 @@
 // Stores that earlier releases wrote in scenes, which are kept in fixtures/.
-import calls
-import tasks
 import test_tabs { css }
 import server/scenarios
 import ./account { signed_in }

@@ -1,7 +1,5 @@
 // Whoever recorded a fault's latest repair can't vouch for it or make it easier to prove, even once
 // they're an operator.
-import calls
-import tasks
 import test_tabs { css }
 import server/scenarios
 import ./crew {

@@ -1,7 +1,7 @@
 // A report that's seen again after it was withdrawn. If it's a duplicate, its fault is logged.
 import calls { Seen }
 import tasks
-import test_tabs { css, role }
+import test_tabs { css }
 import server/scenarios { TestClient }
 import ../share/vocabulary { Stage }
 import ./crew { cold, Crew, log, log_search, march, offered, report, wait_until }

@@ -1,6 +1,4 @@
 // A fault's conditions have to come together in one stretch of a night, and for long enough.
-import calls
-import tasks
 import test_tabs { css }
 import server/scenarios { TestClient }
 import ../share/vocabulary { Verdict }

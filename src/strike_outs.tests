@@ -1,6 +1,4 @@
 // A correction that takes a recurrence out of a night's log.
-import calls
-import tasks
 import test_tabs { css }
 import server/scenarios { TestClient }
 import ./crew { cold, form, log, march, on_duty, repair, report, wait_until, wind }
