@@ -7,7 +7,7 @@ import ./crew {
 }
 import ./faults { uncounted }
 import ./main { play }
-import ./openings { three_lengths, two_nights_proved_after, two_repairers }
+import ./openings { three_lengths, two_nights_proved, two_nights_proved_after, two_repairers }
 
 test "amending a fault's conditions counts its nights again, and shows in its history"
     with scenarios, test_tabs {
@@ -160,9 +160,9 @@ test "at 18:00 it's too late to shorten a test for that night" with scenarios, t
 
 // ## From which night a test counts
 
-// What F-2's screen says of its repair, below the heading.
-fn Crew.which_nights_count(self) -> List<Text> {
-  tab = @ed.open_tab("/faults/2")
+// What a fault's screen says of its repair, below the heading.
+fn Crew.which_nights_count(self, number: Int) -> List<Text> {
+  tab = @ed.open_tab("/faults/{number}")
   lines = tab.texts(css(".standing p"))
   tab.close()
   lines
@@ -182,14 +182,14 @@ test "an easier test counts from the next night to begin" with scenarios, test_t
     set_length(team.olga, 2, 30)
     amend(team.olga, 2, [cold])
     expect team.standing(2) == (:waiting, 0)
-    expect team.which_nights_count() == [
+    expect team.which_nights_count(2) == [
       "Nights with Deep cold for at least 30 minutes count from {first_night}, 2027.",
       "Earlier nights had a harder test.",
     ]
 
     wait_until(7, 12)
     repair(team.ed, 2)
-    expect team.which_nights_count()
+    expect team.which_nights_count(2)
       == ["Nights with Deep cold for at least 30 minutes count from Mar 7, 2027."]
   })
 }
@@ -199,8 +199,26 @@ test "a longer test still counts from the repair" with scenarios, test_tabs {
     team = with_long_test()
     wait_until(5, 12)
     set_length(team.olga, 2, 180)
-    expect team.which_nights_count() == [
+    expect team.which_nights_count(2) == [
       "Nights with Deep cold and High wind together for at least 180 minutes count from Mar 1, 2027.",
     ]
+  })
+}
+
+test "a harder test that comes and goes in one day leaves no mark on the count"
+    with scenarios, test_tabs {
+  play(() => {
+    team = two_nights_proved()
+    wait_until(4, 10)
+    amend(team.olga, 1, [cold, wind])
+    set_length(team.olga, 1, 600)
+    expect team.standing(1) == (:waiting, 0)
+
+    wait_until(4, 11)
+    amend(team.olga, 1, [cold])
+    set_length(team.olga, 1, 60)
+    expect team.standing(1) == (:waiting, 2)
+    expect team.which_nights_count(1)
+      == ["Nights with Deep cold for at least 60 minutes count from Mar 1, 2027."]
   })
 }

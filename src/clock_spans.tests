@@ -3,6 +3,7 @@ import server/scenarios { TestClient }
 import ./crew { cold, log, march, on_duty, report, wind }
 import ./main { play }
 import ./night_log
+import ./openings { two_nights_proved }
 import ./people
 
 // Adds a condition's span with this number, in a form that's open.
@@ -70,6 +71,23 @@ test "a blank span stops the form, and an unticked condition's spans aren't save
     tab.click("Save the log")
     expect tab.address() == "/nights/2027-02-28"
     expect saved_spans(olga, 0) == if is_ticked_again { [(wind, "22:00–22:05")] } else { [] }
+  })
+}
+
+test "a condition that was saved unticked doesn't get its old span back" with scenarios, test_tabs {
+  play(() => {
+    (team, is_given_a_span) = (two_nights_proved(), each(false, true))
+    log(team.olga, 3, [cold], spans: [(cold, "22:00–22:30")])
+    log(team.olga, 3, [])
+    tab = team.olga.open_tab("/nights/2027-03-03/log")
+    tab.click("Deep cold")
+    expect tab.texts(css(".spans")) == ["All night"]
+
+    if is_given_a_span { add_span(tab, "Deep cold", 1, "18:00", "07:00") }
+    tab.click("Save the log")
+    hours = if is_given_a_span { "18:00–07:00" } else { "All night" }
+    expect tab.texts(css("section .lane")) == ["Deep cold {hours}"]
+    expect team.standing(1) == (:closed, 3)
   })
 }
 

@@ -294,3 +294,20 @@ test "a span that's shortened twice ends as one of the two" with scenarios, test
     expect is_asked and saved_spans(team.olga, 3) == [(cold, kept)]
   })
 }
+
+test "a tick for all night and a colleague's span on a night that had no log end as one of the two"
+    with scenarios, test_tabs {
+  play(() => {
+    (team, answer) = (two_nights_proved(), each(Answer.keep_mine, :use_theirs))
+    tab = team.olga.open_tab(night_3)
+    tab.click("Deep cold")
+    log(team.omar, 3, [cold], spans: [(cold, "22:00–22:30")])
+    expect save(tab, answer)
+    if answer is :keep_mine {
+      expect tab.texts(css("section .lane")) == ["Deep cold All night"]
+      expect team.standing(1) == (:closed, 3)
+    } else {
+      expect team.chart(1) == ["780", "780", "30"] and team.standing(1) == (:waiting, 2)
+    }
+  })
+}

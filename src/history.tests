@@ -41,6 +41,26 @@ test "a fault's history is in the order that it happened, however late it was lo
   })
 }
 
+test "a night that's logged late moves a closing to the third night, and to its signer"
+    with scenarios, test_tabs {
+  play(() => {
+    team = two_nights_proved()
+    wait_until(6, 12)
+    for day in [4, 5] { log(team.olga, day, [cold]) }
+    expect closings_in(team.history(1)) == [(:closed(march(4)), "olga")]
+
+    log(team.omar, 3, [cold])
+    expect closings_in(team.history(1)) == [(:closed(march(3)), "omar")]
+    expect team.standing(1) == (:closed, 5)
+    expect team.ed.open_tab("/nights/2027-03-04")
+      .is_visible("No fault's latest repair is credited with this night.")
+  })
+}
+
+fn closings_in(history: [Event]) -> List<(Happening, Text)> {
+  history.filter(it => it.what is :closed(_)).map(it => (it.what, Text(it.by.name)))
+}
+
 test "one operator's amendment isn't shown over another's name" with scenarios, test_tabs {
   play(() => {
     ((olga, _), (pia, _)) = (on_duty(), invited("pia", :operator))
@@ -164,6 +184,22 @@ test "a recurrence stays Omar's and a note stays Olga's, whatever is saved later
     wait_until(4, 11)
     team.olga.send(Server.night_log.add_recurrence(march(3), 1))
     expect told_of_night_3(team.ed, 1) == struck + ["olga · Mar 4, 2027, 11:00"] + olgas_note
+  })
+}
+
+test "a note that's changed is its new writer's, and one that's cleared is nobody's"
+    with scenarios, test_tabs {
+  play(() => {
+    team = two_nights_proved()
+    log(team.olga, 3, [], came_back: [1], notes: "Clear")
+    wait_until(4, 8)
+    log(team.omar, 3, [], came_back: [1], notes: "Ice on the rail")
+    logged = "olga · Mar 4, 2027, 07:00"
+    expect told_of_night_3(team.ed, 1)
+      == [logged, "Night's notes by omar · Mar 4, 2027, 08:00", "Ice on the rail"]
+
+    log(team.omar, 3, [], came_back: [1])
+    expect told_of_night_3(team.ed, 1) == [logged]
   })
 }
 

@@ -5,6 +5,7 @@ import ./account { signed_in }
 import ./crew { cold, form, log, march, on_duty, repair, report, summary, wait_until, wind }
 import ./main { play }
 import ./nights
+import ./openings { two_nights_proved }
 import ./people { invited }
 
 test "three testing nights close a fault, and a recurrence reopens it" with scenarios {
@@ -227,6 +228,24 @@ test "a closed fault is reopened from its own screen, and the rest of the log st
     expect olga.send(Server.night_log.entry(march(4))) == form([cold], came_back: [1, guider])
     tab.click("F-1 Dome sticks")
     expect tab.is_visible("The repair didn't hold")
+  })
+}
+
+test "a night that has only had “It came back” proves nothing until its form is saved"
+    with scenarios, test_tabs {
+  play(() => {
+    team = two_nights_proved()
+    pressing = team.omar.open_tab("/faults/{report(team.olga, "Guider drifts", [wind])}")
+    for label in ["It came back", "Log it", "Cancel"] { pressing.click(label) }
+    expect pressing.is_visible("Conditions not logged") and pressing.is_visible("Not signed off")
+    expect team.chart(1) == ["780", "780", "–"]
+    pressing.close()
+
+    tab = team.olga.open_tab("/nights/2027-03-03/log")
+    expect tab.is_checked("F-2 Guider drifts came back")
+    for label in ["Deep cold", "Save the log"] { tab.click(label) }
+    expect team.standing(1) == (:closed, 3) and tab.is_visible("1 earlier version")
+    expect team.history(2).filter(it => it.what is :came_back(_)).map(it => it.by.name) == ["omar"]
   })
 }
 

@@ -115,15 +115,16 @@ test "a log gains just the faults that were picked, in whatever order" (picks: [
   })
 }
 
-fn with_twenty_faults() -> Crew {
+// F-1 awaits proof, and the rest need a repair.
+fn with_faults_up_to(last: Int) -> Crew {
   team = two_nights_proved()
-  for _ in 2..=20 { _ = report(team.olga, "Guider drifts", [wind]) }
+  for _ in 2..=last { _ = report(team.olga, "Guider drifts", [wind]) }
   team
 }
 
 test "searching for F-1 ticks F-1, and nothing else" with scenarios, test_tabs {
   play(() => {
-    team = with_twenty_faults()
+    team = with_faults_up_to(20)
     tab = team.olga.open_tab("/nights/2027-03-03/log")
     tab.click("Deep cold")
     tab.type(log_search, "F-1")
@@ -139,9 +140,30 @@ test "searching for F-1 ticks F-1, and nothing else" with scenarios, test_tabs {
   })
 }
 
+test "a number may have spaces or a leading zero, and a bare digit is searched for as words"
+    with scenarios, test_tabs {
+  play(() => {
+    tab = with_faults_up_to(12).olga.open_tab("/nights/2027-03-03/log")
+    for words in [" f-1 ", "F-01"] {
+      expect offered(tab, log_search, words) == ["F-1 Dome shutter stalls"]
+    }
+
+    for words in ["F-0", "F-99", "F-99999999999999999999999"] {
+      expect offered(tab, log_search, words).is_empty()
+    }
+
+    expect offered(tab, log_search, "1") == [
+      "F-1 Dome shutter stalls",
+      "F-10 Guider drifts",
+      "F-11 Guider drifts",
+      "F-12 Guider drifts",
+    ]
+  })
+}
+
 test "in a withdrawal, a number offers its fault alone, or nothing" with scenarios, test_tabs {
   play(() => {
-    tab = with_twenty_faults().olga.open_tab("/faults/2")
+    tab = with_faults_up_to(20).olga.open_tab("/faults/2")
     tab.click("Withdraw")
     expect offered(tab, duplicate_search, "f-1") == ["F-1 Dome shutter stalls"]
     expect offered(tab, duplicate_search, "F-2").is_empty()

@@ -5,7 +5,7 @@ import ./crew { cold, form, log, march, on_duty, repair, report, wait_until, win
 import ./faults
 import ./main { play }
 import ./night_log
-import ./openings { two_repairers }
+import ./openings { two_nights_proved, two_repairers }
 import ./people { invited }
 import ./records { Notes }
 
@@ -41,6 +41,24 @@ test "a recurrence is struck out with a reason, and stays on record" with scenar
     expect tab.texts(css(".history strong"))[2..]
       == [struck, "Came back on the night of Mar 2, 2027"]
     expect tab.texts(css(".strike")) == [strike]
+  })
+}
+
+test "striking a recurrence out gives the earlier nights their credit back"
+    with scenarios, test_tabs {
+  play(() => {
+    team = two_nights_proved()
+    tab = team.ed.open_tab("/nights/2027-03-01")
+    expect tab.texts(css("[aria-label=Proof] li small")) == ["Night 1 of 3"]
+
+    log(team.olga, 3, [cold], came_back: [1])
+    tab.reload()
+    expect tab.is_visible("No fault's latest repair is credited with this night.")
+
+    log(team.omar, 3, [cold], reason: "It was the interlock.")
+    tab.reload()
+    expect tab.texts(css("[aria-label=Proof] li small")) == ["Night 1 of 3"]
+    expect team.credited(1) == [1] and team.standing(1) == (:closed, 3)
   })
 }
 
