@@ -3,12 +3,13 @@ import calls
 import time { Date }
 import ../share/sightings
 import ../share/vocabulary { Stage }
+import ./amendments
 import ./calendar
 import ./conditions { Condition }
 import ./hours
-import ./proving { Amendment, Case }
-import ./records { Fault, Night, Remark, Report }
-import ./rulebook { RemarkRow }
+import ./proving { Case }
+import ./records { Fault, Night, Report }
+import ./rulebook
 import ./state { State }
 
 // `counts_from` is the first night from which the fault's present test is always enough, and
@@ -80,46 +81,11 @@ pub fn logged_as(db: State, number: Int) -> Int? {
   sightings.logged_as(number, it => duplicate_of(db, it))
 }
 
-fn amendments(db: State, number: Int) -> List<Amendment> {
-  claim every moment: Moment {
-    result.first_where(it => it.at >= moment)?.had
-      == rulebook.replaced_since(db.remarks.entries(), number, moment)
-  }
-
-  rows = db.remarks.all().under(number).to_list()
-  spec all = db.remarks.entries()
-  prove every row in rows { row.0.0 == number and all.has(row) }
-  prove every row in all { row.0.0 != number or rows.has(row) }
-  prove is_in_order(rows) and is_in_order(all)
-  prove every moment: Moment {
-    rulebook.replaced_since(rows, number, moment)
-      == rulebook.replaced_since(db.remarks.entries(), number, moment)
-  } by {
-    other_faults_are_skipped(rows, all, number, moment)
-  }
-
-  prove every moment: Moment {
-    rows.filter_map(row => as_amendment(row.1)).first_where(it => it.at >= moment)?.had
-      == rulebook.replaced_since(rows, number, moment)
-  } by {
-    comments_are_skipped(rows, number, moment)
-  }
-
-  rows.filter_map(row => as_amendment(row.1))
-}
-
-fn as_amendment(remark: Remark) -> Amendment? {
-  :amended(was, _) = remark.kind else return none
-  Amendment { at: remark.signed.at, had: was }
-}
-
 pub fn case_of(db: State, number: Int, saved: Fault) -> Case {
-  claim result.number == number and result.conditions == saved.report.conditions
-  claim result.minutes == saved.report.minutes
+  claim result.number == number and result.report == saved.report
   claim result.repairer == repairer(db, number)
   claim every moment: Moment {
-    proving.had_at(result, moment) == rulebook.report_at(db, number, saved, moment).conditions
-      and proving.length_at(result, moment) == rulebook.report_at(db, number, saved, moment).minutes
+    proving.had_at(result, moment) == rulebook.report_at(db, number, saved, moment)
   }
 
   claim result.repairs.is_empty() == not rulebook.is_repaired(db, number)
@@ -139,9 +105,8 @@ pub fn case_of(db: State, number: Int, saved: Fault) -> Case {
 
   Case {
     number,
-    conditions: saved.report.conditions,
-    minutes: saved.report.minutes,
-    amendments: amendments(db, number),
+    report: saved.report,
+    amendments: Frozen.of(amendments.of(db, number)),
     repairs,
     repairer: repairer(db, number),
   }
@@ -285,43 +250,4 @@ spec fn are_three_proofs(
   first != second and second != third and first != third and every date in [first, second, third] {
     db.nights.row(date) is some(night) and rulebook.is_proof(db, number, saved, night, now)
   }
-}
-
-// ## Lemmas for `amendments`
-
-spec fn is_in_order(rows: [RemarkRow]) -> Bool {
-  every i in 0..rows.size {
-    every j in 0..i { rows[j].0 < rows[i].0 }
-  }
-}
-
-proof fn other_faults_are_skipped(
-  rows: [RemarkRow],
-  all: [RemarkRow],
-  number: Int,
-  moment: Moment,
-) {
-  require is_in_order(rows), is_in_order(all)
-  require every row in rows { all.has(row) }
-  require every row in all { row.0.0 != number or rows.has(row) }
-  claim rulebook.replaced_since(rows, number, moment)
-    == rulebook.replaced_since(all, number, moment)
-
-  at = rows.find_where(row => rulebook.is_amendment_since(row, number, moment))
-  among_all = all.find_where(row => rulebook.is_amendment_since(row, number, moment))
-  prove (at is none) == (among_all is none)
-  if at is some(i) and among_all is some(j) {
-    prove all.has(rows[i]) and rows.has(all[j])
-    prove all[j].0 <= rows[i].0
-    prove rows[i].0 <= all[j].0
-    prove rows[i] == all[j]
-  }
-}
-
-proof fn comments_are_skipped(rows: [RemarkRow], number: Int, moment: Moment) {
-  require every row in rows { row.0.0 == number }
-  claim rows.filter_map(row => as_amendment(row.1)).first_where(it => it.at >= moment)?.had
-    == rulebook.replaced_since(rows, number, moment)
-
-  if rows.size > 0 { comments_are_skipped(rows[..rows.size - 1], number, moment) }
 }

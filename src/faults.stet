@@ -93,17 +93,14 @@ fn trials_of(today: Desk, case: Case) -> List<Trial> {
       needed: case.minutes_needed(night.begins),
     }
 
-    had = case.conditions_at(night.begins)
-    lacked = had.filter(id => not night.entry.conditions.has(id))
+    lost = case.lost_since(night.begins)
+    lacked = lost.filter(id => not night.entry.conditions.has(id))
     if trial.missing.is_empty() and lacked.is_empty() {
       trial.minutes = case.minutes_together(night, night.counted())
     }
 
     if verdict is :lacked_then { trial.missing_then = conditions.among(today.catalog, lacked) }
-    if verdict is :too_short {
-      trial.lost = conditions.among(today.catalog, had.filter(id => not case.conditions.has(id)))
-    }
-
+    if verdict is :too_short { trial.lost = conditions.among(today.catalog, lost) }
     if verdict is :too_short | :not_signed_off {
       trial.second_chance = second_chance(case, night, today.now)
     }

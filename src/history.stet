@@ -52,7 +52,7 @@ spec fn tells(events: [Event], what: Happening) -> Bool {
 pub fn of(db: State, today: Desk, case: Case, fault: Fault) -> List<Event> {
   claim every night in today.log { keeps_recurrence(result, db, case.number, night) }
 
-  original = amendments(db, case.number).first()?.was else fault.report
+  original = case.amendments.first()?.had else case.report
   reported = Event { what: :reported, text: original.details, by: byline(db, fault.signed) }
   timed = closings(db, today, case)
     + recurrences_in_log(db, case.number, today.log)
@@ -65,16 +65,6 @@ pub fn of(db: State, today: Desk, case: Case, fault: Fault) -> List<Event> {
   }
 
   events
-}
-
-// The report that an amendment replaced. Its id sorts after that of any earlier remark or repair.
-data Amendment { id: Text, was: Report }
-
-fn amendments(db: State, number: Int) -> List<Amendment> {
-  db.remarks.all().under(number).to_list().filter_map(((key, remark)) => {
-    :amended(was, _) = remark.kind else return none
-    some(Amendment { id: key.1, was })
-  })
 }
 
 fn closings(db: State, today: Desk, case: Case) -> List<(Moment, Event)> {
@@ -184,31 +174,41 @@ fn written_events(db: State, today: Desk, number: Int) -> List<Event> {
 // A fault may have been closed several times. So this judges each repair as things stood when the
 // next was recorded, by the conditions and length that the fault had then.
 fn closing_nights(db: State, today: Desk, case: Case) -> List<Night> {
-  (repairs, amended) = (db.repairs.all().under(case.number).to_list(), amendments(db, case.number))
-  var closing = List<Night>(), as_it_stood = copy case
+  repairs = db.repairs.all().under(case.number).to_list()
+  var closing = List<Night>()
   for i, (_, repair) in repairs {
-    (as_it_stood.conditions, as_it_stood.minutes) = (case.conditions, case.minutes)
-    as_it_stood.repairs = [repair.signed.at]
-    as_it_stood.repairer = repair.signed.user_id
-
-    var until = today.now
-    if repairs.get(i + 1) is some(((_, next_id), next)) {
-      until = next.signed.at
-      if amended.first_where(it => it.id > next_id) is some(later) {
-        (as_it_stood.conditions, as_it_stood.minutes) = (later.was.conditions, later.was.minutes)
-      }
+    (report, until) = match repairs.get(i + 1) {
+      some(((_, id), next)) => (report_before(case, id), next.signed.at)
+      none => (copy case.report, today.now)
     }
 
-    // Later nights can't have closed it, and judging each for every repair would be slow.
-    nights_over = today.log.partition_point(night => night.ends <= until)
-    standing = as_it_stood.standing(today.log[..nights_over], until)
-    third = standing.proofs.get(nights_to_close - 1) else continue
-    if standing.recurrences.all(date => date > third) {
-      closing.append(today.log.filter(night => night.date == third))
+    as_it_stood = Case {
+      number: case.number,
+      report,
+      amendments: case.amendments,
+      repairs: [repair.signed.at],
+      repairer: repair.signed.user_id,
     }
+
+    if closing_night(as_it_stood, today.log, until) is some(night) { closing.push(night) }
   }
 
   closing
+}
+
+// The fault's report when the repair with this id was recorded.
+fn report_before(case: Case, repair_id: Str) -> Report {
+  case.amendments.first_where(it => it.id > repair_id)?.had else case.report
+}
+
+// The night that had closed the fault by this moment, even if it has come back since.
+fn closing_night(case: Case, log: [Night], until: Moment) -> Night? {
+  // Later nights can't have closed it, and judging each for every repair would be slow.
+  nights_over = log[..log.partition_point(night => night.ends <= until)]
+  standing = case.standing(nights_over, until)
+  third = try standing.proofs.get(nights_to_close - 1)
+  if standing.recurrences.any(date => date <= third) { return none }
+  nights_over.first_where(night => night.date == third)
 }
 
 fn changes(catalog: [Condition], was: Report, became: Report) -> Text {

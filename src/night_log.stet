@@ -87,7 +87,7 @@ export query still_needed(user: User, db: State, now: Now, date: Date) -> List<I
   (today, begins) = (Desk(db, now), calendar.begins(date))
   db.faults.all().to_list().flat_map(((number, saved)) => {
     case = desk.case_of(db, number, saved)
-    lost = case.conditions_at(begins).filter(id => not case.conditions.has(id))
+    lost = case.lost_since(begins)
     if lost.is_empty() or not case.is_testable(begins, case.needs(begins)) { return [] }
     if case.standing(today.log, now).stage is :waiting { lost } else { [] }
   })

@@ -5,16 +5,16 @@ import ./hours { lasted, Span }
 import ./records { Night, Report, TestLength }
 import ./rulebook { minutes_that_count }
 
-// When a fault's report was amended, and what it was until then.
-pub data Amendment { at: Moment, had: Report }
+// When a fault's report was amended, and what it was until then. The id sorts after that of any
+// earlier remark or repair.
+pub data Amendment { id: Text, at: Moment, had: Report }
 
 // All that the rule needs to know about a fault. `repairs` has their times, in any order, and
 // `repairer` is the user who recorded the latest.
 pub data Case {
   number: Int,
-  conditions: List<Int>,
-  minutes: TestLength,
-  amendments: List<Amendment>,  // oldest first
+  report: Report,
+  amendments: Frozen<List<Amendment>>,  // oldest first, and shared by the cases of earlier repairs
   repairs: List<Moment>,
   repairer: Text?,
 }
@@ -28,12 +28,14 @@ pub data Standing { stage: Stage, proofs: List<Date>, recurrences: List<Date> }
 pub spec fn is_proof(case: Case, night: Night, now: Moment) -> Bool {
   case.repairs.size > 0
     and (every repaired in case.repairs { repaired < night.begins })
-    and (every condition in case.conditions { night.entry.conditions.has(condition) })
-    and (every condition in had_at(case, night.begins) { night.entry.conditions.has(condition) })
+    and (every condition in case.report.conditions { night.entry.conditions.has(condition) })
+    and (every condition in had_at(case, night.begins).conditions {
+      night.entry.conditions.has(condition)
+    })
     and lasted(
       night.entry.hours,
-      case.conditions + had_at(case, night.begins),
-      max(Int(case.minutes), length_at(case, night.begins)),
+      case.report.conditions + had_at(case, night.begins).conditions,
+      max(Int(case.report.minutes), Int(had_at(case, night.begins).minutes)),
       0,
       minutes_that_count(night),
     )
@@ -42,12 +44,8 @@ pub spec fn is_proof(case: Case, night: Night, now: Moment) -> Bool {
     and is_vouched_for(case, night)
 }
 
-pub spec fn had_at(case: Case, moment: Moment) -> [Int] {
-  case.amendments.first_where(it => it.at >= moment)?.had.conditions else case.conditions
-}
-
-pub spec fn length_at(case: Case, moment: Moment) -> Int {
-  case.amendments.first_where(it => it.at >= moment)?.had.minutes else case.minutes
+pub spec fn had_at(case: Case, moment: Moment) -> Report {
+  case.amendments.first_where(it => it.at >= moment)?.had else case.report
 }
 
 spec fn is_vouched_for(case: Case, night: Night) -> Bool {
@@ -64,37 +62,40 @@ spec fn is_recurrence(case: Case, night: Night) -> Bool {
 
 // The fault's conditions that aren't among these.
 pub fn Case.missing_from(self, conditions: [Int]) -> List<Int> {
-  @conditions.filter(condition => not conditions.has(condition))
+  @report.conditions.filter(condition => not conditions.has(condition))
 }
 
-// The fault's conditions when a night began. An amendment at that very moment came too late.
-pub fn Case.conditions_at(self, begins: Moment) -> [Int] {
+// The fault's report when a night began. An amendment at that very moment came too late.
+fn Case.report_at(self, begins: Moment) -> read Report {
   claim result == had_at(self, begins)
 
   for amendment in @amendments {
-    if amendment.at >= begins { return amendment.had.conditions }
+    if amendment.at >= begins { return amendment.had }
   }
 
-  @conditions
+  @report
 }
 
 // All that a night needs if it begins then. A condition may be listed twice.
-pub fn Case.needs(self, begins: Moment) -> List<Int> { @conditions + @conditions_at(begins) }
+pub fn Case.needs(self, begins: Moment) -> List<Int> {
+  @report.conditions + @report_at(begins).conditions
+}
 
 // For how long a night needs all of that together, if it begins then.
 pub fn Case.minutes_needed(self, begins: Moment) -> TestLength {
-  claim result == max(Int(@minutes), length_at(self, begins))
+  claim result == max(Int(@report.minutes), Int(had_at(self, begins).minutes))
 
-  for amendment in @amendments {
-    if amendment.at >= begins { return max(@minutes, amendment.had.minutes) }
-  }
+  max(@report.minutes, @report_at(begins).minutes)
+}
 
-  @minutes
+// The conditions that a night still needs if it begins then, though the fault has since lost them.
+pub fn Case.lost_since(self, begins: Moment) -> List<Int> {
+  @report_at(begins).conditions.filter(id => not @report.conditions.has(id))
 }
 
 // Whether a night that begins then needs more than the fault's present test.
 pub fn Case.is_harder_at(self, begins: Moment) -> Bool {
-  @minutes_needed(begins) > @minutes or @conditions_at(begins).any(id => not @conditions.has(id))
+  @minutes_needed(begins) > @report.minutes or not @lost_since(begins).is_empty()
 }
 
 // The longest stretch of all that the night needs, in this part of it, given that each is ticked.
@@ -103,7 +104,7 @@ pub fn Case.minutes_together(self, night: Night, within: Span) -> Int {
     minutes < 1
       or (minutes <= result) == lasted(
         night.entry.hours,
-        @conditions + had_at(self, night.begins),
+        @report.conditions + had_at(self, night.begins).conditions,
         minutes,
         within.from,
         within.to,
@@ -111,7 +112,7 @@ pub fn Case.minutes_together(self, night: Night, within: Span) -> Int {
   }
 
   if night.entry.hours.is_empty() {
-    spec ids = @conditions + had_at(self, night.begins)
+    spec ids = @report.conditions + had_at(self, night.begins).conditions
     prove every minutes: Int {
       minutes < 1
         or (minutes <= within.to - within.from)
@@ -152,8 +153,12 @@ pub fn Case.verdict(self, night: Night, now: Moment) -> Verdict {
   // count against that repair, though never for it.
   if repaired < night.ends and night.entry.came_back.has(@number) { return :came_back }
   if night.begins <= repaired { return :before_repair }
-  if not @conditions.all(condition => night.entry.conditions.has(condition)) { return :no_test }
-  if not @conditions_at(night.begins).all(condition => night.entry.conditions.has(condition)) {
+  if not @report.conditions.all(condition => night.entry.conditions.has(condition)) {
+    return :no_test
+  }
+
+  if not @report_at(night.begins).conditions
+      .all(condition => night.entry.conditions.has(condition)) {
     return :lacked_then
   }
 

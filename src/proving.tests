@@ -23,7 +23,8 @@ fn hard_nights(days: [Int]) -> List<Night> { days.map(day => night_of(day, [cold
 
 // Fault 7 comes on in cold and wind together.
 fn repaired_at(repairs: List<Moment>) -> Case {
-  Case { number: 7, conditions: [cold, wind], minutes: 60, amendments: [], repairs, repairer: "ed" }
+  report = Report { title: "Sticks", conditions: [cold, wind] }
+  Case { number: 7, report, amendments: Frozen.of([]), repairs, repairer: "ed" }
 }
 
 test "a night needs all of the fault's conditions, and may have more" {
@@ -91,10 +92,14 @@ test "a night needs just what the fault had as it began, and what it has now" {
     (night.begins, noon(9), Verdict.proof),
   ] {
     amendments: List<Amendment> = [
-      Amendment { at: added, had: Report { title: "Sticks", conditions: [cold, wind] } },
-      Amendment { at: removed, had: Report { title: "Sticks", conditions: [cold, wind, humid] } },
+      Amendment { id: "a", at: added, had: Report { title: "Sticks", conditions: [cold, wind] } },
+      Amendment {
+        id: "b",
+        at: removed,
+        had: Report { title: "Sticks", conditions: [cold, wind, humid] },
+      },
     ]
-    expect Case { ..case, amendments }.verdict(night, noon(30)) == verdict
+    expect Case { ..case, amendments: Frozen.of(amendments) }.verdict(night, noon(30)) == verdict
   }
 }
 
@@ -114,7 +119,9 @@ test "a night needs the greater of the fault's length now and as it began" {
 
   for (was, minutes, at, verdict) in lengths {
     had = Report { title: "Sticks", conditions: [cold, wind], minutes: was }
-    case = Case { ..repaired_at([noon(5)]), minutes, amendments: [Amendment { at, had }] }
+    amendments: List<Amendment> = [Amendment { id: "a", at, had }]
+    report = Report { ..had, minutes }
+    case = Case { ..repaired_at([noon(5)]), report, amendments: Frozen.of(amendments) }
     expect case.verdict(night, noon(30)) == verdict
   }
 }
