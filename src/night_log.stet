@@ -88,7 +88,7 @@ export query still_needed(user: User, db: State, now: Now, date: Date) -> List<I
   db.faults.all().to_list().flat_map(((number, saved)) => {
     case = desk.case_of(db, number, saved)
     lost = case.lost_since(begins)
-    if lost.is_empty() or not case.is_testable(begins, case.needs(begins)) { return [] }
+    if lost.is_empty() or not case.is_repaired_before(begins) { return [] }
     if case.standing(today.log, now).stage is :waiting { lost } else { [] }
   })
 }

@@ -127,20 +127,9 @@ pub fn Case.minutes_together(self, night: Night, within: Span) -> Int {
   hours.longest(night.entry.hours, @needs(night.begins), within).minutes()
 }
 
-// Whether a night that begins then would test the latest repair, given enough of these conditions.
-pub fn Case.is_testable(self, begins: Moment, expected: [Int]) -> Bool {
-  @repairs.max() is some(repaired)
-    and repaired < begins
-    and @needs(begins).all(condition => expected.has(condition))
-}
-
-// The evening's plan and the morning's count agree, if the night goes as expected and is signed
-// off.
-pub proof fn plan_matches_count(case: Case, night: Night) {
-  require not night.entry.came_back.has(case.number), is_vouched_for(case, night)
-  claim is_proof(case, night, night.ends)
-    == (case.is_testable(night.begins, night.entry.conditions)
-      and case.minutes_together(night, night.counted()) >= case.minutes_needed(night.begins))
+// Whether a night that begins then follows the latest repair.
+pub fn Case.is_repaired_before(self, begins: Moment) -> Bool {
+  @repairs.max() is some(repaired) and repaired < begins
 }
 
 pub fn Case.verdict(self, night: Night, now: Moment) -> Verdict {

@@ -289,11 +289,11 @@ fn outlook(
   begins = calendar.begins(date)
   needs = case.needs(begins)
   prove needs == rulebook.needs(db, fault.number, saved, begins)
-  prove case.is_testable(begins, needs) == rulebook.is_repaired_before(db, fault.number, begins)
+  prove case.is_repaired_before(begins) == rulebook.is_repaired_before(db, fault.number, begins)
   missing = conditions.among(catalog, needs.filter(id => not expected.has(id)))
   prove conditions.are_just(db, missing, needs.filter(id => not expected.has(id)))
   var found = Outlook { fault, prospect: :too_soon, needed: case.minutes_needed(begins), missing }
-  if case.is_testable(begins, needs) { found.weigh(db, catalog, needs, date, expected, when) }
+  if case.is_repaired_before(begins) { found.weigh(db, catalog, needs, date, expected, when) }
   found
 }
 

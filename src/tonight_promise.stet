@@ -1,5 +1,26 @@
-// The proof that the plan keeps its word.
+// The proofs that the plan keeps its word.
 part of tonight
+
+// The evening's plan and the morning's count agree, if the night goes as expected and someone other
+// than the repairer signs it off.
+pub proof fn plan_matches_count(db: State, promise: Outlook, saved: Fault, night: Night) {
+  spec number = promise.fault.number
+  spec counted = rulebook.minutes_that_count(night)
+  spec is_proof = rulebook.is_proof(db, number, saved, night, night.ends)
+  spec is_tested = promise.prospect is :closes | :tests
+
+  require db.faults.row(number) == saved and not night.entry.came_back.has(number)
+  require promise.is_true(db, night.date, night.entry.conditions, night.entry.hours)
+  require night.begins == calendar.begins(night.date) and counted <= calendar.minutes_in(night.date)
+  require night.signed_off is some(sign_off)
+    and not rulebook.is_repairer(db, number, sign_off.user_id)
+
+  claim if counted == calendar.minutes_in(night.date) { is_proof == is_tested }
+
+  // A sign-off before dawn has to leave room for the test.
+  spec needs = rulebook.needs(db, number, saved, night.begins)
+  claim is_proof == (is_tested and lasted(night.entry.hours, needs, promise.needed, 0, counted))
+}
 
 // Proves "A quiet night closes it": if tonight is logged with at least the expected conditions and
 // hours and without this fault, and anyone but its repairer signs that off once the stretch has
