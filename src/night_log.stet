@@ -8,7 +8,10 @@ import ./clock_spans { Tick }
 import ./conditions
 import ./desk { Desk }
 import ./hours { Hours }
-import ./records { Entry, Explanation, Night, Notes, Stamp }
+import ./log_versions {
+  can_be_logged, changes_only, check_begun, is_logged, only_adds_recurrence, saved_entry, sign_off,
+}
+import ./records { Entry, Explanation, Notes }
 import ./roles { rank }
 import ./rulebook { are_listed, are_same_ticks, had_been_seen }
 import ./state { stamp, State }
@@ -102,9 +105,7 @@ export mutation save(edit db: State, edit tx: Tx, date: Date, change: Edit<LogFo
           and are_fair(date, typed.ticks)
           and adds_no_duplicate(old db, was, typed.came_back)
           and may_strike(old db, tx.user_id, was, typed))
-      and if succeeds {
-        is_logged(db, date, typed.without_hours(), is_partial: false)
-      }
+      and if succeeds { is_logged(db, date, typed.without_hours()) }
   }
 
   claim if succeeds and change.over(form_for(old db, date, was)) returns typed {
@@ -136,12 +137,10 @@ export mutation save(edit db: State, edit tx: Tx, date: Date, change: Edit<LogFo
   check_begun(calendar.begins(date), tx.now)
   check_no_duplicate(db, saved, typed.came_back)
   reason = reason_to_strike(db, tx.user_id, saved, typed)
-  signed_off = if tx.now < calendar.sign_off_opens(date) { none } else { some(stamp(tx)) }
   corrected = with_hours(date, typed)
   prove can_be_logged(db, date, corrected, tx.now)
     == can_be_logged(db, date, typed.without_hours(), tx.now)
-  written =
-    write(edit db, tx, date, corrected, signed_off, reason, is_partial: false, is_timed: true)
+  written = log_versions.save_form(edit db, tx, date, corrected, reason)
   form_for(db, date, written)
 }
 
@@ -236,161 +235,5 @@ export mutation add_recurrence(edit db: State, edit tx: Tx, date: Date, number: 
 
   access.permit(tx.role, :log_night)
   check_no_duplicate(db, saved_entry(db, date), [number])
-  write_recurrence(edit db, tx, date, number)
-}
-
-// A withdrawn duplicate was a sighting of this fault on this night.
-pub fn add_duplicate(edit db: State, tx: Tx, date: Date, number: Int) {
-  if saved_entry(db, date).came_back.has(number) { return }
-  write_recurrence(edit db, tx, date, number)
-}
-
-// The night's log has the fault coming back, and says nothing else that it didn't say before.
-pub spec fn only_adds_recurrence(before: State, after: State, date: Date, number: Int) -> Bool {
-  was = before.nights.row(date)?.entry else Entry {}
-  after.nights.row(date) is some(night)
-    and are_same_ticks(night.entry.came_back, was.came_back + [number])
-    and are_same_ticks(night.entry.conditions, was.conditions)
-    and night.entry.hours == was.hours
-    and night.entry.notes == was.notes
-    and night.is_partial == (before.nights.row(date)?.is_partial != false)
-    and night.is_timed == (before.nights.row(date)?.is_timed != false)
-    and sign_off(after, date) == sign_off(before, date)
-    and changes_only(before, after, date)
-}
-
-fn write_recurrence(edit db: State, tx: Tx, date: Date, number: Int) {
-  check_begun(calendar.begins(date), tx.now)
-  saved = db.nights.get(date)
-  var longer = saved_entry(db, date)
-  longer.came_back.push(number)
-  _ = write(
-    edit db,
-    tx,
-    date,
-    longer,
-    saved?.signed_off,
-    reason: none,
-    is_partial: saved?.is_partial else true,
-    is_timed: saved?.is_timed else true,
-  )
-}
-
-fn saved_entry(db: State, date: Date) -> Entry { db.nights.get(date)?.entry else Entry {} }
-
-spec fn sign_off(db: State, date: Date) -> Stamp? { db.nights.row(date)?.signed_off }
-
-spec fn can_be_logged(db: State, date: Date, typed: Entry, now: Moment) -> Bool {
-  calendar.begins(date) <= now
-    and are_listed(db, typed.conditions)
-    and had_been_seen(db, typed.came_back, date)
-}
-
-// No tick is lost, and none is made up.
-spec fn is_logged(db: State, date: Date, typed: Entry, is_partial: Bool) -> Bool {
-  db.nights.row(date) is some(night)
-    and are_same_ticks(night.entry.conditions, typed.conditions)
-    and are_same_ticks(night.entry.came_back, typed.came_back)
-    and night.entry.notes == typed.notes
-    and night.is_partial == is_partial
-}
-
-// Writing any other night could make up a proof, or drop a recurrence.
-spec fn changes_only(before: State, after: State, date: Date) -> Bool {
-  identical(after, State { ..before, nights: after.nights, replaced: after.replaced })
-    and every other: Date {
-      other == date or after.nights.row(other) == before.nights.row(other)
-    }
-}
-
-// Returns the entry as it was saved.
-fn write(
-  edit db: State,
-  tx: Tx,
-  date: Date,
-  typed: Entry,
-  signed_off: Stamp?,
-  reason: Explanation?,
-  is_partial: Bool,
-  is_timed: Bool,
-) -> Entry {
-  proved require calendar.begins(date) <= tx.now
-  claim succeeds == can_be_logged(old db, date, typed, tx.now)
-  claim if succeeds {
-    is_logged(db, date, typed, is_partial)
-      and saved_entry(db, date).hours == typed.hours
-      and sign_off(db, date) == signed_off
-      and db.nights.row(date)?.is_timed == is_timed
-      and changes_only(old db, db, date)
-  }
-
-  claim if succeeds {
-    every number in saved_entry(old db, date).came_back {
-      typed.came_back.has(number) or db.nights.row(date)?.reason == reason
-    }
-  }
-
-  // Either nothing changes, or the new version is in its writer's name.
-  claim if succeeds {
-    identical(db, old db)
-      or (db.nights.row(date) is some(night)
-        and night.signed == stamp(tx)
-        and night.begins == calendar.begins(date)
-        and night.ends == calendar.ends(date))
-  }
-
-  (saved, new_entry) = (db.nights.get(date), checked(db, date, typed))
-  if saved is some(earlier) {
-    is_same_log = earlier.entry == new_entry and earlier.is_partial == is_partial
-    is_same_sign_off = earlier.signed_off == signed_off and earlier.is_timed == is_timed
-    if is_same_log and is_same_sign_off { return new_entry }
-    db.replaced.insert((date, earlier.version), earlier)
-  }
-
-  db.nights.put(date, Night {
-    date,
-    begins: calendar.begins(date),
-    ends: calendar.ends(date),
-    entry: new_entry,
-    signed: stamp(tx),
-    version: (saved?.version else 0) + 1,
-    is_partial,
-    signed_off,
-    reason,
-    is_timed,
-  })
-
-  new_entry
-}
-
-fn check_begun(begins: Moment, now: Moment) {
-  if now < begins {
-    fail calls.invalid("That night hasn't begun. Its log opens at 18:00 in Chile.")
-  }
-}
-
-// Returns the entry with its ticks in order and without repeats.
-fn checked(db: State, date: Date, typed: Entry) -> Entry {
-  claim succeeds == (are_listed(db, typed.conditions) and had_been_seen(db, typed.came_back, date))
-  claim if succeeds {
-    are_same_ticks(result.conditions, typed.conditions)
-      and are_same_ticks(result.came_back, typed.came_back)
-      and result.hours == typed.hours
-      and result.notes == typed.notes
-  }
-
-  var came_back = List<Int>()
-  for number in Set.of(typed.came_back) {
-    fault = desk.fault(db, number)
-    if date < fault.first_seen {
-      fail calls.invalid(
-        "F-{number} wasn't seen until {fault.first_seen}, so it can't have come back that night."
-      )
-    }
-
-    came_back.push(number)
-  }
-
-  came_back.sort()
-  Entry { ..typed, conditions: conditions.checked(db, typed.conditions), came_back }
+  log_versions.add_recurrence(edit db, tx, date, number)
 }

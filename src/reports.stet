@@ -6,7 +6,7 @@ import ./access
 import ./calendar
 import ./conditions
 import ./desk { Desk, Summary }
-import ./night_log
+import ./log_versions
 import ./records { Explanation, Fault, Remark, Report, Triggers, Withdrawal }
 import ./references
 import ./roles { rank }
@@ -123,7 +123,7 @@ export mutation withdraw(
   // The recurrence is all that's added to the log, which stays as it is if it has that already.
   claim if succeeds and duplicate_of is some(original) {
     (old db).faults.row(seen.value.number) is some(saved)
-      and night_log.only_adds_recurrence(
+      and log_versions.only_adds_recurrence(
         State { ..old db, withdrawals: db.withdrawals },
         db,
         saved.first_seen,
@@ -164,11 +164,17 @@ export mutation withdraw(
   access.permit(tx.role, :report)
   number = seen.value.number
   first_seen = check_withdrawal(db, seen, duplicate_of, tx.now)
-  if duplicate_of is some(original) { night_log.add_duplicate(edit db, tx, first_seen, original) }
+  if duplicate_of is some(original) { log_sighting(edit db, tx, first_seen, original) }
 
   prove every date: Date { db.nights.row(date)?.entry.came_back.has(number) != true }
   prove db.nights.all().values().all(night => not night.entry.came_back.has(number))
   db.withdrawals.insert(number, Withdrawal { reason, signed: stamp(tx), duplicate_of })
+}
+
+// A log that has the recurrence already stays as it is.
+fn log_sighting(edit db: State, tx: Tx, night: Date, original: Int) {
+  if log_versions.saved_entry(db, night).came_back.has(original) { return }
+  log_versions.add_recurrence(edit db, tx, night, original)
 }
 
 // Returns the night on which the report was first seen.
