@@ -1,6 +1,7 @@
 import test_tabs { BrowserTab, css }
 import server/scenarios { TestClient }
 import ./crew { cold, log, march, on_duty, report, wind }
+import ./log_form
 import ./main { play }
 import ./night_log
 import ./openings { two_nights_proved }
@@ -15,7 +16,7 @@ pub fn add_span(tab: BrowserTab, name: Str, place: Int, from: Str, to: Str) {
 
 // The spans that a night's form begins from.
 pub fn saved_spans(operator: TestClient, day: Int) -> List<(Int, Text)> {
-  as_text(operator.send(Server.night_log.entry(march(day))).ticks)
+  as_text(operator.send(Server.log_form.entry(march(day))).ticks)
 }
 
 pub fn as_text(ticks: [Tick]) -> List<(Int, Text)> {

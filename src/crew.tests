@@ -12,7 +12,8 @@ import ./conditions
 import ./desk { Summary }
 import ./faults
 import ./history { Event }
-import ./night_log { LogForm }
+import ./log_form { LogForm }
+import ./night_log
 import ./nights { Logged }
 import ./people { id_of, invited }
 import ./records { Notes, Report, TestLength, Title, Triggers }
@@ -115,7 +116,7 @@ pub fn log(
   spans: [(Int, Text)] = [],
   notes: Notes = "",
 ) {
-  was = operator.send(Server.night_log.entry(march(day)))
+  was = operator.send(Server.log_form.entry(march(day)))
   typed = form(ticked, came_back: came_back, spans: spans, last_id: ticked.max() else 0)
   _ = operator.send(
     Server.night_log.save(march(day), Edit.of(was, LogForm { ..typed, notes, reason }))

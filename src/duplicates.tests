@@ -9,6 +9,7 @@ import ./clock_spans
 import ./crew { cold, Crew, duplicate_search, log, march, offered, report, versions, wait_until }
 import ./faults
 import ./history { Event }
+import ./log_form
 import ./main { play }
 import ./night_log
 import ./nights { Logged }
@@ -276,11 +277,11 @@ test "a withdrawal and its recurrence are saved together, even if the server or 
     withdrawing = Server.reports.withdraw(Seen.of(crew.summary(olga, 2)), "Same.", duplicate_of: 1)
     _ = simulate(() => same_call.post_call(withdrawing))
     expect (crew.summary(olga, 2).stage is :withdrawn)
-      == (olga.send(Server.night_log.entry(march(0))).came_back == [1])
+      == (olga.send(Server.log_form.entry(march(0))).came_back == [1])
 
     same_call.send(withdrawing)
     expect crew.summary(olga, 2).stage is :withdrawn
-    expect olga.send(Server.night_log.entry(march(0))).came_back == [1]
+    expect olga.send(Server.log_form.entry(march(0))).came_back == [1]
     expect olga.send(Server.nights.earlier_versions(march(0))).is_empty()
   })
 }

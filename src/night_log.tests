@@ -3,6 +3,7 @@ import test_tabs { css, role }
 import server/scenarios
 import ./account { signed_in }
 import ./crew { cold, form, log, march, on_duty, repair, report, summary, wait_until, wind }
+import ./log_form
 import ./main { play }
 import ./nights
 import ./openings { two_nights_proved }
@@ -116,7 +117,7 @@ test "two recurrences that are added at the same moment are both kept" with scen
       )
     })
 
-    expect operators[0].send(Server.night_log.entry(march(0))).came_back == [1, 2]
+    expect operators[0].send(Server.log_form.entry(march(0))).came_back == [1, 2]
   })
 }
 
@@ -130,7 +131,7 @@ test "a correction is saved once, even if the server crashes or its disk fails" 
     correcting = Server.night_log.save(march(0), Edit.of(was, corrected))
     _ = simulate(() => same_call.post_call(correcting))
     _ = same_call.send(correcting)
-    expect olga.send(Server.night_log.entry(march(0))) == corrected
+    expect olga.send(Server.log_form.entry(march(0))) == corrected
     expect olga.send(Server.nights.earlier_versions(march(0))).size == 1
   })
 }
@@ -194,7 +195,7 @@ test "an operator can't unknowingly save over a colleague's recurrence" with sce
     tab.click("Save the log")
     expect tab.address() == "/nights/2027-03-01/log" and tab.is_checked("F-1 Dome sticks came back")
     tab.click("Save the log")
-    expect olga.send(Server.night_log.entry(march(1))) == form([cold], came_back: [dome])
+    expect olga.send(Server.log_form.entry(march(1))) == form([cold], came_back: [dome])
 
     stale = Edit.of(form([]), form([cold]))
     expect pia.send(Server.night_log.save(march(1), stale)) fails e
@@ -225,7 +226,7 @@ test "a closed fault is reopened from its own screen, and the rest of the log st
     tab.click("It came back")
     tab.click("Log it")
     tab.click("Save the log")
-    expect olga.send(Server.night_log.entry(march(4))) == form([cold], came_back: [1, guider])
+    expect olga.send(Server.log_form.entry(march(4))) == form([cold], came_back: [1, guider])
     tab.click("F-1 Dome sticks")
     expect tab.is_visible("The repair didn't hold")
   })
@@ -287,7 +288,7 @@ test "two operators each log a recurrence, and the second is shown the first's"
     tab.click("Keep mine")
     tab.click("F-2 Oil is slow came back")
     tab.click("Save the log")
-    expect olga.send(Server.night_log.entry(march(1))).came_back == [1, 2]
+    expect olga.send(Server.log_form.entry(march(1))).came_back == [1, 2]
   })
 }
 
@@ -298,7 +299,7 @@ test "a half-written log is still there after a look at the plan" with scenarios
     tab = olga.open_tab("/nights/2027-02-28/log")
     for label in ["Deep cold", "F-1 Dome sticks came back"] { tab.click(label) }
     for label in ["Tonight", "Log tonight", "Save the log"] { tab.click(label) }
-    expect olga.send(Server.night_log.entry(march(0))) == form([cold], came_back: [1])
+    expect olga.send(Server.log_form.entry(march(0))) == form([cold], came_back: [1])
   })
 }
 
@@ -313,6 +314,6 @@ test "a half-written log doesn't undo a recurrence that was logged meanwhile"
       tab.click(label)
     }
 
-    expect olga.send(Server.night_log.entry(march(0))).came_back.has(2)
+    expect olga.send(Server.log_form.entry(march(0))).came_back.has(2)
   })
 }

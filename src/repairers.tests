@@ -7,6 +7,7 @@ import ./crew {
   summary, wait_until, wind,
 }
 import ./faults { uncounted }
+import ./log_form
 import ./main { play }
 import ./night_log
 import ./openings { three_lengths, two_repairers }
@@ -47,7 +48,7 @@ test "a repairer can neither strike out a recurrence nor take a condition off"
       css("form"),
       "You recorded F-1's latest repair, so another operator must strike out its recurrence.",
     )
-    expect team.olga.send(Server.night_log.entry(march(1))).notes == ""
+    expect team.olga.send(Server.log_form.entry(march(1))).notes == ""
     expect team.standing(1).0 is :reopened
 
     tab.visit("/faults/3/amend")

@@ -5,8 +5,8 @@ import ./crew {
   cold, Crew, duplicate_search, log, log_search, march, offered, on_duty, repair, report,
   wait_until, wind,
 }
+import ./log_form
 import ./main { play }
-import ./night_log
 import ./nights
 import ./openings { two_nights_proved }
 import ./records { Title }
@@ -110,7 +110,7 @@ test "a log gains just the faults that were picked, in whatever order" (picks: [
 
     tab.click("Save the log")
     meant = Set.of(picks.map(it => Int(it)) + [in_the_log])
-    expect olga.send(Server.night_log.entry(march(4))).came_back
+    expect olga.send(Server.log_form.entry(march(4))).came_back
       == List.filled_by(titles.size, i => i + 1).filter(it => meant.has(it))
   })
 }

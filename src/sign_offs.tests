@@ -9,6 +9,7 @@ import ./crew {
   cold, Crew, form, log, march, on_duty, repair, report, summary, versions, wait_until,
 }
 import ./faults { uncounted }
+import ./log_form
 import ./main { play }
 import ./night_log
 import ./nights
@@ -66,7 +67,7 @@ test "of a sign-off and a recurrence at the same moment, neither is lost unnotic
       olga.post_call(Server.night_log.save(march(0), Edit.of(form([]), form([cold]))))
     }))
 
-    expect olga.send(Server.night_log.entry(march(0))).came_back == [dome]
+    expect olga.send(Server.log_form.entry(march(0))).came_back == [dome]
     if replies[1].status() == 200 {
       expect signers(olga, 0) == ["olga", "olga"]
     } else {

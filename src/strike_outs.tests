@@ -3,6 +3,7 @@ import test_tabs { css }
 import server/scenarios { TestClient }
 import ./crew { cold, form, log, march, on_duty, repair, report, wait_until, wind }
 import ./faults
+import ./log_form
 import ./main { play }
 import ./night_log
 import ./openings { two_nights_proved, two_repairers }
@@ -79,7 +80,7 @@ test "one reason covers a save's strike-outs, and no later one's" with scenarios
       came_back: [2, 3],
       reason: each("", " \n", "\u{a0}\u{200b}"),
     ) fails e and e.message == "Give a reason for striking out a recurrence."
-    expect olga.send(Server.night_log.entry(march(0))) == form([cold], came_back: [1, 2])
+    expect olga.send(Server.log_form.entry(march(0))) == form([cold], came_back: [1, 2])
 
     longest = Notes.of("ñ".repeat(4_000)) else panic("that fits")
     log(olga, 0, [cold], came_back: [3], reason: longest)

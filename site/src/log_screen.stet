@@ -10,6 +10,7 @@ import ../../share/sightings
 import ../../src/conditions
 import ../../src/desk { Summary }
 import ../../src/faults
+import ../../src/log_form
 import ../../src/night_log
 import ./condition_picker { awaited, ConditionPicker }
 import ./fault_search
@@ -18,10 +19,9 @@ import ./layout { Shell }
 import ./span_fields { HoursHint, SpanFields }
 
 view LogScreen(date: Date) at "/nights/{date}/log" in Shell {
-  live entry = await Server.night_log.entry(date)
-  live is_too_early = await Server.night_log.is_too_early(date)
-  live is_under_way = await Server.night_log.is_under_way(date)
-  live still_needed = await Server.night_log.still_needed(date)
+  live entry = await Server.log_form.entry(date)
+  live phase = await Server.log_form.phase(date)
+  live still_needed = await Server.log_form.still_needed(date)
   live catalog = await Server.conditions.list()
   live all_faults = await Server.faults.all()
   live known = @all_faults.filter(fault => fault.first_seen <= date)
@@ -102,7 +102,7 @@ view LogScreen(date: Date) at "/nights/{date}/log" in Shell {
         </p>
       }
       <label>"Notes" <textarea rows="3" value={edit @draft.notes}></textarea></label>
-      if @is_too_early {
+      if @phase is :too_early {
         <p class="alert warning">
           "This night will need saving again, from 05:00 on, to sign it off. Until then it's no proof of a repair, though a recurrence counts at once."
         </p>
@@ -111,7 +111,7 @@ view LogScreen(date: Date) at "/nights/{date}/log" in Shell {
           "Saving signs this night off in your name, even if nothing has changed."
         </p>
       }
-      if @is_under_way {
+      if @phase is not :over {
         <p class="alert warning">
           "Only whole minutes before the sign-off count as proof. To count later ones, save again once they've passed, even if nothing has changed."
         </p>
