@@ -114,13 +114,15 @@ pub fn sign_offs_are_true(before: State, after: State, tx: Tx) -> Bool {
   after.nights.all_changes(before.nights, (date, was, is_now) => {
     night = is_now else return true
     sign_off = night.signed_off else return true
-    if sign_off == stamp(tx) and calendar.sign_off_opens(date) <= tx.now and night.is_timed {
+    if sign_off == stamp(tx)
+        and calendar.sign_off_opens(date) <= tx.now
+        and night.is_saved_since_hours {
       return true
     }
 
     earlier = was else return false
     earlier.signed_off == sign_off
-      and night.is_timed == earlier.is_timed
+      and night.is_saved_since_hours == earlier.is_saved_since_hours
       and night.entry.hours == earlier.entry.hours
       and night.entry.conditions.all(id => earlier.entry.conditions.has(id))
       and earlier.entry.came_back.all(number => night.entry.came_back.has(number))

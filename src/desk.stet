@@ -200,7 +200,7 @@ pub proof fn withdrawal_hides_nothing(summary: Summary, db: State, now: Moment) 
 // No night is credited for conditions that took turns, for less time than the fault has asked for,
 // or for minutes that were still to come when it was signed off.
 pub proof fn proof_was_witnessed(db: State, number: Int, saved: Fault, night: Night, now: Moment) {
-  require rulebook.is_proof(db, number, saved, night, now), night.is_timed
+  require rulebook.is_proof(db, number, saved, night, now), night.is_saved_since_hours
   claim any from: Int { was_witnessed(night, saved.report, from) }
   claim any from: Int {
     was_witnessed(night, rulebook.report_at(db, number, saved, night.begins), from)

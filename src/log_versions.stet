@@ -19,7 +19,7 @@ pub fn save_form(edit db: State, tx: Tx, date: Date, typed: Entry, reason: Expla
       and saved_entry(db, date).hours == typed.hours
       and sign_off(db, date)
         == (if tx.now >= calendar.sign_off_opens(date) { some(stamp(tx)) } else { none })
-      and db.nights.row(date)?.is_timed == true
+      and db.nights.row(date)?.is_saved_since_hours == true
       and changes_only(old db, db, date)
   }
 
@@ -38,7 +38,7 @@ pub fn save_form(edit db: State, tx: Tx, date: Date, typed: Entry, reason: Expla
     reason,
     is_partial: false,
     signed_off: if tx.now < calendar.sign_off_opens(date) { none } else { some(stamp(tx)) },
-    is_timed: true,
+    is_saved_since_hours: true,
   })
 
   entry
@@ -71,7 +71,7 @@ fn next_version(db: State, tx: Tx, date: Date) -> Night {
     version: (saved?.version else 0) + 1,
     is_partial: saved?.is_partial else true,
     signed_off: saved?.signed_off,
-    is_timed: saved?.is_timed else true,
+    is_saved_since_hours: saved?.is_saved_since_hours else true,
   }
 }
 
@@ -79,7 +79,8 @@ fn next_version(db: State, tx: Tx, date: Date) -> Night {
 fn write(edit db: State, take night: Night) {
   if db.nights.get(night.date) is some(earlier) {
     is_same_log = earlier.entry == night.entry and earlier.is_partial == night.is_partial
-    is_same_sign_off = earlier.signed_off == night.signed_off and earlier.is_timed == night.is_timed
+    is_same_sign_off = earlier.signed_off == night.signed_off
+      and earlier.is_saved_since_hours == night.is_saved_since_hours
     if is_same_log and is_same_sign_off { return }
     db.replaced.insert((night.date, earlier.version), earlier)
   }
@@ -149,7 +150,7 @@ pub spec fn only_adds_recurrence(before: State, after: State, date: Date, number
     and night.entry.hours == was.hours
     and night.entry.notes == was.notes
     and night.is_partial == (before.nights.row(date)?.is_partial != false)
-    and night.is_timed == (before.nights.row(date)?.is_timed != false)
+    and night.is_saved_since_hours == (before.nights.row(date)?.is_saved_since_hours != false)
     and sign_off(after, date) == sign_off(before, date)
     and changes_only(before, after, date)
 }

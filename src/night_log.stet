@@ -39,7 +39,7 @@ export mutation save(edit db: State, edit tx: Tx, date: Date, change: Edit<LogFo
 
   // From 05:00 on, any save signs the night off as of that moment, and before that none does.
   claim if succeeds {
-    db.nights.row(date)?.is_timed == true
+    db.nights.row(date)?.is_saved_since_hours == true
       and sign_off(db, date)
         == if tx.now >= calendar.sign_off_opens(date) { some(stamp(tx)) } else { none }
   }

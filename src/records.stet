@@ -75,8 +75,8 @@ pub data Night {
   is_partial: Bool = false,  // It has only had recurrences added, so its conditions aren't known.
   signed_off: Stamp? = none,  // the last save of its form, unless that was before 05:00
   reason: Explanation? = none,  // why this version struck out recurrences, if it did
-  // Its form has been saved since logs had hours. If not, it counts in full.
-  is_timed: Bool = false,
+  // This is false if its form was last saved before logs had hours, and it then counts in full.
+  is_saved_since_hours: Bool = false,
   is_for_duplicate: Bool = false,  // Older rows have this, and nothing sets or reads it.
 } where begins < ends
 
@@ -85,12 +85,18 @@ pub data Night {
 pub fn Night.counted(self) -> Span {
   claim result.from == 0 and result.to == rulebook.minutes_that_count(self)
 
-  until = if @is_timed and @signed_off is some(sign_off) { min(sign_off.at, @ends) } else { @ends }
+  until = if @is_saved_since_hours and @signed_off is some(sign_off) {
+    min(sign_off.at, @ends)
+  } else {
+    @ends
+  }
+
   Span { from: 0, to: calendar.minutes_between(@begins, until) }
 }
 
 pub Night is store.Row {
   version = 2
+  is_saved_since_hours as "is_timed"
 
   // An old log that gives its conditions is signed off by its writer, whatever the hour.
   fn upgrade(take old: NightV1) -> Night {

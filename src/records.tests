@@ -14,14 +14,23 @@ test "an old log is signed off by its writer at any hour, unless it has no condi
 test "only whole minutes before the sign-off count, unless the log is from before hours" {
   day = date("2027-03-01")
   (begins, ends) = (calendar.begins(day), calendar.ends(day))
-  for (at, is_timed, minutes) in [
+  for (at, is_saved_since_hours, minutes) in [
     (ends - 90m, true, 690),
     (ends - 1ms, true, 779),
     (ends + 1h, true, 780),
     (begins, false, 780),
   ] {
     signed = Stamp { user_id: "olga", at }
-    night = Night { date: day, begins, ends, entry: Entry {}, signed, signed_off: signed, is_timed }
+    night = Night {
+      date: day,
+      begins,
+      ends,
+      entry: Entry {},
+      signed,
+      signed_off: signed,
+      is_saved_since_hours,
+    }
+
     expect night.counted().minutes() == minutes
   }
 }

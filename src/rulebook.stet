@@ -61,7 +61,12 @@ pub spec fn minutes_needed(db: State, number: Int, fault: Fault, begins: Moment)
 
 // How many of the night's whole minutes came before its sign-off. An old log counts in full.
 pub spec fn minutes_that_count(night: Night) -> Int {
-  signed = if night.is_timed { night.signed_off?.at else night.ends } else { night.ends }
+  signed = if night.is_saved_since_hours {
+    night.signed_off?.at else night.ends
+  } else {
+    night.ends
+  }
+
   max(0, min(signed.micros(), night.ends.micros()) - night.begins.micros()) / 60_000_000
 }
 

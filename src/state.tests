@@ -31,7 +31,7 @@ fn log_of(day: Int, take signed: Stamp, take entry: Entry = Entry {}) -> Night {
     ends: calendar.ends(date),
     entry,
     signed,
-    is_timed: true,
+    is_saved_since_hours: true,
   }
 }
 
@@ -170,7 +170,7 @@ test "a night is signed off in the signer's own name, and not before 05:00" {
 }
 
 test "no new sign-off passes for an old one, which would count in full" {
-  night = Night { ..log_of(0, by_ann), signed_off: by_ann, is_timed: false }
+  night = Night { ..log_of(0, by_ann), signed_off: by_ann, is_saved_since_hours: false }
   expect roles_allowed(db => db.nights.put(night.date, night)).is_empty()
 }
 
