@@ -77,7 +77,6 @@ pub data Night {
   reason: Explanation? = none,  // why this version struck out recurrences, if it did
   // This is false if its form was last saved before logs had hours, and it then counts in full.
   is_saved_since_hours: Bool = false,
-  is_for_duplicate: Bool = false,  // Older rows have this, and nothing sets or reads it.
 } where begins < ends
 
 // The part of the night that can be proof: the whole minutes before its sign-off. If it has none
@@ -97,6 +96,7 @@ pub fn Night.counted(self) -> Span {
 pub Night is store.Row {
   version = 2
   is_saved_since_hours as "is_timed"
+  removed = ["is_for_duplicate"]
 
   // An old log that gives its conditions is signed off by its writer, whatever the hour.
   fn upgrade(take old: NightV1) -> Night {
