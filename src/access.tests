@@ -112,8 +112,7 @@ const all_but_reading = """
   """
 
 const for_operators = """
-  /_calls/log_form/* /_calls/night_log/* /_calls/reports/*
-  /_calls/tonight/set_expected /_calls/tonight/set_hours
+  /_calls/log_form/* /_calls/night_log/* /_calls/reports/* /_calls/forecasts/*
   /_calls/conditions/add /_calls/conditions/add_usual /_calls/comments/add
   """
 

@@ -4,10 +4,10 @@ import test_tabs { BrowserTab, css }
 import server/scenarios { TestClient }
 import ./clock_spans { add_span, saved_spans }
 import ./crew { cold, log, march, on_duty, wind }
+import ./forecasts
 import ./main { play }
 import ./openings { two_nights_proved }
 import ./people { invited }
-import ./tonight
 import ./conditions
 
 // What someone says of one condition.
@@ -119,7 +119,7 @@ test "each logged condition ends as one of two operators had it" (corrections: [
 }
 
 fn forecast_said(operator: TestClient, said: Said) {
-  operator.send(Server.tonight.set_expected(cold, march(0), said is not :unticked))
+  operator.send(Server.forecasts.set_expected(cold, march(0), said is not :unticked))
   if said is not :unticked { crew.expect_hours(operator, 0, cold, spans_of(said)) }
 }
 

@@ -11,6 +11,7 @@ import ./clock_spans { ClockTime, Tick, TypedSpan }
 import ./conditions
 import ./desk { Summary }
 import ./faults
+import ./forecasts { HoursForm }
 import ./history { Event }
 import ./log_form { LogForm }
 import ./night_log
@@ -19,7 +20,7 @@ import ./people { id_of, invited }
 import ./records { Notes, Report, TestLength, Title, Triggers }
 import ./repairs
 import ./reports { NewFault }
-import ./tonight { HoursForm }
+import ./tonight
 
 // The ids of some of the usual conditions.
 pub const cold = 1
@@ -125,7 +126,7 @@ pub fn log(
 
 pub fn forecast(operator: TestClient, day: Int, expected: [Int]) {
   for id in expected {
-    operator.send(Server.tonight.set_expected(id, march(day), true))
+    operator.send(Server.forecasts.set_expected(id, march(day), true))
   }
 }
 
@@ -134,7 +135,7 @@ pub fn expect_hours(operator: TestClient, day: Int, id: Int, spans: [Text]) {
   was = operator.send(Server.tonight.plan()).ticks.first_where(it => it.condition == id)?.spans
   typed = HoursForm { spans: typed_spans(spans) }
   _ = operator.send(
-    Server.tonight.set_hours(id, march(day), Edit.of(HoursForm { spans: was }, typed))
+    Server.forecasts.set_hours(id, march(day), Edit.of(HoursForm { spans: was }, typed))
   )
 }
 

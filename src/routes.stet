@@ -6,6 +6,7 @@ import ./account_mail
 import ./comments
 import ./conditions
 import ./faults
+import ./forecasts
 import ./log_form
 import ./night_log
 import ./nights
@@ -29,6 +30,7 @@ pub fn add(edit router: backend.Router) {
   comments.add_routes(edit router)
   conditions.add_routes(edit router)
   faults.add_routes(edit router)
+  forecasts.add_routes(edit router)
   log_form.add_routes(edit router)
   night_log.add_routes(edit router)
   nights.add_routes(edit router)

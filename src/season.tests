@@ -9,6 +9,7 @@ import ./crew { cold, march, spectrograph, wind }
 import ./desk { Summary }
 import ./diary { Card, Diary, minute_of, Page, Season, Spell }
 import ./faults
+import ./forecasts
 import ./history { Event, Happening }
 import ./main { play }
 import ./night_log
@@ -162,7 +163,8 @@ fn Scene.take_step(edit self, step: Step) {
     }
     :forecast(sky) => {
       for id in ticks(:everything) {
-        @operator().send(Server.tonight.set_expected(id, march(@diary.today()), ticks(sky).has(id)))
+        @operator()
+          .send(Server.forecasts.set_expected(id, march(@diary.today()), ticks(sky).has(id)))
       }
 
       (today, typed) = (@diary.today(), @typed_spans())

@@ -2,21 +2,19 @@
 // prove.
 part tonight_promise
 
-import calls { Edit }
 import time { Date }
-import server/backend { Now, Tx, User }
+import server/backend { Now, User }
 import ../share/vocabulary { nights_to_close, Prospect }
-import ./access
 import ./account { Byline }
 import ./calendar
-import ./clock_spans { ShownSpan, Tick, TypedHours }
+import ./clock_spans { ShownSpan, Tick }
 import ./conditions { Condition }
 import ./desk { Desk, Summary }
+import ./forecasts
 import ./hours { Hours, is_longest, is_unbroken, lasted, Span }
-import ./records { Fault, Forecast, Night }
-import ./roles { rank }
+import ./records { Fault, Night }
 import ./rulebook
-import ./state { stamp, State }
+import ./state { State }
 
 pub data Outlook {
   fault: Summary,
@@ -129,7 +127,7 @@ export query plan(_user: User, db: State, now: Now) -> Plan {
   date = calendar.tonight(now)
   forecast = db.forecasts.get(date)
   expected = forecast?.conditions else []
-  when = expected_hours(db, date)
+  when = forecasts.expected_hours(db, date)
   today = Desk(db, now)
   faults = today.summaries(db)
   waiting = faults.filter(fault => fault.stage is :waiting).sorted_by(fault => -fault.proofs)
@@ -154,123 +152,6 @@ export query plan(_user: User, db: State, now: Now) -> Plan {
       + faults.filter(fault => fault.stage is :open),
     unlogged: unlogged_nights(db, faults, date),
   }
-}
-
-// This takes one tick at a time, so that two operators can't undo each other's.
-export mutation set_expected(
-  edit db: State,
-  edit tx: Tx,
-  condition: Int,
-  date: Date,
-  is_expected: Bool,
-) {
-  spec was = (old db).forecasts.row(date)?.conditions else []
-  claim if rulebook.are_listed(old db, was + [condition]) {
-    succeeds == (tx.role == rank(:operator) and date == calendar.tonight(tx.now))
-  }
-
-  claim if succeeds {
-    db.forecasts.row(date) is some(forecast) and every id: Int {
-      forecast.conditions.has(id) == if id == condition { is_expected } else { was.has(id) }
-    }
-  }
-
-  // A condition loses its hours only when it's unticked.
-  claim if succeeds {
-    expected_hours(db, date)
-      == expected_hours(old db, date).filter(it => is_expected or it.condition != condition)
-  }
-
-  // What's expected never finds its way into the log.
-  claim identical(db, State { ..old db, forecasts: db.forecasts })
-
-  access.permit(tx.role, :forecast)
-  check_tonight(date, tx.now)
-  kept = expected_hours(db, date).filter(it => is_expected or it.condition != condition)
-  db.forecasts.put(date, Forecast {
-    conditions: with_tick(db, date, condition, is_expected),
-    signed: stamp(tx),
-    hours: kept,
-  })
-}
-
-pub data HoursForm { spans: TypedHours }
-
-// This too takes one condition at a time. It saves the tick with the hours, since an operator may
-// choose to keep hers after a colleague has unticked the condition.
-export mutation set_hours(
-  edit db: State,
-  edit tx: Tx,
-  condition: Int,
-  date: Date,
-  change: Edit<HoursForm>,
-) -> HoursForm {
-  spec was = (old db).forecasts.row(date)?.conditions else []
-  claim if change.over(hours_form(old db, date, condition)) returns typed {
-    if rulebook.are_listed(old db, was + [condition]) {
-      succeeds
-        == (tx.role == rank(:operator)
-          and date == calendar.tonight(tx.now)
-          and clock_spans.are_fair(date, typed.spans else []))
-    }
-  }
-
-  claim if succeeds {
-    change.over(hours_form(old db, date, condition)) returns typed
-      and clock_spans.is_as_typed(expected_hours(db, date), date, condition, typed.spans else [])
-      and db.forecasts.row(date) is some(forecast)
-      and every id: Int {
-        forecast.conditions.has(id)
-          == if id == condition { typed.spans is not none } else { was.has(id) }
-      }
-  }
-
-  claim if succeeds {
-    others_hours(db, date, condition) == others_hours(old db, date, condition)
-  }
-
-  claim identical(db, State { ..old db, forecasts: db.forecasts })
-
-  access.permit(tx.role, :forecast)
-  check_tonight(date, tx.now)
-  typed = change.over(hours_form(db, date, condition))
-  own_hours = clock_spans.checked(date, condition, typed.spans else [], "spans")
-  db.forecasts.put(date, Forecast {
-    conditions: with_tick(db, date, condition, typed.spans is not none),
-    signed: stamp(tx),
-    hours: others_hours(db, date, condition) + own_hours,
-  })
-
-  hours_form(db, date, condition)
-}
-
-// The conditions that are expected once this one has been ticked or unticked.
-fn with_tick(db: State, date: Date, condition: Int, is_expected: Bool) -> List<Int> {
-  var ticked = expected_conditions(db, date).filter(id => id != condition)
-  if is_expected { ticked.push(condition) }
-  conditions.checked(db, ticked)
-}
-
-fn check_tonight(date: Date, now: Moment) {
-  if date != calendar.tonight(now) {
-    fail calls.invalid("That plan is for another night. Tick what's expected tonight instead.")
-  }
-}
-
-fn expected_conditions(db: State, date: Date) -> List<Int> {
-  db.forecasts.get(date)?.conditions else []
-}
-
-fn expected_hours(db: State, date: Date) -> Hours { db.forecasts.get(date)?.hours else [] }
-
-fn others_hours(db: State, date: Date, condition: Int) -> Hours {
-  expected_hours(db, date).filter(it => it.condition != condition)
-}
-
-fn hours_form(db: State, date: Date, condition: Int) -> HoursForm {
-  tick =
-    clock_spans.for_form(date, expected_conditions(db, date), expected_hours(db, date), condition)
-  HoursForm { spans: tick.spans }
 }
 
 fn outlook(

@@ -4,7 +4,8 @@ import icons { Icon }
 import time { Date }
 import widgets/dialog
 import ../../src/conditions { Condition }
-import ../../src/tonight { HoursForm, Plan }
+import ../../src/forecasts { HoursForm }
+import ../../src/tonight { Plan }
 import ./labels { hours_text }
 import ./span_fields { HoursHint, SpanFields }
 
@@ -56,7 +57,7 @@ view HoursDialog(date: Date, condition: Condition, saved: HoursForm, on.close) {
       edits={edit @draft}
       key={condition.id}
       on.submit={
-        await Server.tonight.set_hours(condition.id, date, form)
+        await Server.forecasts.set_hours(condition.id, date, form)
         await on.close()
       }
     >

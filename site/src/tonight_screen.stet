@@ -3,6 +3,7 @@ import icons { Icon }
 import locale
 import ../../src/account
 import ../../src/conditions { Condition }
+import ../../src/forecasts
 import ../../src/tonight { Plan }
 import ./condition_picker { awaited, ConditionPicker }
 import ./expected_hours { ExpectedHours }
@@ -112,12 +113,12 @@ view Expected(plan: Plan, catalog: [Condition], may_change: Bool) {
 // The tick shows at once, and goes back if it can't be saved.
 view ExpectedBox(plan: Plan, id: Int, disabled: Bool) {
   live is_expected =
-    Server.tonight.set_expected.pending_for(id)?.is_expected else plan.expected.has(id)
+    Server.forecasts.set_expected.pending_for(id)?.is_expected else plan.expected.has(id)
 
   <input
     type="checkbox"
     checked={@is_expected}
     disabled={disabled}
-    on.change={Server.tonight.set_expected(id, plan.date, checked)}
+    on.change={Server.forecasts.set_expected(id, plan.date, checked)}
   />
 }
