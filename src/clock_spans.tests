@@ -16,15 +16,12 @@ pub fn add_span(tab: BrowserTab, name: Str, place: Int, from: Str, to: Str) {
 
 // The spans that a night's form begins from.
 pub fn saved_spans(operator: TestClient, day: Int) -> List<(Int, Text)> {
-  as_text(operator.send(Server.log_form.entry(march(day))).ticks)
+  operator.send(Server.log_form.entry(march(day))).ticks
+    .flat_map(it => as_text(it.condition, it.spans))
 }
 
-pub fn as_text(ticks: [Tick]) -> List<(Int, Text)> {
-  ticks.flat_map(
-    tick => (tick.spans else []).map(
-      row => (tick.condition, "{row.from}"[..5] + "–" + "{row.to}"[..5])
-    )
-  )
+pub fn as_text(condition: Int, spans: TypedHours) -> List<(Int, Text)> {
+  (spans else []).map(row => (condition, "{row.from}"[..5] + "–" + "{row.to}"[..5]))
 }
 
 test "an operator gives a condition spans, is told of each mistake, and takes them off again"

@@ -132,11 +132,10 @@ pub fn forecast(operator: TestClient, day: Int, expected: [Int]) {
 
 // Gives an expected condition these spans in place of its own.
 pub fn expect_hours(operator: TestClient, day: Int, id: Int, spans: [Text]) {
-  was = operator.send(Server.tonight.plan()).ticks.first_where(it => it.condition == id)?.spans
+  expected = operator.send(Server.tonight.plan()).expected
+  was = expected.first_where(it => it.condition == id)?.hours else HoursForm {}
   typed = HoursForm { spans: typed_spans(spans) }
-  _ = operator.send(
-    Server.forecasts.set_hours(id, march(day), Edit.of(HoursForm { spans: was }, typed))
-  )
+  _ = operator.send(Server.forecasts.set_hours(id, march(day), Edit.of(was, typed)))
 }
 
 // Each version of a night's log, oldest first.

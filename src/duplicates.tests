@@ -128,7 +128,7 @@ test "a night that nobody logged gets just the recurrence" with scenarios {
     [only] = versions(team.ed, 5) else panic("it has one version")
     expect only.came_back.map(it => it.number) == [1]
     expect only.conditions is none and only.notes == "" and only.signed_off is none
-    expect team.olga.send(Server.tonight.plan()).unlogged.has(march(5))
+    expect team.olga.send(Server.tonight.plan()).to_sign_off.has(march(5))
   })
 }
 

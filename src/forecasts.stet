@@ -12,7 +12,7 @@ import ./roles { rank }
 import ./rulebook
 import ./state { stamp, State }
 
-pub data HoursForm { spans: TypedHours }
+pub data HoursForm { spans: TypedHours = none }
 
 // This takes one tick at a time, so that two operators can't undo each other's.
 export mutation set_expected(
@@ -57,7 +57,7 @@ export mutation set_hours(
   change: Edit<HoursForm>,
 ) -> HoursForm {
   spec was = (old db).forecasts.row(date)?.conditions else []
-  claim if change.over(hours_form(old db, date, condition)) returns typed {
+  claim if change.over(hours_form(date, (old db).forecasts.row(date), condition)) returns typed {
     if rulebook.are_listed(old db, was + [condition]) {
       succeeds
         == (tx.role == rank(:operator)
@@ -67,7 +67,7 @@ export mutation set_hours(
   }
 
   claim if succeeds {
-    change.over(hours_form(old db, date, condition)) returns typed
+    change.over(hours_form(date, (old db).forecasts.row(date), condition)) returns typed
       and clock_spans.is_as_typed(expected_hours(db, date), date, condition, typed.spans else [])
       and db.forecasts.row(date) is some(forecast)
       and every id: Int {
@@ -84,7 +84,7 @@ export mutation set_hours(
 
   access.permit(tx.role, :forecast)
   check_tonight(date, tx.now)
-  typed = change.over(hours_form(db, date, condition))
+  typed = change.over(hours_form(date, db.forecasts.get(date), condition))
   own = clock_spans.checked(date, condition, typed.spans else [], "spans")
   save(
     edit db,
@@ -93,7 +93,7 @@ export mutation set_hours(
     condition,
     if typed.spans is none { :unticked } else { :ticked_with(own) },
   )
-  hours_form(db, date, condition)
+  hours_form(date, db.forecasts.get(date), condition)
 }
 
 // What an operator says of one condition. A tick keeps any hours that it has.
@@ -131,8 +131,7 @@ fn others_hours(db: State, date: Date, condition: Int) -> Hours {
   expected_hours(db, date).filter(it => it.condition != condition)
 }
 
-fn hours_form(db: State, date: Date, condition: Int) -> HoursForm {
-  tick =
-    clock_spans.for_form(date, expected_conditions(db, date), expected_hours(db, date), condition)
-  HoursForm { spans: tick.spans }
+pub fn hours_form(date: Date, forecast: Forecast?, condition: Int) -> HoursForm {
+  saved = forecast else return HoursForm {}
+  HoursForm { spans: clock_spans.for_form(date, saved.conditions, saved.hours, condition).spans }
 }

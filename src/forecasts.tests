@@ -10,7 +10,8 @@ import ./tonight
 const all_night = HoursForm { spans: some([]) }
 
 fn expected_spans(reader: TestClient) -> List<(Int, Text)> {
-  clock_spans.as_text(reader.send(Server.tonight.plan()).ticks).sorted()
+  expected = reader.send(Server.tonight.plan()).expected
+  expected.flat_map(it => clock_spans.as_text(it.condition, it.hours.spans)).sorted()
 }
 
 test "expected hours are joined and checked as logged ones are, and go with their tick"

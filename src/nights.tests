@@ -113,6 +113,6 @@ test "the first night of the calendar can be logged, and read back after a resta
     scenarios.start([])
     expect olga.send(Server.nights.one(first)).logged?.came_back.size == 1
     expect olga.send(Server.faults.one(dome)).history.size == 2
-    expect olga.send(Server.tonight.plan()).unlogged.size == 7
+    expect olga.send(Server.tonight.plan()).to_sign_off.size == 7
   })
 }

@@ -41,7 +41,7 @@ test "old ticks count in full until their form is saved again" with scenarios, t
     olga = signed_in("olga")
     opened = summary(olga, 1)
     expect opened.stage is :closed and opened.proofs == 3 and opened.minutes == 60
-    expect olga.send(Server.tonight.plan()).expected == [cold]
+    expect olga.send(Server.tonight.plan()).expected.map(it => it.condition) == [cold]
     tab = olga.open_tab("/")
     for day in 1..=3 {
       tab.visit("/nights/{march(day)}")

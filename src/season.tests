@@ -394,7 +394,7 @@ fn Scene.compare_plan(self) {
     == waiting.map(card => (card.number, @diary.prospect(card)))
 
   last_week = List.filled_by(7, i => today - 7 + i)
-  expect plan.unlogged
+  expect plan.to_sign_off
     == last_week
       .filter(
         day => @diary.cards.any(it => it.first_seen <= day) and @diary.page(day).signer is none

@@ -78,7 +78,7 @@ test "of a sign-off and a recurrence at the same moment, neither is lost unnotic
 
 // ## What a sign-off proves
 
-fn Crew.reminder(self) -> List<Date> { @olga.send(Server.tonight.plan()).unlogged }
+fn Crew.reminder(self) -> List<Date> { @olga.send(Server.tonight.plan()).to_sign_off }
 
 test "logs that were written at dusk count once they're saved again" with scenarios, test_tabs {
   play(() => {
@@ -118,7 +118,7 @@ test "logs that were written at dusk close nothing, and nights that nobody logge
     expect summary(ed, 1).proofs == 0
     for day in [1, 3, 9] { log(olga, day, [cold]) }
     expect summary(ed, 1).stage is :closed
-    expect not olga.send(Server.tonight.plan()).unlogged.has(march(2))
+    expect not olga.send(Server.tonight.plan()).to_sign_off.has(march(2))
   })
 }
 

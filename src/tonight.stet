@@ -7,10 +7,10 @@ import server/backend { Now, User }
 import ../share/vocabulary { nights_to_close, Prospect }
 import ./account { Byline }
 import ./calendar
-import ./clock_spans { ShownSpan, Tick }
+import ./clock_spans { ShownSpan }
 import ./conditions { Condition }
 import ./desk { Desk, Summary }
-import ./forecasts
+import ./forecasts { hours_form, HoursForm }
 import ./hours { Hours, is_longest, is_unbroken, lasted, Span }
 import ./records { Fault, Night }
 import ./rulebook
@@ -89,26 +89,28 @@ spec fn Outlook.asks_enough(self, db: State, needs: [Int], expected: [Int], when
   }
 }
 
+pub data Expected { key condition: Int, hours: HoursForm }
+
 pub data Plan {
   date: Date,
   has_begun: Bool,
-  expected: List<Int>,
-  ticks: List<Tick>,  // the expected conditions with their hours
+  expected: List<Expected>,
   expected_by: Byline?,
   waiting: List<Outlook>,    // with the nearest to closing first
   to_repair: List<Summary>,  // with the reopened ones first
-  unlogged: List<Date>,      // the week's nights that are over and aren't signed off
+  to_sign_off: List<Date>,   // the week's nights that are over and aren't signed off
 }
 
 const nights_to_remind = 7
 
 export query plan(_user: User, db: State, now: Now) -> Plan {
   claim succeeds and result.date == calendar.tonight(now)
-  claim succeeds and result.expected == (db.forecasts.row(result.date)?.conditions else [])
+  spec ticked = db.forecasts.row(calendar.tonight(now))?.conditions else []
+  claim succeeds and result.expected.map(it => it.condition) == ticked
   claim succeeds and every it in result.waiting {
     it.fault.is_true(db, now)
       and it.fault.stage is :waiting
-      and it.is_true(db, result.date, result.expected, db.forecasts.row(result.date)?.hours else [])
+      and it.is_true(db, result.date, ticked, db.forecasts.row(result.date)?.hours else [])
   }
 
   claim succeeds and every fault in result.to_repair {
@@ -144,13 +146,12 @@ export query plan(_user: User, db: State, now: Now) -> Plan {
   Plan {
     date,
     has_begun: calendar.begins(date) <= now,
-    expected,
-    ticks: expected.map(id => clock_spans.for_form(date, expected, when, id)),
+    expected: expected.map(id => Expected { condition: id, hours: hours_form(date, forecast, id) }),
     expected_by: forecast.map(it => account.byline(db, it.signed)),
     waiting: outlooks,
     to_repair: faults.filter(fault => fault.stage is :reopened)
       + faults.filter(fault => fault.stage is :open),
-    unlogged: unlogged_nights(db, faults, date),
+    to_sign_off: nights_to_sign_off(db, faults, date),
   }
 }
 
@@ -271,7 +272,7 @@ spec fn left_alone(catalog: [Condition], ids: [Int], named: [Condition]) -> List
 }
 
 // A gap in the log may hide a proof or a recurrence, but not from before there were any faults.
-fn unlogged_nights(db: State, faults: [Summary], date: Date) -> List<Date> {
+fn nights_to_sign_off(db: State, faults: [Summary], date: Date) -> List<Date> {
   first_fault = faults.map(fault => fault.first_seen).min() else return []
   calendar.days_after(date, -nights_to_remind)
     .through(calendar.days_after(date, -1))

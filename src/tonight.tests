@@ -45,7 +45,7 @@ test "what's expected proves nothing, and lasts only until dawn" with scenarios 
     (olga, ed) = before_dusk()
     crew.forecast(olga, 4, [cold])
     wait_until(5, 6)
-    expect ed.send(Server.tonight.plan()).expected == [cold]
+    expect ed.send(Server.tonight.plan()).expected.map(it => it.condition) == [cold]
     wait_until(5, 7)
     expect ed.send(Server.tonight.plan()).expected.is_empty() and summary(ed, 2).proofs == 2
     expect crew.forecast(olga, each(4, 6), [wind]) fails e and e.message.contains("another night")
@@ -56,9 +56,9 @@ test "what's expected proves nothing, and lasts only until dawn" with scenarios 
 test "the crew is reminded of a week's missing logs, but not of tonight's" with scenarios {
   play(() => {
     (olga, _) = before_dusk()
-    expect olga.send(Server.tonight.plan()).unlogged == [march(0), march(3)]
+    expect olga.send(Server.tonight.plan()).to_sign_off == [march(0), march(3)]
     wait_until(8, 20)
-    expect olga.send(Server.tonight.plan()).unlogged == [3, 4, 5, 6, 7].map(march)
+    expect olga.send(Server.tonight.plan()).to_sign_off == [3, 4, 5, 6, 7].map(march)
   })
 }
 
@@ -193,6 +193,6 @@ test "a night that has only had “It came back” is still asked for" with scen
     // Saving the form as it stands does say that the night had none of them.
     for label in ["Edit the log", "Save the log"] { tab.click(label) }
     expect tab.is_visible("None of the conditions") and tab.is_visible("Came back: F-1 Dome sticks")
-    expect olga.send(Server.tonight.plan()).unlogged.is_empty()
+    expect olga.send(Server.tonight.plan()).to_sign_off.is_empty()
   })
 }

@@ -12,11 +12,12 @@ import ./span_fields { HoursHint, SpanFields }
 // The form is outside the list, so that it stays open if a colleague unticks its condition.
 pub view ExpectedHours(plan: Plan, catalog: [Condition], may_change: Bool) {
   var editing_id: Int? = none
+  live forms = Map.of(plan.expected, it => (it.condition, it.hours))
 
   if not plan.expected.is_empty() {
     <ul class="list" aria-label="Hours">
       for condition in catalog {
-        spans = form_for(plan, condition).spans else continue
+        spans = @forms.get(condition.id)?.spans else continue
 
         <li>
           <div>
@@ -39,14 +40,10 @@ pub view ExpectedHours(plan: Plan, catalog: [Condition], may_change: Bool) {
     <HoursDialog
       date={plan.date}
       condition={condition}
-      saved={form_for(plan, condition)}
+      saved={@forms.get(condition.id) else HoursForm {}}
       on.close={@editing_id = none}
     />
   }
-}
-
-fn form_for(plan: Plan, condition: Condition) -> HoursForm {
-  HoursForm { spans: plan.ticks.first_where(tick => tick.condition == condition.id)?.spans }
 }
 
 view HoursDialog(date: Date, condition: Condition, saved: HoursForm, on.close) {

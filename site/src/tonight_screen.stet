@@ -32,10 +32,12 @@ view TonightScreen() at "/" in Shell {
         </a>
       }
     </header>
-    if not @plan.unlogged.is_empty() {
+    if not @plan.to_sign_off.is_empty() {
       <p class="alert warning reminder">
         <span>"A night can't count until it's logged and signed off. Still missing:"</span>
-        for date in @plan.unlogged key "{date}" { <a href="/nights/{date}">{short_date(date)}</a> }
+        for date in @plan.to_sign_off key "{date}" {
+          <a href="/nights/{date}">{short_date(date)}</a>
+        }
       </p>
     }
     <div class="board">
@@ -93,7 +95,9 @@ view Expected(plan: Plan, catalog: [Condition], may_change: Bool) {
     }
     <ConditionPicker
       catalog={catalog}
-      in_use={plan.expected + awaited(plan.waiting.map(it => it.fault)) + missing}
+      in_use={
+        plan.expected.map(it => it.condition) + awaited(plan.waiting.map(it => it.fault)) + missing
+      }
     >
       view checkbox(condition) {
         <ExpectedBox plan={plan} id={condition.id} disabled={not may_change}/>
@@ -112,8 +116,8 @@ view Expected(plan: Plan, catalog: [Condition], may_change: Bool) {
 
 // The tick shows at once, and goes back if it can't be saved.
 view ExpectedBox(plan: Plan, id: Int, disabled: Bool) {
-  live is_expected =
-    Server.forecasts.set_expected.pending_for(id)?.is_expected else plan.expected.has(id)
+  live is_expected = Server.forecasts.set_expected.pending_for(id)?.is_expected
+    else plan.expected.any(it => it.condition == id)
 
   <input
     type="checkbox"
