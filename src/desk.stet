@@ -10,7 +10,7 @@ import ./calendar
 import ./conditions { Condition }
 import ./hours
 import ./proving { Case }
-import ./records { Fault, Night, Report }
+import ./records { Fault, Night, Report, Withdrawal }
 import ./rulebook
 import ./state { State }
 
@@ -69,20 +69,6 @@ pub fn repairer(db: State, number: Int) -> Text? {
   db.repairs.all().under(number).to_list().last()?.1.signed.user_id
 }
 
-// The fault that a report is shown as a duplicate of.
-pub fn duplicate_of(db: State, number: Int) -> Int? {
-  claim result == rulebook.duplicate_of(db, number)
-
-  original = try db.withdrawals.get(number)?.duplicate_of
-  has_come_back = db.nights.all().values().any(night => night.entry.came_back.has(number))
-  if has_come_back or db.repairs.count_under(number) > 0 { none } else { original }
-}
-
-// The fault that's logged when this one is seen.
-pub fn logged_as(db: State, number: Int) -> Int? {
-  sightings.logged_as(number, it => duplicate_of(db, it))
-}
-
 pub fn case_of(db: State, number: Int, saved: Fault) -> Case {
   claim result.number == number and result.report == saved.report
   claim result.repairer == repairer(db, number)
@@ -115,11 +101,33 @@ pub fn case_of(db: State, number: Int, saved: Fault) -> Case {
 }
 
 // A fault that has been repaired or seen again is real, so it can't be or stay withdrawn.
-pub fn Desk.is_only_a_report(self, db: State, number: Int) -> Bool {
-  proved require @is_read_from(db)
+pub fn is_only_a_report(db: State, log: [Night], number: Int) -> Bool {
+  proved require log == rulebook.log(db)
   claim result == not (rulebook.is_repaired(db, number) or rulebook.has_ever_come_back(db, number))
 
-  db.repairs.count_under(number) == 0 and not @log.any(night => night.entry.came_back.has(number))
+  db.repairs.count_under(number) == 0 and not log.any(night => night.entry.came_back.has(number))
+}
+
+// A report's withdrawal, for as long as it's shown as withdrawn.
+fn withdrawal_in_force(db: State, log: [Night], number: Int) -> Withdrawal? {
+  proved require log == rulebook.log(db)
+
+  withdrawal = try db.withdrawals.get(number)
+  if is_only_a_report(db, log, number) { withdrawal } else { none }
+}
+
+// The fault that a report is shown as a duplicate of.
+pub fn duplicate_of(db: State, number: Int) -> Int? {
+  claim result == rulebook.duplicate_of(db, number)
+
+  // Few reports are duplicates, and reading the whole log for each would be slow.
+  if db.withdrawals.get(number)?.duplicate_of is none { return none }
+  withdrawal_in_force(db, db.nights.all().values(), number)?.duplicate_of
+}
+
+// The fault that's logged when this one is seen.
+pub fn logged_as(db: State, number: Int) -> Int? {
+  sightings.logged_as(number, it => duplicate_of(db, it))
 }
 
 pub fn Desk.summary(self, db: State, number: Int, saved: Fault) -> Summary {
@@ -134,7 +142,7 @@ pub fn Desk.summary(self, db: State, number: Int, saved: Fault) -> Summary {
 
   prove standing.proofs.size == rulebook.proof_count(db, number, saved, @now)
   prove (standing.stage is :reopened) == rulebook.has_repair_failed(db, number)
-  is_withdrawn = db.withdrawals.has(number) and @is_only_a_report(db, number)
+  withdrawal = withdrawal_in_force(db, @log, number)
   Summary {
     number,
     title: saved.report.title,
@@ -142,9 +150,9 @@ pub fn Desk.summary(self, db: State, number: Int, saved: Fault) -> Summary {
     minutes: saved.report.minutes,
     first_seen: saved.first_seen,
     repaired: latest_repair(case),
-    stage: if is_withdrawn { :withdrawn } else { standing.stage },
+    stage: if withdrawal is none { standing.stage } else { :withdrawn },
     proofs: standing.proofs.size,
-    duplicate_of: if is_withdrawn { db.withdrawals.get(number)?.duplicate_of } else { none },
+    duplicate_of: withdrawal?.duplicate_of,
   }
 }
 

@@ -72,7 +72,7 @@ export query one(_user: User, db: State, now: Now, number: Int) -> FaultFile {
     trial_count: trials.size,
     trials: worth_showing(trials),
     history: history.of(db, today, case, saved),
-    can_be_withdrawn: summary.stage is :open and today.is_only_a_report(db, number),
+    can_be_withdrawn: summary.stage is :open and desk.is_only_a_report(db, today.log, number),
     latest_night: calendar.latest_night(now),
     logged_as: desk.logged_as(db, number).map(it => {
       if it == number { return summary }

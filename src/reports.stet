@@ -192,7 +192,7 @@ fn check_withdrawal(db: State, seen: Seen<Summary>, duplicate_of: Int?, now: Mom
 
   number = seen.value.number
   (saved, today) = (desk.fault(db, number), Desk(db, now))
-  if not today.is_only_a_report(db, number) {
+  if not desk.is_only_a_report(db, today.log, number) {
     fail calls.invalid(
       "This fault has been repaired or has come back, so only three nights of proof can close it."
     )
