@@ -46,12 +46,15 @@ export query phase(user: User, now: Now, date: Date) -> Phase {
 export query still_needed(user: User, db: State, now: Now, date: Date) -> List<Int> {
   access.permit(user.role, :log_night)
   (today, begins) = (Desk(db, now), calendar.begins(date))
-  db.faults.all().to_list().flat_map(((number, saved)) => {
-    case = desk.case_of(db, number, saved)
+  var needed = List<Int>()
+  for row in db.faults.all() {
+    case = desk.case_of(db, row.key(), row.value())
     lost = case.lost_since(begins)
-    if lost.is_empty() or not case.is_repaired_before(begins) { return [] }
-    if case.standing(today.log, now).stage is :waiting { lost } else { [] }
-  })
+    if lost.is_empty() or not case.is_repaired_before(begins) { continue }
+    if case.standing(today.log, now).stage is :waiting { needed.append(lost) }
+  }
+
+  needed
 }
 
 // ## From an entry to a form, and back
