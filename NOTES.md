@@ -37,6 +37,7 @@
 - A span is refused if it isn't wholly inside the night, doesn't end after it starts, or begins or ends at a time that the clocks skip.
 - A log can be corrected at any later time, and every fault's stage follows the correction. A save that's refused saves nothing at all.
 - A night that nobody logged counts neither way, so a fault can close across it.
+- A night's screen credits it to a repair only if it's one of the first three to prove that repair, and the repair is its fault's latest and hasn't failed.
 
 ### Sign-offs
 - A night is signed off by whoever last saved its form, if that was at or after 05:00 on its morning. Each such save is a new version, even if it changes nothing else, and the night log shows who signed off each version. "It came back" neither signs a night off nor moves its sign-off.
@@ -56,7 +57,7 @@
 - A condition is never removed. A retired one leaves the forms, except where it's already ticked or a repair is waiting for it.
 
 ### Withdrawals and duplicates
-- A report can be withdrawn only if it has no repair and no recurrence. If it's later logged as coming back, it needs a repair again, unless all of its recurrences are struck out before anyone repairs it. By rule 10, a duplicate can only be in that state through an older log.
+- A report can be withdrawn only if it has no repair and no recurrence. If it was withdrawn with no fault chosen and is later logged as coming back, it needs a repair again, unless that's struck out before anyone repairs it.
 - A withdrawal may name the fault that the report duplicates. That can't be the report itself, a fault that's shown as withdrawn, or one that was first seen on a later night.
 - That fault is then logged as coming back on the night when the duplicate was first seen, in the operator's name, as the form says beforehand. A log that has the recurrence already gets no new version.
 - While it's withdrawn, the report shows as "Withdrawn, duplicate of F-1". Both histories link to the other for good, with who withdrew it, when and why, even if the recurrence is struck out.
