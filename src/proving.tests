@@ -1,11 +1,9 @@
 import ./calendar
+import ./crew { cold, march, wind }
 import ./records { Entry, Stamp }
 
-const cold = 1
-const wind = 2
 const humid = 3
 
-fn march(day: Int) -> Date { Date.of(2027, 3, day) else panic("March has that day") }
 fn noon(day: Int) -> Moment { calendar.begins(march(day)) - 6h }
 
 fn night_of(day: Int, conditions: List<Int>, came_back: List<Int> = []) -> Night {
